@@ -1,0 +1,85 @@
+// Times of the night, which runs from 20:00 until 08:00. They're counted in minutes from its start,
+// so that 23:00 comes before 01:00.
+import json { Json }
+
+pub const night_length = 720
+
+const first_hour = 20
+const day_length = 24 * 60
+
+pub type Minute = Int where 0 <= it <= night_length
+
+// A span includes `from` and leaves out `to`, so one can begin just as another ends.
+pub data Span { from: Minute, to: Minute } where from < to
+pub Span is Json
+
+pub const whole_night = Span { from: 0, to: night_length }
+
+pub fn Span.length(self) -> Int { @to - @from }
+
+pub fn Span.has(self, minute: Int) -> Bool { @from <= minute < @to }
+
+pub fn Span.overlaps(self, other: Span) -> Bool { @from < other.to and other.from < @to }
+
+// The minutes that are in both spans, if there are any.
+pub fn Span.shared_with(self, other: Span) -> Span? {
+  claim every minute: Minute {
+    (result is some(shared) and shared.has(minute)) == (@has(minute) and other.has(minute))
+  }
+
+  if not @overlaps(other) { return none }
+  Span { from: max(@from, other.from), to: min(@to, other.to) }
+}
+
+pub fn Span.text(self) -> Text { "{time_text(@from)}–{time_text(@to)}" }
+
+pub fn time_text(minute: Minute) -> Text {
+  of_day = (first_hour * 60 + minute) % day_length
+  "{(of_day / 60).zero_pad(2)}:{(of_day % 60).zero_pad(2)}"
+}
+
+pub fn length_text(minutes: Int) -> Text {
+  match (minutes / 60, minutes % 60) {
+    (0, rest) => "{rest} min"
+    (hours, 0) => "{hours} h"
+    (hours, rest) => "{hours} h {rest} min"
+  }
+}
+
+// Reads a time as someone might type it, such as "23:30", "2330", "6.15" or "11pm". A time in the
+// day is refused, since it could mean either today or tomorrow.
+pub fn read_time(typed: Str) -> Minute? {
+  text = typed.trim().lower_ascii()
+  of_day = if text.strip_suffix("am") is some(digits) {
+    try read_twelve_hour(digits)
+  } else if text.strip_suffix("pm") is some(digits) {
+    (try read_twelve_hour(digits)) + 12 * 60
+  } else {
+    (hour, minute) = try read_digits(text)
+    hour * 60 + minute
+  }
+
+  Minute.of((of_day - first_hour * 60).floor_mod(day_length))
+}
+
+fn read_twelve_hour(text: Str) -> Int? {
+  (hour, minute) = try read_digits(text.trim())
+  if hour is not 1..=12 { return none }
+  hour % 12 * 60 + minute
+}
+
+fn read_digits(text: Str) -> (Int, Int)? {
+  (hour, minute) = match text.replace(".", ":").cut(':') {
+    (hours, some(minutes)) if minutes.size == 2 => {
+      (try hours.parse_digits(10), try minutes.parse_digits(10))
+    }
+    (_, some(_)) => return none
+    (digits, none) => {
+      number = try digits.parse_digits(10)
+      if digits.size <= 2 { (number, 0) } else { (number / 100, number % 100) }
+    }
+  }
+
+  if hour >= 24 or minute >= 60 { return none }
+  (hour, minute)
+}
