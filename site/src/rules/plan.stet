@@ -1,0 +1,130 @@
+// All that the editor has decided about the night. Other files can read a plan, but can change it
+// only through these methods, which keep its claims true.
+import json { Json }
+import ./booking { Booking, BookingId }
+import ./story { Story, StoryId }
+
+pub type Plan {
+  pub readonly stories: Map<StoryId, Story> = Map(),
+  pub readonly bookings: Map<BookingId, Booking> = Map(),
+  // The stories that fill holes, with the first choice first.
+  pub readonly reserve: List<StoryId> = [],
+  pub readonly unsuitable_pairs: List<(StoryId, StoryId)> = [],
+  next_id: Int = 1,
+}
+  // No pin stands in another's way, so every one of them can be honored.
+  // allow(slow-guard): a night has dozens of bookings.
+  claim every id, one in @bookings {
+    every other_id, other in @bookings { id == other_id or not one.collides_with(other) }
+  }
+  // Nothing is booked or in reserve but the plan's own stories.
+  claim every _, booking in @bookings { @stories.has(booking.story) }
+  claim every id in @reserve { @stories.has(id) }
+  // allow(slow-guard): a night has dozens of stories.
+  claim every later in 0..@reserve.size {
+    every earlier in 0..later { @reserve[earlier] != @reserve[later] }
+  }
+  // A new id never replaces an old one.
+  claim every id, _ in @stories { Int(id) < @next_id }
+  claim every id, _ in @bookings { Int(id) < @next_id }
+
+pub Plan is Json
+
+pub type Refusal = pin_in_the_way(pin: Booking) | no_such_story | no_such_booking
+
+pub fn Plan.new() -> Plan { Plan {} }
+
+pub fn Plan.story(self, id: StoryId) -> read Story {
+  @stories.get(id) else panic("the plan has no such story")
+}
+
+pub fn Plan.add_story(edit self, story: Story) -> StoryId {
+  claim not (old @stories).has(result) and @stories.get(result) == story
+
+  id = StoryId(@next_id)
+  @next_id += 1
+  @stories[id] = story
+  id
+}
+
+pub fn Plan.revise_story(edit self, id: StoryId, story: Story) {
+  if not @stories.has(id) { fail Refusal.no_such_story }
+  @stories[id] = story
+}
+
+pub fn Plan.remove_story(edit self, id: StoryId) {
+  @set_reserved(id, false)
+  @set_unsuitable_neighbors(id, [])
+  @bookings.retain((_, booking) => booking.story != id)
+  @stories.retain((other, _) => other != id)
+}
+
+pub fn Plan.book(edit self, booking: Booking) -> BookingId {
+  spec is_clear = every _, other in old @bookings { not other.collides_with(booking) }
+  claim succeeds == (is_clear and (old @stories).has(booking.story))
+  claim if fails { identical(self, old self) } else { @bookings.get(result) == booking }
+  claim every id, other in old @bookings { @bookings.get(id) == other }
+
+  id = BookingId(@next_id)
+  @check(id, booking)
+  @next_id += 1
+  @bookings[id] = booking
+  id
+}
+
+pub fn Plan.rebook(edit self, id: BookingId, booking: Booking) {
+  claim if fails { identical(self, old self) } else { @bookings.get(id) == booking }
+  claim every other_id, other in old @bookings {
+    other_id == id or @bookings.get(other_id) == other
+  }
+
+  if not @bookings.has(id) { fail Refusal.no_such_booking }
+  @check(id, booking)
+  @bookings[id] = booking
+}
+
+pub fn Plan.unbook(edit self, id: BookingId) { @bookings.retain((other, _) => other != id) }
+
+fn Plan.check(self, id: BookingId, booking: Booking) {
+  if not @stories.has(booking.story) { fail Refusal.no_such_story }
+  for other_id, other in @bookings {
+    if other_id != id and other.collides_with(booking) { fail Refusal.pin_in_the_way(other) }
+  }
+}
+
+// A story joins the reserve list at its end, and one that's already there keeps its place.
+pub fn Plan.set_reserved(edit self, id: StoryId, is_reserved: Bool) {
+  if @reserve.find(id) is some(place) {
+    if not is_reserved { _ = @reserve.remove(place) }
+  } else if is_reserved and @stories.has(id) {
+    @reserve.push(id)
+  }
+}
+
+// Moves a story in the reserve list to just before another, or else to the end.
+pub fn Plan.move_in_reserve(edit self, id: StoryId, before: StoryId?) {
+  _ = @reserve.remove(@reserve.find(id) else return)
+  place = if before is some(next) { @reserve.find(next) } else { none }
+  @reserve.insert(place else @reserve.size, id)
+}
+
+// The mark works both ways, whichever of the two stories it was made on.
+pub fn Plan.are_unsuitable(self, one: StoryId, other: StoryId) -> Bool {
+  @unsuitable_pairs.has((one, other)) or @unsuitable_pairs.has((other, one))
+}
+
+pub fn Plan.unsuitable_neighbors(self, id: StoryId) -> List<StoryId> {
+  @stories.keys().filter(other => @are_unsuitable(id, other))
+}
+
+pub fn Plan.set_unsuitable_neighbors(edit self, id: StoryId, neighbors: [StoryId]) {
+  claim every other in neighbors { other == id or @are_unsuitable(id, other) }
+
+  @unsuitable_pairs.retain(((one, other)) => {
+    (one != id or neighbors.has(other)) and (other != id or neighbors.has(one))
+  })
+
+  for other in neighbors {
+    if other != id and not @are_unsuitable(id, other) { @unsuitable_pairs.push((id, other)) }
+  }
+}
