@@ -37,3 +37,60 @@ pub fn pin(
 ) -> ignorable BookingId {
   plan.book(Booking { story, position, span: span(from, to), is_pinned: true })
 }
+
+// Generated plans have few stories and few times, so that their bookings often meet.
+type Choice = Int where 0 <= it < 8
+type Hour = Int where 0 <= it <= 12
+
+pub data StoryRecipe { topic: Topic, embargo: Hour, hours_fresh: Hour }
+
+pub data BookingRecipe {
+  story: Choice,
+  position: Position,
+  start: Hour,
+  hours: Hour,
+  is_pinned: Bool,
+}
+
+pub data Recipe {
+  stories: [StoryRecipe; 8],
+  bookings: [BookingRecipe; 12],
+  reserve: List<Choice>,
+  marks: List<(Choice, Choice)>,
+}
+
+pub fn Recipe.plan(self) -> Plan {
+  var plan = Plan(), ids = List<StoryId>()
+  for number, story in @stories {
+    window = hours_from(story.embargo / 2, 12 - story.hours_fresh)
+    ids.push(plan.add_story(Story {
+      headline: "Story {number}",
+      topic: story.topic,
+      embargo: window.from,
+      expiry: window.to,
+    }))
+  }
+
+  for booking in @bookings {
+    _ = plan.book(Booking {
+      story: ids[booking.story],
+      position: booking.position,
+      span: hours_from(booking.start, 12 - booking.hours),
+      is_pinned: booking.is_pinned,
+    }) catch :pin_in_the_way(_) {
+      continue
+    }
+  }
+
+  for choice in @reserve { plan.set_reserved(ids[choice], true) }
+  for (one, other) in @marks {
+    plan.set_unsuitable_neighbors(ids[one], plan.unsuitable_neighbors(ids[one]) + [ids[other]])
+  }
+
+  plan
+}
+
+fn hours_from(hour: Int, hours: Int) -> Span {
+  from = min(hour * 60, 719)
+  Span { from, to: min(from + hours * 60 + 7, 720) }
+}

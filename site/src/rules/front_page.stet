@@ -1,0 +1,164 @@
+// Works out the front page at one minute. Pins are placed first, then the other bookings, and then
+// the reserve list fills what's left.
+import ./booking { Booking, Position, position_count }
+import ./clock { Minute }
+import ./plan { Plan }
+import ./promises {
+  keeps_the_rules, has_had_its_turn, is_filled_if_possible, is_due, only_adds, holds_a_pin, shows,
+  shows_only_what_was_asked_for,
+}
+import ./story { StoryId }
+
+// `booking` is what brought the story to the page, and is none for a filler.
+pub data Slot { story: StoryId, booking: Booking? }
+
+pub data FrontPage { slots: [Slot?; position_count] }
+
+pub fn lay_out(plan: Plan, minute: Minute) -> FrontPage {
+  claim keeps_the_rules(result, plan, minute)
+  claim every _, booking in plan.bookings {
+    if is_due(booking, plan, minute) { has_had_its_turn(booking, result, plan) }
+  }
+
+  claim every position: Position { is_filled_if_possible(result, position, plan, minute) }
+
+  var page = pinned_page(plan, minute)
+  page.place_all(queue(plan, minute), plan, minute)
+  page.fill_holes(plan, minute)
+  page
+}
+
+fn pinned_page(plan: Plan, minute: Minute) -> FrontPage {
+  claim keeps_the_rules(result, plan, minute) and has_no_fillers(result)
+
+  var page = FrontPage { slots: [none; position_count] }
+  for _, booking in plan.bookings {
+    invariant shows_only_what_was_asked_for(page, plan, minute)
+    invariant every position: Position {
+      page.slots[position] is none or holds_a_pin(page, position)
+    }
+
+    invariant every id, pin in plan.bookings {
+      if not _rest.has(id) and pin.is_pinned and is_due(pin, plan, minute) {
+        shows(page, pin.position, pin.story)
+      }
+    }
+
+    if booking.is_pinned and is_running(booking, plan, minute) {
+      page.slots[booking.position] = Slot { story: booking.story, booking }
+    }
+  }
+
+  page
+}
+
+spec fn has_no_fillers(page: FrontPage) -> Bool {
+  every position: Position {
+    if page.slots[position] is some(slot) { slot.booking is not none }
+  }
+}
+
+// The bookings that want a place at this minute and aren't pinned, in the order that they get one.
+fn queue(plan: Plan, minute: Minute) -> List<Booking> {
+  claim every booking in result { is_waiting(booking, plan, minute) }
+  claim every _, booking in plan.bookings {
+    if not booking.is_pinned and is_due(booking, plan, minute) { result.has(booking) }
+  }
+
+  plan.bookings.values()
+    .filter(booking => not booking.is_pinned and is_running(booking, plan, minute))
+    .sorted_by(booking => precedence(booking, plan))
+}
+
+spec fn is_waiting(booking: Booking, plan: Plan, minute: Minute) -> Bool {
+  plan.bookings.values().has(booking) and not booking.is_pinned and is_due(booking, plan, minute)
+}
+
+// The lowest goes first: the booking for the higher position, then the one that reached the page
+// last, so that a new lead displaces the old one, and then the story that was written last.
+pub fn precedence(booking: Booking, plan: Plan) -> (Int, Int, Int) {
+  arrival = max(booking.span.from, plan.story(booking.story).embargo)
+  (booking.position, -arrival, -Int(booking.story))
+}
+
+pub fn is_running(booking: Booking, plan: Plan, minute: Minute) -> Bool {
+  booking.span.has(minute) and may_show(booking.story, plan, minute)
+}
+
+fn may_show(id: StoryId, plan: Plan, minute: Minute) -> Bool {
+  plan.stories.get(id) is some(story) and story.window().has(minute)
+}
+
+fn FrontPage.place_all(edit self, bookings: [Booking], plan: Plan, minute: Minute) {
+  proved require keeps_the_rules(self, plan, minute) and has_no_fillers(self)
+  proved require every booking in bookings { is_waiting(booking, plan, minute) }
+  claim keeps_the_rules(self, plan, minute)
+  claim every booking in bookings { has_had_its_turn(booking, self, plan) }
+
+  for done, booking in bookings {
+    invariant keeps_the_rules(self, plan, minute) and has_no_fillers(self)
+    invariant every earlier in bookings[..done] { has_had_its_turn(earlier, self, plan) }
+
+    @place(booking, plan, minute)
+  }
+}
+
+// Gives a booking its own position, or else the first one below that will take it.
+fn FrontPage.place(edit self, booking: Booking, plan: Plan, minute: Minute) {
+  proved require keeps_the_rules(self, plan, minute) and has_no_fillers(self)
+  proved require is_waiting(booking, plan, minute)
+  claim keeps_the_rules(self, plan, minute) and has_no_fillers(self) and only_adds(old self, self)
+  claim has_had_its_turn(booking, self, plan)
+
+  for position in booking.position..position_count {
+    if @accepts(booking.story, position, plan, minute) {
+      @slots[position] = Slot { story: booking.story, booking }
+      return
+    }
+  }
+}
+
+fn FrontPage.fill_holes(edit self, plan: Plan, minute: Minute) {
+  proved require keeps_the_rules(self, plan, minute)
+  claim keeps_the_rules(self, plan, minute) and only_adds(old self, self)
+  claim every position: Position { is_filled_if_possible(self, position, plan, minute) }
+
+  for position in 0..position_count {
+    invariant keeps_the_rules(self, plan, minute) and only_adds(old self, self)
+    invariant every above in 0..position { is_filled_if_possible(self, above, plan, minute) }
+
+    story = plan.reserve.first_where(id => @accepts(id, position, plan, minute)) else continue
+    @slots[position] = Slot { story, booking: none }
+  }
+}
+
+// Every story that's placed automatically has to pass this.
+fn FrontPage.accepts(self, story: StoryId, position: Position, plan: Plan, minute: Minute) -> Bool {
+  @slots[position] is none
+    and may_show(story, plan, minute)
+    and @position_of(story) is none
+    and not @has_unsuitable_neighbor(story, position, plan)
+}
+
+pub fn FrontPage.has_unsuitable_neighbor(
+  self,
+  story: StoryId,
+  position: Position,
+  plan: Plan,
+) -> Bool {
+  (@story_at(position - 1) is some(above) and plan.are_unsuitable(above, story))
+    or (@story_at(position + 1) is some(below) and plan.are_unsuitable(story, below))
+}
+
+// This is none for a hole, and past either end of the page.
+pub fn FrontPage.story_at(self, position: Int) -> StoryId? {
+  @slots[try Position.of(position)]?.story
+}
+
+pub fn FrontPage.position_of(self, story: StoryId) -> Position? {
+  for position in 0..position_count {
+    if @story_at(position) == story { return position }
+  }
+
+  none
+}

@@ -1,0 +1,131 @@
+// The brief's rules, as facts about a front page. None of this runs. `lay_out` claims it all, and
+// it's worded without that function's helpers, so that a slip in one of them can't hide here.
+import ./booking { Booking, Position, position_count }
+import ./clock { Minute }
+import ./front_page { FrontPage }
+import ./plan { Plan }
+import ./story { StoryId }
+
+pub spec fn keeps_the_rules(page: FrontPage, plan: Plan, minute: Minute) -> Bool {
+  keeps_embargoes_and_expiries(page, plan, minute)
+    and shows_nothing_twice(page)
+    and keeps_pins_in_place(page, plan, minute)
+    and keeps_neighbors_apart(page, plan)
+    and shows_only_what_was_asked_for(page, plan, minute)
+}
+
+spec fn keeps_embargoes_and_expiries(page: FrontPage, plan: Plan, minute: Minute) -> Bool {
+  every position: Position {
+    if page.slots[position] is some(slot) { is_in_date(slot.story, plan, minute) }
+  }
+}
+
+spec fn shows_nothing_twice(page: FrontPage) -> Bool {
+  every one: Position {
+    every other: Position {
+      if page.slots[one] is some(slot) and shows(page, other, slot.story) { one == other }
+    }
+  }
+}
+
+spec fn keeps_pins_in_place(page: FrontPage, plan: Plan, minute: Minute) -> Bool {
+  every _, pin in plan.bookings {
+    if pin.is_pinned and is_due(pin, plan, minute) { shows(page, pin.position, pin.story) }
+  }
+}
+
+// Unsuitable neighbors meet only if the editor pinned both of them there.
+spec fn keeps_neighbors_apart(page: FrontPage, plan: Plan) -> Bool {
+  every position in 1..position_count {
+    if page.slots[position] is some(slot)
+        and is_marked_against(page, position - 1, slot.story, plan) {
+      holds_a_pin(page, position - 1) and holds_a_pin(page, position)
+    }
+  }
+}
+
+// A filler is from the reserve list. Any other story is within the hours of one of its bookings,
+// and is at that booking's position or, unless it's pinned, below it.
+pub spec fn shows_only_what_was_asked_for(page: FrontPage, plan: Plan, minute: Minute) -> Bool {
+  every position: Position {
+    if page.slots[position] is some(slot) {
+      match slot.booking {
+        none => plan.reserve.has(slot.story)
+        some(booking) => {
+          plan.bookings.values().has(booking)
+            and booking.story == slot.story
+            and is_due(booking, plan, minute)
+            and if booking.is_pinned {
+              booking.position == position
+            } else {
+              booking.position <= position
+            }
+        }
+      }
+    }
+  }
+}
+
+// An empty page would keep most of those rules, so these two say what has to be shown.
+
+// A booked story is left off only if each position from its own downward is held by another
+// booking, or is next to an unsuitable neighbor. So it never gives way to a filler or a hole.
+pub spec fn has_had_its_turn(booking: Booking, page: FrontPage, plan: Plan) -> Bool {
+  is_on(page, booking.story) or every position in booking.position..position_count {
+    (page.slots[position] is some(slot) and slot.booking is not none)
+      or is_ruled_out(page, position, booking.story, plan)
+  }
+}
+
+// A hole stays only if no story in reserve may go there.
+pub spec fn is_filled_if_possible(
+  page: FrontPage,
+  position: Position,
+  plan: Plan,
+  minute: Minute,
+) -> Bool {
+  page.slots[position] is not none or every story in plan.reserve {
+    not is_in_date(story, plan, minute)
+      or is_on(page, story)
+      or is_ruled_out(page, position, story, plan)
+  }
+}
+
+pub spec fn is_due(booking: Booking, plan: Plan, minute: Minute) -> Bool {
+  booking.span.from <= minute < booking.span.to and is_in_date(booking.story, plan, minute)
+}
+
+spec fn is_in_date(id: StoryId, plan: Plan, minute: Minute) -> Bool {
+  plan.stories.get(id) is some(story) and story.embargo <= minute < story.expiry
+}
+
+pub spec fn shows(page: FrontPage, position: Position, story: StoryId) -> Bool {
+  page.slots[position] is some(slot) and slot.story == story
+}
+
+spec fn is_on(page: FrontPage, story: StoryId) -> Bool {
+  any position: Position { shows(page, position, story) }
+}
+
+pub spec fn holds_a_pin(page: FrontPage, position: Position) -> Bool {
+  page.slots[position] is some(slot) and slot.booking is some(booking) and booking.is_pinned
+}
+
+spec fn is_ruled_out(page: FrontPage, position: Position, story: StoryId, plan: Plan) -> Bool {
+  is_marked_against(page, position - 1, story, plan)
+    or is_marked_against(page, position + 1, story, plan)
+}
+
+spec fn is_marked_against(page: FrontPage, position: Int, story: StoryId, plan: Plan) -> Bool {
+  0 <= position < position_count
+    and page.slots[position] is some(slot)
+    and (plan.unsuitable_pairs.has((slot.story, story))
+      or plan.unsuitable_pairs.has((story, slot.story)))
+}
+
+// Nothing that was on the page has been moved or taken off.
+pub spec fn only_adds(before: FrontPage, after: FrontPage) -> Bool {
+  every position: Position {
+    before.slots[position] is none or after.slots[position] == before.slots[position]
+  }
+}
