@@ -162,3 +162,6 @@ pub fn FrontPage.position_of(self, story: StoryId) -> Position? {
 
   none
 }
+
+// The page as a reader sees it, with nothing about why each story is there.
+pub fn FrontPage.lineup(self) -> List<StoryId?> { @slots.map(slot => slot?.story) }

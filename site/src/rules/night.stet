@@ -1,0 +1,102 @@
+// The whole night, as a series of editions. A new edition begins whenever the page changes.
+import ./booking { Position, position_count }
+import ./clock { Span, night_length }
+import ./front_page { FrontPage, Slot, lay_out }
+import ./plan { Plan }
+import ./story { StoryId }
+
+pub data Edition { span: Span, page: FrontPage }
+
+pub fn editions_of(plan: Plan) -> List<Edition> {
+  claim tells_the_night(result, plan, night_length)
+
+  var editions = [Edition { span: Span { from: 0, to: 1 }, page: lay_out(plan, 0) }].list()
+  for minute in 1..night_length {
+    invariant tells_the_night(editions, plan, minute)
+
+    page = lay_out(plan, minute)
+    last = editions.size - 1
+    if editions[last].page == page {
+      editions[last].span.to = minute + 1
+    } else {
+      editions.push(Edition { span: Span { from: minute, to: minute + 1 }, page })
+    }
+  }
+
+  editions
+}
+
+// The editions follow one another with no gap until `end`, and each has the page of its every
+// minute.
+spec fn tells_the_night(editions: [Edition], plan: Plan, end: Int) -> Bool {
+  editions.size > 0
+    and editions[0].span.from == 0
+    and editions[editions.size - 1].span.to == end
+    and (every i in 1..editions.size { editions[i - 1].span.to == editions[i].span.from })
+    and every edition in editions {
+      every minute in edition.span.from..edition.span.to { edition.page == lay_out(plan, minute) }
+    }
+}
+
+pub data Stretch<T> { span: Span, value: T }
+
+// Finds the longest spans over which `measure` gives one answer, leaving out those where it has
+// none.
+pub fn stretches<T: Equal + Copy + Owned>(
+  editions: [Edition],
+  measure: fn(FrontPage) -> T?,
+) -> List<Stretch<T>> {
+  var found = List<Stretch<T>>()
+  for edition in editions {
+    value = measure(edition.page) else continue
+    if found.last() is some(last) and last.span.to == edition.span.from and last.value == value {
+      found[found.size - 1].span.to = edition.span.to
+    } else {
+      found.push(Stretch { span: edition.span, value })
+    }
+  }
+
+  found
+}
+
+// How a story came to be where it is.
+pub type Standing = pinned | as_booked | pushed | filler
+
+pub fn standing(slot: Slot, position: Position) -> Standing {
+  match slot.booking {
+    none => :filler
+    some(booking) if booking.is_pinned => :pinned
+    some(booking) if booking.position == position => :as_booked
+    else => :pushed
+  }
+}
+
+// A story's unbroken stay in one position.
+pub data Run { story: StoryId, position: Position, span: Span, standing: Standing }
+
+// Every run of the night, in order of position and then of time.
+pub fn runs_of(editions: [Edition]) -> List<Run> {
+  var runs = List<Run>()
+  for position in 0..position_count {
+    stays = stretches(
+      editions,
+      page => page.slots[position].map(slot => (slot.story, standing(slot, position))),
+    )
+    for stay in stays {
+      runs.push(Run { story: stay.value.0, position, span: stay.span, standing: stay.value.1 })
+    }
+  }
+
+  runs
+}
+
+pub fn minutes_seen(runs: [Run], story: StoryId) -> Int {
+  runs.filter(run => run.story == story).sum(run => run.span.length())
+}
+
+// The minutes at which a reader would notice that the page has changed.
+pub fn change_times(editions: [Edition]) -> List<Int> {
+  stretches(editions, page => some(page.lineup()))
+    .map(it => Int(it.span.from))
+    .filter(minute => minute > 0)
+}
