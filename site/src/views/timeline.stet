@@ -1,0 +1,58 @@
+// The clock, and the charts that share its hours.
+import icons { Icon }
+import ../playhead
+import ../rules/clock { night_length, time_text }
+
+pub view Timeline() {
+  <section class="timeline" aria-label="The night">
+    <header><Transport/></header>
+    <div class="scroller">
+      <div class="charts">
+        <Ruler/>
+      </div>
+    </div>
+  </section>
+}
+
+view Transport() {
+  live play_label = if playhead.is_playing { "Pause" } else { "Play the night" }
+
+  <div class="transport">
+    <p class="clock">{time_text(playhead.minute)}</p>
+    <button
+      class="ghost icon"
+      aria-label="Previous change"
+      data-tip="Previous change"
+      on.click={playhead.go_to_previous_change()}
+    >
+      <Icon name={icons.skip_back}/>
+    </button>
+    <button class="play" on.click={playhead.play_or_pause()}>
+      <Icon name={if playhead.is_playing { icons.pause } else { icons.play }}/>
+      {@play_label}
+    </button>
+    <button
+      class="ghost icon"
+      aria-label="Next change"
+      data-tip="Next change"
+      on.click={playhead.go_to_next_change()}
+    >
+      <Icon name={icons.skip_forward}/>
+    </button>
+  </div>
+}
+
+view Ruler() {
+  <div class="ruler">
+    for minute in 0..night_length by 60 { <span aria-hidden="true">{time_text(minute)}</span> }
+    <input
+      type="range"
+      aria-label="Clock"
+      aria-valuetext={time_text(playhead.minute)}
+      min="0"
+      max={playhead.last_minute}
+      value={Int(playhead.minute)}
+      on.input={playhead.go_to(value)}
+    />
+  </div>
+}
