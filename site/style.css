@@ -9,12 +9,13 @@
   --playhead: light-dark(#1d2150, #ffe9a0);
 }
 
-body { background: light-dark(#f3f0e8, #0e0f16) }
+html, body { background: light-dark(#f3f0e8, #0e0f16) }
 
 /* Whatever belongs to a story takes its colors from the story's topic. */
 [data-topic] {
   --topic: oklch(0.62 0.15 var(--hue));
-  --topic-fill: light-dark(oklch(0.88 0.07 var(--hue)), oklch(0.42 0.08 var(--hue)));
+  --topic-solid: oklch(0.52 0.125 var(--hue));
+  --topic-fill: light-dark(oklch(0.88 0.07 var(--hue)), oklch(0.36 0.06 var(--hue)));
   --topic-wash: light-dark(oklch(0.965 0.02 var(--hue)), oklch(0.27 0.03 var(--hue)));
   --topic-text: light-dark(oklch(0.45 0.12 var(--hue)), oklch(0.82 0.1 var(--hue)));
   --topic-ink: light-dark(oklch(0.27 0.06 var(--hue)), oklch(0.96 0.02 var(--hue)));
@@ -28,3 +29,32 @@ body { background: light-dark(#f3f0e8, #0e0f16) }
 [data-topic="weather"] { --hue: 245 }
 [data-topic="science"] { --hue: 295 }
 [data-topic="culture"] { --hue: 345 }
+
+/* These are shared by the timeline's charts. */
+.chart-heading {
+  display: flex;
+  gap: 16px;
+  align-items: baseline;
+  justify-content: space-between;
+  margin: 12px 0 4px;
+  color: var(--muted-foreground);
+  font-size: 0.8rem;
+}
+
+.chart-heading h2 { margin: 0; color: var(--foreground); font-size: 0.95rem; white-space: nowrap }
+.chart-heading p { margin: 0 }
+
+.hour-lines {
+  background: linear-gradient(90deg, var(--border) 1px, transparent 1px) 0 0 / calc(100% / 12) 100%;
+  box-shadow: 1px 0 var(--border);
+}
+
+.row-name {
+  position: absolute;
+  right: calc(100% + 10px);
+  color: var(--muted-foreground);
+  font-size: 0.8rem;
+  font-weight: 600;
+  line-height: 24px;
+  pointer-events: none;
+}

@@ -100,3 +100,12 @@ pub fn change_times(editions: [Edition]) -> List<Int> {
     .map(it => Int(it.span.from))
     .filter(minute => minute > 0)
 }
+
+// Each pair is a run, and the one in another position that its story goes straight on to.
+pub fn moves_between(runs: [Run]) -> List<(Run, Run)> {
+  runs.filter_map(run => {
+    next =
+      try runs.first_where(other => other.story == run.story and other.span.from == run.span.to)
+    if next.position == run.position { none } else { (run, next) }
+  })
+}

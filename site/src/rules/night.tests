@@ -19,6 +19,7 @@ test "a story's runs follow it down the page and back" {
     Run { story: first, position: 0, span: span("01:00", "05:00"), standing: :as_booked },
     Run { story: first, position: 1, span: span("23:00", "01:00"), standing: :pushed },
   ]
+  expect moves_between(runs) == [(runs[0], runs[3]), (runs[3], runs[2])]
   expect minutes_seen(runs, first) == 9 * 60 and minutes_seen(runs, news) == 2 * 60
   expect change_times(editions) == [at("23:00"), at("01:00"), at("05:00")]
 }

@@ -63,3 +63,6 @@ header { display: flex; flex-wrap: wrap; gap: 8px 16px; align-items: center; jus
   background: #fff3c4;
   box-shadow: inset -5px -2px 0 #e6c566, 0 0 12px 3px #ffe9a088;
 }
+
+.hours { position: absolute; inset: 34px 16px 12px var(--gutter); pointer-events: none }
+.playhead { position: absolute; inset-block: 0; width: 2px; margin-left: -1px; background: var(--playhead); opacity: 0.8 }

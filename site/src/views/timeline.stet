@@ -2,6 +2,8 @@
 import icons { Icon }
 import ../playhead
 import ../rules/clock { night_length, time_text }
+import ./axis { percent }
+import ./flow_chart { FlowChart }
 
 pub view Timeline() {
   <section class="timeline" aria-label="The night">
@@ -9,6 +11,10 @@ pub view Timeline() {
     <div class="scroller">
       <div class="charts">
         <Ruler/>
+        <FlowChart/>
+        <div class="hours" aria-hidden="true">
+          <div class="playhead" style.left="{percent(playhead.minute)}%"></div>
+        </div>
       </div>
     </div>
   </section>
