@@ -58,3 +58,5 @@ html, body { background: light-dark(#f3f0e8, #0e0f16) }
   line-height: 24px;
   pointer-events: none;
 }
+
+.time-field { width: 5em; text-align: center; font-variant-numeric: tabular-nums }

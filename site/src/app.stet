@@ -1,18 +1,22 @@
 import icons { Icon }
+import widgets/toasts
 import widgets/tooltips
 import ./views/preview { Preview }
 import ./views/timeline { Timeline }
+import ./views/toolbar { Toolbar }
 
 view Page() {
   <div class="app">
     <header class="top-bar">
       <h1><Icon name={icons.moon_star}/>"Front Page Overnight"</h1>
       <p>"Schedule the front page until morning, and see what readers will get."</p>
+      <Toolbar/>
     </header>
     <main>
       <div class="night"><Timeline/></div>
       <aside><Preview/></aside>
     </main>
+    <toasts.ToastList/>
     <tooltips.Tooltips/>
   </div>
 }

@@ -1,11 +1,36 @@
 // The plan that's being worked on, which is saved in the browser, and the night that follows from
 // it.
 import storage
+import extra/undo
 import ./rules/night { editions_of, runs_of }
+import ./rules/plan { Plan, Refusal }
 import ./rules/sample { sample_plan }
 
-live saved = storage.slot("plan", sample_plan())
+var history = undo.History<Plan>.new(max_steps: 200)
+
+// Undo would erase another tab's work, so the history ends wherever that comes in.
+live saved = storage.slot("plan", sample_plan(), on.outside_change: @history.clear())
 
 pub live plan = @saved.value
 pub live editions = editions_of(@plan)
 pub live runs = runs_of(@editions)
+
+pub live can_undo = @history.can_undo()
+pub live can_redo = @history.can_redo()
+
+// Makes a change as one step of the history. If any of it is refused, none of it is made.
+pub fn change(make: fn(edit Plan) fails Refusal) {
+  var changed = copy @saved.value
+  @history.change(edit changed, it => make(edit it))
+  @saved.set(changed)
+}
+
+pub fn undo_change() {
+  var changed = copy @saved.value
+  if @history.undo(edit changed) { @saved.set(changed) }
+}
+
+pub fn redo_change() {
+  var changed = copy @saved.value
+  if @history.redo(edit changed) { @saved.set(changed) }
+}

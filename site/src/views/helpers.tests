@@ -15,3 +15,13 @@ pub fn ribbons(tab: BrowserTab, headline: Str) -> List<Text> {
     List.filled_by(tab.count(css(".ribbon")), i => tab.name_of(css(".ribbon:nth-of-type({i + 1})")))
   labels.filter_map(label => label.strip_prefix("{headline}: ").map(rest => "{rest}"))
 }
+
+// The bar of a story that has one booking.
+pub fn bar(headline_start: Str) -> Text { css(".bar[aria-label^='{headline_start}']") }
+
+// What a bar says of its booking, such as "Lead, 20:00–03:00".
+pub fn booked(tab: BrowserTab, headline_start: Str) -> Text {
+  tab.name_of(bar(headline_start)).cut_text(": booked ").1 else ""
+}
+
+pub fn notices(tab: BrowserTab) -> Text { tab.texts(css(".toast")).join(" ") }

@@ -4,6 +4,8 @@ import ../playhead
 import ../rules/clock { night_length, time_text }
 import ./axis { percent }
 import ./flow_chart { FlowChart }
+import ./inspector { Inspector }
+import ./schedule { Schedule }
 
 pub view Timeline() {
   <section class="timeline" aria-label="The night">
@@ -12,11 +14,13 @@ pub view Timeline() {
       <div class="charts">
         <Ruler/>
         <FlowChart/>
+        <Schedule/>
         <div class="hours" aria-hidden="true">
           <div class="playhead" style.left="{percent(playhead.minute)}%"></div>
         </div>
       </div>
     </div>
+    <Inspector/>
   </section>
 }
 

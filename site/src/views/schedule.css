@@ -1,0 +1,46 @@
+.schedule { position: relative; user-select: none }
+.track { position: absolute; inset-inline: 0; border-top: 1px solid var(--border) }
+.track:nth-child(odd) { background: light-dark(#00000006, #ffffff06) }
+.row-name { top: 4px }
+
+.bar {
+  position: absolute;
+  display: flex;
+  gap: 0;
+  align-items: stretch;
+  height: 22px;
+  min-width: 6px;
+  min-height: 0;
+  margin-top: 5px;
+  padding: 0;
+  overflow: hidden;
+  border: 0;
+  border-radius: 5px;
+  background: var(--topic-wash);
+  color: var(--topic-ink);
+  font-size: 0.82rem;
+  white-space: nowrap;
+  transition: opacity 0.15s;
+}
+
+.bar::after { content: ""; position: absolute; inset: 0; border: 1px solid var(--topic); border-radius: inherit; pointer-events: none }
+.bar[aria-pressed="true"] { z-index: 1; box-shadow: 0 0 0 1px var(--card), 0 0 0 3px var(--playhead) }
+.bar.dimmed { opacity: 0.45 }
+
+.in-date { display: flex; flex: 1; align-items: center; min-width: 0; overflow: hidden; background: var(--topic-fill) }
+.in-date > span { overflow: hidden; padding: 0 9px; text-overflow: ellipsis }
+.in-date > :global(svg) { flex: none; margin: 0 -5px 0 9px }
+
+.hatched {
+  display: flex;
+  flex: none;
+  align-items: center;
+  overflow: hidden;
+  background: repeating-linear-gradient(135deg, var(--topic-fill) 0 2px, transparent 2px 6px);
+  color: var(--topic-text);
+  font-size: 0.75rem;
+}
+
+.hatched > span { display: flex; gap: 3px; align-items: center; padding: 0 8px }
+.embargoed { justify-content: end }
+.hatched:only-child { justify-content: center }
