@@ -1,12 +1,13 @@
 import icons { Icon }
 import widgets/toasts
 import widgets/tooltips
+import ./views/gesture
 import ./views/preview { Preview }
 import ./views/timeline { Timeline }
 import ./views/toolbar { Toolbar }
 
 view Page() {
-  <div class="app">
+  <div class="app" on.keydown.escape={gesture.cancel()}>
     <header class="top-bar">
       <h1><Icon name={icons.moon_star}/>"Front Page Overnight"</h1>
       <p>"Schedule the front page until morning, and see what readers will get."</p>

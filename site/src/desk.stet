@@ -2,21 +2,40 @@
 // it.
 import storage
 import extra/undo
+import ./rules/booking { Booking, BookingId }
 import ./rules/night { editions_of, runs_of }
 import ./rules/plan { Plan, Refusal }
 import ./rules/sample { sample_plan }
 
+// A booking as it would be if the bar that's being dragged were dropped now.
+pub data Trial { id: BookingId, booking: Booking }
+
+pub var trial: Trial? = none
 var history = undo.History<Plan>.new(max_steps: 200)
 
 // Undo would erase another tab's work, so the history ends wherever that comes in.
 live saved = storage.slot("plan", sample_plan(), on.outside_change: @history.clear())
 
-pub live plan = @saved.value
+pub live saved_plan = @saved.value
+live tried_plan = if @trial is some(it) { with_trial(@saved_plan, it) } else { none }
+pub live is_trial_refused = @trial is not none and @tried_plan is none
+
+pub live plan = @tried_plan else @saved_plan
 pub live editions = editions_of(@plan)
 pub live runs = runs_of(@editions)
 
 pub live can_undo = @history.can_undo()
 pub live can_redo = @history.can_redo()
+
+fn with_trial(take tried: Plan, change: Trial) -> Plan? {
+  var changed = tried
+  changed.rebook(change.id, change.booking) catch _ { return none }
+  changed
+}
+
+pub fn try_out(next: Trial?) {
+  if next != @trial { @trial = next }
+}
 
 // Makes a change as one step of the history. If any of it is refused, none of it is made.
 pub fn change(make: fn(edit Plan) fails Refusal) {

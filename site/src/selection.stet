@@ -1,8 +1,9 @@
 // The booking that the editor has picked on the schedule, and what she can do to it.
 import widgets/toasts
 import ./desk
-import ./rules/booking { Booking, BookingId, position_name }
+import ./rules/booking { Booking, BookingId, Position, position_name }
 import ./rules/plan { Refusal }
+import ./rules/stretching { Grip, dragged }
 
 var picked: BookingId? = none
 
@@ -17,6 +18,16 @@ pub fn rebook(changed: Booking) {
   desk.change(plan => plan.rebook(selected, changed)) catch refusal {
     toasts.show(explain(refusal), kind: :warning)
   }
+}
+
+pub fn nudge(grip: Grip, minutes: Int) {
+  current = copy (@booking else return)
+  rebook(Booking { ..current, span: dragged(current.span, grip, minutes) })
+}
+
+pub fn move_down(rows: Int) {
+  current = copy (@booking else return)
+  rebook(Booking { ..current, position: Position.of(current.position + rows) else return })
 }
 
 pub fn toggle_pin() {

@@ -37,3 +37,14 @@ fn Board.add_row(edit self, position: Position, plan: Plan) {
   @rows.push(Row { position, top: @height, height })
   @height += height
 }
+
+// A pointer that's above or below the schedule counts as being in the nearest row.
+pub fn Board.position_at(self, y: F64) -> Position {
+  @rows.last_where(row => F64(row.top) <= y)?.position else 0
+}
+
+// Where a bar is drawn while it's held over `position`. The lanes aren't worked out again until
+// it's dropped, or the rows would shift under the pointer.
+pub fn Board.top_while_held(self, bar: Bar, position: Position) -> Int {
+  if position == bar.booking.position { bar.top } else { @rows[position].top }
+}

@@ -30,7 +30,8 @@ path { fill: var(--topic); opacity: 0.5 }
   font-weight: 400;
 }
 
-.dimmed { opacity: 0.25 }
+/* The delay keeps the chart from flickering as the pointer passes over it. */
+.dimmed { opacity: 0.25; transition-delay: 0.3s }
 path.dimmed { opacity: 0.1 }
 
 .legend { display: flex; gap: 14px; margin: 0; padding: 0; list-style: none }

@@ -25,3 +25,14 @@ pub fn booked(tab: BrowserTab, headline_start: Str) -> Text {
 }
 
 pub fn notices(tab: BrowserTab) -> Text { tab.texts(css(".toast")).join(" ") }
+
+// Moves the pointer to a time on the schedule, in the first lane of a position's row.
+pub fn point_at(tab: BrowserTab, position: Int, time: Str) {
+  row = css(".track:nth-child({position + 1})")
+  (schedule, track) = (tab.bounding_box(css(".schedule")), tab.bounding_box(row))
+  tab.point_at(
+    css(".schedule"),
+    schedule.width * F64(at(time)) / 720.0,
+    track.y - schedule.y + 15.0,
+  )
+}

@@ -20,12 +20,26 @@
   color: var(--topic-ink);
   font-size: 0.82rem;
   white-space: nowrap;
+  cursor: grab;
   transition: opacity 0.15s;
 }
 
 .bar::after { content: ""; position: absolute; inset: 0; border: 1px solid var(--topic); border-radius: inherit; pointer-events: none }
 .bar[aria-pressed="true"] { z-index: 1; box-shadow: 0 0 0 1px var(--card), 0 0 0 3px var(--playhead) }
-.bar.dimmed { opacity: 0.45 }
+.bar.dimmed { opacity: 0.45; transition-delay: 0.3s }
+.bar.held { z-index: 2; opacity: 1; filter: drop-shadow(0 4px 6px #0006) }
+.bar.refused { box-shadow: 0 0 0 3px var(--destructive); cursor: not-allowed }
+
+.grip { position: absolute; inset-block: 0; width: min(9px, 30%); cursor: col-resize }
+.grip.start { left: 0 }
+.grip.end { right: 0 }
+.grip::before { content: ""; position: absolute; inset: 6px 3px; border-radius: 2px; background: var(--topic); opacity: 0.55 }
+.grip:hover::before { inset: 3px 2px; opacity: 1 }
+
+@media (pointer: coarse) {
+  .grip { width: min(20px, 30%) }
+  .grip::before { inset-inline: 40% }
+}
 
 .in-date { display: flex; flex: 1; align-items: center; min-width: 0; overflow: hidden; background: var(--topic-fill) }
 .in-date > span { overflow: hidden; padding: 0 9px; text-overflow: ellipsis }

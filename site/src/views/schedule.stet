@@ -1,55 +1,80 @@
 // What the editor asked for: a bar for each booking, in its position's row.
 import icons { Icon }
 import ../desk
-import ../rules/booking { Booking, position_name }
+import ../rules/booking { position_name }
 import ../rules/clock { Span, time_text }
 import ../rules/story { Story }
+import ../rules/stretching { Grip, step }
 import ../selection
 import ../spotlight
 import ./axis { percent }
-import ./board { board_of }
+import ./board { Bar }
+import ./gesture
 
 pub view Schedule() {
-  live board = board_of(desk.plan)
-
   <div class="chart-heading">
     <h2>"What you've booked"</h2>
+    <p>"Drag a bar to move it, or its ends to stretch it."</p>
   </div>
-  <div class="schedule hour-lines" style.height="{@board.height}px">
-    for row in @board.rows {
+  <div
+    id="schedule"
+    class="schedule hour-lines"
+    style.height="{gesture.board.height}px"
+    on.touchmove={if gesture.is_dragging { event.prevent_default() }}
+  >
+    for row in gesture.board.rows {
       <div class="track" style.top="{row.top}px" style.height="{row.height}px">
         <span class="row-name">{position_name(row.position)}</span>
       </div>
     }
-    for bar in @board.bars {
-      <BookingBar
-        booking={bar.booking}
-        top={bar.top}
-        aria-pressed={selection.id == bar.id}
-        on.click={selection.select(bar.id)}
-        on.pointerenter={spotlight.shine_on(bar.booking.story)}
-        on.pointerleave={spotlight.turn_off()}
-      />
-    }
+    for bar in gesture.board.bars { <BookingBar bar={bar}/> }
   </div>
 }
 
-view BookingBar(booking: Booking, top: Int, ...button) {
-  story = desk.plan.stories.get(booking.story) else return
-  pin_note = if booking.is_pinned { ", pinned" } else { "" }
+view BookingBar(bar: Bar) {
+  live is_held = desk.trial?.id == bar.id
+  live booking = if @is_held and desk.trial is some(trial) { trial.booking } else { bar.booking }
+
+  story = desk.plan.stories.get(@booking.story) else return
+  pin_note = if @booking.is_pinned { ", pinned" } else { "" }
 
   <button
     class="bar plain"
-    class.dimmed={spotlight.leaves_out(booking.story)}
-    aria-label="{story.headline}: booked {position_name(booking.position)}, {booking.span.text()}{pin_note}"
+    class.dimmed={spotlight.leaves_out(@booking.story)}
+    class.held={@is_held}
+    class.refused={@is_held and desk.is_trial_refused}
+    aria-label="{story.headline}: booked {position_name(@booking.position)}, {@booking.span.text()}{pin_note}"
+    aria-pressed={selection.id == bar.id}
     data-topic={story.topic}
-    style.left="{percent(booking.span.from)}%"
-    style.width="{percent(booking.span.length())}%"
-    style.top="{top}px"
-    ...
+    style.left="{percent(@booking.span.from)}%"
+    style.width="{percent(@booking.span.length())}%"
+    style.top="{gesture.board.top_while_held(bar, @booking.position)}px"
+    on.click={selection.select(bar.id)}
+    on.keydown={press_key(bar, event)}
+    on.pointerdown={gesture.press_bar(bar, :whole, event)}
+    on.pointerenter={spotlight.shine_on(@booking.story)}
+    on.pointerleave={spotlight.turn_off()}
   >
-    <BarFace span={booking.span} story={story} is_pinned={booking.is_pinned}/>
+    <BarFace span={@booking.span} story={story} is_pinned={@booking.is_pinned}/>
+    <span class="grip start" on.pointerdown={gesture.press_bar(bar, :start, event)}></span>
+    <span class="grip end" on.pointerdown={gesture.press_bar(bar, :end, event)}></span>
   </button>
+}
+
+fn press_key(bar: Bar, key: KeyEvent) {
+  if key.ctrl or key.meta or key.alt or gesture.is_dragging { return }
+  direction = key.key.strip_prefix("Arrow") else return
+  key.prevent_default()
+  key.stop_propagation()
+
+  selection.select(bar.id)
+  grip = if key.shift { Grip.end } else { Grip.whole }
+  match direction {
+    "Left" => selection.nudge(grip, -step)
+    "Right" => selection.nudge(grip, step)
+    "Up" => selection.move_down(-1)
+    else => selection.move_down(1)
+  }
 }
 
 // The hours that an embargo or an expiry takes from a booking are hatched.

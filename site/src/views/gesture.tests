@@ -1,0 +1,83 @@
+import test_tabs { BrowserTab, css, open_blank_tab, open_tab, wait }
+import ./helpers { bar, booked, headlines, notices, point_at, ribbons }
+
+with test_tabs
+
+fn open_wide() -> BrowserTab {
+  tab = open_tab("/")
+  tab.resize(1440, 1000)
+  tab
+}
+
+fn hold(tab: BrowserTab, position: Int, time: Str) {
+  point_at(tab, position, time)
+  tab.pointer_down()
+}
+
+test "the night follows a bar while it's dragged, and the drop is one step to undo" {
+  tab = open_wide()
+  hold(tab, 5, "23:00")
+  point_at(tab, 3, "23:10")
+  point_at(tab, 0, "22:00")
+  expect ribbons(tab, "Council backs night buses")[0] == "Lead, 21:30–22:30"
+  expect tab.value("Booked from") == "21:30" and tab.is_disabled("Undo")
+  tab.pointer_up()
+  expect booked(tab, "Council") == "Lead, 21:30–00:00"
+  tab.click("Undo")
+  expect booked(tab, "Council") == "6th, 22:30–01:00" and tab.is_disabled("Undo")
+}
+
+test "each end of a bar stretches, without changing its row" {
+  tab = open_wide()
+  hold(tab, 5, "00:57")
+  point_at(tab, 4, "02:57")
+  tab.pointer_up()
+  hold(tab, 5, "22:33")
+  point_at(tab, 5, "20:33")
+  tab.pointer_up()
+  expect booked(tab, "Council") == "6th, 20:30–03:00"
+}
+
+test "Escape puts a dragged bar back" {
+  tab = open_wide()
+  hold(tab, 5, "23:00")
+  point_at(tab, 0, "01:00")
+  expect booked(tab, "Council") == "Lead, 00:30–03:00"
+  tab.press("escape")
+  tab.pointer_up()
+  expect booked(tab, "Council") == "6th, 22:30–01:00" and tab.is_disabled("Undo")
+  expect headlines(tab)[0] == "Telescope finds water on a nearby world"
+}
+
+test "a pin can't be dropped on another pin" {
+  tab = open_wide()
+  tab.click(bar("Council"))
+  tab.click("Pin")
+  hold(tab, 5, "23:00")
+  point_at(tab, 2, "23:00")
+  expect tab.count(css(".bar.refused")) == 1
+  tab.pointer_up()
+  expect booked(tab, "Council") == "6th, 22:30–01:00, pinned"
+  expect notices(tab).contains("“Live: floods and road closures” is already pinned")
+}
+
+test "a finger rests on a bar to lift it, and a canceled touch changes nothing" {
+  tab = open_blank_tab()
+  tab.add_touch_screen()
+  tab.resize(1440, 1000)
+  tab.visit("/")
+  tab.finger_down(bar("Council"), 60.0, 10.0)
+  wait(1s)
+  tab.finger_move(bar("Council"), 260.0, 10.0)
+  expect tab.count(css(".bar.held")) == 1
+  tab.cancel_touch()
+  expect tab.count(css(".bar.held")) == 0 and booked(tab, "Council") == "6th, 22:30–01:00"
+}
+
+test "the arrow keys move a bar, which keeps the focus, and stretch it with Shift" {
+  tab = open_tab("/")
+  tab.focus(bar("Council"))
+  for key in ["down", "up", "up", "right", "right", "left", "shift+right"] { tab.press(key) }
+  expect booked(tab, "Council") == "4th, 22:35–01:10"
+  expect tab.is_focused(bar("Council"))
+}
