@@ -60,3 +60,8 @@ html, body { background: light-dark(#f3f0e8, #0e0f16) }
 }
 
 .time-field { width: 5em; text-align: center; font-variant-numeric: tabular-nums }
+.three-fields { display: grid; grid-template-columns: repeat(3, minmax(0, 1fr)); gap: 12px }
+
+/* A panel's first row has a few words or a search box, and then its buttons. */
+.panel-top { display: flex; flex-wrap: wrap; gap: 8px 16px; align-items: center; justify-content: space-between; margin-bottom: 12px }
+.panel-top p { flex: 1 1 18rem; margin: 0; color: var(--muted-foreground) }

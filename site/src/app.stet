@@ -1,7 +1,10 @@
 import icons { Icon }
 import widgets/toasts
 import widgets/tooltips
+import ./forms
 import ./views/gesture
+import ./views/panels { Panels }
+import ./views/story_form { StoryForm }
 import ./views/preview { Preview }
 import ./views/timeline { Timeline }
 import ./views/toolbar { Toolbar }
@@ -16,7 +19,12 @@ view Page() {
     <main>
       <div class="night"><Timeline/></div>
       <aside><Preview/></aside>
+      <Panels/>
     </main>
+    match forms.open {
+      some(:story(existing, draft)) => <StoryForm existing={existing} initial={draft}/>
+      none => {}
+    }
     <toasts.ToastList/>
     <tooltips.Tooltips/>
   </div>

@@ -2,7 +2,9 @@
 // it.
 import storage
 import extra/undo
+import widgets/toasts
 import ./rules/booking { Booking, BookingId }
+import ./rules/entry { Mistake, explain }
 import ./rules/night { editions_of, runs_of }
 import ./rules/plan { Plan, Refusal }
 import ./rules/sample { sample_plan }
@@ -37,11 +39,24 @@ pub fn try_out(next: Trial?) {
   if next != @trial { @trial = next }
 }
 
-// Makes a change as one step of the history. If any of it is refused, none of it is made.
-pub fn change(make: fn(edit Plan) fails Refusal) {
+// Makes a change as one step of the history. If any of it is refused, none of it is made, and the
+// result says why.
+pub fn change(make: fn(edit Plan) fails Refusal | Mistake) -> Text? {
   var changed = copy @saved.value
-  @history.change(edit changed, it => make(edit it))
+  @history.change(edit changed, it => make(edit it)) catch problem {
+    return match problem {
+      Mistake(mistake) => mistake.message
+      Refusal(refusal) => explain(refusal, @saved_plan)
+    }
+  }
+
   @saved.set(changed)
+  none
+}
+
+// The same, for a change that has no form in which to say why it was refused.
+pub fn change_or_warn(make: fn(edit Plan) fails Refusal | Mistake) {
+  if change(plan => make(edit plan)) is some(problem) { toasts.show(problem, kind: :warning) }
 }
 
 pub fn undo_change() {

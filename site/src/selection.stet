@@ -1,8 +1,6 @@
 // The booking that the editor has picked on the schedule, and what she can do to it.
-import widgets/toasts
 import ./desk
-import ./rules/booking { Booking, BookingId, Position, position_name }
-import ./rules/plan { Refusal }
+import ./rules/booking { Booking, BookingId, Position }
 import ./rules/stretching { Grip, dragged }
 
 var picked: BookingId? = none
@@ -15,9 +13,7 @@ pub fn select(chosen: BookingId?) { @picked = chosen }
 
 pub fn rebook(changed: Booking) {
   selected = @id else return
-  desk.change(plan => plan.rebook(selected, changed)) catch refusal {
-    toasts.show(explain(refusal), kind: :warning)
-  }
+  desk.change_or_warn(plan => plan.rebook(selected, changed))
 }
 
 pub fn nudge(grip: Grip, minutes: Int) {
@@ -37,16 +33,5 @@ pub fn toggle_pin() {
 
 pub fn unbook() {
   selected = @id else return
-  desk.change(plan => plan.unbook(selected)) catch _ { panic("a booking can always be removed") }
-}
-
-pub fn explain(refusal: Refusal) -> Text {
-  match refusal {
-    :pin_in_the_way(pin) => {
-      headline = desk.plan.story(pin.story).headline
-      "“{headline}” is already pinned at {position_name(pin.position)}, {pin.span.text()}."
-    }
-    :no_such_story => "That story has been deleted."
-    :no_such_booking => "That booking has been removed."
-  }
+  desk.change_or_warn(plan => plan.unbook(selected))
 }

@@ -2,6 +2,7 @@
 import icons { Icon }
 import widgets/toasts
 import ../desk
+import ../forms
 import ../rules/booking { Booking, position_count, position_name }
 import ../rules/clock { time_text }
 import ../rules/entry { read_span }
@@ -57,6 +58,9 @@ view BookingFields(booking: Booking) {
   </span>
   <button aria-pressed={booking.is_pinned} on.click={selection.toggle_pin()}>
     <Icon name={icons.pin}/>"Pin"
+  </button>
+  <button class="ghost" on.click={forms.edit_story(booking.story)}>
+    <Icon name={icons.pencil}/>"Edit story"
   </button>
   <button class="ghost" on.click={selection.unbook()}><Icon name={icons.x}/>"Unbook"</button>
 }

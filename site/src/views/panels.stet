@@ -1,0 +1,28 @@
+// The tabs under the timeline.
+import widgets/tabs
+import ./story_table { StoryTable }
+
+pub table Panel | label: Str {
+  stories       | "Stories"
+}
+
+var shown = Panel.stories
+
+pub view Panels() {
+  <section id="panels" class="panels">
+    <tabs.Tabs
+      id="panel"
+      aria-label="Details"
+      items={Panel.all}
+      selected={@shown}
+      on.select={@shown = value}
+    >
+      view label(panel) { {panel.label} }
+    </tabs.Tabs>
+    <tabs.Panel id="panel" class="panel">
+      match @shown {
+        :stories => <StoryTable/>
+      }
+    </tabs.Panel>
+  </section>
+}

@@ -1,0 +1,2 @@
+.delete { margin-inline-end: auto }
+.neighbors { display: grid; gap: 6px }

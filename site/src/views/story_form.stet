@@ -1,0 +1,98 @@
+// The form that writes a new story, or edits one.
+import text_search
+import widgets/combobox
+import widgets/dialog
+import widgets/toasts
+import ../desk
+import ../forms
+import ../rules/entry { StoryDraft }
+import ../rules/story { StoryId, Topic }
+
+// A click outside doesn't close an AlertDialog, so it can't throw away a half-filled form.
+pub view StoryForm(existing: StoryId?, initial: StoryDraft) {
+  var draft = initial
+  var problem: Text? = none
+  live title = if existing is none { "New story" } else { "Edit story" }
+
+  fn save() {
+    entered = copy @draft
+    @problem = desk.change(plan => entered.save(existing, edit plan))
+    if @problem is none { forms.close() }
+  }
+
+  fn delete(id: StoryId) {
+    desk.change_or_warn(plan => plan.remove_story(id))
+    toasts.show("Deleted “{initial.headline}”. Undo brings it back.")
+    forms.close()
+  }
+
+  <dialog.AlertDialog aria-label={@title} on.close={forms.close()}>
+    <form on.submit={save()}>
+      <h2>{@title}</h2>
+      <StoryFields existing={existing} draft={edit @draft}/>
+      if @problem is some(message) { <p class="alert danger" role="alert">{message}</p> }
+      <footer>
+        if existing is some(id) {
+          <button type="button" class="ghost danger delete" on.click={delete(id)}>
+            "Delete story"
+          </button>
+        }
+        <button type="button" on.click={forms.close()}>"Cancel"</button>
+        <button class="primary">"Save"</button>
+      </footer>
+    </form>
+  </dialog.AlertDialog>
+}
+
+pub view StoryFields(existing: StoryId?, edit draft: StoryDraft) {
+  <label>"Headline" <input autofocus autocomplete="off" value={edit @draft.headline}/></label>
+  <div class="three-fields">
+    <label>
+      "Topic"
+      <select value={edit @draft.topic}>
+        for topic in Topic.all { <option value={topic.name}>{topic.label}</option> }
+      </select>
+    </label>
+    <label>
+      "Embargo" <input placeholder="None" autocomplete="off" value={edit @draft.embargo}/>
+    </label>
+    <label>"Expiry" <input autocomplete="off" value={edit @draft.expiry}/></label>
+  </div>
+  <NeighborPicker existing={existing} chosen={edit @draft.unsuitable}/>
+  <label>
+    <input type="checkbox" checked={edit @draft.is_reserved}/>
+    "Keep in reserve, to fill holes"
+  </label>
+}
+
+view NeighborPicker(existing: StoryId?, edit chosen: List<StoryId>) {
+  var search = ""
+  live offered = desk.plan.stories.keys().filter(id => {
+    id != existing and text_search.contains(desk.plan.story(id).headline, @search)
+  })
+
+  <div class="neighbors">
+    <label for="neighbors">"Unsuitable neighbors"</label>
+    <combobox.MultiSelect
+      id="neighbors"
+      placeholder="Find a story"
+      no_options="No other story matches."
+      chosen={options_for(@chosen)}
+      options={options_for(@offered)}
+      on.search={@search = value}
+      on.change={
+        @chosen = value.filter_map(option => option.value.to_int()).map(number => StoryId(number))
+      }
+    />
+    <small class="muted">
+      "They won't be placed directly above or below this story, unless you pin both."
+    </small>
+  </div>
+}
+
+fn options_for(ids: [StoryId]) -> List<combobox.Option> {
+  ids.filter_map(id => {
+    story = try desk.plan.stories.get(id)
+    combobox.Option { value: "{Int(id)}", label: story.headline }
+  })
+}

@@ -1,0 +1,99 @@
+import test_tabs { BrowserTab, css, open_tab, role, wait }
+import ./helpers { bar, headlines, ribbons, scrub_to }
+
+with test_tabs
+
+fn open_stories() -> BrowserTab {
+  tab = open_tab("/")
+  tab.click(role(:tab, "Stories"))
+  tab
+}
+
+fn problem(tab: BrowserTab) -> Text { tab.texts(css("form .alert")).join("") }
+
+test "the table gives each story's hours, and its time on the page and in the lead" {
+  tab = open_stories()
+  expect tab.texts(css("tbody tr", showing: "Telescope"))
+    == ["Telescope finds water on a nearby world Science 00:30 08:00 7 h 30 min 5 h 30 min"]
+  expect tab.texts(css("tbody tr", showing: "Council"))
+    == ["Council backs night buses Local – 01:00 Never –"]
+  tab.type("Search the stories", "weather")
+  wait(1s)
+  expect tab.count(css("tbody .headline")) == 3
+}
+
+test "a later embargo and an earlier expiry take hold at once" {
+  tab = open_stories()
+  tab.click("Edit Telescope finds water on a nearby world")
+  expect (tab.value("Embargo"), tab.value("Expiry")) == ("00:30", "08:00")
+  tab.type("Embargo", "1.15")
+  tab.type("Expiry", "5am")
+  tab.click("Save")
+  expect ribbons(tab, "Telescope finds water on a nearby world") == ["Lead, 01:15–05:00"]
+  expect headlines(tab)[0] == "Budget passes by a single vote"
+}
+
+test "a story's mistakes are explained one at a time, and nothing is saved meanwhile" {
+  tab = open_stories()
+  tab.click("New story")
+  tab.click("Save")
+  expect problem(tab) == "Give the story a headline."
+  tab.type("Headline", "Moon landing")
+  tab.type("Embargo", "09:00")
+  tab.click("Save")
+  expect problem(tab) == "The embargo has to be a time from 20:00 to 08:00, such as 23:30."
+  tab.type("Embargo", "01:00")
+  tab.type("Expiry", "23:00")
+  tab.click("Save")
+  expect problem(tab) == "The expiry has to be after 01:00, or the story could never appear."
+  tab.click("Cancel")
+  expect tab.is_disabled("Undo")
+
+  tab.click("New story")
+  expect tab.value("Headline") == "" and problem(tab) == ""
+}
+
+test "marking two stories as unsuitable neighbors parts them" {
+  tab = open_tab("/")
+  tab.click(bar("Budget"))
+  tab.click("Edit story")
+  tab.type("Unsuitable neighbors", "telesc")
+  tab.click(role(:option, "Telescope finds water on a nearby world"))
+  tab.click("Save")
+  expect headlines(tab)[..4] == [
+    "Telescope finds water on a nearby world",
+    "Storm Ingrid closes in on the coast",
+    "Live: floods and road closures",
+    "Budget passes by a single vote",
+  ]
+}
+
+test "saving a story unchanged isn't a step to undo" {
+  tab = open_stories()
+  tab.click("Edit Ten dream cruises for spring")
+  expect tab.has_text(css("form .chip"), "Ferry runs aground")
+    and tab.is_checked("Keep in reserve, to fill holes")
+  tab.click("Save")
+  expect tab.is_disabled("Undo")
+}
+
+test "a deleted story goes from everywhere, and Undo brings it all back" {
+  tab = open_stories()
+  scrub_to(tab, "20:00")
+  before = headlines(tab)
+  tab.click("Edit Ferry runs aground with 200 on board")
+  tab.click("Delete story")
+  expect not tab.has_text(css("main"), "Ferry")
+  expect headlines(tab)[1] == "Ten dream cruises for spring"
+  tab.click("Undo")
+  expect headlines(tab) == before
+}
+
+test "a story that another tab has deleted can't be saved" {
+  (first, second) = (open_stories(), open_stories())
+  for tab in [first, second] { tab.click("Edit Council backs night buses") }
+  second.click("Delete story")
+  wait(1s)
+  first.click("Save")
+  expect problem(first) == "That story has been deleted."
+}

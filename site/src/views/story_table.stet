@@ -1,0 +1,83 @@
+// Every story, with how much of the night it gets.
+import fields
+import icons { Icon }
+import extra/data_table
+import ../desk
+import ../forms
+import ../rules/clock { Minute, length_text, time_text }
+import ../rules/night { minutes_seen }
+import ../rules/story { StoryId, Topic }
+
+data Row {
+  id: Int,
+  headline: Text,
+  topic: Topic,
+  embargo: Minute,
+  expiry: Minute,
+  seen: Int,
+  led: Int,
+}
+
+Row is fields.Fields
+
+const columns = [
+  data_table.column("headline", "Story"),
+  data_table.column("topic", "Topic"),
+  data_table.column("embargo", "Embargo", numeric: true, searchable: false),
+  data_table.column("expiry", "Expiry", numeric: true, searchable: false),
+  data_table.column("seen", "On the page", numeric: true, searchable: false),
+  data_table.column("led", "As the lead", numeric: true, searchable: false),
+]
+
+pub view StoryTable() {
+  live lead_runs = desk.runs.filter(run => run.position == 0)
+  live rows = desk.plan.stories.map((id, story) => Row {
+    id: Int(id),
+    headline: story.headline,
+    topic: story.topic,
+    embargo: story.embargo,
+    expiry: story.expiry,
+    seen: minutes_seen(desk.runs, id),
+    led: minutes_seen(@lead_runs, id),
+  })
+
+  live table = data_table.table(@rows, row => "{row.id}", columns, is_paged: false)
+
+  <div class="panel-top">
+    <data_table.Search table={@table} label="Search the stories"/>
+    <button on.click={forms.write_story()}><Icon name={icons.plus}/>"New story"</button>
+  </div>
+  <data_table.Table
+    table={@table}
+    label="Stories"
+    empty="There are no stories here."
+    class="in-pane"
+  >
+    view cell(row, field) { <Cell row={row} field={field}/> }
+  </data_table.Table>
+}
+
+view Cell(row: Row, field: Str) {
+  match field {
+    "headline" => <Headline id={StoryId(row.id)} headline={row.headline}/>
+    "topic" => <span class="topic" data-topic={row.topic}>{row.topic.label}</span>
+    "embargo" => if row.embargo == 0 { "–" } else { {time_text(row.embargo)} }
+    "expiry" => "{time_text(row.expiry)}"
+    "seen" => if row.seen == 0 {
+      <span class="badge danger">"Never"</span>
+    } else {
+      {length_text(row.seen)}
+    }
+    else => if row.led == 0 { "–" } else { {length_text(row.led)} }
+  }
+}
+
+view Headline(id: StoryId, headline: Str) {
+  <button class="plain headline" aria-label="Edit {headline}" on.click={forms.edit_story(id)}>
+    {headline}
+  </button>
+  if desk.plan.reserve.has(id) { <small>"In reserve"</small> }
+  for other in desk.plan.unsuitable_neighbors(id) key Int(other) {
+    <small>"Kept apart from “{desk.plan.story(other).headline}”"</small>
+  }
+}
