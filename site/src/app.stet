@@ -2,6 +2,7 @@ import icons { Icon }
 import widgets/toasts
 import widgets/tooltips
 import ./forms
+import ./views/booking_form { BookingForm }
 import ./views/gesture
 import ./views/panels { Panels }
 import ./views/story_form { StoryForm }
@@ -23,6 +24,7 @@ view Page() {
     </main>
     match forms.open {
       some(:story(existing, draft)) => <StoryForm existing={existing} initial={draft}/>
+      some(:booking(draft)) => <BookingForm initial={draft}/>
       none => {}
     }
     <toasts.ToastList/>

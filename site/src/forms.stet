@@ -1,14 +1,26 @@
 // Which form is open.
 import ./desk
-import ./rules/entry { StoryDraft, draft_of }
+import ./playhead
+import ./rules/booking { Position }
+import ./rules/clock { Span, night_length, time_text }
+import ./rules/entry { BookingDraft, StoryDraft, draft_of }
 import ./rules/story { StoryId }
 
-pub type Form = story(existing: StoryId?, draft: StoryDraft)
+pub type Form = story(existing: StoryId?, draft: StoryDraft) | booking(draft: BookingDraft)
 
 pub var open: Form? = none
 
 pub fn write_story(is_reserved: Bool = false) { @open = :story(none, StoryDraft { is_reserved }) }
 
 pub fn edit_story(id: StoryId) { @open = :story(id, draft_of(id, desk.plan)) }
+
+pub fn book(position: Position, span: Span) {
+  @open = :booking(BookingDraft { position, from: time_text(span.from), until: time_text(span.to) })
+}
+
+// With nothing else to go on, a new story is a lead for two hours from the playhead.
+pub fn book_at_playhead() {
+  book(0, Span { from: playhead.minute, to: min(playhead.minute + 120, night_length) })
+}
 
 pub fn close() { @open = none }

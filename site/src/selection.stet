@@ -11,6 +11,8 @@ pub live booking: Booking? = if @id is some(it) { desk.plan.bookings.get(it) } e
 
 pub fn select(chosen: BookingId?) { @picked = chosen }
 
+pub fn select_newest() { @picked = desk.plan.bookings.keys().max_by(it => Int(it)) }
+
 pub fn rebook(changed: Booking) {
   selected = @id else return
   desk.change_or_warn(plan => plan.rebook(selected, changed))

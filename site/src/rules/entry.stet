@@ -1,6 +1,6 @@
 // Reads what the editor types, and says what's wrong with it in her terms.
 import unicode
-import ./booking { position_name }
+import ./booking { Booking, Position, position_name }
 import ./clock { Minute, Span, read_time, time_text }
 import ./plan { Plan, Refusal }
 import ./story { Story, StoryId, Topic }
@@ -75,6 +75,22 @@ pub fn StoryDraft.save(self, existing: StoryId?, edit plan: Plan) -> ignorable S
   plan.set_unsuitable_neighbors(id, @unsuitable)
   plan.set_reserved(id, @is_reserved)
   id
+}
+
+// A booking's form. `new_story` counts only if no existing story is chosen.
+pub data BookingDraft {
+  existing: StoryId? = none,
+  new_story: StoryDraft = StoryDraft {},
+  position: Position,
+  from: Text,
+  until: Text,
+  is_pinned: Bool = false,
+}
+
+pub fn BookingDraft.save(self, edit plan: Plan) {
+  story = @existing else @new_story.save(none, edit plan)
+  span = read_span(@from, @until)
+  _ = plan.book(Booking { story, position: @position, span, is_pinned: @is_pinned })
 }
 
 fn read_field(name: Str, typed: Str) -> Minute {

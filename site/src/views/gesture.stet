@@ -3,15 +3,17 @@
 import page
 import extra/sortable/dragging
 import ../desk
+import ../forms
 import ../rules/booking { Booking, Position }
-import ../rules/clock { Minute }
-import ../rules/stretching { Grip, dragged }
+import ../rules/clock { Minute, Span }
+import ../rules/stretching { Grip, dragged, drawn }
 import ../selection
 import ./axis { minute_at }
 import ./board { Bar, board_of }
 
 data Spot { minute: Minute, position: Position }
-data Hold { bar: Bar, grip: Grip }
+pub type Hold = bar(Bar, Grip) | blank
+pub data Sketch { position: Position, span: Span }
 
 pub live board = board_of(desk.saved_plan)
 
@@ -27,31 +29,42 @@ pub live is_dragging = @drag.is_lifted
 var pressed_at = Spot { minute: 0, position: 0 }
 var held: Hold? = none
 
-pub fn press_bar(bar: Bar, grip: Grip, pointer: PointerEvent) {
+// The outline of a new booking, while it's being drawn on an empty part of a row.
+pub var sketch: Sketch? = none
+
+pub fn press(hold: Hold, pointer: PointerEvent) {
   pointer.stop_propagation()
-  if @drag.begin(Hold { bar, grip }, pointer.handle) {
-    @pressed_at = spot_at(pointer.client_x, pointer.client_y)
-  }
+  if @drag.begin(hold, pointer.handle) { @pressed_at = spot_at(pointer.client_x, pointer.client_y) }
 }
 
 fn lift(hold: Hold) {
   @held = hold
-  selection.select(hold.bar.id)
+  selection.select(if hold is :bar(bar, _) { bar.id } else { none })
   follow()
 }
 
 fn follow() {
-  Hold { bar, grip } = copy (@held else return)
   now = spot_at(@drag.pointer.x, @drag.pointer.y)
-  span = dragged(bar.booking.span, grip, now.minute - @pressed_at.minute)
-  position = if grip == :whole { now.position } else { bar.booking.position }
-  desk.try_out(desk.Trial { id: bar.id, booking: Booking { ..bar.booking, span, position } })
+  match copy (@held else return) {
+    :bar(bar, grip) => {
+      span = dragged(bar.booking.span, grip, now.minute - @pressed_at.minute)
+      position = if grip == :whole { now.position } else { bar.booking.position }
+      desk.try_out(desk.Trial { id: bar.id, booking: Booking { ..bar.booking, span, position } })
+    }
+    :blank => @sketch = Sketch {
+      position: @pressed_at.position,
+      span: drawn(@pressed_at.minute, now.minute),
+    }
+  }
 }
 
 fn drop() {
-  trial = copy desk.trial
+  if copy desk.trial is some(trial) {
+    desk.change_or_warn(plan => plan.rebook(trial.id, trial.booking))
+  }
+
+  if @sketch is some(outline) { forms.book(outline.position, outline.span) }
   let_go()
-  if trial is some(it) { selection.rebook(it.booking) }
 }
 
 pub fn cancel() {
@@ -60,7 +73,7 @@ pub fn cancel() {
 }
 
 fn let_go() {
-  @held = none
+  (@held, @sketch) = (none, none)
   desk.try_out(none)
 }
 

@@ -1,4 +1,4 @@
-.schedule { position: relative; user-select: none }
+.schedule { position: relative; cursor: crosshair; user-select: none }
 .track { position: absolute; inset-inline: 0; border-top: 1px solid var(--border) }
 .track:nth-child(odd) { background: light-dark(#00000006, #ffffff06) }
 .row-name { top: 4px }
@@ -57,4 +57,18 @@
 
 .hatched > span { display: flex; gap: 3px; align-items: center; padding: 0 8px }
 .embargoed { justify-content: end }
-.hatched:only-child { justify-content: center }
+.wasted { width: 100% }
+
+.sketch {
+  position: absolute;
+  z-index: 2;
+  height: 22px;
+  margin-top: 5px;
+  border: 1px dashed var(--playhead);
+  border-radius: 5px;
+  background: var(--card);
+  font-size: 0.8rem;
+  line-height: 20px;
+  text-indent: 6px;
+  white-space: nowrap;
+}

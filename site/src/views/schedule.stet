@@ -14,12 +14,13 @@ import ./gesture
 pub view Schedule() {
   <div class="chart-heading">
     <h2>"What you've booked"</h2>
-    <p>"Drag a bar to move it, or its ends to stretch it."</p>
+    <p>"Drag a bar to move it, its ends to stretch it, or an empty stretch to book a story."</p>
   </div>
   <div
     id="schedule"
     class="schedule hour-lines"
     style.height="{gesture.board.height}px"
+    on.pointerdown={gesture.press(:blank, event)}
     on.touchmove={if gesture.is_dragging { event.prevent_default() }}
   >
     for row in gesture.board.rows {
@@ -28,6 +29,16 @@ pub view Schedule() {
       </div>
     }
     for bar in gesture.board.bars { <BookingBar bar={bar}/> }
+    if gesture.sketch is some(sketch) {
+      <div
+        class="sketch"
+        style.left="{percent(sketch.span.from)}%"
+        style.width="{percent(sketch.span.length())}%"
+        style.top="{gesture.board.rows[sketch.position].top}px"
+      >
+        {sketch.span.text()}
+      </div>
+    }
   </div>
 }
 
@@ -51,13 +62,13 @@ view BookingBar(bar: Bar) {
     style.top="{gesture.board.top_while_held(bar, @booking.position)}px"
     on.click={selection.select(bar.id)}
     on.keydown={press_key(bar, event)}
-    on.pointerdown={gesture.press_bar(bar, :whole, event)}
+    on.pointerdown={gesture.press(:bar(bar, :whole), event)}
     on.pointerenter={spotlight.shine_on(@booking.story)}
     on.pointerleave={spotlight.turn_off()}
   >
     <BarFace span={@booking.span} story={story} is_pinned={@booking.is_pinned}/>
-    <span class="grip start" on.pointerdown={gesture.press_bar(bar, :start, event)}></span>
-    <span class="grip end" on.pointerdown={gesture.press_bar(bar, :end, event)}></span>
+    <span class="grip start" on.pointerdown={gesture.press(:bar(bar, :start), event)}></span>
+    <span class="grip end" on.pointerdown={gesture.press(:bar(bar, :end), event)}></span>
   </button>
 }
 
@@ -79,20 +90,22 @@ fn press_key(bar: Bar, key: KeyEvent) {
 
 // The hours that an embargo or an expiry takes from a booking are hatched.
 view BarFace(span: Span, story: Story, is_pinned: Bool) {
-  embargoed = (story.embargo - span.from).clamp(0, span.length())
-  expired = (span.to - story.expiry).clamp(0, span.length())
+  if not span.overlaps(story.window()) {
+    <span class="hatched wasted"><span>"{story.headline} (outside its hours)"</span></span>
+    return
+  }
+
+  (embargoed, expired) = (story.embargo - span.from, span.to - story.expiry)
 
   if embargoed > 0 {
     <span class="hatched embargoed" style.width="{share(embargoed, span)}%">
       <span><Icon name={icons.lock}/>{time_text(story.embargo)}</span>
     </span>
   }
-  if embargoed + expired < span.length() {
-    <span class="in-date">
-      if is_pinned { <Icon name={icons.pin}/> }
-      <span>{story.headline}</span>
-    </span>
-  }
+  <span class="in-date">
+    if is_pinned { <Icon name={icons.pin}/> }
+    <span>{story.headline}</span>
+  </span>
   if expired > 0 {
     <span class="hatched expired" style.width="{share(expired, span)}%">
       <span><Icon name={icons.hourglass}/>{time_text(story.expiry)}</span>

@@ -1,6 +1,7 @@
 // The buttons that act on the whole plan.
 import icons { Icon }
 import ../desk
+import ../forms
 
 pub view Toolbar() {
   <div class="toolbar">
@@ -21,6 +22,9 @@ pub view Toolbar() {
       on.click={desk.redo_change()}
     >
       <Icon name={icons.redo_2}/>
+    </button>
+    <button class="primary" on.click={forms.book_at_playhead()}>
+      <Icon name={icons.plus}/>"Book a story"
     </button>
   </div>
 }

@@ -1,0 +1,1 @@
+hr, p { margin: 0 }

@@ -1,0 +1,73 @@
+// The form that books a story, which may be one that's written there and then.
+import widgets/dialog
+import ../desk
+import ../forms
+import ../rules/booking { position_count, position_name }
+import ../rules/entry { BookingDraft }
+import ../rules/story { StoryId }
+import ../selection
+import ./story_form { StoryFields }
+
+pub view BookingForm(initial: BookingDraft) {
+  var draft = initial
+  var problem: Text? = none
+
+  fn save() {
+    entered = copy @draft
+    @problem = desk.change(plan => entered.save(edit plan))
+    if @problem is none {
+      selection.select_newest()
+      forms.close()
+    }
+  }
+
+  <dialog.AlertDialog aria-label="Book a story" on.close={forms.close()}>
+    <form on.submit={save()}>
+      <h2>"Book a story"</h2>
+      <label>
+        "Story"
+        <select
+          value={@draft.existing.map(id => Int(id))}
+          on.change={@draft.existing = value.map(number => StoryId(number))}
+        >
+          <option value="">"A new story"</option>
+          for id, story in desk.plan.stories key Int(id) {
+            <option value={Int(id)}>{story.headline}</option>
+          }
+        </select>
+      </label>
+      if @draft.existing is some(id) {
+        if desk.plan.stories.get(id) is some(story) {
+          <p class="muted">"It may be shown {story.window().text()}."</p>
+        }
+      } else {
+        <StoryFields existing={none} draft={edit @draft.new_story}/>
+      }
+      <hr/>
+      <PlaceFields draft={edit @draft}/>
+      if @problem is some(message) { <p class="alert danger" role="alert">{message}</p> }
+      <footer>
+        <button type="button" on.click={forms.close()}>"Cancel"</button>
+        <button class="primary">"Book it"</button>
+      </footer>
+    </form>
+  </dialog.AlertDialog>
+}
+
+view PlaceFields(edit draft: BookingDraft) {
+  <div class="three-fields">
+    <label>
+      "Position"
+      <select value={edit @draft.position}>
+        for position in 0..position_count {
+          <option value={position}>{position_name(position)}</option>
+        }
+      </select>
+    </label>
+    <label>"From" <input autocomplete="off" value={edit @draft.from}/></label>
+    <label>"Until" <input autocomplete="off" value={edit @draft.until}/></label>
+  </div>
+  <label>
+    <input type="checkbox" checked={edit @draft.is_pinned}/>"Pin it, so that it's never pushed"
+  </label>
+}
