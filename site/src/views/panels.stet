@@ -1,9 +1,11 @@
 // The tabs under the timeline.
 import widgets/tabs
+import ./reserve_list { ReserveList }
 import ./story_table { StoryTable }
 
 pub table Panel | label: Str {
   stories       | "Stories"
+  reserve | "Reserve list"
 }
 
 var shown = Panel.stories
@@ -22,6 +24,7 @@ pub view Panels() {
     <tabs.Panel id="panel" class="panel">
       match @shown {
         :stories => <StoryTable/>
+        :reserve => <ReserveList/>
       }
     </tabs.Panel>
   </section>
