@@ -15,6 +15,7 @@ pub data Slot { story: StoryId, booking: Booking? }
 pub data FrontPage { slots: [Slot?; position_count] }
 
 pub fn lay_out(plan: Plan, minute: Minute) -> FrontPage {
+  claim never panics
   claim keeps_the_rules(result, plan, minute)
   claim every _, booking in plan.bookings {
     if is_due(booking, plan, minute) { has_had_its_turn(booking, result, plan) }
@@ -136,7 +137,7 @@ fn FrontPage.fill_holes(edit self, plan: Plan, minute: Minute) {
 fn FrontPage.accepts(self, story: StoryId, position: Position, plan: Plan, minute: Minute) -> Bool {
   @slots[position] is none
     and may_show(story, plan, minute)
-    and @position_of(story) is none
+    and not @has(story)
     and not @has_unsuitable_neighbor(story, position, plan)
 }
 
@@ -154,6 +155,8 @@ pub fn FrontPage.has_unsuitable_neighbor(
 pub fn FrontPage.story_at(self, position: Int) -> StoryId? {
   @slots[try Position.of(position)]?.story
 }
+
+pub fn FrontPage.has(self, story: StoryId) -> Bool { @slots.any(slot => slot?.story == story) }
 
 pub fn FrontPage.position_of(self, story: StoryId) -> Position? {
   for position in 0..position_count {

@@ -25,6 +25,7 @@ pub type Plan {
     every earlier in 0..later { @reserve[earlier] != @reserve[later] }
   }
   // A new id never replaces an old one.
+  claim @next_id > 0
   claim every id, _ in @stories { Int(id) < @next_id }
   claim every id, _ in @bookings { Int(id) < @next_id }
 

@@ -2,7 +2,7 @@
 import json { Json }
 import ./clock { Minute, Span }
 
-pub type StoryId = distinct Int
+pub type StoryId = distinct Int where it > 0
 
 pub table Topic | label: Str {
   world         | "World"

@@ -5,7 +5,7 @@ import ./story_table { StoryTable }
 
 pub table Panel | label: Str {
   stories       | "Stories"
-  reserve | "Reserve list"
+  reserve       | "Reserve list"
 }
 
 var shown = Panel.stories

@@ -1,0 +1,91 @@
+import ./helpers { Recipe, book, pin, span, write }
+
+fn report(plan: Plan, limits: Limits = Limits {}) -> Report {
+  report_on(plan, editions_of(plan), limits)
+}
+
+fn finding(from: Str, to: Str, value: Warning) -> Finding {
+  Stretch { span: span(from, to), value }
+}
+
+test "an empty plan has only its holes to report" {
+  expect report(Plan())
+    == Report { stale: [], crowded: [], unseen: [], flaws: [finding("20:00", "08:00", :holes(6))] }
+}
+
+test "a lead or a page is stale once it reaches its limit, and not a minute sooner" {
+  var plan = Plan()
+  (first, second) = (write(edit plan, "First"), write(edit plan, "Second"))
+  book(edit plan, first, 0, "20:00", "00:00")
+  book(edit plan, second, 1, "21:59", "00:00")
+  expect report(plan).stale
+    == [finding("20:00", "00:00", :stale_lead(first)), finding("21:59", "00:00", :stale_page)]
+  expect report(plan, limits: Limits { lead_minutes: 241, page_minutes: 121 }).stale
+    == [finding("21:59", "00:00", :stale_page)]
+}
+
+test "a topic is crowded only while enough of its stories are on the page" {
+  var plan = Plan()
+  for position, from in ["20:00", "21:00", "22:00", "23:00"] {
+    story = write(edit plan, "Match", expiry: "02:00", topic: :sport)
+    book(edit plan, story, position, from)
+  }
+
+  expect report(plan).crowded == [
+    finding("22:00", "23:00", :crowded(:sport, 3)),
+    finding("23:00", "02:00", :crowded(:sport, 4)),
+  ]
+}
+
+test "unsuitable neighbors that are pinned together are reported" {
+  var plan = Plan()
+  (crash, deals) = (write(edit plan, "Crash"), write(edit plan, "Deals"))
+  plan.set_unsuitable_neighbors(deals, [crash])
+  pin(edit plan, crash, 4, "20:00", "23:00")
+  pin(edit plan, deals, 5, "22:00", "01:00")
+  expect report(plan).flaws.filter(flaw => flaw.value is not :holes(_))
+    == [finding("22:00", "23:00", :pinned_together(crash, deals))]
+}
+
+test "each story that's never seen is given its reason" {
+  var plan = Plan()
+  (fifth, sixth) = (write(edit plan, "Fifth"), write(edit plan, "Sixth", expiry: "02:00"))
+  pin(edit plan, fifth, 4)
+  pin(edit plan, sixth, 5)
+  (idle, early) = (write(edit plan, "Idle"), write(edit plan, "Early", embargo: "03:00"))
+  (squeezed, shunned) = (write(edit plan, "Squeezed"), write(edit plan, "Shunned"))
+  book(edit plan, early, 0, "20:00", "03:00")
+  book(edit plan, squeezed, 4, "20:00", "02:00")
+  book(edit plan, shunned, 5)
+  plan.set_unsuitable_neighbors(shunned, [fifth])
+  spares = List.filled_by(5, _ => write(edit plan, "Spare", expiry: "02:00"))
+  for spare in spares { plan.set_reserved(spare, true) }
+
+  expect report(plan).unseen == [
+    Unseen { story: idle, why: :not_scheduled },
+    Unseen { story: early, why: :outside_its_hours },
+    Unseen { story: squeezed, why: :no_room },
+    Unseen { story: shunned, why: :kept_apart },
+    Unseen { story: spares[4], why: :no_hole },
+  ]
+}
+
+test "a neighbor is never blamed in a plan with no marks" (recipe: Recipe) {
+  expect report(Recipe { ..recipe, marks: [] }.plan()).unseen.all(it => it.why != :kept_apart)
+}
+
+test "crowds and holes are reported for just the minutes that have them" (recipe: Recipe) {
+  plan = recipe.plan()
+  found = report(plan)
+  for minute in 0..720 by 7 {
+    topics =
+      lay_out(plan, minute).slots.filter_map(slot => slot.map(it => plan.story(it.story).topic))
+    warnings = (found.crowded + found.flaws).filter(it => it.span.has(minute)).map(it => it.value)
+    expect warnings.has(:holes(6 - topics.size)) == (topics.size < 6)
+    for topic in Topic.all {
+      count = topics.count(other => other == topic)
+      expect warnings.count(it => it is :crowded(named, _) and named == topic)
+        == if count >= 3 { 1 } else { 0 }
+    }
+  }
+}
