@@ -6,6 +6,8 @@
   --font-size: 14px;
   --font-serif: "Iowan Old Style", Charter, Georgia, "Liberation Serif", serif;
   --paper: light-dark(#fffdf7, #22211f);
+  --stale: light-dark(#c58a12, #e0a93a);
+  --crowded: light-dark(#7c4fd0, #a888f0);
   --playhead: light-dark(#1d2150, #ffe9a0);
 }
 

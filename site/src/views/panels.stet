@@ -1,14 +1,21 @@
 // The tabs under the timeline.
 import widgets/tabs
+import ./report_view { ReportView }
 import ./reserve_list { ReserveList }
 import ./story_table { StoryTable }
 
 pub table Panel | label: Str {
+  report        | "Report"
   stories       | "Stories"
   reserve       | "Reserve list"
 }
 
-var shown = Panel.stories
+var shown = Panel.report
+
+pub fn reveal_report() {
+  @shown = :report
+  Window.scroll_to("panels")
+}
 
 pub view Panels() {
   <section id="panels" class="panels">
@@ -23,6 +30,7 @@ pub view Panels() {
     </tabs.Tabs>
     <tabs.Panel id="panel" class="panel">
       match @shown {
+        :report => <ReportView/>
         :stories => <StoryTable/>
         :reserve => <ReserveList/>
       }

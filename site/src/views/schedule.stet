@@ -14,7 +14,7 @@ import ./gesture
 pub view Schedule() {
   <div class="chart-heading">
     <h2>"What you've booked"</h2>
-    <p>"Drag a bar to move it, its ends to stretch it, or an empty stretch to book a story."</p>
+    <p>"Drag a bar to move it, or its ends to stretch it. Drag across a gap to book a story."</p>
   </div>
   <div
     id="schedule"
@@ -50,6 +50,7 @@ view BookingBar(bar: Bar) {
   pin_note = if @booking.is_pinned { ", pinned" } else { "" }
 
   <button
+    id="booking-{Int(bar.id)}"
     class="bar plain"
     class.dimmed={spotlight.leaves_out(@booking.story)}
     class.held={@is_held}

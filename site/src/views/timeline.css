@@ -9,7 +9,7 @@ header { display: flex; flex-wrap: wrap; gap: 8px 16px; align-items: center; jus
 .scroller { overflow-x: auto }
 
 /* Each chart leaves the gutter for its rows' names, so that their hours line up. */
-.charts { --gutter: 64px; position: relative; min-width: 760px; padding: 6px 16px 12px var(--gutter) }
+.charts { --gutter: 76px; position: relative; min-width: 760px; padding: 6px 16px 12px var(--gutter) }
 
 /* The ruler is the sky, from dusk to dawn. */
 .ruler {

@@ -5,15 +5,17 @@ import ../rules/clock { night_length, time_text }
 import ./axis { percent }
 import ./flow_chart { FlowChart }
 import ./inspector { Inspector }
+import ./report_marks { ReportMarks, ReportSummary }
 import ./schedule { Schedule }
 
 pub view Timeline() {
   <section class="timeline" aria-label="The night">
-    <header><Transport/></header>
+    <header><Transport/><ReportSummary/></header>
     <div class="scroller">
       <div class="charts">
         <Ruler/>
         <FlowChart/>
+        <ReportMarks/>
         <Schedule/>
         <div class="hours" aria-hidden="true">
           <div class="playhead" style.left="{percent(playhead.minute)}%"></div>

@@ -1,0 +1,11 @@
+// The report on the night, and the limits that the editor has chosen for it.
+import storage
+import ./desk
+import ./rules/report { Limits, report_on }
+
+live saved_limits = storage.slot("limits", Limits {})
+
+pub live limits = @saved_limits.value
+pub live report = report_on(desk.plan, desk.editions, @limits)
+
+pub fn set_limits(chosen: Limits) { @saved_limits.set(chosen) }

@@ -1,0 +1,77 @@
+import test_tabs { BrowserTab, css, open_tab, role }
+import ./helpers { bar, clock }
+
+with test_tabs
+
+fn findings(tab: BrowserTab, section: Str) -> List<Text> { tab.texts(css(".{section} .finding")) }
+
+fn tallies(tab: BrowserTab) -> List<Text> { tab.texts(css(".summary > span")) }
+
+test "the report on the sample has its stale stretches, its crowd and its unseen story" {
+  tab = open_tab("/")
+  expect findings(tab, "stale") == [
+    "22:30–00:30 Nothing on the page changes for 2 h.",
+    "00:30–06:00 “Telescope finds water on a nearby world” leads for 5 h 30 min.",
+    "02:00–04:00 Nothing on the page changes for 2 h.",
+    "04:00–06:00 Nothing on the page changes for 2 h.",
+  ]
+  expect findings(tab, "crowded") == ["21:00–21:45 3 Weather stories share the page for 45 min."]
+  expect findings(tab, "unseen")
+    == ["Council backs night buses It's pushed off the page for as long as it's booked."]
+  expect tab.is_visible("The page is always full, and no unsuitable neighbors meet.")
+  expect tallies(tab) == ["4 stale stretches", "1 crowded stretch", "1 never seen"]
+  expect tab.texts(css(".mark")) == ["5 h 30 min", "2 h", "2 h", "2 h", "Weather"]
+}
+
+test "a finding, or its mark on the timeline, takes the clock to its start" {
+  tab = open_tab("/")
+  tab.click(css(".crowded .finding"))
+  expect clock(tab) == "21:00"
+  tab.click("04:00–06:00: Nothing on the page changes for 2 h.")
+  expect clock(tab) == "04:00"
+}
+
+test "a mark covers its finding's hours" {
+  tab = open_tab("/")
+  (row, mark) = (tab.bounding_box(css(".marks.crowded")), tab.bounding_box(css(".crowded .mark")))
+  expect (mark.x - row.x - row.width / 12.0).abs() < 1.0
+    and (mark.width - row.width / 16.0).abs() < 1.0
+}
+
+test "an unseen story leads to its booking, and pinning that clears the finding" {
+  tab = open_tab("/")
+  tab.click(css(".unseen .finding"))
+  expect tab.is_focused(bar("Council")) and clock(tab) == "22:30"
+  tab.click("Pin")
+  expect tab.is_visible("Every story reaches the page.")
+}
+
+test "an unseen story with no booking leads to its form" {
+  tab = open_tab("/")
+  tab.click(bar("Council"))
+  tab.click("Unbook")
+  expect findings(tab, "unseen")
+    == ["Council backs night buses It's neither booked nor in reserve."]
+  tab.click(css(".unseen .finding"))
+  expect tab.value("Headline") == "Council backs night buses"
+}
+
+test "the limits can be changed, and are remembered" {
+  tab = open_tab("/")
+  tab.type("Stale after one lead for", "6 h")
+  tab.type("or no change for", "3 h")
+  tab.type("Crowded at", "4 stories")
+  tab.reload()
+  expect tallies(tab) == ["1 never seen"]
+  tab.click(bar("Council"))
+  tab.click("Pin")
+  expect tallies(tab) == ["Nothing to report"]
+}
+
+test "the summary brings back the report" {
+  tab = open_tab("/")
+  tab.click(role(:tab, "Stories"))
+  expect not tab.is_visible("Crowded topics")
+  tab.click(css(".summary"))
+  expect tab.is_visible("Crowded topics")
+}
