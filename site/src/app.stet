@@ -5,6 +5,7 @@ import ./forms
 import ./views/booking_form { BookingForm }
 import ./views/gesture
 import ./views/panels { Panels }
+import ./views/running_order { LatestChange }
 import ./views/story_form { StoryForm }
 import ./views/preview { Preview }
 import ./views/timeline { Timeline }
@@ -19,7 +20,7 @@ view Page() {
     </header>
     <main>
       <div class="night"><Timeline/></div>
-      <aside><Preview/></aside>
+      <aside><Preview/><LatestChange/></aside>
       <Panels/>
     </main>
     match forms.open {

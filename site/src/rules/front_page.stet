@@ -14,6 +14,8 @@ pub data Slot { story: StoryId, booking: Booking? }
 
 pub data FrontPage { slots: [Slot?; position_count] }
 
+pub fn FrontPage.blank() -> FrontPage { FrontPage { slots: [none; position_count] } }
+
 pub fn lay_out(plan: Plan, minute: Minute) -> FrontPage {
   claim never panics
   claim keeps_the_rules(result, plan, minute)
@@ -32,7 +34,7 @@ pub fn lay_out(plan: Plan, minute: Minute) -> FrontPage {
 fn pinned_page(plan: Plan, minute: Minute) -> FrontPage {
   claim keeps_the_rules(result, plan, minute) and has_no_fillers(result)
 
-  var page = FrontPage { slots: [none; position_count] }
+  var page = FrontPage.blank()
   for _, booking in plan.bookings {
     invariant shows_only_what_was_asked_for(page, plan, minute)
     invariant every position: Position {

@@ -2,12 +2,14 @@
 import widgets/tabs
 import ./report_view { ReportView }
 import ./reserve_list { ReserveList }
+import ./running_order { RunningOrder }
 import ./story_table { StoryTable }
 
 pub table Panel | label: Str {
   report        | "Report"
   stories       | "Stories"
   reserve       | "Reserve list"
+  order         | "Running order"
 }
 
 var shown = Panel.report
@@ -33,6 +35,7 @@ pub view Panels() {
         :report => <ReportView/>
         :stories => <StoryTable/>
         :reserve => <ReserveList/>
+        :order => <RunningOrder/>
       }
     </tabs.Panel>
   </section>

@@ -1,0 +1,48 @@
+import ./clock { time_text }
+import ./helpers { Recipe, book, pin, write }
+import ./night { change_times, editions_of }
+
+fn told(plan: Plan) -> List<Text> {
+  running_order(plan, editions_of(plan)).flat_map(update => update.changes.map(change => {
+    "{time_text(update.minute)} {plan.story(change.story).headline} {change.event.text()}"
+  }))
+}
+
+test "each arrival, move and departure is told with its cause" {
+  var plan = Plan()
+  first = write(edit plan, "First", expiry: "03:00")
+  held = write(edit plan, "Held", embargo: "23:00")
+  book(edit plan, first, 0)
+  book(edit plan, held, 0, "22:00", "01:00")
+  expect told(plan) == [
+    "20:00 First takes the lead",
+    "23:00 Held takes the lead as its embargo lifts",
+    "23:00 First is pushed down to 2nd",
+    "01:00 First moves up to the lead",
+    "01:00 Held leaves as its booking ends",
+    "03:00 First expires",
+  ]
+}
+
+test "being pushed off is told apart from being kept from a neighbor" {
+  var plan = Plan()
+  (low, other, crash) =
+    (write(edit plan, "Low"), write(edit plan, "Other"), write(edit plan, "Crash"))
+  book(edit plan, low, 5)
+  book(edit plan, other, 5, "21:00", "22:00")
+  pin(edit plan, crash, 4, "23:00")
+  plan.set_unsuitable_neighbors(crash, [low])
+  expect told(plan).filter(line => line.contains("Low")) == [
+    "20:00 Low takes 6th",
+    "21:00 Low is pushed off the page",
+    "22:00 Low takes 6th",
+    "23:00 Low leaves, to avoid an unsuitable neighbor",
+  ]
+}
+
+test "the running order has an update for each change that a reader would notice" (recipe: Recipe) {
+  plan = recipe.plan()
+  editions = editions_of(plan)
+  times = running_order(plan, editions).map(update => Int(update.minute))
+  expect times.filter(minute => minute > 0) == change_times(editions)
+}
