@@ -1,9 +1,10 @@
 import icons { Icon }
 import widgets/toasts
 import widgets/tooltips
+import ./commands
 import ./forms
 import ./views/booking_form { BookingForm }
-import ./views/gesture
+import ./views/help { Help }
 import ./views/panels { Panels }
 import ./views/running_order { LatestChange }
 import ./views/story_form { StoryForm }
@@ -12,7 +13,7 @@ import ./views/timeline { Timeline }
 import ./views/toolbar { Toolbar }
 
 view Page() {
-  <div class="app" on.keydown.escape={gesture.cancel()}>
+  <div class="app" on.keydown={commands.press(event)}>
     <header class="top-bar">
       <h1><Icon name={icons.moon_star}/>"Front Page Overnight"</h1>
       <p>"Schedule the front page until morning, and see what readers will get."</p>
@@ -26,6 +27,7 @@ view Page() {
     match forms.open {
       some(:story(existing, draft)) => <StoryForm existing={existing} initial={draft}/>
       some(:booking(draft)) => <BookingForm initial={draft}/>
+      some(:help) => <Help/>
       none => {}
     }
     <toasts.ToastList/>

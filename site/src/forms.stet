@@ -1,4 +1,4 @@
-// Which form is open.
+// Which dialog is open.
 import ./desk
 import ./playhead
 import ./rules/booking { Position }
@@ -6,7 +6,7 @@ import ./rules/clock { Span, night_length, time_text }
 import ./rules/entry { BookingDraft, StoryDraft, draft_of }
 import ./rules/story { StoryId }
 
-pub type Form = story(existing: StoryId?, draft: StoryDraft) | booking(draft: BookingDraft)
+pub type Form = story(existing: StoryId?, draft: StoryDraft) | booking(draft: BookingDraft) | help
 
 pub var open: Form? = none
 
@@ -22,5 +22,7 @@ pub fn book(position: Position, span: Span) {
 pub fn book_at_playhead() {
   book(0, Span { from: playhead.minute, to: min(playhead.minute + 120, night_length) })
 }
+
+pub fn show_help() { @open = :help }
 
 pub fn close() { @open = none }

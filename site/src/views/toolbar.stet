@@ -23,6 +23,14 @@ pub view Toolbar() {
     >
       <Icon name={icons.redo_2}/>
     </button>
+    <button
+      class="ghost icon"
+      aria-label="How it works"
+      data-tip="How it works"
+      on.click={forms.show_help()}
+    >
+      <Icon name={icons.circle_question_mark}/>
+    </button>
     <button class="primary" on.click={forms.book_at_playhead()}>
       <Icon name={icons.plus}/>"Book a story"
     </button>

@@ -1,0 +1,60 @@
+// The keyboard's shortcuts.
+import widgets/shortcuts { Command }
+import ./desk
+import ./forms
+import ./playhead
+import ./selection
+import ./views/gesture
+
+pub type Action =
+  | play
+  | previous
+  | next
+  | book
+  | pin
+  | edit_story
+  | unbook
+  | undo
+  | redo
+  | escape
+  | help
+
+pub const all: List<Command<Action>> = [
+  Command { id: :play, label: "Play or pause", keys: "k" },
+  Command { id: :previous, label: "Previous change", keys: "j" },
+  Command { id: :next, label: "Next change", keys: "l" },
+  Command { id: :book, label: "Book a story", keys: "n" },
+  Command { id: :pin, label: "Pin or unpin the selected bar", keys: "p" },
+  Command { id: :edit_story, label: "Edit its story", keys: "e" },
+  Command { id: :unbook, label: "Unbook it", keys: "delete" },
+  Command { id: :escape, label: "Cancel a drag, or deselect", keys: "escape" },
+  Command { id: :undo, label: "Undo", keys: "mod+z" },
+  Command { id: :redo, label: "Redo", keys: "mod+shift+z" },
+  Command { id: :help, label: "How it works", keys: "?" },
+]
+
+var listener = shortcuts.Listener()
+
+pub fn press(key: KeyEvent) {
+  chosen = @listener.press(key, all) else return
+
+  // The plan mustn't change under a bar that's being held.
+  if gesture.is_dragging {
+    if chosen == :escape { gesture.cancel() }
+    return
+  }
+
+  match chosen {
+    :play => playhead.play_or_pause()
+    :previous => playhead.go_to_previous_change()
+    :next => playhead.go_to_next_change()
+    :book => forms.book_at_playhead()
+    :pin => selection.toggle_pin()
+    :edit_story => if selection.booking is some(booking) { forms.edit_story(booking.story) }
+    :unbook => selection.unbook()
+    :undo => desk.undo_change()
+    :redo => desk.redo_change()
+    :escape => selection.select(none)
+    :help => forms.show_help()
+  }
+}

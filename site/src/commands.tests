@@ -1,0 +1,56 @@
+import test_tabs { css, open_tab, role, wait }
+import ./views/helpers { bar, booked, clock, point_at }
+
+with test_tabs
+
+test "keys move the clock" {
+  tab = open_tab("/")
+  for key in ["l", "l", "j"] { tab.press(key) }
+  expect clock(tab) == "02:00"
+  tab.press("k")
+  wait(220ms)
+  tab.press("k")
+  expect clock(tab) == "02:05"
+}
+
+test "keys pin, unbook, undo and redo" {
+  tab = open_tab("/")
+  tab.press_in(bar("Council"), "enter")
+  tab.press("p")
+  tab.press("delete")
+  expect tab.count(bar("Council")) == 0
+  tab.press("ctrl+z")
+  expect booked(tab, "Council") == "6th, 22:30–01:00, pinned"
+  tab.press("ctrl+z")
+  tab.press("ctrl+shift+z")
+  expect booked(tab, "Council") == "6th, 22:30–01:00, pinned"
+}
+
+test "with nothing selected, or in a field, the keys leave the plan alone" {
+  tab = open_tab("/")
+  for key in ["p", "e", "delete"] { tab.press(key) }
+  tab.press_in(bar("Council"), "enter")
+  tab.press_in("Booked from", "delete")
+  tab.press("escape")
+  expect tab.is_disabled("Undo") and not tab.is_visible("Unbook") and tab.count(css("dialog")) == 0
+}
+
+test "Delete does nothing in the middle of a drag" {
+  tab = open_tab("/")
+  tab.resize(1440, 1000)
+  point_at(tab, 5, "23:00")
+  tab.pointer_down()
+  point_at(tab, 5, "22:00")
+  tab.press("delete")
+  tab.pointer_up()
+  expect booked(tab, "Council") == "6th, 21:30–00:00"
+}
+
+test "keys open the help and the forms, whose fields start empty" {
+  tab = open_tab("/")
+  tab.press("?")
+  expect tab.is_visible(role(:dialog, "How it works"))
+  tab.click("Close")
+  tab.press("n")
+  expect tab.value("Headline") == ""
+}

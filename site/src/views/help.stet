@@ -1,0 +1,29 @@
+import widgets/dialog
+import widgets/shortcuts
+import ../commands
+import ../forms
+
+pub view Help() {
+  <dialog.Dialog aria-label="How it works" on.close={forms.close()}>
+    <div class="stack">
+      <h2>"How the page is put together"</h2>
+      <ol>
+        <li>
+          <b>"Pins go first."</b>" A pinned story holds its position, and the others go round it."
+        </li>
+        <li>
+          <b>"Bookings come next, from the top."</b>
+          " When two want one position, the one that arrived last gets it, and pushes the other down."
+        </li>
+        <li><b>"The reserve list fills the holes,"</b>" in its own order."</li>
+      </ol>
+      <p>
+        "No story shows before its embargo, after its expiry, or twice at once. Unsuitable neighbors are never directly above or below each other, unless you pin both."
+      </p>
+      <h3>"Keys"</h3>
+      <p>"On a bar, the arrow keys move it, and Shift with Left or Right stretches it."</p>
+      <shortcuts.Sheet commands={commands.all}/>
+      <button on.click={forms.close()}>"Close"</button>
+    </div>
+  </dialog.Dialog>
+}
