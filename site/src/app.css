@@ -12,6 +12,7 @@ main {
   padding: 0 20px 40px;
 }
 
+.alert { margin: 0 20px 12px }
 .night { grid-area: night }
 aside { grid-area: aside; position: sticky; top: 12px; display: grid; gap: 16px }
 

@@ -2,6 +2,7 @@ import icons { Icon }
 import widgets/toasts
 import widgets/tooltips
 import ./commands
+import ./desk
 import ./forms
 import ./views/booking_form { BookingForm }
 import ./views/help { Help }
@@ -19,6 +20,9 @@ view Page() {
       <p>"Schedule the front page until morning, and see what readers will get."</p>
       <Toolbar/>
     </header>
+    if desk.is_save_unreadable {
+      <p class="alert warning" role="alert">"Your saved plan couldn't be read, so this is the sample night."</p>
+    }
     <main>
       <div class="night"><Timeline/></div>
       <aside><Preview/><LatestChange/></aside>

@@ -19,6 +19,8 @@ var history = undo.History<Plan>.new(max_steps: 200)
 live saved = storage.slot("plan", sample_plan(), on.outside_change: @history.clear())
 
 pub live saved_plan = @saved.value
+pub live is_save_unreadable = @saved.is_unreadable
+
 live tried_plan = if @trial is some(it) { with_trial(@saved_plan, it) } else { none }
 pub live is_trial_refused = @trial is not none and @tried_plan is none
 

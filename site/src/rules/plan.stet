@@ -5,12 +5,12 @@ import ./booking { Booking, BookingId }
 import ./story { Story, StoryId }
 
 pub type Plan {
-  pub readonly stories: Map<StoryId, Story> = Map(),
-  pub readonly bookings: Map<BookingId, Booking> = Map(),
+  pub readonly stories: Map<StoryId, Story>,
+  pub readonly bookings: Map<BookingId, Booking>,
   // The stories that fill holes, with the first choice first.
-  pub readonly reserve: List<StoryId> = [],
-  pub readonly unsuitable_pairs: List<(StoryId, StoryId)> = [],
-  next_id: Int = 1,
+  pub readonly reserve: List<StoryId>,
+  pub readonly unsuitable_pairs: List<(StoryId, StoryId)>,
+  next_id: Int,
 }
   // No pin stands in another's way, so every one of them can be honored.
   // allow(slow-guard): a night has dozens of bookings.
@@ -29,11 +29,14 @@ pub type Plan {
   claim every id, _ in @stories { Int(id) < @next_id }
   claim every id, _ in @bookings { Int(id) < @next_id }
 
+// No field has a default, or any JSON object at all would read as an empty plan.
 pub Plan is Json
 
 pub type Refusal = pin_in_the_way(pin: Booking) | no_such_story | no_such_booking
 
-pub fn Plan.new() -> Plan { Plan {} }
+pub fn Plan.new() -> Plan {
+  Plan { stories: Map(), bookings: Map(), reserve: [], unsuitable_pairs: [], next_id: 1 }
+}
 
 pub fn Plan.story(self, id: StoryId) -> read Story {
   @stories.get(id) else panic("the plan has no such story")

@@ -59,6 +59,20 @@
 .embargoed { justify-content: end }
 .wasted { width: 100% }
 
+.invitation {
+  position: absolute;
+  top: 50%;
+  left: 50%;
+  z-index: 1;
+  margin: 0;
+  padding: 10px 18px;
+  border: 1px solid var(--border);
+  border-radius: 99px;
+  background: var(--card);
+  translate: -50% -50%;
+  pointer-events: none;
+}
+
 .sketch {
   position: absolute;
   z-index: 2;

@@ -2,6 +2,7 @@
 import icons { Icon }
 import ../desk
 import ../forms
+import ./plan_menu { PlanMenu }
 
 pub view Toolbar() {
   <div class="toolbar">
@@ -31,6 +32,7 @@ pub view Toolbar() {
     >
       <Icon name={icons.circle_question_mark}/>
     </button>
+    <PlanMenu/>
     <button class="primary" on.click={forms.book_at_playhead()}>
       <Icon name={icons.plus}/>"Book a story"
     </button>

@@ -1,0 +1,65 @@
+// Ways to swap the whole plan for another. Each is one step, which Undo takes back.
+import browser
+import icons { Icon }
+import json
+import uploads
+import widgets/menus
+import widgets/toasts
+import ../desk
+import ../rules/plan { Plan }
+import ../rules/sample { sample_plan }
+
+// This is several hundred stories. Far more would be saved, and then stall the page at every visit.
+const max_file_size = 200_000
+
+pub view PlanMenu() {
+  <menus.Popover class="ghost" aria-label="Plan" popup_label="Plan">
+    view label() {
+      <Icon name={icons.folder_open}/> <span class="wide-only">"Plan"</span>
+    }
+    <div class="choices">
+      <button class="ghost" on.click={switch_to(Plan(), "Started an empty night.")}>
+        <Icon name={icons.file}/>"Start an empty night"
+      </button>
+      <button class="ghost" on.click={switch_to(sample_plan(), "Loaded the sample.")}>
+        <Icon name={icons.newspaper}/>"Load the sample night"
+      </button>
+      <button class="ghost" on.click={save_file()}>
+        <Icon name={icons.download}/>"Save to a file"
+      </button>
+      <uploads.FileButton
+        class="ghost"
+        accept=".json"
+        multiple={false}
+        on.files={for file in value { open_file(file) }}
+      >
+        <Icon name={icons.upload}/>"Open a file"
+      </uploads.FileButton>
+    </div>
+  </menus.Popover>
+}
+
+fn switch_to(next: Plan, notice: Str) {
+  menus.close_popover()
+  desk.change_or_warn(plan => plan = copy next)
+  toasts.show("{notice} Undo brings back the plan you had.")
+}
+
+fn save_file() {
+  menus.close_popover()
+  Files.download(File([json.encode(desk.saved_plan)], "front-page-plan.json"))
+}
+
+action open_file(file: File) {
+  queue if running
+
+  name = Files.name(file)
+  if Files.size(file) > max_file_size {
+    toasts.show("{name} is too large to be one night's plan.", kind: :error)
+  } else if await Files.read_text(file) is some(text)
+      and json.try_decode<Plan>(text) is some(opened) {
+    switch_to(opened, "Opened {name}.")
+  } else {
+    toasts.show("{name} isn't a plan that this page can read.", kind: :error)
+  }
+}

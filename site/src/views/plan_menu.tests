@@ -1,0 +1,72 @@
+import test_tabs { BrowserTab, css, open_tab, role, wait }
+import ./helpers { headlines, notices }
+
+with test_tabs
+
+fn choose(tab: BrowserTab, choice: Str) {
+  tab.click(role(:button, "Plan"))
+  tab.click(choice)
+}
+
+fn upload(tab: BrowserTab, name: Str, text: Str) {
+  tab.add_file(name, "application/json", text.bytes)
+  tab.click(role(:button, "Plan"))
+  tab.type(css("input[type=file]"), name)
+  wait(1s)
+}
+
+test "an empty night says what to do on every panel, and can be undone" {
+  tab = open_tab("/")
+  choose(tab, "Start an empty night")
+  expect headlines(tab)[0] == "Lead is empty" and tab.count(css(".bar, .ribbon")) == 0
+  expect tab.texts(css(".finding")) == ["20:00–08:00 6 positions are empty for 12 h."]
+  expect tab.is_visible("Drag across a row to book your first story.")
+  tab.click(role(:tab, "Stories"))
+  expect tab.is_visible("There are no stories here.")
+  tab.click(role(:tab, "Running order"))
+  expect tab.is_visible("Nothing reaches the page yet.") and tab.is_disabled("Download as text")
+  tab.click("Undo")
+  expect tab.count(css(".bar")) == 10
+}
+
+test "an empty night stays empty after a reload, until the sample is loaded" {
+  tab = open_tab("/")
+  choose(tab, "Start an empty night")
+  tab.reload()
+  expect tab.count(css(".bar")) == 0
+  choose(tab, "Load the sample night")
+  expect tab.count(css(".bar")) == 10
+}
+
+test "a plan that's saved to a file opens again" {
+  tab = open_tab("/")
+  before = headlines(tab)
+  choose(tab, "Save to a file")
+  choose(tab, "Start an empty night")
+  upload(tab, "tonight.json", tab.downloads()[0].text())
+  expect headlines(tab) == before
+}
+
+test "a file that's no plan, breaks a rule or is too large changes nothing" {
+  tab = open_tab("/")
+  choose(tab, "Save to a file")
+  saved = tab.downloads()[0].text()
+  files: List<(Text, Text)> = [
+    ("notes.json", "hello"),
+    ("other.json", `{"name":"another program's file"}`),
+    ("pins.json", saved.replace("false", "true")),
+    ("large.json", saved + " ".repeat(200_000)),
+  ]
+  for (name, text) in files {
+    upload(tab, name, text)
+    expect notices(tab).contains("{name} is") and tab.is_disabled("Undo")
+    tab.press("escape")
+  }
+}
+
+test "a damaged save is owned up to, and not passed off as the editor's plan" {
+  tab = open_tab("/")
+  tab.store(:local, "plan", "\{oops")
+  tab.reload()
+  expect tab.has_text(css(".alert"), "Your saved plan couldn't be read")
+}
