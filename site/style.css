@@ -5,7 +5,11 @@
 :root {
   --font-size: 14px;
   --font-serif: "Iowan Old Style", Charter, Georgia, "Liberation Serif", serif;
-  --paper: light-dark(#fffdf7, #22211f);
+  --background: light-dark(#fff, #171925);
+  --card: light-dark(#fff, #171925);
+  --popover: light-dark(#fff, #1f2130);
+  --border: light-dark(#e4e0d8, #2c2f42);
+  --paper: light-dark(#fffdf7, #1f2130);
   --stale: light-dark(#c58a12, #e0a93a);
   --crowded: light-dark(#7c4fd0, #a888f0);
   --playhead: light-dark(#1d2150, #ffe9a0);
@@ -46,21 +50,36 @@ html, body { background: light-dark(#f3f0e8, #0e0f16) }
 .chart-heading h2 { margin: 0; color: var(--foreground); font-size: 0.95rem; white-space: nowrap }
 .chart-heading p { margin: 0 }
 
+@media (max-width: 780px) {
+  .chart-heading { position: sticky; left: 12px; flex-direction: column; gap: 0; width: calc(100vw - 46px); margin-left: calc(12px - var(--gutter)) }
+}
+
 .hour-lines {
   background: linear-gradient(90deg, var(--border) 1px, transparent 1px) 0 0 / calc(100% / 12) 100%;
   box-shadow: 1px 0 var(--border);
 }
 
+/* A row's name stays in sight when a narrow screen scrolls the charts sideways. */
 .row-name {
-  position: absolute;
-  right: calc(100% + 10px);
+  position: sticky;
+  left: 0;
+  z-index: 3;
+  display: block;
+  width: var(--gutter);
+  height: 100%;
+  margin-left: calc(-1 * var(--gutter));
+  padding-right: 10px;
+  background: var(--card);
   color: var(--muted-foreground);
   font-size: 0.8rem;
   font-weight: 600;
-  line-height: 24px;
+  line-height: 34px;
+  text-align: end;
   pointer-events: none;
 }
 
+.plan-menu { --popover-width: 15rem; padding: 6px }
+dialog form { gap: 14px }
 .time-field { width: 5em; text-align: center; font-variant-numeric: tabular-nums }
 .three-fields { display: grid; grid-template-columns: repeat(3, minmax(0, 1fr)); gap: 12px }
 

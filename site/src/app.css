@@ -17,7 +17,7 @@ main {
 aside { grid-area: aside; position: sticky; top: 12px; display: grid; gap: 16px }
 
 @media (max-width: 1100px) {
-  .top-bar { padding: 0 12px }
+  .top-bar { flex-wrap: wrap; gap: 4px 16px; padding: 8px 12px }
   .top-bar p { display: none }
   main { grid-template: "night" "aside" "panels" / minmax(0, 1fr); padding-inline: 10px }
   aside { position: static; grid-template-columns: repeat(auto-fit, minmax(min(320px, 100%), 1fr)); align-items: start }

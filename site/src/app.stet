@@ -21,7 +21,9 @@ view Page() {
       <Toolbar/>
     </header>
     if desk.is_save_unreadable {
-      <p class="alert warning" role="alert">"Your saved plan couldn't be read, so this is the sample night."</p>
+      <p class="alert warning" role="alert">
+        "Your saved plan couldn't be read, so this is the sample night."
+      </p>
     }
     <main>
       <div class="night"><Timeline/></div>

@@ -33,10 +33,13 @@ pub const all: List<Command<Action>> = [
   Command { id: :help, label: "How it works", keys: "?" },
 ]
 
+// The key that a Mac calls Delete is Backspace. The help leaves it out.
+const mac_delete = Command<Action> { id: :unbook, label: "Unbook it", keys: "backspace" }
+
 var listener = shortcuts.Listener()
 
 pub fn press(key: KeyEvent) {
-  chosen = @listener.press(key, all) else return
+  chosen = @listener.press(key, all + [mac_delete]) else return
 
   // The plan mustn't change under a bar that's being held.
   if gesture.is_dragging {

@@ -1,4 +1,5 @@
 .flow-chart { position: relative; cursor: ew-resize; user-select: none }
+.position { margin: 0 }
 .flow-chart > svg { position: absolute; inset: 0; width: 100%; height: 100% }
 
 .ribbon, path { transition: opacity 0.15s }
@@ -34,7 +35,7 @@ path { fill: var(--topic); opacity: 0.5 }
 .dimmed { opacity: 0.25; transition-delay: 0.3s }
 path.dimmed { opacity: 0.1 }
 
-.legend { display: flex; gap: 14px; margin: 0; padding: 0; list-style: none }
+.legend { display: flex; flex-wrap: wrap; gap: 0 12px; margin: 0; padding: 0; list-style: none }
 .legend li { display: flex; gap: 5px; align-items: center; margin: 0 }
 .legend i { width: 18px; height: 10px; border-radius: 3px; background: light-dark(#5c6070, #8d91a3) }
 .legend i.pushed { background: light-dark(#cfd1da, #4a4d5a) }

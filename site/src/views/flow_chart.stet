@@ -45,7 +45,9 @@ pub view FlowChart() {
     on.pointercancel={@is_scrubbing = false}
   >
     for position in 0..position_count {
-      <span class="row-name" style.top="{top_of(position)}px">{position_name(position)}</span>
+      <p class="position" style.height="{row_height}px">
+        <span class="row-name">{position_name(position)}</span>
+      </p>
     }
     <svg viewBox="0 0 {night_length} {chart_height}" preserveAspectRatio="none" aria-hidden="true">
       for i, (from, to) in @moves key i { <Bend from={from} to={to}/> }

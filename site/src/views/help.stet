@@ -1,3 +1,5 @@
+// The rules in the editor's words, and the keys.
+import icons { Icon }
 import widgets/dialog
 import widgets/shortcuts
 import ../commands
@@ -6,7 +8,12 @@ import ../forms
 pub view Help() {
   <dialog.Dialog aria-label="How it works" on.close={forms.close()}>
     <div class="stack">
-      <h2>"How the page is put together"</h2>
+      <header class="row">
+        <h2>"How the page is put together"</h2>
+        <button class="ghost icon end" aria-label="Close" on.click={forms.close()}>
+          <Icon name={icons.x}/>
+        </button>
+      </header>
       <ol>
         <li>
           <b>"Pins go first."</b>" A pinned story holds its position, and the others go round it."
@@ -23,7 +30,6 @@ pub view Help() {
       <h3>"Keys"</h3>
       <p>"On a bar, the arrow keys move it, and Shift with Left or Right stretches it."</p>
       <shortcuts.Sheet commands={commands.all}/>
-      <button on.click={forms.close()}>"Close"</button>
     </div>
   </dialog.Dialog>
 }

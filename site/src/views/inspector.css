@@ -9,6 +9,9 @@
   outline: none;
 }
 
+/* In a short window, a selected booking's fields stay in sight. */
+.inspector:has(strong) { position: sticky; bottom: 0; border-radius: 0 0 10px 10px; background: var(--card) }
+
 p { margin: 0 }
 select { width: auto }
 .hours { display: flex; gap: 6px; align-items: center }

@@ -8,14 +8,15 @@ import widgets/toasts
 import ../desk
 import ../rules/plan { Plan }
 import ../rules/sample { sample_plan }
+import ../selection
 
 // This is several hundred stories. Far more would be saved, and then stall the page at every visit.
 const max_file_size = 200_000
 
 pub view PlanMenu() {
-  <menus.Popover class="ghost" aria-label="Plan" popup_label="Plan">
+  <menus.Popover class="ghost" popup_label="Plan" popup_class="plan-menu">
     view label() {
-      <Icon name={icons.folder_open}/> <span class="wide-only">"Plan"</span>
+      <Icon name={icons.folder_open}/> "Plan"
     }
     <div class="choices">
       <button class="ghost" on.click={switch_to(Plan(), "Started an empty night.")}>
@@ -41,6 +42,7 @@ pub view PlanMenu() {
 
 fn switch_to(next: Plan, notice: Str) {
   menus.close_popover()
+  selection.select(none)
   desk.change_or_warn(plan => plan = copy next)
   toasts.show("{notice} Undo brings back the plan you had.")
 }

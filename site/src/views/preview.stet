@@ -15,6 +15,16 @@ pub view Preview() {
       <h2>"The Meridian"</h2>
       <span class="time">{time_text(playhead.minute)}</span>
     </header>
+    // On a narrow screen the timeline's clock is out of sight from here.
+    <input
+      type="range"
+      aria-label="Preview time"
+      aria-valuetext={time_text(playhead.minute)}
+      min="0"
+      max={playhead.last_minute}
+      value={Int(playhead.minute)}
+      on.input={playhead.go_to(value)}
+    />
     <ol>
       for position in 0..position_count key place_key(playhead.page, position) {
         <li data-position={position}>

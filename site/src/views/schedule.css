@@ -1,7 +1,6 @@
 .schedule { position: relative; cursor: crosshair; user-select: none }
 .track { position: absolute; inset-inline: 0; border-top: 1px solid var(--border) }
 .track:nth-child(odd) { background: light-dark(#00000006, #ffffff06) }
-.row-name { top: 4px }
 
 .bar {
   position: absolute;

@@ -29,7 +29,9 @@ pub view Schedule() {
       </div>
     }
     for bar in gesture.board.bars { <BookingBar bar={bar}/> }
-    if gesture.board.bars.is_empty() { <p class="invitation">"Drag across a row to book your first story."</p> }
+    if gesture.board.bars.is_empty() {
+      <p class="invitation">"Drag across a row to book your first story."</p>
+    }
     if gesture.sketch is some(sketch) {
       <div
         class="sketch"

@@ -22,11 +22,11 @@ Row is fields.Fields
 
 const columns = [
   data_table.column("headline", "Story"),
-  data_table.column("topic", "Topic"),
-  data_table.column("embargo", "Embargo", numeric: true, searchable: false),
-  data_table.column("expiry", "Expiry", numeric: true, searchable: false),
-  data_table.column("seen", "On the page", numeric: true, searchable: false),
-  data_table.column("led", "As the lead", numeric: true, searchable: false),
+  data_table.column("topic", "Topic", width: 110),
+  data_table.column("embargo", "Embargo", width: 100, numeric: true, searchable: false),
+  data_table.column("expiry", "Expiry", width: 90, numeric: true, searchable: false),
+  data_table.column("seen", "On the page", width: 125, numeric: true, searchable: false),
+  data_table.column("led", "As the lead", width: 120, numeric: true, searchable: false),
 ]
 
 pub view StoryTable() {

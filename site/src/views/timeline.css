@@ -1,12 +1,12 @@
 .timeline { border: 1px solid var(--border); border-radius: 10px; background: var(--card) }
 
-header { display: flex; flex-wrap: wrap; gap: 8px 16px; align-items: center; justify-content: space-between; padding: 10px 16px 4px }
+header { display: flex; flex-wrap: wrap; gap: 2px 16px; align-items: center; justify-content: space-between; padding: 8px 16px 2px }
 
 .transport { display: flex; gap: 4px; align-items: center }
 .clock { width: 3em; margin: 0; font-size: 2rem; font-weight: 700; line-height: 1; font-variant-numeric: tabular-nums }
 .play { min-width: 10.2em }
 
-.scroller { overflow-x: auto }
+.scroller { overflow-x: auto; isolation: isolate }
 
 /* Each chart leaves the gutter for its rows' names, so that their hours line up. */
 .charts { --gutter: 76px; position: relative; min-width: 760px; padding: 6px 16px 12px var(--gutter) }

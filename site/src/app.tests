@@ -1,0 +1,36 @@
+import test_tabs { css, open_tab, role }
+import ./views/helpers { bar, clock }
+
+with test_tabs
+
+test "every panel and form fits a phone, where the preview has a clock of its own" {
+  tab = open_tab("/")
+  tab.resize(360, 740)
+  tab.click(bar("Live"))
+  for panel in ["Stories", "Reserve list", "Running order", "Report"] {
+    tab.click(role(:tab, panel))
+    expect not tab.overflows_horizontally(css("html"))
+  }
+
+  tab.type("Preview time", "90")
+  expect clock(tab) == "21:30"
+  tab.click("Book a story")
+  expect not tab.overflows_horizontally(css("dialog"))
+}
+
+test "a very long headline doesn't widen the page" {
+  tab = open_tab("/")
+  tab.resize(360, 740)
+  tab.click("Book a story")
+  tab.type("Headline", "Llanfairpwllgwyngyll".repeat(12))
+  tab.click("Book it")
+  for panel in ["Stories", "Running order"] {
+    tab.click(role(:tab, panel))
+    expect not tab.overflows_horizontally(css("html"))
+  }
+}
+
+test "clicking and typing at random never breaks the page" {
+  set_time_limit(120s)
+  open_tab("/").run_random_steps(120)
+}
