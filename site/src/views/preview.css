@@ -19,10 +19,10 @@ header span { color: var(--muted-foreground); font-size: 0.72rem; letter-spacing
 header .time { text-align: end; font-variant-numeric: tabular-nums }
 h2 { margin: 0; font: 700 1.7rem/1.1 var(--font-serif); letter-spacing: -0.02em }
 
-input { width: 100%; margin: 10px 0 0 }
+.slider { width: 100%; margin: 10px 0 0 }
 
 @media (min-width: 1101px) {
-  input { display: none }
+  .slider { display: none }
 }
 
 ol {

@@ -6,6 +6,7 @@ import ../rules/booking { Position, position_count, position_name }
 import ../rules/clock { time_text }
 import ../rules/front_page { FrontPage, Slot }
 import ../rules/night { standing }
+import ./clock_slider { ClockSlider }
 import ./topics { Picture }
 
 pub view Preview() {
@@ -16,15 +17,7 @@ pub view Preview() {
       <span class="time">{time_text(playhead.minute)}</span>
     </header>
     // On a narrow screen the timeline's clock is out of sight from here.
-    <input
-      type="range"
-      aria-label="Preview time"
-      aria-valuetext={time_text(playhead.minute)}
-      min="0"
-      max={playhead.last_minute}
-      value={Int(playhead.minute)}
-      on.input={playhead.go_to(value)}
-    />
+    <ClockSlider class="slider" aria-label="Preview time"/>
     <ol>
       for position in 0..position_count key place_key(playhead.page, position) {
         <li data-position={position}>

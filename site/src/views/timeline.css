@@ -28,7 +28,7 @@ header { display: flex; flex-wrap: wrap; gap: 2px 16px; align-items: center; jus
 .ruler span + span { border-left: 1px solid #fff3 }
 
 /* The slider overhangs by half its thumb, so that the thumb's center is on the minute. */
-.ruler input {
+.slider {
   position: absolute;
   top: 0;
   left: -10px;
@@ -41,10 +41,10 @@ header { display: flex; flex-wrap: wrap; gap: 2px 16px; align-items: center; jus
   cursor: ew-resize;
 }
 
-.ruler input::-webkit-slider-runnable-track { height: 20px; background: none }
-.ruler input::-moz-range-track { background: none }
+.slider::-webkit-slider-runnable-track { height: 20px; background: none }
+.slider::-moz-range-track { background: none }
 
-.ruler input::-webkit-slider-thumb {
+.slider::-webkit-slider-thumb {
   width: 20px;
   height: 20px;
   margin: 0;
@@ -55,7 +55,7 @@ header { display: flex; flex-wrap: wrap; gap: 2px 16px; align-items: center; jus
   appearance: none;
 }
 
-.ruler input::-moz-range-thumb {
+.slider::-moz-range-thumb {
   width: 20px;
   height: 20px;
   border: 0;

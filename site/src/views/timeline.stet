@@ -3,6 +3,7 @@ import icons { Icon }
 import ../playhead
 import ../rules/clock { night_length, time_text }
 import ./axis { percent }
+import ./clock_slider { ClockSlider }
 import ./flow_chart { FlowChart }
 import ./inspector { Inspector }
 import ./report_marks { ReportMarks, ReportSummary }
@@ -57,14 +58,6 @@ view Transport() {
 view Ruler() {
   <div class="ruler">
     for minute in 0..night_length by 60 { <span aria-hidden="true">{time_text(minute)}</span> }
-    <input
-      type="range"
-      aria-label="Clock"
-      aria-valuetext={time_text(playhead.minute)}
-      min="0"
-      max={playhead.last_minute}
-      value={Int(playhead.minute)}
-      on.input={playhead.go_to(value)}
-    />
+    <ClockSlider class="slider" aria-label="Clock"/>
   </div>
 }
