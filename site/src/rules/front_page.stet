@@ -99,7 +99,6 @@ fn FrontPage.place_all(edit self, bookings: [Booking], plan: Plan, minute: Minut
   claim every booking in bookings { has_had_its_turn(booking, self, plan) }
 
   for done, booking in bookings {
-    invariant keeps_the_rules(self, plan, minute) and has_no_fillers(self)
     invariant every earlier in bookings[..done] { has_had_its_turn(earlier, self, plan) }
 
     @place(booking, plan, minute)

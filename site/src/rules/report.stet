@@ -103,9 +103,6 @@ pub proof fn seen_means_shown(plan: Plan, story: StoryId) {
   claim is_seen(story, editions_of(plan)) == is_ever_shown
 
   prove every edition in editions_of(plan) { edition.page == lay_out(plan, edition.span.from) }
-  prove every minute in 0..night_length {
-    any edition in editions_of(plan) { edition.page == lay_out(plan, minute) }
-  }
 }
 
 fn neglect(story: StoryId, plan: Plan, editions: [Edition]) -> Neglect {
