@@ -31,9 +31,9 @@ pub live runs = runs_of(@editions)
 pub live can_undo = @history.can_undo()
 pub live can_redo = @history.can_redo()
 
-fn with_trial(take tried: Plan, change: Trial) -> Plan? {
-  var changed = tried
-  changed.rebook(change.id, change.booking) catch _ { return none }
+fn with_trial(before: Plan, tried: Trial) -> Plan? {
+  var changed = copy before
+  changed.rebook(tried.id, tried.booking) catch _ { return none }
   changed
 }
 

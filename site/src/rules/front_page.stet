@@ -77,14 +77,14 @@ spec fn is_waiting(booking: Booking, plan: Plan, minute: Minute) -> Bool {
   plan.bookings.values().has(booking) and not booking.is_pinned and is_due(booking, plan, minute)
 }
 
-// The lowest goes first: the booking for the higher position, then the one that reached the page
+// The lowest goes first: the booking for the higher position, then the one that became due
 // last, so that a new lead displaces the old one, and then the story that was written last.
 pub fn precedence(booking: Booking, plan: Plan) -> (Int, Int, Int) {
   arrival = max(booking.span.from, plan.story(booking.story).embargo)
   (booking.position, -arrival, -Int(booking.story))
 }
 
-pub fn is_running(booking: Booking, plan: Plan, minute: Minute) -> Bool {
+fn is_running(booking: Booking, plan: Plan, minute: Minute) -> Bool {
   booking.span.has(minute) and may_show(booking.story, plan, minute)
 }
 
@@ -142,12 +142,7 @@ fn FrontPage.accepts(self, story: StoryId, position: Position, plan: Plan, minut
     and not @has_unsuitable_neighbor(story, position, plan)
 }
 
-pub fn FrontPage.has_unsuitable_neighbor(
-  self,
-  story: StoryId,
-  position: Position,
-  plan: Plan,
-) -> Bool {
+fn FrontPage.has_unsuitable_neighbor(self, story: StoryId, position: Position, plan: Plan) -> Bool {
   (@story_at(position - 1) is some(above) and plan.are_unsuitable(above, story))
     or (@story_at(position + 1) is some(below) and plan.are_unsuitable(story, below))
 }

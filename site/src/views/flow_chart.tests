@@ -1,5 +1,5 @@
 import test_tabs { css, open_tab }
-import ./helpers { clock, ribbons }
+import ./helpers { bar, clock, ribbons }
 
 with test_tabs
 
@@ -41,5 +41,13 @@ test "pointing at a story dims the others" {
   tab.hover(css(".ribbon.pinned"))
   expect tab.texts(css(".ribbon:not(.dimmed)")) == ["Live: floods and road closures"]
   tab.hover(css("h1"))
+  expect tab.count(css(".dimmed")) == 0
+}
+
+test "nothing stays dimmed once the bar under the pointer is unbooked" {
+  tab = open_tab("/")
+  tab.click(bar("Council"))
+  expect tab.count(css(".dimmed")) > 0
+  tab.press("delete")
   expect tab.count(css(".dimmed")) == 0
 }

@@ -81,3 +81,18 @@ test "the arrow keys move a bar, which keeps the focus, and stretch it with Shif
   expect booked(tab, "Council") == "4th, 22:35–01:10"
   expect tab.is_focused(bar("Council"))
 }
+
+test "a bar that another tab unbooks in the middle of a drag stays unbooked" {
+  (tab, other) = (open_wide(), open_wide())
+  hold(tab, 5, "23:00")
+  point_at(tab, 0, "22:00")
+  other.press_in(bar("Council"), "enter")
+  other.click("Unbook")
+  wait(1s)
+  tab.pointer_up()
+  expect tab.count(bar("Council")) == 0 and ribbons(tab, "Council backs night buses") == []
+
+  // The drag is over, so the keys work again.
+  tab.press_in(bar("Rovers"), "down")
+  expect booked(tab, "Rovers") == "5th, 21:45–07:00"
+}
