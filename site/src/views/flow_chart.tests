@@ -1,5 +1,5 @@
 import test_tabs { css, open_tab }
-import ./helpers { bar, clock, ribbons }
+import ./helpers { bar, clock, drawn_over, ribbons }
 
 with test_tabs
 
@@ -50,4 +50,10 @@ test "nothing stays dimmed once the bar under the pointer is unbooked" {
   expect tab.count(css(".dimmed")) > 0
   tab.press("delete")
   expect tab.count(css(".dimmed")) == 0
+}
+
+test "a ribbon gives up eight minutes to a bend, and only at the end that has one" {
+  tab = open_tab("/")
+  expect drawn_over(tab, css(".ribbon.as_booked[aria-label^=Storm]")) == "20:00–22:22"
+  expect drawn_over(tab, css(".ribbon.pushed[aria-label^=Budget]")) == "00:38–04:00"
 }

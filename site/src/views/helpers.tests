@@ -1,5 +1,6 @@
 // Steps and questions that the page tests share.
 import test_tabs { BrowserTab, css }
+import ../rules/clock { time_text }
 import ../rules/helpers { at }
 
 pub fn scrub_to(tab: BrowserTab, time: Str) { tab.type("Clock", "{at(time)}") }
@@ -35,4 +36,14 @@ pub fn point_at(tab: BrowserTab, position: Int, time: Str) {
     schedule.width * F64(at(time)) / 720.0,
     track.y - schedule.y + 15.0,
   )
+}
+
+// The hours that an element covers on the timeline, measured from where it's drawn.
+pub fn drawn_over(tab: BrowserTab, target: Str) -> Text {
+  (night, box) = (tab.bounding_box(css(".schedule")), tab.bounding_box(target))
+  ends = [box.x, box.x + box.width].map(x => {
+    time_text(((x - night.x) / night.width * 720.0).round().to_int_clamped(0, 720))
+  })
+
+  ends.join("–")
 }

@@ -1,5 +1,5 @@
 import test_tabs { BrowserTab, css, open_tab, wait }
-import ./helpers { bar, booked, headlines, notices, ribbons }
+import ./helpers { bar, booked, drawn_over, headlines, notices, ribbons }
 
 with test_tabs
 
@@ -82,4 +82,12 @@ test "with no room to save, the page says so and keeps the change" {
   tab.click("Pin")
   expect booked(tab, "Council") == "6th, 22:30–01:00, pinned"
   expect tab.screen().contains("couldn't")
+}
+
+test "the hatching, the bar and the playhead are drawn at their own times" {
+  tab = open_tab("/")
+  expect drawn_over(tab, bar("Storm")) == "20:00–03:00"
+  expect drawn_over(tab, css(".expired")) == "02:00–03:00"
+  expect drawn_over(tab, css("[data-topic=science] > .embargoed")) == "23:30–00:30"
+  expect tab.attribute(css(".playhead"), "style") is some(style) and style.contains("37.5%")
 }

@@ -75,3 +75,17 @@ test "the summary brings back the report" {
   tab.click(css(".summary"))
   expect tab.is_visible("Crowded topics")
 }
+
+test "unsuitable neighbors that are both pinned stay together, and are reported" {
+  tab = open_tab("/")
+  tab.click(bar("Ferry"))
+  tab.click("Pin")
+  tab.click("Book a story")
+  tab.type("Story", "Ten dream cruises for spring")
+  tab.click("Pin it, so that it's never pushed")
+  tab.click("Book it")
+  expect findings(tab, "flaws") == [
+    "00:30–02:30 “Ten dream cruises for spring” is pinned right above “Ferry runs aground with 200 on board”, an unsuitable neighbor.",
+  ]
+  expect tallies(tab).has("1 hole or clash")
+}
