@@ -152,7 +152,11 @@ pub fn FrontPage.story_at(self, position: Int) -> StoryId? {
   @slots[try Position.of(position)]?.story
 }
 
-pub fn FrontPage.has(self, story: StoryId) -> Bool { @slots.any(slot => slot?.story == story) }
+pub fn FrontPage.has(self, story: StoryId) -> Bool {
+  claim result == any position: Position { shows(self, position, story) }
+
+  @slots.any(slot => slot?.story == story)
+}
 
 pub fn FrontPage.position_of(self, story: StoryId) -> Position? {
   for position in 0..position_count {
