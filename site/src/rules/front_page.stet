@@ -5,7 +5,7 @@ import ./clock { Minute }
 import ./plan { Plan }
 import ./promises {
   keeps_the_rules, has_had_its_turn, is_filled_if_possible, is_due, only_adds, holds_a_pin, shows,
-  shows_only_what_was_asked_for,
+  shows_only_what_was_asked_for, goes_before,
 }
 import ./story { StoryId }
 
@@ -32,15 +32,12 @@ pub fn lay_out(plan: Plan, minute: Minute) -> FrontPage {
 }
 
 fn pinned_page(plan: Plan, minute: Minute) -> FrontPage {
-  claim keeps_the_rules(result, plan, minute) and has_no_fillers(result)
+  claim keeps_the_rules(result, plan, minute) and has_only_pins(result)
 
   var page = FrontPage.blank()
   for _, booking in plan.bookings {
     invariant shows_only_what_was_asked_for(page, plan, minute)
-    invariant every position: Position {
-      page.slots[position] is none or holds_a_pin(page, position)
-    }
-
+    invariant has_only_pins(page)
     invariant every id, pin in plan.bookings {
       if not _rest.has(id) and pin.is_pinned and is_due(pin, plan, minute) {
         shows(page, pin.position, pin.story)
@@ -55,14 +52,30 @@ fn pinned_page(plan: Plan, minute: Minute) -> FrontPage {
   page
 }
 
-spec fn has_no_fillers(page: FrontPage) -> Bool {
+spec fn has_only_pins(page: FrontPage) -> Bool {
+  every position: Position { page.slots[position] is none or holds_a_pin(page, position) }
+}
+
+// The page has only pins, and bookings that have had their turn and needn't wait for `next`.
+spec fn is_ready_for(next: Booking, page: FrontPage, plan: Plan) -> Bool {
   every position: Position {
-    if page.slots[position] is some(slot) { slot.booking is not none }
+    if page.slots[position] is some(slot) {
+      slot.booking is some(holder)
+        and not goes_before(next, holder, plan)
+        and (holder.is_pinned or has_had_its_turn(holder, page, plan))
+    }
+  }
+}
+
+spec fn is_in_order(bookings: [Booking], plan: Plan) -> Bool {
+  every later in 0..bookings.size {
+    every earlier in 0..later { not goes_before(bookings[later], bookings[earlier], plan) }
   }
 }
 
 // The bookings that want a place at this minute and aren't pinned, in the order that they get one.
 fn queue(plan: Plan, minute: Minute) -> List<Booking> {
+  claim is_in_order(result, plan)
   claim every booking in result { is_waiting(booking, plan, minute) }
   claim every _, booking in plan.bookings {
     if not booking.is_pinned and is_due(booking, plan, minute) { result.has(booking) }
@@ -93,13 +106,15 @@ fn may_show(id: StoryId, plan: Plan, minute: Minute) -> Bool {
 }
 
 fn FrontPage.place_all(edit self, bookings: [Booking], plan: Plan, minute: Minute) {
-  proved require keeps_the_rules(self, plan, minute) and has_no_fillers(self)
+  proved require keeps_the_rules(self, plan, minute) and has_only_pins(self)
+  proved require is_in_order(bookings, plan)
   proved require every booking in bookings { is_waiting(booking, plan, minute) }
   claim keeps_the_rules(self, plan, minute)
   claim every booking in bookings { has_had_its_turn(booking, self, plan) }
 
   for done, booking in bookings {
     invariant every earlier in bookings[..done] { has_had_its_turn(earlier, self, plan) }
+    invariant done == bookings.size or is_ready_for(bookings[done], self, plan)
 
     @place(booking, plan, minute)
   }
@@ -107,10 +122,10 @@ fn FrontPage.place_all(edit self, bookings: [Booking], plan: Plan, minute: Minut
 
 // Gives a booking its own position, or else the first one below that will take it.
 fn FrontPage.place(edit self, booking: Booking, plan: Plan, minute: Minute) {
-  proved require keeps_the_rules(self, plan, minute) and has_no_fillers(self)
+  proved require keeps_the_rules(self, plan, minute) and is_ready_for(booking, self, plan)
   proved require is_waiting(booking, plan, minute)
-  claim keeps_the_rules(self, plan, minute) and has_no_fillers(self) and only_adds(old self, self)
-  claim has_had_its_turn(booking, self, plan)
+  claim keeps_the_rules(self, plan, minute) and only_adds(old self, self)
+  claim has_had_its_turn(booking, self, plan) and is_ready_for(booking, self, plan)
 
   for position in booking.position..position_count {
     if @accepts(booking.story, position, plan, minute) {

@@ -104,6 +104,33 @@ test "a story goes further down than an unsuitable neighbor, and a filler goes b
   expect shown(plan, "20:00") == "A Spare B C D E"
 }
 
+test "a booking keeps its place when a filler is its unsuitable neighbor" {
+  var plan = Plan()
+  (crash, deals) = (write(edit plan, "Crash"), write(edit plan, "Deals"))
+  book(edit plan, crash, 5)
+  plan.set_reserved(deals, true)
+  plan.set_unsuitable_neighbors(crash, [deals])
+  for position in 0..4 {
+    other = write(edit plan, "{position}")
+    book(edit plan, other, position)
+  }
+
+  expect shown(plan, "20:00") == "0 1 2 3 - Crash"
+}
+
+test "a weaker booking takes the position that a stronger one was kept out of, if it may" {
+  var plan = Plan()
+  (crash, deals) = (write(edit plan, "Crash"), write(edit plan, "Deals"))
+  weak = write(edit plan, "Weak")
+  book(edit plan, crash, 0, "21:00")
+  book(edit plan, deals, 0)
+  book(edit plan, weak, 1)
+  plan.set_unsuitable_neighbors(deals, [crash])
+  expect shown(plan, "21:00") == "Crash Weak Deals - - -"
+  plan.set_unsuitable_neighbors(deals, [crash, weak])
+  expect shown(plan, "21:00") == "Crash - Deals - Weak -"
+}
+
 test "a filler isn't put above or below an unsuitable neighbor" {
   var plan = Plan()
   (crash, deals) = (write(edit plan, "Crash"), write(edit plan, "Deals"))
@@ -154,5 +181,56 @@ test "the order of the page matches a plain model" (recipe: Recipe) {
   plan = Recipe { ..recipe, marks: [] }.plan()
   for minute in 0..720 by 30 {
     expect lay_out(plan, minute).slots.map(slot => slot?.story) == modeled(plan, minute)
+  }
+}
+
+// A plain model for any plan. Each story in turn tries a position, and stays if the whole page is
+// still allowed.
+fn modeled_with_marks(plan: Plan, minute: Int) -> List<StoryId?> {
+  in_date =
+    plan.stories.keys().filter(id => plan.story(id).embargo <= minute < plan.story(id).expiry)
+  due = plan.bookings.values()
+    .filter(it => in_date.has(it.story) and it.span.from <= minute < it.span.to)
+  pins = List.filled_by(
+    6,
+    position => due.first_where(it => it.is_pinned and it.position == position)?.story,
+  )
+
+  var tries = List<(StoryId, Int)>()
+  for asked in 0..6 {
+    oldest_first = due
+      .filter(it => it.position == asked)
+      .sorted_by(it => (max(it.span.from, plan.story(it.story).embargo), Int(it.story)))
+    for booking in reverse oldest_first {
+      for position in asked..6 { tries.push((booking.story, position)) }
+    }
+  }
+
+  for position in 0..6 {
+    for story in plan.reserve {
+      if in_date.has(story) { tries.push((story, position)) }
+    }
+  }
+
+  var page = copy pins
+  for (story, position) in tries {
+    if page[position] is not none or page.has(story) { continue }
+    page[position] = story
+    if clashes(page, plan) > clashes(pins, plan) { page[position] = none }
+  }
+
+  page
+}
+
+fn clashes(page: [StoryId?], plan: Plan) -> Int {
+  plan.unsuitable_pairs.count(((one, other)) => {
+    page.find(one) is some(here) and page.find(other) is some(there) and (here - there).abs() == 1
+  })
+}
+
+test "with unsuitable neighbors too, the page matches a plain model" (recipe: Recipe) {
+  plan = recipe.plan()
+  for minute in 0..720 by 30 {
+    expect lay_out(plan, minute).lineup() == modeled_with_marks(plan, minute)
   }
 }

@@ -30,7 +30,9 @@ spec fn shows_nothing_twice(page: FrontPage) -> Bool {
 
 spec fn keeps_pins_in_place(page: FrontPage, plan: Plan, minute: Minute) -> Bool {
   every _, pin in plan.bookings {
-    if pin.is_pinned and is_due(pin, plan, minute) { shows(page, pin.position, pin.story) }
+    if pin.is_pinned and is_due(pin, plan, minute) {
+      shows(page, pin.position, pin.story) and holds_a_pin(page, pin.position)
+    }
   }
 }
 
@@ -68,12 +70,57 @@ pub spec fn shows_only_what_was_asked_for(page: FrontPage, plan: Plan, minute: M
 
 // An empty page would keep most of those rules, so these two say what has to be shown.
 
-// A booked story is left off only if each position from its own downward is held by another
-// booking, or is next to an unsuitable neighbor. So it never gives way to a filler or a hole.
+// A booked story is pushed past a position, or off the page, only by a booking that goes before its
+// own, and that holds the position or is an unsuitable neighbor of it. So it never gives way to a
+// weaker booking, a filler or a hole.
 pub spec fn has_had_its_turn(booking: Booking, page: FrontPage, plan: Plan) -> Bool {
-  is_on(page, booking.story) or every position in booking.position..position_count {
-    (page.slots[position] is some(slot) and slot.booking is not none)
-      or is_ruled_out(page, position, booking.story, plan)
+  every position in booking.position..position_count {
+    is_placed_by(position, booking, page, plan)
+      or is_held_ahead_of(booking, page, position, plan)
+      or is_kept_out_of(position, booking, page, plan)
+  }
+}
+
+// The booking's story is pinned, or else it's no lower than `lowest`, under this booking or one of
+// its others that's as strong.
+spec fn is_placed_by(lowest: Int, booking: Booking, page: FrontPage, plan: Plan) -> Bool {
+  any position: Position {
+    page.slots[position] is some(slot)
+      and slot.story == booking.story
+      and slot.booking is some(own)
+      and (own.is_pinned or (position <= lowest and not goes_before(booking, own, plan)))
+  }
+}
+
+pub spec fn is_held_ahead_of(booking: Booking, page: FrontPage, position: Int, plan: Plan) -> Bool {
+  0 <= position < position_count
+    and page.slots[position] is some(slot)
+    and slot.booking is some(holder)
+    and goes_before(holder, booking, plan)
+}
+
+pub spec fn is_kept_out_of(position: Int, booking: Booking, page: FrontPage, plan: Plan) -> Bool {
+  (is_held_ahead_of(booking, page, position - 1, plan)
+      and is_marked_against(page, position - 1, booking.story, plan))
+    or (is_held_ahead_of(booking, page, position + 1, plan)
+      and is_marked_against(page, position + 1, booking.story, plan))
+}
+
+// Pins go first, and then the booking for the higher position. Of two for one position, the later
+// to arrive goes first, and then the story that was written last.
+pub spec fn goes_before(one: Booking, other: Booking, plan: Plan) -> Bool {
+  if one.is_pinned or other.is_pinned { return not other.is_pinned }
+  if one.position != other.position { return one.position < other.position }
+  if arrival(one, plan) != arrival(other, plan) { return arrival(one, plan) > arrival(other, plan) }
+  Int(one.story) > Int(other.story)
+}
+
+// A story that's booked for before its embargo arrives when that lifts.
+pub spec fn arrival(booking: Booking, plan: Plan) -> Int {
+  if plan.stories.get(booking.story) is some(story) and story.embargo > booking.span.from {
+    story.embargo
+  } else {
+    booking.span.from
   }
 }
 
