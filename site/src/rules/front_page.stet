@@ -4,8 +4,8 @@ import ./booking { Booking, Position, position_count }
 import ./clock { Minute }
 import ./plan { Plan }
 import ./promises {
-  keeps_the_rules, has_had_its_turn, is_filled_if_possible, is_due, only_adds, holds_a_pin, shows,
-  shows_only_what_was_asked_for, goes_before,
+  keeps_the_rules, has_had_its_turn, is_filled_in_order, is_due, only_adds, holds_a_pin, shows,
+  shows_only_what_was_asked_for, goes_before, holds_a_booking,
 }
 import ./story { StoryId }
 
@@ -23,7 +23,7 @@ pub fn lay_out(plan: Plan, minute: Minute) -> FrontPage {
     if is_due(booking, plan, minute) { has_had_its_turn(booking, result, plan) }
   }
 
-  claim every position: Position { is_filled_if_possible(result, position, plan, minute) }
+  claim every position: Position { is_filled_in_order(result, position, plan, minute) }
 
   var page = pinned_page(plan, minute)
   page.place_all(queue(plan, minute), plan, minute)
@@ -54,6 +54,12 @@ fn pinned_page(plan: Plan, minute: Minute) -> FrontPage {
 
 spec fn has_only_pins(page: FrontPage) -> Bool {
   every position: Position { page.slots[position] is none or holds_a_pin(page, position) }
+}
+
+spec fn has_no_fillers(page: FrontPage, from: Int) -> Bool {
+  every position: Position {
+    position < from or page.slots[position] is none or holds_a_booking(page, position)
+  }
 }
 
 // The page has only pins, and bookings that have had their turn and needn't wait for `next`.
@@ -109,7 +115,7 @@ fn FrontPage.place_all(edit self, bookings: [Booking], plan: Plan, minute: Minut
   proved require keeps_the_rules(self, plan, minute) and has_only_pins(self)
   proved require is_in_order(bookings, plan)
   proved require every booking in bookings { is_waiting(booking, plan, minute) }
-  claim keeps_the_rules(self, plan, minute)
+  claim keeps_the_rules(self, plan, minute) and has_no_fillers(self, 0)
   claim every booking in bookings { has_had_its_turn(booking, self, plan) }
 
   for done, booking in bookings {
@@ -136,13 +142,14 @@ fn FrontPage.place(edit self, booking: Booking, plan: Plan, minute: Minute) {
 }
 
 fn FrontPage.fill_holes(edit self, plan: Plan, minute: Minute) {
-  proved require keeps_the_rules(self, plan, minute)
+  proved require keeps_the_rules(self, plan, minute) and has_no_fillers(self, 0)
   claim keeps_the_rules(self, plan, minute) and only_adds(old self, self)
-  claim every position: Position { is_filled_if_possible(self, position, plan, minute) }
+  claim every position: Position { is_filled_in_order(self, position, plan, minute) }
 
   for position in 0..position_count {
     invariant keeps_the_rules(self, plan, minute) and only_adds(old self, self)
-    invariant every above in 0..position { is_filled_if_possible(self, above, plan, minute) }
+    invariant has_no_fillers(self, position)
+    invariant every above in 0..position { is_filled_in_order(self, above, plan, minute) }
 
     story = plan.reserve.first_where(id => @accepts(id, position, plan, minute)) else continue
     @slots[position] = Slot { story, booking: none }

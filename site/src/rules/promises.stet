@@ -68,7 +68,8 @@ pub spec fn shows_only_what_was_asked_for(page: FrontPage, plan: Plan, minute: M
   }
 }
 
-// An empty page would keep most of those rules, so these two say what has to be shown.
+// An empty page would keep most of those rules, so the next two say what has to be shown, and
+// where.
 
 // A booked story is pushed past a position, or off the page, only by a booking that goes before its
 // own, and that holds the position or is an unsuitable neighbor of it. So it never gives way to a
@@ -124,17 +125,33 @@ pub spec fn arrival(booking: Booking, plan: Plan) -> Int {
   }
 }
 
-// A hole stays only if no story in reserve may go there.
-pub spec fn is_filled_if_possible(
+// A position that no booking holds has the first story in reserve that may go there, and stays
+// empty only if there's none.
+pub spec fn is_filled_in_order(
   page: FrontPage,
   position: Position,
   plan: Plan,
   minute: Minute,
 ) -> Bool {
-  page.slots[position] is not none or every story in plan.reserve {
-    not is_in_date(story, plan, minute)
-      or is_on(page, story)
-      or is_ruled_out(page, position, story, plan)
+  holds_a_booking(page, position) or every rank, story in plan.reserve {
+    not may_fill(position, story, page, plan, minute)
+      or any chosen in 0..=rank { shows(page, position, plan.reserve[chosen]) }
+  }
+}
+
+// Holes are filled from the top, so a filler lower down never stands in the way.
+spec fn may_fill(
+  hole: Position,
+  story: StoryId,
+  page: FrontPage,
+  plan: Plan,
+  minute: Minute,
+) -> Bool {
+  is_in_date(story, plan, minute) and every position: Position {
+    if position < hole or holds_a_booking(page, position) {
+      not shows(page, position, story)
+        and not ((position - hole).abs() == 1 and is_marked_against(page, position, story, plan))
+    }
   }
 }
 
@@ -150,17 +167,12 @@ pub spec fn shows(page: FrontPage, position: Position, story: StoryId) -> Bool {
   page.slots[position] is some(slot) and slot.story == story
 }
 
-spec fn is_on(page: FrontPage, story: StoryId) -> Bool {
-  any position: Position { shows(page, position, story) }
+pub spec fn holds_a_booking(page: FrontPage, position: Position) -> Bool {
+  page.slots[position] is some(slot) and slot.booking is not none
 }
 
 pub spec fn holds_a_pin(page: FrontPage, position: Position) -> Bool {
   page.slots[position] is some(slot) and slot.booking is some(booking) and booking.is_pinned
-}
-
-spec fn is_ruled_out(page: FrontPage, position: Position, story: StoryId, plan: Plan) -> Bool {
-  is_marked_against(page, position - 1, story, plan)
-    or is_marked_against(page, position + 1, story, plan)
 }
 
 spec fn is_marked_against(page: FrontPage, position: Int, story: StoryId, plan: Plan) -> Bool {
