@@ -4,8 +4,8 @@ import ./booking { Booking, Position, position_count }
 import ./clock { Minute }
 import ./plan { Plan }
 import ./promises {
-  keeps_the_rules, has_had_its_turn, is_filled_in_order, is_due, only_adds, holds_a_pin, shows,
-  shows_only_what_was_asked_for, goes_before, holds_a_booking,
+  goes_before, has_had_its_turn, holds_a_booking, holds_a_pin, is_due, is_filled_in_order,
+  keeps_every_promise, keeps_the_rules, only_adds, shows, shows_only_what_was_asked_for,
 }
 import ./story { StoryId }
 
@@ -18,12 +18,7 @@ pub fn FrontPage.blank() -> FrontPage { FrontPage { slots: [none; position_count
 
 pub fn lay_out(plan: Plan, minute: Minute) -> FrontPage {
   claim never panics
-  claim keeps_the_rules(result, plan, minute)
-  claim every _, booking in plan.bookings {
-    if is_due(booking, plan, minute) { has_had_its_turn(booking, result, plan) }
-  }
-
-  claim every position: Position { is_filled_in_order(result, position, plan, minute) }
+  claim keeps_every_promise(result, plan, minute)
 
   var page = pinned_page(plan, minute)
   page.place_all(queue(plan, minute), plan, minute)

@@ -6,6 +6,15 @@ import ./front_page { FrontPage }
 import ./plan { Plan }
 import ./story { StoryId }
 
+// one_page.stet proves that only one lineup can meet this.
+pub spec fn keeps_every_promise(page: FrontPage, plan: Plan, minute: Minute) -> Bool {
+  keeps_the_rules(page, plan, minute)
+    and (every _, booking in plan.bookings {
+      if is_due(booking, plan, minute) { has_had_its_turn(booking, page, plan) }
+    })
+    and every position: Position { is_filled_in_order(page, position, plan, minute) }
+}
+
 pub spec fn keeps_the_rules(page: FrontPage, plan: Plan, minute: Minute) -> Bool {
   keeps_embargoes_and_expiries(page, plan, minute)
     and shows_nothing_twice(page)
@@ -140,7 +149,7 @@ pub spec fn is_filled_in_order(
 }
 
 // Holes are filled from the top, so a filler lower down never stands in the way.
-spec fn may_fill(
+pub spec fn may_fill(
   hole: Position,
   story: StoryId,
   page: FrontPage,

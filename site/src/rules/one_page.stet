@@ -1,0 +1,120 @@
+// Shows that promises.stet settles the whole page, so that no slip in `lay_out` can change what
+// readers get and leave its claim true. None of this runs.
+import ./booking { Booking, Position }
+import ./clock { Minute }
+import ./front_page { FrontPage, lay_out }
+import ./plan { Plan }
+import ./promises {
+  arrival, goes_before, has_had_its_turn, holds_a_booking, is_due, is_filled_in_order,
+  is_held_ahead_of, is_kept_out_of, keeps_every_promise, may_fill, shows,
+}
+
+// Any page that keeps every promise has the same stories, in the same positions, as `lay_out`'s.
+pub proof fn the_promises_allow_one_page(page: FrontPage, plan: Plan, minute: Minute) {
+  require keeps_every_promise(page, plan, minute)
+
+  claim every position: Position { agree_at(position, page, lay_out(plan, minute)) }
+
+  spec made = lay_out(plan, minute)
+  prove every position: Position { has_same_booking(position, page, made, plan) } by {
+    bookings_agree(position, page, made, plan, minute)
+  }
+
+  prove every position: Position { agree_at(position, page, made) } by {
+    fillers_agree(position, page, made, plan, minute)
+  }
+}
+
+spec fn agree_at(position: Position, one: FrontPage, other: FrontPage) -> Bool {
+  one.slots[position]?.story == other.slots[position]?.story
+}
+
+// If a booking holds the position on one page, then on the other its story holds it as strongly.
+spec fn has_same_booking(position: Position, one: FrontPage, other: FrontPage, plan: Plan) -> Bool {
+  if one.slots[position]?.booking is some(booking) {
+    other.slots[position]?.booking is some(twin)
+      and twin.story == booking.story
+      and not goes_before(twin, booking, plan)
+      and not goes_before(booking, twin, plan)
+  } else {
+    true
+  }
+}
+
+// By induction, from the strongest booking to the weakest.
+proof fn bookings_agree(
+  position: Position,
+  one: FrontPage,
+  other: FrontPage,
+  plan: Plan,
+  minute: Minute,
+) {
+  require keeps_every_promise(one, plan, minute) and keeps_every_promise(other, plan, minute)
+  decreases weakness(one.slots[position]?.booking, plan)
+  claim has_same_booking(position, one, other, plan)
+
+  booking = one.slots[position]?.booking else return
+  prove plan.bookings.values().has(booking) and is_due(booking, plan, minute)
+  if booking.is_pinned { return }
+  prove every at: Position {
+    if is_held_ahead_of(booking, one, at, plan) { has_same_booking(at, one, other, plan) }
+  } by {
+    bookings_agree(at, one, other, plan, minute)
+  }
+
+  prove every at: Position {
+    if is_held_ahead_of(booking, other, at, plan) { has_same_booking(at, other, one, plan) }
+  } by {
+    bookings_agree(at, other, one, plan, minute)
+  }
+
+  prove has_had_its_turn(booking, other, plan)
+  prove not is_held_ahead_of(booking, other, position, plan)
+  prove not is_kept_out_of(position, booking, other, plan)
+  prove every at: Position {
+    if shows(other, at, booking.story) { at == position }
+  } by {
+    if other.slots[at]?.booking is some(twin) {
+      prove plan.bookings.values().has(twin) and is_due(twin, plan, minute)
+      prove not twin.is_pinned
+      prove at <= position and not goes_before(booking, twin, plan)
+      prove has_had_its_turn(twin, one, plan)
+      prove not is_held_ahead_of(twin, one, at, plan)
+      prove not is_kept_out_of(at, twin, one, plan)
+    }
+  }
+}
+
+// A booking that goes before another has a lower number, which is what ends the induction.
+spec fn weakness(held: Booking?, plan: Plan) -> Int {
+  booking = held else return 0
+  if booking.is_pinned { return 0 }
+  ((booking.position * 1000 + 721 - arrival(booking, plan)) << 64) - Int(booking.story)
+}
+
+// By induction, from the top of the page down.
+proof fn fillers_agree(
+  position: Position,
+  one: FrontPage,
+  other: FrontPage,
+  plan: Plan,
+  minute: Minute,
+) {
+  require keeps_every_promise(one, plan, minute) and keeps_every_promise(other, plan, minute)
+  require every at: Position {
+    has_same_booking(at, one, other, plan) and has_same_booking(at, other, one, plan)
+  }
+
+  decreases position
+  claim agree_at(position, one, other)
+
+  prove every above in 0..position { agree_at(above, one, other) } by {
+    fillers_agree(above, one, other, plan, minute)
+  }
+
+  if holds_a_booking(one, position) or holds_a_booking(other, position) { return }
+  prove is_filled_in_order(one, position, plan, minute)
+    and is_filled_in_order(other, position, plan, minute)
+
+  prove if one.slots[position] is some(slot) { may_fill(position, slot.story, other, plan, minute) }
+}
