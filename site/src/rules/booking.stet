@@ -15,6 +15,11 @@ pub Booking is Json
 
 // Two pins can't both be honored if they want one position, or one story, at the same time.
 pub fn Booking.collides_with(self, other: Booking) -> Bool {
+  // The plan's claims are worded with this function, so it has one that's worded without it.
+  spec is_at_once = any minute in @span.from..@span.to { other.span.from <= minute < other.span.to }
+  spec is_one_thing = @position == other.position or @story == other.story
+  claim result == (@is_pinned and other.is_pinned and is_at_once and is_one_thing)
+
   @is_pinned
     and other.is_pinned
     and @span.overlaps(other.span)

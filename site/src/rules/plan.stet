@@ -28,6 +28,20 @@ pub type Plan {
   claim @next_id > 0
   claim every id, _ in @stories { Int(id) < @next_id }
   claim every id, _ in @bookings { Int(id) < @next_id }
+  // Each part of the plan is changed only by the methods named for it, which claim just what they
+  // do to it. A method that's added later can't touch any part until it's named here.
+  claim every method except [add_story, revise_story, remove_story] {
+    identical(@stories, old @stories)
+  }
+  claim every method except [book, rebook, unbook, remove_story] {
+    identical(@bookings, old @bookings)
+  }
+  claim every method except [set_reserved, move_in_reserve, remove_story] {
+    @reserve == old @reserve
+  }
+  claim every method except [set_unsuitable_neighbors, remove_story] {
+    @unsuitable_pairs == old @unsuitable_pairs
+  }
 
 // No field has a default, or any JSON object at all would read as an empty plan.
 pub Plan is Json
@@ -38,12 +52,45 @@ pub fn Plan.new() -> Plan {
   Plan { stories: Map(), bookings: Map(), reserve: [], unsuitable_pairs: [], next_id: 1 }
 }
 
+// Every story but `id` has the same headline, topic, embargo and expiry, and none has been added.
+pub spec fn keeps_other_stories(id: StoryId, before: Plan, after: Plan) -> Bool {
+  every other: StoryId {
+    other == id or after.stories.get(other) == before.stories.get(other)
+  }
+}
+
+// Every booking but `id` has the same story, position, hours and pin, and none has been added.
+pub spec fn keeps_other_bookings(id: BookingId, before: Plan, after: Plan) -> Bool {
+  every other: BookingId {
+    other == id or after.bookings.get(other) == before.bookings.get(other)
+  }
+}
+
+// No mark between two other stories has come or gone.
+pub spec fn keeps_other_marks(id: StoryId, before: Plan, after: Plan) -> Bool {
+  every one: StoryId {
+    every other: StoryId {
+      one == id
+        or other == id
+        or after.are_unsuitable(one, other) == before.are_unsuitable(one, other)
+    }
+  }
+}
+
+pub spec fn without(id: StoryId, reserve: [StoryId]) -> [StoryId] {
+  reserve.filter(other => other != id)
+}
+
 pub fn Plan.story(self, id: StoryId) -> read Story {
   @stories.get(id) else panic("the plan has no such story")
 }
 
 pub fn Plan.add_story(edit self, story: Story) -> StoryId {
   claim not (old @stories).has(result) and @stories.get(result) == story
+  claim keeps_other_stories(result, old self, self)
+
+  // A tie for a position goes to the story that was written last, which is told by its id.
+  claim every earlier, _ in old @stories { Int(earlier) < Int(result) }
 
   id = StoryId(@next_id)
   @next_id += 1
@@ -52,11 +99,25 @@ pub fn Plan.add_story(edit self, story: Story) -> StoryId {
 }
 
 pub fn Plan.revise_story(edit self, id: StoryId, story: Story) {
+  claim succeeds == (old @stories).has(id)
+  claim if fails { identical(self, old self) } else { @stories.get(id) == story }
+  claim keeps_other_stories(id, old self, self)
+
   if not @stories.has(id) { fail Refusal.no_such_story }
   @stories[id] = story
 }
 
 pub fn Plan.remove_story(edit self, id: StoryId) {
+  claim not @stories.has(id) and keeps_other_stories(id, old self, self)
+  claim every other: BookingId {
+    spec was = (old @bookings).get(other)
+    @bookings.get(other) == if was?.story == id { none } else { was }
+  }
+
+  claim @reserve == without(id, old @reserve)
+  claim keeps_other_marks(id, old self, self)
+  claim every other: StoryId { not @are_unsuitable(id, other) }
+
   @set_reserved(id, false)
   @set_unsuitable_neighbors(id, [])
   @bookings.retain((_, booking) => booking.story != id)
@@ -67,7 +128,9 @@ pub fn Plan.book(edit self, booking: Booking) -> BookingId {
   spec is_clear = every _, other in old @bookings { not other.collides_with(booking) }
   claim succeeds == (is_clear and (old @stories).has(booking.story))
   claim if fails { identical(self, old self) } else { @bookings.get(result) == booking }
-  claim every id, other in old @bookings { @bookings.get(id) == other }
+  claim if succeeds {
+    not (old @bookings).has(result) and keeps_other_bookings(result, old self, self)
+  }
 
   id = BookingId(@next_id)
   @check(id, booking)
@@ -77,17 +140,24 @@ pub fn Plan.book(edit self, booking: Booking) -> BookingId {
 }
 
 pub fn Plan.rebook(edit self, id: BookingId, booking: Booking) {
-  claim if fails { identical(self, old self) } else { @bookings.get(id) == booking }
-  claim every other_id, other in old @bookings {
-    other_id == id or @bookings.get(other_id) == other
+  spec is_clear = every other_id, other in old @bookings {
+    other_id == id or not other.collides_with(booking)
   }
+
+  claim succeeds == (is_clear and (old @bookings).has(id) and (old @stories).has(booking.story))
+  claim if fails { identical(self, old self) } else { @bookings.get(id) == booking }
+  claim keeps_other_bookings(id, old self, self)
 
   if not @bookings.has(id) { fail Refusal.no_such_booking }
   @check(id, booking)
   @bookings[id] = booking
 }
 
-pub fn Plan.unbook(edit self, id: BookingId) { @bookings.retain((other, _) => other != id) }
+pub fn Plan.unbook(edit self, id: BookingId) {
+  claim not @bookings.has(id) and keeps_other_bookings(id, old self, self)
+
+  @bookings.retain((other, _) => other != id)
+}
 
 fn Plan.check(self, id: BookingId, booking: Booking) {
   if not @stories.has(booking.story) { fail Refusal.no_such_story }
@@ -97,7 +167,14 @@ fn Plan.check(self, id: BookingId, booking: Booking) {
 }
 
 // A story joins the reserve list at its end, and one that's already there keeps its place.
+pub spec fn reserve_after(id: StoryId, is_reserved: Bool, before: [StoryId]) -> [StoryId] {
+  if not is_reserved { return without(id, before) }
+  if before.has(id) { before } else { before + [id] }
+}
+
 pub fn Plan.set_reserved(edit self, id: StoryId, is_reserved: Bool) {
+  claim @reserve == reserve_after(id, is_reserved and @stories.has(id), old @reserve)
+
   if @reserve.find(id) is some(place) {
     if not is_reserved { _ = @reserve.remove(place) }
   } else if is_reserved and @stories.has(id) {
@@ -107,9 +184,21 @@ pub fn Plan.set_reserved(edit self, id: StoryId, is_reserved: Bool) {
 
 // Moves a story in the reserve list to just before another, or else to the end.
 pub fn Plan.move_in_reserve(edit self, id: StoryId, before: StoryId?) {
+  claim without(id, @reserve) == without(id, old @reserve)
+  claim @reserve.has(id) == (old @reserve).has(id)
+  claim if before == id { @reserve == old @reserve }
+  claim if before != id and @reserve.find(id) is some(place) {
+    @reserve.get(place + 1)
+      == if before is some(next) and @reserve.has(next) { before } else { none }
+  }
+
+  if before == id { return }
   _ = @reserve.remove(@reserve.find(id) else return)
+  spec others = @reserve
+  prove others == without(id, old @reserve) and without(id, others) == others
   place = if before is some(next) { @reserve.find(next) } else { none }
   @reserve.insert(place else @reserve.size, id)
+  prove without(id, @reserve) == without(id, others)
 }
 
 // The mark works both ways, whichever of the two stories it was made on.
@@ -118,11 +207,20 @@ pub fn Plan.are_unsuitable(self, one: StoryId, other: StoryId) -> Bool {
 }
 
 pub fn Plan.unsuitable_neighbors(self, id: StoryId) -> List<StoryId> {
+  claim every other: StoryId {
+    result.has(other) == (@stories.has(other) and @are_unsuitable(id, other))
+  }
+
   @stories.keys().filter(other => @are_unsuitable(id, other))
 }
 
 pub fn Plan.set_unsuitable_neighbors(edit self, id: StoryId, neighbors: [StoryId]) {
   claim every other in neighbors { other == id or @are_unsuitable(id, other) }
+  claim every other: StoryId {
+    if @are_unsuitable(id, other) { neighbors.has(other) }
+  }
+
+  claim keeps_other_marks(id, old self, self)
 
   @unsuitable_pairs.retain(((one, other)) => {
     (one != id or neighbors.has(other)) and (other != id or neighbors.has(one))

@@ -52,6 +52,8 @@ test "the reserve list keeps its order, and has each story once" {
   expect plan.reserve == [a, b, c]
   plan.move_in_reserve(c, a)
   expect plan.reserve == [c, a, b]
+  plan.move_in_reserve(c, c)
+  expect plan.reserve == [c, a, b]
   plan.move_in_reserve(c, none)
   expect plan.reserve == [a, b, c]
 }
