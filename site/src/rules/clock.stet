@@ -38,6 +38,22 @@ pub fn time_text(minute: Minute) -> Text {
   "{(of_day / 60).zero_pad(2)}:{(of_day % 60).zero_pad(2)}"
 }
 
+// A form shows a time and then reads it again, which mustn't move it.
+pub proof fn time_reads_back(minute: Minute) {
+  claim read_time(time_text(minute)) == minute and not time_text(minute).is_blank()
+
+  prove times_that_read_back.has(minute)
+}
+
+// The build tries every minute of the night.
+const times_that_read_back = List
+  .filled_by(night_length + 1, minute => minute)
+  .filter(
+    minute => 0 <= minute <= night_length
+      and read_time(time_text(minute)) == minute
+      and not time_text(minute).is_blank()
+  )
+
 pub fn length_text(minutes: Int) -> Text {
   match (minutes / 60, minutes % 60) {
     (0, rest) => "{rest} min"

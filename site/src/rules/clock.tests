@@ -23,3 +23,28 @@ test "a time in the day, or one that makes no sense, is refused" {
 test "no text makes the reader panic" (typed: Text) { _ = read_time(typed) }
 
 expect [0, 59, 60, 135].map(length_text) == ["0 min", "59 min", "1 h", "2 h 15 min"]
+
+test "each time of the day means the same however it's typed, and only the night's are accepted" {
+  for hour in 0..24 {
+    for past in 0..60 {
+      meant: Int? = match hour {
+        20..=23 => (hour - 20) * 60 + past
+        0..=7 => (hour + 4) * 60 + past
+        8 if past == 0 => 720
+        else => none
+      }
+
+      minutes = past.zero_pad(2)
+      twelve_hour = if hour % 12 == 0 { 12 } else { hour % 12 }
+      half = if hour < 12 { "am" } else { "pm" }
+      for typed in [
+        "{hour}:{minutes}",
+        "{hour.zero_pad(2)}.{minutes}",
+        "{hour}{minutes}",
+        "{twelve_hour}:{minutes} {half}",
+      ] {
+        expect read_time(typed).map(minute => Int(minute)) == meant
+      }
+    }
+  }
+}

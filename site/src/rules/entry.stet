@@ -1,8 +1,10 @@
 // Reads what the editor types, and says what's wrong with it in her terms.
 import unicode
-import ./booking { Booking, Position, position_name }
-import ./clock { Minute, Span, read_time, time_text }
-import ./plan { Plan, Refusal }
+import ./booking { Booking, BookingId, Position, position_name }
+import ./clock { Minute, Span, read_time, time_reads_back, time_text }
+import ./plan {
+  Plan, Refusal, keeps_other_bookings, keeps_other_marks, keeps_other_stories, reserve_after,
+}
 import ./story { Story, StoryId, Topic }
 
 pub data Mistake { message: Text }
@@ -19,12 +21,21 @@ pub fn explain(refusal: Refusal, plan: Plan) -> Text {
 }
 
 pub fn read_span(from: Str, until: Str) -> Span {
+  claim succeeds == are_hours(from, until)
+  claim if succeeds {
+    read_time(from) == result.from and read_time(until) == result.to
+  }
+
   (start, end) = (read_field("The start", from), read_field("The end", until))
   if end <= start {
     fail Mistake { message: "A booking has to end after it starts." }
   }
 
   Span { from: start, to: end }
+}
+
+spec fn are_hours(from: Str, until: Str) -> Bool {
+  read_time(from) is some(start) and read_time(until) is some(end) and start < end
 }
 
 // A story's form, as it's being filled in.
@@ -37,8 +48,52 @@ pub data StoryDraft {
   is_reserved: Bool = false,
 }
 
+spec fn StoryDraft.is_complete(self) -> Bool {
+  not unicode.trim(@headline).is_empty()
+    and if @embargo.is_blank() {
+      read_time(@expiry) is some(expiry) and expiry > 0
+    } else {
+      are_hours(@embargo, @expiry)
+    }
+}
+
+// An embargo that can't be read is never taken for none.
+spec fn StoryDraft.has_hours_of(self, story: Story) -> Bool {
+  read_time(@expiry) == story.expiry
+    and if @embargo.is_blank() { story.embargo == 0 } else { read_time(@embargo) == story.embargo }
+}
+
+spec fn StoryDraft.describes(self, story: Story) -> Bool {
+  story.headline == unicode.trim(@headline) and story.topic == @topic and @has_hours_of(story)
+}
+
+// The story `id` now has all that the form says, and nothing about another story has changed.
+spec fn StoryDraft.is_saved_as(self, id: StoryId, before: Plan, after: Plan) -> Bool {
+  after.stories.get(id) is some(story)
+    and @describes(story)
+    and (every other: StoryId {
+      other == id or after.are_unsuitable(id, other) == @unsuitable.has(other)
+    })
+    and after.reserve == reserve_after(id, @is_reserved, before.reserve)
+    and keeps_other_stories(id, before, after)
+    and keeps_other_marks(id, before, after)
+}
+
 pub fn draft_of(id: StoryId, plan: Plan) -> StoryDraft {
+  // The form opens with all that the plan says, so saving it loses nothing that she didn't change.
+  claim plan.stories.get(id) is some(story)
+    and result.headline == story.headline
+    and result.topic == story.topic
+    and result.has_hours_of(story)
+  claim every other, _ in plan.stories {
+    result.unsuitable.has(other) == plan.are_unsuitable(id, other)
+  }
+
+  claim result.is_reserved == plan.reserve.has(id)
+
   story = plan.story(id)
+  proof time_reads_back(story.embargo)
+  proof time_reads_back(story.expiry)
   StoryDraft {
     headline: story.headline,
     topic: story.topic,
@@ -50,9 +105,8 @@ pub fn draft_of(id: StoryId, plan: Plan) -> StoryDraft {
 }
 
 pub fn StoryDraft.story(self) -> Story {
-  // An embargo that can't be read is never taken for none.
-  claim if succeeds and not @embargo.is_blank() { read_time(@embargo) == result.embargo }
-  claim if succeeds { read_time(@expiry) == result.expiry }
+  claim succeeds == @is_complete()
+  claim if succeeds { @describes(result) }
 
   headline = unicode.trim(@headline)
   if headline.is_empty() { fail Mistake { message: "Give the story a headline." } }
@@ -69,6 +123,15 @@ pub fn StoryDraft.story(self) -> Story {
 
 // Puts the draft in the plan, in place of the story `existing` or else as a new one.
 pub fn StoryDraft.save(self, existing: StoryId?, edit plan: Plan) -> ignorable StoryId {
+  claim succeeds
+    == (@is_complete() and if existing is some(id) { (old plan).stories.has(id) } else { true })
+  claim if fails { identical(plan, old plan) } else { @is_saved_as(result, old plan, plan) }
+  claim if succeeds {
+    if existing is some(id) { result == id } else { not (old plan).stories.has(result) }
+  }
+
+  claim identical(plan.bookings, (old plan).bookings)
+
   story = @story()
   id = existing else plan.add_story(story)
   plan.revise_story(id, story)
@@ -87,10 +150,54 @@ pub data BookingDraft {
   is_pinned: Bool = false,
 }
 
-pub fn BookingDraft.save(self, edit plan: Plan) {
+// A refusal can leave a new story in `plan`, so pass a copy, as `desk.change` does.
+pub fn BookingDraft.save(self, edit plan: Plan) -> ignorable BookingId {
+  claim if succeeds {
+    plan.bookings.get(result) is some(booking)
+      and @describes(booking)
+      and not (old plan).bookings.has(result)
+      and keeps_other_bookings(result, old plan, plan)
+      and if @existing is some(id) {
+        booking.story == id
+          and identical(plan.stories, (old plan).stories)
+          and plan.reserve == (old plan).reserve
+          and plan.unsuitable_pairs == (old plan).unsuitable_pairs
+      } else {
+        not (old plan).stories.has(booking.story)
+          and @new_story.is_saved_as(booking.story, old plan, plan)
+      }
+  }
+
+  // A form that's filled in properly is refused only for a pin that's in its way.
+  spec has_story = if @existing is some(id) {
+    (old plan).stories.has(id)
+  } else {
+    @new_story.is_complete()
+  }
+
+  spec is_blocked = any _, pin in (old plan).bookings { @collides_with(pin) }
+  claim succeeds == (has_story and are_hours(@from, @until) and not is_blocked)
+
   story = @existing else @new_story.save(none, edit plan)
   span = read_span(@from, @until)
-  _ = plan.book(Booking { story, position: @position, span, is_pinned: @is_pinned })
+  plan.book(Booking { story, position: @position, span, is_pinned: @is_pinned })
+}
+
+spec fn BookingDraft.describes(self, booking: Booking) -> Bool {
+  booking.position == @position
+    and booking.is_pinned == @is_pinned
+    and read_time(@from) == booking.span.from
+    and read_time(@until) == booking.span.to
+}
+
+spec fn BookingDraft.collides_with(self, pin: Booking) -> Bool {
+  @is_pinned
+    and pin.is_pinned
+    and (pin.position == @position or @existing == pin.story)
+    and read_time(@from) is some(from)
+    and read_time(@until) is some(until)
+    and from < pin.span.to
+    and pin.span.from < until
 }
 
 fn read_field(name: Str, typed: Str) -> Minute {

@@ -46,6 +46,10 @@ pub type Plan {
 // No field has a default, or any JSON object at all would read as an empty plan.
 pub Plan is Json
 
+pub proof fn a_saved_plan_reads_back(plan: Plan) {
+  claim json.try_decode<Plan>(json.encode(plan)) == plan
+}
+
 pub type Refusal = pin_in_the_way(pin: Booking) | no_such_story | no_such_booking
 
 pub fn Plan.new() -> Plan {

@@ -1,4 +1,4 @@
-import test_tabs { css, open_tab }
+import test_tabs { css, open_tab, role }
 import ./helpers { booked, headlines, point_at, ribbons, scrub_to }
 
 with test_tabs
@@ -61,4 +61,28 @@ test "a booking that's wholly after its story's expiry says so, and shows nothin
   tab.click("Book it")
   expect tab.texts(css(".wasted")) == ["Council backs night buses (outside its hours)"]
   expect ribbons(tab, "Council backs night buses") == []
+}
+
+test "every field of the form reaches the plan, and is still there after a reload" {
+  tab = open_tab("/")
+  tab.click("Book a story")
+  tab.type("Headline", "Minister resigns")
+  tab.type("Topic", "Politics")
+  tab.type("Embargo", "01:10")
+  tab.type("Expiry", "02:20")
+  tab.type("Unsuitable neighbors", "budget")
+  tab.click(css(".neighbors [role=option]"))
+  tab.click("Keep in reserve, to fill holes")
+  tab.type("Position", "5th")
+  tab.type("From", "23:00")
+  tab.type("Until", "03:00")
+  tab.click("Pin it, so that it's never pushed")
+  tab.click("Book it")
+  tab.reload()
+  expect booked(tab, "Minister") == "5th, 23:00–03:00, pinned"
+  expect ribbons(tab, "Minister resigns") == ["5th, 01:10–02:20, pinned"]
+  tab.click(role(:tab, "Stories"))
+  expect tab.texts(css("tbody tr", showing: "01:10")) == [
+    "Minister resigns In reserve Kept apart from “Budget passes by a single vote” Politics 01:10 02:20 1 h 10 min –",
+  ]
 }
