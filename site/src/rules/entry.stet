@@ -140,6 +140,30 @@ pub fn StoryDraft.save(self, existing: StoryId?, edit plan: Plan) -> ignorable S
   id
 }
 
+// Saves a form that was `opened` on the story `id`. If another tab has changed that story since,
+// the form's old entries would undo the change, so it's refused.
+pub fn StoryDraft.save_over(self, id: StoryId, opened: StoryDraft, edit plan: Plan) {
+  claim succeeds
+    == (@is_complete() and (old plan).stories.has(id) and draft_of(id, old plan) == opened)
+  claim if fails { identical(plan, old plan) } else { @is_saved_as(id, old plan, plan) }
+  claim identical(plan.bookings, (old plan).bookings)
+
+  // An embargo or an expiry moves only if she has typed over it.
+  claim if (old plan).stories.get(id) is some(was) {
+    plan.stories.get(id) is some(now)
+      and (@embargo != opened.embargo or now.embargo == was.embargo)
+      and (@expiry != opened.expiry or now.expiry == was.expiry)
+  }
+
+  if plan.stories.has(id) and draft_of(id, plan) != opened {
+    fail Mistake {
+      message: "This story has been changed in another tab. Cancel, and open it again to see how.",
+    }
+  }
+
+  @save(id, edit plan)
+}
+
 // A booking's form. `new_story` counts only if no existing story is chosen.
 pub data BookingDraft {
   existing: StoryId? = none,

@@ -5,7 +5,8 @@ test "opening any story's form and saving it leaves the plan as it was" (recipe:
   before = recipe.plan()
   var plan = copy before
   for id in before.stories.keys() {
-    draft_of(id, plan).save(id, edit plan)
+    opened = draft_of(id, plan)
+    opened.save_over(id, opened, edit plan)
     expect plan == before
   }
 }

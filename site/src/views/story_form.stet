@@ -16,7 +16,11 @@ pub view StoryForm(existing: StoryId?, initial: StoryDraft) {
 
   fn save() {
     entered = copy @draft
-    @problem = desk.change(plan => entered.save(existing, edit plan))
+    @problem = match existing {
+      some(id) => desk.change(plan => entered.save_over(id, initial, edit plan))
+      none => desk.change(plan => entered.save(none, edit plan))
+    }
+
     if @problem is none { forms.close() }
   }
 

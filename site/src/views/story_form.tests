@@ -97,3 +97,35 @@ test "a story that another tab has deleted can't be saved" {
   first.click("Save")
   expect problem(first) == "That story has been deleted."
 }
+
+test "a form that was left open can't erase an embargo that another tab has set" {
+  (first, second) = (open_stories(), open_stories())
+  for tab in [first, second] { tab.click("Edit Budget passes by a single vote") }
+  second.type("Embargo", "01:00")
+  second.click("Save")
+  wait(1s)
+  first.type("Headline", "Budget passes")
+  first.click("Save")
+  expect not first.has_text(css(".paper"), "Budget")
+  expect problem(first)
+    == "This story has been changed in another tab. Cancel, and open it again to see how."
+
+  first.click("Cancel")
+  first.click("Edit Budget passes by a single vote")
+  first.type("Headline", "Budget passes")
+  first.click("Save")
+  expect ribbons(first, "Budget passes") == ["Lead, 01:00–04:00"]
+}
+
+test "another tab's change to a different story doesn't stop a save, and survives it" {
+  (first, second) = (open_stories(), open_stories())
+  first.click("Edit Budget passes by a single vote")
+  second.click("Edit Telescope finds water on a nearby world")
+  second.type("Embargo", "01:00")
+  second.click("Save")
+  wait(1s)
+  first.type("Headline", "Budget passes")
+  first.click("Save")
+  wait(1s)
+  for tab in [first, second] { expect headlines(tab)[0] == "Budget passes" }
+}
