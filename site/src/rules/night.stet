@@ -28,13 +28,13 @@ pub fn editions_of(plan: Plan) -> List<Edition> {
 
 // The editions follow one another with no gap until `end`, and each has the page of its every
 // minute.
-spec fn tells_the_night(editions: [Edition], plan: Plan, end: Int) -> Bool {
+pub spec fn tells_the_night(editions: [Edition], plan: Plan, end: Int) -> Bool {
   editions.size > 0
     and editions[0].span.from == 0
     and editions[editions.size - 1].span.to == end
     and (every i in 1..editions.size { editions[i - 1].span.to == editions[i].span.from })
     and (every minute in 0..end {
-      any edition in editions { edition.page == lay_out(plan, minute) }
+      any edition in editions { edition.span.has(minute) and edition.page == lay_out(plan, minute) }
     })
     and every edition in editions {
       every minute in edition.span.from..edition.span.to { edition.page == lay_out(plan, minute) }

@@ -1,9 +1,9 @@
 // What an editor would want to know about the night before she goes home.
 import json { Json }
 import ./absence { absence }
-import ./booking { position_count }
+import ./booking { Booking, Position, position_count }
 import ./clock { night_length }
-import ./front_page { lay_out }
+import ./front_page { FrontPage, lay_out }
 import ./night { Edition, Stretch, editions_of, stretches }
 import ./plan { Plan }
 import ./story { StoryId, Topic }
@@ -107,17 +107,31 @@ pub proof fn seen_means_shown(plan: Plan, story: StoryId) {
 
 fn neglect(story: StoryId, plan: Plan, editions: [Edition]) -> Neglect {
   bookings = plan.bookings.values().filter(booking => booking.story == story)
-  var was_due = false
-  for booking in bookings {
-    due = booking.span.shared_with(plan.story(story).window()) else continue
-    was_due = true
-    for edition in editions {
-      missed = edition.span.shared_with(due) else continue
-      if absence(booking, edition.page, plan, missed.from) == :kept_apart { return :kept_apart }
-    }
-  }
-
-  if was_due { return :no_room }
+  if editions.any(edition => is_kept_apart(story, bookings, edition, plan)) { return :kept_apart }
+  window = plan.story(story).window()
+  if bookings.any(booking => booking.span.overlaps(window)) { return :no_room }
   if not bookings.is_empty() { return :outside_its_hours }
   if plan.reserve.has(story) { :no_hole } else { :not_scheduled }
+}
+
+// Whether a story that isn't in this edition would have been, but for an unsuitable neighbor.
+fn is_kept_apart(story: StoryId, bookings: [Booking], edition: Edition, plan: Plan) -> Bool {
+  in_date = edition.span.shared_with(plan.story(story).window()) else return false
+  for booking in bookings {
+    missed = booking.span.shared_with(in_date) else continue
+    if absence(booking, edition.page, plan, missed.from) == :kept_apart { return true }
+  }
+
+  for position in 0..position_count {
+    if is_kept_from_filling(position, story, edition.page, plan) { return true }
+  }
+
+  false
+}
+
+fn is_kept_from_filling(position: Position, story: StoryId, page: FrontPage, plan: Plan) -> Bool {
+  if not page.has_unsuitable_neighbor(story, position, plan) { return false }
+  rank = plan.reserve.find(story) else return false
+  slot = page.slots[position] else return true
+  slot.booking is none and not plan.reserve[..rank].has(slot.story)
 }

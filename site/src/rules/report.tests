@@ -70,6 +70,47 @@ test "each story that's never seen is given its reason" {
   ]
 }
 
+test "a reserve whose only hole is under an unsuitable neighbor is said to be kept apart" {
+  var plan = Plan()
+  booked = List.filled_by(5, _ => write(edit plan, "Booked"))
+  for position, story in booked { book(edit plan, story, position) }
+  deals = write(edit plan, "Deals")
+  plan.set_reserved(deals, true)
+  plan.set_unsuitable_neighbors(deals, [booked[4]])
+  expect report(plan).unseen == [Unseen { story: deals, why: :kept_apart }]
+
+  // It's still so if a later reserve takes the hole, but not if an earlier one does.
+  spare = write(edit plan, "Spare")
+  plan.set_reserved(spare, true)
+  expect report(plan).unseen == [Unseen { story: deals, why: :kept_apart }]
+  plan.move_in_reserve(spare, deals)
+  expect report(plan).unseen == [Unseen { story: deals, why: :no_hole }]
+}
+
+// Finds the reason by experiment: would the story be seen if it had no unsuitable neighbors?
+fn modeled_neglect(story: StoryId, plan: Plan) -> Neglect {
+  var unmarked = copy plan
+  unmarked.set_unsuitable_neighbors(story, [])
+  (embargo, expiry) = (plan.story(story).embargo, plan.story(story).expiry)
+  bookings = plan.bookings.values().filter(booking => booking.story == story)
+  is_ever_due = bookings.any(it => it.span.from < expiry and embargo < it.span.to)
+  for minute in 0..720 {
+    if lay_out(unmarked, minute).has(story) { return :kept_apart }
+  }
+
+  if is_ever_due { return :no_room }
+  if not bookings.is_empty() { return :outside_its_hours }
+  if plan.reserve.has(story) { :no_hole } else { :not_scheduled }
+}
+
+test "the stories that are never seen, and their reasons, match a plain model" (recipe: Recipe) {
+  plan = recipe.plan()
+  pages = List.filled_by(720, minute => lay_out(plan, minute).lineup())
+  unseen = plan.stories.keys().filter(story => not pages.any(page => page.has(story)))
+  expect report(plan).unseen
+    == unseen.map(story => Unseen { story, why: modeled_neglect(story, plan) })
+}
+
 test "a neighbor is never blamed in a plan with no marks" (recipe: Recipe) {
   expect report(Recipe { ..recipe, marks: [] }.plan()).unseen.all(it => it.why != :kept_apart)
 }
