@@ -168,7 +168,7 @@ pub spec fn is_due(booking: Booking, plan: Plan, minute: Minute) -> Bool {
   booking.span.from <= minute < booking.span.to and is_in_date(booking.story, plan, minute)
 }
 
-spec fn is_in_date(id: StoryId, plan: Plan, minute: Minute) -> Bool {
+pub spec fn is_in_date(id: StoryId, plan: Plan, minute: Minute) -> Bool {
   plan.stories.get(id) is some(story) and story.embargo <= minute < story.expiry
 }
 
@@ -184,7 +184,7 @@ pub spec fn holds_a_pin(page: FrontPage, position: Position) -> Bool {
   page.slots[position] is some(slot) and slot.booking is some(booking) and booking.is_pinned
 }
 
-spec fn is_marked_against(page: FrontPage, position: Int, story: StoryId, plan: Plan) -> Bool {
+pub spec fn is_marked_against(page: FrontPage, position: Int, story: StoryId, plan: Plan) -> Bool {
   0 <= position < position_count
     and page.slots[position] is some(slot)
     and (plan.unsuitable_pairs.has((slot.story, story))

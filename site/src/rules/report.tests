@@ -1,4 +1,7 @@
+import ./front_page { lay_out }
 import ./helpers { Recipe, book, pin, span, write }
+import ./night { editions_of }
+import ./unseen { Neglect }
 
 fn report(plan: Plan, limits: Limits = Limits {}) -> Report {
   report_on(plan, editions_of(plan), limits)

@@ -1,7 +1,8 @@
 // The report's findings, in words.
 import ../rules/clock { length_text }
 import ../rules/plan { Plan }
-import ../rules/report { Finding, Neglect }
+import ../rules/report { Finding }
+import ../rules/unseen { Neglect }
 
 pub fn describe(finding: Finding, plan: Plan) -> Text {
   length = length_text(finding.span.length())
