@@ -32,15 +32,20 @@ pub spec fn tells_the_night(editions: [Edition], plan: Plan, end: Int) -> Bool {
   editions.size > 0
     and editions[0].span.from == 0
     and editions[editions.size - 1].span.to == end
-    and (every i in 1..editions.size { editions[i - 1].span.to == editions[i].span.from })
+    and are_in_sequence(editions)
     and (every minute in 0..end {
-      any edition in editions {
-        edition.span.has(minute) and edition.page == lay_out(plan, minute)
-      }
+      any edition in editions { edition.span.has(minute) and edition.page == lay_out(plan, minute) }
     })
     and every edition in editions {
       every minute in edition.span.from..edition.span.to { edition.page == lay_out(plan, minute) }
     }
+}
+
+pub spec fn are_in_sequence(editions: [Edition]) -> Bool {
+  every later in 1..editions.size {
+    editions[later - 1].span.to == editions[later].span.from
+      and every earlier in 0..later { editions[earlier].span.to <= editions[later].span.from }
+  }
 }
 
 pub data Stretch<T> { span: Span, value: T }
@@ -51,8 +56,15 @@ pub fn stretches<T: Equal + Copy + Owned>(
   editions: [Edition],
   measure: fn(FrontPage) -> T?,
 ) -> List<Stretch<T>> {
+  claim if are_in_sequence(editions) { are_stretches(result, editions, measure) }
+
   var found = List<Stretch<T>>()
-  for edition in editions {
+  for done, edition in editions {
+    invariant if are_in_sequence(editions) { are_stretches(found, editions[..done], measure) }
+    invariant if are_in_sequence(editions) {
+      every stretch in found { done > 0 and stretch.span.to <= editions[done - 1].span.to }
+    }
+
     value = measure(edition.page) else continue
     if found.last() is some(last) and last.span.to == edition.span.from and last.value == value {
       found[found.size - 1].span.to = edition.span.to
@@ -62,6 +74,35 @@ pub fn stretches<T: Equal + Copy + Owned>(
   }
 
   found
+}
+
+// The stretches are in order and don't overlap. Each has one answer throughout, and another on
+// either side. No edition that has an answer is left out.
+pub spec fn are_stretches<T: Equal + Copy + Owned>(
+  found: [Stretch<T>],
+  editions: [Edition],
+  measure: fn(FrontPage) -> T?,
+) -> Bool {
+  (every later in 0..found.size {
+    every earlier in 0..later { found[earlier].span.to <= found[later].span.from }
+  })
+    and (every stretch in found {
+      every edition in editions {
+        if edition.span.overlaps(stretch.span) { measure(edition.page) == stretch.value }
+      }
+    })
+    and (every stretch in found {
+      every edition in editions {
+        if edition.span.has(stretch.span.from - 1) or edition.span.has(stretch.span.to) {
+          measure(edition.page) != stretch.value
+        }
+      }
+    })
+    and every edition in editions {
+      measure(edition.page) is none or any stretch in found {
+        stretch.span.from <= edition.span.from and edition.span.to <= stretch.span.to
+      }
+    }
 }
 
 // How a story came to be where it is.

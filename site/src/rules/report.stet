@@ -1,12 +1,17 @@
 // What an editor would want to know about the night before she goes home.
 import json { Json }
-import ./booking { position_count }
-import ./clock { night_length }
-import ./night { Edition, Stretch, stretches, tells_the_night }
+import ./booking { Position, position_count }
+import ./clock { Span, night_length }
+import ./front_page { FrontPage, lay_out }
+import ./night { Edition, Stretch, are_stretches, stretches, tells_the_night }
 import ./plan { Plan }
-import ./report_promises { lists_the_unseen }
+import ./report_promises {
+  is_a_stale_lead, is_a_stale_page, lasts_for, lists_the_unseen, looks_like,
+}
 import ./story { StoryId, Topic }
 import ./unseen { Unseen, unseen_stories }
+
+part proofs/report
 
 // A stretch is reported once it reaches one of these.
 pub data Limits { lead_minutes: Int = 240, page_minutes: Int = 120, topic_stories: Int = 3 }
@@ -31,10 +36,17 @@ pub data Report {
 pub fn Report.count(self) -> Int { @stale.size + @crowded.size + @unseen.size + @flaws.size }
 
 pub fn report_on(plan: Plan, editions: [Edition], limits: Limits) -> Report {
-  claim if tells_the_night(editions, plan, night_length) { lists_the_unseen(result.unseen, plan) }
+  spec is_its_night = tells_the_night(editions, plan, night_length)
+  claim if is_its_night { lists_the_unseen(result.unseen, plan) }
+  claim if is_its_night {
+    every finding: Finding {
+      result.stale.has(finding)
+        == (is_a_stale_lead(finding, plan, limits) or is_a_stale_page(finding, plan, limits))
+    }
+  }
 
   Report {
-    stale: in_order(stale_leads(editions, limits) + stale_pages(editions, limits)),
+    stale: in_order(stale_leads(plan, editions, limits) + stale_pages(plan, editions, limits)),
     crowded: in_order(crowded_topics(plan, editions, limits)),
     unseen: unseen_stories(plan, editions),
     flaws: in_order(holes(editions) + pinned_neighbors(plan, editions)),
@@ -45,20 +57,51 @@ fn in_order(findings: [Finding]) -> List<Finding> {
   findings.sorted_by(finding => finding.span.from)
 }
 
-fn stale_leads(editions: [Edition], limits: Limits) -> List<Finding> {
-  stretches(editions, page => page.story_at(0).map(story => Warning.stale_lead(story)))
-    .filter(finding => finding.span.length() >= limits.lead_minutes)
+fn stale_leads(plan: Plan, editions: [Edition], limits: Limits) -> List<Finding> {
+  claim if tells_the_night(editions, plan, night_length) {
+    every finding: Finding {
+      result.has(finding) == is_a_stale_lead(finding, plan, limits)
+    }
+  }
+
+  leads = stretches(editions, lead_of)
+  proof leads_are_whole(leads, editions, plan)
+  leads.filter(finding => finding.span.length() >= limits.lead_minutes)
 }
 
+fn lead_of(page: FrontPage) -> Warning? { page.story_at(0).map(story => Warning.stale_lead(story)) }
+
 // A page with nothing on it isn't called stale, since its holes are reported.
-fn stale_pages(editions: [Edition], limits: Limits) -> List<Finding> {
-  stretches(editions, page => some(page.lineup()))
-    .filter(
-      still => still.span.length() >= limits.page_minutes
-        and still.value.any(story => story is not none)
-    )
-    .map(still => Stretch { span: still.span, value: Warning.stale_page })
+fn stale_pages(plan: Plan, editions: [Edition], limits: Limits) -> List<Finding> {
+  claim if tells_the_night(editions, plan, night_length) {
+    every finding: Finding {
+      result.has(finding) == is_a_stale_page(finding, plan, limits)
+    }
+  }
+
+  stills = stretches(editions, lineup_of)
+  proof stills_are_whole(stills, editions, plan)
+  long = stills.filter(
+    still => still.span.length() >= limits.page_minutes
+      and still.value.any(story => story is not none)
+  )
+  found = long.map(still => Stretch { span: still.span, value: Warning.stale_page })
+  prove every still in long {
+    found.has(Stretch { span: still.span, value: Warning.stale_page })
+  }
+
+  prove if tells_the_night(editions, plan, night_length) {
+    every finding: Finding {
+      if is_a_stale_page(finding, plan, limits) {
+        any still in long { still.span == finding.span }
+      }
+    }
+  }
+
+  found
 }
+
+fn lineup_of(page: FrontPage) -> List<StoryId?>? { page.lineup() }
 
 fn crowded_topics(plan: Plan, editions: [Edition], limits: Limits) -> List<Finding> {
   Topic.all.flat_map(topic => stretches(editions, page => {

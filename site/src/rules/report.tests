@@ -1,4 +1,3 @@
-import ./front_page { lay_out }
 import ./helpers { Recipe, book, pin, span, write }
 import ./night { editions_of }
 import ./unseen { Neglect }
@@ -131,5 +130,85 @@ test "crowds and holes are reported for just the minutes that have them" (recipe
       expect warnings.count(it => it is :crowded(named, _) and named == topic)
         == if count >= 3 { 1 } else { 0 }
     }
+  }
+}
+
+// All that's wrong with one minute's page, however briefly.
+fn modeled_warnings(lineup: [StoryId?], plan: Plan, limits: Limits) -> List<Warning> {
+  var warnings = List<Warning>()
+  if lineup[0] is some(lead) { warnings.push(:stale_lead(lead)) }
+  topics = lineup.filter_map(story => story.map(id => plan.story(id).topic))
+  if topics.size > 0 { warnings.push(:stale_page) }
+  if topics.size < 6 { warnings.push(:holes(6 - topics.size)) }
+  for topic in Topic.all {
+    count = topics.count(other => other == topic)
+    if count >= limits.topic_stories { warnings.push(:crowded(topic, count)) }
+  }
+
+  for position in 0..5 {
+    if lineup[position] is some(upper)
+        and lineup[position + 1] is some(lower)
+        and plan.unsuitable_neighbors(upper).has(lower) {
+      warnings.push(:pinned_together(upper, lower))
+    }
+  }
+
+  warnings
+}
+
+// Follows each warning from the minute that it starts, to see how long it lasts.
+fn modeled_findings(plan: Plan, limits: Limits) -> List<Finding> {
+  lineups = List.filled_by(720, minute => lay_out(plan, minute).slots.map(slot => slot?.story))
+  warnings = lineups.map(lineup => modeled_warnings(lineup, plan, limits))
+  var found = List<Finding>()
+  for from in 0..720 {
+    for warning in warnings[from] {
+      if from > 0 and carries_on(warning, from, warnings, lineups) { continue }
+      var to = from + 1
+      while to < 720 and carries_on(warning, to, warnings, lineups) { to += 1 }
+      shortest = match warning {
+        :stale_lead(_) => limits.lead_minutes
+        :stale_page => limits.page_minutes
+        else => 1
+      }
+
+      if to - from >= shortest {
+        found.push(Stretch { span: Span { from, to }, value: warning })
+      }
+    }
+  }
+
+  found
+}
+
+fn carries_on(
+  warning: Warning,
+  minute: Int,
+  warnings: [List<Warning>],
+  lineups: [List<StoryId?>],
+) -> Bool {
+  if warning is :stale_page { return lineups[minute - 1] == lineups[minute] }
+  warnings[minute - 1].has(warning) and warnings[minute].has(warning)
+}
+
+type Multiple = Int where 1 <= it <= 8
+type Crowd = Int where 2 <= it <= 5
+
+test "the findings match a plain model, each just once and in order of time" (
+  recipe: Recipe,
+  hours: Multiple,
+  half_hours: Multiple,
+  crowd: Crowd,
+) {
+  plan = recipe.plan()
+  limits = Limits { lead_minutes: hours * 60, page_minutes: half_hours * 30, topic_stories: crowd }
+  (found, expected) = (report(plan, limits: limits), modeled_findings(plan, limits))
+  for (section, wanted) in [
+    (found.stale, expected.filter(it => it.value is :stale_lead(_) | :stale_page)),
+    (found.crowded, expected.filter(it => it.value is :crowded(_, _))),
+    (found.flaws, expected.filter(it => it.value is :holes(_) | :pinned_together(_, _))),
+  ] {
+    expect section.size == wanted.size and wanted.all(it => section.has(it))
+    expect section.map(it => it.span.from) == wanted.map(it => it.span.from)
   }
 }

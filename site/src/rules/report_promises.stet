@@ -2,12 +2,40 @@
 // worded without the report's helpers.
 import ./absence { explains }
 import ./booking { Position }
-import ./clock { Minute, night_length }
+import ./clock { Minute, Span, night_length }
 import ./front_page { FrontPage, lay_out }
 import ./plan { Plan }
 import ./promises { holds_a_booking, is_due, is_in_date, is_marked_against, shows }
+import ./report { Finding, Limits }
 import ./story { StoryId }
 import ./unseen { Neglect, Unseen }
+
+// One story leads for the whole finding and no longer, and that's at least the limit.
+pub spec fn is_a_stale_lead(finding: Finding, plan: Plan, limits: Limits) -> Bool {
+  finding.value is :stale_lead(story)
+    and finding.span.to - finding.span.from >= limits.lead_minutes
+    and lasts_for(finding.span, plan, page => shows(page, 0, story))
+}
+
+// The same, for a page on which nothing that a reader can see changes, and which isn't blank.
+pub spec fn is_a_stale_page(finding: Finding, plan: Plan, limits: Limits) -> Bool {
+  first = lay_out(plan, finding.span.from)
+  finding.value is :stale_page
+    and finding.span.to - finding.span.from >= limits.page_minutes
+    and (any position: Position { first.slots[position] is not none })
+    and lasts_for(finding.span, plan, page => looks_like(page, first))
+}
+
+// Something is true of the page for all of `span`, but not just before it or just after it.
+pub spec fn lasts_for(span: Span, plan: Plan, is_true_of: fn(FrontPage) -> Bool) -> Bool {
+  every minute in 0..night_length {
+    if span.from - 1 <= minute <= span.to { is_true_of(lay_out(plan, minute)) == span.has(minute) }
+  }
+}
+
+pub spec fn looks_like(page: FrontPage, other: FrontPage) -> Bool {
+  every position: Position { page.slots[position]?.story == other.slots[position]?.story }
+}
 
 // Just the stories that no minute's page has are listed, each with a reason that's true.
 pub spec fn lists_the_unseen(listed: [Unseen], plan: Plan) -> Bool {
