@@ -1,10 +1,15 @@
 // What happens to each story when the page changes, and why.
 import ./absence { absentees }
 import ./booking { Position, position_name }
-import ./clock { Minute }
-import ./front_page { FrontPage, Slot }
-import ./night { Edition, standing }
+import ./changes_promises {
+  is_the_running_order, is_told, is_true, page_before, tells_each_once, tells_the_change,
+}
+import ./clock { Minute, night_length }
+import ./front_page { FrontPage, Slot, lay_out }
+import ./night { Edition, standing, tells_the_night }
 import ./plan { Plan }
+import ./promises { keeps_every_promise, shows }
+import ./report_promises { looks_like }
 import ./story { StoryId }
 
 pub type Event =
@@ -27,14 +32,44 @@ pub data Update { key minute: Minute, changes: List<Change> }
 
 // The first update is the page that the night opens with.
 pub fn running_order(plan: Plan, editions: [Edition]) -> List<Update> {
+  spec is_its_night = tells_the_night(editions, plan, night_length)
+  claim if is_its_night { is_the_running_order(result, plan, night_length) }
+
   var updates = List<Update>(), before = FrontPage.blank()
-  for edition in editions {
+  spec var end: Minute = 0
+  for done, edition in editions {
+    invariant end == if done == 0 { 0 } else { editions[done - 1].span.to }
+    invariant if is_its_night { before == page_before(end, plan) }
+    invariant if is_its_night { is_the_running_order(updates, plan, end) }
+
+    prove if is_its_night {
+      edition.span.from == end and edition.page == lay_out(plan, end)
+    }
+
+    prove if is_its_night { are_in_step(before, edition.page, plan, end) }
+    prove if is_its_night {
+      every minute in edition.span.from + 1..edition.span.to {
+        page_before(minute, plan) == edition.page and lay_out(plan, minute) == edition.page
+      }
+    }
+
     changes = changes_between(before, edition.page, plan, edition.span.from)
     if not changes.is_empty() { updates.push(Update { minute: edition.span.from, changes }) }
     before = edition.page
+    spec end = edition.span.to
   }
 
   updates
+}
+
+// These could be the pages of this minute and the one before.
+spec fn are_in_step(before: FrontPage, after: FrontPage, plan: Plan, minute: Minute) -> Bool {
+  keeps_every_promise(after, plan, minute)
+    and if minute == 0 {
+      every position: Position { before.slots[position] is none }
+    } else {
+      keeps_every_promise(before, plan, minute - 1)
+    }
 }
 
 fn changes_between(
@@ -43,8 +78,26 @@ fn changes_between(
   plan: Plan,
   minute: Minute,
 ) -> List<Change> {
+  spec is_in_step = are_in_step(before, after, plan, minute)
+  claim if is_in_step { tells_the_change(result, before, after, plan, minute) }
+
   var changes = List<Change>()
   for position, held in after.slots {
+    invariant if is_in_step { tells_each_once(changes) }
+    invariant if is_in_step {
+      every change in changes {
+        is_true(change.event, change.story, before, after, plan, minute)
+      }
+    }
+
+    invariant every change in changes {
+      any above in 0..position { shows(after, above, change.story) }
+    }
+
+    invariant every above in 0..position {
+      before.slots[above]?.story == after.slots[above]?.story or is_told(above, after, changes)
+    }
+
     slot = held else continue
     event = match before.position_of(slot.story) {
       none => arrival(slot, position, plan, minute)
@@ -60,7 +113,28 @@ fn changes_between(
     changes.push(Change { story: slot.story, event })
   }
 
-  for held in before.slots {
+  for position, held in before.slots {
+    invariant if is_in_step { tells_each_once(changes) }
+    invariant if is_in_step {
+      every change in changes {
+        is_true(change.event, change.story, before, after, plan, minute)
+      }
+    }
+
+    invariant every change in changes {
+      after.has(change.story) or any above in 0..position { shows(before, above, change.story) }
+    }
+
+    invariant every at: Position {
+      before.slots[at]?.story == after.slots[at]?.story or is_told(at, after, changes)
+    }
+
+    invariant if is_in_step {
+      every above in 0..position {
+        before.slots[above]?.story == after.slots[above]?.story or is_told(above, before, changes)
+      }
+    }
+
     if held is some(slot) and not after.has(slot.story) {
       changes.push(Change { story: slot.story, event: departure(slot, after, plan, minute) })
     }

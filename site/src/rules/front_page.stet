@@ -181,6 +181,8 @@ pub fn FrontPage.has(self, story: StoryId) -> Bool {
 }
 
 pub fn FrontPage.position_of(self, story: StoryId) -> Position? {
+  claim if result is some(position) { shows(self, position, story) } else { not @has(story) }
+
   for position in 0..position_count {
     if @story_at(position) == story { return position }
   }

@@ -34,7 +34,9 @@ pub spec fn tells_the_night(editions: [Edition], plan: Plan, end: Int) -> Bool {
     and editions[editions.size - 1].span.to == end
     and are_in_sequence(editions)
     and (every minute in 0..end {
-      any edition in editions { edition.span.has(minute) and edition.page == lay_out(plan, minute) }
+      any edition in editions {
+        edition.span.has(minute) and edition.page == lay_out(plan, minute)
+      }
     })
     and every edition in editions {
       every minute in edition.span.from..edition.span.to { edition.page == lay_out(plan, minute) }
