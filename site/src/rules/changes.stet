@@ -9,7 +9,6 @@ import ./front_page { FrontPage, Slot, lay_out }
 import ./night { Edition, standing, tells_the_night }
 import ./plan { Plan }
 import ./promises { keeps_every_promise, shows }
-import ./report_promises { looks_like }
 import ./story { StoryId }
 
 pub type Event =

@@ -1,5 +1,5 @@
 import ./clock { time_text }
-import ./helpers { Recipe, book, pin, write }
+import ./helpers { Recipe, book, follow, pin, write }
 import ./night { change_times, editions_of }
 
 fn told(plan: Plan) -> List<Text> {
@@ -45,4 +45,43 @@ test "the running order has an update for each change that a reader would notice
   editions = editions_of(plan)
   times = running_order(plan, editions).map(update => Int(update.minute))
   expect times.filter(minute => minute > 0) == change_times(editions)
+}
+
+test "following the running order's words gives the page, at every minute" (recipe: Recipe) {
+  plan = recipe.plan()
+  updates = running_order(plan, editions_of(plan))
+  var positions = Map<Text, Int>()
+  for minute in 0..720 {
+    for update in updates {
+      if update.minute != minute { continue }
+      for change in update.changes {
+        follow(plan.story(change.story).headline, change.event.text(), edit positions)
+      }
+    }
+
+    var shown = Map<Text, Int>()
+    for position, held in lay_out(plan, minute).slots {
+      if held is some(slot) { shown[plan.story(slot.story).headline] = position }
+    }
+
+    expect positions == shown
+  }
+}
+
+test "a filler's coming and going is told in its own words" {
+  var plan = Plan()
+  (spare, news) = (write(edit plan, "Spare", embargo: "21:00"), write(edit plan, "News"))
+  plan.set_reserved(spare, true)
+  book(edit plan, news, 0, "22:00", "23:00")
+  for position in 1..6 {
+    other = write(edit plan, "Other")
+    book(edit plan, other, position, "22:30", "08:00")
+  }
+
+  expect told(plan).filter(line => line.contains("Spare")) == [
+    "21:00 Spare fills the lead from reserve",
+    "22:00 Spare moves down to 2nd",
+    "22:30 Spare goes back into reserve",
+    "23:00 Spare fills the lead from reserve",
+  ]
 }

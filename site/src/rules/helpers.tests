@@ -94,3 +94,21 @@ fn hours_from(hour: Int, hours: Int) -> Span {
   from = min(hour * 60, 719)
   Span { from, to: min(from + hours * 60 + 7, 720) }
 }
+
+// Does what a line of the running order says to `headline`, going by its words alone.
+pub fn follow(headline: Str, words: Str, edit positions: Map<Text, Int>) {
+  places = ["the lead", "2nd", "3rd", "4th", "5th", "6th"]
+  (was, place) = (positions.swap_remove(headline), places.find_where(it => words.contains(it)))
+  now = place else {
+    expect was is not none
+    return
+  }
+
+  match was {
+    none => expect words.starts_with("takes ") or words.starts_with("fills ")
+    some(from) if from > now => expect words.starts_with("moves up ")
+    some(from) => expect from < now and words.contains(" down ")
+  }
+
+  positions[headline] = now
+}

@@ -1,5 +1,6 @@
 import test_tabs { css, open_tab, role }
-import ./helpers { clock, scrub_to }
+import ../rules/helpers as rule_helpers { follow }
+import ./helpers { bar, clock, headlines, scrub_to }
 
 with test_tabs
 
@@ -40,4 +41,38 @@ test "the running order lists the night's changes, and can be downloaded" {
   expect tab.downloads()[0]
     .text()
     .starts_with("20:00\n  “Storm Ingrid closes in on the coast” takes the lead.\n")
+}
+
+test "whoever follows the downloaded running order has the page that the preview shows" {
+  tab = open_tab("/")
+  tab.click(role(:tab, "Running order"))
+  tab.click("Download as text")
+  var positions = Map<Text, Int>(), pages = Map<Text, List<Text>>(), time = ""
+  for line in tab.downloads()[0].text().lines() {
+    if line.strip_prefix("  “") is some(sentence)
+        and sentence.cut_text("” ") is (headline, some(words)) {
+      follow(headline, words, edit positions)
+      pages[time] = positions.keys().sorted_by(it => positions[it])
+    } else {
+      time = line
+    }
+  }
+
+  expect pages.keys() == tab.texts(css(".update button"))
+  for start, page in pages {
+    scrub_to(tab, start)
+    expect headlines(tab) == page
+  }
+}
+
+test "the preview says when a neighbor is what keeps a booked story off" {
+  tab = open_tab("/")
+  scrub_to(tab, "01:00")
+  tab.click(bar("Rovers"))
+  tab.click("Edit story")
+  tab.type("Unsuitable neighbors", "ferry")
+  tab.click(role(:option, "Ferry runs aground with 200 on board"))
+  tab.click("Save")
+  expect tab.texts(css(".waiting li"))
+    == ["Rovers reach the final on penalties would be next to an unsuitable neighbor"]
 }
