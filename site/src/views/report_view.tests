@@ -89,3 +89,35 @@ test "unsuitable neighbors that are both pinned stay together, and are reported"
   ]
   expect tallies(tab).has("1 hole or clash")
 }
+
+test "the other reasons for never being seen are each told in their own words" {
+  tab = open_tab("/")
+  tab.click(bar("Council"))
+  tab.click("Edit story")
+  tab.type("Expiry", "22:00")
+  tab.click("Save")
+  expect findings(tab, "unseen")
+    == ["Council backs night buses It's only booked for before its embargo or after its expiry."]
+
+  // The page is fully booked from 22:30 until 02:00.
+  tab.click("Unbook")
+  tab.click(css(".unseen .finding"))
+  tab.type("Embargo", "22:30")
+  tab.type("Expiry", "02:00")
+  tab.click("Keep in reserve, to fill holes")
+  tab.click("Save")
+  expect findings(tab, "unseen")
+    == ["Council backs night buses It's in reserve, but never gets a hole to fill."]
+
+  // From 02:00 until 04:00, the only hole is under the football.
+  tab.click(role(:tab, "Stories"))
+  tab.click("Edit Ten dream cruises for spring")
+  tab.type("Embargo", "02:00")
+  tab.type("Expiry", "04:00")
+  tab.type("Unsuitable neighbors", "rovers")
+  tab.click(role(:option, "Rovers reach the final on penalties"))
+  tab.click("Save")
+  tab.click(role(:tab, "Report"))
+  expect findings(tab, "unseen")[1]
+    == "Ten dream cruises for spring The only room for it is next to an unsuitable neighbor."
+}
