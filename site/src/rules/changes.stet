@@ -42,11 +42,6 @@ pub fn running_order(plan: Plan, editions: [Edition]) -> List<Update> {
     invariant if is_its_night { is_the_running_order(updates, plan, end) }
 
     prove if is_its_night {
-      edition.span.from == end and edition.page == lay_out(plan, end)
-    }
-
-    prove if is_its_night { are_in_step(before, edition.page, plan, end) }
-    prove if is_its_night {
       every minute in edition.span.from + 1..edition.span.to {
         page_before(minute, plan) == edition.page and lay_out(plan, minute) == edition.page
       }

@@ -131,34 +131,37 @@ spec fn is_unbooked(id: StoryId, plan: Plan, minute: Minute) -> Bool {
 
 // Someone who starts from a blank page and does just what the running order says has, at every
 // minute, the page that readers get.
-pub proof fn following_it_gives_the_page(minute: Minute, story: StoryId, updates: [Update], plan: Plan) {
+pub proof fn following_it_gives_the_page(
+  minute: Minute,
+  story: StoryId,
+  updates: [Update],
+  plan: Plan,
+) {
   require minute < night_length and is_the_running_order(updates, plan, night_length)
   decreases minute
   claim position_by(minute, story, updates) == lay_out(plan, minute).position_of(story)
 
-  if minute > 0 { following_it_gives_the_page(minute - 1, story, updates, plan) }
+  if minute > 0 {
+    following_it_gives_the_page(minute - 1, story, updates, plan)
+  }
+
   spec before = page_before(minute, plan)
   spec after = lay_out(plan, minute)
-  prove position_by(minute - 1, story, updates) == before.position_of(story)
   if updates.first_where(it => it.minute == minute) is some(update) {
     prove tells_the_change(update.changes, before, after, plan, minute)
     if update.changes.first_where(it => it.story == story) is some(change) {
-      prove is_true(change.event, story, before, after, plan, minute)
       prove destination(change.event) == after.position_of(story)
-    } else {
-      prove every position: Position { shows(before, position, story) == shows(after, position, story) }
-      prove before.position_of(story) == after.position_of(story)
     }
   } else {
     prove looks_like(before, after)
-    prove before.position_of(story) == after.position_of(story)
   }
 }
 
 // A story stays where the latest change about it put it.
 spec fn position_by(minute: Int, story: StoryId, updates: [Update]) -> Position? {
   if minute < 0 { return none }
-  if updates.first_where(it => it.minute == minute) is some(update) and update.changes.first_where(it => it.story == story) is some(change) {
+  if updates.first_where(it => it.minute == minute) is some(update)
+      and update.changes.first_where(it => it.story == story) is some(change) {
     return destination(change.event)
   }
 

@@ -5,7 +5,7 @@ import ./clock { night_length }
 import ./front_page { FrontPage, lay_out }
 import ./night { Edition, editions_of, tells_the_night }
 import ./plan { Plan }
-import ./promises { is_due, is_in_date, keeps_every_promise, may_fill }
+import ./promises { is_due, is_in_date, keeps_every_promise }
 import ./report_promises {
   gives_way_to_a_neighbor, has_no_room, is_a_true_reason, is_beside_a_mark, is_ever_due,
   is_ever_shown, is_offered, lists_the_unseen,
@@ -61,10 +61,6 @@ fn neglect(story: StoryId, plan: Plan, editions: [Edition]) -> Neglect {
     }
   }
 
-  prove if is_unseen {
-    every minute in 0..night_length { has_no_room(story, lay_out(plan, minute), plan, minute) }
-  }
-
   window = plan.story(story).window()
   prove every booking in bookings {
     booking.span.overlaps(window) == is_due(booking, plan, max(booking.span.from, window.from))
@@ -114,13 +110,7 @@ fn is_kept_apart(story: StoryId, bookings: [Booking], edition: Edition, plan: Pl
     }
 
     missed = booking.span.shared_with(in_date) else continue
-    if absence(booking, edition.page, plan, missed.from) == :kept_apart {
-      prove if are_bookings_of(story, bookings, plan) and leaves_out(story, edition, plan) {
-        gives_way_to_a_neighbor(story, edition.page, plan, missed.from)
-      }
-
-      return true
-    }
+    if absence(booking, edition.page, plan, missed.from) == :kept_apart { return true }
   }
 
   for position in 0..position_count {
@@ -135,10 +125,6 @@ fn is_kept_apart(story: StoryId, bookings: [Booking], edition: Edition, plan: Pl
   } by {
     prove keeps_every_promise(edition.page, plan, in_date.from)
       and is_in_date(story, plan, in_date.from)
-    prove every position: Position {
-      is_beside_a_mark(position, story, edition.page, plan)
-        or may_fill(position, story, edition.page, plan, in_date.from)
-    }
   }
 
   false

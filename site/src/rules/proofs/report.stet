@@ -53,8 +53,6 @@ proof fn stills_are_whole(stills: [Stretch<List<StoryId?>>], editions: [Edition]
 
   prove every still in stills {
     lasts_for(still.span, plan, page => lineup_of(page) == still.value)
-  } by {
-    stretch_is_found(still, stills, editions, plan, lineup_of)
   }
 
   prove every still in stills {
@@ -110,11 +108,7 @@ proof fn stretch_is_found<T: Equal + Copy + Owned>(
   prove any other in found { other.span.has(stretch.span.from) }
   other = found.first_where(it => it.span.has(stretch.span.from)) else return
   prove other.value == stretch.value
-  prove other.span.from == stretch.span.from by {
-    if other.span.from < stretch.span.from {
-      prove any it in editions { it.span.has(stretch.span.from - 1) }
-    }
-  }
+  prove other.span.from == stretch.span.from
 
   prove other.span.to == stretch.span.to by {
     spec end = min(other.span.to, stretch.span.to)
