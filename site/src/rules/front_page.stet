@@ -159,12 +159,7 @@ fn FrontPage.accepts(self, story: StoryId, position: Position, plan: Plan, minut
     and not @has_unsuitable_neighbor(story, position, plan)
 }
 
-pub fn FrontPage.has_unsuitable_neighbor(
-  self,
-  story: StoryId,
-  position: Position,
-  plan: Plan,
-) -> Bool {
+fn FrontPage.has_unsuitable_neighbor(self, story: StoryId, position: Position, plan: Plan) -> Bool {
   (@story_at(position - 1) is some(above) and plan.are_unsuitable(above, story))
     or (@story_at(position + 1) is some(below) and plan.are_unsuitable(story, below))
 }

@@ -1,8 +1,8 @@
 // The stories that no reader ever sees, and why.
 import ./absence { absence, explains }
-import ./booking { Booking, Position, position_count }
+import ./booking { Booking, position_count }
 import ./clock { night_length }
-import ./front_page { FrontPage, lay_out }
+import ./front_page { Slot, lay_out }
 import ./night { Edition, editions_of, tells_the_night }
 import ./plan { Plan }
 import ./promises { is_due, is_in_date, keeps_every_promise }
@@ -52,7 +52,8 @@ fn neglect(story: StoryId, plan: Plan, editions: [Edition]) -> Neglect {
 
   bookings = plan.bookings.values().filter(booking => booking.story == story)
   prove are_bookings_of(story, bookings, plan)
-  if editions.any(edition => is_kept_apart(story, bookings, edition, plan)) { return :kept_apart }
+  rank = plan.reserve.find(story)
+  if editions.any(edition => is_kept_apart(story, bookings, rank, edition, plan)) { return :kept_apart }
   prove if is_unseen {
     every edition in editions {
       every minute in edition.span.from..edition.span.to {
@@ -69,7 +70,7 @@ fn neglect(story: StoryId, plan: Plan, editions: [Edition]) -> Neglect {
   prove bookings.any(booking => booking.span.overlaps(window)) == is_ever_due(story, plan)
   if bookings.any(booking => booking.span.overlaps(window)) { return :no_room }
   if not bookings.is_empty() { return :outside_its_hours }
-  if plan.reserve.has(story) { :no_hole } else { :not_scheduled }
+  if rank is none { :not_scheduled } else { :no_hole }
 }
 
 spec fn leaves_out(story: StoryId, edition: Edition, plan: Plan) -> Bool {
@@ -84,8 +85,10 @@ spec fn are_bookings_of(story: StoryId, bookings: [Booking], plan: Plan) -> Bool
   }) and every _, booking in plan.bookings { booking.story != story or bookings.has(booking) }
 }
 
-// Whether a story that isn't in this edition would have been, but for an unsuitable neighbor.
-fn is_kept_apart(story: StoryId, bookings: [Booking], edition: Edition, plan: Plan) -> Bool {
+// Whether a story that isn't in this edition would have been, but for an unsuitable neighbor. `rank`
+// is its place in the reserve list.
+fn is_kept_apart(story: StoryId, bookings: [Booking], rank: Int?, edition: Edition, plan: Plan) -> Bool {
+  proved require rank == plan.reserve.find(story)
   spec minutes = edition.span
   claim if are_bookings_of(story, bookings, plan) and leaves_out(story, edition, plan) {
     if result {
@@ -113,29 +116,29 @@ fn is_kept_apart(story: StoryId, bookings: [Booking], edition: Edition, plan: Pl
     if absence(booking, edition.page, plan, missed.from) == :kept_apart { return true }
   }
 
+  // If a hole came down to the story in the reserve list, only a neighbor can have kept it out.
+  ahead = plan.reserve[..(rank else return false)]
   for position in 0..position_count {
-    if is_kept_from_filling(position, story, edition.page, plan) {
-      prove gives_way_to_a_neighbor(story, edition.page, plan, in_date.from)
+    invariant every above in 0..position { not is_offered(above, story, edition.page, plan) }
+
+    if is_left_by(ahead, edition.page.slots[position]) {
+      prove is_offered(position, story, edition.page, plan)
+      prove if leaves_out(story, edition, plan) {
+        gives_way_to_a_neighbor(story, edition.page, plan, in_date.from)
+      } by {
+        prove keeps_every_promise(edition.page, plan, in_date.from) and is_in_date(story, plan, in_date.from)
+        prove is_beside_a_mark(position, story, edition.page, plan)
+      }
+
       return true
     }
-  }
-
-  prove if leaves_out(story, edition, plan) {
-    every position: Position { not is_offered(position, story, edition.page, plan) }
-  } by {
-    prove keeps_every_promise(edition.page, plan, in_date.from)
-      and is_in_date(story, plan, in_date.from)
   }
 
   false
 }
 
-fn is_kept_from_filling(position: Position, story: StoryId, page: FrontPage, plan: Plan) -> Bool {
-  claim result
-    == (is_offered(position, story, page, plan) and is_beside_a_mark(position, story, page, plan))
-
-  if not page.has_unsuitable_neighbor(story, position, plan) { return false }
-  rank = plan.reserve.find(story) else return false
-  slot = page.slots[position] else return true
-  slot.booking is none and not plan.reserve[..rank].has(slot.story)
+// Neither a booking nor one of these reserves has taken the position.
+fn is_left_by(reserves: [StoryId], held: Slot?) -> Bool {
+  slot = held else return true
+  slot.booking is none and not reserves.has(slot.story)
 }
