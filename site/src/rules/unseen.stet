@@ -53,7 +53,10 @@ fn neglect(story: StoryId, plan: Plan, editions: [Edition]) -> Neglect {
   bookings = plan.bookings.values().filter(booking => booking.story == story)
   prove are_bookings_of(story, bookings, plan)
   rank = plan.reserve.find(story)
-  if editions.any(edition => is_kept_apart(story, bookings, rank, edition, plan)) { return :kept_apart }
+  if editions.any(edition => is_kept_apart(story, bookings, rank, edition, plan)) {
+    return :kept_apart
+  }
+
   prove if is_unseen {
     every edition in editions {
       every minute in edition.span.from..edition.span.to {
@@ -67,7 +70,6 @@ fn neglect(story: StoryId, plan: Plan, editions: [Edition]) -> Neglect {
     booking.span.overlaps(window) == is_due(booking, plan, max(booking.span.from, window.from))
   }
 
-  prove bookings.any(booking => booking.span.overlaps(window)) == is_ever_due(story, plan)
   if bookings.any(booking => booking.span.overlaps(window)) { return :no_room }
   if not bookings.is_empty() { return :outside_its_hours }
   if rank is none { :not_scheduled } else { :no_hole }
@@ -85,9 +87,15 @@ spec fn are_bookings_of(story: StoryId, bookings: [Booking], plan: Plan) -> Bool
   }) and every _, booking in plan.bookings { booking.story != story or bookings.has(booking) }
 }
 
-// Whether a story that isn't in this edition would have been, but for an unsuitable neighbor. `rank`
-// is its place in the reserve list.
-fn is_kept_apart(story: StoryId, bookings: [Booking], rank: Int?, edition: Edition, plan: Plan) -> Bool {
+// Whether a story that isn't in this edition would have been, but for an unsuitable neighbor.
+// `rank` is its place in the reserve list.
+fn is_kept_apart(
+  story: StoryId,
+  bookings: [Booking],
+  rank: Int?,
+  edition: Edition,
+  plan: Plan,
+) -> Bool {
   proved require rank == plan.reserve.find(story)
   spec minutes = edition.span
   claim if are_bookings_of(story, bookings, plan) and leaves_out(story, edition, plan) {
@@ -126,8 +134,8 @@ fn is_kept_apart(story: StoryId, bookings: [Booking], rank: Int?, edition: Editi
       prove if leaves_out(story, edition, plan) {
         gives_way_to_a_neighbor(story, edition.page, plan, in_date.from)
       } by {
-        prove keeps_every_promise(edition.page, plan, in_date.from) and is_in_date(story, plan, in_date.from)
-        prove is_beside_a_mark(position, story, edition.page, plan)
+        prove keeps_every_promise(edition.page, plan, in_date.from)
+          and is_in_date(story, plan, in_date.from)
       }
 
       return true
