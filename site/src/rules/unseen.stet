@@ -46,6 +46,13 @@ fn neglect(story: StoryId, plan: Plan, editions: [Edition]) -> Neglect {
   spec is_unseen = tells_the_night(editions, plan, night_length) and not is_ever_shown(story, plan)
   claim if is_unseen { is_a_true_reason(result, story, plan) }
 
+  // Naming a minute of each edition saves the prover a long search.
+  prove if is_unseen {
+    every edition in editions {
+      edition.page == lay_out(plan, edition.span.from) and not edition.page.has(story)
+    }
+  }
+
   prove if is_unseen {
     every edition in editions { leaves_out(story, edition, plan) }
   }
