@@ -1,4 +1,4 @@
-import test_tabs { BrowserTab, open_tab }
+import test_tabs { BrowserTab, css, open_tab, role }
 import ./views/helpers { bar, ribbons }
 
 with test_tabs
@@ -6,7 +6,7 @@ with test_tabs
 // Another tab embargoes the budget story while this one is frozen, and so doesn't hear of it.
 fn miss_an_embargo(tab: BrowserTab) {
   other = open_tab("/", browser: "other")
-  other.click(bar("Budget"))
+  other.press_in(bar("Budget"), "enter")
   other.click("Edit story")
   other.type("Embargo", "01:00")
   other.click("Save")
@@ -19,4 +19,56 @@ test "a tab that slept through another's save doesn't erase the embargo that it 
   tab.press_in(bar("Council"), "up")
   tab.reload()
   expect ribbons(tab, "Budget passes by a single vote")[0] == "Lead, 01:00–04:00"
+}
+
+type Deed = move | unbook | undo | redo | save_a_story | book | unreserve | start_afresh
+
+fn carry_out(deed: Deed, tab: BrowserTab) {
+  match deed {
+    :move => tab.press_in(bar("Council"), "up")
+    :unbook => tab.click("Unbook")
+    :undo => tab.click("Undo")
+    :redo => tab.click("Redo")
+    :save_a_story => {
+      tab.click("Edit story")
+      tab.type("Expiry", "02:00")
+      tab.click("Save")
+    }
+    :book => {
+      tab.click("Book a story")
+      tab.type("Headline", "Minister resigns")
+      tab.click("Book it")
+    }
+    :unreserve => {
+      tab.click(role(:tab, "Reserve list"))
+      tab.click("Take The last lighthouse keeper out of reserve")
+    }
+    :start_afresh => {
+      tab.click(role(:button, "Plan"))
+      tab.click("Start an empty night")
+    }
+  }
+}
+
+test "nothing is saved over a plan that this tab hasn't shown" {
+  deed = each(Deed.all)
+  tab = open_tab("/")
+  for key in ["left", "left", "ctrl+z"] { tab.press_in(bar("Council"), key) }
+  miss_an_embargo(tab)
+  theirs = tab.stored(:local, "plan")
+  carry_out(deed, tab)
+  expect tab.stored(:local, "plan") == theirs
+
+  // She's told, and is shown their plan, which her Undo can't erase.
+  expect tab.texts(css(".toast, .alert")).map(text => text.contains("another tab")) == [true]
+  expect ribbons(tab, "Budget passes by a single vote")[0] == "Lead, 01:00–04:00"
+  expect tab.is_disabled("Undo") and tab.is_disabled("Redo")
+}
+
+test "choosing one of the report's limits leaves the others as they were last saved" {
+  tab = open_tab("/")
+  tab.store(:local, "limits", `{"lead_minutes":360}`, is_heard: false)
+  tab.type("Crowded at", "4 stories")
+  tab.reload()
+  expect (tab.value("Stale after one lead for"), tab.value("Crowded at")) == ("360", "4")
 }
