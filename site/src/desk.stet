@@ -44,7 +44,7 @@ pub fn try_out(next: Trial?) {
 // Makes a change as one step of the history. If any of it is refused, none of it is made, and the
 // result says why.
 pub fn change(make: fn(edit Plan) fails Refusal | Mistake) -> Text? {
-  var changed = copy @saved.value
+  var changed = copy @saved_plan
   @history.change(edit changed, it => make(edit it)) catch problem {
     return match problem {
       Mistake(mistake) => mistake.message
@@ -52,21 +52,42 @@ pub fn change(make: fn(edit Plan) fails Refusal | Mistake) -> Text? {
     }
   }
 
-  @saved.set(changed)
-  none
+  save(changed)
 }
 
-// The same, for a change that has no form in which to say why it was refused.
-pub fn change_or_warn(make: fn(edit Plan) fails Refusal | Mistake) {
-  if change(plan => make(edit plan)) is some(problem) { toasts.show(problem, kind: :warning) }
+// The same, for a change that has no form in which to say why it was refused. Returns whether it
+// was made.
+pub fn change_or_warn(make: fn(edit Plan) fails Refusal | Mistake) -> ignorable Bool {
+  problem = change(plan => make(edit plan))
+  warn_of(problem)
+  problem is none
 }
 
 pub fn undo_change() {
-  var changed = copy @saved.value
-  if @history.undo(edit changed) { @saved.set(changed) }
+  var changed = copy @saved_plan
+  if @history.undo(edit changed) { warn_of(save(changed)) }
 }
 
 pub fn redo_change() {
-  var changed = copy @saved.value
-  if @history.redo(edit changed) { @saved.set(changed) }
+  var changed = copy @saved_plan
+  if @history.redo(edit changed) { warn_of(save(changed)) }
+}
+
+// A tab that was frozen may not have heard of another's save. It then shows that plan in place of
+// saving over it, and the result says so.
+fn save(changed: Plan) -> Text? {
+  shown = copy @saved_plan
+  is_saved = @saved.change(stored => {
+    if stored != shown { return false }
+    stored = copy changed
+    true
+  })
+
+  if is_saved { return none }
+  @history.clear()
+  "That wasn't done, since another tab had changed the plan. Look it over, and try again."
+}
+
+fn warn_of(problem: Text?) {
+  if problem is some(message) { toasts.show(message, kind: :warning) }
 }

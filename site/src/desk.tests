@@ -1,5 +1,5 @@
-import test_tabs { BrowserTab, css, open_tab, role }
-import ./views/helpers { bar, ribbons }
+import test_tabs { BrowserTab, css, open_tab, role, wait }
+import ./views/helpers { bar, booked, ribbons }
 
 with test_tabs
 
@@ -63,6 +63,28 @@ test "nothing is saved over a plan that this tab hasn't shown" {
   expect tab.texts(css(".toast, .alert")).map(text => text.contains("another tab")) == [true]
   expect ribbons(tab, "Budget passes by a single vote")[0] == "Lead, 01:00–04:00"
   expect tab.is_disabled("Undo") and tab.is_disabled("Redo")
+}
+
+test "a tab that couldn't save doesn't erase what another has saved since" {
+  (tab, other) = (open_tab("/"), open_tab("/"))
+  tab.set_storage_full(true)
+  tab.press_in(bar("Council"), "up")
+  tab.set_storage_full(false)
+  other.press_in(bar("Rovers"), "up")
+  theirs = other.stored(:local, "plan")
+  wait(1s)
+  tab.press_in(bar("Council"), "up")
+  expect tab.stored(:local, "plan") == theirs and tab.screen().contains("couldn't")
+}
+
+test "once there's room, the next save includes a change that couldn't be saved" {
+  tab = open_tab("/")
+  tab.set_storage_full(true)
+  tab.press_in(bar("Council"), "up")
+  tab.set_storage_full(false)
+  tab.press_in(bar("Council"), "right")
+  tab.reload()
+  expect booked(tab, "Council") == "5th, 22:35–01:05"
 }
 
 test "choosing one of the report's limits leaves the others as they were last saved" {

@@ -8,4 +8,4 @@ live saved_limits = storage.slot("limits", Limits {})
 pub live limits = @saved_limits.value
 pub live report = report_on(desk.plan, desk.editions, @limits)
 
-pub fn set_limits(chosen: Limits) { @saved_limits.set(chosen) }
+pub fn change_limits(choose: pure fn(edit Limits)) { @saved_limits.change(it => choose(edit it)) }

@@ -43,8 +43,9 @@ pub view PlanMenu() {
 fn switch_to(next: Plan, notice: Str) {
   menus.close_popover()
   selection.select(none)
-  desk.change_or_warn(plan => plan = copy next)
-  toasts.show("{notice} Undo brings back the plan you had.")
+  if desk.change_or_warn(plan => plan = copy next) {
+    toasts.show("{notice} Undo brings back the plan you had.")
+  }
 }
 
 fn save_file() {

@@ -87,7 +87,7 @@ view StaleLimits(limits: Limits) {
       "Stale after one lead for"
       <select
         value={limits.lead_minutes}
-        on.change={review.set_limits(Limits { ..limits, lead_minutes: value })}
+        on.change={review.change_limits(it => it.lead_minutes = value)}
       >
         for minutes in lead_choices { <option value={minutes}>{length_text(minutes)}</option> }
       </select>
@@ -96,7 +96,7 @@ view StaleLimits(limits: Limits) {
       "or no change for"
       <select
         value={limits.page_minutes}
-        on.change={review.set_limits(Limits { ..limits, page_minutes: value })}
+        on.change={review.change_limits(it => it.page_minutes = value)}
       >
         for minutes in page_choices { <option value={minutes}>{length_text(minutes)}</option> }
       </select>
@@ -110,7 +110,7 @@ view CrowdLimit(limits: Limits) {
       "Crowded at"
       <select
         value={limits.topic_stories}
-        on.change={review.set_limits(Limits { ..limits, topic_stories: value })}
+        on.change={review.change_limits(it => it.topic_stories = value)}
       >
         for count in 2..=5 { <option value={count}>"{count} stories"</option> }
       </select>

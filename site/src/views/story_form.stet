@@ -25,7 +25,8 @@ pub view StoryForm(existing: StoryId?, initial: StoryDraft) {
   }
 
   fn delete(id: StoryId) {
-    desk.change_or_warn(plan => plan.remove_story(id))
+    @problem = desk.change(plan => plan.remove_story(id))
+    if @problem is not none { return }
     toasts.show("Deleted “{initial.headline}”. Undo brings it back.")
     forms.close()
   }
