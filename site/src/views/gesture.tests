@@ -96,3 +96,24 @@ test "a bar that another tab unbooks in the middle of a drag stays unbooked" {
   tab.press_in(bar("Rovers"), "down")
   expect booked(tab, "Rovers") == "5th, 21:45–07:00"
 }
+
+test "dragging a bar keeps the time that was just typed for it" {
+  tab = open_wide()
+  tab.click(bar("Council"))
+  tab.type("Booked until", "03:00")
+  hold(tab, 5, "23:00")
+  point_at(tab, 4, "23:00")
+  tab.pointer_up()
+  expect booked(tab, "Council") == "5th, 22:30–03:00"
+}
+
+test "a bar that another tab pins in the middle of a drag stays pinned" {
+  (tab, other) = (open_wide(), open_wide())
+  hold(tab, 5, "23:00")
+  point_at(tab, 5, "22:00")
+  other.press_in(bar("Council"), "enter")
+  other.click("Pin")
+  wait(1s)
+  tab.pointer_up()
+  expect booked(tab, "Council") == "6th, 21:30–00:00, pinned"
+}
