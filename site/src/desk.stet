@@ -3,14 +3,15 @@
 import storage
 import extra/undo
 import widgets/toasts
-import ./rules/booking { Booking, BookingId }
+import ./rules/adjustment { Adjustment, adjust }
+import ./rules/booking { BookingId }
 import ./rules/entry { Mistake, explain }
 import ./rules/night { editions_of, runs_of }
 import ./rules/plan { Plan, Refusal }
 import ./rules/sample { sample_plan }
 
-// A booking as it would be if the bar that's being dragged were dropped now.
-pub data Trial { id: BookingId, booking: Booking }
+// What would be done to a booking if the bar that's being dragged were dropped now.
+pub data Trial { id: BookingId, adjustment: Adjustment }
 
 pub var trial: Trial? = none
 var history = undo.History<Plan>.new(max_steps: 200)
@@ -33,7 +34,7 @@ pub live can_redo = @history.can_redo()
 
 fn with_trial(before: Plan, tried: Trial) -> Plan? {
   var changed = copy before
-  changed.rebook(tried.id, tried.booking) catch _ { return none }
+  adjust(edit changed, tried.id, tried.adjustment) catch _ { return none }
   changed
 }
 

@@ -1,7 +1,8 @@
 // The booking that the editor has picked on the schedule, and what she can do to it.
 import ./desk
+import ./rules/adjustment { Adjustment }
 import ./rules/booking { Booking, BookingId, Position }
-import ./rules/stretching { Grip, dragged }
+import ./rules/stretching { Grip }
 
 var picked: BookingId? = none
 
@@ -13,25 +14,21 @@ pub fn select(chosen: BookingId?) { @picked = chosen }
 
 pub fn select_newest() { @picked = desk.plan.bookings.keys().max_by(it => Int(it)) }
 
-pub fn rebook(changed: Booking) {
+pub fn adjust(asked: Adjustment) {
   selected = @id else return
-  desk.change_or_warn(plan => plan.rebook(selected, changed))
+  desk.change_or_warn(plan => adjustment.adjust(edit plan, selected, asked))
 }
 
 pub fn nudge(grip: Grip, minutes: Int) {
-  current = copy (@booking else return)
-  rebook(Booking { ..current, span: dragged(current.span, grip, minutes) })
+  adjust(:drag(grip, minutes, @booking?.position else return))
 }
 
 pub fn move_down(rows: Int) {
-  current = copy (@booking else return)
-  rebook(Booking { ..current, position: Position.of(current.position + rows) else return })
+  position = @booking?.position else return
+  adjust(:move(Position.of(position + rows) else return))
 }
 
-pub fn toggle_pin() {
-  current = copy (@booking else return)
-  rebook(Booking { ..current, is_pinned: not current.is_pinned })
-}
+pub fn toggle_pin() { adjust(:pin(not (@booking?.is_pinned else return))) }
 
 pub fn unbook() {
   selected = @id else return

@@ -4,15 +4,16 @@ import page
 import extra/sortable/dragging
 import ../desk
 import ../forms
-import ../rules/booking { Booking, Position }
+import ../rules/adjustment { adjust }
+import ../rules/booking { BookingId, Position }
 import ../rules/clock { Minute, Span }
-import ../rules/stretching { Grip, dragged, drawn }
+import ../rules/stretching { Grip, drawn }
 import ../selection
 import ./axis { minute_at }
-import ./board { Bar, board_of }
+import ./board { board_of }
 
 data Spot { minute: Minute, position: Position }
-pub type Hold = bar(Bar, Grip) | blank
+pub type Hold = bar(BookingId, Grip) | blank
 pub data Sketch { position: Position, span: Span }
 
 pub live board = board_of(desk.saved_plan)
@@ -39,17 +40,16 @@ pub fn press(hold: Hold, pointer: PointerEvent) {
 
 fn lift(hold: Hold) {
   @held = hold
-  selection.select(if hold is :bar(bar, _) { bar.id } else { none })
+  selection.select(if hold is :bar(id, _) { id } else { none })
   follow()
 }
 
 fn follow() {
   now = spot_at(@drag.pointer.x, @drag.pointer.y)
   match copy (@held else return) {
-    :bar(bar, grip) => {
-      span = dragged(bar.booking.span, grip, now.minute - @pressed_at.minute)
-      position = if grip == :whole { now.position } else { bar.booking.position }
-      desk.try_out(desk.Trial { id: bar.id, booking: Booking { ..bar.booking, span, position } })
+    :bar(id, grip) => {
+      minutes = now.minute - @pressed_at.minute
+      desk.try_out(desk.Trial { id, adjustment: :drag(grip, minutes, now.position) })
     }
     :blank => @sketch = Sketch {
       position: @pressed_at.position,
@@ -60,7 +60,7 @@ fn follow() {
 
 fn drop() {
   if copy desk.trial is some(trial) {
-    desk.change_or_warn(plan => plan.rebook(trial.id, trial.booking))
+    desk.change_or_warn(plan => adjust(edit plan, trial.id, trial.adjustment))
   }
 
   if @sketch is some(outline) { forms.book(outline.position, outline.span) }

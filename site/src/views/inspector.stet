@@ -25,7 +25,7 @@ view BookingFields(booking: Booking) {
       return
     }
 
-    selection.rebook(Booking { ..booking, span })
+    selection.adjust(:retime(span))
   }
 
   story = desk.plan.stories.get(booking.story) else return
@@ -35,7 +35,7 @@ view BookingFields(booking: Booking) {
   <select
     aria-label="Booked position"
     value={booking.position}
-    on.change={selection.rebook(Booking { ..booking, position: value })}
+    on.change={selection.adjust(:move(value))}
   >
     for position in 0..position_count {
       <option value={position}>{position_name(position)}</option>

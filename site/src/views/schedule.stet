@@ -1,6 +1,7 @@
 // What the editor asked for: a bar for each booking, in its position's row.
 import icons { Icon }
 import ../desk
+import ../rules/adjustment { adjusted }
 import ../rules/booking { position_name }
 import ../rules/clock { Span, time_text }
 import ../rules/story { Story }
@@ -47,7 +48,11 @@ pub view Schedule() {
 
 view BookingBar(bar: Bar) {
   live is_held = desk.trial?.id == bar.id
-  live booking = if @is_held and desk.trial is some(trial) { trial.booking } else { bar.booking }
+  live booking = if @is_held and desk.trial is some(trial) {
+    adjusted(bar.booking, trial.adjustment)
+  } else {
+    bar.booking
+  }
 
   story = desk.plan.stories.get(@booking.story) else return
   pin_note = if @booking.is_pinned { ", pinned" } else { "" }
@@ -66,13 +71,13 @@ view BookingBar(bar: Bar) {
     style.top="{gesture.board.top_while_held(bar, @booking.position)}px"
     on.click={selection.select(bar.id)}
     on.keydown={press_key(bar, event)}
-    on.pointerdown={gesture.press(:bar(bar, :whole), event)}
+    on.pointerdown={gesture.press(:bar(bar.id, :whole), event)}
     on.pointerenter={spotlight.shine_on(@booking.story)}
     on.pointerleave={spotlight.turn_off()}
   >
     <BarFace span={@booking.span} story={story} is_pinned={@booking.is_pinned}/>
-    <span class="grip start" on.pointerdown={gesture.press(:bar(bar, :start), event)}></span>
-    <span class="grip end" on.pointerdown={gesture.press(:bar(bar, :end), event)}></span>
+    <span class="grip start" on.pointerdown={gesture.press(:bar(bar.id, :start), event)}></span>
+    <span class="grip end" on.pointerdown={gesture.press(:bar(bar.id, :end), event)}></span>
   </button>
 }
 
