@@ -9,6 +9,14 @@ fn open_wide() -> BrowserTab {
   tab
 }
 
+fn open_touch_screen() -> BrowserTab {
+  tab = open_blank_tab()
+  tab.add_touch_screen()
+  tab.resize(1440, 1000)
+  tab.visit("/")
+  tab
+}
+
 fn hold(tab: BrowserTab, position: Int, time: Str) {
   point_at(tab, position, time)
   tab.pointer_down()
@@ -62,10 +70,7 @@ test "a pin can't be dropped on another pin" {
 }
 
 test "a finger rests on a bar to lift it, and a canceled touch changes nothing" {
-  tab = open_blank_tab()
-  tab.add_touch_screen()
-  tab.resize(1440, 1000)
-  tab.visit("/")
+  tab = open_touch_screen()
   tab.finger_down(bar("Council"), 60.0, 10.0)
   wait(1s)
   tab.finger_move(bar("Council"), 260.0, 10.0)
@@ -116,4 +121,14 @@ test "a bar that another tab pins in the middle of a drag stays pinned" {
   wait(1s)
   tab.pointer_up()
   expect booked(tab, "Council") == "6th, 21:30–00:00, pinned"
+}
+
+test "a time that's typed for one bar is kept when a finger lifts another" {
+  tab = open_touch_screen()
+  tab.tap(bar("Council"))
+  tab.type("Booked until", "03:00")
+  tab.finger_down(bar("Rovers"), 60.0, 10.0)
+  wait(1s)
+  tab.finger_up()
+  expect booked(tab, "Council") == "6th, 22:30–03:00"
 }
