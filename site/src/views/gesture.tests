@@ -132,3 +132,25 @@ test "a time that's typed for one bar is kept when a finger lifts another" {
   tab.finger_up()
   expect booked(tab, "Council") == "6th, 22:30–03:00"
 }
+
+test "a typed time is kept, whatever is pressed on the schedule next, and with what" {
+  (target, x) =
+    each((bar("Council"), 60.0), (bar("Rovers"), 60.0), (css(".track:nth-child(5)"), 800.0))
+  (is_finger, is_dragged) = (each(false, true), each(false, true))
+  tab = open_touch_screen()
+  tab.tap(bar("Council"))
+  tab.type("Booked until", "03:00")
+  if is_finger {
+    tab.finger_down(target, x, 10.0)
+    if is_dragged { wait(1s) }
+    tab.finger_up()
+  } else {
+    tab.point_at(target, x, 10.0)
+    tab.pointer_down()
+    if is_dragged { tab.point_at(target, x, 20.0) }
+    tab.pointer_up()
+  }
+
+  tab.reload()
+  expect booked(tab, "Council") == "6th, 22:30–03:00"
+}
