@@ -1,5 +1,6 @@
 // Follows a drag on the schedule. The rest of the page shows what it would do, but the plan only
 // changes at the drop.
+import browser
 import page
 import extra/sortable/dragging
 import ../desk
@@ -35,6 +36,9 @@ pub var sketch: Sketch? = none
 
 pub fn press(hold: Hold, pointer: PointerEvent) {
   pointer.stop_propagation()
+
+  // A field sends what was typed when it loses the focus, which a resting finger doesn't take.
+  if document.active_element?.as<HTMLInputElement>() is some(field) { field.blur() }
   if @drag.begin(hold, pointer.handle) { @pressed_at = spot_at(pointer.client_x, pointer.client_y) }
 }
 
