@@ -129,3 +129,18 @@ test "another tab's change to a different story doesn't stop a save, and survive
   wait(1s)
   for tab in [first, second] { expect headlines(tab)[0] == "Budget passes" }
 }
+
+test "a neighbor that's typed but not picked isn't dropped without a word" {
+  tab = open_stories()
+  tab.click("Edit Budget passes by a single vote")
+  tab.type("Unsuitable neighbors", "Telescope finds water on a nearby world")
+  tab.press("tab")
+  tab.click("Save")
+  expect problem(tab)
+    == "“Telescope finds water on a nearby world” isn't marked as an unsuitable neighbor yet. Pick it from the list, or clear that field."
+
+  tab.type("Unsuitable neighbors", "telesc")
+  tab.press("enter")
+  tab.click("Save")
+  expect tab.count(css("dialog")) == 0 and headlines(tab)[1] != "Budget passes by a single vote"
+}
