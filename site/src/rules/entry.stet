@@ -38,18 +38,21 @@ spec fn are_hours(from: Str, until: Str) -> Bool {
   read_time(from) is some(start) and read_time(until) is some(end) and start < end
 }
 
-// A story's form, as it's being filled in.
+// A story's form, as it's being filled in. It has all that's typed, so that the claims cover it.
 pub data StoryDraft {
   headline: Text = "",
   topic: Topic = :world,
   embargo: Text = "",
   expiry: Text = "08:00",
   unsuitable: List<StoryId> = [],
+  // Words in the neighbors' field, for which no story has been picked.
+  search: Text = "",
   is_reserved: Bool = false,
 }
 
 spec fn StoryDraft.is_complete(self) -> Bool {
   not unicode.trim(@headline).is_empty()
+    and @search.is_blank()
     and if @embargo.is_blank() {
       read_time(@expiry) is some(expiry) and expiry > 0
     } else {
@@ -89,7 +92,7 @@ pub fn draft_of(id: StoryId, plan: Plan) -> StoryDraft {
     result.unsuitable.has(other) == plan.are_unsuitable(id, other)
   }
 
-  claim result.is_reserved == plan.reserve.has(id)
+  claim result.is_reserved == plan.reserve.has(id) and result.search.is_empty()
 
   story = plan.story(id)
   proof time_reads_back(story.embargo)

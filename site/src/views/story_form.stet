@@ -63,15 +63,14 @@ pub view StoryFields(existing: StoryId?, edit draft: StoryDraft) {
     </label>
     <label>"Expiry" <input autocomplete="off" value={edit @draft.expiry}/></label>
   </div>
-  <NeighborPicker existing={existing} chosen={edit @draft.unsuitable}/>
+  <NeighborPicker existing={existing} chosen={edit @draft.unsuitable} search={edit @draft.search}/>
   <label>
     <input type="checkbox" checked={edit @draft.is_reserved}/>
     "Keep in reserve, to fill holes"
   </label>
 }
 
-view NeighborPicker(existing: StoryId?, edit chosen: List<StoryId>) {
-  var search = ""
+view NeighborPicker(existing: StoryId?, edit chosen: List<StoryId>, edit search: Text) {
   live offered = desk.plan.stories.keys().filter(id => {
     id != existing and text_search.contains(desk.plan.story(id).headline, @search)
   })
