@@ -121,6 +121,12 @@ pub fn StoryDraft.story(self) -> Story {
     }
   }
 
+  if not @search.is_blank() {
+    fail Mistake {
+      message: "“{@search.trim()}” isn't marked as an unsuitable neighbor yet. Pick it from the list, or clear that field.",
+    }
+  }
+
   Story { headline, topic: @topic, embargo, expiry }
 }
 

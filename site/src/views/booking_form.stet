@@ -12,6 +12,12 @@ pub view BookingForm(initial: BookingDraft) {
   var draft = initial
   var problem: Text? = none
 
+  // The neighbors' field comes back empty after it has been hidden.
+  fn choose(story: StoryId?) {
+    @draft.existing = story
+    @draft.new_story.search = ""
+  }
+
   fn save() {
     entered = copy @draft
     @problem = desk.change(plan => entered.save(edit plan))
@@ -28,7 +34,7 @@ pub view BookingForm(initial: BookingDraft) {
         "Story"
         <select
           value={@draft.existing.map(id => Int(id))}
-          on.change={@draft.existing = value.map(number => StoryId(number))}
+          on.change={choose(value.map(number => StoryId(number)))}
         >
           <option value="">"A new story"</option>
           for id, story in desk.plan.stories key Int(id) {

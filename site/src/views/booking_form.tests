@@ -86,3 +86,25 @@ test "every field of the form reaches the plan, and is still there after a reloa
     "Minister resigns In reserve Kept apart from “Budget passes by a single vote” Politics 01:10 02:20 1 h 10 min –",
   ]
 }
+
+test "a search for a neighbor stops a booking just while its words are in the field" {
+  tab = open_tab("/")
+  tab.click("Book a story")
+  tab.type("Headline", "Minister resigns")
+  tab.type("Unsuitable neighbors", "budget")
+  match each("left", "cleared", "picked", "escaped", "hidden") {
+    "cleared" => tab.type("Unsuitable neighbors", "")
+    "picked" => tab.press("enter")
+    "escaped" => tab.press("escape")
+    "hidden" => for choice in ["Council backs night buses", "A new story"] {
+      tab.type("Story", choice)
+    }
+    else => {}
+  }
+
+  tab.focus("Headline")
+  has_words = tab.value("Unsuitable neighbors") != ""
+  tab.click("Book it")
+  expect tab.count(css("form .alert")) == if has_words { 1 } else { 0 }
+  expect tab.has_text(css("main"), "Minister resigns") == not has_words
+}
