@@ -144,3 +144,18 @@ test "a neighbor that's typed but not picked isn't dropped without a word" {
   tab.click("Save")
   expect tab.count(css("dialog")) == 0 and headlines(tab)[1] != "Budget passes by a single vote"
 }
+
+test "a form that was left open can't delete a story of another night" {
+  (first, second) = (open_stories(), open_stories())
+  first.click("Edit Storm Ingrid closes in on the coast")
+  second.click(role(:button, "Plan"))
+  second.click("Start an empty night")
+  second.click("New story")
+  second.type("Headline", "Minister resigns")
+  second.click("Save")
+  wait(1s)
+  first.click("Delete story")
+  expect first.texts(css("tbody .headline")) == ["Minister resigns"]
+  expect problem(first)
+    == "This story has been changed in another tab. Cancel, and open it again to see how."
+}
