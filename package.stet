@@ -5,5 +5,8 @@ limits site
   may connect to self
   // A control mustn't write back a whole booking, since its copy may be out of date.
   only site/src/rules/ may use site/src/rules/plan.Plan.rebook
+  // By the time that a form is sent, its story's id may name another story. The rules check that.
+  only site/src/rules/ may use site/src/rules/plan.Plan.revise_story
+  only site/src/rules/ may use site/src/rules/plan.Plan.remove_story
 
 ui site/
