@@ -164,13 +164,32 @@ pub fn StoryDraft.save_over(self, id: StoryId, opened: StoryDraft, edit plan: Pl
       and (@expiry != opened.expiry or now.expiry == was.expiry)
   }
 
-  if plan.stories.has(id) and draft_of(id, plan) != opened {
+  check_unchanged(id, opened, plan)
+  @save(id, edit plan)
+}
+
+// Deletes the story that a form was `opened` on, and never one that has taken its id since.
+pub fn delete_story(id: StoryId, opened: StoryDraft, edit plan: Plan) {
+  claim succeeds == ((old plan).stories.has(id) and draft_of(id, old plan) == opened)
+  claim if fails {
+    identical(plan, old plan)
+  } else {
+    (old plan).stories.get(id)?.headline == opened.headline and not plan.stories.has(id)
+  }
+
+  claim keeps_other_stories(id, old plan, plan)
+
+  check_unchanged(id, opened, plan)
+  plan.remove_story(id)
+}
+
+fn check_unchanged(id: StoryId, opened: StoryDraft, plan: Plan) {
+  if not plan.stories.has(id) { fail Refusal.no_such_story }
+  if draft_of(id, plan) != opened {
     fail Mistake {
       message: "This story has been changed in another tab. Cancel, and open it again to see how.",
     }
   }
-
-  @save(id, edit plan)
 }
 
 // A booking's form. `new_story` counts only if no existing story is chosen.

@@ -5,7 +5,7 @@ import widgets/dialog
 import widgets/toasts
 import ../desk
 import ../forms
-import ../rules/entry { StoryDraft }
+import ../rules/entry { StoryDraft, delete_story }
 import ../rules/story { StoryId, Topic }
 
 // A click outside doesn't close an AlertDialog, so it can't throw away a half-filled form.
@@ -25,7 +25,7 @@ pub view StoryForm(existing: StoryId?, initial: StoryDraft) {
   }
 
   fn delete(id: StoryId) {
-    @problem = desk.change(plan => plan.remove_story(id))
+    @problem = desk.change(plan => delete_story(id, initial, edit plan))
     if @problem is not none { return }
     toasts.show("Deleted “{initial.headline}”. Undo brings it back.")
     forms.close()
