@@ -1,5 +1,5 @@
 import ./front_page { lay_out }
-import ./helpers { Recipe, at, book, write }
+import ./helpers { Recipe, at, book, pin, write }
 
 test "opening any story's form and saving it leaves the plan as it was" (recipe: Recipe) {
   before = recipe.plan()
@@ -38,4 +38,16 @@ test "a form with no headline, or no minute in which its story could show, is re
   }
 
   expect plan == Plan()
+}
+
+test "a booking that's refused leaves no new story in the plan" {
+  var plan = Plan()
+  storm = write(edit plan, "Storm")
+  pin(edit plan, storm, 0)
+  before = copy plan
+  new_story = StoryDraft { headline: "Minister resigns", is_reserved: true }
+  draft = BookingDraft { new_story, position: 0, from: "22:00", until: "23:00", is_pinned: true }
+  expect draft.save(edit plan) fails Refusal.pin_in_the_way(_)
+  expect BookingDraft { ..draft, until: "noon" }.save(edit plan) fails Mistake { .. }
+  expect plan == before
 }
