@@ -204,6 +204,7 @@ pub data BookingDraft {
 
 // A refusal can leave a new story in `plan`, so pass a copy, as `desk.change` does.
 pub fn BookingDraft.save(self, edit plan: Plan) -> ignorable BookingId {
+  claim if fails { identical(plan, old plan) }
   claim if succeeds {
     plan.bookings.get(result) is some(booking)
       and @describes(booking)
