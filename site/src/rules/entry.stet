@@ -202,7 +202,6 @@ pub data BookingDraft {
   is_pinned: Bool = false,
 }
 
-// A refusal can leave a new story in `plan`, so pass a copy, as `desk.change` does.
 pub fn BookingDraft.save(self, edit plan: Plan) -> ignorable BookingId {
   claim if fails { identical(plan, old plan) }
   claim if succeeds {
@@ -231,9 +230,12 @@ pub fn BookingDraft.save(self, edit plan: Plan) -> ignorable BookingId {
   spec is_blocked = any _, pin in (old plan).bookings { @collides_with(pin) }
   claim succeeds == (has_story and are_hours(@from, @until) and not is_blocked)
 
-  story = @existing else @new_story.save(none, edit plan)
+  var changed = copy plan
+  story = @existing else @new_story.save(none, edit changed)
   span = read_span(@from, @until)
-  plan.book(Booking { story, position: @position, span, is_pinned: @is_pinned })
+  id = changed.book(Booking { story, position: @position, span, is_pinned: @is_pinned })
+  plan = changed
+  id
 }
 
 spec fn BookingDraft.describes(self, booking: Booking) -> Bool {
