@@ -15,6 +15,12 @@ test "one end can't be dragged past the other" {
   expect dragged(evening, :end, -300) == span("21:02", "21:07")
 }
 
+test "shortening a bar that's already under five minutes doesn't lengthen it" {
+  flash = span("22:30", "22:32")
+  expect dragged(flash, :end, -step) == flash
+  expect dragged(flash, :start, 60) == flash
+}
+
 test "a span can be drawn backward, and is never empty" {
   expect drawn(at("02:01"), at("23:58")) == span("00:00", "02:00")
   expect drawn(at("08:00"), at("08:00")) == span("07:55", "08:00")
