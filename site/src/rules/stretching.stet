@@ -14,6 +14,18 @@ pub fn dragged(span: Span, grip: Grip, minutes: Int) -> Span {
     :end => result.from == span.from
   }
 
+  // What's held never goes against the pointer. It lands within half a step of it, unless it's
+  // stopped short by an end of the night or by the bar's other end.
+  spec moved = if grip == :end { result.to - span.to } else { result.from - span.from }
+  spec is_stopped = match grip {
+    :whole => if minutes > 0 { result.to == night_length } else { result.from == 0 }
+    :start => if minutes > 0 { result.length() <= step } else { result.from == 0 }
+    :end => if minutes > 0 { result.to == night_length } else { result.length() <= step }
+  }
+
+  claim if minutes > 0 { moved >= 0 } else { moved <= 0 }
+  claim (moved - minutes).abs() * 2 < step or (is_stopped and moved.abs() < minutes.abs())
+
   // A bar that's dragged straight up or down keeps its exact times.
   if minutes.abs() * 2 < step { return span }
 
