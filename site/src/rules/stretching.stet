@@ -29,15 +29,16 @@ pub fn dragged(span: Span, grip: Grip, minutes: Int) -> Span {
   // A bar that's dragged straight up or down keeps its exact times.
   if minutes.abs() * 2 < step { return span }
 
+  shortest = min(step, span.length())
   match grip {
     :whole => {
       from = snapped(span.from + minutes).clamp(0, night_length - span.length())
       Span { from, to: from + span.length() }
     }
-    :start => Span { ..span, from: max(0, min(snapped(span.from + minutes), span.to - step)) }
+    :start => Span { ..span, from: max(0, min(snapped(span.from + minutes), span.to - shortest)) }
     :end => Span {
       ..span,
-      to: min(night_length, max(snapped(span.to + minutes), span.from + step)),
+      to: min(night_length, max(snapped(span.to + minutes), span.from + shortest)),
     }
   }
 }
