@@ -54,3 +54,20 @@ test "keys open the help and the forms, whose fields start empty" {
   tab.press("n")
   expect tab.value("Headline") == ""
 }
+
+test "Delete on one bar doesn't unbook another" {
+  tab = open_tab("/")
+  tab.press_in(bar("Storm"), "enter")
+  tab.press("tab")
+  expect tab.is_focused(bar("Budget"))
+  tab.press("delete")
+  expect (tab.count(bar("Storm")), tab.count(bar("Budget"))) == (1, 0)
+}
+
+test "Delete in the reserve list doesn't unbook a bar" {
+  tab = open_tab("/")
+  tab.press_in(bar("Storm"), "enter")
+  tab.click(role(:tab, "Reserve list"))
+  tab.press_in("Take The last lighthouse keeper out of reserve", "delete")
+  expect tab.count(bar("Storm")) == 1
+}
