@@ -71,3 +71,33 @@ test "Delete in the reserve list doesn't unbook a bar" {
   tab.press_in("Take The last lighthouse keeper out of reserve", "delete")
   expect tab.count(bar("Storm")) == 1
 }
+
+test "a bar's keys act on the bar that has the focus, and on none from the panels" {
+  key = each("p", "e", "delete", "backspace")
+  tab = open_tab("/")
+  tab.press_in(bar("Storm"), "enter")
+  tab.press_in(role(:tab, "Report"), key)
+  expect tab.is_disabled("Undo") and tab.count(css("dialog")) == 0
+
+  tab.press_in(bar("Council"), key)
+  match key {
+    "p" => expect booked(tab, "Council") == "6th, 22:30–01:00, pinned"
+    "e" => {
+      expect tab.value("Headline") == "Council backs night buses"
+      tab.click("Cancel")
+    }
+    else => expect tab.count(bar("Council")) == 0
+  }
+
+  expect booked(tab, "Storm") == "Lead, 20:00–03:00"
+}
+
+test "after a story is booked, the keys act on its bar" {
+  tab = open_tab("/")
+  tab.press_in(bar("Storm"), "n")
+  tab.type("Headline", "Minister resigns")
+  tab.press("enter")
+  for key in ["down", "p"] { tab.press(key) }
+  expect booked(tab, "Minister") == "2nd, 00:30–02:30, pinned"
+  expect booked(tab, "Storm") == "Lead, 20:00–03:00"
+}
