@@ -38,6 +38,12 @@ const mac_delete = Command<Action> { id: :unbook, label: "Unbook it", keys: "bac
 
 var listener = shortcuts.Listener()
 
+// Whether this is one of the keys that act on the selected bar.
+pub fn is_for_a_bar(key: KeyEvent) -> Bool {
+  pressed = shortcuts.keys_of(key)
+  (all + [mac_delete]).any(it => it.keys == pressed and it.id is :pin | :edit_story | :unbook)
+}
+
 pub fn press(key: KeyEvent) {
   chosen = @listener.press(key, all + [mac_delete]) else return
 

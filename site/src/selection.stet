@@ -12,7 +12,13 @@ pub live booking: Booking? = if @id is some(it) { desk.plan.bookings.get(it) } e
 
 pub fn select(chosen: BookingId?) { @picked = chosen }
 
-pub fn select_newest() { @picked = desk.plan.bookings.keys().max_by(it => Int(it)) }
+// Selects a bar and gives it the focus, so that the keys act on it.
+pub fn go_to(chosen: BookingId) {
+  @picked = chosen
+  Window.focus("booking-{Int(chosen)}")
+}
+
+pub fn go_to_newest() { go_to(desk.plan.bookings.keys().max_by(it => Int(it)) else return) }
 
 pub fn adjust(asked: Adjustment) {
   selected = @id else return

@@ -22,7 +22,7 @@ pub view BookingForm(initial: BookingDraft) {
     entered = copy @draft
     @problem = desk.change(plan => entered.save(edit plan))
     if @problem is none {
-      selection.select_newest()
+      selection.go_to_newest()
       forms.close()
     }
   }

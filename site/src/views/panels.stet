@@ -1,5 +1,6 @@
 // The tabs under the timeline.
 import widgets/tabs
+import ../commands
 import ./report_view { ReportView }
 import ./reserve_list { ReserveList }
 import ./running_order { RunningOrder }
@@ -20,7 +21,8 @@ pub fn reveal_report() {
 }
 
 pub view Panels() {
-  <section id="panels" class="panels">
+  // Here, Delete would seem to be about a row, and the selected bar may be out of sight.
+  <section id="panels" class="panels" on.keydown={if commands.is_for_a_bar(event) { event.stop_propagation() }}>
     <tabs.Tabs
       id="panel"
       aria-label="Details"

@@ -68,9 +68,8 @@ view UnseenStories() {
 fn attend_to(story: StoryId) {
   for id, booking in desk.plan.bookings {
     if booking.story != story { continue }
-    selection.select(id)
+    selection.go_to(id)
     playhead.go_to(booking.span.from)
-    Window.focus("booking-{Int(id)}")
     return
   }
 

@@ -1,5 +1,6 @@
 // What the editor asked for: a bar for each booking, in its position's row.
 import icons { Icon }
+import ../commands
 import ../desk
 import ../rules/adjustment { adjusted }
 import ../rules/booking { position_name }
@@ -83,6 +84,7 @@ view BookingBar(bar: Bar) {
 
 fn press_key(bar: Bar, key: KeyEvent) {
   if key.ctrl or key.meta or key.alt or gesture.is_dragging { return }
+  if commands.is_for_a_bar(key) { selection.select(bar.id) }
   direction = key.key.strip_prefix("Arrow") else return
   key.prevent_default()
   key.stop_propagation()
