@@ -94,3 +94,11 @@ test "choosing one of the report's limits leaves the others as they were last sa
   tab.reload()
   expect (tab.value("Stale after one lead for"), tab.value("Crowded at")) == ("360", "4")
 }
+
+test "the browser asks before a reload loses a change that couldn't be saved" {
+  tab = open_tab("/")
+  tab.set_storage_full(true)
+  tab.press_in(bar("Council"), "up")
+  tab.reload()
+  expect tab.browser_messages() == ["Leave site?"]
+}
