@@ -102,3 +102,30 @@ test "the browser asks before a reload loses a change that couldn't be saved" {
   tab.reload()
   expect tab.browser_messages() == ["Leave site?"]
 }
+
+test "the browser asks before leaving just while a form or the plan has something unsaved" {
+  (opener, send) = each(("Edit story", "Save"), ("Book a story", "Book it"))
+  (stage, is_at_risk) = each(
+    ("opened", false),
+    ("typed", true),
+    ("canceled", false),
+    ("saved", false),
+    ("no room", true),
+    ("room again", false),
+  )
+  tab = open_tab("/")
+  tab.press_in(bar("Council"), "enter")
+  tab.click(opener)
+  if stage != "opened" { tab.type("Headline", "Minister resigns") }
+  tab.set_storage_full(stage == "no room" or stage == "room again")
+  match stage {
+    "opened" | "typed" => {}
+    "canceled" => tab.click("Cancel")
+    else => tab.click(send)
+  }
+
+  tab.set_storage_full(false)
+  if stage == "room again" { tab.press_in(bar("Rovers"), "up") }
+  tab.reload()
+  expect tab.browser_messages().has("Leave site?") == is_at_risk
+}
