@@ -1,5 +1,6 @@
 // The plan that's being worked on, which is saved in the browser, and the night that follows from
 // it.
+import router
 import storage
 import extra/undo
 import widgets/toasts
@@ -31,6 +32,12 @@ pub live runs = runs_of(@editions)
 
 pub live can_undo = @history.can_undo()
 pub live can_redo = @history.can_redo()
+
+task guard_unsaved_plan {
+  run while @saved.has_failed
+
+  await router.ask_before_leaving("The plan hasn't been saved. Leave anyway?")
+}
 
 fn with_trial(before: Plan, tried: Trial) -> Plan? {
   var changed = copy before

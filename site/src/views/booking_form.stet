@@ -1,4 +1,5 @@
 // The form that books a story, which may be one that's written there and then.
+import router
 import widgets/dialog
 import ../desk
 import ../forms
@@ -11,6 +12,12 @@ import ./story_form { StoryFields }
 pub view BookingForm(initial: BookingDraft) {
   var draft = initial
   var problem: Text? = none
+
+  task guard_entries {
+    run while @draft != initial
+
+    await router.ask_before_leaving("Leave without saving this form?")
+  }
 
   // The neighbors' field comes back empty after it has been hidden.
   fn choose(story: StoryId?) {

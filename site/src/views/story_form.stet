@@ -1,4 +1,5 @@
 // The form that writes a new story, or edits one.
+import router
 import text_search
 import widgets/combobox
 import widgets/dialog
@@ -13,6 +14,12 @@ pub view StoryForm(existing: StoryId?, initial: StoryDraft) {
   var draft = initial
   var problem: Text? = none
   live title = if existing is none { "New story" } else { "Edit story" }
+
+  task guard_entries {
+    run while @draft != initial
+
+    await router.ask_before_leaving("Leave without saving this form?")
+  }
 
   fn save() {
     entered = copy @draft
