@@ -1,5 +1,5 @@
 import test_tabs { BrowserTab, css, open_tab, role, wait }
-import ./helpers { headlines, notices }
+import ./helpers { headlines, notices, ribbons }
 
 with test_tabs
 
@@ -69,4 +69,12 @@ test "a damaged save is owned up to, and not passed off as the editor's plan" {
   tab.store(:local, "plan", "\{oops")
   tab.reload()
   expect tab.has_text(css(".alert"), "Your saved plan couldn't be read")
+}
+
+test "a file whose embargo is misspelled is refused, and not opened with none" {
+  tab = open_tab("/")
+  choose(tab, "Save to a file")
+  upload(tab, "edited.json", tab.downloads()[0].text().replace(`"embargo":600`, `"Embargo":600`))
+  expect ribbons(tab, "Shipyard to hire 2,000 workers") == ["Lead, 06:00–08:00"]
+  expect notices(tab).contains("edited.json isn't a plan")
 }
