@@ -46,8 +46,15 @@ pub type Plan {
 // No field has a default, or any JSON object at all would read as an empty plan.
 pub Plan is Json
 
+// Reads a file, which may have been edited by hand. A name that a plan doesn't have is refused,
+// since it could be a misspelled embargo.
+pub fn read_plan(text: Str) -> Plan? {
+  json.decode_strict<Plan>(text) catch _ { return none }
+}
+
 pub proof fn a_saved_plan_reads_back(plan: Plan) {
   claim json.try_decode<Plan>(json.encode(plan)) == plan
+  claim read_plan(json.encode(plan)) == plan
 }
 
 pub type Refusal = pin_in_the_way(pin: Booking) | no_such_story | no_such_booking

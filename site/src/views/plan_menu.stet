@@ -6,7 +6,7 @@ import uploads
 import widgets/menus
 import widgets/toasts
 import ../desk
-import ../rules/plan { Plan }
+import ../rules/plan { Plan, read_plan }
 import ../rules/sample { sample_plan }
 import ../selection
 
@@ -59,8 +59,7 @@ action open_file(file: File) {
   name = Files.name(file)
   if Files.size(file) > max_file_size {
     toasts.show("{name} is too large to be one night's plan.", kind: :error)
-  } else if await Files.read_text(file) is some(text)
-      and json.try_decode<Plan>(text) is some(opened) {
+  } else if await Files.read_text(file) is some(text) and read_plan(text) is some(opened) {
     switch_to(opened, "Opened {name}.")
   } else {
     toasts.show("{name} isn't a plan that this page can read.", kind: :error)
