@@ -1,3 +1,4 @@
+import json
 import test_tabs { BrowserTab, css, open_tab, role, wait }
 import ./helpers { headlines, notices, ribbons }
 
@@ -77,4 +78,15 @@ test "a file whose embargo is misspelled is refused, and not opened with none" {
   upload(tab, "edited.json", tab.downloads()[0].text().replace(`"embargo":600`, `"Embargo":600`))
   expect ribbons(tab, "Shipyard to hire 2,000 workers") == ["Lead, 06:00–08:00"]
   expect notices(tab).contains("edited.json isn't a plan")
+}
+
+// The sample's file, once `from` has been replaced.
+fn sample_file(from: Str, to: Str) -> Text { json.encode(sample_plan()).replace(from, to) }
+
+test "saving a file that's too large to open again says so" {
+  tab = open_tab("/")
+  tab.store(:local, "plan", sample_file("Budget", "Budget ".repeat(30_000)))
+  tab.reload()
+  choose(tab, "Save to a file")
+  expect notices(tab).contains("too large for this page to open again")
 }
