@@ -90,3 +90,16 @@ test "saving a file that's too large to open again says so" {
   choose(tab, "Save to a file")
   expect notices(tab).contains("too large for this page to open again")
 }
+
+test "a saved file opens again, unless she was warned as she saved it" {
+  over = each(-1, 0, 1)
+  padding = " ".repeat(200_000 + over - json.encode(sample_plan()).size)
+  tab = open_tab("/")
+  tab.store(:local, "plan", sample_file("Budget", "Budget{padding}"))
+  tab.reload()
+  choose(tab, "Save to a file")
+  expect notices(tab).contains("too large") == (over > 0)
+  choose(tab, "Start an empty night")
+  upload(tab, "tonight.json", tab.downloads()[0].text())
+  expect tab.count(css(".bar")) == if over > 0 { 0 } else { 10 }
+}
