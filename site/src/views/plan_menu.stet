@@ -50,7 +50,14 @@ fn switch_to(next: Plan, notice: Str) {
 
 fn save_file() {
   menus.close_popover()
-  Files.download(File([json.encode(desk.saved_plan)], "front-page-plan.json"))
+  text = json.encode(desk.saved_plan)
+  Files.download(File([text], "front-page-plan.json"))
+  if text.size > max_file_size {
+    toasts.show(
+      "That file is too large for this page to open again. Delete some stories, and save another.",
+      kind: :error,
+    )
+  }
 }
 
 action open_file(file: File) {
