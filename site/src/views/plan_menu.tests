@@ -103,3 +103,13 @@ test "a saved file opens again, unless she was warned as she saved it" {
   upload(tab, "tonight.json", tab.downloads()[0].text())
   expect tab.count(css(".bar")) == if over > 0 { 0 } else { 10 }
 }
+
+test "a file that leaves no ids for new stories doesn't stop the editor from booking" {
+  tab = open_tab("/")
+  upload(tab, "edited.json", sample_file(`"next_id":24`, `"next_id":` + "{Int.max_value()}"))
+  tab.press("escape")
+  tab.click("Book a story")
+  tab.type("Headline", "Minister resigns")
+  tab.click("Book it")
+  expect headlines(tab)[0] == "Minister resigns"
+}
