@@ -113,3 +113,14 @@ test "a file that leaves no ids for new stories doesn't stop the editor from boo
   tab.click("Book it")
   expect headlines(tab)[0] == "Minister resigns"
 }
+
+test "a file is opened only if it has ids to spare for years of work" {
+  spare = each(1, 2, 1_000_000_000, Int.max_value() - 1_000_000_000)
+  tab = open_tab("/")
+  upload(
+    tab,
+    "edited.json",
+    sample_file(`"next_id":24`, `"next_id":` + "{Int.max_value() - spare}"),
+  )
+  expect notices(tab).contains("Opened edited.json") == (spare > 1_000_000_000)
+}
