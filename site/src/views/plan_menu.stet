@@ -66,7 +66,9 @@ action open_file(file: File) {
   name = Files.name(file)
   if Files.size(file) > max_file_size {
     toasts.show("{name} is too large to be one night's plan.", kind: :error)
-  } else if await Files.read_text(file) is some(text) and read_plan(text) is some(opened) {
+  } else if await Files.read_text(file) is some(text)
+      and read_plan(text) is some(opened)
+      and opened.has_ids_to_spare() {
     switch_to(opened, "Opened {name}.")
   } else {
     toasts.show("{name} isn't a plan that this page can read.", kind: :error)
