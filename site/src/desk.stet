@@ -92,7 +92,6 @@ fn save(changed: Plan) -> Text? {
   })
 
   if is_saved { return none }
-  @history.clear()
   "That wasn't done, since another tab had changed the plan. Look it over, and try again."
 }
 

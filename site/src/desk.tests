@@ -65,6 +65,26 @@ test "nothing is saved over a plan that this tab hasn't shown" {
   expect tab.is_disabled("Undo") and tab.is_disabled("Redo")
 }
 
+test "a form that's refused over a missed save keeps its entries, and can be sent again" {
+  tab = open_tab("/")
+  miss_an_embargo(tab)
+  carry_out(:book, tab)
+  tab.click("Book it")
+  tab.reload()
+  expect booked(tab, "Minister") == "Lead, 00:30–02:30"
+  expect ribbons(tab, "Budget passes by a single vote")[0] == "Lead, 01:00–04:00"
+}
+
+test "a damaged save doesn't stop the next one, and is set aside" {
+  tab = open_tab("/")
+  tab.store(:local, "plan", "oops")
+  tab.reload()
+  tab.press_in(bar("Council"), "up")
+  tab.reload()
+  expect booked(tab, "Council") == "5th, 22:30–01:00"
+  expect tab.stored(:local, "plan.unread") == "oops"
+}
+
 test "a tab that couldn't save doesn't erase what another has saved since" {
   (tab, other) = (open_tab("/"), open_tab("/"))
   tab.set_storage_full(true)

@@ -63,7 +63,7 @@ pub fn Plan.new() -> Plan {
   Plan { stories: Map(), bookings: Map(), reserve: [], unsuitable_pairs: [], next_id: 1 }
 }
 
-// No editor could use up half of the ids, but a file that has been edited can say so.
+// No editor could use up half of the ids, so only a file that has been tampered with fails this.
 pub fn Plan.has_ids_to_spare(self) -> Bool { @next_id < Int.max_value() / 2 }
 
 // Every story but `id` has the same headline, topic, embargo and expiry, and none has been added.

@@ -114,7 +114,7 @@ test "a file that leaves no ids for new stories doesn't stop the editor from boo
   expect headlines(tab)[0] == "Minister resigns"
 }
 
-test "a file is opened only if it has ids to spare for years of work" {
+test "a file is opened only if it has ids to spare" {
   spare = each(1, 2, 1_000_000_000, Int.max_value() - 1_000_000_000)
   tab = open_tab("/")
   upload(
