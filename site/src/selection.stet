@@ -18,7 +18,9 @@ pub fn go_to(chosen: BookingId) {
   Window.focus("booking-{Int(chosen)}")
 }
 
-pub fn go_to_newest() { go_to(desk.plan.bookings.keys().max_by(it => Int(it)) else return) }
+pub fn go_to_newest() {
+  go_to(desk.plan.bookings.keys().max_by(it => Int(it)) else return)
+}
 
 pub fn adjust(asked: Adjustment) {
   selected = @id else return

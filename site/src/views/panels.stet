@@ -22,7 +22,11 @@ pub fn reveal_report() {
 
 pub view Panels() {
   // Here, Delete would seem to be about a row, and the selected bar may be out of sight.
-  <section id="panels" class="panels" on.keydown={if commands.is_for_a_bar(event) { event.stop_propagation() }}>
+  <section
+    id="panels"
+    class="panels"
+    on.keydown={if commands.is_for_a_bar(event) { event.stop_propagation() }}
+  >
     <tabs.Tabs
       id="panel"
       aria-label="Details"
