@@ -34,3 +34,13 @@ test "clicking and typing at random never breaks the page" {
   set_time_limit(120s)
   open_tab("/").run_random_steps(120)
 }
+
+test "after a reload far down the page, a click at the top lands" {
+  tab = open_tab("/")
+  tab.click(role(:tab, "Running order"))
+  tab.click("Preview 07:00")
+  expect tab.bounding_box("Next change").y < 0.0
+  tab.reload()
+  tab.click("Next change")
+  expect clock(tab) == "02:00"
+}
