@@ -1,9 +1,9 @@
 // The plan that's being worked on, which is saved in the browser, and the night that follows from
 // it.
-import router
 import storage
 import extra/undo
 import widgets/toasts
+import ./leaving { ask_before_leaving }
 import ./rules/adjustment { Adjustment, adjust }
 import ./rules/booking { BookingId }
 import ./rules/entry { Mistake, explain }
@@ -36,7 +36,7 @@ pub live can_redo = @history.can_redo()
 task guard_unsaved_plan {
   run while @saved.has_failed
 
-  await router.ask_before_leaving("The plan hasn't been saved. Leave anyway?")
+  await ask_before_leaving()
 }
 
 fn with_trial(before: Plan, tried: Trial) -> Plan? {

@@ -1,8 +1,8 @@
 // The form that books a story, which may be one that's written there and then.
-import router
 import widgets/dialog
 import ../desk
 import ../forms
+import ../leaving { ask_before_leaving }
 import ../rules/booking { position_count, position_name }
 import ../rules/entry { BookingDraft }
 import ../rules/story { StoryId }
@@ -16,7 +16,7 @@ pub view BookingForm(initial: BookingDraft) {
   task guard_entries {
     run while @draft != initial
 
-    await router.ask_before_leaving("Leave without saving this form?")
+    await ask_before_leaving()
   }
 
   // The neighbors' field comes back empty after it has been hidden.

@@ -1,11 +1,11 @@
 // The form that writes a new story, or edits one.
-import router
 import text_search
 import widgets/combobox
 import widgets/dialog
 import widgets/toasts
 import ../desk
 import ../forms
+import ../leaving { ask_before_leaving }
 import ../rules/entry { StoryDraft, delete_story }
 import ../rules/story { StoryId, Topic }
 
@@ -18,7 +18,7 @@ pub view StoryForm(existing: StoryId?, initial: StoryDraft) {
   task guard_entries {
     run while @draft != initial
 
-    await router.ask_before_leaving("Leave without saving this form?")
+    await ask_before_leaving()
   }
 
   fn save() {
