@@ -108,3 +108,25 @@ test "a search for a neighbor stops a booking just while its words are in the fi
   expect tab.count(css("form .alert")) == if has_words { 1 } else { 0 }
   expect tab.has_text(css("main"), "Minister resigns") == not has_words
 }
+
+test "an embargoed story's headline can't be booked as a new story, but that story can be chosen" {
+  tab = open_tab("/")
+  tab.click("Book a story")
+  tab.type("Headline", " shipyard to  hire 2,000 WORKERS")
+  tab.type("From", "21:00")
+  tab.type("Until", "08:00")
+  tab.click("Book it")
+  expect tab.texts(css("form .alert")) == [
+    "There's already a story headed “Shipyard to hire 2,000 workers”. To book it, choose that one under Story.",
+  ]
+  expect ["Headline", "From", "Until"].map(field => tab.value(field))
+    == [" shipyard to  hire 2,000 WORKERS", "21:00", "08:00"]
+  expect tab.count(css(".bar")) == 10
+
+  tab.type("Story", "Shipyard to hire 2,000 workers")
+  tab.click("Book it")
+  expect tab.count(css(".bar")) == 11
+  expect ribbons(tab, "Shipyard to hire 2,000 workers") == ["Lead, 06:00–08:00"]
+  tab.click("Undo")
+  expect tab.is_disabled("Undo")
+}

@@ -159,3 +159,48 @@ test "a form that was left open can't delete a story of another night" {
   expect problem(first)
     == "This story has been changed in another tab. Cancel, and open it again to see how."
 }
+
+test "a new story can't have another's headline, until that one has been deleted" {
+  tab = open_stories()
+  tab.click("New story")
+  tab.type("Headline", " shipyard to  hire 2,000 WORKERS")
+  tab.click("Save")
+  expect problem(tab) == "There's already a story headed “Shipyard to hire 2,000 workers”."
+  expect tab.value("Headline") == " shipyard to  hire 2,000 WORKERS"
+  tab.click("Cancel")
+  expect tab.is_disabled("Undo")
+
+  tab.click("Edit Council backs night buses")
+  tab.click("Delete story")
+  tab.click("New story")
+  tab.type("Headline", "Council backs night buses")
+  tab.click("Save")
+  expect tab.count(css("dialog")) == 0
+  expect tab.texts(css("tbody .headline")).has("Council backs night buses")
+}
+
+test "a story can't be given another's headline, but its own can be given capitals" {
+  tab = open_stories()
+  tab.click("Edit Budget passes by a single vote")
+  tab.type("Headline", "Border talks resume at dawn")
+  tab.click("Save")
+  expect problem(tab) == "There's already a story headed “Border talks resume at dawn”."
+  expect tab.value("Headline") == "Border talks resume at dawn"
+  tab.type("Headline", "Budget Passes By A Single Vote")
+  tab.click("Save")
+  expect headlines(tab)[1] == "Budget Passes By A Single Vote"
+}
+
+test "two tabs that write one headline at the same time make only one story" {
+  (first, second) = (open_stories(), open_stories())
+  for tab in [first, second] {
+    tab.click("New story")
+    tab.type("Headline", "Minister resigns")
+  }
+
+  second.click("Save")
+  wait(1s)
+  first.click("Save")
+  expect problem(first) == "There's already a story headed “Minister resigns”."
+  expect first.texts(css("tbody .headline")).count(it => it == "Minister resigns") == 1
+}
