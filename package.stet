@@ -8,5 +8,7 @@ limits site
   // By the time that a form is sent, its story's id may name another story. The rules check that.
   only site/src/rules/ may use site/src/rules/plan.Plan.revise_story
   only site/src/rules/ may use site/src/rules/plan.Plan.remove_story
+  // A story that's added without a form could have another's headline.
+  only site/src/rules/ may use site/src/rules/plan.Plan.add_story
 
 ui site/

@@ -2,6 +2,7 @@
 import unicode
 import ./booking { Booking, BookingId, Position, position_name }
 import ./clock { Minute, Span, read_time, time_reads_back, time_text }
+import ./headline { makes_no_twins }
 import ./plan {
   Plan, Refusal, keeps_other_bookings, keeps_other_marks, keeps_other_stories, reserve_after,
 }
@@ -140,6 +141,7 @@ pub fn StoryDraft.save(self, existing: StoryId?, edit plan: Plan) -> ignorable S
   }
 
   claim identical(plan.bookings, (old plan).bookings)
+  claim makes_no_twins(old plan, plan)
 
   story = @story()
   id = existing else plan.add_story(story)
@@ -156,6 +158,7 @@ pub fn StoryDraft.save_over(self, id: StoryId, opened: StoryDraft, edit plan: Pl
     == (@is_complete() and (old plan).stories.has(id) and draft_of(id, old plan) == opened)
   claim if fails { identical(plan, old plan) } else { @is_saved_as(id, old plan, plan) }
   claim identical(plan.bookings, (old plan).bookings)
+  claim makes_no_twins(old plan, plan)
 
   // An embargo or an expiry moves only if she has typed over it.
   claim if (old plan).stories.get(id) is some(was) {
@@ -204,6 +207,7 @@ pub data BookingDraft {
 
 pub fn BookingDraft.save(self, edit plan: Plan) -> ignorable BookingId {
   claim if fails { identical(plan, old plan) }
+  claim makes_no_twins(old plan, plan)
   claim if succeeds {
     plan.bookings.get(result) is some(booking)
       and @describes(booking)

@@ -51,3 +51,65 @@ test "a booking that's refused leaves no new story in the plan" {
   expect BookingDraft { ..draft, until: "noon" }.save(edit plan) fails Mistake { .. }
   expect plan == before
 }
+
+// Each row has one headline, as it might be typed. No two rows have the same one.
+const spellings: List<List<Text>> = [
+  ["Jobs at risk", "JOBS AT RISK", "  jobs at risk ", "Jobs  at \u{a0}risk"],
+  ["Jobs atrisk", "jobs ATRISK", "\tJobs atrisk", "Jobs   atrisk"],
+  ["Jobs at risk?", "jobs at risk?", "Jobs at risk?\u{a0}", "JOBS  AT  RISK?"],
+  ["Élysée straße", "ÉLYSÉE STRASSE", " élysée straße", "Élysée\u{3000}Straße"],
+  ["Elysee strasse", "ELYSEE STRASSE", "elysee strasse ", "Elysee  strasse"],
+]
+
+type Row = Int where 0 <= it < 5
+type Spelling = Int where 0 <= it < 4
+type Form = new_story | book_a_story | edit_story(u8) | delete_story(u8)
+
+test "a form is refused just if it would give a story another's headline" (
+  from_a_file: [(Row, Spelling); 3],
+  forms: List<(Form, Row, Spelling)>,
+) {
+  var plan = Plan(), rows = Map<StoryId, Row>()
+  for (row, spelling) in from_a_file { rows[write(edit plan, spellings[row][spelling])] = row }
+  for (form, row, spelling) in forms {
+    (draft, before) = (StoryDraft { headline: spellings[row][spelling] }, copy plan)
+    saved = send(form, draft, edit plan) catch _ {
+      expect plan == before and rows.values().has(row)
+      if form is :edit_story(choice) { expect rows.get(chosen(choice, plan)) != row }
+      continue
+    }
+
+    if saved is some(id) {
+      expect rows.get(id) == row or not rows.values().has(row)
+      rows[id] = row
+    }
+
+    rows.retain((id, _) => plan.stories.has(id))
+  }
+}
+
+// Returns the story that was saved, if there's one. The last story is never deleted.
+fn send(form: Form, draft: StoryDraft, edit plan: Plan) -> StoryId? {
+  match form {
+    :new_story => draft.save(none, edit plan)
+    :book_a_story => {
+      booking = BookingDraft { new_story: draft, position: 0, from: "21:00", until: "08:00" }
+      id = booking.save(edit plan)
+      plan.bookings.get(id)?.story
+    }
+    :edit_story(choice) => {
+      id = chosen(choice, plan)
+      draft.save_over(id, draft_of(id, plan), edit plan)
+      id
+    }
+    :delete_story(choice) => {
+      id = chosen(choice, plan)
+      if plan.stories.size > 1 { delete_story(id, draft_of(id, plan), edit plan) }
+      none
+    }
+  }
+}
+
+fn chosen(choice: u8, plan: Plan) -> StoryId {
+  plan.stories.keys()[Int(choice) % plan.stories.size]
+}
