@@ -2,7 +2,7 @@
 import unicode
 import ./booking { Booking, BookingId, Position, position_name }
 import ./clock { Minute, Span, read_time, time_reads_back, time_text }
-import ./headline { makes_no_twins }
+import ./headline { is_taken, makes_no_twins, taken_by }
 import ./plan {
   Plan, Refusal, keeps_other_bookings, keeps_other_marks, keeps_other_stories, reserve_after,
 }
@@ -59,6 +59,13 @@ spec fn StoryDraft.is_complete(self) -> Bool {
     } else {
       are_hours(@embargo, @expiry)
     }
+}
+
+// It's filled in properly, as the story `existing` or else as a new one.
+spec fn StoryDraft.may_be_saved(self, existing: StoryId?, plan: Plan) -> Bool {
+  @is_complete()
+    and not is_taken(unicode.trim(@headline), existing, plan)
+    and if existing is some(id) { plan.stories.has(id) } else { true }
 }
 
 // An embargo that can't be read is never taken for none.
@@ -133,8 +140,7 @@ pub fn StoryDraft.story(self) -> Story {
 
 // Puts the draft in the plan, in place of the story `existing` or else as a new one.
 pub fn StoryDraft.save(self, existing: StoryId?, edit plan: Plan) -> ignorable StoryId {
-  claim succeeds
-    == (@is_complete() and if existing is some(id) { (old plan).stories.has(id) } else { true })
+  claim succeeds == @may_be_saved(existing, old plan)
   claim if fails { identical(plan, old plan) } else { @is_saved_as(result, old plan, plan) }
   claim if succeeds {
     if existing is some(id) { result == id } else { not (old plan).stories.has(result) }
@@ -144,6 +150,7 @@ pub fn StoryDraft.save(self, existing: StoryId?, edit plan: Plan) -> ignorable S
   claim makes_no_twins(old plan, plan)
 
   story = @story()
+  if @headline_problem(existing, plan) is some(message) { fail Mistake { message } }
   id = existing else plan.add_story(story)
   plan.revise_story(id, story)
   plan.set_unsuitable_neighbors(id, @unsuitable)
@@ -151,11 +158,15 @@ pub fn StoryDraft.save(self, existing: StoryId?, edit plan: Plan) -> ignorable S
   id
 }
 
+fn StoryDraft.headline_problem(self, existing: StoryId?, plan: Plan) -> Text? {
+  holder = try taken_by(unicode.trim(@headline), existing, plan)
+  "There's already a story headed “{plan.story(holder).headline}”."
+}
+
 // Saves a form that was `opened` on the story `id`. If another tab has changed that story since,
 // the form's old entries would undo the change, so it's refused.
 pub fn StoryDraft.save_over(self, id: StoryId, opened: StoryDraft, edit plan: Plan) {
-  claim succeeds
-    == (@is_complete() and (old plan).stories.has(id) and draft_of(id, old plan) == opened)
+  claim succeeds == (@may_be_saved(id, old plan) and draft_of(id, old plan) == opened)
   claim if fails { identical(plan, old plan) } else { @is_saved_as(id, old plan, plan) }
   claim identical(plan.bookings, (old plan).bookings)
   claim makes_no_twins(old plan, plan)
@@ -228,11 +239,15 @@ pub fn BookingDraft.save(self, edit plan: Plan) -> ignorable BookingId {
   spec has_story = if @existing is some(id) {
     (old plan).stories.has(id)
   } else {
-    @new_story.is_complete()
+    @new_story.may_be_saved(none, old plan)
   }
 
   spec is_blocked = any _, pin in (old plan).bookings { @collides_with(pin) }
   claim succeeds == (has_story and are_hours(@from, @until) and not is_blocked)
+
+  if @existing is none and @new_story.headline_problem(none, plan) is some(problem) {
+    fail Mistake { message: "{problem} To book it, choose that one under Story." }
+  }
 
   var changed = copy plan
   story = @existing else @new_story.save(none, edit changed)

@@ -10,6 +10,13 @@ pub spec fn is_headed(id: StoryId, headline: Str, plan: Plan) -> Bool {
   plan.stories.get(id) is some(story) and headline_key(story.headline) == headline_key(headline)
 }
 
+// The story `existing`, or else a new one, would be given a headline that another story has. A
+// story that keeps its headline isn't given it, even if it already has a twin.
+pub spec fn is_taken(headline: Str, existing: StoryId?, plan: Plan) -> Bool {
+  not (existing is some(id) and is_headed(id, headline, plan))
+    and any other, _ in plan.stories { is_headed(other, headline, plan) }
+}
+
 // Two stories share a headline only if both had it already, as they may in an old plan or a file.
 pub spec fn makes_no_twins(before: Plan, after: Plan) -> Bool {
   every id, story in after.stories {
@@ -19,4 +26,21 @@ pub spec fn makes_no_twins(before: Plan, after: Plan) -> Bool {
       }
     }
   }
+}
+
+// The story that has taken a headline, if there is one.
+pub fn taken_by(headline: Str, existing: StoryId?, plan: Plan) -> StoryId? {
+  claim (result is not none) == is_taken(headline, existing, plan)
+  claim if result is some(id) { is_headed(id, headline, plan) }
+
+  key = headline_key(headline)
+  if existing is some(id) and plan.stories.get(id) is some(own) and headline_key(own.headline) == key {
+    return none
+  }
+
+  for id, story in plan.stories {
+    if headline_key(story.headline) == key { return id }
+  }
+
+  none
 }
