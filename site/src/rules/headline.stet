@@ -44,3 +44,16 @@ pub fn taken_by(headline: Str, existing: StoryId?, plan: Plan) -> StoryId? {
 
   none
 }
+
+// The stories that share a headline, and which of them was written first.
+pub data Twins { first: StoryId, count: Int }
+
+pub fn twins_in(plan: Plan) -> List<Twins> {
+  var sets = Map<Text, Twins>()
+  for id in plan.stories.keys().sorted_by(id => Int(id)) {
+    key = headline_key(plan.story(id).headline)
+    sets.get_or_insert(key, Twins { first: id, count: 0 }).count += 1
+  }
+
+  sets.values().filter(twins => twins.count > 1)
+}

@@ -1,8 +1,9 @@
 // What an editor would want to know about the night before she goes home.
 import json { Json }
 import ./booking { Position, position_count }
-import ./clock { Span, night_length }
+import ./clock { Span, night_length, whole_night }
 import ./front_page { FrontPage, lay_out }
+import ./headline { Twins, twins_in }
 import ./night { Edition, Stretch, are_stretches, stretches, tells_the_night }
 import ./plan { Plan }
 import ./report_promises {
@@ -23,6 +24,7 @@ pub type Warning =
   | crowded(topic: Topic, stories: Int)
   | holes(count: Int)
   | pinned_together(upper: StoryId, lower: StoryId)
+  | same_headline(Twins)
 
 pub type Finding = Stretch<Warning>
 
@@ -49,7 +51,7 @@ pub fn report_on(plan: Plan, editions: [Edition], limits: Limits) -> Report {
     stale: in_order(stale_leads(plan, editions, limits) + stale_pages(plan, editions, limits)),
     crowded: in_order(crowded_topics(plan, editions, limits)),
     unseen: unseen_stories(plan, editions),
-    flaws: in_order(holes(editions) + pinned_neighbors(plan, editions)),
+    flaws: in_order(holes(editions) + pinned_neighbors(plan, editions) + same_headlines(plan)),
   }
 }
 
@@ -131,4 +133,8 @@ fn pinned_neighbors(plan: Plan, editions: [Edition]) -> List<Finding> {
   }
 
   found
+}
+
+fn same_headlines(plan: Plan) -> List<Finding> {
+  twins_in(plan).map(twins => Stretch { span: whole_night, value: Warning.same_headline(twins) })
 }

@@ -49,6 +49,27 @@ test "unsuitable neighbors that are pinned together are reported" {
     == [finding("22:00", "23:00", :pinned_together(crash, deals))]
 }
 
+type Headline = Int where 0 <= it < 4
+
+test "each set of twins is reported once, under the one written first" (
+  written: List<(Headline, Bool)>,
+) {
+  var plan = Plan()
+  ids = written.map(((number, is_loud)) => {
+    write(edit plan, if is_loud { " STORY  {number}" } else { "Story {number}" })
+  })
+
+  var expected = List<Finding>()
+  for place, (number, _) in written {
+    count = written.count(it => it.0 == number)
+    if count > 1 and written[..place].all(it => it.0 != number) {
+      expected.push(finding("20:00", "08:00", :same_headline(Twins { first: ids[place], count })))
+    }
+  }
+
+  expect report(plan).flaws.filter(flaw => flaw.value is not :holes(_)) == expected
+}
+
 test "each story that's never seen is given its reason" {
   var plan = Plan()
   (fifth, sixth) = (write(edit plan, "Fifth"), write(edit plan, "Sixth", expiry: "02:00"))

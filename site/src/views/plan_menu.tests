@@ -1,5 +1,6 @@
 import json
 import test_tabs { BrowserTab, css, open_tab, role, wait }
+import ../rules/helpers as rule_helpers { write }
 import ./helpers { headlines, notices, ribbons }
 
 with test_tabs
@@ -123,4 +124,32 @@ test "a file is opened only if it has ids to spare" {
     sample_file(`"next_id":24`, `"next_id":` + "{Int.max_value() - spare}"),
   )
   expect notices(tab).contains("Opened edited.json") == (spare > 1_000_000_000)
+}
+
+test "a plan with twins still opens, and is reported until one is renamed" {
+  var plan = Plan()
+  for headline in ["Jobs", "JOBS"] { _ = write(edit plan, headline) }
+  tab = open_tab("/")
+  if each("file", "storage") == "file" {
+    upload(tab, "twins.json", json.encode(plan))
+  } else {
+    tab.store(:local, "plan", json.encode(plan))
+    tab.reload()
+  }
+
+  holes = "20:00–08:00 6 positions are empty for 12 h."
+  expect tab.texts(css(".flaws .finding")) == [holes, "20:00–08:00 2 stories are headed “Jobs”."]
+
+  tab.click(role(:tab, "Stories"))
+  tab.click("Edit JOBS")
+  tab.type("Embargo", "06:00")
+  tab.click("Save")
+  expect tab.count(css("dialog")) == 0 and tab.count(css("tbody tr", showing: "06:00")) == 1
+
+  tab.click("Edit JOBS")
+  tab.type("Headline", "Jobs: the reaction")
+  tab.click("Save")
+  expect tab.texts(css("tbody .headline")) == ["Jobs", "Jobs: the reaction"]
+  tab.click(role(:tab, "Report"))
+  expect tab.texts(css(".flaws .finding")) == [holes]
 }
