@@ -1,4 +1,4 @@
-import ./helpers { Recipe, at, book, pin, write }
+import ./helpers { Recipe, at, book, crash_night, pin, write }
 
 // The headlines from the top of the page down, with a dash for each hole.
 fn shown(plan: Plan, time: Str) -> Text {
@@ -147,6 +147,42 @@ test "the editor can still put unsuitable neighbors together, by pinning both" {
   pin(edit plan, crash, 0)
   pin(edit plan, deals, 1)
   expect shown(plan, "20:00") == "Crash Deals - - - -"
+}
+
+test "a story keeps unsuitable neighbors apart, and a hole doesn't" {
+  var night = crash_night()
+  book(edit night.plan, night.crash, 0)
+  book(edit night.plan, night.flights, 1)
+  expect shown(night.plan, "20:00") == "Crash - - - - -"
+  book(edit night.plan, night.budget, 2)
+  expect shown(night.plan, "20:00") == "Crash - Budget Flights - -"
+  night.plan.set_reserved(night.keeper, true)
+  expect shown(night.plan, "20:00") == "Crash Keeper Flights Budget - -"
+}
+
+test "a booking or a filler leaves when the story between it and its neighbor expires" {
+  var night = crash_night(keeper_expiry: "02:00")
+  book(edit night.plan, night.crash, 0)
+  book(edit night.plan, night.keeper, 1)
+  if each("booked", "in reserve") == "booked" {
+    book(edit night.plan, night.flights, 2)
+  } else {
+    night.plan.set_reserved(night.flights, true)
+  }
+
+  expect shown(night.plan, "01:59") == "Crash Keeper Flights - - -"
+  expect shown(night.plan, "02:00") == "Crash - - - - -"
+}
+
+test "two pins stay with only a hole between them, but a lead gives way to a pin across one" {
+  var night = crash_night()
+  lead = pin(edit night.plan, night.crash, 0)
+  pin(edit night.plan, night.flights, 2)
+  expect shown(night.plan, "20:00") == "Crash - Flights - - -"
+  night.plan.unbook(lead)
+  book(edit night.plan, night.crash, 0)
+  book(edit night.plan, night.budget, 3)
+  expect shown(night.plan, "20:00") == "- - Flights Budget Crash -"
 }
 
 // A plain model for plans with no marks. It goes down the page and chooses a story for each

@@ -112,3 +112,14 @@ pub fn follow(headline: Str, words: Str, edit positions: Map<Text, Int>) {
 
   positions[headline] = now
 }
+
+// Four stories and no bookings. Crash and Flights are marked as unsuitable neighbors.
+pub data CrashNight { plan: Plan, crash: StoryId, flights: StoryId, budget: StoryId, keeper: StoryId }
+
+pub fn crash_night(keeper_expiry: Str = "08:00") -> CrashNight {
+  var plan = Plan()
+  (crash, flights) = (write(edit plan, "Crash"), write(edit plan, "Flights"))
+  (budget, keeper) = (write(edit plan, "Budget"), write(edit plan, "Keeper", expiry: keeper_expiry))
+  plan.set_unsuitable_neighbors(crash, [flights])
+  CrashNight { plan, crash, flights, budget, keeper }
+}
