@@ -5,7 +5,8 @@ import ./clock { Minute }
 import ./plan { Plan }
 import ./promises {
   goes_before, has_had_its_turn, holds_a_booking, holds_a_pin, is_due, is_filled_in_order,
-  keeps_every_promise, keeps_the_rules, only_adds, shows, shows_only_what_was_asked_for,
+  keeps_every_promise, keeps_the_rules, only_adds, parts_neighbors_with_a_story, shows,
+  shows_only_what_was_asked_for,
 }
 import ./story { StoryId }
 
@@ -19,6 +20,7 @@ pub fn FrontPage.blank() -> FrontPage { FrontPage { slots: [none; position_count
 pub fn lay_out(plan: Plan, minute: Minute) -> FrontPage {
   claim never panics
   claim keeps_every_promise(result, plan, minute)
+  claim parts_neighbors_with_a_story(result, plan)
 
   var page = pinned_page(plan, minute)
   page.place_all(queue(plan, minute), plan, minute)

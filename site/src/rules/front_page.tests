@@ -270,3 +270,16 @@ test "with unsuitable neighbors too, the page matches a plain model" (recipe: Re
     expect lay_out(plan, minute).lineup() == modeled_with_marks(plan, minute)
   }
 }
+
+test "once its gaps are closed up, a page has no unsuitable neighbors but pins" (recipe: Recipe) {
+  plan = recipe.plan()
+  for minute in 0..720 by 30 {
+    closed_up = lay_out(plan, minute).slots.filter_map(slot => slot)
+    for below in 1..max(closed_up.size, 1) {
+      pair = closed_up[below - 1..below + 1]
+      if plan.unsuitable_neighbors(pair[0].story).has(pair[1].story) {
+        expect pair.all(slot => slot.booking?.is_pinned == true)
+      }
+    }
+  }
+}

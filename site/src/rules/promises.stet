@@ -55,6 +55,22 @@ spec fn keeps_neighbors_apart(page: FrontPage, plan: Plan) -> Bool {
   }
 }
 
+// A site closes up its gaps, so only a story keeps two others apart. Unless the editor pinned both,
+// there's always one between unsuitable neighbors.
+pub spec fn parts_neighbors_with_a_story(page: FrontPage, plan: Plan) -> Bool {
+  every upper: Position {
+    every lower: Position { not is_a_clash(upper, lower, page, plan) }
+  }
+}
+
+pub spec fn is_a_clash(upper: Position, lower: Position, page: FrontPage, plan: Plan) -> Bool {
+  upper < lower
+    and page.slots[lower] is some(slot)
+    and is_marked_against(page, upper, slot.story, plan)
+    and not (holds_a_pin(page, upper) and holds_a_pin(page, lower))
+    and every between in upper + 1..lower { page.slots[between] is none }
+}
+
 // A filler is from the reserve list. Any other story is within the hours of one of its bookings,
 // and is at that booking's position or, unless it's pinned, below it.
 pub spec fn shows_only_what_was_asked_for(page: FrontPage, plan: Plan, minute: Minute) -> Bool {
