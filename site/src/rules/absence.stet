@@ -1,9 +1,10 @@
 // Why a story isn't on the page.
-import ./booking { Booking, position_count }
+import ./booking { Booking, Position, position_count }
 import ./clock { Minute }
-import ./front_page { FrontPage, precedence }
+import ./front_page { FrontPage, Slot, precedence }
 import ./plan { Plan }
-import ./promises { is_due, is_held_ahead_of, is_kept_out_of, keeps_every_promise }
+import ./promises { is_barred, is_due, is_held_ahead_of, is_kept_out_of, keeps_every_promise }
+import ./report_promises { is_offered }
 import ./story { StoryId }
 
 pub type Absence = embargoed | expired | no_room | kept_apart
@@ -21,14 +22,24 @@ pub spec fn explains(
     :embargoed => minute < story.embargo
     :expired => minute >= story.expiry
     :no_room => is_due(booking, plan, minute)
+      and not has_a_barred_hole(booking.story, page, plan)
       and every position in booking.position..position_count {
         is_held_ahead_of(booking, page, position, plan)
       }
     :kept_apart => is_due(booking, plan, minute)
-      and any position in booking.position..position_count {
-        not is_held_ahead_of(booking, page, position, plan)
-          and is_kept_out_of(position, booking, page, plan)
-      }
+      and (has_a_barred_hole(booking.story, page, plan)
+        or any position in booking.position..position_count {
+          not is_held_ahead_of(booking, page, position, plan)
+            and (is_kept_out_of(position, booking, page, plan)
+              or is_barred(position, booking.story, page))
+        })
+  }
+}
+
+// The story is in reserve, and is barred from a position that would otherwise have come to it.
+pub spec fn has_a_barred_hole(story: StoryId, page: FrontPage, plan: Plan) -> Bool {
+  any position: Position {
+    is_barred(position, story, page) and is_offered(position, story, page, plan)
   }
 }
 
@@ -47,6 +58,7 @@ pub fn absence(booking: Booking, page: FrontPage, plan: Plan, minute: Minute) ->
   story = plan.story(booking.story)
   if minute < story.embargo { return :embargoed }
   if minute >= story.expiry { return :expired }
+  if is_barred_as_a_filler(booking.story, page, plan) { return :kept_apart }
 
   // If a position was still free at its turn, only a neighbor can have kept the story out of it.
   for position in booking.position..position_count {
@@ -57,6 +69,22 @@ pub fn absence(booking: Booking, page: FrontPage, plan: Plan, minute: Minute) ->
   }
 
   :no_room
+}
+
+pub fn is_barred_as_a_filler(story: StoryId, page: FrontPage, plan: Plan) -> Bool {
+  claim result == has_a_barred_hole(story, page, plan)
+
+  page.barred.any(placing => {
+    placing.story == story
+      and plan.reserve.find(story) is some(rank)
+      and is_left_by(plan.reserve[..rank], page.slots[placing.position])
+  })
+}
+
+// Neither a booking nor one of these reserves has taken the position.
+pub fn is_left_by(reserves: [StoryId], held: Slot?) -> Bool {
+  slot = held else return true
+  slot.booking is none and not reserves.has(slot.story)
 }
 
 // The stories that are booked for this minute but aren't on its page.

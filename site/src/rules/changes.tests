@@ -1,5 +1,5 @@
 import ./clock { time_text }
-import ./helpers { Recipe, book, follow, pin, write }
+import ./helpers { Recipe, book, crash_night, follow, pin, write }
 import ./night { change_times, editions_of }
 
 fn told(plan: Plan) -> List<Text> {
@@ -38,6 +38,29 @@ test "being pushed off is told apart from being kept from a neighbor" {
     "22:00 Low takes 6th",
     "23:00 Low leaves, to avoid an unsuitable neighbor",
   ]
+}
+
+test "a story that's barred as the one above it expires is said to avoid a neighbor" {
+  var night = crash_night(keeper_expiry: "02:00")
+  book(edit night.plan, night.crash, 0)
+  book(edit night.plan, night.keeper, 1)
+  if each("booked", "in reserve") == "booked" {
+    book(edit night.plan, night.flights, 2)
+  } else {
+    night.plan.set_reserved(night.flights, true)
+  }
+
+  expect told(night.plan)[3..]
+    == ["02:00 Keeper expires", "02:00 Flights leaves, to avoid an unsuitable neighbor"]
+}
+
+test "a story whose booking has no room is kept apart if it's also barred as a filler" {
+  var night = crash_night()
+  book(edit night.plan, night.flights, 5)
+  night.plan.set_reserved(night.flights, true)
+  pin(edit night.plan, night.crash, 5, "23:00")
+  expect told(night.plan).last() == "23:00 Flights leaves, to avoid an unsuitable neighbor"
+  expect absentees(lay_out(night.plan, 180), night.plan, 180).get(night.flights) == :kept_apart
 }
 
 test "the running order has an update for each change that a reader would notice" (recipe: Recipe) {

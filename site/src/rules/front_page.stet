@@ -1,32 +1,93 @@
 // Works out the front page at one minute. Pins are placed first, then the other bookings, and then
-// the reserve list fills what's left.
+// the reserve list fills what's left. If that leaves only holes between unsuitable neighbors, one
+// of them is barred from its position, and the page is made again.
 import ./booking { Booking, Position, position_count }
 import ./clock { Minute }
 import ./plan { Plan }
 import ./promises {
-  goes_before, has_had_its_turn, holds_a_booking, holds_a_pin, is_due, is_filled_in_order,
-  keeps_every_promise, keeps_the_rules, only_adds, parts_neighbors_with_a_story, shows,
-  shows_only_what_was_asked_for,
+  bars_only_what_it_must, follows_the_steps, has_no_clash_above, has_to_give_way, is_called_for,
+  is_placed_before, goes_before, has_had_its_turn, holds_a_booking, holds_a_pin, is_barred, is_due,
+  is_filled_in_order, keeps_every_promise, keeps_the_rules, only_adds, parts_neighbors_with_a_story,
+  shows, shows_only_what_was_asked_for,
 }
 import ./story { StoryId }
+
+part proofs/front_page
 
 // `booking` is what brought the story to the page, and is none for a filler.
 pub data Slot { story: StoryId, booking: Booking? }
 
-pub data FrontPage { slots: [Slot?; position_count] }
+pub data Placing { story: StoryId, position: Position }
+
+// `barred` has the placings that were ruled out at this minute, in the order that they were.
+pub data FrontPage { slots: [Slot?; position_count], barred: List<Placing> = [] }
 
 pub fn FrontPage.blank() -> FrontPage { FrontPage { slots: [none; position_count] } }
 
 pub fn lay_out(plan: Plan, minute: Minute) -> FrontPage {
   claim never panics
+  claim terminates
   claim keeps_every_promise(result, plan, minute)
-  claim parts_neighbors_with_a_story(result, plan)
+
+  var page = arrange(plan, minute, [])
+  while page.placing_to_bar(plan) is some(placing) {
+    invariant follows_the_steps(page, plan, minute)
+    invariant bars_only_what_it_must(page.barred, plan, minute)
+    invariant page.barred.size + count_unbarred(position_count, page, plan)
+      <= position_count * plan.stories.size
+    decreases count_unbarred(position_count, page, plan)
+
+    spec before = page
+    page = arrange(plan, minute, page.barred + [placing])
+    proof a_bar_leaves_fewer(position_count, placing, before, page, plan)
+  }
+
+  page
+}
+
+fn arrange(plan: Plan, minute: Minute, take barred: List<Placing>) -> FrontPage {
+  claim follows_the_steps(result, plan, minute) and result.barred == old barred
 
   var page = pinned_page(plan, minute)
+  page.barred = barred
   page.place_all(queue(plan, minute), plan, minute)
   page.fill_holes(plan, minute)
   page
 }
+
+// Of the topmost unsuitable neighbors that have no story between them and aren't both pinned, the
+// one that was placed later.
+fn FrontPage.placing_to_bar(self, plan: Plan) -> Placing? {
+  claim if result is some(placing) {
+    has_to_give_way(placing, self, plan)
+  } else {
+    parts_neighbors_with_a_story(self, plan)
+  }
+
+  for position in 0..position_count {
+    invariant has_no_clash_above(position, self, plan)
+
+    above = @position_above(position) else continue
+    (upper, lower) = (@slots[above] else continue, @slots[position] else continue)
+    if (upper.is_pinned() and lower.is_pinned())
+        or not plan.are_unsuitable(upper.story, lower.story) {
+      continue
+    }
+
+    if is_upper_later(upper, lower, plan) { return Placing { story: upper.story, position: above } }
+    return Placing { story: lower.story, position }
+  }
+
+  none
+}
+
+fn is_upper_later(upper: Slot, lower: Slot, plan: Plan) -> Bool {
+  below = lower.booking else return false
+  above = upper.booking else return true
+  not above.is_pinned and (below.is_pinned or precedence(above, plan) > precedence(below, plan))
+}
+
+fn Slot.is_pinned(self) -> Bool { @booking?.is_pinned == true }
 
 fn pinned_page(plan: Plan, minute: Minute) -> FrontPage {
   claim keeps_the_rules(result, plan, minute) and has_only_pins(result)
@@ -113,6 +174,7 @@ fn FrontPage.place_all(edit self, bookings: [Booking], plan: Plan, minute: Minut
   proved require is_in_order(bookings, plan)
   proved require every booking in bookings { is_waiting(booking, plan, minute) }
   claim keeps_the_rules(self, plan, minute) and has_no_fillers(self, 0)
+  claim @barred == old @barred
   claim every booking in bookings { has_had_its_turn(booking, self, plan) }
 
   for done, booking in bookings {
@@ -158,6 +220,7 @@ fn FrontPage.accepts(self, story: StoryId, position: Position, plan: Plan, minut
   @slots[position] is none
     and may_show(story, plan, minute)
     and not @has(story)
+    and not @barred.has(Placing { story, position })
     and not @has_unsuitable_neighbor(story, position, plan)
 }
 
@@ -169,6 +232,22 @@ fn FrontPage.has_unsuitable_neighbor(self, story: StoryId, position: Position, p
 // This is none for a hole, and past either end of the page.
 pub fn FrontPage.story_at(self, position: Int) -> StoryId? {
   @slots[try Position.of(position)]?.story
+}
+
+// Where the nearest story above a position is, past any holes.
+pub fn FrontPage.position_above(self, position: Position) -> Position? {
+  claim every above: Position {
+    (result == above)
+      == (above < position
+        and @slots[above] is not none
+        and every between in above + 1..position { @slots[between] is none })
+  }
+
+  for above in reverse 0..position {
+    if @slots[above] is not none { return above }
+  }
+
+  none
 }
 
 pub fn FrontPage.has(self, story: StoryId) -> Bool {

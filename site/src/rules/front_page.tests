@@ -1,4 +1,4 @@
-import ./helpers { Recipe, at, book, crash_night, pin, write }
+import ./helpers { Choice, Recipe, at, book, crash_night, modeled_steps, pin, write }
 
 // The headlines from the top of the page down, with a dash for each hole.
 fn shown(plan: Plan, time: Str) -> Text {
@@ -98,7 +98,7 @@ test "a story goes further down than an unsuitable neighbor, and a filler goes b
   var plan = full_page()
   ids = plan.stories.keys()
   plan.set_unsuitable_neighbors(ids[1], [ids[0]])
-  expect shown(plan, "20:00") == "A - B C D E"
+  expect shown(plan, "20:00") == "A - C B D E"
   spare = write(edit plan, "Spare")
   plan.set_reserved(spare, true)
   expect shown(plan, "20:00") == "A Spare B C D E"
@@ -128,7 +128,9 @@ test "a weaker booking takes the position that a stronger one was kept out of, i
   plan.set_unsuitable_neighbors(deals, [crash])
   expect shown(plan, "21:00") == "Crash Weak Deals - - -"
   plan.set_unsuitable_neighbors(deals, [crash, weak])
-  expect shown(plan, "21:00") == "Crash - Deals - Weak -"
+
+  // Weak is barred from three positions on the way, and stays so once Deals has gone.
+  expect shown(plan, "21:00") == "Crash - - - Weak -"
 }
 
 test "a filler isn't put above or below an unsuitable neighbor" {
@@ -137,7 +139,10 @@ test "a filler isn't put above or below an unsuitable neighbor" {
   book(edit plan, crash, 1)
   plan.set_reserved(deals, true)
   plan.set_unsuitable_neighbors(crash, [deals])
-  expect shown(plan, "20:00") == "- Crash - Deals - -"
+  expect shown(plan, "20:00") == "- Crash - - - -"
+  budget = write(edit plan, "Budget")
+  book(edit plan, budget, 2)
+  expect shown(plan, "20:00") == "- Crash Budget Deals - -"
 }
 
 test "the editor can still put unsuitable neighbors together, by pinning both" {
@@ -220,52 +225,26 @@ test "the order of the page matches a plain model" (recipe: Recipe) {
   }
 }
 
-// A plain model for any plan. Each story in turn tries a position, and stays if the whole page is
-// still allowed.
+// A plain model for any plan. It closes up the page's gaps to find the neighbors.
 fn modeled_with_marks(plan: Plan, minute: Int) -> List<StoryId?> {
-  in_date =
-    plan.stories.keys().filter(id => plan.story(id).embargo <= minute < plan.story(id).expiry)
-  due = plan.bookings.values()
-    .filter(it => in_date.has(it.story) and it.span.from <= minute < it.span.to)
-  pins = List.filled_by(
-    6,
-    position => due.first_where(it => it.is_pinned and it.position == position)?.story,
-  )
+  var bars = List<(StoryId, Int)>()
+  loop {
+    (page, placed) = modeled_steps(plan, minute, bars)
+    closed_up = page.filter_map(story => story)
+    pairs = List.filled_by(max(closed_up.size - 1, 0), at => closed_up[at..at + 2].list())
+    pair = pairs.first_where(it => {
+      plan.unsuitable_neighbors(it[0]).has(it[1]) and placed.any(made => it.has(made.0))
+    }) else return page
 
-  var tries = List<(StoryId, Int)>()
-  for asked in 0..6 {
-    oldest_first = due
-      .filter(it => it.position == asked)
-      .sorted_by(it => (max(it.span.from, plan.story(it.story).embargo), Int(it.story)))
-    for booking in reverse oldest_first {
-      for position in asked..6 { tries.push((booking.story, position)) }
-    }
+    bars.push(placed.last_where(made => pair.has(made.0)) else panic("both are pinned"))
   }
-
-  for position in 0..6 {
-    for story in plan.reserve {
-      if in_date.has(story) { tries.push((story, position)) }
-    }
-  }
-
-  var page = copy pins
-  for (story, position) in tries {
-    if page[position] is not none or page.has(story) { continue }
-    page[position] = story
-    if clashes(page, plan) > clashes(pins, plan) { page[position] = none }
-  }
-
-  page
 }
 
-fn clashes(page: [StoryId?], plan: Plan) -> Int {
-  plan.unsuitable_pairs.count(((one, other)) => {
-    page.find(one) is some(here) and page.find(other) is some(there) and (here - there).abs() == 1
-  })
-}
-
-test "with unsuitable neighbors too, the page matches a plain model" (recipe: Recipe) {
-  plan = recipe.plan()
+test "with unsuitable neighbors too, the page matches a plain model" (
+  recipe: Recipe,
+  marks: [(Choice, Choice); 8],
+) {
+  plan = Recipe { ..recipe, marks: recipe.marks + marks[..each(0, 8)] }.plan()
   for minute in 0..720 by 30 {
     expect lay_out(plan, minute).lineup() == modeled_with_marks(plan, minute)
   }

@@ -34,7 +34,9 @@ pub fn taken_by(headline: Str, existing: StoryId?, plan: Plan) -> StoryId? {
   claim if result is some(id) { is_headed(id, headline, plan) }
 
   key = headline_key(headline)
-  if existing is some(id) and plan.stories.get(id) is some(own) and headline_key(own.headline) == key {
+  if existing is some(id)
+      and plan.stories.get(id) is some(own)
+      and headline_key(own.headline) == key {
     return none
   }
 

@@ -39,7 +39,7 @@ pub fn pin(
 }
 
 // Generated plans have few stories and few times, so that their bookings often meet.
-type Choice = Int where 0 <= it < 8
+pub type Choice = Int where 0 <= it < 8
 type Hour = Int where 0 <= it <= 12
 
 pub data StoryRecipe { topic: Topic, embargo: Hour, hours_fresh: Hour }
@@ -114,7 +114,13 @@ pub fn follow(headline: Str, words: Str, edit positions: Map<Text, Int>) {
 }
 
 // Four stories and no bookings. Crash and Flights are marked as unsuitable neighbors.
-pub data CrashNight { plan: Plan, crash: StoryId, flights: StoryId, budget: StoryId, keeper: StoryId }
+pub data CrashNight {
+  plan: Plan,
+  crash: StoryId,
+  flights: StoryId,
+  budget: StoryId,
+  keeper: StoryId,
+}
 
 pub fn crash_night(keeper_expiry: Str = "08:00") -> CrashNight {
   var plan = Plan()
@@ -122,4 +128,56 @@ pub fn crash_night(keeper_expiry: Str = "08:00") -> CrashNight {
   (budget, keeper) = (write(edit plan, "Budget"), write(edit plan, "Keeper", expiry: keeper_expiry))
   plan.set_unsuitable_neighbors(crash, [flights])
   CrashNight { plan, crash, flights, budget, keeper }
+}
+
+// A plain model of the three steps. Each story in turn tries a position, and stays if the whole
+// page is still allowed. Returns the page, and the tries that worked, in order.
+pub fn modeled_steps(
+  plan: Plan,
+  minute: Int,
+  bars: [(StoryId, Int)],
+) -> (List<StoryId?>, List<(StoryId, Int)>) {
+  in_date =
+    plan.stories.keys().filter(id => plan.story(id).embargo <= minute < plan.story(id).expiry)
+  due = plan.bookings.values()
+    .filter(it => in_date.has(it.story) and it.span.from <= minute < it.span.to)
+  pins = List.filled_by(
+    6,
+    position => due.first_where(it => it.is_pinned and it.position == position)?.story,
+  )
+
+  var tries = List<(StoryId, Int)>()
+  for asked in 0..6 {
+    oldest_first = due
+      .filter(it => it.position == asked)
+      .sorted_by(it => (max(it.span.from, plan.story(it.story).embargo), Int(it.story)))
+    for booking in reverse oldest_first {
+      for position in asked..6 { tries.push((booking.story, position)) }
+    }
+  }
+
+  for position in 0..6 {
+    for story in plan.reserve {
+      if in_date.has(story) { tries.push((story, position)) }
+    }
+  }
+
+  var page = copy pins, placed = List<(StoryId, Int)>()
+  for (story, position) in tries {
+    if page[position] is not none or page.has(story) or bars.has((story, position)) { continue }
+    page[position] = story
+    if clashes(page, plan) > clashes(pins, plan) {
+      page[position] = none
+    } else {
+      placed.push((story, position))
+    }
+  }
+
+  (page, placed)
+}
+
+fn clashes(page: [StoryId?], plan: Plan) -> Int {
+  plan.unsuitable_pairs.count(((one, other)) => {
+    page.find(one) is some(here) and page.find(other) is some(there) and (here - there).abs() == 1
+  })
 }

@@ -2,11 +2,12 @@
 // readers get and leave its claim true. None of this runs.
 import ./booking { Booking, Position }
 import ./clock { Minute }
-import ./front_page { FrontPage, lay_out }
+import ./front_page { FrontPage, Placing, lay_out }
 import ./plan { Plan }
 import ./promises {
-  arrival, goes_before, has_had_its_turn, holds_a_booking, is_due, is_filled_in_order,
-  is_held_ahead_of, is_kept_out_of, keeps_every_promise, may_fill, shows,
+  arrival, bars_only_what_it_must, follows_the_steps, has_to_give_way, holds_a_pin, is_a_clash,
+  is_called_for, is_placed_before, goes_before, has_had_its_turn, holds_a_booking, is_due,
+  is_filled_in_order, is_held_ahead_of, is_kept_out_of, keeps_every_promise, may_fill, shows,
 }
 
 // Any page that keeps every promise has the same stories, in the same positions, as `lay_out`'s.
@@ -16,12 +17,102 @@ pub proof fn the_promises_allow_one_page(page: FrontPage, plan: Plan, minute: Mi
   claim every position: Position { agree_at(position, page, lay_out(plan, minute)) }
 
   spec made = lay_out(plan, minute)
-  prove every position: Position { has_same_booking(position, page, made, plan) } by {
-    bookings_agree(position, page, made, plan, minute)
+  spec rounds = min(page.barred.size, made.barred.size)
+  bars_agree(rounds, page.barred, made.barred, plan, minute)
+  bars_end_together(page, made.barred, plan, minute)
+  bars_end_together(made, page.barred, plan, minute)
+  the_steps_allow_one_page(page, made, plan, minute)
+}
+
+// By induction, from the first round to the last.
+proof fn bars_agree(rounds: Int, one: [Placing], other: [Placing], plan: Plan, minute: Minute) {
+  require bars_only_what_it_must(one, plan, minute) and bars_only_what_it_must(other, plan, minute)
+  require 0 <= rounds <= min(one.size, other.size)
+  decreases rounds
+  claim one[..rounds] == other[..rounds]
+
+  if rounds == 0 { return }
+  spec last = rounds - 1
+  bars_agree(last, one, other, plan, minute)
+  prove is_called_for(one[last], one[..last], plan, minute)
+  prove is_called_for(other[last], one[..last], plan, minute)
+  prove every page: FrontPage {
+    if page.barred == one[..last]
+        and follows_the_steps(page, plan, minute)
+        and has_to_give_way(one[last], page, plan) {
+      one[last] == other[last]
+    }
+  } by {
+    is_called_for_by_any(other[last], page, plan, minute)
   }
 
-  prove every position: Position { agree_at(position, page, made) } by {
-    fillers_agree(position, page, made, plan, minute)
+  prove one[last] == other[last]
+}
+
+// Once a page has no clash, no further bar is called for.
+proof fn bars_end_together(page: FrontPage, barred: [Placing], plan: Plan, minute: Minute) {
+  require keeps_every_promise(page, plan, minute) and bars_only_what_it_must(barred, plan, minute)
+
+  spec rounds = page.barred.size
+  claim not (barred.size > rounds and barred[..rounds] == page.barred)
+
+  if barred.size > rounds and barred[..rounds] == page.barred {
+    is_called_for_by_any(barred[rounds], page, plan, minute)
+  }
+}
+
+// If one page with these bars calls for another, they all do.
+proof fn is_called_for_by_any(placing: Placing, page: FrontPage, plan: Plan, minute: Minute) {
+  require follows_the_steps(page, plan, minute)
+    and is_called_for(placing, page.barred, plan, minute)
+  claim has_to_give_way(placing, page, plan)
+
+  prove every other: FrontPage {
+    if other.barred == page.barred
+        and follows_the_steps(other, plan, minute)
+        and has_to_give_way(placing, other, plan) {
+      has_to_give_way(placing, page, plan)
+    }
+  } by {
+    the_steps_allow_one_page(page, other, plan, minute)
+    prove every position: Position { holds_a_pin(page, position) == holds_a_pin(other, position) }
+    prove every upper: Position {
+      every lower: Position {
+        is_a_clash(upper, lower, page, plan) == is_a_clash(upper, lower, other, plan)
+      }
+    }
+
+    prove every upper: Position {
+      every lower: Position {
+        is_placed_before(upper, lower, page, plan) == is_placed_before(upper, lower, other, plan)
+      }
+    }
+  }
+}
+
+spec fn have_the_same_bars(one: FrontPage, other: FrontPage, plan: Plan, minute: Minute) -> Bool {
+  follows_the_steps(one, plan, minute)
+    and follows_the_steps(other, plan, minute)
+    and one.barred == other.barred
+}
+
+proof fn the_steps_allow_one_page(one: FrontPage, other: FrontPage, plan: Plan, minute: Minute) {
+  require have_the_same_bars(one, other, plan, minute)
+  claim every position: Position {
+    agree_at(position, one, other)
+      and has_same_booking(position, one, other, plan)
+      and has_same_booking(position, other, one, plan)
+  }
+
+  prove every position: Position {
+    has_same_booking(position, one, other, plan) and has_same_booking(position, other, one, plan)
+  } by {
+    bookings_agree(position, one, other, plan, minute)
+    bookings_agree(position, other, one, plan, minute)
+  }
+
+  prove every position: Position { agree_at(position, one, other) } by {
+    fillers_agree(position, one, other, plan, minute)
   }
 }
 
@@ -49,7 +140,7 @@ proof fn bookings_agree(
   plan: Plan,
   minute: Minute,
 ) {
-  require keeps_every_promise(one, plan, minute) and keeps_every_promise(other, plan, minute)
+  require have_the_same_bars(one, other, plan, minute)
   decreases weakness(one.slots[position]?.booking, plan)
   claim has_same_booking(position, one, other, plan)
 
@@ -100,7 +191,7 @@ proof fn fillers_agree(
   plan: Plan,
   minute: Minute,
 ) {
-  require keeps_every_promise(one, plan, minute) and keeps_every_promise(other, plan, minute)
+  require have_the_same_bars(one, other, plan, minute)
   require every at: Position {
     has_same_booking(at, one, other, plan) and has_same_booking(at, other, one, plan)
   }

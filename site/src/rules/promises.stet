@@ -2,12 +2,19 @@
 // it's worded without that function's helpers, so that a slip in one of them can't hide here.
 import ./booking { Booking, Position, position_count }
 import ./clock { Minute }
-import ./front_page { FrontPage }
+import ./front_page { FrontPage, Placing }
 import ./plan { Plan }
 import ./story { StoryId }
 
 // one_page.stet proves that only one lineup can meet this.
 pub spec fn keeps_every_promise(page: FrontPage, plan: Plan, minute: Minute) -> Bool {
+  follows_the_steps(page, plan, minute)
+    and parts_neighbors_with_a_story(page, plan)
+    and bars_only_what_it_must(page.barred, plan, minute)
+}
+
+// It's the page that pins, bookings and the reserve list make, given its bars.
+pub spec fn follows_the_steps(page: FrontPage, plan: Plan, minute: Minute) -> Bool {
   keeps_the_rules(page, plan, minute)
     and (every _, booking in plan.bookings {
       if is_due(booking, plan, minute) { has_had_its_turn(booking, page, plan) }
@@ -20,6 +27,7 @@ pub spec fn keeps_the_rules(page: FrontPage, plan: Plan, minute: Minute) -> Bool
     and shows_nothing_twice(page)
     and keeps_pins_in_place(page, plan, minute)
     and keeps_neighbors_apart(page, plan)
+    and keeps_to_its_bars(page)
     and shows_only_what_was_asked_for(page, plan, minute)
 }
 
@@ -71,6 +79,58 @@ pub spec fn is_a_clash(upper: Position, lower: Position, page: FrontPage, plan: 
     and every between in upper + 1..lower { page.slots[between] is none }
 }
 
+spec fn keeps_to_its_bars(page: FrontPage) -> Bool {
+  every position: Position {
+    if page.slots[position] is some(slot) and is_barred(position, slot.story, page) {
+      holds_a_pin(page, position)
+    }
+  }
+}
+
+// Each bar was called for by the page that the bars before it gave.
+pub spec fn bars_only_what_it_must(barred: [Placing], plan: Plan, minute: Minute) -> Bool {
+  opaque
+  every round, placing in barred { is_called_for(placing, barred[..round], plan, minute) }
+}
+
+pub spec fn is_called_for(placing: Placing, before: [Placing], plan: Plan, minute: Minute) -> Bool {
+  any page: FrontPage {
+    page.barred == before
+      and follows_the_steps(page, plan, minute)
+      and has_to_give_way(placing, page, plan)
+  }
+}
+
+// It's the later to be placed of the two stories in the page's topmost clash.
+pub spec fn has_to_give_way(placing: Placing, page: FrontPage, plan: Plan) -> Bool {
+  shows(page, placing.position, placing.story) and any upper: Position {
+    any lower: Position {
+      is_a_clash(upper, lower, page, plan)
+        and has_no_clash_above(lower, page, plan)
+        and placing.position
+          == if is_placed_before(upper, lower, page, plan) { lower } else { upper }
+    }
+  }
+}
+
+pub spec fn has_no_clash_above(position: Int, page: FrontPage, plan: Plan) -> Bool {
+  every upper: Position {
+    every lower: Position {
+      lower >= position or not is_a_clash(upper, lower, page, plan)
+    }
+  }
+}
+
+// Bookings are placed in their order, and then fillers from the top.
+pub spec fn is_placed_before(one: Position, other: Position, page: FrontPage, plan: Plan) -> Bool {
+  match (page.slots[one]?.booking, page.slots[other]?.booking) {
+    (some(first), some(second)) => not goes_before(second, first, plan)
+    (some(_), none) => true
+    (none, some(_)) => false
+    (none, none) => one < other
+  }
+}
+
 // A filler is from the reserve list. Any other story is within the hours of one of its bookings,
 // and is at that booking's position or, unless it's pinned, below it.
 pub spec fn shows_only_what_was_asked_for(page: FrontPage, plan: Plan, minute: Minute) -> Bool {
@@ -96,14 +156,15 @@ pub spec fn shows_only_what_was_asked_for(page: FrontPage, plan: Plan, minute: M
 // An empty page would keep most of those rules, so the next two say what has to be shown, and
 // where.
 
-// A booked story is pushed past a position, or off the page, only by a booking that goes before its
-// own, and that holds the position or is an unsuitable neighbor of it. So it never gives way to a
-// weaker booking, a filler or a hole.
+// A booked story is pushed past a position, or off the page, only by a bar, or by a booking that
+// goes before its own and that holds the position or is an unsuitable neighbor of it. So it never
+// gives way to a weaker booking, a filler or a hole.
 pub spec fn has_had_its_turn(booking: Booking, page: FrontPage, plan: Plan) -> Bool {
   every position in booking.position..position_count {
     is_placed_by(position, booking, page, plan)
       or is_held_ahead_of(booking, page, position, plan)
       or is_kept_out_of(position, booking, page, plan)
+      or is_barred(position, booking.story, page)
   }
 }
 
@@ -172,12 +233,14 @@ pub spec fn may_fill(
   plan: Plan,
   minute: Minute,
 ) -> Bool {
-  is_in_date(story, plan, minute) and every position: Position {
-    if position < hole or holds_a_booking(page, position) {
-      not shows(page, position, story)
-        and not ((position - hole).abs() == 1 and is_marked_against(page, position, story, plan))
+  is_in_date(story, plan, minute)
+    and not is_barred(hole, story, page)
+    and every position: Position {
+      if position < hole or holds_a_booking(page, position) {
+        not shows(page, position, story)
+          and not ((position - hole).abs() == 1 and is_marked_against(page, position, story, plan))
+      }
     }
-  }
 }
 
 pub spec fn is_due(booking: Booking, plan: Plan, minute: Minute) -> Bool {
@@ -190,6 +253,10 @@ pub spec fn is_in_date(id: StoryId, plan: Plan, minute: Minute) -> Bool {
 
 pub spec fn shows(page: FrontPage, position: Position, story: StoryId) -> Bool {
   page.slots[position] is some(slot) and slot.story == story
+}
+
+pub spec fn is_barred(position: Position, story: StoryId, page: FrontPage) -> Bool {
+  page.barred.has(Placing { story, position })
 }
 
 pub spec fn holds_a_booking(page: FrontPage, position: Position) -> Bool {
@@ -207,9 +274,9 @@ pub spec fn is_marked_against(page: FrontPage, position: Int, story: StoryId, pl
       or plan.unsuitable_pairs.has((story, slot.story)))
 }
 
-// Nothing that was on the page has been moved or taken off.
+// Nothing that was on the page has been moved or taken off, and the bars are the same.
 pub spec fn only_adds(before: FrontPage, after: FrontPage) -> Bool {
-  every position: Position {
+  after.barred == before.barred and every position: Position {
     before.slots[position] is none or after.slots[position] == before.slots[position]
   }
 }

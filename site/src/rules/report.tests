@@ -1,4 +1,4 @@
-import ./helpers { Recipe, book, pin, span, write }
+import ./helpers { Recipe, book, crash_night, modeled_steps, pin, span, write }
 import ./night { editions_of }
 import ./unseen { Neglect }
 
@@ -110,15 +110,47 @@ test "a reserve whose only hole is under an unsuitable neighbor is said to be ke
   expect report(plan).unseen == [Unseen { story: deals, why: :no_hole }]
 }
 
-// Finds the reason by experiment: would the story be seen if it had no unsuitable neighbors?
+test "a booking or a reserve that's barred from every hole is said to be kept apart" {
+  var night = crash_night()
+  book(edit night.plan, night.crash, 0)
+  if each("booked", "in reserve") == "booked" {
+    book(edit night.plan, night.flights, each(1, 5))
+  } else {
+    night.plan.set_reserved(night.flights, true)
+  }
+
+  expect report(night.plan).unseen[0] == Unseen { story: night.flights, why: :kept_apart }
+}
+
+test "a story that's pushed off by another's bar isn't said to have a neighbor" {
+  var night = crash_night()
+  for (story, position) in [
+    (night.crash, 0),
+    (night.flights, 1),
+    (night.budget, 4),
+    (night.keeper, 5),
+  ] {
+    book(edit night.plan, story, position)
+  }
+
+  expect lay_out(night.plan, 0).lineup()[4..] == [some(night.budget), some(night.flights)]
+  expect report(night.plan).unseen == [Unseen { story: night.keeper, why: :no_room }]
+}
+
+// Finds the reason by experiment: would the story be seen if it had no unsuitable neighbors, and
+// only the other stories' bars stood?
 fn modeled_neglect(story: StoryId, plan: Plan) -> Neglect {
   var unmarked = copy plan
   unmarked.set_unsuitable_neighbors(story, [])
   (embargo, expiry) = (plan.story(story).embargo, plan.story(story).expiry)
   bookings = plan.bookings.values().filter(booking => booking.story == story)
   is_ever_due = bookings.any(it => it.span.from < expiry and embargo < it.span.to)
-  for minute in 0..720 {
-    if lay_out(unmarked, minute).has(story) { return :kept_apart }
+  for edition in editions_of(plan) {
+    bars =
+      edition.page.barred.filter(it => it.story != story).map(it => (it.story, Int(it.position)))
+    for minute in edition.span.from..edition.span.to {
+      if modeled_steps(unmarked, minute, bars).0.has(story) { return :kept_apart }
+    }
   }
 
   if is_ever_due { return :no_room }

@@ -1,8 +1,8 @@
 // The stories that no reader ever sees, and why.
-import ./absence { absence, explains }
+import ./absence { absence, explains, is_left_by }
 import ./booking { Booking, position_count }
 import ./clock { night_length }
-import ./front_page { Slot, lay_out }
+import ./front_page { lay_out }
 import ./night { Edition, editions_of, tells_the_night }
 import ./plan { Plan }
 import ./promises { is_due, is_in_date, keeps_every_promise }
@@ -150,10 +150,4 @@ fn is_kept_apart(
   }
 
   false
-}
-
-// Neither a booking nor one of these reserves has taken the position.
-fn is_left_by(reserves: [StoryId], held: Slot?) -> Bool {
-  slot = held else return true
-  slot.booking is none and not reserves.has(slot.story)
 }

@@ -25,7 +25,10 @@ pub view Help() {
         <li><b>"The reserve list fills the holes,"</b>" in its own order."</li>
       </ol>
       <p>
-        "No story shows before its embargo, after its expiry, or twice at once. Unsuitable neighbors are never directly above or below each other, unless you pin both."
+        "If that leaves no story between two unsuitable neighbors, the one that was placed later has to try elsewhere, and may be left off. An empty position doesn't keep them apart."
+      </p>
+      <p>
+        "No story shows before its embargo, after its expiry, or twice at once. There's always another story between unsuitable neighbors, unless you pin both."
       </p>
       <h3>"Keys"</h3>
       <p>"On a bar, the arrow keys move it, and Shift with Left or Right stretches it."</p>

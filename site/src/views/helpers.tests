@@ -1,7 +1,16 @@
 // Steps and questions that the page tests share.
-import test_tabs { BrowserTab, css }
+import json
+import test_tabs { BrowserTab, css, open_tab }
 import ../rules/clock { time_text }
 import ../rules/helpers { at }
+import ../rules/plan { Plan }
+
+pub fn open_with(plan: Plan) -> BrowserTab {
+  tab = open_tab("/")
+  tab.store(:local, "plan", json.encode(plan))
+  tab.reload()
+  tab
+}
 
 pub fn scrub_to(tab: BrowserTab, time: Str) { tab.type("Clock", "{at(time)}") }
 

@@ -14,7 +14,8 @@ pub fn describe(finding: Finding, plan: Plan) -> Text {
     :pinned_together(upper, lower) => {
       "“{plan.story(upper).headline}” is pinned right above “{plan.story(lower).headline}”, an unsuitable neighbor."
     }
-    :same_headline(twins) => "{twins.count} stories are headed “{plan.story(twins.first).headline}”."
+    :same_headline(twins) =>
+      "{twins.count} stories are headed “{plan.story(twins.first).headline}”."
   }
 }
 

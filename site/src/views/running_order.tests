@@ -1,6 +1,6 @@
 import test_tabs { css, open_tab, role }
-import ../rules/helpers as rule_helpers { follow }
-import ./helpers { bar, clock, headlines, scrub_to }
+import ../rules/helpers as rule_helpers { book, crash_night, follow }
+import ./helpers { bar, clock, headlines, open_with, scrub_to }
 
 with test_tabs
 
@@ -75,4 +75,15 @@ test "the preview says when a neighbor is what keeps a booked story off" {
   tab.click("Save")
   expect tab.texts(css(".waiting li"))
     == ["Rovers reach the final on penalties would be next to an unsuitable neighbor"]
+}
+
+test "a story with only holes between it and an unsuitable neighbor is left off, and she's told" {
+  var night = crash_night()
+  book(edit night.plan, night.crash, 0)
+  book(edit night.plan, night.flights, 1)
+  tab = open_with(night.plan)
+  expect tab.texts(css(".paper h3")) == ["Crash"]
+  expect tab.texts(css(".waiting li")) == ["Flights would be next to an unsuitable neighbor"]
+  expect tab.texts(css(".unseen .finding"))[0]
+    == "Flights The only room for it is next to an unsuitable neighbor."
 }

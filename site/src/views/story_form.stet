@@ -96,7 +96,7 @@ view NeighborPicker(existing: StoryId?, edit chosen: List<StoryId>, edit search:
       }
     />
     <small class="muted">
-      "They won't be placed directly above or below this story, unless you pin both."
+      "There will always be another story between them and this one, unless you pin both."
     </small>
   </div>
 }
