@@ -24,6 +24,7 @@ pub type Warning =
   | crowded(topic: Topic, stories: Int)
   | holes(count: Int)
   | pinned_together(upper: StoryId, lower: StoryId)
+  | pinned_across_holes(upper: StoryId, lower: StoryId)
   | same_headline(Twins)
 
 pub type Finding = Stretch<Warning>
@@ -51,7 +52,12 @@ pub fn report_on(plan: Plan, editions: [Edition], limits: Limits) -> Report {
     stale: in_order(stale_leads(plan, editions, limits) + stale_pages(plan, editions, limits)),
     crowded: in_order(crowded_topics(plan, editions, limits)),
     unseen: unseen_stories(plan, editions),
-    flaws: in_order(holes(editions) + pinned_neighbors(plan, editions) + same_headlines(plan)),
+    flaws: in_order(
+      holes(editions)
+        + pinned_neighbors(plan, editions)
+        + pins_across_holes(plan, editions)
+        + same_headlines(plan)
+    ),
   }
 }
 
@@ -133,6 +139,34 @@ fn pinned_neighbors(plan: Plan, editions: [Edition]) -> List<Finding> {
   }
 
   found
+}
+
+// Each pair is followed through the night, so its stretch goes on if either pin changes position.
+fn pins_across_holes(plan: Plan, editions: [Edition]) -> List<Finding> {
+  var found = List<Finding>()
+  for pair in Set.of(editions.flat_map(edition => pairs_across_holes(edition.page, plan))) {
+    found.append(stretches(editions, page => {
+      pairs_across_holes(page, plan).first_where(other => other == pair)
+    }))
+  }
+
+  found
+}
+
+// Only two pins can be left like this.
+fn pairs_across_holes(page: FrontPage, plan: Plan) -> List<Warning> {
+  var pairs = List<Warning>()
+  for position in 0..position_count {
+    if page.story_at(position) is some(lower)
+        and page.position_above(position) is some(above)
+        and above < position - 1
+        and page.story_at(above) is some(upper)
+        and plan.are_unsuitable(upper, lower) {
+      pairs.push(:pinned_across_holes(upper, lower))
+    }
+  }
+
+  pairs
 }
 
 fn same_headlines(plan: Plan) -> List<Finding> {

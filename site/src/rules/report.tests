@@ -49,6 +49,20 @@ test "unsuitable neighbors that are pinned together are reported" {
     == [finding("22:00", "23:00", :pinned_together(crash, deals))]
 }
 
+test "pins with only holes between them are reported until a story parts them, even if one moves" {
+  var night = crash_night()
+  pin(edit night.plan, night.crash, 0, "20:00", "23:00")
+  pin(edit night.plan, night.crash, 1, "23:00", "04:00")
+  pin(edit night.plan, night.crash, 3, "04:00")
+  pin(edit night.plan, night.flights, 4)
+  book(edit night.plan, night.budget, 2, "01:00", "02:00")
+  expect report(night.plan).flaws.filter(flaw => flaw.value is not :holes(_)) == [
+    finding("20:00", "01:00", :pinned_across_holes(night.crash, night.flights)),
+    finding("02:00", "04:00", :pinned_across_holes(night.crash, night.flights)),
+    finding("04:00", "08:00", :pinned_together(night.crash, night.flights)),
+  ]
+}
+
 type Headline = Int where 0 <= it < 4
 
 test "each set of twins is reported once, under the one written first" (
@@ -204,6 +218,13 @@ fn modeled_warnings(lineup: [StoryId?], plan: Plan, limits: Limits) -> List<Warn
         and plan.unsuitable_neighbors(upper).has(lower) {
       warnings.push(:pinned_together(upper, lower))
     }
+
+    if lineup[position] is some(upper)
+        and lineup[position + 1] is none
+        and lineup[position + 1..].filter_map(story => story).first() is some(lower)
+        and plan.unsuitable_neighbors(upper).has(lower) {
+      warnings.push(:pinned_across_holes(upper, lower))
+    }
   }
 
   warnings
@@ -259,7 +280,10 @@ test "the findings match a plain model, each just once and in order of time" (
   for (section, wanted) in [
     (found.stale, expected.filter(it => it.value is :stale_lead(_) | :stale_page)),
     (found.crowded, expected.filter(it => it.value is :crowded(_, _))),
-    (found.flaws, expected.filter(it => it.value is :holes(_) | :pinned_together(_, _))),
+    (
+      found.flaws,
+      expected.filter(it => it.value is not :stale_lead(_) | :stale_page | :crowded(_, _)),
+    ),
   ] {
     expect section.size == wanted.size and wanted.all(it => section.has(it))
     expect section.map(it => it.span.from) == wanted.map(it => it.span.from)

@@ -1,5 +1,6 @@
 import test_tabs { BrowserTab, css, open_tab, role }
-import ./helpers { bar, clock }
+import ../rules/helpers as rule_helpers { crash_night, pin }
+import ./helpers { bar, clock, open_with }
 
 with test_tabs
 
@@ -120,4 +121,20 @@ test "the other reasons for never being seen are each told in their own words" {
   tab.click(role(:tab, "Report"))
   expect findings(tab, "unseen")[1]
     == "Ten dream cruises for spring The only room for it is next to an unsuitable neighbor."
+}
+
+// The findings in Holes and clashes, but for the holes.
+fn clashes(tab: BrowserTab) -> List<Text> {
+  findings(tab, "flaws").filter(finding => not finding.contains(" empty for "))
+}
+
+test "two pins with only a hole between them stay, and are reported" {
+  var night = crash_night()
+  pin(edit night.plan, night.crash, 0)
+  pin(edit night.plan, night.flights, 2)
+  tab = open_with(night.plan)
+  expect tab.texts(css(".paper h3")) == ["Crash", "Flights"]
+  expect clashes(tab) == [
+    "20:00–08:00 “Crash” is pinned above “Flights”, an unsuitable neighbor, with nothing between them.",
+  ]
 }

@@ -14,6 +14,9 @@ pub fn describe(finding: Finding, plan: Plan) -> Text {
     :pinned_together(upper, lower) => {
       "“{plan.story(upper).headline}” is pinned right above “{plan.story(lower).headline}”, an unsuitable neighbor."
     }
+    :pinned_across_holes(upper, lower) => {
+      "“{plan.story(upper).headline}” is pinned above “{plan.story(lower).headline}”, an unsuitable neighbor, with nothing between them."
+    }
     :same_headline(twins) =>
       "{twins.count} stories are headed “{plan.story(twins.first).headline}”."
   }
