@@ -6,9 +6,9 @@ import ./clock { Minute }
 import ./plan { Plan }
 import ./promises {
   bars_only_what_it_must, follows_the_steps, has_no_clash_above, has_to_give_way, is_called_for,
-  is_placed_before, goes_before, has_had_its_turn, holds_a_booking, holds_a_pin, is_barred, is_due,
-  is_filled_in_order, keeps_every_promise, keeps_the_rules, only_adds, parts_neighbors_with_a_story,
-  shows, shows_only_what_was_asked_for,
+  is_placed_before, goes_before, has_had_its_turn, holds_a_booking, holds_a_pin, is_barred,
+  is_first_in_line, names_the_ousted_lead, is_due, is_filled_in_order, keeps_every_promise,
+  keeps_the_rules, only_adds, parts_neighbors_with_a_story, shows, shows_only_what_was_asked_for,
 }
 import ./story { StoryId }
 
@@ -19,8 +19,13 @@ pub data Slot { story: StoryId, booking: Booking? }
 
 pub data Placing { story: StoryId, position: Position }
 
-// `barred` has the placings that were ruled out at this minute, in the order that they were.
-pub data FrontPage { slots: [Slot?; position_count], barred: List<Placing> = [] }
+pub data FrontPage {
+  slots: [Slot?; position_count],
+  // The placings that were ruled out at this minute, in the order that they were.
+  barred: List<Placing> = [],
+  // The booked story that would lead if nothing were marked unsuitable, unless it does lead.
+  ousted_lead: StoryId? = none,
+}
 
 pub fn FrontPage.blank() -> FrontPage { FrontPage { slots: [none; position_count] } }
 
@@ -28,8 +33,10 @@ pub fn lay_out(plan: Plan, minute: Minute) -> FrontPage {
   claim never panics
   claim terminates
   claim keeps_every_promise(result, plan, minute)
+  claim names_the_ousted_lead(result, plan, minute)
 
-  var page = arrange(plan, minute, [])
+  (pins, waiting) = (pinned_page(plan, minute), queue(plan, minute))
+  var page = arrange(pins, waiting, [], plan, minute)
   while page.placing_to_bar(plan) is some(placing) {
     invariant follows_the_steps(page, plan, minute)
     invariant bars_only_what_it_must(page.barred, plan, minute)
@@ -38,21 +45,39 @@ pub fn lay_out(plan: Plan, minute: Minute) -> FrontPage {
     decreases count_unbarred(position_count, page, plan)
 
     spec before = page
-    page = arrange(plan, minute, page.barred + [placing])
+    page = arrange(pins, waiting, page.barred + [placing], plan, minute)
     proof a_bar_leaves_fewer(position_count, placing, before, page, plan)
   }
 
+  lead = first_in_line(pins, waiting, plan, minute)
+  page.ousted_lead = if lead == page.story_at(0) { none } else { lead }
   page
 }
 
-fn arrange(plan: Plan, minute: Minute, take barred: List<Placing>) -> FrontPage {
+fn arrange(
+  pins: FrontPage,
+  waiting: [Booking],
+  take barred: List<Placing>,
+  plan: Plan,
+  minute: Minute,
+) -> FrontPage {
+  proved require keeps_the_rules(pins, plan, minute) and has_only_pins(pins)
+  proved require is_the_queue(waiting, plan, minute)
   claim follows_the_steps(result, plan, minute) and result.barred == old barred
 
-  var page = pinned_page(plan, minute)
-  page.barred = barred
-  page.place_all(queue(plan, minute), plan, minute)
+  var page = FrontPage { slots: pins.slots, barred }
+  page.place_all(waiting, plan, minute)
   page.fill_holes(plan, minute)
   page
+}
+
+fn first_in_line(pins: FrontPage, waiting: [Booking], plan: Plan, minute: Minute) -> StoryId? {
+  proved require keeps_the_rules(pins, plan, minute) and has_only_pins(pins)
+  proved require is_the_queue(waiting, plan, minute)
+  claim every story: StoryId { (result == story) == is_first_in_line(story, plan, minute) }
+
+  if pins.slots[0] is not none { return none }
+  waiting.first_where(booking => booking.position == 0 and not pins.has(booking.story))?.story
 }
 
 // Of the topmost unsuitable neighbors that have no story between them and aren't both pinned, the
@@ -139,15 +164,19 @@ spec fn is_in_order(bookings: [Booking], plan: Plan) -> Bool {
 
 // The bookings that want a place at this minute and aren't pinned, in the order that they get one.
 fn queue(plan: Plan, minute: Minute) -> List<Booking> {
-  claim is_in_order(result, plan)
-  claim every booking in result { is_waiting(booking, plan, minute) }
-  claim every _, booking in plan.bookings {
-    if not booking.is_pinned and is_due(booking, plan, minute) { result.has(booking) }
-  }
+  claim is_the_queue(result, plan, minute)
 
   plan.bookings.values()
     .filter(booking => not booking.is_pinned and is_running(booking, plan, minute))
     .sorted_by(booking => precedence(booking, plan))
+}
+
+spec fn is_the_queue(bookings: [Booking], plan: Plan, minute: Minute) -> Bool {
+  is_in_order(bookings, plan)
+    and (every booking in bookings { is_waiting(booking, plan, minute) })
+    and every _, booking in plan.bookings {
+      if not booking.is_pinned and is_due(booking, plan, minute) { bookings.has(booking) }
+    }
 }
 
 spec fn is_waiting(booking: Booking, plan: Plan, minute: Minute) -> Bool {

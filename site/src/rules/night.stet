@@ -59,6 +59,9 @@ pub fn stretches<T: Equal + Copy + Owned>(
   measure: fn(FrontPage) -> T?,
 ) -> List<Stretch<T>> {
   claim if are_in_sequence(editions) { are_stretches(result, editions, measure) }
+  claim every stretch in result {
+    any edition in editions { measure(edition.page) == stretch.value }
+  }
 
   var found = List<Stretch<T>>()
   for done, edition in editions {

@@ -243,6 +243,33 @@ pub spec fn may_fill(
     }
 }
 
+pub spec fn names_the_ousted_lead(page: FrontPage, plan: Plan, minute: Minute) -> Bool {
+  every story: StoryId {
+    (page.ousted_lead == story)
+      == (is_first_in_line(story, plan, minute) and not shows(page, 0, story))
+  }
+}
+
+// No pin has the lead, and this story has the strongest booking for it of any that isn't pinned.
+// pushing.stet proves that it's the one that would lead if nothing were marked unsuitable.
+pub spec fn is_first_in_line(story: StoryId, plan: Plan, minute: Minute) -> Bool {
+  any _, booking in plan.bookings {
+    booking.story == story
+      and wants_the_lead(booking, plan, minute)
+      and every _, other in plan.bookings {
+        not (wants_the_lead(other, plan, minute) and goes_before(other, booking, plan))
+      }
+  }
+}
+
+pub spec fn wants_the_lead(booking: Booking, plan: Plan, minute: Minute) -> Bool {
+  booking.position == 0 and is_due(booking, plan, minute) and every _, pin in plan.bookings {
+    if pin.is_pinned and is_due(pin, plan, minute) {
+      pin.position != 0 and pin.story != booking.story
+    }
+  }
+}
+
 pub spec fn is_due(booking: Booking, plan: Plan, minute: Minute) -> Bool {
   booking.span.from <= minute < booking.span.to and is_in_date(booking.story, plan, minute)
 }

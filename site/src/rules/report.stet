@@ -7,7 +7,7 @@ import ./headline { Twins, twins_in }
 import ./night { Edition, Stretch, are_stretches, stretches, tells_the_night }
 import ./plan { Plan }
 import ./report_promises {
-  is_a_stale_lead, is_a_stale_page, lasts_for, lists_the_unseen, looks_like,
+  is_a_stale_lead, is_a_stale_page, is_an_ousted_lead, lasts_for, lists_the_unseen, looks_like,
 }
 import ./story { StoryId, Topic }
 import ./unseen { Unseen, unseen_stories }
@@ -25,6 +25,7 @@ pub type Warning =
   | holes(count: Int)
   | pinned_together(upper: StoryId, lower: StoryId)
   | pinned_across_holes(upper: StoryId, lower: StoryId)
+  | ousted_lead(story: StoryId)
   | same_headline(Twins)
 
 pub type Finding = Stretch<Warning>
@@ -48,6 +49,13 @@ pub fn report_on(plan: Plan, editions: [Edition], limits: Limits) -> Report {
     }
   }
 
+  claim if is_its_night {
+    every finding: Finding {
+      (result.flaws.has(finding) and finding.value is :ousted_lead(_))
+        == is_an_ousted_lead(finding, plan)
+    }
+  }
+
   Report {
     stale: in_order(stale_leads(plan, editions, limits) + stale_pages(plan, editions, limits)),
     crowded: in_order(crowded_topics(plan, editions, limits)),
@@ -56,6 +64,7 @@ pub fn report_on(plan: Plan, editions: [Edition], limits: Limits) -> Report {
       holes(editions)
         + pinned_neighbors(plan, editions)
         + pins_across_holes(plan, editions)
+        + ousted_leads(plan, editions)
         + same_headlines(plan)
     ),
   }
@@ -73,7 +82,7 @@ fn stale_leads(plan: Plan, editions: [Edition], limits: Limits) -> List<Finding>
   }
 
   leads = stretches(editions, lead_of)
-  proof leads_are_whole(leads, editions, plan)
+  proof findings_are_whole(leads, editions, plan, lead_of)
   leads.filter(finding => finding.span.length() >= limits.lead_minutes)
 }
 
@@ -119,6 +128,8 @@ fn crowded_topics(plan: Plan, editions: [Edition], limits: Limits) -> List<Findi
 }
 
 fn holes(editions: [Edition]) -> List<Finding> {
+  claim every finding in result { finding.value is :holes(_) }
+
   stretches(editions, page => {
     count = page.slots.count(slot => slot is none)
     if count > 0 { some(Warning.holes(count)) } else { none }
@@ -126,6 +137,8 @@ fn holes(editions: [Edition]) -> List<Finding> {
 }
 
 fn pinned_neighbors(plan: Plan, editions: [Edition]) -> List<Finding> {
+  claim every finding in result { finding.value is :pinned_together(_, _) }
+
   var found = List<Finding>()
   for position in 1..position_count {
     found.append(stretches(editions, page => {
@@ -143,6 +156,8 @@ fn pinned_neighbors(plan: Plan, editions: [Edition]) -> List<Finding> {
 
 // Each pair is followed through the night, so its stretch goes on if either pin changes position.
 fn pins_across_holes(plan: Plan, editions: [Edition]) -> List<Finding> {
+  claim every finding in result { finding.value is :pinned_across_holes(_, _) }
+
   var found = List<Finding>()
   for pair in Set.of(editions.flat_map(edition => pairs_across_holes(edition.page, plan))) {
     found.append(stretches(editions, page => {
@@ -155,6 +170,8 @@ fn pins_across_holes(plan: Plan, editions: [Edition]) -> List<Finding> {
 
 // Only two pins can be left like this.
 fn pairs_across_holes(page: FrontPage, plan: Plan) -> List<Warning> {
+  claim every pair in result { pair is :pinned_across_holes(_, _) }
+
   var pairs = List<Warning>()
   for position in 0..position_count {
     if page.story_at(position) is some(lower)
@@ -169,6 +186,22 @@ fn pairs_across_holes(page: FrontPage, plan: Plan) -> List<Warning> {
   pairs
 }
 
+fn ousted_leads(plan: Plan, editions: [Edition]) -> List<Finding> {
+  claim if tells_the_night(editions, plan, night_length) {
+    every finding: Finding { result.has(finding) == is_an_ousted_lead(finding, plan) }
+  }
+
+  found = stretches(editions, ousted_lead_of)
+  proof findings_are_whole(found, editions, plan, ousted_lead_of)
+  found
+}
+
+fn ousted_lead_of(page: FrontPage) -> Warning? {
+  page.ousted_lead.map(story => Warning.ousted_lead(story))
+}
+
 fn same_headlines(plan: Plan) -> List<Finding> {
+  claim every finding in result { finding.value is :same_headline(_) }
+
   twins_in(plan).map(twins => Stretch { span: whole_night, value: Warning.same_headline(twins) })
 }

@@ -1,5 +1,5 @@
 import ./helpers { Recipe, book, crash_night, modeled_steps, pin, span, write }
-import ./night { editions_of }
+import ./night { change_times, editions_of }
 import ./unseen { Neglect }
 
 fn report(plan: Plan, limits: Limits = Limits {}) -> Report {
@@ -61,6 +61,31 @@ test "pins with only holes between them are reported until a story parts them, e
     finding("02:00", "04:00", :pinned_across_holes(night.crash, night.flights)),
     finding("04:00", "08:00", :pinned_together(night.crash, night.flights)),
   ]
+}
+
+test "a lead that's kept out is reported for just its own hours, though the page never changes" {
+  var night = crash_night()
+  pin(edit night.plan, night.flights, 5)
+  night.plan.set_unsuitable_neighbors(night.budget, [night.flights, night.crash])
+  book(edit night.plan, night.crash, 0, "21:00", "23:00")
+  book(edit night.plan, night.crash, 0, "23:00", "04:00")
+  book(edit night.plan, night.budget, 0, "01:00", "02:00")
+  expect change_times(editions_of(night.plan)).is_empty()
+  expect report(night.plan).flaws.filter(flaw => flaw.value is not :holes(_)) == [
+    finding("21:00", "01:00", :ousted_lead(night.crash)),
+    finding("01:00", "02:00", :ousted_lead(night.budget)),
+    finding("02:00", "04:00", :ousted_lead(night.crash)),
+  ]
+}
+
+test "a filler, or a story that a pin would keep from the lead anyway, isn't said to be kept out" {
+  var night = crash_night()
+  pin(edit night.plan, night.flights, 1)
+  night.plan.set_reserved(night.crash, true)
+  book(edit night.plan, night.crash, 0, "23:00")
+  pin(edit night.plan, night.budget, 0, "23:00", "02:00")
+  pin(edit night.plan, night.crash, 4, "02:00")
+  expect report(night.plan).flaws.all(flaw => flaw.value is not :ousted_lead(_))
 }
 
 type Headline = Int where 0 <= it < 4
@@ -233,7 +258,14 @@ fn modeled_warnings(lineup: [StoryId?], plan: Plan, limits: Limits) -> List<Warn
 // Follows each warning from the minute that it starts, to see how long it lasts.
 fn modeled_findings(plan: Plan, limits: Limits) -> List<Finding> {
   lineups = List.filled_by(720, minute => lay_out(plan, minute).slots.map(slot => slot?.story))
-  warnings = lineups.map(lineup => modeled_warnings(lineup, plan, limits))
+  var warnings = lineups.map(lineup => modeled_warnings(lineup, plan, limits))
+  var unmarked = copy plan
+  for story in plan.stories.keys() { unmarked.set_unsuitable_neighbors(story, []) }
+  for minute in 0..720 {
+    lead = lay_out(unmarked, minute).slots[0]?.booking else continue
+    if lineups[minute][0] != lead.story { warnings[minute].push(:ousted_lead(lead.story)) }
+  }
+
   var found = List<Finding>()
   for from in 0..720 {
     for warning in warnings[from] {

@@ -26,6 +26,12 @@ pub spec fn is_a_stale_page(finding: Finding, plan: Plan, limits: Limits) -> Boo
     and lasts_for(finding.span, plan, page => looks_like(page, first))
 }
 
+// One story is kept out of the lead for the whole finding, and no longer.
+pub spec fn is_an_ousted_lead(finding: Finding, plan: Plan) -> Bool {
+  finding.value is :ousted_lead(story)
+    and lasts_for(finding.span, plan, page => page.ousted_lead == story)
+}
+
 // Something is true of the page for all of `span`, but not just before it or just after it.
 pub spec fn lasts_for(span: Span, plan: Plan, is_true_of: fn(FrontPage) -> Bool) -> Bool {
   every minute in 0..night_length {

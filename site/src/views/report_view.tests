@@ -1,6 +1,6 @@
 import test_tabs { BrowserTab, css, open_tab, role }
-import ../rules/helpers as rule_helpers { crash_night, pin }
-import ./helpers { bar, clock, open_with }
+import ../rules/helpers as rule_helpers { book, crash_night, pin }
+import ./helpers { bar, clock, headlines, open_with }
 
 with test_tabs
 
@@ -128,7 +128,7 @@ fn clashes(tab: BrowserTab) -> List<Text> {
   findings(tab, "flaws").filter(finding => not finding.contains(" empty for "))
 }
 
-test "two pins with only a hole between them stay, and are reported" {
+test "two pins with only a hole between them are reported, and so is the lead once it's unpinned" {
   var night = crash_night()
   pin(edit night.plan, night.crash, 0)
   pin(edit night.plan, night.flights, 2)
@@ -137,4 +137,29 @@ test "two pins with only a hole between them stay, and are reported" {
   expect clashes(tab) == [
     "20:00–08:00 “Crash” is pinned above “Flights”, an unsuitable neighbor, with nothing between them.",
   ]
+
+  tab.click(bar("Crash"))
+  tab.click("Pin")
+  tab.click("Book a story")
+  tab.type("Story", "Budget")
+  tab.type("Position", "4th")
+  tab.type("From", "20:00")
+  tab.type("Until", "08:00")
+  tab.click("Book it")
+  expect headlines(tab)
+    == ["Lead is empty", "2nd is empty", "Flights", "Budget", "Crash", "6th is empty"]
+  expect clashes(tab)
+    == ["20:00–08:00 “Crash” is kept out of the lead by an unsuitable neighbor for 12 h."]
+}
+
+test "a lead that's unsuitable beside a pinned 2nd drops, and she's told" {
+  var night = crash_night()
+  book(edit night.plan, night.crash, 0)
+  pin(edit night.plan, night.flights, 1)
+  book(edit night.plan, night.budget, 2)
+  night.plan.set_reserved(night.keeper, true)
+  tab = open_with(night.plan)
+  expect headlines(tab) == ["Keeper", "Flights", "Budget", "Crash", "5th is empty", "6th is empty"]
+  expect clashes(tab)
+    == ["20:00–08:00 “Crash” is kept out of the lead by an unsuitable neighbor for 12 h."]
 }

@@ -17,6 +17,9 @@ pub fn describe(finding: Finding, plan: Plan) -> Text {
     :pinned_across_holes(upper, lower) => {
       "“{plan.story(upper).headline}” is pinned above “{plan.story(lower).headline}”, an unsuitable neighbor, with nothing between them."
     }
+    :ousted_lead(story) => {
+      "“{plan.story(story).headline}” is kept out of the lead by an unsuitable neighbor for {length}."
+    }
     :same_headline(twins) =>
       "{twins.count} stories are headed “{plan.story(twins.first).headline}”."
   }

@@ -1,20 +1,25 @@
-// The lemmas behind the claims on stale stretches.
+// The lemmas behind the claims on stale stretches and ousted leads.
 part of report
 
-proof fn leads_are_whole(leads: [Finding], editions: [Edition], plan: Plan) {
+proof fn findings_are_whole(
+  found: [Finding],
+  editions: [Edition],
+  plan: Plan,
+  measure: fn(FrontPage) -> Warning?,
+) {
   spec is_given =
-    tells_the_night(editions, plan, night_length) and are_stretches(leads, editions, lead_of)
+    tells_the_night(editions, plan, night_length) and are_stretches(found, editions, measure)
   claim if is_given {
-    every lead: Finding {
-      leads.has(lead) == lasts_for(lead.span, plan, page => lead_of(page) == lead.value)
+    every finding: Finding {
+      found.has(finding) == lasts_for(finding.span, plan, page => measure(page) == finding.value)
     }
   }
 
   if not is_given { return }
-  prove every lead: Finding {
-    leads.has(lead) == lasts_for(lead.span, plan, page => lead_of(page) == lead.value)
+  prove every finding: Finding {
+    found.has(finding) == lasts_for(finding.span, plan, page => measure(page) == finding.value)
   } by {
-    stretch_is_found(lead, leads, editions, plan, lead_of)
+    stretch_is_found(finding, found, editions, plan, measure)
   }
 }
 
