@@ -2,13 +2,14 @@
 // the reserve list fills what's left. If that leaves only holes between unsuitable neighbors, one
 // of them is barred from its position, and the page is made again.
 import ./booking { Booking, Position, position_count }
-import ./clock { Minute }
+import ./clock { Minute, Span }
 import ./plan { Plan }
 import ./promises {
   bars_only_what_it_must, follows_the_steps, has_no_clash_above, has_to_give_way, is_called_for,
   is_placed_before, goes_before, has_had_its_turn, holds_a_booking, holds_a_pin, is_barred,
-  is_first_in_line, names_the_ousted_lead, is_due, is_filled_in_order, keeps_every_promise,
-  keeps_the_rules, only_adds, parts_neighbors_with_a_story, shows, shows_only_what_was_asked_for,
+  is_first_in_line, names_the_ousted_lead, is_due, is_filled_in_order, is_in_date,
+  keeps_every_promise, keeps_the_rules, only_adds, parts_neighbors_with_a_story, shows,
+  shows_only_what_was_asked_for,
 }
 import ./story { StoryId }
 
@@ -34,6 +35,49 @@ pub fn lay_out(plan: Plan, minute: Minute) -> FrontPage {
   claim terminates
   claim keeps_every_promise(result, plan, minute)
   claim names_the_ousted_lead(result, plan, minute)
+  claim result == settle(plan, last_cue(plan, minute))
+
+  cue = last_cue(plan, minute)
+  page = settle(plan, cue)
+  proof promises_carry_over(page, cue, minute, plan)
+  page
+}
+
+// The latest minute, up to this one, at which a story's hours or a booking's began or ended. The
+// page can't have changed since then.
+pub fn last_cue(plan: Plan, minute: Minute) -> Minute {
+  claim are_alike(result, minute, plan)
+
+  var cue: Minute = 0
+  for _, story in plan.stories {
+    invariant cue <= minute and every id, done in plan.stories {
+      _rest.has(id) or last_edge(done.window(), minute) <= cue
+    }
+
+    cue = max(cue, last_edge(story.window(), minute))
+  }
+
+  for _, booking in plan.bookings {
+    invariant cue <= minute
+      and every _, story in plan.stories { last_edge(story.window(), minute) <= cue }
+    invariant every id, done in plan.bookings {
+      _rest.has(id) or last_edge(done.span, minute) <= cue
+    }
+
+    cue = max(cue, last_edge(booking.span, minute))
+  }
+
+  cue
+}
+
+fn last_edge(span: Span, minute: Minute) -> Minute {
+  if span.to <= minute { span.to } else if span.from <= minute { span.from } else { 0 }
+}
+
+fn settle(plan: Plan, minute: Minute) -> FrontPage {
+  claim never panics
+  claim terminates
+  claim keeps_every_promise(result, plan, minute) and names_the_ousted_lead(result, plan, minute)
 
   (pins, waiting) = (pinned_page(plan, minute), queue(plan, minute))
   var page = arrange(pins, waiting, [], plan, minute)

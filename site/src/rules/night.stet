@@ -1,7 +1,7 @@
 // The whole night, as a series of editions. A new edition begins whenever the page changes.
 import ./booking { Position, position_count }
 import ./clock { Span, night_length }
-import ./front_page { FrontPage, Slot, lay_out }
+import ./front_page { FrontPage, Slot, last_cue, lay_out }
 import ./plan { Plan }
 import ./story { StoryId }
 
@@ -11,11 +11,17 @@ pub fn editions_of(plan: Plan) -> List<Edition> {
   claim tells_the_night(result, plan, night_length)
 
   var editions = [Edition { span: Span { from: 0, to: 1 }, page: lay_out(plan, 0) }].list()
+  var cue = last_cue(plan, 0)
   for minute in 1..night_length {
     invariant tells_the_night(editions, plan, minute)
+    invariant cue == last_cue(plan, minute - 1)
 
-    page = lay_out(plan, minute)
+    // A page with many bars takes many rounds, which is too slow to repeat for every minute.
     last = editions.size - 1
+    earlier_cue = replace(edit cue, last_cue(plan, minute))
+    page = if cue == earlier_cue { copy editions[last].page } else { lay_out(plan, minute) }
+    prove editions[last].page == lay_out(plan, minute - 1)
+    prove page == lay_out(plan, minute)
     if editions[last].page == page {
       editions[last].span.to = minute + 1
     } else {

@@ -1,7 +1,8 @@
-// Shows that `lay_out`'s rounds come to an end, since each bars one more placing.
+// The lemmas behind `lay_out`.
 part of front_page
 
-// Counts the placings in the top `positions` that aren't barred.
+// Counts the placings in the top `positions` that aren't barred. Each round bars one more, so the
+// rounds come to an end.
 spec fn count_unbarred(positions: Int, page: FrontPage, plan: Plan) -> Int {
   claim 0 <= result <= max(positions, 0) * plan.stories.size
 
@@ -26,5 +27,35 @@ proof fn a_bar_leaves_fewer(
 
   if positions > 0 {
     a_bar_leaves_fewer(positions - 1, placing, before, after, plan)
+  }
+}
+
+// The same stories are in date at both minutes, and the same bookings are due.
+spec fn are_alike(one: Minute, other: Minute, plan: Plan) -> Bool {
+  (every story: StoryId {
+    is_in_date(story, plan, one) == is_in_date(story, plan, other)
+  })
+    and every _, booking in plan.bookings {
+      is_due(booking, plan, one) == is_due(booking, plan, other)
+    }
+}
+
+proof fn promises_carry_over(page: FrontPage, from: Minute, to: Minute, plan: Plan) {
+  require are_alike(from, to, plan)
+  require keeps_every_promise(page, plan, from) and names_the_ousted_lead(page, plan, from)
+  claim keeps_every_promise(page, plan, to) and names_the_ousted_lead(page, plan, to)
+
+  prove every any_page: FrontPage {
+    if follows_the_steps(any_page, plan, from) { follows_the_steps(any_page, plan, to) }
+  }
+
+  prove every round, placing in page.barred {
+    is_called_for(placing, page.barred[..round], plan, to)
+  } by {
+    prove is_called_for(placing, page.barred[..round], plan, from)
+  }
+
+  prove every story: StoryId {
+    is_first_in_line(story, plan, from) == is_first_in_line(story, plan, to)
   }
 }
