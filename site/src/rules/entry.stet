@@ -235,7 +235,8 @@ pub fn BookingDraft.save(self, edit plan: Plan) -> ignorable BookingId {
       }
   }
 
-  // A form that's filled in properly is refused only for a pin that's in its way.
+  // A form that's filled in properly is refused only for a headline that's taken, or a pin that's
+  // in its way.
   spec has_story = if @existing is some(id) {
     (old plan).stories.has(id)
   } else {

@@ -5,10 +5,10 @@ import ./booking { Booking, Position, position_count }
 import ./clock { Minute, Span }
 import ./plan { Plan }
 import ./promises {
-  bars_only_what_it_must, follows_the_steps, has_no_clash_above, has_to_give_way, is_called_for,
-  is_placed_before, goes_before, has_had_its_turn, holds_a_booking, holds_a_pin, is_barred,
-  is_first_in_line, names_the_ousted_lead, is_due, is_filled_in_order, is_in_date,
-  keeps_every_promise, keeps_the_rules, only_adds, parts_neighbors_with_a_story, shows,
+  bars_only_what_it_must, follows_the_steps, goes_before, has_had_its_turn, has_no_clash_above,
+  has_to_give_way, holds_a_booking, holds_a_pin, is_barred, is_called_for, is_due,
+  is_filled_in_order, is_first_in_line, is_in_date, keeps_every_promise, keeps_the_rules,
+  names_the_ousted_lead, only_adds, parts_neighbors_with_a_story, shows,
   shows_only_what_was_asked_for,
 }
 import ./story { StoryId }
@@ -49,13 +49,7 @@ pub fn last_cue(plan: Plan, minute: Minute) -> Minute {
   claim are_alike(result, minute, plan)
 
   var cue: Minute = 0
-  for _, story in plan.stories {
-    invariant cue <= minute and every id, done in plan.stories {
-      _rest.has(id) or last_edge(done.window(), minute) <= cue
-    }
-
-    cue = max(cue, last_edge(story.window(), minute))
-  }
+  for _, story in plan.stories { cue = max(cue, last_edge(story.window(), minute)) }
 
   for _, booking in plan.bookings {
     invariant cue <= minute
@@ -74,6 +68,7 @@ fn last_edge(span: Span, minute: Minute) -> Minute {
   if span.to <= minute { span.to } else if span.from <= minute { span.from } else { 0 }
 }
 
+// Makes the page again with one more bar, until no unsuitable neighbors are left to part.
 fn settle(plan: Plan, minute: Minute) -> FrontPage {
   claim never panics
   claim terminates
@@ -115,6 +110,7 @@ fn arrange(
   page
 }
 
+// The story that would lead by an unpinned booking if nothing were marked unsuitable.
 fn first_in_line(pins: FrontPage, waiting: [Booking], plan: Plan, minute: Minute) -> StoryId? {
   proved require keeps_the_rules(pins, plan, minute) and has_only_pins(pins)
   proved require is_the_queue(waiting, plan, minute)

@@ -5,9 +5,10 @@ import ./clock { Minute }
 import ./front_page { FrontPage, Placing, lay_out }
 import ./plan { Plan }
 import ./promises {
-  arrival, bars_only_what_it_must, follows_the_steps, has_to_give_way, holds_a_pin, is_a_clash,
-  is_called_for, is_placed_before, goes_before, has_had_its_turn, holds_a_booking, is_due,
-  is_filled_in_order, is_held_ahead_of, is_kept_out_of, keeps_every_promise, may_fill, shows,
+  arrival, bars_only_what_it_must, follows_the_steps, goes_before, has_had_its_turn,
+  has_to_give_way, holds_a_booking, holds_a_pin, is_a_clash, is_called_for, is_due,
+  is_filled_in_order, is_held_ahead_of, is_kept_out_of, is_placed_before, keeps_every_promise,
+  may_fill, shows,
 }
 
 // Any page that keeps every promise has the same stories, in the same positions, as `lay_out`'s.
@@ -16,6 +17,7 @@ pub proof fn the_promises_allow_one_page(page: FrontPage, plan: Plan, minute: Mi
 
   claim every position: Position { agree_at(position, page, lay_out(plan, minute)) }
 
+  // The two pages have the same bars, and those settle the rest.
   spec made = lay_out(plan, minute)
   spec rounds = min(page.barred.size, made.barred.size)
   bars_agree(rounds, page.barred, made.barred, plan, minute)
@@ -34,8 +36,6 @@ proof fn bars_agree(rounds: Int, one: [Placing], other: [Placing], plan: Plan, m
   if rounds == 0 { return }
   spec last = rounds - 1
   bars_agree(last, one, other, plan, minute)
-  prove is_called_for(one[last], one[..last], plan, minute)
-  prove is_called_for(other[last], one[..last], plan, minute)
   prove every page: FrontPage {
     if page.barred == one[..last]
         and follows_the_steps(page, plan, minute)
@@ -45,8 +45,6 @@ proof fn bars_agree(rounds: Int, one: [Placing], other: [Placing], plan: Plan, m
   } by {
     is_called_for_by_any(other[last], page, plan, minute)
   }
-
-  prove one[last] == other[last]
 }
 
 // Once a page has no clash, no further bar is called for.
@@ -107,6 +105,7 @@ proof fn the_steps_allow_one_page(one: FrontPage, other: FrontPage, plan: Plan, 
   prove every position: Position {
     has_same_booking(position, one, other, plan) and has_same_booking(position, other, one, plan)
   } by {
+    // Each page has the other's bookings.
     bookings_agree(position, one, other, plan, minute)
     bookings_agree(position, other, one, plan, minute)
   }

@@ -157,8 +157,8 @@ pub spec fn shows_only_what_was_asked_for(page: FrontPage, plan: Plan, minute: M
 // where.
 
 // A booked story is pushed past a position, or off the page, only by a bar, or by a booking that
-// goes before its own and that holds the position or is an unsuitable neighbor of it. So it never
-// gives way to a weaker booking, a filler or a hole.
+// goes before its own and that holds the position or is an unsuitable neighbor of it. So unless
+// it's barred, it never gives way to a weaker booking, a filler or a hole.
 pub spec fn has_had_its_turn(booking: Booking, page: FrontPage, plan: Plan) -> Bool {
   every position in booking.position..position_count {
     is_placed_by(position, booking, page, plan)

@@ -1,13 +1,13 @@
-// "A new lead pushes others down", in an editor's terms and without the order of turns. None of
-// this runs.
+// "A new lead pushes others down", and when it doesn't, in an editor's terms and without the order
+// of turns. None of this runs.
 import ./booking { Booking, Position, position_count }
 import ./clock { Minute }
 import ./front_page { FrontPage, Placing, lay_out }
 import ./plan { Plan }
 import ./promises {
-  arrival, has_had_its_turn, holds_a_booking, holds_a_pin, is_barred, is_first_in_line,
-  wants_the_lead, goes_before, follows_the_steps, has_to_give_way, is_a_clash, is_placed_before,
-  is_marked_against, is_called_for, is_due, is_kept_out_of, shows,
+  arrival, follows_the_steps, goes_before, has_had_its_turn, has_to_give_way, holds_a_booking,
+  holds_a_pin, is_a_clash, is_barred, is_called_for, is_due, is_first_in_line, is_kept_out_of,
+  is_placed_before, shows, wants_the_lead,
 }
 import ./story { StoryId }
 
@@ -110,9 +110,10 @@ pub proof fn only_a_pinned_neighbor_ousts_a_lead(plan: Plan, minute: Minute, sto
   claim if page.ousted_lead == story { has_a_pinned_neighbor(story, plan, minute) }
 
   if page.ousted_lead != story { return }
+
+  // Unless a pin is right under the lead, the story was barred from it by a clash on an earlier
+  // page. Only a pin is placed before the story that's first in line.
   the_first_in_line_leads(story, page, plan, minute)
-  round = page.barred.find(Placing { story, position: 0 }) else return
-  prove is_called_for(page.barred[round], page.barred[..round], plan, minute)
   prove every earlier: FrontPage {
     if follows_the_steps(earlier, plan, minute)
         and has_to_give_way(Placing { story, position: 0 }, earlier, plan) {

@@ -161,6 +161,16 @@ test "a booking or a reserve that's barred from every hole is said to be kept ap
   expect report(night.plan).unseen[0] == Unseen { story: night.flights, why: :kept_apart }
 }
 
+test "a story stays off for a neighbor that's then barred off the page itself" {
+  var night = crash_night()
+  night.plan.set_unsuitable_neighbors(night.budget, [night.crash])
+  book(edit night.plan, night.crash, 0)
+  book(edit night.plan, night.budget, 1)
+  pin(edit night.plan, night.flights, 5)
+  expect report(night.plan).unseen[..2]
+    == [night.crash, night.budget].map(story => Unseen { story, why: :kept_apart })
+}
+
 test "a story that's pushed off by another's bar isn't said to have a neighbor" {
   var night = crash_night()
   for (story, position) in [

@@ -51,11 +51,5 @@ proof fn promises_carry_over(page: FrontPage, from: Minute, to: Minute, plan: Pl
 
   prove every round, placing in page.barred {
     is_called_for(placing, page.barred[..round], plan, to)
-  } by {
-    prove is_called_for(placing, page.barred[..round], plan, from)
-  }
-
-  prove every story: StoryId {
-    is_first_in_line(story, plan, from) == is_first_in_line(story, plan, to)
   }
 }

@@ -108,8 +108,6 @@ proof fn stretch_is_found<T: Equal + Copy + Owned>(
   }
 
   prove any edition in editions { edition.span.has(stretch.span.from) }
-  edition = editions.first_where(it => it.span.has(stretch.span.from)) else return
-  prove measure(edition.page) == stretch.value
   prove any other in found { other.span.has(stretch.span.from) }
   other = found.first_where(it => it.span.has(stretch.span.from)) else return
   prove other.value == stretch.value
