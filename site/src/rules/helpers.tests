@@ -1,8 +1,11 @@
 // Short ways for tests to build a plan. Times are written as they are on the page.
+import time { Date }
 import ./booking { Booking, BookingId, Position }
 import ./clock { Minute, Span, read_time }
 import ./plan { Plan }
 import ./story { Story, StoryId, Topic }
+
+pub fn day(date: Str) -> Date { Date.parse(date) else panic("not a date") }
 
 pub fn at(time: Str) -> Minute { read_time(time) else panic("not a time of the night") }
 
