@@ -1,5 +1,6 @@
 // The plan that's being worked on, which is saved in the browser, and the night that follows from
 // it.
+import json
 import storage
 import extra/undo
 import widgets/toasts
@@ -8,19 +9,30 @@ import ./rules/adjustment { Adjustment, adjust }
 import ./rules/booking { BookingId }
 import ./rules/entry { Mistake, explain }
 import ./rules/night { editions_of, runs_of }
+import ./rules/nights { Night, read_saved, read_undated }
 import ./rules/plan { Plan, Refusal }
 import ./rules/sample { sample_plan }
+import ./tonight
+
+const storage_key = "plan"
 
 // What would be done to a booking if the bar that's being dragged were dropped now.
 pub data Trial { id: BookingId, adjustment: Adjustment }
 
 pub var trial: Trial? = none
-var history = undo.History<Plan>.new(max_steps: 200)
+var history = undo.History<Night>.new(max_steps: 200)
 
 // Undo would erase another tab's work, so the history ends wherever that comes in.
-live saved = storage.slot("plan", sample_plan(), on.outside_change: @history.clear())
+live saved = storage.slot(
+  storage_key,
+  Night { date: tonight.date, plan: sample_plan() },
+  from_text: text => read_saved(text, tonight.date),
+  on.outside_change: @history.clear(),
+)
 
-pub live saved_plan = @saved.value
+pub live night = @saved.value
+pub live date = @night.date
+pub live saved_plan = @night.plan
 pub live is_save_unreadable = @saved.is_unreadable
 
 live tried_plan = if @trial is some(it) { with_trial(@saved_plan, it) } else { none }
@@ -39,6 +51,16 @@ task guard_unsaved_plan {
   await ask_before_leaving()
 }
 
+// An undated plan is saved as soon as it has been given a date, or tomorrow would give it another.
+// The slot wouldn't save it, since it sees no change.
+task keep_the_date {
+  text = Storage.get(:local, storage_key) else return
+  dated = read_undated(text, tonight.date) else return
+  if not Storage.set_if_unchanged(:local, storage_key, text, json.encode(dated)) {
+    warn_of("Your plan's date couldn't be saved. To keep it, save the plan to a file.")
+  }
+}
+
 fn with_trial(before: Plan, tried: Trial) -> Plan? {
   var changed = copy before
   adjust(edit changed, tried.id, tried.adjustment) catch _ { return none }
@@ -52,7 +74,13 @@ pub fn try_out(next: Trial?) {
 // Makes a change as one step of the history. If any of it is refused, none of it is made, and the
 // result says why.
 pub fn change(make: fn(edit Plan) fails Refusal | Mistake) -> Text? {
-  var changed = copy @saved_plan
+  step(night => make(edit night.plan))
+}
+
+pub fn switch_to(next: Night) -> Text? { step(night => night = copy next) }
+
+fn step(make: fn(edit Night) fails Refusal | Mistake) -> Text? {
+  var changed = copy @saved.value
   @history.change(edit changed, it => make(edit it)) catch problem {
     return match problem {
       Mistake(mistake) => mistake.message
@@ -72,19 +100,19 @@ pub fn change_or_warn(make: fn(edit Plan) fails Refusal | Mistake) -> ignorable 
 }
 
 pub fn undo_change() {
-  var changed = copy @saved_plan
+  var changed = copy @saved.value
   if @history.undo(edit changed) { warn_of(save(changed)) }
 }
 
 pub fn redo_change() {
-  var changed = copy @saved_plan
+  var changed = copy @saved.value
   if @history.redo(edit changed) { warn_of(save(changed)) }
 }
 
 // A tab that was frozen may not have heard of another's save. It then shows that plan in place of
 // saving over it, and the result says so.
-fn save(changed: Plan) -> Text? {
-  shown = copy @saved_plan
+fn save(changed: Night) -> Text? {
+  shown = copy @saved.value
   is_saved = @saved.change(stored => {
     if stored != shown { return false }
     stored = copy changed

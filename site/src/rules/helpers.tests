@@ -7,6 +7,8 @@ import ./story { Story, StoryId, Topic }
 
 pub fn day(date: Str) -> Date { Date.parse(date) else panic("not a date") }
 
+pub const friday = Date { year: 2027, month: 1, day: 8 }
+
 pub fn at(time: Str) -> Minute { read_time(time) else panic("not a time of the night") }
 
 pub fn span(from: Str, to: Str) -> Span { Span { from: at(from), to: at(to) } }

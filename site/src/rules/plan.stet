@@ -44,7 +44,7 @@ pub type Plan {
   }
 
 // No field has a default, or any JSON object at all would read as an empty plan.
-pub Plan is Json
+pub Plan is Json { is_saved = true }
 
 // Reads a file, which may have been edited by hand. A name that a plan doesn't have is refused,
 // since it could be a misspelled embargo.

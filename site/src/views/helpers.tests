@@ -1,6 +1,8 @@
 // Steps and questions that the page tests share.
+import clock as system_clock { FakeClock }
 import json
-import test_tabs { BrowserTab, css, open_tab }
+import test_tabs { BrowserTab, css, open_tab, role, wait }
+import time
 import ../rules/clock { time_text }
 import ../rules/helpers { at }
 import ../rules/plan { Plan }
@@ -11,6 +13,25 @@ pub fn open_with(plan: Plan) -> BrowserTab {
   tab.reload()
   tab
 }
+
+pub fn choose(tab: BrowserTab, choice: Str) {
+  tab.click(role(:button, "Plan"))
+  tab.click(choice)
+}
+
+pub fn upload(tab: BrowserTab, name: Str, text: Str) {
+  tab.add_file(name, "application/json", text.bytes)
+  tab.click(role(:button, "Plan"))
+  tab.type(css("input[type=file]"), name)
+  wait(1s)
+}
+
+// A clock for the device, which is in UTC. `now` is written as "2027-01-08 18:00".
+pub fn clock_at(now: Str) -> FakeClock {
+  FakeClock { ms: (time.parse("{now.replace(" ", "T")}:00Z") else panic("not a time")).ms() }
+}
+
+pub fn night_shown(tab: BrowserTab) -> Text { tab.texts(css(".night-name")).join("") }
 
 pub fn scrub_to(tab: BrowserTab, time: Str) { tab.type("Clock", "{at(time)}") }
 

@@ -6,9 +6,11 @@ import uploads
 import widgets/menus
 import widgets/toasts
 import ../desk
-import ../rules/plan { Plan, read_plan }
+import ../rules/nights { Night, read_night }
+import ../rules/plan { Plan }
 import ../rules/sample { sample_plan }
 import ../selection
+import ../tonight
 
 // This is several hundred stories. Far more would be saved, and then stall the page at every visit.
 const max_file_size = 200_000
@@ -19,10 +21,10 @@ pub view PlanMenu() {
       <Icon name={icons.folder_open}/> "Plan"
     }
     <div class="choices">
-      <button class="ghost" on.click={switch_to(Plan(), "Started an empty night.")}>
+      <button class="ghost" on.click={switch_to(tonights(Plan()), "Started an empty night.")}>
         <Icon name={icons.file}/>"Start an empty night"
       </button>
-      <button class="ghost" on.click={switch_to(sample_plan(), "Loaded the sample.")}>
+      <button class="ghost" on.click={switch_to(tonights(sample_plan()), "Loaded the sample.")}>
         <Icon name={icons.newspaper}/>"Load the sample night"
       </button>
       <button class="ghost" on.click={save_file()}>
@@ -40,17 +42,20 @@ pub view PlanMenu() {
   </menus.Popover>
 }
 
-fn switch_to(next: Plan, notice: Str) {
+fn tonights(plan: Plan) -> Night { Night { date: tonight.by_the_clock(), plan } }
+
+fn switch_to(next: Night, notice: Str) {
   menus.close_popover()
   selection.select(none)
-  if desk.change_or_warn(plan => plan = copy next) {
-    toasts.show("{notice} Undo brings back the plan you had.")
+  match desk.switch_to(next) {
+    some(problem) => toasts.show(problem, kind: :warning)
+    none => toasts.show("{notice} Undo brings back the plan you had.")
   }
 }
 
 fn save_file() {
   menus.close_popover()
-  text = json.encode(desk.saved_plan)
+  text = json.encode(desk.night)
   Files.download(File([text], "front-page-plan.json"))
   if text.size > max_file_size {
     toasts.show(
@@ -67,8 +72,8 @@ action open_file(file: File) {
   if Files.size(file) > max_file_size {
     toasts.show("{name} is too large to be one night's plan.", kind: :error)
   } else if await Files.read_text(file) is some(text)
-      and read_plan(text) is some(opened)
-      and opened.has_ids_to_spare() {
+      and read_night(text, tonight.by_the_clock()) is some(opened)
+      and opened.plan.has_ids_to_spare() {
     switch_to(opened, "Opened {name}.")
   } else {
     toasts.show("{name} isn't a plan that this page can read.", kind: :error)

@@ -1,21 +1,9 @@
 import json
-import test_tabs { BrowserTab, css, open_tab, role, wait }
-import ../rules/helpers as rule_helpers { write }
-import ./helpers { headlines, notices, ribbons }
+import test_tabs { css, open_blank_tab, open_tab, role, wait }
+import ../rules/helpers as rule_helpers { friday, write }
+import ./helpers { choose, clock_at, headlines, night_shown, notices, ribbons, upload }
 
 with test_tabs
-
-fn choose(tab: BrowserTab, choice: Str) {
-  tab.click(role(:button, "Plan"))
-  tab.click(choice)
-}
-
-fn upload(tab: BrowserTab, name: Str, text: Str) {
-  tab.add_file(name, "application/json", text.bytes)
-  tab.click(role(:button, "Plan"))
-  tab.type(css("input[type=file]"), name)
-  wait(1s)
-}
 
 test "an empty night says what to do on every panel, and can be undone" {
   tab = open_tab("/")
@@ -82,7 +70,9 @@ test "a file whose embargo is misspelled is refused, and not opened with none" {
 }
 
 // The sample's file, once `from` has been replaced.
-fn sample_file(from: Str, to: Str) -> Text { json.encode(sample_plan()).replace(from, to) }
+fn sample_file(from: Str, to: Str) -> Text { json.encode(sample_night()).replace(from, to) }
+
+fn sample_night() -> Night { Night { date: friday, plan: sample_plan() } }
 
 test "saving a file that's too large to open again says so" {
   tab = open_tab("/")
@@ -94,7 +84,7 @@ test "saving a file that's too large to open again says so" {
 
 test "a saved file opens again, unless she was warned as she saved it" {
   over = each(-1, 0, 1)
-  padding = " ".repeat(200_000 + over - json.encode(sample_plan()).size)
+  padding = " ".repeat(200_000 + over - json.encode(sample_night()).size)
   tab = open_tab("/")
   tab.store(:local, "plan", sample_file("Budget", "Budget{padding}"))
   tab.reload()
@@ -152,4 +142,54 @@ test "a plan with twins still opens, and is reported until one is renamed" {
   expect tab.texts(css("tbody .headline")) == ["Jobs", "Jobs: the reaction"]
   tab.click(role(:tab, "Report"))
   expect tab.texts(css(".flaws .finding")) == [holes]
+}
+
+// The sample, as the page saved it before nights had dates.
+const undated_sample: Str = embed "undated_sample.json"
+
+test "a first visit is tonight's, which is yesterday's until 08:00" {
+  (now, night) = each(
+    ("2027-01-08 18:00", "Night of Fri 8 Jan 2027"),
+    ("2027-01-09 07:59", "Night of Fri 8 Jan 2027"),
+    ("2027-01-09 08:00", "Night of Sat 9 Jan 2027"),
+  )
+  with Clock = clock_at(now) { expect night_shown(open_tab("/")) == night }
+}
+
+test "tonight goes by the device's time zone" with Clock = clock_at("2027-01-08 23:00") {
+  (zone, night) =
+    each(("Asia/Shanghai", "Night of Fri 8 Jan 2027"), ("Asia/Tokyo", "Night of Sat 9 Jan 2027"))
+  tab = open_blank_tab()
+  tab.set_time_zone(zone)
+  tab.visit("/")
+  expect night_shown(tab) == night
+}
+
+test "an undated plan opens as tonight's, and keeps that date"
+    with Clock = clock_at("2027-01-08 18:00") {
+  (tab, first_visit) = (open_blank_tab(), open_tab("/", browser: "other"))
+  tab.store(:local, "plan", undated_sample)
+  tab.visit("/")
+  for one in [tab, first_visit] { one.click(role(:tab, "Running order")) }
+  expect tab.screen() == first_visit.screen()
+
+  first_visit.close()
+  tab.close()
+  wait(24h)
+  expect night_shown(open_tab("/")) == "Night of Fri 8 Jan 2027"
+}
+
+test "a file keeps its date, but an undated one, the sample and an empty night are tonight's"
+    with Clock = clock_at("2027-01-09 07:58") {
+  tab = open_tab("/")
+  choose(tab, "Save to a file")
+  wait(2m)
+  upload(tab, "friday.json", tab.downloads()[0].text())
+  expect night_shown(tab) == "Night of Fri 8 Jan 2027"
+  match each("Open a file", "Load the sample night", "Start an empty night") {
+    "Open a file" => upload(tab, "undated.json", undated_sample)
+    choice => choose(tab, choice)
+  }
+
+  expect night_shown(tab) == "Night of Sat 9 Jan 2027"
 }

@@ -4,6 +4,7 @@ import icons { Icon }
 import ../desk
 import ../playhead
 import ../rules/absence { Absence, absentees }
+import ../rules/calendar { night_name }
 import ../rules/changes { Update, running_order }
 import ../rules/clock { time_text }
 import ../rules/story { Story }
@@ -72,7 +73,7 @@ view Changes(update: Update) {
 }
 
 fn download() {
-  var text = ""
+  var text = "{night_name(desk.date)}\n"
   for update in @updates {
     text.add("{time_text(update.minute)}\n")
     for change in update.changes {

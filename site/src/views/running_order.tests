@@ -40,7 +40,9 @@ test "the running order lists the night's changes, and can be downloaded" {
   tab.click("Download as text")
   expect tab.downloads()[0]
     .text()
-    .starts_with("20:00\n  “Storm Ingrid closes in on the coast” takes the lead.\n")
+    .starts_with(
+      "Night of Mon 1 Mar 2027\n20:00\n  “Storm Ingrid closes in on the coast” takes the lead.\n"
+    )
 }
 
 test "whoever follows the downloaded running order has the page that the preview shows" {

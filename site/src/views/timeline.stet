@@ -1,6 +1,8 @@
 // The clock, and the charts that share its hours.
 import icons { Icon }
+import ../desk
 import ../playhead
+import ../rules/calendar { night_name }
 import ../rules/clock { night_length, time_text }
 import ./axis { percent }
 import ./clock_slider { ClockSlider }
@@ -31,7 +33,10 @@ view Transport() {
   live play_label = if playhead.is_playing { "Pause" } else { "Play the night" }
 
   <div class="transport">
-    <p class="clock">{time_text(playhead.minute)}</p>
+    <div class="when">
+      <p class="clock">{time_text(playhead.minute)}</p>
+      <p class="night-name">{night_name(desk.date)}</p>
+    </div>
     <button
       class="ghost icon"
       aria-label="Previous change"
