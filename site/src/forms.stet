@@ -10,12 +10,19 @@ pub type Form = story(existing: StoryId?, draft: StoryDraft) | booking(draft: Bo
 
 pub var open: Form? = none
 
-pub fn write_story(is_reserved: Bool = false) { @open = :story(none, StoryDraft { is_reserved }) }
+pub fn write_story(is_reserved: Bool = false) {
+  @open = :story(none, StoryDraft { night: desk.date, is_reserved })
+}
 
-pub fn edit_story(id: StoryId) { @open = :story(id, draft_of(id, desk.plan)) }
+pub fn edit_story(id: StoryId) { @open = :story(id, draft_of(id, desk.plan, desk.date)) }
 
 pub fn book(position: Position, span: Span) {
-  @open = :booking(BookingDraft { position, from: time_text(span.from), until: time_text(span.to) })
+  @open = :booking(BookingDraft {
+    new_story: StoryDraft { night: desk.date },
+    position,
+    from: time_text(span.from),
+    until: time_text(span.to),
+  })
 }
 
 // With nothing else to go on, a new story is a lead for two hours from the playhead.

@@ -3,7 +3,9 @@ import ./booking { Booking, Position, position_count }
 import ./clock { Minute }
 import ./front_page { FrontPage, Slot, precedence }
 import ./plan { Plan }
-import ./promises { is_barred, is_due, is_held_ahead_of, is_kept_out_of, keeps_every_promise }
+import ./promises {
+  is_barred, is_due, is_embargoed, is_held_ahead_of, is_kept_out_of, keeps_every_promise,
+}
 import ./report_promises { is_offered }
 import ./story { StoryId }
 
@@ -19,7 +21,7 @@ pub spec fn explains(
 ) -> Bool {
   story = plan.stories.get(booking.story) else return false
   match why {
-    :embargoed => minute < story.embargo
+    :embargoed => is_embargoed(story, minute)
     :expired => minute >= story.expiry
     :no_room => is_due(booking, plan, minute)
       and not has_a_barred_hole(booking.story, page, plan)
@@ -56,7 +58,7 @@ pub fn absence(booking: Booking, page: FrontPage, plan: Plan, minute: Minute) ->
   }
 
   story = plan.story(booking.story)
-  if minute < story.embargo { return :embargoed }
+  if minute < story.start() { return :embargoed }
   if minute >= story.expiry { return :expired }
   if is_barred_as_a_filler(booking.story, page, plan) { return :kept_apart }
 

@@ -15,3 +15,15 @@ test "tonight is the day before until 08:00" {
   )
   expect night_at(day("2028-01-01"), TimeOfDay.parse(now) else panic("not a time")) == day(night)
 }
+
+test "just the times outside the night are shown with their dates" {
+  expect [-1201, -1, 0, 240, 720, 721, 810].map(when => dated_text(when, day("2027-01-08"))) == [
+    "Thu 7 Jan 2027 23:59",
+    "Fri 8 Jan 2027 19:59",
+    "20:00",
+    "00:00",
+    "08:00",
+    "Sat 9 Jan 2027 08:01",
+    "Sat 9 Jan 2027 09:30",
+  ]
+}

@@ -140,11 +140,7 @@ fn changes_between(
 fn arrival(slot: Slot, position: Position, plan: Plan, minute: Minute) -> Event {
   story = plan.story(slot.story)
   if slot.booking is none { return :fills(position) }
-  if story.has_embargo() and story.embargo == minute {
-    :embargo_lifts(position)
-  } else {
-    :arrives(position)
-  }
+  if minute > 0 and story.embargo == minute { :embargo_lifts(position) } else { :arrives(position) }
 }
 
 fn departure(slot: Slot, after: FrontPage, plan: Plan, minute: Minute) -> Event {

@@ -4,10 +4,13 @@ import json { Json }
 
 pub const night_length = 720
 
-const first_hour = 20
-const day_length = 24 * 60
+pub const first_hour = 20
+pub const day_length = 24 * 60
 
 pub type Minute = Int where 0 <= it <= night_length
+
+// What a clock shows, in minutes from midnight.
+pub type MinuteOfDay = Int where 0 <= it < day_length
 
 // A span includes `from` and leaves out `to`, so one can begin just as another ends.
 pub data Span { from: Minute, to: Minute } where from < to
@@ -34,7 +37,10 @@ pub fn Span.shared_with(self, other: Span) -> Span? {
 pub fn Span.text(self) -> Text { "{time_text(@from)}–{time_text(@to)}" }
 
 pub fn time_text(minute: Minute) -> Text {
-  of_day = (first_hour * 60 + minute) % day_length
+  time_of_day_text((first_hour * 60 + minute) % day_length)
+}
+
+pub fn time_of_day_text(of_day: MinuteOfDay) -> Text {
   "{(of_day / 60).zero_pad(2)}:{(of_day % 60).zero_pad(2)}"
 }
 
@@ -42,16 +48,23 @@ pub fn time_text(minute: Minute) -> Text {
 pub proof fn time_reads_back(minute: Minute) {
   claim read_time(time_text(minute)) == minute and not time_text(minute).is_blank()
 
-  prove times_that_read_back.has(minute)
+  time_of_day_reads_back((first_hour * 60 + minute) % day_length)
 }
 
-// The build tries every minute of the night.
+pub proof fn time_of_day_reads_back(of_day: MinuteOfDay) {
+  claim read_time_of_day(time_of_day_text(of_day)) == of_day
+  claim not time_of_day_text(of_day).is_blank()
+
+  prove times_that_read_back.has(of_day)
+}
+
+// The build tries every minute of the day.
 const times_that_read_back = List
-  .filled_by(night_length + 1, minute => minute)
+  .filled_by(day_length, of_day => of_day)
   .filter(
-    minute => 0 <= minute <= night_length
-      and read_time(time_text(minute)) == minute
-      and not time_text(minute).is_blank()
+    of_day => 0 <= of_day < day_length
+      and read_time_of_day(time_of_day_text(of_day)) == of_day
+      and not time_of_day_text(of_day).is_blank()
   )
 
 pub fn length_text(minutes: Int) -> Text {
@@ -62,11 +75,16 @@ pub fn length_text(minutes: Int) -> Text {
   }
 }
 
-// Reads a time as someone might type it, such as "23:30", "2330", "6.15" or "11pm". A time in the
-// day is refused, since it could mean either today or tomorrow.
+// A time in the day is refused, since it could mean either today or tomorrow.
 pub fn read_time(typed: Str) -> Minute? {
+  of_day = try read_time_of_day(typed)
+  Minute.of((of_day - first_hour * 60).floor_mod(day_length))
+}
+
+// Reads a time as someone might type it, such as "23:30", "2330", "6.15" or "11pm".
+pub fn read_time_of_day(typed: Str) -> MinuteOfDay? {
   text = typed.trim().lower_ascii()
-  of_day = if text.strip_suffix("am") is some(digits) {
+  if text.strip_suffix("am") is some(digits) {
     try read_twelve_hour(digits)
   } else if text.strip_suffix("pm") is some(digits) {
     (try read_twelve_hour(digits)) + 12 * 60
@@ -74,8 +92,6 @@ pub fn read_time(typed: Str) -> Minute? {
     (hour, minute) = try read_digits(text)
     hour * 60 + minute
   }
-
-  Minute.of((of_day - first_hour * 60).floor_mod(day_length))
 }
 
 fn read_twelve_hour(text: Str) -> Int? {

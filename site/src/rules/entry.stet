@@ -1,7 +1,11 @@
 // Reads what the editor types, and says what's wrong with it in her terms.
+import time { Date }
 import unicode
 import ./booking { Booking, BookingId, Position, position_name }
-import ./clock { Minute, Span, read_time, time_reads_back, time_text }
+import ./calendar { Time, date_to_show, dated_text, minute_of_day, time_at }
+import ./clock {
+  Minute, Span, read_time, read_time_of_day, time_of_day_reads_back, time_of_day_text,
+}
 import ./headline { is_taken, makes_no_twins, taken_by }
 import ./plan {
   Plan, Refusal, keeps_other_bookings, keeps_other_marks, keeps_other_stories, reserve_after,
@@ -39,12 +43,43 @@ spec fn are_hours(from: Str, until: Str) -> Bool {
   read_time(from) is some(start) and read_time(until) is some(end) and start < end
 }
 
+// The two fields of an embargo or an expiry.
+pub data TimeDraft { time: Text = "", date: Date? = none }
+
+fn TimeDraft.is_blank(self) -> Bool { @time.is_blank() and @date is none }
+
+// A time alone is in the night, and one with a date can be any time of day.
+fn TimeDraft.meaning(self, night: Date) -> Time? {
+  date = @date else return try read_time(@time)
+  time_at(date, try read_time_of_day(@time), night)
+}
+
+fn TimeDraft.read_as(self, name: Str, night: Date) -> Time {
+  if @meaning(night) is some(when) { return when }
+  if @date is not none {
+    fail Mistake { message: "{name} needs a time to go with its date, such as 09:30." }
+  }
+
+  fail Mistake {
+    message: "{name} has to be a time from 20:00 to 08:00, such as 23:30. Any other time needs a date.",
+  }
+}
+
+fn time_draft(when: Time, night: Date) -> TimeDraft {
+  claim result.meaning(night) == when and not result.is_blank()
+
+  proof time_of_day_reads_back(minute_of_day(when))
+  TimeDraft { time: time_of_day_text(minute_of_day(when)), date: date_to_show(when, night) }
+}
+
 // A story's form, as it's being filled in. It has all that's typed, so that the claims cover it.
 pub data StoryDraft {
+  // The night that the form was opened in.
+  night: Date,
   headline: Text = "",
   topic: Topic = :world,
-  embargo: Text = "",
-  expiry: Text = "08:00",
+  embargo: TimeDraft = TimeDraft {},
+  expiry: TimeDraft = TimeDraft { time: "08:00" },
   unsuitable: List<StoryId> = [],
   // Words in the neighbors' field, for which no story has been picked.
   search: Text = "",
@@ -54,11 +89,9 @@ pub data StoryDraft {
 spec fn StoryDraft.is_complete(self) -> Bool {
   not unicode.trim(@headline).is_empty()
     and @search.is_blank()
-    and if @embargo.is_blank() {
-      read_time(@expiry) is some(expiry) and expiry > 0
-    } else {
-      are_hours(@embargo, @expiry)
-    }
+    and @expiry.meaning(@night) is some(expiry)
+    and expiry > 0
+    and (@embargo.is_blank() or (@embargo.meaning(@night) is some(embargo) and embargo < expiry))
 }
 
 // It's filled in properly, as the story `existing` or else as a new one.
@@ -70,8 +103,10 @@ spec fn StoryDraft.may_be_saved(self, existing: StoryId?, plan: Plan) -> Bool {
 
 // An embargo that can't be read is never taken for none.
 spec fn StoryDraft.has_hours_of(self, story: Story) -> Bool {
-  read_time(@expiry) == story.expiry
-    and if @embargo.is_blank() { story.embargo == 0 } else { read_time(@embargo) == story.embargo }
+  @expiry.meaning(@night) == story.expiry and match story.embargo {
+    none => @embargo.is_blank()
+    some(embargo) => not @embargo.is_blank() and @embargo.meaning(@night) == embargo
+  }
 }
 
 spec fn StoryDraft.describes(self, story: Story) -> Bool {
@@ -90,7 +125,7 @@ spec fn StoryDraft.is_saved_as(self, id: StoryId, before: Plan, after: Plan) -> 
     and keeps_other_marks(id, before, after)
 }
 
-pub fn draft_of(id: StoryId, plan: Plan) -> StoryDraft {
+pub fn draft_of(id: StoryId, plan: Plan, night: Date) -> StoryDraft {
   // The form opens with all that the plan says, so saving it loses nothing that she didn't change.
   claim plan.stories.get(id) is some(story)
     and result.headline == story.headline
@@ -101,15 +136,15 @@ pub fn draft_of(id: StoryId, plan: Plan) -> StoryDraft {
   }
 
   claim result.is_reserved == plan.reserve.has(id) and result.search.is_empty()
+  claim result.night == night
 
   story = plan.story(id)
-  proof time_reads_back(story.embargo)
-  proof time_reads_back(story.expiry)
   StoryDraft {
+    night,
     headline: story.headline,
     topic: story.topic,
-    embargo: if story.has_embargo() { time_text(story.embargo) } else { "" },
-    expiry: time_text(story.expiry),
+    embargo: if story.embargo is some(embargo) { time_draft(embargo, night) } else { TimeDraft {} },
+    expiry: time_draft(story.expiry, night),
     unsuitable: plan.unsuitable_neighbors(id),
     is_reserved: plan.reserve.has(id),
   }
@@ -121,11 +156,12 @@ pub fn StoryDraft.story(self) -> Story {
 
   headline = unicode.trim(@headline)
   if headline.is_empty() { fail Mistake { message: "Give the story a headline." } }
-  embargo = if @embargo.is_blank() { 0 } else { read_field("The embargo", @embargo) }
-  expiry = read_field("The expiry", @expiry)
-  if expiry <= embargo {
+  embargo: Time? = if @embargo.is_blank() { none } else { @embargo.read_as("The embargo", @night) }
+  expiry = @expiry.read_as("The expiry", @night)
+  earliest = max(embargo else 0, 0)
+  if expiry <= earliest {
     fail Mistake {
-      message: "The expiry has to be after {time_text(embargo)}, or the story could never appear.",
+      message: "The expiry has to be after {dated_text(earliest, @night)}, or the story could never appear.",
     }
   }
 
@@ -166,7 +202,8 @@ fn StoryDraft.headline_problem(self, existing: StoryId?, plan: Plan) -> Text? {
 // Saves a form that was `opened` on the story `id`. If another tab has changed that story since,
 // the form's old entries would undo the change, so it's refused.
 pub fn StoryDraft.save_over(self, id: StoryId, opened: StoryDraft, edit plan: Plan) {
-  claim succeeds == (@may_be_saved(id, old plan) and draft_of(id, old plan) == opened)
+  require @night == opened.night
+  claim succeeds == (@may_be_saved(id, old plan) and draft_of(id, old plan, opened.night) == opened)
   claim if fails { identical(plan, old plan) } else { @is_saved_as(id, old plan, plan) }
   claim identical(plan.bookings, (old plan).bookings)
   claim makes_no_twins(old plan, plan)
@@ -184,7 +221,7 @@ pub fn StoryDraft.save_over(self, id: StoryId, opened: StoryDraft, edit plan: Pl
 
 // Deletes the story that a form was `opened` on, and never one that has taken its id since.
 pub fn delete_story(id: StoryId, opened: StoryDraft, edit plan: Plan) {
-  claim succeeds == ((old plan).stories.has(id) and draft_of(id, old plan) == opened)
+  claim succeeds == ((old plan).stories.has(id) and draft_of(id, old plan, opened.night) == opened)
   claim if fails {
     identical(plan, old plan)
   } else {
@@ -199,7 +236,7 @@ pub fn delete_story(id: StoryId, opened: StoryDraft, edit plan: Plan) {
 
 fn check_unchanged(id: StoryId, opened: StoryDraft, plan: Plan) {
   if not plan.stories.has(id) { fail Refusal.no_such_story }
-  if draft_of(id, plan) != opened {
+  if draft_of(id, plan, opened.night) != opened {
     fail Mistake {
       message: "This story has been changed in another tab. Cancel, and open it again to see how.",
     }
@@ -209,7 +246,7 @@ fn check_unchanged(id: StoryId, opened: StoryDraft, plan: Plan) {
 // A booking's form. `new_story` counts only if no existing story is chosen.
 pub data BookingDraft {
   existing: StoryId? = none,
-  new_story: StoryDraft = StoryDraft {},
+  new_story: StoryDraft,
   position: Position,
   from: Text,
   until: Text,

@@ -1,11 +1,33 @@
+import ./clock { MinuteOfDay }
 import ./front_page { lay_out }
-import ./helpers { Recipe, at, book, pin, write }
+import ./helpers { Recipe, at, book, day, friday, pin, write }
+
+fn typed(time: Str, date: Str? = none) -> TimeDraft {
+  TimeDraft { time, date: date.map(it => day(it)) }
+}
+
+test "a time that's typed with any date is shown with that date, unless it's in the night" (
+  night: Date,
+  date: Date,
+  of_day: MinuteOfDay,
+) {
+  draft = TimeDraft { time: time_of_day_text(of_day), date }
+  is_in_the_night =
+    (date == night and of_day >= 1200) or (night.plus_days(1) == date and of_day <= 480)
+  expect time_draft(draft.read_as("It", night), night)
+    == if is_in_the_night { TimeDraft { time: draft.time } } else { draft }
+}
+
+test "a date is the calendar's, so the small hours of a night have the next day's" {
+  expect typed("00:30", date: "2027-01-09").meaning(friday) == at("00:30")
+  expect typed("00:30", date: "2027-01-08").meaning(friday) == at("00:30") - 1440
+}
 
 test "opening any story's form and saving it leaves the plan as it was" (recipe: Recipe) {
   before = recipe.plan()
   var plan = copy before
   for id in before.stories.keys() {
-    opened = draft_of(id, plan)
+    opened = draft_of(id, plan, friday)
     opened.save_over(id, opened, edit plan)
     expect plan == before
   }
@@ -15,10 +37,14 @@ test "a story shows for just the hours typed in its form, booked or as a filler"
   var plan = Plan()
   id = write(edit plan, "Results")
   book(edit plan, id, 3, "20:00", "01:00")
-  StoryDraft { headline: "Results", embargo: "11:59pm", expiry: "0201", is_reserved: true }.save(
-    id,
-    edit plan,
-  )
+  StoryDraft {
+    night: friday,
+    headline: "Results",
+    embargo: typed("11:59pm"),
+    expiry: typed("0201"),
+    is_reserved: true,
+  }.save(id, edit plan)
+
   for minute in 0..720 {
     expect lay_out(plan, minute).has(id) == (at("23:59") <= minute < at("02:01"))
   }
@@ -27,12 +53,12 @@ test "a story shows for just the hours typed in its form, booked or as a filler"
 test "a form with no headline, or no minute in which its story could show, is refused" {
   var plan = Plan()
   for draft in [
-    StoryDraft { headline: "\u{a0} " },
-    StoryDraft { headline: "A", expiry: "" },
-    StoryDraft { headline: "A", expiry: "20:00" },
-    StoryDraft { headline: "A", embargo: "08:00" },
-    StoryDraft { headline: "A", embargo: "01:00", expiry: "01:00" },
-    StoryDraft { headline: "A", embargo: "tbc" },
+    StoryDraft { night: friday, headline: "\u{a0} " },
+    StoryDraft { night: friday, headline: "A", expiry: typed("") },
+    StoryDraft { night: friday, headline: "A", expiry: typed("20:00") },
+    StoryDraft { night: friday, headline: "A", embargo: typed("08:00") },
+    StoryDraft { night: friday, headline: "A", embargo: typed("01:00"), expiry: typed("01:00") },
+    StoryDraft { night: friday, headline: "A", embargo: typed("tbc") },
   ] {
     expect draft.save(none, edit plan) fails Mistake { .. }
   }
@@ -45,7 +71,7 @@ test "a booking that's refused leaves no new story in the plan" {
   storm = write(edit plan, "Storm")
   pin(edit plan, storm, 0)
   before = copy plan
-  new_story = StoryDraft { headline: "Minister resigns", is_reserved: true }
+  new_story = StoryDraft { night: friday, headline: "Minister resigns", is_reserved: true }
   draft = BookingDraft { new_story, position: 0, from: "22:00", until: "23:00", is_pinned: true }
   expect draft.save(edit plan) fails Refusal.pin_in_the_way(_)
   expect BookingDraft { ..draft, until: "noon" }.save(edit plan) fails Mistake { .. }
@@ -72,7 +98,7 @@ test "a form is refused just if it would give a story another's headline" (
   var plan = Plan(), rows = Map<StoryId, Row>()
   for (row, spelling) in from_a_file { rows[write(edit plan, spellings[row][spelling])] = row }
   for (form, row, spelling) in forms {
-    (draft, before) = (StoryDraft { headline: spellings[row][spelling] }, copy plan)
+    (draft, before) = (StoryDraft { night: friday, headline: spellings[row][spelling] }, copy plan)
     saved = send(form, draft, edit plan) catch _ {
       expect plan == before and rows.values().has(row)
       if form is :edit_story(choice) { expect rows.get(chosen(choice, plan)) != row }
@@ -99,12 +125,12 @@ fn send(form: Form, draft: StoryDraft, edit plan: Plan) -> StoryId? {
     }
     :edit_story(choice) => {
       id = chosen(choice, plan)
-      draft.save_over(id, draft_of(id, plan), edit plan)
+      draft.save_over(id, draft_of(id, plan, friday), edit plan)
       id
     }
     :delete_story(choice) => {
       id = chosen(choice, plan)
-      if plan.stories.size > 1 { delete_story(id, draft_of(id, plan), edit plan) }
+      if plan.stories.size > 1 { delete_story(id, draft_of(id, plan, friday), edit plan) }
       none
     }
   }

@@ -64,7 +64,8 @@ pub fn last_cue(plan: Plan, minute: Minute) -> Minute {
   cue
 }
 
-fn last_edge(span: Span, minute: Minute) -> Minute {
+fn last_edge(hours: Span?, minute: Minute) -> Minute {
+  span = hours else return 0
   if span.to <= minute { span.to } else if span.from <= minute { span.from } else { 0 }
 }
 
@@ -226,7 +227,7 @@ spec fn is_waiting(booking: Booking, plan: Plan, minute: Minute) -> Bool {
 // The lowest goes first: the booking for the higher position, then the one that became due
 // last, so that a new lead displaces the old one, and then the story that was written last.
 pub fn precedence(booking: Booking, plan: Plan) -> (Int, Int, Int) {
-  arrival = max(booking.span.from, plan.story(booking.story).embargo)
+  arrival = max(booking.span.from, plan.story(booking.story).start())
   (booking.position, -arrival, -Int(booking.story))
 }
 
@@ -235,7 +236,7 @@ fn is_running(booking: Booking, plan: Plan, minute: Minute) -> Bool {
 }
 
 fn may_show(id: StoryId, plan: Plan, minute: Minute) -> Bool {
-  plan.stories.get(id) is some(story) and story.window().has(minute)
+  plan.stories.get(id) is some(story) and story.start() <= minute < story.expiry
 }
 
 fn FrontPage.place_all(edit self, bookings: [Booking], plan: Plan, minute: Minute) {

@@ -193,8 +193,8 @@ test "two pins stay with only a hole between them, but a lead gives way to a pin
 // A plain model for plans with no marks. It goes down the page and chooses a story for each
 // position, where `lay_out` goes through the stories and chooses a position for each.
 fn modeled(plan: Plan, minute: Int) -> List<StoryId?> {
-  in_date =
-    plan.stories.keys().filter(id => plan.story(id).embargo <= minute < plan.story(id).expiry)
+  in_date = plan.stories.keys()
+    .filter(id => (plan.story(id).embargo else 0) <= minute < plan.story(id).expiry)
   due = plan.bookings.values()
     .filter(it => in_date.has(it.story) and it.span.from <= minute < it.span.to)
   var page = List.filled_by(
@@ -205,7 +205,7 @@ fn modeled(plan: Plan, minute: Int) -> List<StoryId?> {
     if page[position] is not none { continue }
     waiting = due.filter(it => it.position <= position and not page.has(it.story))
     best = waiting.max_by(
-      it => (-it.position, max(it.span.from, plan.story(it.story).embargo), Int(it.story))
+      it => (-it.position, max(it.span.from, plan.story(it.story).embargo else 0), Int(it.story))
     )
     page[position] = best?.story
   }

@@ -1,6 +1,7 @@
 // Short ways for tests to build a plan. Times are written as they are on the page.
 import time { Date }
 import ./booking { Booking, BookingId, Position }
+import ./calendar { Time }
 import ./clock { Minute, Span, read_time }
 import ./plan { Plan }
 import ./story { Story, StoryId, Topic }
@@ -16,11 +17,16 @@ pub fn span(from: Str, to: Str) -> Span { Span { from: at(from), to: at(to) } }
 pub fn write(
   edit plan: Plan,
   headline: Str,
-  embargo: Str = "20:00",
+  embargo: Str? = none,
   expiry: Str = "08:00",
   topic: Topic = :world,
 ) -> StoryId {
-  plan.add_story(Story { headline, topic, embargo: at(embargo), expiry: at(expiry) })
+  plan.add_story(Story {
+    headline,
+    topic,
+    embargo: embargo.map(time => at(time)),
+    expiry: at(expiry),
+  })
 }
 
 pub fn book(
@@ -47,7 +53,10 @@ pub fn pin(
 pub type Choice = Int where 0 <= it < 8
 type Hour = Int where 0 <= it <= 12
 
-pub data StoryRecipe { topic: Topic, embargo: Hour, hours_fresh: Hour }
+// Where a story's embargo and expiry fall.
+type Reach = within_the_night | no_embargo | lifted_earlier | expires_later | embargoed_all_night
+
+pub data StoryRecipe { topic: Topic, embargo: Hour, hours_fresh: Hour, reach: Reach }
 
 pub data BookingRecipe {
   story: Choice,
@@ -68,11 +77,12 @@ pub fn Recipe.plan(self) -> Plan {
   var plan = Plan(), ids = List<StoryId>()
   for number, story in @stories {
     window = hours_from(story.embargo / 2, 12 - story.hours_fresh)
+    (embargo, expiry) = times_of(window, story.reach)
     ids.push(plan.add_story(Story {
       headline: "Story {number}",
       topic: story.topic,
-      embargo: window.from,
-      expiry: window.to,
+      embargo,
+      expiry,
     }))
   }
 
@@ -93,6 +103,16 @@ pub fn Recipe.plan(self) -> Plan {
   }
 
   plan
+}
+
+fn times_of(window: Span, reach: Reach) -> (Time?, Time) {
+  match reach {
+    :within_the_night => (window.from, window.to)
+    :no_embargo => (none, window.to)
+    :lifted_earlier => (window.from - 720, window.to)
+    :expires_later => (window.from, window.to + 1440)
+    :embargoed_all_night => (window.from + 720, window.to + 2880)
+  }
 }
 
 fn hours_from(hour: Int, hours: Int) -> Span {
@@ -142,8 +162,8 @@ pub fn modeled_steps(
   minute: Int,
   bars: [(StoryId, Int)],
 ) -> (List<StoryId?>, List<(StoryId, Int)>) {
-  in_date =
-    plan.stories.keys().filter(id => plan.story(id).embargo <= minute < plan.story(id).expiry)
+  in_date = plan.stories.keys()
+    .filter(id => (plan.story(id).embargo else 0) <= minute < plan.story(id).expiry)
   due = plan.bookings.values()
     .filter(it => in_date.has(it.story) and it.span.from <= minute < it.span.to)
   pins = List.filled_by(
@@ -155,7 +175,7 @@ pub fn modeled_steps(
   for asked in 0..6 {
     oldest_first = due
       .filter(it => it.position == asked)
-      .sorted_by(it => (max(it.span.from, plan.story(it.story).embargo), Int(it.story)))
+      .sorted_by(it => (max(it.span.from, plan.story(it.story).embargo else 0), Int(it.story)))
     for booking in reverse oldest_first {
       for position in asked..6 { tries.push((booking.story, position)) }
     }

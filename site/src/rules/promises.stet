@@ -4,7 +4,7 @@ import ./booking { Booking, Position, position_count }
 import ./clock { Minute }
 import ./front_page { FrontPage, Placing }
 import ./plan { Plan }
-import ./story { StoryId }
+import ./story { Story, StoryId }
 
 // one_page.stet proves that only one lineup can meet this.
 pub spec fn keeps_every_promise(page: FrontPage, plan: Plan, minute: Minute) -> Bool {
@@ -204,8 +204,10 @@ pub spec fn goes_before(one: Booking, other: Booking, plan: Plan) -> Bool {
 
 // A story that's booked for before its embargo arrives when that lifts.
 pub spec fn arrival(booking: Booking, plan: Plan) -> Int {
-  if plan.stories.get(booking.story) is some(story) and story.embargo > booking.span.from {
-    story.embargo
+  if plan.stories.get(booking.story) is some(story)
+      and story.embargo is some(embargo)
+      and embargo > booking.span.from {
+    embargo
   } else {
     booking.span.from
   }
@@ -275,7 +277,11 @@ pub spec fn is_due(booking: Booking, plan: Plan, minute: Minute) -> Bool {
 }
 
 pub spec fn is_in_date(id: StoryId, plan: Plan, minute: Minute) -> Bool {
-  plan.stories.get(id) is some(story) and story.embargo <= minute < story.expiry
+  plan.stories.get(id) is some(story) and not is_embargoed(story, minute) and minute < story.expiry
+}
+
+pub spec fn is_embargoed(story: Story, minute: Minute) -> Bool {
+  story.embargo is some(embargo) and minute < embargo
 }
 
 pub spec fn shows(page: FrontPage, position: Position, story: StoryId) -> Bool {

@@ -191,7 +191,8 @@ test "a story that's pushed off by another's bar isn't said to have a neighbor" 
 fn modeled_neglect(story: StoryId, plan: Plan) -> Neglect {
   var unmarked = copy plan
   unmarked.set_unsuitable_neighbors(story, [])
-  (embargo, expiry) = (plan.story(story).embargo, plan.story(story).expiry)
+  (embargo, expiry) = (plan.story(story).embargo else 0, plan.story(story).expiry)
+  if embargo > 719 { return :embargoed }
   bookings = plan.bookings.values().filter(booking => booking.story == story)
   is_ever_due = bookings.any(it => it.span.from < expiry and embargo < it.span.to)
   for edition in editions_of(plan) {

@@ -59,7 +59,14 @@ pub spec fn is_ever_shown(story: StoryId, plan: Plan) -> Bool {
 
 pub spec fn is_a_true_reason(why: Neglect, story: StoryId, plan: Plan) -> Bool {
   is_booked = any _, booking in plan.bookings { booking.story == story }
+
+  // An embargo that lasts all night is the reason, whatever else is true.
+  if plan.stories.get(story)?.embargo is some(embargo) and embargo >= night_length {
+    return why == :embargoed
+  }
+
   match why {
+    :embargoed => false
     :not_scheduled => not is_booked and not plan.reserve.has(story)
     :outside_its_hours => is_booked and not is_ever_due(story, plan)
     :no_room => is_ever_due(story, plan) and every minute in 0..night_length {

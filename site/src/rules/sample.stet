@@ -1,7 +1,7 @@
 // The night that a first visit opens on. It has one of everything, including a few mistakes for the
 // report to find.
 import ./booking { Booking, Position }
-import ./clock { Minute, Span, read_time }
+import ./clock { Minute, Span, day_length, read_time }
 import ./plan { Plan }
 import ./story { Story, StoryId, Topic }
 
@@ -16,10 +16,10 @@ pub fn sample_plan() -> Plan {
   cup = write(edit plan, "Rovers reach the final on penalties", :sport, expiry: "07:00")
   talks = write(edit plan, "Border talks resume at dawn", :world)
   buses = write(edit plan, "Council backs night buses", :local, expiry: "01:00")
-  cruises = write(edit plan, "Ten dream cruises for spring", :culture)
+  cruises = write(edit plan, "Ten dream cruises for spring", :culture, days_later: 7)
   winter = write(edit plan, "Why this winter is so wet", :weather, expiry: "03:00")
-  keeper = write(edit plan, "The last lighthouse keeper", :culture)
-  sleep = write(edit plan, "Can you learn in your sleep?", :science)
+  keeper = write(edit plan, "The last lighthouse keeper", :culture, days_later: 7)
+  sleep = write(edit plan, "Can you learn in your sleep?", :science, days_later: 7)
 
   book(edit plan, storm, 0, "20:00", "03:00")
   book(edit plan, budget, 0, "22:30", "04:00")
@@ -41,10 +41,16 @@ fn write(
   edit plan: Plan,
   headline: Str,
   topic: Topic,
-  embargo: Str = "20:00",
+  embargo: Str? = none,
   expiry: Str = "08:00",
+  days_later: Int = 0,
 ) -> StoryId {
-  plan.add_story(Story { headline, topic, embargo: at(embargo), expiry: at(expiry) })
+  plan.add_story(Story {
+    headline,
+    topic,
+    embargo: embargo.map(time => at(time)),
+    expiry: at(expiry) + days_later * day_length,
+  })
 }
 
 fn book(

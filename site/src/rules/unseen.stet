@@ -12,7 +12,7 @@ import ./report_promises {
 }
 import ./story { StoryId }
 
-pub type Neglect = not_scheduled | outside_its_hours | no_room | kept_apart | no_hole
+pub type Neglect = embargoed | not_scheduled | outside_its_hours | no_room | kept_apart | no_hole
 pub data Unseen { story: StoryId, why: Neglect }
 
 pub fn unseen_stories(plan: Plan, editions: [Edition]) -> List<Unseen> {
@@ -46,6 +46,8 @@ fn neglect(story: StoryId, plan: Plan, editions: [Edition]) -> Neglect {
   spec is_unseen = tells_the_night(editions, plan, night_length) and not is_ever_shown(story, plan)
   claim if is_unseen { is_a_true_reason(result, story, plan) }
 
+  window = plan.story(story).window() else return :embargoed
+
   // Naming a minute of each edition saves the prover a long search.
   prove if is_unseen {
     every edition in editions {
@@ -72,7 +74,6 @@ fn neglect(story: StoryId, plan: Plan, editions: [Edition]) -> Neglect {
     }
   }
 
-  window = plan.story(story).window()
   prove every booking in bookings {
     booking.span.overlaps(window) == is_due(booking, plan, max(booking.span.from, window.from))
   }
@@ -115,7 +116,8 @@ fn is_kept_apart(
     }
   }
 
-  in_date = edition.span.shared_with(plan.story(story).window()) else return false
+  window = plan.story(story).window() else return false
+  in_date = edition.span.shared_with(window) else return false
   for done, booking in bookings {
     invariant if are_bookings_of(story, bookings, plan) and leaves_out(story, edition, plan) {
       every earlier in bookings[..done] {

@@ -51,7 +51,7 @@ pub view BookingForm(initial: BookingDraft) {
       </label>
       if @draft.existing is some(id) {
         if desk.plan.stories.get(id) is some(story) {
-          <p class="muted">"It may be shown {story.window().text()}."</p>
+          <p class="muted">"It may be shown {story.hours_text(desk.date)}."</p>
         }
       } else {
         <StoryFields existing={none} draft={edit @draft.new_story}/>

@@ -55,6 +55,22 @@ pub fn booked(tab: BrowserTab, headline_start: Str) -> Text {
   tab.name_of(bar(headline_start)).cut_text(": booked ").1 else ""
 }
 
+pub fn problem(tab: BrowserTab) -> Text { tab.texts(css("form .alert")).join("") }
+
+pub fn story_rows(tab: BrowserTab) -> List<Text> {
+  tab.click(role(:tab, "Stories"))
+  tab.texts(css("tbody tr"))
+}
+
+// Fills in a story's times, each of which is written as "09:30" or "09:30 2027-01-09".
+pub fn type_times(tab: BrowserTab, embargo: Str, expiry: Str) {
+  for (field, entry) in [("Embargo", embargo), ("Expiry", expiry)] {
+    (of_day, date) = entry.cut(' ')
+    tab.type(field, of_day)
+    tab.type("{field} date", date else "")
+  }
+}
+
 pub fn notices(tab: BrowserTab) -> Text { tab.texts(css(".toast")).join(" ") }
 
 // Moves the pointer to a time on the schedule, in the first lane of a position's row.

@@ -59,7 +59,7 @@ view UnseenStories() {
     story = desk.plan.stories.get(unseen.story) else continue
     <button class="finding plain" on.click={attend_to(unseen.story)}>
       <b>{story.headline}</b>
-      " {reason(unseen.why)}"
+      " {reason(unseen.why, story, desk.date)}"
     </button>
   }
 }

@@ -115,6 +115,7 @@ test "the other reasons for never being seen are each told in their own words" {
   tab.click("Edit Ten dream cruises for spring")
   tab.type("Embargo", "02:00")
   tab.type("Expiry", "04:00")
+  tab.type("Expiry date", "")
   tab.type("Unsuitable neighbors", "rovers")
   tab.click(role(:option, "Rovers reach the final on penalties"))
   tab.click("Save")

@@ -1,7 +1,10 @@
 // The report's findings, in words.
+import time { Date }
+import ../rules/calendar { dated_text }
 import ../rules/clock { length_text }
 import ../rules/plan { Plan }
 import ../rules/report { Finding }
+import ../rules/story { Story }
 import ../rules/unseen { Neglect }
 
 pub fn describe(finding: Finding, plan: Plan) -> Text {
@@ -25,10 +28,13 @@ pub fn describe(finding: Finding, plan: Plan) -> Text {
   }
 }
 
-pub table reason(neglect: Neglect) -> Str {
-  :not_scheduled     => "It's neither booked nor in reserve."
-  :outside_its_hours => "It's only booked for before its embargo or after its expiry."
-  :no_room           => "It's pushed off the page for as long as it's booked."
-  :kept_apart        => "The only room for it is next to an unsuitable neighbor."
-  :no_hole           => "It's in reserve, but never gets a hole to fill."
+pub fn reason(neglect: Neglect, story: Story, night: Date) -> Text {
+  match neglect {
+    :embargoed => "It's embargoed until {dated_text(story.start(), night)}."
+    :not_scheduled => "It's neither booked nor in reserve."
+    :outside_its_hours => "It's only booked for before its embargo or after its expiry."
+    :no_room => "It's pushed off the page for as long as it's booked."
+    :kept_apart => "The only room for it is next to an unsuitable neighbor."
+    :no_hole => "It's in reserve, but never gets a hole to fill."
+  }
 }

@@ -56,7 +56,7 @@ view ReserveRow(id: StoryId, story: Story) {
   <div class="reserve" data-topic={story.topic}>
     <div>
       <strong>{story.headline}</strong>
-      <small>"{story.topic.label} · may show {story.window().text()} · {@use}"</small>
+      <small>"{story.topic.label} · may show {story.hours_text(desk.date)} · {@use}"</small>
     </div>
     <button
       class="ghost icon"

@@ -12,10 +12,10 @@ fn open_reserve() -> BrowserTab {
 test "each reserve says how long it spends filling holes" {
   tab = open_reserve()
   expect tab.texts(css(".reserve small")) == [
-    "Culture · may show 20:00–08:00 · fills holes for 8 h 30 min",
+    "Culture · may show 20:00–Tue 9 Mar 2027 08:00 · fills holes for 8 h 30 min",
     "Weather · may show 20:00–03:00 · fills holes for 1 h 45 min",
-    "Culture · may show 20:00–08:00 · fills holes for 5 h",
-    "Science · may show 20:00–08:00 · fills holes for 1 h",
+    "Culture · may show 20:00–Tue 9 Mar 2027 08:00 · fills holes for 5 h",
+    "Science · may show 20:00–Tue 9 Mar 2027 08:00 · fills holes for 1 h",
   ]
 }
 

@@ -4,7 +4,7 @@ import icons { Icon }
 import ../desk
 import ../playhead
 import ../rules/absence { Absence, absentees }
-import ../rules/calendar { night_name }
+import ../rules/calendar { dated_text, night_name }
 import ../rules/changes { Update, running_order }
 import ../rules/clock { time_text }
 import ../rules/story { Story }
@@ -34,8 +34,8 @@ pub view LatestChange() {
 
 fn excuse(absence: Absence, story: Story) -> Text {
   match absence {
-    :embargoed => "is embargoed until {time_text(story.embargo)}"
-    :expired => "expired at {time_text(story.expiry)}"
+    :embargoed => "is embargoed until {dated_text(story.start(), desk.date)}"
+    :expired => "expired at {dated_text(story.expiry, desk.date)}"
     :no_room => "has no room"
     :kept_apart => "would be next to an unsuitable neighbor"
   }

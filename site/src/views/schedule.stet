@@ -101,16 +101,18 @@ fn press_key(bar: Bar, key: KeyEvent) {
 
 // The hours that an embargo or an expiry takes from a booking are hatched.
 view BarFace(span: Span, story: Story, is_pinned: Bool) {
-  if not span.overlaps(story.window()) {
+  shared = if story.window() is some(hours) { span.shared_with(hours) } else { none }
+
+  if shared is none {
     <span class="hatched wasted"><span>"{story.headline} (outside its hours)"</span></span>
-    return
   }
 
-  (embargoed, expired) = (story.embargo - span.from, span.to - story.expiry)
+  in_date = shared else return
+  (embargoed, expired) = (in_date.from - span.from, span.to - in_date.to)
 
   if embargoed > 0 {
     <span class="hatched embargoed" style.width="{share(embargoed, span)}%">
-      <span><Icon name={icons.lock}/>{time_text(story.embargo)}</span>
+      <span><Icon name={icons.lock}/>{time_text(in_date.from)}</span>
     </span>
   }
   <span class="in-date">
@@ -119,7 +121,7 @@ view BarFace(span: Span, story: Story, is_pinned: Bool) {
   </span>
   if expired > 0 {
     <span class="hatched expired" style.width="{share(expired, span)}%">
-      <span><Icon name={icons.hourglass}/>{time_text(story.expiry)}</span>
+      <span><Icon name={icons.hourglass}/>{time_text(in_date.to)}</span>
     </span>
   }
 }

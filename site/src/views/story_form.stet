@@ -6,6 +6,7 @@ import widgets/toasts
 import ../desk
 import ../forms
 import ../leaving { ask_before_leaving }
+import ../rules/calendar { date_text }
 import ../rules/entry { StoryDraft, delete_story }
 import ../rules/story { StoryId, Topic }
 
@@ -58,17 +59,22 @@ pub view StoryForm(existing: StoryId?, initial: StoryDraft) {
 
 pub view StoryFields(existing: StoryId?, edit draft: StoryDraft) {
   <label>"Headline" <input autofocus autocomplete="off" value={edit @draft.headline}/></label>
-  <div class="three-fields">
+  <label>
+    "Topic"
+    <select value={edit @draft.topic}>
+      for topic in Topic.all { <option value={topic.name}>{topic.label}</option> }
+    </select>
+  </label>
+  <div class="times">
     <label>
-      "Topic"
-      <select value={edit @draft.topic}>
-        for topic in Topic.all { <option value={topic.name}>{topic.label}</option> }
-      </select>
+      "Embargo" <input placeholder="None" autocomplete="off" value={edit @draft.embargo.time}/>
     </label>
-    <label>
-      "Embargo" <input placeholder="None" autocomplete="off" value={edit @draft.embargo}/>
-    </label>
-    <label>"Expiry" <input autocomplete="off" value={edit @draft.expiry}/></label>
+    <label>"Embargo date" <input type="date" value={edit @draft.embargo.date}/></label>
+    <label>"Expiry" <input autocomplete="off" value={edit @draft.expiry.time}/></label>
+    <label>"Expiry date" <input type="date" value={edit @draft.expiry.date}/></label>
+    <small class="muted">
+      "A time with no date is in the night of {date_text(@draft.night)}, from 20:00 to 08:00."
+    </small>
   </div>
   <NeighborPicker existing={existing} chosen={edit @draft.unsuitable} search={edit @draft.search}/>
   <label>

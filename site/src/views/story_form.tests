@@ -1,5 +1,7 @@
 import test_tabs { BrowserTab, css, open_tab, role, wait }
-import ./helpers { bar, headlines, ribbons, scrub_to }
+import ./helpers {
+  bar, choose, clock_at, headlines, problem, ribbons, scrub_to, story_rows, type_times,
+}
 
 with test_tabs
 
@@ -8,8 +10,6 @@ fn open_stories() -> BrowserTab {
   tab.click(role(:tab, "Stories"))
   tab
 }
-
-fn problem(tab: BrowserTab) -> Text { tab.texts(css("form .alert")).join("") }
 
 test "the table gives each story's hours, and its time on the page and in the lead" {
   tab = open_stories()
@@ -41,7 +41,8 @@ test "a story's mistakes are explained one at a time, and nothing is saved meanw
   tab.type("Headline", "Moon landing")
   tab.type("Embargo", "09:00")
   tab.click("Save")
-  expect problem(tab) == "The embargo has to be a time from 20:00 to 08:00, such as 23:30."
+  expect problem(tab)
+    == "The embargo has to be a time from 20:00 to 08:00, such as 23:30. Any other time needs a date."
   tab.type("Embargo", "01:00")
   tab.type("Expiry", "23:00")
   tab.click("Save")
@@ -203,4 +204,55 @@ test "two tabs that write one headline at the same time make only one story" {
   first.click("Save")
   expect problem(first) == "There's already a story headed “Minister resigns”."
   expect first.texts(css("tbody .headline")).count(it => it == "Minister resigns") == 1
+}
+
+test "a story that's embargoed until the morning never shows, even pinned and in reserve"
+    with Clock = clock_at("2027-01-08 18:00") {
+  tab = open_tab("/")
+  choose(tab, "Start an empty night")
+  tab.click("Book a story")
+  tab.type("Headline", "Honours")
+  type_times(tab, "09:30 2027-01-09", "22:00 2027-01-11")
+  tab.type("From", "20:00")
+  tab.type("Until", "08:00")
+  for control in [
+    "Keep in reserve, to fill holes",
+    "Pin it, so that it's never pushed",
+    "Book it",
+  ] {
+    tab.click(control)
+  }
+
+  expect tab.count(css(".ribbon")) == 0
+    and tab.texts(css(".wasted")) == ["Honours (outside its hours)"]
+  expect tab.texts(css(".waiting li")) == ["Honours is embargoed until Sat 9 Jan 2027 09:30"]
+  expect tab.texts(css(".unseen .finding"))
+    == ["Honours It's embargoed until Sat 9 Jan 2027 09:30."]
+  tab.click("Unbook")
+  expect tab.texts(css(".unseen .finding"))
+    == ["Honours It's embargoed until Sat 9 Jan 2027 09:30."]
+  expect story_rows(tab)
+    == ["Honours In reserve World Sat 9 Jan 2027 09:30 Mon 11 Jan 2027 22:00 Never –"]
+}
+
+test "a date needs a time, daytime needs a date, and an expiry has to leave time to show"
+    with Clock = clock_at("2027-01-08 18:00") {
+  tab = open_stories()
+  tab.click("New story")
+  tab.type("Headline", "Honours")
+  for (embargo, expiry, reason) in [
+    ("09:30", "22:00 2027-01-11", "Any other time needs a date."),
+    (" 2027-01-09", "22:00 2027-01-11", "The embargo needs a time to go with its date"),
+    ("", " 2027-01-11", "The expiry needs a time to go with its date"),
+    ("09:30 2027-01-09", "08:00", "The expiry has to be after Sat 9 Jan 2027 09:30,"),
+    ("", "20:00 2027-01-08", "The expiry has to be after 20:00,"),
+    ("09:00 2027-01-08", "19:00 2027-01-08", "The expiry has to be after 20:00,"),
+  ] {
+    type_times(tab, embargo, expiry)
+    tab.click("Save")
+    expect problem(tab).contains(reason)
+  }
+
+  tab.click("Cancel")
+  expect tab.is_disabled("Undo")
 }

@@ -4,27 +4,23 @@ import icons { Icon }
 import extra/data_table
 import ../desk
 import ../forms
-import ../rules/clock { Minute, length_text, time_text }
+import ../rules/calendar { Time, calendar_length, dated_text }
+import ../rules/clock { length_text }
 import ../rules/night { minutes_seen }
 import ../rules/story { StoryId, Topic }
 
-data Row {
-  id: Int,
-  headline: Text,
-  topic: Topic,
-  embargo: Minute,
-  expiry: Minute,
-  seen: Int,
-  led: Int,
-}
+data Row { id: Int, headline: Text, topic: Topic, embargo: Int, expiry: Time, seen: Int, led: Int }
 
 Row is fields.Fields
+
+// This sorts before any embargo.
+const no_embargo = -calendar_length
 
 const columns = [
   data_table.column("headline", "Story"),
   data_table.column("topic", "Topic", width: 110),
-  data_table.column("embargo", "Embargo", width: 100, numeric: true, searchable: false),
-  data_table.column("expiry", "Expiry", width: 90, numeric: true, searchable: false),
+  data_table.column("embargo", "Embargo", width: 180, numeric: true, searchable: false),
+  data_table.column("expiry", "Expiry", width: 180, numeric: true, searchable: false),
   data_table.column("seen", "On the page", width: 125, numeric: true, searchable: false),
   data_table.column("led", "As the lead", width: 120, numeric: true, searchable: false),
 ]
@@ -35,7 +31,7 @@ pub view StoryTable() {
     id: Int(id),
     headline: story.headline,
     topic: story.topic,
-    embargo: story.embargo,
+    embargo: story.embargo else no_embargo,
     expiry: story.expiry,
     seen: minutes_seen(desk.runs, id),
     led: minutes_seen(@lead_runs, id),
@@ -61,8 +57,8 @@ view Cell(row: Row, field: Str) {
   match field {
     "headline" => <Headline id={StoryId(row.id)} headline={row.headline}/>
     "topic" => <span class="topic" data-topic={row.topic}>{row.topic.label}</span>
-    "embargo" => if row.embargo == 0 { "–" } else { {time_text(row.embargo)} }
-    "expiry" => "{time_text(row.expiry)}"
+    "embargo" => if row.embargo == no_embargo { "–" } else { {dated_text(row.embargo, desk.date)} }
+    "expiry" => "{dated_text(row.expiry, desk.date)}"
     "seen" => if row.seen == 0 {
       <span class="badge danger">"Never"</span>
     } else {
