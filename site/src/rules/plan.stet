@@ -2,6 +2,7 @@
 // only through these methods, which keep its claims true.
 import json { Json }
 import ./booking { Booking, BookingId }
+import ./calendar { Time }
 import ./story { Story, StoryId }
 
 pub type Plan {
@@ -61,6 +62,38 @@ pub type Refusal = pin_in_the_way(pin: Booking) | no_such_story | no_such_bookin
 
 pub fn Plan.new() -> Plan {
   Plan { stories: Map(), bookings: Map(), reserve: [], unsuitable_pairs: [], next_id: 1 }
+}
+
+// The plan for a later night, which begins at `start`. Stories keep their ids, and so their order
+// of writing.
+pub fn Plan.carried_over(self, start: Time) -> Plan {
+  claim result.bookings.size == 0
+  claim result.stories.keys() == @stories.keys().filter(id => @outlasts(id, start))
+  claim every id: StoryId { result.stories.has(id) == @outlasts(id, start) }
+  claim every id, story in result.stories {
+    @stories.get(id) is some(was) and story == was.counted_from(start)
+  }
+
+  claim result.reserve == @reserve.filter(id => result.stories.has(id))
+  claim every one: StoryId {
+    every other: StoryId {
+      result.are_unsuitable(one, other)
+        == (@are_unsuitable(one, other) and result.stories.has(one) and result.stories.has(other))
+    }
+  }
+
+  var stories = Map<StoryId, Story>()
+  for id, story in @stories {
+    if story.expiry > start { stories[id] = story.counted_from(start) }
+  }
+
+  reserve = @reserve.filter(id => stories.has(id))
+  unsuitable_pairs = @unsuitable_pairs.filter(((one, other)) => stories.has(one) and stories.has(other))
+  Plan { stories, bookings: Map(), reserve, unsuitable_pairs, next_id: @next_id }
+}
+
+spec fn Plan.outlasts(self, id: StoryId, start: Time) -> Bool {
+  @stories.get(id) is some(story) and story.expiry > start
 }
 
 // No editor could use up half of the ids, so only a file that has been tampered with fails this.

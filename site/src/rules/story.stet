@@ -46,3 +46,8 @@ pub fn Story.window(self) -> Span? {
 pub fn Story.hours_text(self, night: Date) -> Text {
   "{dated_text(@start(), night)}–{dated_text(@expiry, night)}"
 }
+
+// The same story, with its times counted from a later night's `start`.
+pub fn Story.counted_from(self, start: Time) -> Story {
+  Story { ..self, embargo: @embargo.map(embargo => embargo - start), expiry: @expiry - start }
+}
