@@ -6,6 +6,7 @@ import ./desk
 import ./forms
 import ./views/booking_form { BookingForm }
 import ./views/help { Help }
+import ./views/next_night_form { NextNightForm }
 import ./views/panels { Panels }
 import ./views/running_order { LatestChange }
 import ./views/story_form { StoryForm }
@@ -33,6 +34,7 @@ view Page() {
     match forms.open {
       some(:story(existing, draft)) => <StoryForm existing={existing} initial={draft}/>
       some(:booking(draft)) => <BookingForm initial={draft}/>
+      some(:next_night(offered)) => <NextNightForm offered={offered}/>
       some(:help) => <Help/>
       none => {}
     }

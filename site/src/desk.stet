@@ -2,6 +2,7 @@
 // it.
 import json
 import storage
+import time { Date }
 import extra/undo
 import widgets/toasts
 import ./leaving { ask_before_leaving }
@@ -9,7 +10,7 @@ import ./rules/adjustment { Adjustment, adjust }
 import ./rules/booking { BookingId }
 import ./rules/entry { Mistake, explain }
 import ./rules/night { editions_of, runs_of }
-import ./rules/nights { Night, read_saved, read_undated }
+import ./rules/nights { Night, Nights, read_saved, read_undated }
 import ./rules/plan { Plan, Refusal }
 import ./rules/sample { sample_plan }
 import ./tonight
@@ -20,17 +21,19 @@ const storage_key = "plan"
 pub data Trial { id: BookingId, adjustment: Adjustment }
 
 pub var trial: Trial? = none
-var history = undo.History<Night>.new(max_steps: 200)
+var history = undo.History<Nights>.new(max_steps: 200)
+var opened_on = tonight.by_the_clock()
 
+// The nights share a slot, so that closing one and starting the next is saved whole or not at all.
 // Undo would erase another tab's work, so the history ends wherever that comes in.
 live saved = storage.slot(
   storage_key,
-  Night { date: tonight.date, plan: sample_plan() },
-  from_text: text => read_saved(text, tonight.date),
+  Nights(Night { date: @opened_on, plan: sample_plan() }),
+  from_text: text => read_saved(text, @opened_on),
   on.outside_change: @history.clear(),
 )
 
-pub live night = @saved.value
+pub live night = @saved.value.current
 pub live date = @night.date
 pub live saved_plan = @night.plan
 pub live is_save_unreadable = @saved.is_unreadable
@@ -55,7 +58,7 @@ task guard_unsaved_plan {
 // The slot wouldn't save it, since it sees no change.
 task keep_the_date {
   text = Storage.get(:local, storage_key) else return
-  dated = read_undated(text, tonight.date) else return
+  dated = read_undated(text, @opened_on) else return
   if not Storage.set_if_unchanged(:local, storage_key, text, json.encode(dated)) {
     warn_of("Your plan's date couldn't be saved. To keep it, save the plan to a file.")
   }
@@ -74,12 +77,14 @@ pub fn try_out(next: Trial?) {
 // Makes a change as one step of the history. If any of it is refused, none of it is made, and the
 // result says why.
 pub fn change(make: fn(edit Plan) fails Refusal | Mistake) -> Text? {
-  step(night => make(edit night.plan))
+  step(nights => make(edit nights.current.plan))
 }
 
-pub fn switch_to(next: Night) -> Text? { step(night => night = copy next) }
+pub fn switch_to(next: Night) -> Text? { step(nights => nights.current = copy next) }
 
-fn step(make: fn(edit Night) fails Refusal | Mistake) -> Text? {
+pub fn start_next_night(chosen: Date) -> Text? { step(nights => nights.start_next(chosen)) }
+
+fn step(make: fn(edit Nights) fails Refusal | Mistake) -> Text? {
   var changed = copy @saved.value
   @history.change(edit changed, it => make(edit it)) catch problem {
     return match problem {
@@ -111,7 +116,7 @@ pub fn redo_change() {
 
 // A tab that was frozen may not have heard of another's save. It then shows that plan in place of
 // saving over it, and the result says so.
-fn save(changed: Night) -> Text? {
+fn save(changed: Nights) -> Text? {
   shown = copy @saved.value
   is_saved = @saved.change(stored => {
     if stored != shown { return false }

@@ -1,12 +1,15 @@
 // Which dialog is open.
+import time { Date }
 import ./desk
 import ./playhead
 import ./rules/booking { Position }
 import ./rules/clock { Span, night_length, time_text }
 import ./rules/entry { BookingDraft, StoryDraft, draft_of }
+import ./rules/next_night { date_to_offer }
 import ./rules/story { StoryId }
+import ./tonight
 
-pub type Form = story(existing: StoryId?, draft: StoryDraft) | booking(draft: BookingDraft) | help
+pub type Form = story(existing: StoryId?, draft: StoryDraft) | booking(draft: BookingDraft) | next_night(offered: Date?) | help
 
 pub var open: Form? = none
 
@@ -29,6 +32,8 @@ pub fn book(position: Position, span: Span) {
 pub fn book_at_playhead() {
   book(0, Span { from: playhead.minute, to: min(playhead.minute + 120, night_length) })
 }
+
+pub fn start_next_night() { @open = :next_night(date_to_offer(desk.date, tonight.by_the_clock())) }
 
 pub fn show_help() { @open = :help }
 

@@ -3,8 +3,6 @@ import locale
 import time { Date }
 import ./rules/calendar { night_at }
 
-pub var date = by_the_clock()
-
 pub fn by_the_clock() -> Date {
   now = Clock.now()
   shown = now + (locale.utc_offset(now) else panic("the device doesn't know its own time zone"))

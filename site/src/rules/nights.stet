@@ -1,13 +1,45 @@
-// A night is a plan with a date, and is what a file holds.
+// A night is a plan with a date. A file holds one, and the browser keeps the current one along with
+// those that have been closed.
 import json { Json }
 import time { Date }
 import ./calendar { Time, date_of }
 import ./clock { Minute }
+import ./next_night { follows_on, next_night }
 import ./plan { Plan, read_plan }
+
+pub const nights_kept = 14
 
 // The date is that of the evening, and the plan's times are counted from its 20:00.
 pub data Night { date: Date, plan: Plan } where is_on_the_calendar(plan, date)
 pub Night is Json { is_saved = true }
+
+pub type Nights {
+  pub current: Night,
+  // The latest to be closed is first. They're frozen, so Undo's steps share them.
+  pub readonly earlier: List<Frozen<Night>>,
+}
+  claim @earlier.size <= 14
+
+pub Nights is Json { is_saved = true }
+
+pub fn Nights.new(current: Night) -> Nights { Nights { current, earlier: [] } }
+
+pub fn Nights.start_next(edit self, date: Date) {
+  claim succeeds == ((old @current).date.day_number() < date.day_number())
+  claim if fails { identical(self, old self) }
+  claim if succeeds { @current.date == date and follows_on(old @current, @current) }
+
+  // A night is closed just as it was, and stays so until 14 more have been.
+  claim if succeeds {
+    @earlier.size == min((old @earlier).size + 1, 14)
+      and identical(@earlier[0].value, old @current)
+      and every place in 1..@earlier.size { identical(@earlier[place], (old @earlier)[place - 1]) }
+  }
+
+  next = next_night(@current, date)
+  @earlier.truncate(nights_kept - 1)
+  @earlier.insert(0, Frozen.of(replace(edit @current, next)))
+}
 
 // Each embargo and expiry that has to be shown with a date has one. Only a file that has been
 // tampered with fails this.
@@ -31,12 +63,12 @@ pub fn read_night(text: Str, tonight: Date) -> Night? {
 }
 
 // The same, for what the browser has kept.
-pub fn read_saved(text: Str, tonight: Date) -> Night? {
-  json.try_decode<Night>(text) else read_undated(text, tonight)
+pub fn read_saved(text: Str, tonight: Date) -> Nights? {
+  json.try_decode<Nights>(text) else read_undated(text, tonight)
 }
 
-pub fn read_undated(text: Str, tonight: Date) -> Night? {
-  dated(try json.try_decode<Plan>(text), tonight)
+pub fn read_undated(text: Str, tonight: Date) -> Nights? {
+  Nights(try dated(try json.try_decode<Plan>(text), tonight))
 }
 
 pub proof fn a_saved_night_reads_back(night: Night, tonight: Date) {

@@ -31,6 +31,12 @@ pub fn clock_at(now: Str) -> FakeClock {
   FakeClock { ms: (time.parse("{now.replace(" ", "T")}:00Z") else panic("not a time")).ms() }
 }
 
+// Takes the date that's offered.
+pub fn start_next_night(tab: BrowserTab) {
+  choose(tab, "Start the next night")
+  tab.click("Start the night")
+}
+
 pub fn night_shown(tab: BrowserTab) -> Text { tab.texts(css(".night-name")).join("") }
 
 pub fn scrub_to(tab: BrowserTab, time: Str) { tab.type("Clock", "{at(time)}") }

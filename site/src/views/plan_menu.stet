@@ -6,6 +6,7 @@ import uploads
 import widgets/menus
 import widgets/toasts
 import ../desk
+import ../forms
 import ../rules/nights { Night, read_night }
 import ../rules/plan { Plan }
 import ../rules/sample { sample_plan }
@@ -21,6 +22,9 @@ pub view PlanMenu() {
       <Icon name={icons.folder_open}/> "Plan"
     }
     <div class="choices">
+      <button class="ghost" on.click={start_next_night()}>
+        <Icon name={icons.calendar_plus}/>"Start the next night"
+      </button>
       <button class="ghost" on.click={switch_to(tonights(Plan()), "Started an empty night.")}>
         <Icon name={icons.file}/>"Start an empty night"
       </button>
@@ -40,6 +44,11 @@ pub view PlanMenu() {
       </uploads.FileButton>
     </div>
   </menus.Popover>
+}
+
+fn start_next_night() {
+  menus.close_popover()
+  forms.start_next_night()
 }
 
 fn tonights(plan: Plan) -> Night { Night { date: tonight.by_the_clock(), plan } }

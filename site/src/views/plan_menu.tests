@@ -1,6 +1,7 @@
 import json
 import test_tabs { css, open_blank_tab, open_tab, role, wait }
 import ../rules/helpers as rule_helpers { friday, write }
+import ../rules/nights { Nights }
 import ./helpers { choose, clock_at, headlines, night_shown, notices, ribbons, upload }
 
 with test_tabs
@@ -72,11 +73,14 @@ test "a file whose embargo is misspelled is refused, and not opened with none" {
 // The sample's file, once `from` has been replaced.
 fn sample_file(from: Str, to: Str) -> Text { json.encode(sample_night()).replace(from, to) }
 
+// The same, as the browser keeps it.
+fn sample_save(from: Str, to: Str) -> Text { json.encode(Nights(sample_night())).replace(from, to) }
+
 fn sample_night() -> Night { Night { date: friday, plan: sample_plan() } }
 
 test "saving a file that's too large to open again says so" {
   tab = open_tab("/")
-  tab.store(:local, "plan", sample_file("Budget", "Budget ".repeat(30_000)))
+  tab.store(:local, "plan", sample_save("Budget", "Budget ".repeat(30_000)))
   tab.reload()
   choose(tab, "Save to a file")
   expect notices(tab).contains("too large for this page to open again")
@@ -86,7 +90,7 @@ test "a saved file opens again, unless she was warned as she saved it" {
   over = each(-1, 0, 1)
   padding = " ".repeat(200_000 + over - json.encode(sample_night()).size)
   tab = open_tab("/")
-  tab.store(:local, "plan", sample_file("Budget", "Budget{padding}"))
+  tab.store(:local, "plan", sample_save("Budget", "Budget{padding}"))
   tab.reload()
   choose(tab, "Save to a file")
   expect notices(tab).contains("too large") == (over > 0)

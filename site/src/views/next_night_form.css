@@ -1,0 +1,2 @@
+p { margin: 0 }
+.outcome { font-weight: 600 }
