@@ -34,7 +34,7 @@ view Page() {
     match forms.open {
       some(:story(existing, draft)) => <StoryForm existing={existing} initial={draft}/>
       some(:booking(draft)) => <BookingForm initial={draft}/>
-      some(:next_night(offered)) => <NextNightForm offered={offered}/>
+      some(:next_night(closing, offered)) => <NextNightForm closing={closing} offered={offered}/>
       some(:help) => <Help/>
       none => {}
     }

@@ -76,13 +76,13 @@ pub fn try_out(next: Trial?) {
 
 // Makes a change as one step of the history. If any of it is refused, none of it is made, and the
 // result says why.
-pub fn change(make: fn(edit Plan) fails Refusal | Mistake) -> Text? {
-  step(nights => make(edit nights.current.plan))
+pub fn change(meant_for: Date, make: fn(edit Plan) fails Refusal | Mistake) -> Text? {
+  step(nights => nights.change_plan(meant_for, plan => make(edit plan)))
 }
 
 pub fn switch_to(next: Night) -> Text? { step(nights => nights.current = copy next) }
 
-pub fn start_next_night(chosen: Date) -> Text? { step(nights => nights.start_next(chosen)) }
+pub fn start_next_night(closing: Date, chosen: Date) -> Text? { step(nights => nights.start_next(closing, chosen)) }
 
 fn step(make: fn(edit Nights) fails Refusal | Mistake) -> Text? {
   var changed = copy @saved.value
@@ -99,7 +99,7 @@ fn step(make: fn(edit Nights) fails Refusal | Mistake) -> Text? {
 // The same, for a change that has no form in which to say why it was refused. Returns whether it
 // was made.
 pub fn change_or_warn(make: fn(edit Plan) fails Refusal | Mistake) -> ignorable Bool {
-  problem = change(plan => make(edit plan))
+  problem = change(copy @date, plan => make(edit plan))
   warn_of(problem)
   problem is none
 }

@@ -9,7 +9,7 @@ import ./rules/next_night { date_to_offer }
 import ./rules/story { StoryId }
 import ./tonight
 
-pub type Form = story(existing: StoryId?, draft: StoryDraft) | booking(draft: BookingDraft) | next_night(offered: Date?) | help
+pub type Form = story(existing: StoryId?, draft: StoryDraft) | booking(draft: BookingDraft) | next_night(closing: Date, offered: Date?) | help
 
 pub var open: Form? = none
 
@@ -33,7 +33,7 @@ pub fn book_at_playhead() {
   book(0, Span { from: playhead.minute, to: min(playhead.minute + 120, night_length) })
 }
 
-pub fn start_next_night() { @open = :next_night(date_to_offer(desk.date, tonight.by_the_clock())) }
+pub fn start_next_night() { @open = :next_night(desk.date, date_to_offer(desk.date, tonight.by_the_clock())) }
 
 pub fn show_help() { @open = :help }
 

@@ -2,10 +2,11 @@
 // those that have been closed.
 import json { Json }
 import time { Date }
-import ./calendar { Time, date_of }
+import ./calendar { Time, date_of, date_text }
 import ./clock { Minute }
+import ./entry { Mistake }
 import ./next_night { follows_on, next_night }
-import ./plan { Plan, read_plan }
+import ./plan { Plan, Refusal, read_plan }
 
 pub const nights_kept = 14
 
@@ -19,13 +20,23 @@ pub type Nights {
   pub readonly earlier: List<Frozen<Night>>,
 }
   claim @earlier.size <= 14
+  claim every method except [start_next] { identical(@earlier, old @earlier) }
 
 pub Nights is Json { is_saved = true }
 
 pub fn Nights.new(current: Night) -> Nights { Nights { current, earlier: [] } }
 
-pub fn Nights.start_next(edit self, date: Date) {
-  claim succeeds == ((old @current).date.day_number() < date.day_number())
+// `meant_for` is the night in which the editor began the change.
+pub fn Nights.change_plan(edit self, meant_for: Date, make: fn(edit Plan) fails Refusal | Mistake) {
+  claim if meant_for != (old @current).date { fails and identical(self, old self) }
+  claim @current.date == (old @current).date
+
+  @check_date(meant_for)
+  make(edit @current.plan)
+}
+
+pub fn Nights.start_next(edit self, closing: Date, date: Date) {
+  claim succeeds == (closing == (old @current).date and closing.day_number() < date.day_number())
   claim if fails { identical(self, old self) }
   claim if succeeds { @current.date == date and follows_on(old @current, @current) }
 
@@ -36,9 +47,19 @@ pub fn Nights.start_next(edit self, date: Date) {
       and every place in 1..@earlier.size { identical(@earlier[place], (old @earlier)[place - 1]) }
   }
 
+  @check_date(closing)
   next = next_night(@current, date)
   @earlier.truncate(nights_kept - 1)
   @earlier.insert(0, Frozen.of(replace(edit @current, next)))
+}
+
+// In another night, a form's times would mean other moments.
+fn Nights.check_date(self, opened_in: Date) {
+  if opened_in != @current.date {
+    fail Mistake {
+      message: "This form is for the night of {date_text(opened_in)}, but another tab has changed that to {date_text(@current.date)}. Cancel, and open it again.",
+    }
+  }
 }
 
 // Each embargo and expiry that has to be shown with a date has one. Only a file that has been

@@ -27,7 +27,7 @@ pub view BookingForm(initial: BookingDraft) {
 
   fn save() {
     entered = copy @draft
-    @problem = desk.change(plan => entered.save(edit plan))
+    @problem = desk.change(initial.new_story.night, plan => entered.save(edit plan))
     if @problem is none {
       selection.go_to_newest()
       forms.close()

@@ -10,7 +10,7 @@ import ../rules/nights { Night }
 
 const no_date = "Choose a date for the next night."
 
-pub view NextNightForm(offered: Date?) {
+pub view NextNightForm(closing: Date, offered: Date?) {
   var date = offered
   var problem: Text? = none
 
@@ -20,7 +20,7 @@ pub view NextNightForm(offered: Date?) {
       return
     }
 
-    @problem = desk.start_next_night(chosen)
+    @problem = desk.start_next_night(closing, chosen)
     if @problem is not none { return }
     toasts.show("Started the night of {date_text(chosen)}. Undo brings back the one you had.")
     forms.close()

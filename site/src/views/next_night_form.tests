@@ -143,3 +143,56 @@ test "an embargo that lifts just as the new night starts is kept, in the browser
   upload(tab, "saturday.json", tab.downloads()[0].text())
   expect story_rows(tab)[0] == "B In reserve World 20:00 20:01 1 min 1 min"
 }
+
+test "a new story's form is refused once another tab has started the next night"
+    with Clock = clock_at("2027-12-31 18:00") {
+  first = open_tab("/")
+  choose(first, "Start an empty night")
+  first.click(role(:tab, "Stories"))
+  first.click("New story")
+  first.type("Headline", "Fireworks")
+  type_times(first, "00:30", "12:00 2028-01-03")
+  first.click("Save")
+  first.click("New story")
+  first.type("Headline", "Honours")
+  first.type("Embargo", "06:00")
+
+  start_next_night(open_tab("/"))
+  wait(1s)
+  for _ in 0..2 {
+    first.click("Save")
+    expect problem(first)
+      == "This form is for the night of Fri 31 Dec 2027, but another tab has changed that to Sat 1 Jan 2028. Cancel, and open it again."
+  }
+
+  expect (first.value("Headline"), first.value("Embargo")) == ("Honours", "06:00")
+  first.click("Cancel")
+  expect night_shown(first) == "Night of Sat 1 Jan 2028"
+  expect story_rows(first) == ["Fireworks World Sat 1 Jan 2028 00:30 Mon 3 Jan 2028 12:00 Never –"]
+}
+
+test "every form is refused once the date has changed, even in a tab that slept through that" {
+  (opener, send) = each(
+    ("Book a story", "Book it"),
+    ("Edit The last lighthouse keeper", "Save"),
+    ("Edit The last lighthouse keeper", "Delete story"),
+    ("Start the next night", "Start the night"),
+  )
+  (tab, other) = (open_tab("/"), open_tab("/", browser: "other"))
+  tab.click(role(:tab, "Stories"))
+  if send == "Start the night" {
+    choose(tab, opener)
+    tab.type("Date", "2027-01-12")
+  } else {
+    tab.click(opener)
+    if send == "Book it" { tab.type("Story", "The last lighthouse keeper") }
+  }
+
+  start_next_night(other)
+  theirs = other.stored(:local, "plan")
+  tab.store(:local, "plan", theirs, is_heard: each(true, false))
+  for _ in 0..2 {
+    tab.click(send)
+    expect problem(tab).contains("another tab") and tab.stored(:local, "plan") == theirs
+  }
+}

@@ -25,15 +25,15 @@ pub view StoryForm(existing: StoryId?, initial: StoryDraft) {
   fn save() {
     entered = copy @draft
     @problem = match existing {
-      some(id) => desk.change(plan => entered.save_over(id, initial, edit plan))
-      none => desk.change(plan => entered.save(none, edit plan))
+      some(id) => desk.change(initial.night, plan => entered.save_over(id, initial, edit plan))
+      none => desk.change(initial.night, plan => entered.save(none, edit plan))
     }
 
     if @problem is none { forms.close() }
   }
 
   fn delete(id: StoryId) {
-    @problem = desk.change(plan => delete_story(id, initial, edit plan))
+    @problem = desk.change(initial.night, plan => delete_story(id, initial, edit plan))
     if @problem is not none { return }
     toasts.show("Deleted “{initial.headline}”. Undo brings it back.")
     forms.close()
