@@ -7,6 +7,7 @@ import ./forms
 import ./views/booking_form { BookingForm }
 import ./views/help { Help }
 import ./views/next_night_form { NextNightForm }
+import ./views/night_notice { NightNotice }
 import ./views/panels { Panels }
 import ./views/running_order { LatestChange }
 import ./views/story_form { StoryForm }
@@ -26,6 +27,7 @@ view Page() {
         "Your saved plan couldn't be read, so this is the sample night."
       </p>
     }
+    <NightNotice/>
     <main>
       <div class="night"><Timeline/></div>
       <aside><Preview/><LatestChange/></aside>

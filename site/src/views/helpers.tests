@@ -16,7 +16,7 @@ pub fn open_with(plan: Plan) -> BrowserTab {
 
 pub fn choose(tab: BrowserTab, choice: Str) {
   tab.click(role(:button, "Plan"))
-  tab.click(choice)
+  tab.click(css(".plan-menu button", text: choice))
 }
 
 pub fn upload(tab: BrowserTab, name: Str, text: Str) {

@@ -178,9 +178,9 @@ test "an undated plan opens as tonight's, and keeps that date"
   expect tab.screen() == first_visit.screen()
 
   first_visit.close()
-  tab.close()
   wait(24h)
-  expect night_shown(open_tab("/")) == "Night of Fri 8 Jan 2027"
+  tab.reload()
+  expect night_shown(tab) == "Night of Fri 8 Jan 2027" and tab.is_visible("This night is over.")
 }
 
 test "a file keeps its date, but an undated one, the sample and an empty night are tonight's"
