@@ -5,6 +5,7 @@ import ./commands
 import ./desk
 import ./forms
 import ./views/booking_form { BookingForm }
+import ./views/earlier_nights { EarlierNights }
 import ./views/help { Help }
 import ./views/next_night_form { NextNightForm }
 import ./views/night_notice { NightNotice }
@@ -37,6 +38,7 @@ view Page() {
       some(:story(existing, draft)) => <StoryForm existing={existing} initial={draft}/>
       some(:booking(draft)) => <BookingForm initial={draft}/>
       some(:next_night(closing, offered)) => <NextNightForm closing={closing} offered={offered}/>
+      some(:earlier_nights) => <EarlierNights/>
       some(:help) => <Help/>
       none => {}
     }

@@ -1,5 +1,5 @@
 // The plan that's being worked on, which is saved in the browser, and the night that follows from
-// it.
+// it. While an earlier night is being looked at, that stands in for it, and nothing can be changed.
 import json
 import storage
 import time { Date }
@@ -17,12 +17,17 @@ import ./tonight
 
 const storage_key = "plan"
 
+pub const closed_warning = "This night is closed, so it can't be changed."
+
 // What would be done to a booking if the bar that's being dragged were dropped now.
 pub data Trial { id: BookingId, adjustment: Adjustment }
 
 pub var trial: Trial? = none
 var history = undo.History<Nights>.new(max_steps: 200)
 var opened_on = tonight.by_the_clock()
+
+// This is the night itself, since another tab could move it in the list.
+var looked_up: Frozen<Night>? = none
 
 // The nights share a slot, so that closing one and starting the next is saved whole or not at all.
 // Undo would erase another tab's work, so the history ends wherever that comes in.
@@ -33,7 +38,9 @@ live saved = storage.slot(
   on.outside_change: @history.clear(),
 )
 
-pub live night = @saved.value.current
+pub live earlier_nights = @saved.value.earlier
+pub live is_closed = @looked_up is not none
+pub live night = if @looked_up is some(closed) { closed.value } else { @saved.value.current }
 pub live date = @night.date
 pub live saved_plan = @night.plan
 pub live is_save_unreadable = @saved.is_unreadable
@@ -45,8 +52,8 @@ pub live plan = @tried_plan else @saved_plan
 pub live editions = editions_of(@plan)
 pub live runs = runs_of(@editions)
 
-pub live can_undo = @history.can_undo()
-pub live can_redo = @history.can_redo()
+pub live can_undo = not @is_closed and @history.can_undo()
+pub live can_redo = not @is_closed and @history.can_redo()
 
 task guard_unsaved_plan {
   run while @saved.has_failed
@@ -70,6 +77,9 @@ fn with_trial(before: Plan, tried: Trial) -> Plan? {
   changed
 }
 
+// With none, this goes back to the current night.
+pub fn look_up(earlier: Frozen<Night>?) { @looked_up = earlier }
+
 pub fn try_out(next: Trial?) {
   if next != @trial { @trial = next }
 }
@@ -82,9 +92,12 @@ pub fn change(meant_for: Date, make: fn(edit Plan) fails Refusal | Mistake) -> T
 
 pub fn switch_to(next: Night) -> Text? { step(nights => nights.current = copy next) }
 
-pub fn start_next_night(closing: Date, chosen: Date) -> Text? { step(nights => nights.start_next(closing, chosen)) }
+pub fn start_next_night(closing: Date, chosen: Date) -> Text? {
+  step(nights => nights.start_next(closing, chosen))
+}
 
 fn step(make: fn(edit Nights) fails Refusal | Mistake) -> Text? {
+  if @is_closed { return closed_warning }
   var changed = copy @saved.value
   @history.change(edit changed, it => make(edit it)) catch problem {
     return match problem {
@@ -106,12 +119,12 @@ pub fn change_or_warn(make: fn(edit Plan) fails Refusal | Mistake) -> ignorable 
 
 pub fn undo_change() {
   var changed = copy @saved.value
-  if @history.undo(edit changed) { warn_of(save(changed)) }
+  if @can_undo and @history.undo(edit changed) { warn_of(save(changed)) }
 }
 
 pub fn redo_change() {
   var changed = copy @saved.value
-  if @history.redo(edit changed) { warn_of(save(changed)) }
+  if @can_redo and @history.redo(edit changed) { warn_of(save(changed)) }
 }
 
 // A tab that was frozen may not have heard of another's save. It then shows that plan in place of
@@ -128,6 +141,6 @@ fn save(changed: Nights) -> Text? {
   "That wasn't done, since another tab had changed the plan. Look it over, and try again."
 }
 
-fn warn_of(problem: Text?) {
+pub fn warn_of(problem: Text?) {
   if problem is some(message) { toasts.show(message, kind: :warning) }
 }

@@ -10,6 +10,13 @@ var picked: BookingId? = none
 pub live id = if @picked is some(it) and desk.plan.bookings.has(it) { some(it) } else { none }
 pub live booking: Booking? = if @id is some(it) { desk.plan.bookings.get(it) } else { none }
 
+// In another night, the same id is another booking.
+task forget_in_another_night {
+  restart on desk.date, desk.is_closed
+
+  select(none)
+}
+
 pub fn select(chosen: BookingId?) { @picked = chosen }
 
 // Selects a bar and gives it the focus, so that the keys act on it.

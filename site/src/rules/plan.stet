@@ -88,7 +88,8 @@ pub fn Plan.carried_over(self, start: Time) -> Plan {
   }
 
   reserve = @reserve.filter(id => stories.has(id))
-  unsuitable_pairs = @unsuitable_pairs.filter(((one, other)) => stories.has(one) and stories.has(other))
+  unsuitable_pairs =
+    @unsuitable_pairs.filter(((one, other)) => stories.has(one) and stories.has(other))
   Plan { stories, bookings: Map(), reserve, unsuitable_pairs, next_id: @next_id }
 }
 

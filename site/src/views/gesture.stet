@@ -36,6 +36,7 @@ pub var sketch: Sketch? = none
 
 pub fn press(hold: Hold, pointer: PointerEvent) {
   pointer.stop_propagation()
+  if desk.is_closed { return }
 
   // A field sends what was typed when it loses the focus, which a resting finger doesn't take.
   if document.active_element?.as<HTMLInputElement>() is some(field) { field.blur() }

@@ -12,6 +12,8 @@ pub view Inspector() {
   <div class="inspector" tabindex="-1">
     if selection.id is some(id) and selection.booking is some(booking) {
       <BookingFields key={Int(id)} booking={booking}/>
+    } else if desk.is_closed {
+      <p class="muted">"Select a bar to see its exact times."</p>
     } else {
       <p class="muted">"Select a bar to set its exact times, pin it or remove it."</p>
     }
@@ -34,6 +36,7 @@ view BookingFields(booking: Booking) {
   <strong data-topic={story.topic}>{story.headline}</strong>
   <select
     aria-label="Booked position"
+    disabled={desk.is_closed}
     value={booking.position}
     on.change={selection.adjust(:move(value))}
   >
@@ -45,6 +48,7 @@ view BookingFields(booking: Booking) {
     <input
       class="time-field"
       aria-label="Booked from"
+      disabled={desk.is_closed}
       value={from}
       on.change={retime(value, until)}
     />
@@ -52,15 +56,22 @@ view BookingFields(booking: Booking) {
     <input
       class="time-field"
       aria-label="Booked until"
+      disabled={desk.is_closed}
       value={until}
       on.change={retime(from, value)}
     />
   </span>
-  <button aria-pressed={booking.is_pinned} on.click={selection.toggle_pin()}>
+  <button
+    aria-pressed={booking.is_pinned}
+    disabled={desk.is_closed}
+    on.click={selection.toggle_pin()}
+  >
     <Icon name={icons.pin}/>"Pin"
   </button>
-  <button class="ghost" on.click={forms.edit_story(booking.story)}>
+  <button class="ghost" disabled={desk.is_closed} on.click={forms.edit_story(booking.story)}>
     <Icon name={icons.pencil}/>"Edit story"
   </button>
-  <button class="ghost" on.click={selection.unbook()}><Icon name={icons.x}/>"Unbook"</button>
+  <button class="ghost" disabled={desk.is_closed} on.click={selection.unbook()}>
+    <Icon name={icons.x}/>"Unbook"
+  </button>
 }

@@ -1,4 +1,4 @@
-// Ways to swap the whole plan for another. Each is one step, which Undo takes back.
+// Ways to go to another night. Each that replaces the current one is a step that Undo takes back.
 import browser
 import icons { Icon }
 import json
@@ -22,13 +22,24 @@ pub view PlanMenu() {
       <Icon name={icons.folder_open}/> "Plan"
     }
     <div class="choices">
-      <button class="ghost" on.click={start_next_night()}>
+      <button class="ghost" disabled={desk.is_closed} on.click={start_next_night()}>
         <Icon name={icons.calendar_plus}/>"Start the next night"
       </button>
-      <button class="ghost" on.click={switch_to(tonights(Plan()), "Started an empty night.")}>
+      <button class="ghost" on.click={show_earlier_nights()}>
+        <Icon name={icons.archive}/>"Earlier nights"
+      </button>
+      <button
+        class="ghost"
+        disabled={desk.is_closed}
+        on.click={switch_to(tonights(Plan()), "Started an empty night.")}
+      >
         <Icon name={icons.file}/>"Start an empty night"
       </button>
-      <button class="ghost" on.click={switch_to(tonights(sample_plan()), "Loaded the sample.")}>
+      <button
+        class="ghost"
+        disabled={desk.is_closed}
+        on.click={switch_to(tonights(sample_plan()), "Loaded the sample.")}
+      >
         <Icon name={icons.newspaper}/>"Load the sample night"
       </button>
       <button class="ghost" on.click={save_file()}>
@@ -36,6 +47,7 @@ pub view PlanMenu() {
       </button>
       <uploads.FileButton
         class="ghost"
+        disabled={desk.is_closed}
         accept=".json"
         multiple={false}
         on.files={for file in value { open_file(file) }}
@@ -49,6 +61,11 @@ pub view PlanMenu() {
 fn start_next_night() {
   menus.close_popover()
   forms.start_next_night()
+}
+
+fn show_earlier_nights() {
+  menus.close_popover()
+  forms.show_earlier_nights()
 }
 
 fn tonights(plan: Plan) -> Night { Night { date: tonight.by_the_clock(), plan } }

@@ -15,12 +15,19 @@ pub view ReserveList() {
 
   <div class="panel-top">
     <p>
-      "Each hole, from the top of the page down, takes the first of these that's allowed there. Drag them into order."
+      "Each hole, from the top of the page down, takes the first of these that's allowed there."
+      if not desk.is_closed { " Drag them into order." }
     </p>
-    <AddMenu/>
+    if not desk.is_closed { <AddMenu/> }
   </div>
   if @reserves.is_empty() {
     <p class="empty">"There's nothing in reserve, so holes stay empty."</p>
+  } else if desk.is_closed {
+    <ul class="list" aria-label="Reserve list">
+      for reserve in @reserves key Int(reserve.id) {
+        <li><ReserveRow id={reserve.id} story={reserve.story}/></li>
+      }
+    </ul>
   } else {
     <Sortable
       items={@reserves}
@@ -62,6 +69,7 @@ view ReserveRow(id: StoryId, story: Story) {
       class="ghost icon"
       aria-label="Take {story.headline} out of reserve"
       data-tip="Take out of reserve"
+      disabled={desk.is_closed}
       on.click={set_reserved(id, false)}
     >
       <Icon name={icons.x}/>

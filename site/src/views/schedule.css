@@ -35,6 +35,9 @@
 .grip::before { content: ""; position: absolute; inset: 6px 3px; border-radius: 2px; background: var(--topic); opacity: 0.55 }
 .grip:hover::before { inset: 3px 2px; opacity: 1 }
 
+.closed, .closed .bar { cursor: default }
+.closed .grip { display: none }
+
 @media (pointer: coarse) {
   .grip { width: min(20px, 30%) }
   .grip::before { inset-inline: 40% }

@@ -16,11 +16,14 @@ import ./gesture
 pub view Schedule() {
   <div class="chart-heading">
     <h2>"What you've booked"</h2>
-    <p>"Drag a bar to move it, or its ends to stretch it. Drag across a gap to book a story."</p>
+    if not desk.is_closed {
+      <p>"Drag a bar to move it, or its ends to stretch it. Drag across a gap to book a story."</p>
+    }
   </div>
   <div
     id="schedule"
     class="schedule hour-lines"
+    class.closed={desk.is_closed}
     style.height="{gesture.board.height}px"
     on.pointerdown={gesture.press(:blank, event)}
     on.touchmove={if gesture.is_dragging { event.prevent_default() }}
@@ -31,7 +34,7 @@ pub view Schedule() {
       </div>
     }
     for bar in gesture.board.bars { <BookingBar bar={bar}/> }
-    if gesture.board.bars.is_empty() {
+    if gesture.board.bars.is_empty() and not desk.is_closed {
       <p class="invitation">"Drag across a row to book your first story."</p>
     }
     if gesture.sketch is some(sketch) {

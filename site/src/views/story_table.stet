@@ -41,7 +41,9 @@ pub view StoryTable() {
 
   <div class="panel-top">
     <data_table.Search table={@table} label="Search the stories"/>
-    <button on.click={forms.write_story()}><Icon name={icons.plus}/>"New story"</button>
+    <button disabled={desk.is_closed} on.click={forms.write_story()}>
+      <Icon name={icons.plus}/>"New story"
+    </button>
   </div>
   <data_table.Table
     table={@table}
@@ -69,9 +71,13 @@ view Cell(row: Row, field: Str) {
 }
 
 view Headline(id: StoryId, headline: Str) {
-  <button class="plain headline" aria-label="Edit {headline}" on.click={forms.edit_story(id)}>
-    {headline}
-  </button>
+  if desk.is_closed {
+    <span class="headline">{headline}</span>
+  } else {
+    <button class="plain headline" aria-label="Edit {headline}" on.click={forms.edit_story(id)}>
+      {headline}
+    </button>
+  }
   if desk.plan.reserve.has(id) { <small>"In reserve"</small> }
   for other in desk.plan.unsuitable_neighbors(id) key Int(other) {
     <small>"Kept apart from “{desk.plan.story(other).headline}”"</small>

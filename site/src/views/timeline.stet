@@ -35,7 +35,10 @@ view Transport() {
   <div class="transport">
     <div class="when">
       <p class="clock">{time_text(playhead.minute)}</p>
-      <p class="night-name">{night_name(desk.date)}</p>
+      <p class="night-name">
+        {night_name(desk.date)}
+        if desk.is_closed { " " <span class="badge primary">"Closed"</span> }
+      </p>
     </div>
     <button
       class="ghost icon"

@@ -33,7 +33,7 @@ pub view Toolbar() {
       <Icon name={icons.circle_question_mark}/>
     </button>
     <PlanMenu/>
-    <button class="primary" on.click={forms.book_at_playhead()}>
+    <button class="primary" disabled={desk.is_closed} on.click={forms.book_at_playhead()}>
       <Icon name={icons.plus}/>"Book a story"
     </button>
   </div>
