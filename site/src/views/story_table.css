@@ -2,3 +2,4 @@
 button.headline:hover { text-decoration: underline }
 small { display: block; color: var(--muted-foreground); white-space: normal }
 .topic { padding: 2px 8px; border-radius: 99px; background: var(--topic-fill); color: var(--topic-ink); font-size: 0.8rem }
+.when { white-space: normal }

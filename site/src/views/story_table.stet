@@ -19,8 +19,8 @@ const no_embargo = -calendar_length
 const columns = [
   data_table.column("headline", "Story"),
   data_table.column("topic", "Topic", width: 110),
-  data_table.column("embargo", "Embargo", width: 180, numeric: true, searchable: false),
-  data_table.column("expiry", "Expiry", width: 180, numeric: true, searchable: false),
+  data_table.column("embargo", "Embargo", width: 110, numeric: true, searchable: false),
+  data_table.column("expiry", "Expiry", width: 110, numeric: true, searchable: false),
   data_table.column("seen", "On the page", width: 125, numeric: true, searchable: false),
   data_table.column("led", "As the lead", width: 120, numeric: true, searchable: false),
 ]
@@ -59,8 +59,8 @@ view Cell(row: Row, field: Str) {
   match field {
     "headline" => <Headline id={StoryId(row.id)} headline={row.headline}/>
     "topic" => <span class="topic" data-topic={row.topic}>{row.topic.label}</span>
-    "embargo" => if row.embargo == no_embargo { "–" } else { {dated_text(row.embargo, desk.date)} }
-    "expiry" => "{dated_text(row.expiry, desk.date)}"
+    "embargo" => if row.embargo == no_embargo { "–" } else { <When time={row.embargo}/> }
+    "expiry" => <When time={row.expiry}/>
     "seen" => if row.seen == 0 {
       <span class="badge danger">"Never"</span>
     } else {
@@ -68,6 +68,10 @@ view Cell(row: Row, field: Str) {
     }
     else => if row.led == 0 { "–" } else { {length_text(row.led)} }
   }
+}
+
+view When(time: Time) {
+  <span class="when">{dated_text(time, desk.date)}</span>
 }
 
 view Headline(id: StoryId, headline: Str) {

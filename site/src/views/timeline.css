@@ -4,7 +4,6 @@ header { display: flex; flex-wrap: wrap; gap: 2px 16px; align-items: center; jus
 
 .transport { display: flex; gap: 4px; align-items: center }
 .clock { width: 3em; margin: 0; font-size: 2rem; font-weight: 700; line-height: 1; font-variant-numeric: tabular-nums }
-.when { margin-inline-end: 8px }
 .night-name { margin: 0; font-size: 0.85rem; font-weight: 600; line-height: 1.3 }
 .play { min-width: 10.2em }
 

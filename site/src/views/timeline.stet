@@ -33,7 +33,7 @@ view Transport() {
   live play_label = if playhead.is_playing { "Pause" } else { "Play the night" }
 
   <div class="transport">
-    <div class="when">
+    <div>
       <p class="clock">{time_text(playhead.minute)}</p>
       <p class="night-name">
         {night_name(desk.date)}
