@@ -2,7 +2,7 @@
 // the reserve list fills what's left. If that leaves only holes between unsuitable neighbors, one
 // of them is barred from its position, and the page is made again.
 import ./booking { Booking, Position, position_count }
-import ./clock { Minute, Span }
+import ./clock { Minute }
 import ./plan { Plan }
 import ./promises {
   bars_only_what_it_must, follows_the_steps, goes_before, has_had_its_turn, has_no_clash_above,
@@ -49,24 +49,25 @@ pub fn last_cue(plan: Plan, minute: Minute) -> Minute {
   claim are_alike(result, minute, plan)
 
   var cue: Minute = 0
-  for _, story in plan.stories { cue = max(cue, last_edge(story.window(), minute)) }
+  for _, story in plan.stories {
+    cue = max(cue, last_edge(story.start(), story.expiry, minute))
+  }
 
   for _, booking in plan.bookings {
     invariant cue <= minute
-      and every _, story in plan.stories { last_edge(story.window(), minute) <= cue }
+      and every _, story in plan.stories { last_edge(story.start(), story.expiry, minute) <= cue }
     invariant every id, done in plan.bookings {
-      _rest.has(id) or last_edge(done.span, minute) <= cue
+      _rest.has(id) or last_edge(done.span.from, done.span.to, minute) <= cue
     }
 
-    cue = max(cue, last_edge(booking.span, minute))
+    cue = max(cue, last_edge(booking.span.from, booking.span.to, minute))
   }
 
   cue
 }
 
-fn last_edge(hours: Span?, minute: Minute) -> Minute {
-  span = hours else return 0
-  if span.to <= minute { span.to } else if span.from <= minute { span.from } else { 0 }
+fn last_edge(from: Int, to: Int, minute: Minute) -> Minute {
+  if 0 < to <= minute { to } else if 0 < from <= minute { from } else { 0 }
 }
 
 // Makes the page again with one more bar, until no unsuitable neighbors are left to part.
