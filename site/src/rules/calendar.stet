@@ -24,7 +24,16 @@ pub fn date_text(date: Date) -> Text {
   "{weekday_names[date.weekday() - 1]} {date.day} {month} {date.year.zero_pad(4)}"
 }
 
+// A time of any night, in minutes from the start of 1970. It's worded without the helpers below, so
+// that a slip in one of them can't hide here.
+pub spec fn on_the_clock(when: Int, night: Date) -> Int {
+  (night.day_number() * 24 + 20) * 60 + when
+}
+
 pub fn time_at(date: Date, of_day: MinuteOfDay, night: Date) -> Time {
+  claim on_the_clock(result, night) == date.day_number() * 24 * 60 + of_day
+  claim date_of(result, night) == date and minute_of_day(result) == of_day
+
   time.days_between(night, date) * day_length + of_day - first_hour * 60
 }
 

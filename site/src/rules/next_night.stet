@@ -1,7 +1,7 @@
 // Starting the next night, and what carries over to it.
 import time { Date }
 import ./booking { Position }
-import ./calendar { date_text, time_at }
+import ./calendar { date_text, on_the_clock, time_at }
 import ./clock { Minute, first_hour }
 import ./entry { Mistake }
 import ./front_page { lay_out }
@@ -25,17 +25,11 @@ pub fn next_night(night: Night, date: Date) -> Night {
   Night { date, plan: night.plan.carried_over(start) }
 }
 
-// A time of a night as a count of minutes that's the same for every night. It's worded without the
-// calendar's helpers, so that a slip in one of them can't hide here.
-spec fn on_the_clock(when: Int, night: Night) -> Int {
-  (night.date.day_number() * 24 + 20) * 60 + when
-}
-
 // Just the stories that expire after the new night's start are carried, and nothing else is.
 pub spec fn follows_on(before: Night, after: Night) -> Bool {
   after.plan.bookings.size == 0
     and (every id, was in before.plan.stories {
-      after.plan.stories.has(id) == (on_the_clock(was.expiry, before) > on_the_clock(0, after))
+      after.plan.stories.has(id) == (on_the_clock(was.expiry, before.date) > on_the_clock(0, after.date))
     })
     and (every id, story in after.plan.stories {
       before.plan.stories.get(id) is some(was) and is_the_same(was, before, story, after)
@@ -54,10 +48,10 @@ pub spec fn follows_on(before: Night, after: Night) -> Bool {
 spec fn is_the_same(was: Story, before: Night, story: Story, after: Night) -> Bool {
   story.headline == was.headline
     and story.topic == was.topic
-    and on_the_clock(story.expiry, after) == on_the_clock(was.expiry, before)
+    and on_the_clock(story.expiry, after.date) == on_the_clock(was.expiry, before.date)
     and match (was.embargo, story.embargo) {
       (none, none) => true
-      (some(first), some(second)) => on_the_clock(first, before) == on_the_clock(second, after)
+      (some(first), some(second)) => on_the_clock(first, before.date) == on_the_clock(second, after.date)
       else => false
     }
 }
@@ -67,12 +61,12 @@ spec fn is_the_same(was: Story, before: Night, story: Story, after: Night) -> Bo
 pub proof fn a_carried_story_keeps_its_hours(before: Night, after: Night, minute: Minute) {
   require follows_on(before, after)
 
-  spec now = on_the_clock(minute, after)
+  spec now = on_the_clock(minute, after.date)
   claim every position: Position {
     if lay_out(after.plan, minute).slots[position] is some(slot) {
       before.plan.stories.get(slot.story) is some(was)
-        and now < on_the_clock(was.expiry, before)
-        and not (was.embargo is some(embargo) and now < on_the_clock(embargo, before))
+        and now < on_the_clock(was.expiry, before.date)
+        and not (was.embargo is some(embargo) and now < on_the_clock(embargo, before.date))
     }
   }
 }

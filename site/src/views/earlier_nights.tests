@@ -147,3 +147,14 @@ test "the night that's being looked at stays put when another tab closes one mor
   tab.click("Back to the current night")
   expect night_shown(tab) == "Night of Sun 10 Jan 2027"
 }
+
+test "with no room to save, closing a night is lost whole, and she's asked before leaving" {
+  tab = open_tab("/")
+  tab.press_in(bar("Council"), "up")
+  friday = tab.stored(:local, "plan")
+  tab.set_storage_full(true)
+  start_next_night(tab)
+  expect tab.stored(:local, "plan") == friday
+  tab.reload()
+  expect tab.browser_messages() == ["Leave site?"]
+}

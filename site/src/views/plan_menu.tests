@@ -197,3 +197,12 @@ test "a file keeps its date, but an undated one, the sample and an empty night a
 
   expect night_shown(tab) == "Night of Sat 9 Jan 2027"
 }
+
+test "an undated plan opens even if its date can't be saved, and she's told" {
+  tab = open_blank_tab()
+  tab.store(:local, "plan", undated_sample.replace("Budget", "Bill"))
+  tab.set_storage_full(true)
+  tab.visit("/")
+  expect headlines(tab)[1] == "Bill passes by a single vote"
+  expect notices(tab).contains("Your plan's date couldn't be saved.")
+}

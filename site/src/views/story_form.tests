@@ -256,3 +256,13 @@ test "a date needs a time, daytime needs a date, and an expiry has to leave time
   tab.click("Cancel")
   expect tab.is_disabled("Undo")
 }
+
+test "a half-typed date isn't taken for none" {
+  tab = open_stories()
+  tab.click("New story")
+  tab.type("Headline", "Honours")
+  tab.type("Embargo", "06:00")
+  for _ in 0..2 { tab.press_in("Embargo date", "1") }
+  tab.click("Save")
+  expect tab.count(css("dialog")) == 1 and not tab.has_text(css("main"), "Honours")
+}

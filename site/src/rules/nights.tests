@@ -1,0 +1,40 @@
+import ./helpers { day, friday }
+import ./sample { sample_plan }
+
+fn undated(embargo: Int, expiry: Int) -> Text {
+  json.fill(
+    `{"stories":[[1,{"headline":"A","topic":"world","embargo":?,"expiry":?}]],"bookings":[],"reserve":[1],"unsuitable_pairs":[],"next_id":2}`,
+    embargo,
+    expiry,
+  )
+}
+
+test "an undated story keeps its hours, and an embargo of 0 becomes none" {
+  embargo = each(0, 1, 719)
+  text = undated(embargo, 720)
+  night = read_night(text, friday) else panic("it should open")
+  story = night.plan.stories.values()[0]
+  expect night.date == friday and story.expiry == 720
+  expect story.embargo == if embargo == 0 { none } else { some(embargo) }
+  expect read_saved(text, friday) == Nights(night)
+}
+
+test "what the browser keeps reads back the same on any day" {
+  var nights = Nights(Night { date: friday, plan: sample_plan() })
+  nights.start_next(friday, day("2027-01-10"))
+  expect read_saved(json.encode(nights), day("2030-06-01")) == nights
+}
+
+test "a file is refused if its date is no date, or a story's time has none or has passed" {
+  file = json.encode(Night { date: friday, plan: sample_plan() })
+  expect read_night(file, friday) is not none
+  (from, to) = each(
+    ("2027-01-08", "2027-02-30"),
+    ("2027-01-08", "9999-12-30"),
+    (`"date"`, `"Date"`),
+    (`"embargo":600`, `"embargo":-5000000000`),
+    (`"expiry":360`, `"expiry":9223372036854775807`),
+    (`"expiry":360`, `"expiry":0`),
+  )
+  expect read_night(file.replace(from, to), friday) is none
+}
