@@ -29,7 +29,8 @@ pub fn next_night(night: Night, date: Date) -> Night {
 pub spec fn follows_on(before: Night, after: Night) -> Bool {
   after.plan.bookings.size == 0
     and (every id, was in before.plan.stories {
-      after.plan.stories.has(id) == (on_the_clock(was.expiry, before.date) > on_the_clock(0, after.date))
+      after.plan.stories.has(id)
+        == (on_the_clock(was.expiry, before.date) > on_the_clock(0, after.date))
     })
     and (every id, story in after.plan.stories {
       before.plan.stories.get(id) is some(was) and is_the_same(was, before, story, after)
@@ -51,7 +52,8 @@ spec fn is_the_same(was: Story, before: Night, story: Story, after: Night) -> Bo
     and on_the_clock(story.expiry, after.date) == on_the_clock(was.expiry, before.date)
     and match (was.embargo, story.embargo) {
       (none, none) => true
-      (some(first), some(second)) => on_the_clock(first, before.date) == on_the_clock(second, after.date)
+      (some(first), some(second)) =>
+        on_the_clock(first, before.date) == on_the_clock(second, after.date)
       else => false
     }
 }
