@@ -155,6 +155,21 @@ pub fn crash_night(keeper_expiry: Str = "08:00") -> CrashNight {
   CrashNight { plan, crash, flights, budget, keeper }
 }
 
+// Storm leads until it expires at 02:00. Ferry is 2nd, Rovers is 4th, and two more are in reserve.
+pub fn storm_night() -> Plan {
+  var plan = Plan()
+  (storm, ferry) = (write(edit plan, "Storm", expiry: "02:00"), write(edit plan, "Ferry"))
+  rovers = write(edit plan, "Rovers")
+  (quiz, recipe) = (write(edit plan, "Quiz"), write(edit plan, "Recipe"))
+  for (story, position) in [(storm, 0), (ferry, 1), (rovers, 3)] { book(edit plan, story, position) }
+  for story in [quiz, recipe] { plan.set_reserved(story, true) }
+  plan
+}
+
+// What the program from before moving up kept in the browser, with `storm_night` as both Thursday's
+// closed night and Friday's current one.
+pub const saved_before_moving_up: Str = embed "before_moving_up.json"
+
 // A plain model of the three steps. Each story in turn tries a position, and stays if the whole
 // page is still allowed. Returns the page, and the tries that worked, in order.
 pub fn modeled_steps(

@@ -75,17 +75,31 @@ fn can_be_shown(when: Time, night: Date) -> Bool {
 }
 
 fn dated(plan: Plan, date: Date) -> Night? {
-  if is_on_the_calendar(plan, date) { Night { date, plan } } else { none }
+  if is_on_the_calendar(plan, date) { Night { date, plan: plan.with_moving_up() } } else { none }
 }
+
+// Stories move up in the current night, whenever it was saved.
+fn as_current(take night: Night) -> Night { Night { ..night, plan: night.plan.with_moving_up() } }
 
 // Reads a file. One from before nights had dates holds just a plan, which becomes tonight's.
 pub fn read_night(text: Str, tonight: Date) -> Night? {
-  json.decode_strict<Night>(text) catch _ { dated(try read_plan(text), tonight) }
+  claim if result is some(night) { night.plan.has_moving_up }
+
+  as_current(json.decode_strict<Night>(text) catch _ { return dated(try read_plan(text), tonight) })
 }
 
 // The same, for what the browser has kept.
 pub fn read_saved(text: Str, tonight: Date) -> Nights? {
-  json.try_decode<Nights>(text) else read_undated(text, tonight)
+  claim if result is some(nights) { nights.current.plan.has_moving_up }
+
+  // Each closed night keeps the rules that it was closed under.
+  claim if json.try_decode<Nights>(text) is some(saved) {
+    result is some(nights) and nights.earlier == saved.earlier
+  }
+
+  var nights = json.try_decode<Nights>(text) else return read_undated(text, tonight)
+  nights.current = as_current(nights.current)
+  nights
 }
 
 pub fn read_undated(text: Str, tonight: Date) -> Nights? {
@@ -93,5 +107,6 @@ pub fn read_undated(text: Str, tonight: Date) -> Nights? {
 }
 
 pub proof fn a_saved_night_reads_back(night: Night, tonight: Date) {
-  claim read_night(json.encode(night), tonight) == night
+  claim read_night(json.encode(night), tonight)
+    == if night.plan.has_moving_up { night } else { as_current(night) }
 }

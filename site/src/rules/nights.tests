@@ -1,4 +1,4 @@
-import ./helpers { day, friday }
+import ./helpers { day, friday, saved_before_moving_up, storm_night }
 import ./sample { sample_plan }
 
 fn undated(embargo: Int, expiry: Int) -> Text {
@@ -37,4 +37,23 @@ test "a file is refused if its date is no date, or a story's time has none or ha
     (`"expiry":360`, `"expiry":0`),
   )
   expect read_night(file.replace(from, to), friday) is none
+}
+
+test "of the nights that were saved before moving up, only the current one gets it" {
+  var nights = read_saved(saved_before_moving_up, friday) else panic("it should open")
+  expect nights.current.plan == storm_night() and not nights.earlier[0].plan.has_moving_up
+
+  nights.start_next(friday, day("2027-01-09"))
+  expect nights.current.plan.has_moving_up
+  expect nights.earlier.map(night => night.plan.has_moving_up) == [true, false]
+  expect read_saved(json.encode(nights), friday) == nights
+}
+
+test "a file from before moving up gets it, as it becomes the current night" {
+  nights = read_saved(saved_before_moving_up, friday) else panic("it should open")
+  file = json.encode(nights.earlier[0].value)
+  expect file.contains(`"has_moving_up":false,`)
+  opened =
+    read_night(file.replace(`"has_moving_up":false,`, each("", `"has_moving_up":false,`)), friday)
+  expect opened == Night { date: day("2027-01-07"), plan: storm_night() }
 }

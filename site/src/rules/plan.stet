@@ -11,6 +11,9 @@ pub type Plan {
   // The stories that fill holes, with the first choice first.
   pub readonly reserve: List<StoryId>,
   pub readonly unsuitable_pairs: List<(StoryId, StoryId)>,
+  // Whether a story moves up into an empty lead. It's false only in a night that was closed before
+  // that was the rule, whose page mustn't change.
+  pub readonly has_moving_up: Bool = false,
   next_id: Int,
 }
   // No pin stands in another's way, so every one of them can be honored.
@@ -43,8 +46,9 @@ pub type Plan {
   claim every method except [set_unsuitable_neighbors, remove_story] {
     @unsuitable_pairs == old @unsuitable_pairs
   }
+  claim every method { @has_moving_up == old @has_moving_up }
 
-// No field has a default, or any JSON object at all would read as an empty plan.
+// No other field has a default, or any JSON object at all would read as an empty plan.
 pub Plan is Json { is_saved = true }
 
 // Reads a file, which may have been edited by hand. A name that a plan doesn't have is refused,
@@ -61,13 +65,23 @@ pub proof fn a_saved_plan_reads_back(plan: Plan) {
 pub type Refusal = pin_in_the_way(pin: Booking) | no_such_story | no_such_booking
 
 pub fn Plan.new() -> Plan {
-  Plan { stories: Map(), bookings: Map(), reserve: [], unsuitable_pairs: [], next_id: 1 }
+  Plan {
+    stories: Map(),
+    bookings: Map(),
+    reserve: [],
+    unsuitable_pairs: [],
+    has_moving_up: true,
+    next_id: 1,
+  }
 }
+
+// The same plan, to be worked on under today's rules, whichever it was saved under.
+pub fn Plan.with_moving_up(take self) -> Plan { Plan { ..self, has_moving_up: true } }
 
 // The plan for a later night, which begins at `start`. Stories keep their ids, and so their order
 // of writing.
 pub fn Plan.carried_over(self, start: Time) -> Plan {
-  claim result.bookings.size == 0
+  claim result.bookings.size == 0 and result.has_moving_up
   claim result.stories.keys() == @stories.keys().filter(id => @outlasts(id, start))
   claim every id: StoryId { result.stories.has(id) == @outlasts(id, start) }
   claim every id, story in result.stories {
@@ -90,7 +104,14 @@ pub fn Plan.carried_over(self, start: Time) -> Plan {
   reserve = @reserve.filter(id => stories.has(id))
   unsuitable_pairs =
     @unsuitable_pairs.filter(((one, other)) => stories.has(one) and stories.has(other))
-  Plan { stories, bookings: Map(), reserve, unsuitable_pairs, next_id: @next_id }
+  Plan {
+    stories,
+    bookings: Map(),
+    reserve,
+    unsuitable_pairs,
+    has_moving_up: true,
+    next_id: @next_id,
+  }
 }
 
 spec fn Plan.outlasts(self, id: StoryId, start: Time) -> Bool {
