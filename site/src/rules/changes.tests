@@ -28,6 +28,8 @@ test "being pushed off is told apart from being kept from a neighbor" {
   var plan = Plan()
   (low, other, crash) =
     (write(edit plan, "Low"), write(edit plan, "Other"), write(edit plan, "Crash"))
+  lead = write(edit plan, "Lead")
+  book(edit plan, lead, 0)
   book(edit plan, low, 5)
   book(edit plan, other, 5, "21:00", "22:00")
   pin(edit plan, crash, 4, "23:00")
@@ -98,7 +100,7 @@ test "a filler's coming and going is told in its own words" {
   book(edit plan, news, 0, "22:00", "23:00")
   for position in 1..6 {
     other = write(edit plan, "Other")
-    book(edit plan, other, position, "22:30", "08:00")
+    pin(edit plan, other, position, "22:30", "08:00")
   }
 
   expect told(plan).filter(line => line.contains("Spare")) == [

@@ -1,6 +1,7 @@
 // Works out the front page at one minute. Pins are placed first, then the other bookings, and then
 // the reserve list fills what's left. If that leaves only holes between unsuitable neighbors, one
-// of them is barred from its position, and the page is made again.
+// of them is barred from its position, and the page is made again. If no booked story then has the
+// lead, the highest one that can moves up into it.
 import ./booking { Booking, Position, position_count }
 import ./clock { Minute }
 import ./plan { Plan }
@@ -70,24 +71,17 @@ fn last_edge(from: Int, to: Int, minute: Minute) -> Minute {
   if 0 < to <= minute { to } else if 0 < from <= minute { from } else { 0 }
 }
 
-// Makes the page again with one more bar, until no unsuitable neighbors are left to part.
+// The page as it's booked comes first, so a story that leads by its own booking always keeps the
+// lead.
 fn settle(plan: Plan, minute: Minute) -> FrontPage {
   claim never panics
   claim terminates
   claim keeps_every_promise(result, plan, minute) and names_the_ousted_lead(result, plan, minute)
 
   (pins, waiting) = (pinned_page(plan, minute), queue(plan, minute))
-  var page = arrange(pins, waiting, [], plan, minute)
-  while page.placing_to_bar(plan) is some(placing) {
-    invariant follows_the_steps(page, plan, minute)
-    invariant bars_only_what_it_must(page.barred, plan, minute)
-    invariant page.barred.size + count_unbarred(position_count, page, plan)
-      <= position_count * plan.stories.size
-    decreases count_unbarred(position_count, page, plan)
-
-    spec before = page
-    page = arrange(pins, waiting, page.barred + [placing], plan, minute)
-    proof a_bar_leaves_fewer(position_count, placing, before, page, plan)
+  var page = part_neighbors(pins, waiting, plan, minute)
+  if plan.has_moving_up and page.slots[0]?.booking is none {
+    page = move_up(pins, waiting, plan, minute) else page
   }
 
   lead = first_in_line(pins, waiting, plan, minute)
@@ -95,18 +89,50 @@ fn settle(plan: Plan, minute: Minute) -> FrontPage {
   page
 }
 
+// The page that's led by the highest story that can move up. Each try starts with no bars.
+fn move_up(pins: FrontPage, waiting: [Booking], plan: Plan, minute: Minute) -> FrontPage? {
+  for booking in waiting {
+    if booking.position == 0 or not pins.accepts(booking.story, 0, plan, minute) { continue }
+    var fixed = copy pins
+    fixed.slots[0] = Slot { story: booking.story, booking }
+    page = part_neighbors(fixed, waiting, plan, minute)
+    if page.placing_to_bar(plan) is none { return page }
+  }
+
+  none
+}
+
+// Makes the page around `fixed` again with one more bar, until no unsuitable neighbors are left to
+// part, or the story that has moved up would be the next to give way.
+fn part_neighbors(fixed: FrontPage, waiting: [Booking], plan: Plan, minute: Minute) -> FrontPage {
+  var page = arrange(fixed, waiting, [], plan, minute)
+  while page.placing_to_bar(plan) is some(placing) and fixed.slots[placing.position] is none {
+    invariant follows_the_steps(page, plan, minute)
+    invariant bars_only_what_it_must(page.barred, plan, minute)
+    invariant page.barred.size + count_unbarred(position_count, page, plan)
+      <= position_count * plan.stories.size
+    decreases count_unbarred(position_count, page, plan)
+
+    spec before = page
+    page = arrange(fixed, waiting, page.barred + [placing], plan, minute)
+    proof a_bar_leaves_fewer(position_count, placing, before, page, plan)
+  }
+
+  page
+}
+
 fn arrange(
-  pins: FrontPage,
+  fixed: FrontPage,
   waiting: [Booking],
   take barred: List<Placing>,
   plan: Plan,
   minute: Minute,
 ) -> FrontPage {
-  proved require keeps_the_rules(pins, plan, minute) and has_only_pins(pins)
+  proved require keeps_the_rules(fixed, plan, minute) and has_only_pins(fixed)
   proved require is_the_queue(waiting, plan, minute)
   claim follows_the_steps(result, plan, minute) and result.barred == old barred
 
-  var page = FrontPage { slots: pins.slots, barred }
+  var page = FrontPage { slots: fixed.slots, barred }
   page.place_all(waiting, plan, minute)
   page.fill_holes(plan, minute)
   page
@@ -119,7 +145,9 @@ fn first_in_line(pins: FrontPage, waiting: [Booking], plan: Plan, minute: Minute
   claim every story: StoryId { (result == story) == is_first_in_line(story, plan, minute) }
 
   if pins.slots[0] is not none { return none }
-  waiting.first_where(booking => booking.position == 0 and not pins.has(booking.story))?.story
+  waiting.first_where(
+    booking => (plan.has_moving_up or booking.position == 0) and not pins.has(booking.story)
+  )?.story
 }
 
 // Of the topmost unsuitable neighbors that have no story between them and aren't both pinned, the
@@ -141,17 +169,22 @@ fn FrontPage.placing_to_bar(self, plan: Plan) -> Placing? {
       continue
     }
 
-    if is_upper_later(upper, lower, plan) { return Placing { story: upper.story, position: above } }
+    if is_upper_later(upper, above, lower, plan) {
+      return Placing { story: upper.story, position: above }
+    }
+
     return Placing { story: lower.story, position }
   }
 
   none
 }
 
-fn is_upper_later(upper: Slot, lower: Slot, plan: Plan) -> Bool {
+// `at` is the upper one's position. A story that has moved up is placed straight after the pins.
+fn is_upper_later(upper: Slot, at: Position, lower: Slot, plan: Plan) -> Bool {
   below = lower.booking else return false
   above = upper.booking else return true
-  not above.is_pinned and (below.is_pinned or precedence(above, plan) > precedence(below, plan))
+  if above.is_pinned or below.is_pinned { return not above.is_pinned }
+  above.position <= at and precedence(above, plan) > precedence(below, plan)
 }
 
 fn Slot.is_pinned(self) -> Bool { @booking?.is_pinned == true }

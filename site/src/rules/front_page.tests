@@ -1,4 +1,7 @@
-import ./helpers { Choice, Recipe, at, book, crash_night, modeled_steps, pin, write }
+import ./helpers {
+  Choice, Recipe, at, book, crash_night, modeled_steps, modeled_turns, pin, storm_night,
+  without_moving_up, write,
+}
 
 // The headlines from the top of the page down, with a dash for each hole.
 fn shown(plan: Plan, time: Str) -> Text {
@@ -78,7 +81,7 @@ test "holes fill from the top in the reserve's order, skipping what can't be sho
   late = write(edit plan, "Late", embargo: "02:00")
   (booked, spare) = (write(edit plan, "Booked"), write(edit plan, "Spare"))
   for id in [booked, late, early, spare] { plan.set_reserved(id, true) }
-  book(edit plan, booked, 1)
+  pin(edit plan, booked, 1)
   expect shown(plan, "22:59") == "Early Booked Spare - - -"
   expect shown(plan, "23:00") == "Spare Booked - - - -"
   expect shown(plan, "02:00") == "Late Booked Spare - - -"
@@ -90,8 +93,10 @@ test "a story with two bookings takes the higher, unless the lower is pinned" {
   book(edit plan, story, 3)
   book(edit plan, story, 1)
   pin(edit plan, story, 5, "04:00")
-  expect shown(plan, "03:59") == "- A - - - -"
   expect shown(plan, "04:00") == "- - - - - A"
+  lead = write(edit plan, "Lead")
+  book(edit plan, lead, 0)
+  expect shown(plan, "03:59") == "Lead A - - - -"
 }
 
 test "a story goes further down than an unsuitable neighbor, and a filler goes between them" {
@@ -136,12 +141,12 @@ test "a weaker booking takes the position that a stronger one was kept out of, i
 test "a filler isn't put above or below an unsuitable neighbor" {
   var plan = Plan()
   (crash, deals) = (write(edit plan, "Crash"), write(edit plan, "Deals"))
-  book(edit plan, crash, 1)
+  pin(edit plan, crash, 1)
   plan.set_reserved(deals, true)
   plan.set_unsuitable_neighbors(crash, [deals])
   expect shown(plan, "20:00") == "- Crash - - - -"
   budget = write(edit plan, "Budget")
-  book(edit plan, budget, 2)
+  pin(edit plan, budget, 2)
   expect shown(plan, "20:00") == "- Crash Budget Deals - -"
 }
 
@@ -187,7 +192,69 @@ test "two pins stay with only a hole between them, but a lead gives way to a pin
   night.plan.unbook(lead)
   book(edit night.plan, night.crash, 0)
   book(edit night.plan, night.budget, 3)
-  expect shown(night.plan, "20:00") == "- - Flights Budget Crash -"
+  expect shown(without_moving_up(night.plan), "20:00") == "- - Flights Budget Crash -"
+
+  // Once Budget has moved up, there's nothing to part the two.
+  expect shown(night.plan, "20:00") == "Budget - Flights - - -"
+}
+
+test "the highest booked story moves up into an empty lead, until a booked lead arrives" {
+  var plan = storm_night()
+  shipyard = write(edit plan, "Shipyard", embargo: "06:00")
+  book(edit plan, shipyard, 0, "05:00")
+  expect shown(plan, "01:59") == "Storm Ferry Quiz Rovers Recipe -"
+  expect ["02:00", "05:59"].all(time => shown(plan, time) == "Ferry Quiz Recipe Rovers - -")
+  expect shown(plan, "06:00") == "Shipyard Ferry Quiz Rovers Recipe -"
+  expect shown(without_moving_up(plan), "02:00") == "Quiz Ferry Recipe Rovers - -"
+}
+
+test "a pinned story doesn't move up, even by another booking, and the next highest does" {
+  var night = crash_night()
+  pin(edit night.plan, night.crash, 2)
+  book(edit night.plan, night.crash, 1)
+  night.plan.set_reserved(night.keeper, true)
+  book(edit night.plan, night.budget, 4, "23:00")
+  expect shown(night.plan, "22:59") == "Keeper - Crash - - -"
+  expect shown(night.plan, "23:00") == "Budget Keeper Crash - - -"
+}
+
+test "a story that has no room where it's booked still moves up" {
+  var night = crash_night()
+  pin(edit night.plan, night.keeper, 5)
+  book(edit night.plan, night.budget, 5)
+  expect shown(night.plan, "20:00") == "Budget - - - - Keeper"
+}
+
+test "a story moves up above a pinned unsuitable neighbor only if another parts them" {
+  var night = crash_night()
+  pin(edit night.plan, night.flights, 2)
+  book(edit night.plan, night.crash, 3)
+  book(edit night.plan, night.budget, 4, "22:00")
+  book(edit night.plan, night.keeper, 1, "23:00", "01:00")
+  expect shown(night.plan, "21:59") == "- - Flights - - -"
+  expect shown(night.plan, "22:00") == "Budget - Flights - - -"
+  night.plan.set_reserved(night.keeper, true)
+  expect shown(night.plan, "22:00") == "Crash Keeper Flights - Budget -"
+  expect shown(night.plan, "23:00") == "Keeper - Flights - Budget Crash"
+}
+
+test "a story that has moved up doesn't give way to a neighbor that was passed over" {
+  var night = crash_night()
+  night.plan.set_unsuitable_neighbors(night.budget, [night.crash])
+  pin(edit night.plan, night.flights, 5)
+  book(edit night.plan, night.crash, 2)
+  book(edit night.plan, night.budget, 3)
+  expect shown(night.plan, "20:00") == "Budget - - - - Flights"
+}
+
+test "a lead that gets its place only after another is barred isn't beaten by moving up" {
+  var night = crash_night()
+  night.plan.set_unsuitable_neighbors(night.budget, [night.crash])
+  pin(edit night.plan, night.flights, 3)
+  book(edit night.plan, night.budget, 0)
+  book(edit night.plan, night.crash, 0, "21:00")
+  book(edit night.plan, night.keeper, 5)
+  expect shown(night.plan, "21:00") == "Budget - - Flights - Keeper"
 }
 
 // A plain model for plans with no marks. It goes down the page and chooses a story for each
@@ -203,7 +270,9 @@ fn modeled(plan: Plan, minute: Int) -> List<StoryId?> {
   )
   for position in 0..6 {
     if page[position] is not none { continue }
-    waiting = due.filter(it => it.position <= position and not page.has(it.story))
+    is_open_to_all = position == 0 and plan.has_moving_up
+    waiting =
+      due.filter(it => (is_open_to_all or it.position <= position) and not page.has(it.story))
     best = waiting.max_by(
       it => (-it.position, max(it.span.from, plan.story(it.story).embargo else 0), Int(it.story))
     )
@@ -219,17 +288,34 @@ fn modeled(plan: Plan, minute: Int) -> List<StoryId?> {
 }
 
 test "the order of the page matches a plain model" (recipe: Recipe) {
-  plan = Recipe { ..recipe, marks: [] }.plan()
+  made = Recipe { ..recipe, marks: [] }.plan()
+  plan = if each("current", "closed before") == "current" { made } else { without_moving_up(made) }
   for minute in 0..720 by 30 {
     expect lay_out(plan, minute).slots.map(slot => slot?.story) == modeled(plan, minute)
   }
 }
 
-// A plain model for any plan. It closes up the page's gaps to find the neighbors.
+// A plain model for any plan. If no story leads by its own booking, it gives each of the others a
+// try, from the highest.
 fn modeled_with_marks(plan: Plan, minute: Int) -> List<StoryId?> {
+  (as_booked, due) = (modeled_rounds(plan, minute, none), modeled_turns(plan, minute))
+  if not plan.has_moving_up or due.any(it => it.position == 0 and as_booked[0] == it.story) {
+    return as_booked
+  }
+
+  for booking in due.filter(it => it.position > 0) {
+    page = modeled_rounds(plan, minute, booking.story)
+    if page[0] == booking.story { return page }
+  }
+
+  as_booked
+}
+
+// This closes up the page's gaps to find the neighbors.
+fn modeled_rounds(plan: Plan, minute: Int, moving_up: StoryId?) -> List<StoryId?> {
   var bars = List<(StoryId, Int)>()
   loop {
-    (page, placed) = modeled_steps(plan, minute, bars)
+    (page, placed) = modeled_steps(plan, minute, bars, moving_up)
     closed_up = page.filter_map(story => story)
     pairs = List.filled_by(max(closed_up.size - 1, 0), at => closed_up[at..at + 2].list())
     pair = pairs.first_where(it => {
@@ -244,7 +330,8 @@ test "with unsuitable neighbors too, the page matches a plain model" (
   recipe: Recipe,
   marks: [(Choice, Choice); 8],
 ) {
-  plan = Recipe { ..recipe, marks: recipe.marks + marks[..each(0, 8)] }.plan()
+  made = Recipe { ..recipe, marks: recipe.marks + marks[..each(0, 8)] }.plan()
+  plan = if each("current", "closed before") == "current" { made } else { without_moving_up(made) }
   for minute in 0..720 by 30 {
     expect lay_out(plan, minute).lineup() == modeled_with_marks(plan, minute)
   }
@@ -259,6 +346,24 @@ test "once its gaps are closed up, a page has no unsuitable neighbors but pins" 
       if plan.unsuitable_neighbors(pair[0].story).has(pair[1].story) {
         expect pair.all(slot => slot.booking?.is_pinned == true)
       }
+    }
+  }
+}
+
+test "a booked lead keeps its whole page, and one that moves up has the page of a booked lead" (
+  recipe: Recipe,
+) {
+  plan = recipe.plan()
+  before = without_moving_up(plan)
+  for minute in 0..720 by 30 {
+    (page, as_booked) = (lay_out(plan, minute), lay_out(before, minute))
+    lead = page.slots[0]?.booking
+    if as_booked.slots[0]?.booking is not none or lead is none {
+      expect page.slots == as_booked.slots
+    } else if lead is some(booking) and modeled_turns(plan, minute).all(it => it.position > 0) {
+      var rebooked = copy before
+      _ = rebooked.book(Booking { ..booking, position: 0 })
+      expect page.lineup() == lay_out(rebooked, minute).lineup()
     }
   }
 }

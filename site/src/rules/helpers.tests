@@ -1,9 +1,10 @@
 // Short ways for tests to build a plan. Times are written as they are on the page.
+import json
 import time { Date }
 import ./booking { Booking, BookingId, Position }
 import ./calendar { Time }
 import ./clock { Minute, Span, read_time }
-import ./plan { Plan }
+import ./plan { Plan, read_plan }
 import ./story { Story, StoryId, Topic }
 
 pub fn day(date: Str) -> Date { Date.parse(date) else panic("not a date") }
@@ -161,7 +162,10 @@ pub fn storm_night() -> Plan {
   (storm, ferry) = (write(edit plan, "Storm", expiry: "02:00"), write(edit plan, "Ferry"))
   rovers = write(edit plan, "Rovers")
   (quiz, recipe) = (write(edit plan, "Quiz"), write(edit plan, "Recipe"))
-  for (story, position) in [(storm, 0), (ferry, 1), (rovers, 3)] { book(edit plan, story, position) }
+  for (story, position) in [(storm, 0), (ferry, 1), (rovers, 3)] {
+    book(edit plan, story, position)
+  }
+
   for story in [quiz, recipe] { plan.set_reserved(story, true) }
   plan
 }
@@ -170,30 +174,46 @@ pub fn storm_night() -> Plan {
 // closed night and Friday's current one.
 pub const saved_before_moving_up: Str = embed "before_moving_up.json"
 
+// The same plan, as a night that was closed before stories moved up.
+pub fn without_moving_up(plan: Plan) -> Plan {
+  read_plan(json.encode(plan).replace(`"has_moving_up":true,`, "")) else panic("it should read")
+}
+
+// A plain model of the bookings that are due, in the order that they get their turns.
+pub fn modeled_turns(plan: Plan, minute: Int) -> List<Booking> {
+  due = plan.bookings.values().filter(it => {
+    it.span.from <= minute < it.span.to
+      and (plan.story(it.story).embargo else 0) <= minute < plan.story(it.story).expiry
+  })
+
+  due
+    .sorted_by(
+      it => (-it.position, max(it.span.from, plan.story(it.story).embargo else 0), Int(it.story))
+    )
+    .reversed()
+}
+
 // A plain model of the three steps. Each story in turn tries a position, and stays if the whole
-// page is still allowed. Returns the page, and the tries that worked, in order.
+// page is still allowed. One that moves up tries the lead first. Returns the page, and the tries
+// that worked, in order.
 pub fn modeled_steps(
   plan: Plan,
   minute: Int,
   bars: [(StoryId, Int)],
+  moving_up: StoryId?,
 ) -> (List<StoryId?>, List<(StoryId, Int)>) {
   in_date = plan.stories.keys()
     .filter(id => (plan.story(id).embargo else 0) <= minute < plan.story(id).expiry)
-  due = plan.bookings.values()
-    .filter(it => in_date.has(it.story) and it.span.from <= minute < it.span.to)
+  due = modeled_turns(plan, minute)
   pins = List.filled_by(
     6,
     position => due.first_where(it => it.is_pinned and it.position == position)?.story,
   )
 
   var tries = List<(StoryId, Int)>()
-  for asked in 0..6 {
-    oldest_first = due
-      .filter(it => it.position == asked)
-      .sorted_by(it => (max(it.span.from, plan.story(it.story).embargo else 0), Int(it.story)))
-    for booking in reverse oldest_first {
-      for position in asked..6 { tries.push((booking.story, position)) }
-    }
+  if moving_up is some(story) { tries.push((story, 0)) }
+  for booking in due {
+    for position in booking.position..6 { tries.push((booking.story, position)) }
   }
 
   for position in 0..6 {

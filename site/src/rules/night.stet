@@ -118,13 +118,14 @@ pub spec fn are_stretches<T: Equal + Copy + Owned>(
 }
 
 // How a story came to be where it is.
-pub type Standing = pinned | as_booked | pushed | filler
+pub type Standing = pinned | as_booked | moved_up | pushed | filler
 
 pub fn standing(slot: Slot, position: Position) -> Standing {
   match slot.booking {
     none => :filler
     some(booking) if booking.is_pinned => :pinned
     some(booking) if booking.position == position => :as_booked
+    some(booking) if booking.position > position => :moved_up
     else => :pushed
   }
 }

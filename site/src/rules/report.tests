@@ -1,4 +1,4 @@
-import ./helpers { Recipe, book, crash_night, modeled_steps, pin, span, write }
+import ./helpers { Recipe, book, crash_night, modeled_steps, pin, span, without_moving_up, write }
 import ./night { change_times, editions_of }
 import ./unseen { Neglect }
 
@@ -55,7 +55,7 @@ test "pins with only holes between them are reported until a story parts them, e
   pin(edit night.plan, night.crash, 1, "23:00", "04:00")
   pin(edit night.plan, night.crash, 3, "04:00")
   pin(edit night.plan, night.flights, 4)
-  book(edit night.plan, night.budget, 2, "01:00", "02:00")
+  pin(edit night.plan, night.budget, 2, "01:00", "02:00")
   expect report(night.plan).flaws.filter(flaw => flaw.value is not :holes(_)) == [
     finding("20:00", "01:00", :pinned_across_holes(night.crash, night.flights)),
     finding("02:00", "04:00", :pinned_across_holes(night.crash, night.flights)),
@@ -114,13 +114,15 @@ test "each story that's never seen is given its reason" {
   (fifth, sixth) = (write(edit plan, "Fifth"), write(edit plan, "Sixth", expiry: "02:00"))
   pin(edit plan, fifth, 4)
   pin(edit plan, sixth, 5)
+  lead = write(edit plan, "Lead")
+  book(edit plan, lead, 0)
   (idle, early) = (write(edit plan, "Idle"), write(edit plan, "Early", embargo: "03:00"))
   (squeezed, shunned) = (write(edit plan, "Squeezed"), write(edit plan, "Shunned"))
   book(edit plan, early, 0, "20:00", "03:00")
   book(edit plan, squeezed, 4, "20:00", "02:00")
   book(edit plan, shunned, 5)
   plan.set_unsuitable_neighbors(shunned, [fifth])
-  spares = List.filled_by(5, _ => write(edit plan, "Spare", expiry: "02:00"))
+  spares = List.filled_by(4, _ => write(edit plan, "Spare", expiry: "02:00"))
   for spare in spares { plan.set_reserved(spare, true) }
 
   expect report(plan).unseen == [
@@ -128,7 +130,7 @@ test "each story that's never seen is given its reason" {
     Unseen { story: early, why: :outside_its_hours },
     Unseen { story: squeezed, why: :no_room },
     Unseen { story: shunned, why: :kept_apart },
-    Unseen { story: spares[4], why: :no_hole },
+    Unseen { story: spares[3], why: :no_hole },
   ]
 }
 
@@ -167,7 +169,7 @@ test "a story stays off for a neighbor that's then barred off the page itself" {
   book(edit night.plan, night.crash, 0)
   book(edit night.plan, night.budget, 1)
   pin(edit night.plan, night.flights, 5)
-  expect report(night.plan).unseen[..2]
+  expect report(without_moving_up(night.plan)).unseen[..2]
     == [night.crash, night.budget].map(story => Unseen { story, why: :kept_apart })
 }
 
@@ -198,8 +200,10 @@ fn modeled_neglect(story: StoryId, plan: Plan) -> Neglect {
   for edition in editions_of(plan) {
     bars =
       edition.page.barred.filter(it => it.story != story).map(it => (it.story, Int(it.position)))
+    lead = edition.page.slots[0]?.booking
+    moved_up = if lead?.position == 0 { none } else { lead?.story }
     for minute in edition.span.from..edition.span.to {
-      if modeled_steps(unmarked, minute, bars).0.has(story) { return :kept_apart }
+      if modeled_steps(unmarked, minute, bars, moved_up).0.has(story) { return :kept_apart }
     }
   }
 

@@ -28,6 +28,7 @@ pub view FlowChart() {
     <h2>"What readers get"</h2>
     <ul class="legend">
       <li><i></i>"As booked"</li>
+      <li><i class="moved_up"></i>"Moved up"</li>
       <li><i class="pushed"></i>"Pushed down"</li>
       <li><i class="filler"></i>"From reserve"</li>
       <li><Icon name={icons.pin}/>"Pinned"</li>
@@ -111,6 +112,7 @@ fn bend_length(run: Run) -> Int { min(bend_minutes, run.span.length() / 3) }
 table note(standing: Standing) -> Str {
   :as_booked => ""
   :pinned    => ", pinned"
+  :moved_up  => ", moved up"
   :pushed    => ", pushed down"
   :filler    => ", from reserve"
 }

@@ -39,6 +39,7 @@ fn place_key(page: FrontPage, position: Position) -> Text {
 
 view Article(slot: Slot, position: Position) {
   story = desk.plan.stories.get(slot.story) else return
+  booked = position_name(slot.booking?.position else position)
 
   <article data-topic={story.topic}>
     <Picture class="picture" id={slot.story} topic={story.topic}/>
@@ -48,10 +49,8 @@ view Article(slot: Slot, position: Position) {
         match standing(slot, position) {
           :as_booked => {}
           :pinned => { <Icon name={icons.pin}/> "Pinned" }
-          :pushed => {
-            <Icon name={icons.arrow_down}/>
-            "Pushed from {position_name(slot.booking?.position else position)}"
-          }
+          :moved_up => { <Icon name={icons.arrow_up}/> "Moved up from {booked}" }
+          :pushed => { <Icon name={icons.arrow_down}/> "Pushed from {booked}" }
           :filler => { <Icon name={icons.life_buoy}/> "From reserve" }
         }
       </span>

@@ -148,7 +148,7 @@ test "two pins with only a hole between them are reported, and so is the lead on
   tab.type("Until", "08:00")
   tab.click("Book it")
   expect headlines(tab)
-    == ["Lead is empty", "2nd is empty", "Flights", "Budget", "Crash", "6th is empty"]
+    == ["Budget", "2nd is empty", "Flights", "4th is empty", "5th is empty", "6th is empty"]
   expect clashes(tab)
     == ["20:00–08:00 “Crash” is kept out of the lead by an unsuitable neighbor for 12 h."]
 }
@@ -160,7 +160,7 @@ test "a lead that's unsuitable beside a pinned 2nd drops, and she's told" {
   book(edit night.plan, night.budget, 2)
   night.plan.set_reserved(night.keeper, true)
   tab = open_with(night.plan)
-  expect headlines(tab) == ["Keeper", "Flights", "Budget", "Crash", "5th is empty", "6th is empty"]
+  expect headlines(tab) == ["Budget", "Flights", "Keeper", "Crash", "5th is empty", "6th is empty"]
   expect clashes(tab)
     == ["20:00–08:00 “Crash” is kept out of the lead by an unsuitable neighbor for 12 h."]
 }
