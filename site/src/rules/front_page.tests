@@ -1,3 +1,4 @@
+import ./sample { sample_plan }
 import ./helpers {
   Choice, Recipe, at, book, crash_night, modeled_steps, modeled_turns, pin, storm_night,
   without_moving_up, write,
@@ -206,6 +207,11 @@ test "the highest booked story moves up into an empty lead, until a booked lead 
   expect ["02:00", "05:59"].all(time => shown(plan, time) == "Ferry Quiz Recipe Rovers - -")
   expect shown(plan, "06:00") == "Shipyard Ferry Quiz Rovers Recipe -"
   expect shown(without_moving_up(plan), "02:00") == "Quiz Ferry Recipe Rovers - -"
+}
+
+test "the sample always has a booked lead, so moving up changes none of its pages" {
+  (plan, before) = (sample_plan(), without_moving_up(sample_plan()))
+  for minute in 0..720 { expect lay_out(plan, minute) == lay_out(before, minute) }
 }
 
 test "a pinned story doesn't move up, even by another booking, and the next highest does" {

@@ -22,6 +22,10 @@ pub view Help() {
           <b>"Bookings come next, from the top."</b>
           " When two want one position, the one that arrived last gets it, and pushes the other down."
         </li>
+        <li>
+          <b>"If no booked story leads, the highest moves up."</b>
+          " The others are placed as if you'd booked it for the lead. A pinned story stays where it is."
+        </li>
         <li><b>"The reserve list fills the holes,"</b>" in its own order."</li>
       </ol>
       <p>

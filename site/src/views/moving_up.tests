@@ -1,0 +1,123 @@
+// The page, when no booked story takes the lead.
+import json
+import test_tabs { BrowserTab, css, open_tab, role }
+import ../rules/helpers as rule_helpers { book, saved_before_moving_up, storm_night, write }
+import ../rules/plan { Plan }
+import ./helpers {
+  booked, choose, clock_at, headlines, open_with, ribbons, scrub_to, start_next_night, story_rows,
+  upload,
+}
+
+with test_tabs
+with Clock = clock_at("2027-01-08 18:00")
+
+// The preview's headlines from the lead down, with a dash for each hole.
+fn page_at(tab: BrowserTab, time: Str) -> Text {
+  scrub_to(tab, time)
+  headlines(tab).map(text => if text.ends_with(" is empty") { "-" } else { text }).join(" ")
+}
+
+fn standings(tab: BrowserTab) -> List<Text> { tab.texts(css(".paper .standing")) }
+
+fn latest_changes(tab: BrowserTab) -> List<Text> { tab.texts(css(".latest .changes li")) }
+
+test "the ferry moves up when the storm expires, and is marked and counted as the lead" {
+  tab = open_with(storm_night())
+  expect page_at(tab, "01:59") == "Storm Ferry Quiz Rovers Recipe -"
+  expect page_at(tab, "02:00") == "Ferry Quiz Recipe Rovers - -"
+  expect standings(tab) == ["Moved up from 2nd", "From reserve", "From reserve", ""]
+  expect ribbons(tab, "Ferry") == ["Lead, 02:00–08:00, moved up", "2nd, 20:00–02:00"]
+  expect tab.texts(css(".ribbon.moved_up")) == ["Ferry"]
+  expect tab.texts(css(".legend li:has(.moved_up)")) == ["Moved up"]
+  expect latest_changes(tab)[0] == "Ferry moves up to the lead"
+  expect tab.texts(css(".stale .finding")).has("02:00–08:00 “Ferry” leads for 6 h.")
+  expect booked(tab, "Ferry") == "2nd, 20:00–08:00"
+  expect tab.stored(:local, "plan") is some(text) and text.contains(json.encode(storm_night()))
+  expect story_rows(tab).any(row => row.starts_with("Ferry") and row.ends_with("12 h 6 h"))
+}
+
+test "the ferry goes back to 2nd when a booked lead's embargo lifts" {
+  var plan = storm_night()
+  shipyard = write(edit plan, "Shipyard", embargo: "06:00")
+  book(edit plan, shipyard, 0, "05:00")
+  tab = open_with(plan)
+  expect page_at(tab, "05:59") == "Ferry Quiz Recipe Rovers - -"
+  expect page_at(tab, "06:00") == "Shipyard Ferry Quiz Rovers Recipe -"
+  expect latest_changes(tab).has("Ferry moves down to 2nd")
+}
+
+test "a later booking for the same position moves up, and leaves the others as booked" {
+  var plan = Plan()
+  for (headline, position, from) in [("A", 1, "20:00"), ("B", 1, "22:00"), ("C", 2, "20:00")] {
+    story = write(edit plan, headline)
+    book(edit plan, story, position, from)
+  }
+
+  tab = open_with(plan)
+  expect page_at(tab, "21:59") == "A - C - - -"
+  expect page_at(tab, "22:00") == "B A C - - -" and standings(tab) == ["Moved up from 2nd", "", ""]
+}
+
+test "six stories that are booked 2nd fill the page, and leave no hole for a reserve" {
+  var plan = Plan()
+  for headline in ["A", "B", "C", "D", "E", "F"] {
+    story = write(edit plan, headline)
+    book(edit plan, story, 1)
+  }
+
+  quiz = write(edit plan, "Quiz")
+  plan.set_reserved(quiz, true)
+  tab = open_with(plan)
+  expect page_at(tab, "20:00") == "F E D C B A" and tab.count(css(".ribbon")) == 6
+  expect ribbons(tab, "F") == ["Lead, 20:00–08:00, moved up"]
+  expect standings(tab)[..2] == ["Moved up from 2nd", ""]
+  expect standings(tab)[2..] == List<Text>.filled(4, "Pushed from 2nd")
+  expect tab.texts(css(".unseen .finding"))
+    == ["Quiz It's in reserve, but never gets a hole to fill."]
+}
+
+test "a story that's booked 6th takes the lead from a filler, for just its own hours" {
+  var plan = Plan()
+  (buses, quiz) = (write(edit plan, "Buses"), write(edit plan, "Quiz"))
+  book(edit plan, buses, 5, "23:00", "01:00")
+  plan.set_reserved(quiz, true)
+  tab = open_with(plan)
+  expect page_at(tab, "22:59") == "Quiz - - - - -"
+  expect page_at(tab, "23:00") == "Buses Quiz - - - -" and standings(tab)[0] == "Moved up from 6th"
+  expect latest_changes(tab) == ["Buses takes the lead", "Quiz moves down to 2nd"]
+  expect page_at(tab, "01:00") == "Quiz - - - - -"
+  expect latest_changes(tab) == ["Quiz moves up to the lead", "Buses leaves as its booking ends"]
+}
+
+test "nothing moves up in the sample" {
+  tab = open_tab("/")
+  expect tab.count(css(".ribbon")) > 0 and tab.count(css(".ribbon.moved_up")) == 0
+}
+
+fn look_up(tab: BrowserTab, night: Str) {
+  choose(tab, "Earlier nights")
+  tab.click(role(:button, "Night of {night} Jan 2027"))
+}
+
+test "the plan that she was working on gets moving up, and a night that was closed doesn't" {
+  set_time_limit(120s)
+  (moved_up, as_it_was) = ("Ferry Quiz Recipe Rovers - -", "Quiz Ferry Recipe Rovers - -")
+  tab = open_tab("/")
+  tab.store(:local, "plan", saved_before_moving_up)
+  tab.reload()
+  expect page_at(tab, "02:00") == moved_up
+
+  start_next_night(tab)
+  tab.reload()
+  look_up(tab, "Fri 8")
+  expect page_at(tab, "02:00") == moved_up
+  look_up(tab, "Thu 7")
+  expect page_at(tab, "02:00") == as_it_was
+
+  choose(tab, "Save to a file")
+  tab.click("Back to the current night")
+  upload(tab, "thursday.json", tab.downloads()[0].text())
+  expect page_at(tab, "02:00") == moved_up
+  look_up(tab, "Thu 7")
+  expect page_at(tab, "02:00") == as_it_was
+}
