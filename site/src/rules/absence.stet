@@ -63,14 +63,19 @@ pub fn absence(booking: Booking, page: FrontPage, plan: Plan, minute: Minute) ->
   if is_barred_as_a_filler(booking.story, page, plan) { return :kept_apart }
 
   // If a position was still free at its turn, only a neighbor can have kept the story out of it.
+  // That goes for the lead too, since the story would have moved up.
+  if plan.has_moving_up and is_free_for(booking, page.slots[0], plan) { return :kept_apart }
   for position in booking.position..position_count {
-    holder = page.slots[position]?.booking else return :kept_apart
-    if not holder.is_pinned and precedence(holder, plan) > precedence(booking, plan) {
-      return :kept_apart
-    }
+    if is_free_for(booking, page.slots[position], plan) { return :kept_apart }
   }
 
   :no_room
+}
+
+// Neither a pin nor a booking that's as strong has taken the position.
+fn is_free_for(booking: Booking, held: Slot?, plan: Plan) -> Bool {
+  holder = held?.booking else return true
+  not holder.is_pinned and precedence(holder, plan) > precedence(booking, plan)
 }
 
 pub fn is_barred_as_a_filler(story: StoryId, page: FrontPage, plan: Plan) -> Bool {

@@ -65,6 +65,20 @@ test "a story whose booking has no room is kept apart if it's also barred as a f
   expect absentees(lay_out(night.plan, 180), night.plan, 180).get(night.flights) == :kept_apart
 }
 
+test "a story that can't stay in the lead is said to avoid a neighbor, though it has no room below" {
+  var night = crash_night()
+  book(edit night.plan, night.crash, 5)
+  pin(edit night.plan, night.keeper, 5)
+  pin(edit night.plan, night.flights, each(1, 3), "23:00", "01:00")
+  book(edit night.plan, night.budget, 0, "02:00")
+  expect told(night.plan).filter(line => line.contains("Crash")) == [
+    "20:00 Crash takes the lead",
+    "23:00 Crash leaves, to avoid an unsuitable neighbor",
+    "01:00 Crash takes the lead",
+    "02:00 Crash is pushed off the page",
+  ]
+}
+
 test "the running order has an update for each change that a reader would notice" (recipe: Recipe) {
   plan = recipe.plan()
   editions = editions_of(plan)

@@ -1,4 +1,6 @@
-import ./helpers { Recipe, book, crash_night, modeled_steps, pin, span, without_moving_up, write }
+import ./helpers {
+  Recipe, book, crash_night, modeled_steps, modeled_turns, pin, span, without_moving_up, write,
+}
 import ./night { change_times, editions_of }
 import ./unseen { Neglect }
 
@@ -86,6 +88,22 @@ test "a filler, or a story that a pin would keep from the lead anyway, isn't sai
   pin(edit night.plan, night.budget, 0, "23:00", "02:00")
   pin(edit night.plan, night.crash, 4, "02:00")
   expect report(night.plan).flaws.all(flaw => flaw.value is not :ousted_lead(_))
+}
+
+test "a story that's passed over for moving up is said to be kept out of the lead, and unseen" {
+  var night = crash_night()
+  pin(edit night.plan, night.flights, 1)
+  pin(edit night.plan, night.keeper, 5)
+  book(edit night.plan, night.budget, 5, "22:00", "01:00")
+  book(edit night.plan, night.crash, 5, "23:00", "02:00")
+  expect report(night.plan).flaws.filter(flaw => flaw.value is not :holes(_))
+    == [finding("23:00", "02:00", :ousted_lead(night.crash))]
+  expect report(night.plan).unseen == [Unseen { story: night.crash, why: :kept_apart }]
+
+  // The report on a night that was closed before moving up is as it was.
+  before = report(without_moving_up(night.plan))
+  expect before.flaws.all(flaw => flaw.value is :holes(_))
+  expect before.unseen == [night.crash, night.budget].map(story => Unseen { story, why: :no_room })
 }
 
 type Headline = Int where 0 <= it < 4
@@ -201,8 +219,10 @@ fn modeled_neglect(story: StoryId, plan: Plan) -> Neglect {
     bars =
       edition.page.barred.filter(it => it.story != story).map(it => (it.story, Int(it.position)))
     lead = edition.page.slots[0]?.booking
-    moved_up = if lead?.position == 0 { none } else { lead?.story }
     for minute in edition.span.from..edition.span.to {
+      // Unless a booking for the lead has it, it goes to whichever of the two is booked higher.
+      turns = if lead?.position == 0 { [] } else { modeled_turns(plan, minute) }
+      moved_up = turns.first_where(it => it.story == story or it == lead)?.story
       if modeled_steps(unmarked, minute, bars, moved_up).0.has(story) { return :kept_apart }
     }
   }
