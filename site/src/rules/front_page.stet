@@ -93,6 +93,7 @@ fn settle(plan: Plan, minute: Minute) -> FrontPage {
 fn move_up(pins: FrontPage, waiting: [Booking], plan: Plan, minute: Minute) -> FrontPage? {
   for booking in waiting {
     if booking.position == 0 or not pins.accepts(booking.story, 0, plan, minute) { continue }
+    if is_shut_out(booking.story, pins, waiting, plan, minute) { continue }
     var fixed = copy pins
     fixed.slots[0] = Slot { story: booking.story, booking }
     page = part_neighbors(fixed, waiting, plan, minute)
@@ -100,6 +101,24 @@ fn move_up(pins: FrontPage, waiting: [Booking], plan: Plan, minute: Minute) -> F
   }
 
   none
+}
+
+// The top pin is the story's unsuitable neighbor, and no story at all could part them. A try would
+// find that out too, but only after barring each of the others.
+fn is_shut_out(
+  story: StoryId,
+  pins: FrontPage,
+  waiting: [Booking],
+  plan: Plan,
+  minute: Minute,
+) -> Bool {
+  top = pins.slots.find_where(slot => slot is not none) else return false
+  above = Position.of(top - 1) else return false
+  pins.has_unsuitable_neighbor(story, above, plan)
+    and not waiting.any(
+      booking => booking.position <= above and pins.accepts(booking.story, above, plan, minute)
+    )
+    and not plan.reserve.any(id => pins.accepts(id, above, plan, minute))
 }
 
 // Makes the page around `fixed` again with one more bar, until no unsuitable neighbors are left to

@@ -253,6 +253,15 @@ test "a story that has moved up doesn't give way to a neighbor that was passed o
   expect shown(night.plan, "20:00") == "Budget - - - - Flights"
 }
 
+test "stories that are all unsuitable beside one pin aren't each given a long try" {
+  var plan = Plan()
+  (pinned, crowd) = (write(edit plan, "Pin"), List.filled_by(200, _ => write(edit plan, "Crash")))
+  pin(edit plan, pinned, 5)
+  for story in crowd { book(edit plan, story, 1) }
+  plan.set_unsuitable_neighbors(pinned, crowd)
+  expect shown(plan, "20:00") == "- - - - - Pin"
+}
+
 test "a lead that gets its place only after another is barred isn't beaten by moving up" {
   var night = crash_night()
   night.plan.set_unsuitable_neighbors(night.budget, [night.crash])
