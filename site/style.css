@@ -12,6 +12,7 @@
   --paper: light-dark(#fffdf7, #1f2130);
   --stale: light-dark(#c58a12, #e0a93a);
   --crowded: light-dark(#7c4fd0, #a888f0);
+  --moved-up: #f5b82e;
   --playhead: light-dark(#1d2150, #ffe9a0);
 }
 

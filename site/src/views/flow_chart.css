@@ -21,7 +21,7 @@ path { fill: var(--topic); opacity: 0.5 }
 .ribbon > :global(svg) { flex: none; margin: 0 -2px 0 6px }
 .ribbon.starts { border-start-start-radius: 6px; border-end-start-radius: 6px }
 .ribbon.ends { border-start-end-radius: 6px; border-end-end-radius: 6px }
-.ribbon.moved_up { background: repeating-linear-gradient(120deg, var(--topic-solid) 0 8px, color-mix(in oklch, var(--topic-solid), #000 28%) 8px 16px) }
+.ribbon.moved_up { box-shadow: inset 0 0 0 3px var(--moved-up) }
 .ribbon.pushed { background: var(--topic-fill); color: var(--topic-ink); font-weight: 400 }
 
 .ribbon.filler {
@@ -39,6 +39,6 @@ path.dimmed { opacity: 0.1 }
 .legend { display: flex; flex-wrap: wrap; gap: 0 12px; margin: 0; padding: 0; list-style: none }
 .legend li { display: flex; gap: 5px; align-items: center; margin: 0 }
 .legend i { width: 18px; height: 10px; border-radius: 3px; background: light-dark(#5c6070, #8d91a3) }
-.legend i.moved_up { background: repeating-linear-gradient(120deg, light-dark(#8d91a3, #b4b7c6) 0 3px, light-dark(#363947, #4a4d5a) 3px 6px) }
+.legend i.moved_up { box-shadow: inset 0 0 0 2px var(--moved-up) }
 .legend i.pushed { background: light-dark(#cfd1da, #4a4d5a) }
 .legend i.filler { border: 1px dashed var(--muted-foreground); background: none }

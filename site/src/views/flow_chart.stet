@@ -87,6 +87,7 @@ view Ribbon(run: Run, bends_in: Bool, bends_out: Bool) {
     on.pointerleave={spotlight.turn_off()}
   >
     if run.standing == :pinned { <Icon name={icons.pin}/> }
+    if run.standing == :moved_up { <Icon name={icons.arrow_up}/> }
     <span>{story.headline}</span>
   </div>
 }
