@@ -5,6 +5,7 @@ import ./front_page { FrontPage, Slot, precedence }
 import ./plan { Plan }
 import ./promises {
   is_barred, is_due, is_embargoed, is_held_ahead_of, is_kept_out_of, keeps_every_promise,
+  is_passed_over, outranks_the_lead, wants_the_lead,
 }
 import ./report_promises { is_offered }
 import ./story { StoryId }
@@ -25,11 +26,15 @@ pub spec fn explains(
     :expired => minute >= story.expiry
     :no_room => is_due(booking, plan, minute)
       and not has_a_barred_hole(booking.story, page, plan)
+      and not (plan.has_moving_up and outranks_the_lead(booking, page, plan))
       and every position in booking.position..position_count {
         is_held_ahead_of(booking, page, position, plan)
       }
     :kept_apart => is_due(booking, plan, minute)
       and (has_a_barred_hole(booking.story, page, plan)
+        or (plan.has_moving_up
+          and outranks_the_lead(booking, page, plan)
+          and is_passed_over(booking, plan, minute))
         or any position in booking.position..position_count {
           not is_held_ahead_of(booking, page, position, plan)
             and (is_kept_out_of(position, booking, page, plan)

@@ -4,13 +4,16 @@
 // lead, the highest one that can moves up into it.
 import ./booking { Booking, Position, position_count }
 import ./clock { Minute }
+import ./one_page { giving_way_is_final }
 import ./plan { Plan }
 import ./promises {
   bars_only_what_it_must, follows_the_steps, goes_before, has_had_its_turn, has_no_clash_above,
   has_to_give_way, holds_a_booking, holds_a_pin, is_barred, is_called_for, is_due,
   is_filled_in_order, is_first_in_line, is_in_date, keeps_every_promise, keeps_the_rules,
   names_the_ousted_lead, only_adds, parts_neighbors_with_a_story, shows,
-  shows_only_what_was_asked_for,
+  shows_only_what_was_asked_for, cannot_move_up, has_a_pinned_neighbor, has_moved_up,
+  is_kept_from_its_own_lead, is_passed_over, is_settled, lacks_a_booked_lead, moved_up,
+  moves_up_the_highest, outranks_the_lead, wants_the_lead, is_a_clash, is_marked_against,
 }
 import ./story { StoryId }
 
@@ -81,7 +84,21 @@ fn settle(plan: Plan, minute: Minute) -> FrontPage {
   (pins, waiting) = (pinned_page(plan, minute), queue(plan, minute))
   var page = part_neighbors(pins, waiting, plan, minute)
   if plan.has_moving_up and page.slots[0]?.booking is none {
+    proof lead_bookings_are_passed_over(page, plan, minute)
+    prove every _, booking in plan.bookings {
+      if wants_the_lead(booking, plan, minute) {
+        waiting.has(booking) and not pins.has(booking.story)
+      }
+    } by {
+      prove every position: Position {
+        if pins.slots[position]?.booking is some(pin) {
+          plan.bookings.values().has(pin) and is_due(pin, plan, minute)
+        }
+      }
+    }
+
     page = move_up(pins, waiting, plan, minute) else page
+    prove moves_up_the_highest(page, plan, minute)
   }
 
   lead = first_in_line(pins, waiting, plan, minute)
@@ -91,16 +108,39 @@ fn settle(plan: Plan, minute: Minute) -> FrontPage {
 
 // The page that's led by the highest story that can move up. Each try starts with no bars.
 fn move_up(pins: FrontPage, waiting: [Booking], plan: Plan, minute: Minute) -> FrontPage? {
-  for booking in waiting {
-    if booking.position == 0 or not pins.accepts(booking.story, 0, plan, minute) { continue }
+  proved require keeps_the_rules(pins, plan, minute) and has_only_pins(pins)
+  proved require is_the_queue(waiting, plan, minute)
+  proved require plan.has_moving_up and pins.slots[0] is none
+  claim if result is some(page) { is_settled(page, plan, minute) and has_moved_up(page, 0) }
+  claim every booking in waiting {
+    (result is some(page) and not outranks_the_lead(booking, page, plan))
+      or is_out_of_the_running(booking, pins, plan, minute)
+  }
+
+  for done, booking in waiting {
+    invariant every earlier in waiting[..done] {
+      is_out_of_the_running(earlier, pins, plan, minute)
+    }
+
+    if booking.position == 0 or pins.has(booking.story) { continue }
     if is_shut_out(booking.story, pins, waiting, plan, minute) { continue }
     var fixed = copy pins
     fixed.slots[0] = Slot { story: booking.story, booking }
     page = part_neighbors(fixed, waiting, plan, minute)
     if page.placing_to_bar(plan) is none { return page }
+    proof giving_way_is_final(booking.story, page, plan, minute)
   }
 
   none
+}
+
+spec fn is_out_of_the_running(
+  booking: Booking,
+  pins: FrontPage,
+  plan: Plan,
+  minute: Minute,
+) -> Bool {
+  booking.position == 0 or pins.has(booking.story) or is_passed_over(booking, plan, minute)
 }
 
 // The top pin is the story's unsuitable neighbor, and no story at all could part them. A try would
@@ -112,22 +152,42 @@ fn is_shut_out(
   plan: Plan,
   minute: Minute,
 ) -> Bool {
+  proved require keeps_the_rules(pins, plan, minute) and has_only_pins(pins)
+  proved require is_the_queue(waiting, plan, minute) and pins.slots[0] is none
+  claim if result {
+    has_a_pinned_neighbor(story, plan, minute) and cannot_move_up(story, plan, minute)
+  }
+
+  claim result or not is_marked_against(pins, 1, story, plan)
+
   top = pins.slots.find_where(slot => slot is not none) else return false
-  above = Position.of(top - 1) else return false
-  pins.has_unsuitable_neighbor(story, above, plan)
-    and not waiting.any(
+  above: Position = top - 1
+  if not pins.has_unsuitable_neighbor(story, above, plan) { return false }
+  can_be_parted = above > 0
+    and (waiting.any(
       booking => booking.position <= above and pins.accepts(booking.story, above, plan, minute)
-    )
-    and not plan.reserve.any(id => pins.accepts(id, above, plan, minute))
+    ) or plan.reserve.any(id => pins.accepts(id, above, plan, minute)))
+  if can_be_parted { return false }
+  proof nothing_parts_them(story, above, pins, waiting, plan, minute)
+  true
 }
 
 // Makes the page around `fixed` again with one more bar, until no unsuitable neighbors are left to
 // part, or the story that has moved up would be the next to give way.
 fn part_neighbors(fixed: FrontPage, waiting: [Booking], plan: Plan, minute: Minute) -> FrontPage {
+  proved require keeps_the_rules(fixed, plan, minute) and has_only_what_is_fixed(fixed)
+  proved require is_the_queue(waiting, plan, minute)
+  claim follows_the_steps(result, plan, minute) and is_built_on(fixed, result)
+  claim bars_only_what_it_must(result.barred, moved_up(result), plan, minute)
+  claim parts_neighbors_with_a_story(result, plan)
+    or (moved_up(result) is some(story)
+      and has_to_give_way(Placing { story, position: 0 }, result, plan))
+
   var page = arrange(fixed, waiting, [], plan, minute)
   while page.placing_to_bar(plan) is some(placing) and fixed.slots[placing.position] is none {
-    invariant follows_the_steps(page, plan, minute)
-    invariant bars_only_what_it_must(page.barred, plan, minute)
+    invariant follows_the_steps(page, plan, minute) and is_built_on(fixed, page)
+    invariant bars_only_what_it_must(page.barred, moved_up(fixed), plan, minute)
+    invariant moved_up(fixed) is none or not page.barred.any(it => it.position == 0)
     invariant page.barred.size + count_unbarred(position_count, page, plan)
       <= position_count * plan.stories.size
     decreases count_unbarred(position_count, page, plan)
@@ -147,9 +207,11 @@ fn arrange(
   plan: Plan,
   minute: Minute,
 ) -> FrontPage {
-  proved require keeps_the_rules(fixed, plan, minute) and has_only_pins(fixed)
+  proved require keeps_the_rules(fixed, plan, minute) and has_only_what_is_fixed(fixed)
   proved require is_the_queue(waiting, plan, minute)
+  proved require moved_up(fixed) is none or not barred.any(it => it.position == 0)
   claim follows_the_steps(result, plan, minute) and result.barred == old barred
+  claim is_built_on(fixed, result)
 
   var page = FrontPage { slots: fixed.slots, barred }
   page.place_all(waiting, plan, minute)
@@ -230,7 +292,21 @@ fn pinned_page(plan: Plan, minute: Minute) -> FrontPage {
 }
 
 spec fn has_only_pins(page: FrontPage) -> Bool {
-  every position: Position { page.slots[position] is none or holds_a_pin(page, position) }
+  page.barred.is_empty()
+    and every position: Position { page.slots[position] is none or holds_a_pin(page, position) }
+}
+
+spec fn has_only_what_is_fixed(page: FrontPage) -> Bool {
+  every position: Position {
+    page.slots[position] is none or holds_a_pin(page, position) or has_moved_up(page, position)
+  }
+}
+
+// What was fixed is where it was, and nothing else has moved up.
+spec fn is_built_on(fixed: FrontPage, page: FrontPage) -> Bool {
+  moved_up(page) == moved_up(fixed) and every position: Position {
+    fixed.slots[position] is none or page.slots[position] == fixed.slots[position]
+  }
 }
 
 spec fn has_no_fillers(page: FrontPage, from: Int) -> Bool {
@@ -239,12 +315,13 @@ spec fn has_no_fillers(page: FrontPage, from: Int) -> Bool {
   }
 }
 
-// The page has only pins, and bookings that have had their turn and needn't wait for `next`.
+// The page has only what's fixed, and bookings that have had their turn and needn't wait for
+// `next`.
 spec fn is_ready_for(next: Booking, page: FrontPage, plan: Plan) -> Bool {
   every position: Position {
     if page.slots[position] is some(slot) {
       slot.booking is some(holder)
-        and not goes_before(next, holder, plan)
+        and (has_moved_up(page, position) or not goes_before(next, holder, plan))
         and (holder.is_pinned or has_had_its_turn(holder, page, plan))
     }
   }
@@ -293,15 +370,16 @@ fn may_show(id: StoryId, plan: Plan, minute: Minute) -> Bool {
 }
 
 fn FrontPage.place_all(edit self, bookings: [Booking], plan: Plan, minute: Minute) {
-  proved require keeps_the_rules(self, plan, minute) and has_only_pins(self)
+  proved require keeps_the_rules(self, plan, minute) and has_only_what_is_fixed(self)
   proved require is_in_order(bookings, plan)
   proved require every booking in bookings { is_waiting(booking, plan, minute) }
   claim keeps_the_rules(self, plan, minute) and has_no_fillers(self, 0)
-  claim @barred == old @barred
+  claim @barred == old @barred and is_built_on(old self, self)
   claim every booking in bookings { has_had_its_turn(booking, self, plan) }
 
   for done, booking in bookings {
     invariant every earlier in bookings[..done] { has_had_its_turn(earlier, self, plan) }
+    invariant is_built_on(old self, self)
     invariant done == bookings.size or is_ready_for(bookings[done], self, plan)
 
     @place(booking, plan, minute)
@@ -314,6 +392,7 @@ fn FrontPage.place(edit self, booking: Booking, plan: Plan, minute: Minute) {
   proved require is_waiting(booking, plan, minute)
   claim keeps_the_rules(self, plan, minute) and only_adds(old self, self)
   claim has_had_its_turn(booking, self, plan) and is_ready_for(booking, self, plan)
+  claim moved_up(self) == moved_up(old self)
 
   for position in booking.position..position_count {
     if @accepts(booking.story, position, plan, minute) {
@@ -327,10 +406,11 @@ fn FrontPage.fill_holes(edit self, plan: Plan, minute: Minute) {
   proved require keeps_the_rules(self, plan, minute) and has_no_fillers(self, 0)
   claim keeps_the_rules(self, plan, minute) and only_adds(old self, self)
   claim every position: Position { is_filled_in_order(self, position, plan, minute) }
+  claim moved_up(self) == moved_up(old self)
 
   for position in 0..position_count {
     invariant keeps_the_rules(self, plan, minute) and only_adds(old self, self)
-    invariant has_no_fillers(self, position)
+    invariant has_no_fillers(self, position) and moved_up(self) == moved_up(old self)
     invariant every above in 0..position { is_filled_in_order(self, above, plan, minute) }
 
     story = plan.reserve.first_where(id => @accepts(id, position, plan, minute)) else continue

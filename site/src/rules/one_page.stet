@@ -8,8 +8,10 @@ import ./promises {
   arrival, bars_only_what_it_must, follows_the_steps, goes_before, has_had_its_turn,
   has_to_give_way, holds_a_booking, holds_a_pin, is_a_clash, is_called_for, is_due,
   is_filled_in_order, is_held_ahead_of, is_kept_out_of, is_placed_before, keeps_every_promise,
-  may_fill, shows,
+  may_fill, shows, cannot_move_up, has_a_pinned_neighbor, has_moved_up, is_settled,
+  lacks_a_booked_lead, moved_up, wants_the_lead, is_barred, outranks_the_lead,
 }
+import ./story { StoryId }
 
 // Any page that keeps every promise has the same stories, in the same positions, as `lay_out`'s.
 pub proof fn the_promises_allow_one_page(page: FrontPage, plan: Plan, minute: Minute) {
@@ -17,27 +19,107 @@ pub proof fn the_promises_allow_one_page(page: FrontPage, plan: Plan, minute: Mi
 
   claim every position: Position { agree_at(position, page, lay_out(plan, minute)) }
 
-  // The two pages have the same bars, and those settle the rest.
   spec made = lay_out(plan, minute)
-  spec rounds = min(page.barred.size, made.barred.size)
-  bars_agree(rounds, page.barred, made.barred, plan, minute)
-  bars_end_together(page, made.barred, plan, minute)
-  bars_end_together(made, page.barred, plan, minute)
-  the_steps_allow_one_page(page, made, plan, minute)
+  moves_up_as_much(page, made, plan, minute)
+  moves_up_as_much(made, page, plan, minute)
+  settling_allows_one_page(page, made, plan, minute)
+}
+
+// If a story has moved up on one page, then on the other so has one that's booked as high.
+proof fn moves_up_as_much(one: FrontPage, other: FrontPage, plan: Plan, minute: Minute) {
+  require keeps_every_promise(one, plan, minute) and keeps_every_promise(other, plan, minute)
+  claim if has_moved_up(one, 0) and one.slots[0]?.booking is some(booking) {
+    has_moved_up(other, 0) and not outranks_the_lead(booking, other, plan)
+  }
+
+  if not has_moved_up(one, 0) { return }
+  booking = one.slots[0]?.booking else return
+  prove plan.bookings.values().has(booking) and wants_the_lead(booking, plan, minute)
+  prove not cannot_move_up(booking.story, plan, minute)
+  a_booked_lead_is_not_lacking(other, plan, minute)
+}
+
+pub proof fn a_booked_lead_is_not_lacking(page: FrontPage, plan: Plan, minute: Minute) {
+  require is_settled(page, plan, minute)
+  claim if holds_a_booking(page, 0) and moved_up(page) is none {
+    not lacks_a_booked_lead(plan, minute)
+  }
+
+  if moved_up(page) is not none { return }
+  prove every other: FrontPage {
+    if is_settled(other, plan, minute) and not holds_a_booking(other, 0) {
+      not holds_a_booking(page, 0)
+    }
+  } by {
+    settling_allows_one_page(page, other, plan, minute)
+  }
+}
+
+// The two pages have the same bars, and those settle the rest.
+pub proof fn settling_allows_one_page(
+  one: FrontPage,
+  other: FrontPage,
+  plan: Plan,
+  minute: Minute,
+) {
+  require is_settled(one, plan, minute) and is_settled(other, plan, minute)
+  require moved_up(one) == moved_up(other)
+  claim every position: Position {
+    agree_at(position, one, other)
+      and holds_a_booking(one, position) == holds_a_booking(other, position)
+  }
+
+  spec rounds = min(one.barred.size, other.barred.size)
+  bars_agree(rounds, one.barred, other.barred, moved_up(one), plan, minute)
+  bars_end_together(one, other.barred, plan, minute)
+  bars_end_together(other, one.barred, plan, minute)
+  the_steps_allow_one_page(one, other, plan, minute)
+}
+
+// Once a story that has moved up has to give way, no page can end with it in the lead.
+pub proof fn giving_way_is_final(story: StoryId, page: FrontPage, plan: Plan, minute: Minute) {
+  spec placing = Placing { story, position: 0 }
+
+  require follows_the_steps(page, plan, minute) and moved_up(page) == story
+  require bars_only_what_it_must(page.barred, story, plan, minute)
+  require has_to_give_way(placing, page, plan)
+
+  claim has_a_pinned_neighbor(story, plan, minute) and cannot_move_up(story, plan, minute)
+
+  spec bars = page.barred + [placing]
+  prove bars_only_what_it_must(bars, story, plan, minute)
+  prove every other: FrontPage {
+    not (is_settled(other, plan, minute) and moved_up(other) == story)
+  } by {
+    if is_settled(other, plan, minute) and moved_up(other) == story {
+      bars_agree(min(bars.size, other.barred.size), bars, other.barred, story, plan, minute)
+      bars_end_together(other, bars, plan, minute)
+      prove other.barred[page.barred.size] == placing
+    }
+  }
 }
 
 // By induction, from the first round to the last.
-proof fn bars_agree(rounds: Int, one: [Placing], other: [Placing], plan: Plan, minute: Minute) {
-  require bars_only_what_it_must(one, plan, minute) and bars_only_what_it_must(other, plan, minute)
+proof fn bars_agree(
+  rounds: Int,
+  one: [Placing],
+  other: [Placing],
+  moved: StoryId?,
+  plan: Plan,
+  minute: Minute,
+) {
+  require bars_only_what_it_must(one, moved, plan, minute)
+    and bars_only_what_it_must(other, moved, plan, minute)
   require 0 <= rounds <= min(one.size, other.size)
   decreases rounds
   claim one[..rounds] == other[..rounds]
 
   if rounds == 0 { return }
   spec last = rounds - 1
-  bars_agree(last, one, other, plan, minute)
+  bars_agree(last, one, other, moved, plan, minute)
   prove every page: FrontPage {
     if page.barred == one[..last]
+        and moved_up(page) == moved
         and follows_the_steps(page, plan, minute)
         and has_to_give_way(one[last], page, plan) {
       one[last] == other[last]
@@ -49,7 +131,8 @@ proof fn bars_agree(rounds: Int, one: [Placing], other: [Placing], plan: Plan, m
 
 // Once a page has no clash, no further bar is called for.
 proof fn bars_end_together(page: FrontPage, barred: [Placing], plan: Plan, minute: Minute) {
-  require keeps_every_promise(page, plan, minute) and bars_only_what_it_must(barred, plan, minute)
+  require is_settled(page, plan, minute)
+    and bars_only_what_it_must(barred, moved_up(page), plan, minute)
 
   spec rounds = page.barred.size
   claim not (barred.size > rounds and barred[..rounds] == page.barred)
@@ -62,11 +145,12 @@ proof fn bars_end_together(page: FrontPage, barred: [Placing], plan: Plan, minut
 // If one page with these bars calls for another, they all do.
 proof fn is_called_for_by_any(placing: Placing, page: FrontPage, plan: Plan, minute: Minute) {
   require follows_the_steps(page, plan, minute)
-    and is_called_for(placing, page.barred, plan, minute)
+    and is_called_for(placing, page.barred, moved_up(page), plan, minute)
   claim has_to_give_way(placing, page, plan)
 
   prove every other: FrontPage {
     if other.barred == page.barred
+        and moved_up(other) == moved_up(page)
         and follows_the_steps(other, plan, minute)
         and has_to_give_way(placing, other, plan) {
       has_to_give_way(placing, page, plan)
@@ -92,6 +176,7 @@ spec fn have_the_same_bars(one: FrontPage, other: FrontPage, plan: Plan, minute:
   follows_the_steps(one, plan, minute)
     and follows_the_steps(other, plan, minute)
     and one.barred == other.barred
+    and moved_up(one) == moved_up(other)
 }
 
 proof fn the_steps_allow_one_page(one: FrontPage, other: FrontPage, plan: Plan, minute: Minute) {
@@ -119,13 +204,15 @@ spec fn agree_at(position: Position, one: FrontPage, other: FrontPage) -> Bool {
   one.slots[position]?.story == other.slots[position]?.story
 }
 
-// If a booking holds the position on one page, then on the other its story holds it as strongly.
+// If a booking holds the position on one page, then on the other its story holds it as strongly,
+// or has moved up on both.
 spec fn has_same_booking(position: Position, one: FrontPage, other: FrontPage, plan: Plan) -> Bool {
   if one.slots[position]?.booking is some(booking) {
     other.slots[position]?.booking is some(twin)
       and twin.story == booking.story
-      and not goes_before(twin, booking, plan)
-      and not goes_before(booking, twin, plan)
+      and has_moved_up(one, position) == has_moved_up(other, position)
+      and (has_moved_up(one, position)
+        or not (goes_before(twin, booking, plan) or goes_before(booking, twin, plan)))
   } else {
     true
   }
@@ -140,12 +227,17 @@ proof fn bookings_agree(
   minute: Minute,
 ) {
   require have_the_same_bars(one, other, plan, minute)
-  decreases weakness(one.slots[position]?.booking, plan)
+  decreases if has_moved_up(one, position) {
+    0
+  } else {
+    weakness(one.slots[position]?.booking, plan)
+  }
+
   claim has_same_booking(position, one, other, plan)
 
   booking = one.slots[position]?.booking else return
   prove plan.bookings.values().has(booking) and is_due(booking, plan, minute)
-  if booking.is_pinned { return }
+  if booking.is_pinned or has_moved_up(one, position) { return }
   prove every at: Position {
     if is_held_ahead_of(booking, one, at, plan) { has_same_booking(at, one, other, plan) }
   } by {
@@ -166,7 +258,7 @@ proof fn bookings_agree(
   } by {
     if other.slots[at]?.booking is some(twin) {
       prove plan.bookings.values().has(twin) and is_due(twin, plan, minute)
-      prove not twin.is_pinned
+      prove not twin.is_pinned and not has_moved_up(other, at)
       prove at <= position and not goes_before(booking, twin, plan)
       prove has_had_its_turn(twin, one, plan)
       prove not is_held_ahead_of(twin, one, at, plan)

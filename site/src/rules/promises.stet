@@ -8,12 +8,17 @@ import ./story { Story, StoryId }
 
 // one_page.stet proves that only one lineup can meet this.
 pub spec fn keeps_every_promise(page: FrontPage, plan: Plan, minute: Minute) -> Bool {
-  follows_the_steps(page, plan, minute)
-    and parts_neighbors_with_a_story(page, plan)
-    and bars_only_what_it_must(page.barred, plan, minute)
+  is_settled(page, plan, minute) and moves_up_the_highest(page, plan, minute)
 }
 
-// It's the page that pins, bookings and the reserve list make, given its bars.
+// It's the page that the steps and the bars end with, given which story has moved up, if any.
+pub spec fn is_settled(page: FrontPage, plan: Plan, minute: Minute) -> Bool {
+  follows_the_steps(page, plan, minute)
+    and parts_neighbors_with_a_story(page, plan)
+    and bars_only_what_it_must(page.barred, moved_up(page), plan, minute)
+}
+
+// It's the page that pins, bookings and the reserve list make, given its bars too.
 pub spec fn follows_the_steps(page: FrontPage, plan: Plan, minute: Minute) -> Bool {
   keeps_the_rules(page, plan, minute)
     and (every _, booking in plan.bookings {
@@ -87,15 +92,27 @@ spec fn keeps_to_its_bars(page: FrontPage) -> Bool {
   }
 }
 
-// Each bar was called for by the page that the bars before it gave.
-pub spec fn bars_only_what_it_must(barred: [Placing], plan: Plan, minute: Minute) -> Bool {
+// Each bar was called for by the page that the bars before it gave, with the same story moved up.
+pub spec fn bars_only_what_it_must(
+  barred: [Placing],
+  moved: StoryId?,
+  plan: Plan,
+  minute: Minute,
+) -> Bool {
   opaque
-  every round, placing in barred { is_called_for(placing, barred[..round], plan, minute) }
+  every round, placing in barred { is_called_for(placing, barred[..round], moved, plan, minute) }
 }
 
-pub spec fn is_called_for(placing: Placing, before: [Placing], plan: Plan, minute: Minute) -> Bool {
+pub spec fn is_called_for(
+  placing: Placing,
+  before: [Placing],
+  moved: StoryId?,
+  plan: Plan,
+  minute: Minute,
+) -> Bool {
   any page: FrontPage {
     page.barred == before
+      and moved_up(page) == moved
       and follows_the_steps(page, plan, minute)
       and has_to_give_way(placing, page, plan)
   }
@@ -121,10 +138,15 @@ pub spec fn has_no_clash_above(position: Int, page: FrontPage, plan: Plan) -> Bo
   }
 }
 
-// Bookings are placed in their order, and then fillers from the top.
+// Pins are placed first, then a story that moves up, the other bookings in their order, and fillers
+// from the top. `one` is the upper position.
 pub spec fn is_placed_before(one: Position, other: Position, page: FrontPage, plan: Plan) -> Bool {
   match (page.slots[one]?.booking, page.slots[other]?.booking) {
-    (some(first), some(second)) => not goes_before(second, first, plan)
+    (some(first), some(second)) => if has_moved_up(page, one) {
+      not second.is_pinned
+    } else {
+      not goes_before(second, first, plan)
+    }
     (some(_), none) => true
     (none, some(_)) => false
     (none, none) => one < other
@@ -132,7 +154,7 @@ pub spec fn is_placed_before(one: Position, other: Position, page: FrontPage, pl
 }
 
 // A filler is from the reserve list. Any other story is within the hours of one of its bookings,
-// and is at that booking's position or, unless it's pinned, below it.
+// and is at that booking's position or, unless it's pinned, below it or moved up into the lead.
 pub spec fn shows_only_what_was_asked_for(page: FrontPage, plan: Plan, minute: Minute) -> Bool {
   every position: Position {
     if page.slots[position] is some(slot) {
@@ -145,7 +167,7 @@ pub spec fn shows_only_what_was_asked_for(page: FrontPage, plan: Plan, minute: M
             and if booking.is_pinned {
               booking.position == position
             } else {
-              booking.position <= position
+              booking.position <= position or (position == 0 and plan.has_moving_up)
             }
         }
       }
@@ -158,7 +180,8 @@ pub spec fn shows_only_what_was_asked_for(page: FrontPage, plan: Plan, minute: M
 
 // A booked story is pushed past a position, or off the page, only by a bar, or by a booking that
 // goes before its own and that holds the position or is an unsuitable neighbor of it. So unless
-// it's barred, it never gives way to a weaker booking, a filler or a hole.
+// it's barred, it never gives way to a weaker booking, a filler or a hole. A story that has moved
+// up goes before all but the pins.
 pub spec fn has_had_its_turn(booking: Booking, page: FrontPage, plan: Plan) -> Bool {
   every position in booking.position..position_count {
     is_placed_by(position, booking, page, plan)
@@ -168,14 +191,16 @@ pub spec fn has_had_its_turn(booking: Booking, page: FrontPage, plan: Plan) -> B
   }
 }
 
-// The booking's story is pinned, or else it's no lower than `lowest`, under this booking or one of
-// its others that's as strong.
+// The booking's story is pinned or has moved up, or else it's no lower than `lowest`, under this
+// booking or one of its others that's as strong.
 spec fn is_placed_by(lowest: Int, booking: Booking, page: FrontPage, plan: Plan) -> Bool {
   any position: Position {
     page.slots[position] is some(slot)
       and slot.story == booking.story
       and slot.booking is some(own)
-      and (own.is_pinned or (position <= lowest and not goes_before(booking, own, plan)))
+      and (own.is_pinned
+        or has_moved_up(page, position)
+        or (position <= lowest and not goes_before(booking, own, plan)))
   }
 }
 
@@ -183,7 +208,8 @@ pub spec fn is_held_ahead_of(booking: Booking, page: FrontPage, position: Int, p
   0 <= position < position_count
     and page.slots[position] is some(slot)
     and slot.booking is some(holder)
-    and goes_before(holder, booking, plan)
+    and (goes_before(holder, booking, plan)
+      or (has_moved_up(page, position) and not booking.is_pinned))
 }
 
 pub spec fn is_kept_out_of(position: Int, booking: Booking, page: FrontPage, plan: Plan) -> Bool {
@@ -245,6 +271,61 @@ pub spec fn may_fill(
     }
 }
 
+// A story moves up only if the page as it's booked has no booked lead. Then a booking is left below
+// a weaker one, a filler or a hole in the lead only if it has to be passed over.
+pub spec fn moves_up_the_highest(page: FrontPage, plan: Plan, minute: Minute) -> Bool {
+  if not plan.has_moving_up or (holds_a_booking(page, 0) and moved_up(page) is none) { return true }
+  lacks_a_booked_lead(plan, minute) and every _, booking in plan.bookings {
+    if wants_the_lead(booking, plan, minute) and outranks_the_lead(booking, page, plan) {
+      is_passed_over(booking, plan, minute)
+    }
+  }
+}
+
+pub spec fn lacks_a_booked_lead(plan: Plan, minute: Minute) -> Bool {
+  opaque
+  any page: FrontPage {
+    is_settled(page, plan, minute) and not holds_a_booking(page, 0)
+  }
+}
+
+pub spec fn outranks_the_lead(booking: Booking, page: FrontPage, plan: Plan) -> Bool {
+  if page.slots[0]?.booking is some(lead) { goes_before(booking, lead, plan) } else { true }
+}
+
+// Only an unsuitable neighbor keeps a booking from a lead that it outranks.
+pub spec fn is_passed_over(booking: Booking, plan: Plan, minute: Minute) -> Bool {
+  if booking.position == 0 {
+    is_kept_from_its_own_lead(booking, plan, minute)
+  } else {
+    has_a_pinned_neighbor(booking.story, plan, minute)
+      and cannot_move_up(booking.story, plan, minute)
+  }
+}
+
+// That's on the page as it's booked, before anything moves up.
+pub spec fn is_kept_from_its_own_lead(booking: Booking, plan: Plan, minute: Minute) -> Bool {
+  opaque
+  any page: FrontPage {
+    is_settled(page, plan, minute)
+      and not holds_a_booking(page, 0)
+      and (is_kept_out_of(0, booking, page, plan) or is_barred(0, booking.story, page))
+  }
+}
+
+pub spec fn cannot_move_up(story: StoryId, plan: Plan, minute: Minute) -> Bool {
+  opaque
+  every page: FrontPage {
+    not (is_settled(page, plan, minute) and moved_up(page) == story)
+  }
+}
+
+pub spec fn has_a_pinned_neighbor(story: StoryId, plan: Plan, minute: Minute) -> Bool {
+  any _, pin in plan.bookings {
+    pin.is_pinned and is_due(pin, plan, minute) and plan.are_unsuitable(pin.story, story)
+  }
+}
+
 pub spec fn names_the_ousted_lead(page: FrontPage, plan: Plan, minute: Minute) -> Bool {
   every story: StoryId {
     (page.ousted_lead == story)
@@ -252,7 +333,7 @@ pub spec fn names_the_ousted_lead(page: FrontPage, plan: Plan, minute: Minute) -
   }
 }
 
-// No pin has the lead, and this story has the strongest booking for it of any that isn't pinned.
+// No pin has the lead, and this story has the strongest booking that could take it.
 // pushing.stet proves that it's the one that would lead if nothing were marked unsuitable.
 pub spec fn is_first_in_line(story: StoryId, plan: Plan, minute: Minute) -> Bool {
   any _, booking in plan.bookings {
@@ -265,11 +346,13 @@ pub spec fn is_first_in_line(story: StoryId, plan: Plan, minute: Minute) -> Bool
 }
 
 pub spec fn wants_the_lead(booking: Booking, plan: Plan, minute: Minute) -> Bool {
-  booking.position == 0 and is_due(booking, plan, minute) and every _, pin in plan.bookings {
-    if pin.is_pinned and is_due(pin, plan, minute) {
-      pin.position != 0 and pin.story != booking.story
+  (booking.position == 0 or plan.has_moving_up)
+    and is_due(booking, plan, minute)
+    and every _, pin in plan.bookings {
+      if pin.is_pinned and is_due(pin, plan, minute) {
+        pin.position != 0 and pin.story != booking.story
+      }
     }
-  }
 }
 
 pub spec fn is_due(booking: Booking, plan: Plan, minute: Minute) -> Bool {
@@ -298,6 +381,16 @@ pub spec fn holds_a_booking(page: FrontPage, position: Position) -> Bool {
 
 pub spec fn holds_a_pin(page: FrontPage, position: Position) -> Bool {
   page.slots[position] is some(slot) and slot.booking is some(booking) and booking.is_pinned
+}
+
+pub spec fn has_moved_up(page: FrontPage, position: Position) -> Bool {
+  page.slots[position] is some(slot)
+    and slot.booking is some(booking)
+    and position < booking.position
+}
+
+pub spec fn moved_up(page: FrontPage) -> StoryId? {
+  if has_moved_up(page, 0) { page.slots[0]?.story } else { none }
 }
 
 pub spec fn is_marked_against(page: FrontPage, position: Int, story: StoryId, plan: Plan) -> Bool {

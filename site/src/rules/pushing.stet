@@ -7,12 +7,14 @@ import ./plan { Plan }
 import ./promises {
   arrival, follows_the_steps, goes_before, has_had_its_turn, has_to_give_way, holds_a_booking,
   holds_a_pin, is_a_clash, is_barred, is_called_for, is_due, is_first_in_line, is_kept_out_of,
-  is_placed_before, shows, wants_the_lead,
+  is_placed_before, shows, wants_the_lead, has_a_pinned_neighbor, has_moved_up, is_settled,
+  moved_up, is_kept_from_its_own_lead, outranks_the_lead, is_passed_over, lacks_a_booked_lead,
 }
 import ./story { StoryId }
 
 // The latest story to arrive for the lead gets it, unless a pin is in its way. A pin that's lower
-// than 2nd is in its way only if it's an unsuitable neighbor, and had the lead barred.
+// than 2nd is in its way only if it's an unsuitable neighbor, and had the lead barred from the page
+// as it's booked.
 pub proof fn a_new_lead_leads(plan: Plan, minute: Minute, lead: Booking) {
   require plan.bookings.values().has(lead) and lead.position == 0 and is_due(lead, plan, minute)
   require every _, other in plan.bookings {
@@ -29,20 +31,32 @@ pub proof fn a_new_lead_leads(plan: Plan, minute: Minute, lead: Booking) {
 
   spec page = lay_out(plan, minute)
   claim shows(page, 0, lead.story)
-    or (is_barred(0, lead.story, page) and has_a_pinned_neighbor(lead.story, plan, minute))
+    or (has_a_pinned_neighbor(lead.story, plan, minute) and any as_booked: FrontPage {
+      is_settled(as_booked, plan, minute)
+        and moved_up(as_booked) is none
+        and is_barred(0, lead.story, as_booked)
+    })
 
   if lead.is_pinned { return }
   prove wants_the_lead(lead, plan, minute) and is_first_in_line(lead.story, plan, minute)
   only_a_pinned_neighbor_ousts_a_lead(plan, minute, lead.story)
+  prove every as_booked: FrontPage {
+    if follows_the_steps(as_booked, plan, minute) and moved_up(as_booked) is none {
+      leads(lead.story, as_booked) or is_barred(0, lead.story, as_booked)
+    }
+  } by {
+    if follows_the_steps(as_booked, plan, minute) and moved_up(as_booked) is none {
+      prove has_had_its_turn(lead, as_booked, plan)
+      prove not is_kept_out_of(0, lead, as_booked, plan)
+    }
+  }
 }
 
 // Unless a story has an unsuitable neighbor, it's never pushed below a hole, a filler, or an
 // unpinned story that asked for a lower position.
 pub proof fn a_push_goes_no_further_than_it_must(plan: Plan, minute: Minute, booking: Booking) {
   require plan.bookings.values().has(booking) and is_due(booking, plan, minute)
-  require every pair in plan.unsuitable_pairs {
-    pair.0 != booking.story and pair.1 != booking.story
-  }
+  require has_no_neighbor(booking.story, plan)
 
   spec page = lay_out(plan, minute)
   claim every position in booking.position..position_count {
@@ -54,12 +68,9 @@ pub proof fn a_push_goes_no_further_than_it_must(plan: Plan, minute: Minute, boo
       }
   }
 
-  prove every round, placing in page.barred {
-    is_called_for(placing, page.barred[..round], plan, minute) and placing.story != booking.story
-  }
-
+  is_never_kept_out(booking, page, plan, minute)
+  is_never_passed_over(booking, plan, minute)
   prove has_had_its_turn(booking, page, plan)
-  prove every position: Position { not is_kept_out_of(position, booking, page, plan) }
 }
 
 // A story is called the ousted lead just if it doesn't lead, but would by a booking if nothing were
@@ -71,21 +82,15 @@ pub proof fn the_ousted_lead_would_have_led(
   story: StoryId,
 ) {
   require identical(unmarked.stories, plan.stories) and identical(unmarked.bookings, plan.bookings)
-  require unmarked.unsuitable_pairs.is_empty()
+  require unmarked.has_moving_up == plan.has_moving_up and unmarked.unsuitable_pairs.is_empty()
 
   spec page = lay_out(plan, minute)
   spec free = lay_out(unmarked, minute)
   claim (page.ousted_lead == story)
     == (shows(free, 0, story) and holds_a_booking(free, 0) and not shows(page, 0, story))
 
-  prove free.barred.is_empty() by {
-    if free.barred.size > 0 {
-      prove is_called_for(free.barred[0], free.barred[..0], unmarked, minute)
-    }
-  }
-
   prove is_first_in_line(story, plan, minute) == is_first_in_line(story, unmarked, minute)
-  the_first_in_line_leads(story, free, unmarked, minute)
+  only_a_pinned_neighbor_ousts_a_lead(unmarked, minute, story)
   if free.slots[0]?.booking is some(holder) {
     prove unmarked.bookings.values().has(holder) and is_due(holder, unmarked, minute)
     if holder.is_pinned {
@@ -95,8 +100,9 @@ pub proof fn the_ousted_lead_would_have_led(
       prove every _, other in unmarked.bookings {
         if wants_the_lead(other, unmarked, minute) { not goes_before(other, holder, unmarked) }
       } by {
-        prove has_had_its_turn(other, free, unmarked)
-        prove not is_kept_out_of(0, other, free, unmarked)
+        is_never_kept_out(other, free, unmarked, minute)
+        is_never_passed_over(other, unmarked, minute)
+        prove if is_due(other, unmarked, minute) { has_had_its_turn(other, free, unmarked) }
       }
 
       prove is_first_in_line(holder.story, unmarked, minute)
@@ -108,14 +114,58 @@ pub proof fn the_ousted_lead_would_have_led(
 pub proof fn only_a_pinned_neighbor_ousts_a_lead(plan: Plan, minute: Minute, story: StoryId) {
   spec page = lay_out(plan, minute)
   claim if page.ousted_lead == story { has_a_pinned_neighbor(story, plan, minute) }
+  claim if is_first_in_line(story, plan, minute)
+      and not has_a_pinned_neighbor(story, plan, minute) {
+    leads(story, page)
+  }
 
-  if page.ousted_lead != story { return }
+  if not is_first_in_line(story, plan, minute) or has_a_pinned_neighbor(story, plan, minute) {
+    return
+  }
 
-  // Unless a pin is right under the lead, the story was barred from it by a clash on an earlier
-  // page. Only a pin is placed before the story that's first in line.
+  prove if page.slots[0]?.booking is some(lead) {
+    plan.bookings.values().has(lead) and wants_the_lead(lead, plan, minute)
+  }
+
+  if not is_booked_to_lead(story, plan, minute) { return }
+  prove every as_booked: FrontPage {
+    if is_settled(as_booked, plan, minute) and moved_up(as_booked) is none {
+      leads(story, as_booked)
+    }
+  } by {
+    only_a_pin_bars_the_first_in_line(story, as_booked, plan, minute)
+  }
+
+  prove not lacks_a_booked_lead(plan, minute)
+}
+
+spec fn leads(story: StoryId, page: FrontPage) -> Bool {
+  shows(page, 0, story) and holds_a_booking(page, 0)
+}
+
+spec fn is_booked_to_lead(story: StoryId, plan: Plan, minute: Minute) -> Bool {
+  is_first_in_line(story, plan, minute) and any _, booking in plan.bookings {
+    booking.position == 0 and wants_the_lead(booking, plan, minute)
+  }
+}
+
+proof fn only_a_pin_bars_the_first_in_line(
+  story: StoryId,
+  page: FrontPage,
+  plan: Plan,
+  minute: Minute,
+) {
+  require is_booked_to_lead(story, plan, minute) and not has_a_pinned_neighbor(story, plan, minute)
+  claim if is_settled(page, plan, minute) and moved_up(page) is none { leads(story, page) }
+
+  if not is_settled(page, plan, minute) or moved_up(page) is not none { return }
+
+  // It could only have been barred from the lead by a clash on an earlier page, and only a pin is
+  // placed before the story that's first in line.
   the_first_in_line_leads(story, page, plan, minute)
   prove every earlier: FrontPage {
     if follows_the_steps(earlier, plan, minute)
+        and moved_up(earlier) is none
         and has_to_give_way(Placing { story, position: 0 }, earlier, plan) {
       has_a_pinned_neighbor(story, plan, minute)
     }
@@ -133,15 +183,9 @@ pub proof fn only_a_pinned_neighbor_ousts_a_lead(plan: Plan, minute: Minute, sto
   }
 }
 
-spec fn has_a_pinned_neighbor(story: StoryId, plan: Plan, minute: Minute) -> Bool {
-  any _, pin in plan.bookings {
-    pin.is_pinned and is_due(pin, plan, minute) and plan.are_unsuitable(pin.story, story)
-  }
-}
-
 proof fn the_first_in_line_leads(story: StoryId, page: FrontPage, plan: Plan, minute: Minute) {
-  require follows_the_steps(page, plan, minute)
-  claim if is_first_in_line(story, plan, minute)
+  require follows_the_steps(page, plan, minute) and moved_up(page) is none
+  claim if is_booked_to_lead(story, plan, minute)
       and not is_barred(0, story, page)
       and not has_a_pinned_neighbor(story, plan, minute) {
     shows(page, 0, story) and page.slots[0]?.booking is some(own) and every position: Position {
@@ -151,12 +195,42 @@ proof fn the_first_in_line_leads(story: StoryId, page: FrontPage, plan: Plan, mi
     }
   }
 
-  if not is_first_in_line(story, plan, minute) { return }
+  if not is_booked_to_lead(story, plan, minute) { return }
   prove every position: Position {
     if page.slots[position]?.booking is some(other)
         and other.position == 0
         and not other.is_pinned {
       plan.bookings.values().has(other) and wants_the_lead(other, plan, minute)
     }
+  }
+}
+
+pub spec fn has_no_neighbor(story: StoryId, plan: Plan) -> Bool {
+  every pair in plan.unsuitable_pairs { pair.0 != story and pair.1 != story }
+}
+
+proof fn is_never_kept_out(booking: Booking, page: FrontPage, plan: Plan, minute: Minute) {
+  require has_no_neighbor(booking.story, plan) and is_settled(page, plan, minute)
+  claim every position: Position {
+    not is_kept_out_of(position, booking, page, plan)
+      and not is_barred(position, booking.story, page)
+  }
+
+  prove every round, placing in page.barred {
+    is_called_for(placing, page.barred[..round], moved_up(page), plan, minute)
+      and placing.story != booking.story
+  }
+}
+
+pub proof fn is_never_passed_over(booking: Booking, plan: Plan, minute: Minute) {
+  require has_no_neighbor(booking.story, plan)
+  claim not is_passed_over(booking, plan, minute)
+
+  prove every page: FrontPage {
+    if is_settled(page, plan, minute) {
+      not is_kept_out_of(0, booking, page, plan) and not is_barred(0, booking.story, page)
+    }
+  } by {
+    is_never_kept_out(booking, page, plan, minute)
   }
 }
