@@ -110,13 +110,14 @@ pub proof fn the_ousted_lead_would_have_led(
   }
 }
 
-// A lead is never said to be kept out unless an unsuitable neighbor is pinned at that minute.
+// The first in line leads, and is never said to be kept out, unless an unsuitable neighbor is
+// pinned at that minute.
 pub proof fn only_a_pinned_neighbor_ousts_a_lead(plan: Plan, minute: Minute, story: StoryId) {
   spec page = lay_out(plan, minute)
   claim if page.ousted_lead == story { has_a_pinned_neighbor(story, plan, minute) }
   claim if is_first_in_line(story, plan, minute)
       and not has_a_pinned_neighbor(story, plan, minute) {
-    leads(story, page)
+    leads(story, page) and not (is_booked_to_lead(story, plan, minute) and has_moved_up(page, 0))
   }
 
   if not is_first_in_line(story, plan, minute) or has_a_pinned_neighbor(story, plan, minute) {
