@@ -4,8 +4,8 @@ import ./clock { Minute }
 import ./front_page { FrontPage, Slot, precedence }
 import ./plan { Plan }
 import ./promises {
-  is_barred, is_due, is_embargoed, is_held_ahead_of, is_kept_out_of, keeps_every_promise,
-  is_passed_over, outranks_the_lead, wants_the_lead,
+  is_barred, is_due, is_embargoed, is_held_ahead_of, is_kept_out_of, is_passed_over,
+  keeps_every_promise, outranks_the_lead,
 }
 import ./report_promises { is_offered }
 import ./story { StoryId }

@@ -65,7 +65,7 @@ test "a story whose booking has no room is kept apart if it's also barred as a f
   expect absentees(lay_out(night.plan, 180), night.plan, 180).get(night.flights) == :kept_apart
 }
 
-test "a story that can't stay in the lead is said to avoid a neighbor, though it has no room below" {
+test "a story that can't stay moved up is said to avoid a neighbor, though it has no room below" {
   var night = crash_night()
   book(edit night.plan, night.crash, 5)
   pin(edit night.plan, night.keeper, 5)

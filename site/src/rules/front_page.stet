@@ -7,13 +7,13 @@ import ./clock { Minute }
 import ./one_page { giving_way_is_final }
 import ./plan { Plan }
 import ./promises {
-  bars_only_what_it_must, follows_the_steps, goes_before, has_had_its_turn, has_no_clash_above,
-  has_to_give_way, holds_a_booking, holds_a_pin, is_barred, is_called_for, is_due,
-  is_filled_in_order, is_first_in_line, is_in_date, keeps_every_promise, keeps_the_rules,
-  names_the_ousted_lead, only_adds, parts_neighbors_with_a_story, shows,
-  shows_only_what_was_asked_for, cannot_move_up, has_a_pinned_neighbor, has_moved_up,
-  is_kept_from_its_own_lead, is_passed_over, is_settled, lacks_a_booked_lead, moved_up,
-  moves_up_the_highest, outranks_the_lead, wants_the_lead, is_a_clash, is_marked_against,
+  bars_only_what_it_must, cannot_move_up, follows_the_steps, goes_before, has_a_pinned_neighbor,
+  has_had_its_turn, has_moved_up, has_no_clash_above, has_to_give_way, holds_a_booking, holds_a_pin,
+  is_a_clash, is_barred, is_due, is_filled_in_order, is_first_in_line, is_in_date,
+  is_kept_from_its_own_lead, is_marked_against, is_passed_over, is_settled, keeps_every_promise,
+  keeps_the_rules, lacks_a_booked_lead, moved_up, moves_up_the_highest, names_the_ousted_lead,
+  only_adds, outranks_the_lead, parts_neighbors_with_a_story, shows, shows_only_what_was_asked_for,
+  wants_the_lead,
 }
 import ./story { StoryId }
 
@@ -85,18 +85,7 @@ fn settle(plan: Plan, minute: Minute) -> FrontPage {
   var page = part_neighbors(pins, waiting, plan, minute)
   if plan.has_moving_up and page.slots[0]?.booking is none {
     proof lead_bookings_are_passed_over(page, plan, minute)
-    prove every _, booking in plan.bookings {
-      if wants_the_lead(booking, plan, minute) {
-        waiting.has(booking) and not pins.has(booking.story)
-      }
-    } by {
-      prove every position: Position {
-        if pins.slots[position]?.booking is some(pin) {
-          plan.bookings.values().has(pin) and is_due(pin, plan, minute)
-        }
-      }
-    }
-
+    proof whatever_wants_the_lead_is_waiting(pins, waiting, plan, minute)
     page = move_up(pins, waiting, plan, minute) else page
     prove moves_up_the_highest(page, plan, minute)
   }
@@ -163,11 +152,10 @@ fn is_shut_out(
   top = pins.slots.find_where(slot => slot is not none) else return false
   above: Position = top - 1
   if not pins.has_unsuitable_neighbor(story, above, plan) { return false }
-  can_be_parted = above > 0
-    and (waiting.any(
-      booking => booking.position <= above and pins.accepts(booking.story, above, plan, minute)
-    ) or plan.reserve.any(id => pins.accepts(id, above, plan, minute)))
-  if can_be_parted { return false }
+  has_a_booking_to_fit =
+    waiting.any(it => it.position <= above and pins.accepts(it.story, above, plan, minute))
+  has_a_reserve_to_fit = plan.reserve.any(id => pins.accepts(id, above, plan, minute))
+  if above > 0 and (has_a_booking_to_fit or has_a_reserve_to_fit) { return false }
   proof nothing_parts_them(story, above, pins, waiting, plan, minute)
   true
 }
@@ -379,7 +367,6 @@ fn FrontPage.place_all(edit self, bookings: [Booking], plan: Plan, minute: Minut
 
   for done, booking in bookings {
     invariant every earlier in bookings[..done] { has_had_its_turn(earlier, self, plan) }
-    invariant is_built_on(old self, self)
     invariant done == bookings.size or is_ready_for(bookings[done], self, plan)
 
     @place(booking, plan, minute)

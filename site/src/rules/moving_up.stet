@@ -5,8 +5,8 @@ import ./front_page { FrontPage, Placing, lay_out }
 import ./one_page { a_booked_lead_is_not_lacking, settling_allows_one_page }
 import ./plan { Plan }
 import ./promises {
-  arrival, follows_the_steps, has_moved_up, holds_a_booking, is_called_for, is_due,
-  is_first_in_line, has_to_give_way, is_settled, moved_up, shows, wants_the_lead,
+  arrival, follows_the_steps, has_moved_up, has_to_give_way, holds_a_booking, is_called_for, is_due,
+  is_first_in_line, is_settled, moved_up, shows, wants_the_lead,
 }
 import ./pushing { only_a_pinned_neighbor_ousts_a_lead }
 

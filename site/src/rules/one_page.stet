@@ -5,11 +5,11 @@ import ./clock { Minute }
 import ./front_page { FrontPage, Placing, lay_out }
 import ./plan { Plan }
 import ./promises {
-  arrival, bars_only_what_it_must, follows_the_steps, goes_before, has_had_its_turn,
-  has_to_give_way, holds_a_booking, holds_a_pin, is_a_clash, is_called_for, is_due,
-  is_filled_in_order, is_held_ahead_of, is_kept_out_of, is_placed_before, keeps_every_promise,
-  may_fill, shows, cannot_move_up, has_a_pinned_neighbor, has_moved_up, is_settled,
-  lacks_a_booked_lead, moved_up, wants_the_lead, is_barred, outranks_the_lead,
+  arrival, bars_only_what_it_must, cannot_move_up, follows_the_steps, goes_before,
+  has_a_pinned_neighbor, has_had_its_turn, has_moved_up, has_no_clash_above, has_to_give_way,
+  holds_a_booking, holds_a_pin, is_a_clash, is_called_for, is_due, is_filled_in_order,
+  is_held_ahead_of, is_kept_out_of, is_placed_before, is_settled, keeps_every_promise,
+  lacks_a_booked_lead, may_fill, moved_up, outranks_the_lead, shows, wants_the_lead,
 }
 import ./story { StoryId }
 
@@ -35,7 +35,6 @@ proof fn moves_up_as_much(one: FrontPage, other: FrontPage, plan: Plan, minute: 
   if not has_moved_up(one, 0) { return }
   booking = one.slots[0]?.booking else return
   prove plan.bookings.values().has(booking) and wants_the_lead(booking, plan, minute)
-  prove not cannot_move_up(booking.story, plan, minute)
   a_booked_lead_is_not_lacking(other, plan, minute)
 }
 
@@ -169,6 +168,12 @@ proof fn is_called_for_by_any(placing: Placing, page: FrontPage, plan: Plan, min
         is_placed_before(upper, lower, page, plan) == is_placed_before(upper, lower, other, plan)
       }
     }
+
+    prove every lower: Position {
+      has_no_clash_above(lower, page, plan) == has_no_clash_above(lower, other, plan)
+    }
+
+    prove shows(page, placing.position, placing.story)
   }
 }
 

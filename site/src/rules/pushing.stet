@@ -5,10 +5,10 @@ import ./clock { Minute }
 import ./front_page { FrontPage, Placing, lay_out }
 import ./plan { Plan }
 import ./promises {
-  arrival, follows_the_steps, goes_before, has_had_its_turn, has_to_give_way, holds_a_booking,
-  holds_a_pin, is_a_clash, is_barred, is_called_for, is_due, is_first_in_line, is_kept_out_of,
-  is_placed_before, shows, wants_the_lead, has_a_pinned_neighbor, has_moved_up, is_settled,
-  moved_up, is_kept_from_its_own_lead, outranks_the_lead, is_passed_over, lacks_a_booked_lead,
+  arrival, follows_the_steps, goes_before, has_a_pinned_neighbor, has_had_its_turn, has_moved_up,
+  has_to_give_way, holds_a_booking, holds_a_pin, is_a_clash, is_barred, is_called_for, is_due,
+  is_first_in_line, is_kept_out_of, is_passed_over, is_placed_before, is_settled,
+  lacks_a_booked_lead, moved_up, shows, wants_the_lead,
 }
 import ./story { StoryId }
 

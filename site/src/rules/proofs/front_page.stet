@@ -40,6 +40,27 @@ proof fn lead_bookings_are_passed_over(page: FrontPage, plan: Plan, minute: Minu
   }
 }
 
+proof fn whatever_wants_the_lead_is_waiting(
+  pins: FrontPage,
+  waiting: [Booking],
+  plan: Plan,
+  minute: Minute,
+) {
+  require keeps_the_rules(pins, plan, minute) and has_only_pins(pins)
+  require is_the_queue(waiting, plan, minute)
+  claim every _, booking in plan.bookings {
+    if wants_the_lead(booking, plan, minute) {
+      waiting.has(booking) and not pins.has(booking.story)
+    }
+  }
+
+  prove every position: Position {
+    if pins.slots[position]?.booking is some(pin) {
+      plan.bookings.values().has(pin) and is_due(pin, plan, minute)
+    }
+  }
+}
+
 // On a page that the story leads, whatever is nearest above the pin would clash with it.
 proof fn nothing_parts_them(
   story: StoryId,
@@ -104,7 +125,6 @@ proof fn promises_carry_over(page: FrontPage, from: Minute, to: Minute, plan: Pl
     is_settled(any_page, plan, from) == is_settled(any_page, plan, to)
   } by {
     stays_settled(any_page, from, to, plan)
-    stays_settled(any_page, to, from, plan)
   }
 }
 
@@ -115,9 +135,5 @@ proof fn stays_settled(page: FrontPage, from: Minute, to: Minute, plan: Plan) {
   if not is_settled(page, plan, from) { return }
   prove every any_page: FrontPage {
     if follows_the_steps(any_page, plan, from) { follows_the_steps(any_page, plan, to) }
-  }
-
-  prove every round, placing in page.barred {
-    is_called_for(placing, page.barred[..round], moved_up(page), plan, to)
   }
 }
