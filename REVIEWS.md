@@ -68,3 +68,68 @@ These follow README.md or fall in a gap that it names, but could hurt. The worst
   turn every 90 minutes, a site that closes its gaps never changes. Only the stale lead is reported.
 - **The slow case of moving up is slower than Limits says** if its 60 stories arrive five minutes
   apart: 3.8 s a change, and not 0.8 s. It's contrived.
+
+## 2027-01-09, a second look, at cf72c4f
+
+All of this was seen on the built page, in Chromium, with mouse, key and touch input.
+
+**Tried.** Mostly the controls, which aren't proved: dragging at several window sizes and scroll
+positions, typing a bar's times and then pressing something else, where the focus goes and what Delete
+then does, touch on a phone, the menus, the neighbors' field, retyping and erasing a date, two-digit
+years, sorting and searching Stories, reordering the reserves, and dark mode. Also headlines that
+differ by a sign, an accent or a letter's case, files with a byte order mark, a repeated id or key, or
+bad text, and 100 stories with 250 marks (0.1 s a change). I searched a model of 500,000 small plans
+for needless holes and an empty lead, and tried two of its finds on the page. Its shortest cases of an
+empty lead were all bug 1 of the review above.
+
+### Bugs
+
+Each starts on the sample night, in a window of 1920 by 1080.
+
+**1. A bar that's dragged sideways can jump to another position, even the lead.** With the Report tab
+showing, scroll to the foot of the page, where the bars and the whole report are in sight together.
+Drag the middle of "Rovers reach the final on penalties" (4th, 21:45–07:00) an hour to the right,
+keeping the pointer level, and let go.
+
+- *Right answer:* it's booked 4th, 22:45–08:00, as it is when the page isn't scrolled. The pointer
+  never moved up or down.
+- *What it did:* as the bar reaches 22:35, the report gets shorter and the page slides down under the
+  pointer. The bar goes to 2nd and then to Lead within four pixels. It's saved as **Lead,
+  22:45–08:00**, and the football leads over the budget until 00:30. The jump can be seen and undone,
+  but there's no warning.
+- It's the same at 1440 by 1000 and at 1366 by 768. "Live: floods and road closures", dragged level
+  by two hours to the right, goes from a pinned 3rd to a pinned lead.
+
+**2. After a bar's time is typed, the next click can be lost, or the next drag change its row.** Don't
+scroll. Select "Storm Ingrid closes in on the coast", type 22:00 over its end time, and without
+pressing Enter, click the middle of Pin.
+
+- *Right answer:* it's booked 20:00–22:00 and pinned. With 02:00 typed, the same click does pin it.
+- *What it did:* the time is saved, but **the story isn't pinned**, and nothing says so. The Lead row
+  loses a lane as the mouse button goes down, and Pin moves away from the pointer.
+- At 1440 by 1000 it's the same. There, in place of Pin, drag the 5th row's "Border talks resume at
+  dawn" an hour to the right, level. It's saved as 6th. Only click that bar, and Storm stays selected.
+
+### For the owner to decide
+
+These follow README.md or fall in a gap that it names, but could hurt. The worst is first.
+
+- **A headline that differs by a comma gets round an embargo.** In the sample, book a new story
+  "Shipyard to hire 2000 workers". It leads at 00:30 with no warning, though "Shipyard to hire 2,000
+  workers" is embargoed until 06:00.
+- **A story that's never seen can keep a reserve off a half-empty page,** with no pin involved. Book
+  Cruises as the lead, Crash 4th, Flights 5th and Rovers 6th, with Holidays in reserve. Mark Crash
+  against Cruises, Flights and Holidays. The page is Cruises, three holes, Flights and Rovers. The
+  report says of Holidays that "The only room for it is next to an unsuitable neighbor", though its
+  only one never shows. Unbook Crash, and Holidays fills 2nd.
+- **Starting the next night closes one that's still running.** Done at about 01:00, to get ahead, it
+  leaves the night that readers are getting unchangeable, and the form doesn't say that it isn't over.
+  After a reload, Undo can't reopen it.
+- **Nothing marks the night that the clocks go back.** On 30 October 2027 in London, an embargo of
+  01:30 is shown like any other, though that time comes twice. A lead from then until 08:00 is
+  reported as 6 h 30 min, which may be an hour short.
+- **Typing both of a bar's times can save just one.** Select "Council backs night buses" (22:30–01:00),
+  and type 02:00, Tab, 04:00 and Enter. The start is refused with a warning, and the end is taken, so
+  it's booked 22:30–04:00.
+- **The running order leaves out what expires at 08:00,** which is the form's default. Whoever follows
+  it isn't told to take those stories down, and can't tell them from ones that last a week.
