@@ -2,7 +2,7 @@
 import time { Date }
 import unicode
 import ./booking { Booking, BookingId, Position, position_name }
-import ./calendar { Time, date_to_show, dated_text, minute_of_day, time_at }
+import ./calendar { Time, date_to_show, dated_text, minute_of_day, on_the_clock, time_at }
 import ./clock {
   Minute, Span, read_time, read_time_of_day, time_of_day_reads_back, time_of_day_text,
 }
@@ -125,6 +125,18 @@ spec fn StoryDraft.is_saved_as(self, id: StoryId, before: Plan, after: Plan) -> 
     and keeps_other_marks(id, before, after)
 }
 
+// An embargo from 00:00 to 08:00 on the night's own date has lifted, though it looks like one of
+// the night's small hours. A story has one only if it had it already.
+spec fn lifts_nothing_a_day_early(night: Date, before: Plan, after: Plan) -> Bool {
+  midnight = night.day_number() * 24 * 60
+  every id, story in after.stories {
+    if story.embargo is some(embargo)
+        and midnight <= on_the_clock(embargo, night) <= midnight + 8 * 60 {
+      before.stories.get(id)?.embargo == embargo
+    }
+  }
+}
+
 pub fn draft_of(id: StoryId, plan: Plan, night: Date) -> StoryDraft {
   // The form opens with all that the plan says, so saving it loses nothing that she didn't change.
   claim plan.stories.get(id) is some(story)
@@ -184,6 +196,7 @@ pub fn StoryDraft.save(self, existing: StoryId?, edit plan: Plan) -> ignorable S
 
   claim identical(plan.bookings, (old plan).bookings)
   claim makes_no_twins(old plan, plan)
+  claim lifts_nothing_a_day_early(@night, old plan, plan)
 
   story = @story()
   if @headline_problem(existing, plan) is some(message) { fail Mistake { message } }
@@ -207,6 +220,7 @@ pub fn StoryDraft.save_over(self, id: StoryId, opened: StoryDraft, edit plan: Pl
   claim if fails { identical(plan, old plan) } else { @is_saved_as(id, old plan, plan) }
   claim identical(plan.bookings, (old plan).bookings)
   claim makes_no_twins(old plan, plan)
+  claim lifts_nothing_a_day_early(@night, old plan, plan)
 
   // An embargo or an expiry moves only if she has typed over it.
   claim if (old plan).stories.get(id) is some(was) {
@@ -256,6 +270,7 @@ pub data BookingDraft {
 pub fn BookingDraft.save(self, edit plan: Plan) -> ignorable BookingId {
   claim if fails { identical(plan, old plan) }
   claim makes_no_twins(old plan, plan)
+  claim lifts_nothing_a_day_early(@new_story.night, old plan, plan)
   claim if succeeds {
     plan.bookings.get(result) is some(booking)
       and @describes(booking)
