@@ -2,9 +2,12 @@
 import time { Date }
 import unicode
 import ./booking { Booking, BookingId, Position, position_name }
-import ./calendar { Time, date_to_show, dated_text, minute_of_day, on_the_clock, time_at }
+import ./calendar {
+  Time, date_text, date_to_show, dated_text, minute_of_day, on_the_clock, time_at,
+}
 import ./clock {
-  Minute, Span, read_time, read_time_of_day, time_of_day_reads_back, time_of_day_text,
+  Minute, Span, day_length, first_hour, night_length, read_time, read_time_of_day,
+  time_of_day_reads_back, time_of_day_text,
 }
 import ./headline { is_taken, makes_no_twins, taken_by }
 import ./plan {
@@ -98,7 +101,15 @@ spec fn StoryDraft.is_complete(self) -> Bool {
 spec fn StoryDraft.may_be_saved(self, existing: StoryId?, plan: Plan) -> Bool {
   @is_complete()
     and not is_taken(unicode.trim(@headline), existing, plan)
+    and not @gives_a_day_early_embargo(existing, plan)
     and if existing is some(id) { plan.stories.has(id) } else { true }
+}
+
+spec fn StoryDraft.gives_a_day_early_embargo(self, existing: StoryId?, plan: Plan) -> Bool {
+  @embargo.date == @night
+    and read_time_of_day(@embargo.time) is some(of_day)
+    and of_day <= 8 * 60
+    and not (existing is some(id) and plan.stories.get(id)?.embargo == @embargo.meaning(@night))
 }
 
 // An embargo that can't be read is never taken for none.
@@ -200,6 +211,7 @@ pub fn StoryDraft.save(self, existing: StoryId?, edit plan: Plan) -> ignorable S
 
   story = @story()
   if @headline_problem(existing, plan) is some(message) { fail Mistake { message } }
+  if @embargo_problem(existing, plan) is some(message) { fail Mistake { message } }
   id = existing else plan.add_story(story)
   plan.revise_story(id, story)
   plan.set_unsuitable_neighbors(id, @unsuitable)
@@ -210,6 +222,15 @@ pub fn StoryDraft.save(self, existing: StoryId?, edit plan: Plan) -> ignorable S
 fn StoryDraft.headline_problem(self, existing: StoryId?, plan: Plan) -> Text? {
   holder = try taken_by(unicode.trim(@headline), existing, plan)
   "There's already a story headed “{plan.story(holder).headline}”."
+}
+
+// She could mean either this morning or the coming one, unless the story has that embargo already.
+fn StoryDraft.embargo_problem(self, existing: StoryId?, plan: Plan) -> Text? {
+  embargo = try @embargo.meaning(@night)
+  if not (-first_hour * 60 <= embargo <= night_length - day_length) { return none }
+  if existing is some(id) and plan.stories.get(id)?.embargo == embargo { return none }
+  morning = if @night.plus_days(1) is some(date) { date_text(date) } else { "the next day" }
+  "In this night, {time_of_day_text(minute_of_day(embargo))} is on {morning}. Give that date, or clear the embargo if it has already lifted."
 }
 
 // Saves a form that was `opened` on the story `id`. If another tab has changed that story since,
@@ -287,8 +308,8 @@ pub fn BookingDraft.save(self, edit plan: Plan) -> ignorable BookingId {
       }
   }
 
-  // A form that's filled in properly is refused only for a headline that's taken, or a pin that's
-  // in its way.
+  // A form that's filled in properly is refused only for a headline that's taken, an embargo that
+  // could be a day early, or a pin that's in its way.
   spec has_story = if @existing is some(id) {
     (old plan).stories.has(id)
   } else {

@@ -23,6 +23,17 @@ test "a date is the calendar's, so the small hours of a night have the next day'
   expect typed("00:30", date: "2027-01-08").meaning(friday) == at("00:30") - 1440
 }
 
+test "an embargo that could be a day early is refused even on the calendar's last night" {
+  var plan = Plan()
+  draft = StoryDraft {
+    night: day("9999-12-31"),
+    headline: "Honours",
+    embargo: typed("00:30", date: "9999-12-31"),
+  }
+
+  expect draft.save(none, edit plan) fails Mistake { .. }
+}
+
 test "opening any story's form and saving it leaves the plan as it was" (recipe: Recipe) {
   before = recipe.plan()
   var plan = copy before

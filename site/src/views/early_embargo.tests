@@ -43,24 +43,27 @@ test "a story that's embargoed until 00:30 on the night's own date isn't booked"
 }
 
 test "a story's form refuses the night's own date from 00:00 to 08:00, and no other embargo" {
+  set_time_limit(120s)
   (opener, headline) = each(("New story", "Honours"), ("Edit Jobs", "Jobs"))
-  (embargo, refused) = each(
-    ("00:00 2027-01-08", some("00:00")),
-    ("8am 2027-01-08", some("08:00")),
-    ("08:01 2027-01-08", none),
-    ("20:00 2027-01-08", none),
-    ("00:30 2027-01-07", none),
-    ("00:30", none),
-  )
   tab = open_empty_night()
   write_story(tab, "Jobs", "")
   before = tab.stored(:local, "plan")
-  tab.click(opener)
-  tab.type("Headline", headline)
-  type_times(tab, embargo, "08:00")
-  tab.click("Save")
-  expect problem(tab) == if refused is some(time) { refusal(time, "Sat 9") } else { "" }
-  expect (tab.stored(:local, "plan") == before) == (refused is not none)
+  for (embargo, message) in [
+    ("00:00 2027-01-08", refusal("00:00", "Sat 9")),
+    ("8am 2027-01-08", refusal("08:00", "Sat 9")),
+    ("08:01 2027-01-08", ""),
+    ("20:00 2027-01-08", ""),
+    ("00:30 2027-01-07", ""),
+    ("00:30", ""),
+  ] {
+    tab.click(opener)
+    tab.type("Headline", headline)
+    type_times(tab, embargo, "08:00")
+    tab.click("Save")
+    expect problem(tab) == message
+    expect (tab.stored(:local, "plan") == before) == (message != "")
+    tab.click(if message == "" { "Undo" } else { "Cancel" })
+  }
 }
 
 test "a story that carries such an embargo over can be edited while it keeps it" {
