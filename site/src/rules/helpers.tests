@@ -170,9 +170,26 @@ pub fn storm_night() -> Plan {
   plan
 }
 
+// Cruises is booked as the lead, and so is Crash from 22:00. Crash is unsuitable beside both Cruises
+// and Flights, which is pinned.
+pub fn cruise_night(flights_at: Position = 4) -> Plan {
+  var plan = Plan()
+  (cruises, flights) = (write(edit plan, "Cruises"), write(edit plan, "Flights"))
+  crash = write(edit plan, "Crash")
+  book(edit plan, cruises, 0)
+  pin(edit plan, flights, flights_at)
+  book(edit plan, crash, 0, "22:00")
+  plan.set_unsuitable_neighbors(crash, [cruises, flights])
+  plan
+}
+
 // What the program from before moving up kept in the browser, with `storm_night` as both Thursday's
 // closed night and Friday's current one.
 pub const saved_before_moving_up: Str = embed "before_moving_up.json"
+
+// What the program kept while a story that was booked for the lead got no turn to move up. It has
+// `cruise_night` as Thursday's closed night, and an empty Friday.
+pub const saved_before_turns_for_leads: Str = embed "before_turns_for_leads.json"
 
 // The same plan, as a night that was closed before stories moved up.
 pub fn without_moving_up(plan: Plan) -> Plan {

@@ -1,7 +1,9 @@
 // The page, when no booked story takes the lead.
 import json
 import test_tabs { BrowserTab, css, open_tab, role }
-import ../rules/helpers as rule_helpers { book, saved_before_moving_up, storm_night, write }
+import ../rules/helpers as rule_helpers {
+  book, cruise_night, saved_before_moving_up, saved_before_turns_for_leads, storm_night, write,
+}
 import ../rules/plan { Plan }
 import ./helpers {
   booked, choose, clock_at, headlines, open_with, ribbons, scrub_to, start_next_night, story_rows,
@@ -89,6 +91,32 @@ test "a story that's booked 6th takes the lead from a filler, for just its own h
   expect latest_changes(tab) == ["Quiz moves up to the lead", "Buses leaves as its booking ends"]
 }
 
+test "a booked lead goes on leading, as booked, when a newer one can never show" {
+  tab = open_with(cruise_night())
+  for time in ["20:00", "22:00", "07:59"] {
+    expect page_at(tab, time) == "Cruises - - - Flights -" and standings(tab) == ["", "Pinned"]
+  }
+
+  expect ribbons(tab, "Cruises") == ["Lead, 20:00–08:00"]
+  expect tab.texts(css(".flaws .finding"))
+    .has("22:00–08:00 “Crash” is kept out of the lead by an unsuitable neighbor for 10 h.")
+  tab.click(role(:tab, "Running order"))
+  expect tab.texts(css(".update .link")) == ["20:00"]
+}
+
+test "that lead isn't passed over for a lower booking, or barred off the page" {
+  var with_rovers = cruise_night()
+  rovers = write(edit with_rovers, "Rovers")
+  book(edit with_rovers, rovers, 5)
+  (plan, page) = each(
+    (with_rovers, "Cruises - - - Flights Rovers"),
+    (cruise_night(flights_at: 5), "Cruises - - - - Flights"),
+  )
+  tab = open_with(plan)
+  for time in ["20:00", "22:00", "07:59"] { expect page_at(tab, time) == page }
+  expect ribbons(tab, "Cruises") == ["Lead, 20:00–08:00"]
+}
+
 test "nothing moves up in the sample" {
   tab = open_tab("/")
   expect tab.count(css(".ribbon")) > 0 and tab.count(css(".ribbon.moved_up")) == 0
@@ -120,4 +148,28 @@ test "the plan that she was working on gets moving up, and a night that was clos
   expect page_at(tab, "02:00") == moved_up
   look_up(tab, "Thu 7")
   expect page_at(tab, "02:00") == as_it_was
+}
+
+test "a night that was closed with its booked lead pushed down keeps that page" {
+  set_time_limit(120s)
+  (leading, as_it_was) = ("Cruises - - - Flights -", "- Cruises - - Flights -")
+  tab = open_tab("/")
+  tab.store(:local, "plan", saved_before_turns_for_leads)
+  tab.reload()
+  look_up(tab, "Thu 7")
+  expect page_at(tab, "22:00") == as_it_was
+
+  choose(tab, "Save to a file")
+  tab.click("Back to the current night")
+  upload(tab, "thursday.json", tab.downloads()[0].text())
+  expect page_at(tab, "22:00") == leading
+
+  // Thursday is now listed twice, with the one that was just closed first.
+  start_next_night(tab)
+  tab.reload()
+  for (place, page) in [(1, leading), (2, as_it_was)] {
+    choose(tab, "Earlier nights")
+    tab.click(css("dialog li:nth-child({place}) button"))
+    expect page_at(tab, "22:00") == page
+  }
 }
