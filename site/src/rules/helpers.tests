@@ -170,8 +170,8 @@ pub fn storm_night() -> Plan {
   plan
 }
 
-// Cruises is booked as the lead, and so is Crash from 22:00. Crash is unsuitable beside both Cruises
-// and Flights, which is pinned.
+// Cruises is booked as the lead, and so is Crash from 22:00. Crash is unsuitable beside both
+// Cruises and Flights, which is pinned.
 pub fn cruise_night(flights_at: Position = 4) -> Plan {
   var plan = Plan()
   (cruises, flights) = (write(edit plan, "Cruises"), write(edit plan, "Flights"))

@@ -74,10 +74,10 @@ pub proof fn the_highest_booked_story_leads(plan: Plan, minute: Minute, highest:
   prove lead.position >= highest.position
 }
 
-// Readers never get a filler, a hole or a lower story in the lead while one that's booked below it
-// is free to move up.
+// Readers never get a filler, a hole or a lower story in the lead while a booked one is free to
+// take it, whether that's booked for the lead or below it.
 pub proof fn no_filler_leads_over_the_news(plan: Plan, minute: Minute, news: Booking) {
-  require is_free_to_lead(news, plan, minute) and news.position > 0
+  require is_free_to_lead(news, plan, minute)
   claim lay_out(plan, minute).slots[0]?.booking is some(lead) and lead.position <= news.position
 
   prove wants_the_lead(news, plan, minute)
