@@ -11,16 +11,21 @@ import ./promises {
   has_had_its_turn, has_moved_up, has_no_clash_above, has_to_give_way, holds_a_booking, holds_a_pin,
   is_a_clash, is_barred, is_due, is_filled_in_order, is_first_in_line, is_in_date,
   is_kept_from_its_own_lead, is_marked_against, is_passed_over, is_settled, keeps_every_promise,
-  keeps_the_rules, lacks_a_booked_lead, moved_up, moves_up_the_highest, names_the_ousted_lead,
-  only_adds, outranks_the_lead, parts_neighbors_with_a_story, shows, shows_only_what_was_asked_for,
-  wants_the_lead,
+  keeps_the_rules, lacks_a_booked_lead, may_move_up, moved_up, moves_up_the_highest,
+  names_the_ousted_lead, only_adds, outranks_the_lead, parts_neighbors_with_a_story, shows,
+  shows_only_what_was_asked_for, wants_the_lead,
 }
 import ./story { StoryId }
 
 part proofs/front_page
 
-// `booking` is what brought the story to the page, and is none for a filler.
-pub data Slot { story: StoryId, booking: Booking? }
+pub data Slot {
+  story: StoryId,
+  // What brought the story to the page, which is none for a filler.
+  booking: Booking?,
+  // Whether it was given the lead because no booked story took it. It may have been booked there.
+  has_moved_up: Bool = false,
+}
 
 pub data Placing { story: StoryId, position: Position }
 
@@ -111,10 +116,13 @@ fn move_up(pins: FrontPage, waiting: [Booking], plan: Plan, minute: Minute) -> F
       is_out_of_the_running(earlier, pins, plan, minute)
     }
 
-    if booking.position == 0 or pins.has(booking.story) { continue }
+    if (booking.position == 0 and not plan.has_turns_for_leads) or pins.has(booking.story) {
+      continue
+    }
+
     if is_shut_out(booking.story, pins, waiting, plan, minute) { continue }
     var fixed = copy pins
-    fixed.slots[0] = Slot { story: booking.story, booking }
+    fixed.slots[0] = Slot { story: booking.story, booking, has_moved_up: true }
     page = part_neighbors(fixed, waiting, plan, minute)
     if page.placing_to_bar(plan) is none { return page }
     proof giving_way_is_final(booking.story, page, plan, minute)
@@ -129,7 +137,7 @@ spec fn is_out_of_the_running(
   plan: Plan,
   minute: Minute,
 ) -> Bool {
-  booking.position == 0 or pins.has(booking.story) or is_passed_over(booking, plan, minute)
+  not may_move_up(booking, plan) or pins.has(booking.story) or is_passed_over(booking, plan, minute)
 }
 
 // The top pin is the story's unsuitable neighbor, and no story at all could part them. A try would
@@ -238,9 +246,7 @@ fn FrontPage.placing_to_bar(self, plan: Plan) -> Placing? {
       continue
     }
 
-    if is_upper_later(upper, above, lower, plan) {
-      return Placing { story: upper.story, position: above }
-    }
+    if is_upper_later(upper, lower, plan) { return Placing { story: upper.story, position: above } }
 
     return Placing { story: lower.story, position }
   }
@@ -248,12 +254,12 @@ fn FrontPage.placing_to_bar(self, plan: Plan) -> Placing? {
   none
 }
 
-// `at` is the upper one's position. A story that has moved up is placed straight after the pins.
-fn is_upper_later(upper: Slot, at: Position, lower: Slot, plan: Plan) -> Bool {
+// A story that has moved up is placed straight after the pins.
+fn is_upper_later(upper: Slot, lower: Slot, plan: Plan) -> Bool {
   below = lower.booking else return false
   above = upper.booking else return true
   if above.is_pinned or below.is_pinned { return not above.is_pinned }
-  above.position <= at and precedence(above, plan) > precedence(below, plan)
+  not upper.has_moved_up and precedence(above, plan) > precedence(below, plan)
 }
 
 fn Slot.is_pinned(self) -> Bool { @booking?.is_pinned == true }

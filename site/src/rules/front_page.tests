@@ -1,7 +1,7 @@
 import ./sample { sample_plan }
 import ./helpers {
-  Choice, Recipe, at, book, crash_night, modeled_steps, modeled_turns, pin, storm_night,
-  without_moving_up, write,
+  Choice, Recipe, at, book, crash_night, cruise_night, modeled_steps, modeled_turns, pin,
+  storm_night, without_moving_up, without_turns_for_leads, write,
 }
 
 // The headlines from the top of the page down, with a dash for each hole.
@@ -272,6 +272,22 @@ test "a lead that gets its place only after another is barred isn't beaten by mo
   expect shown(night.plan, "21:00") == "Budget - - Flights - Keeper"
 }
 
+test "stories that are booked for the lead get their turns in order, before any that's lower" {
+  var plan = cruise_night()
+  (cruises, crash) = (plan.stories.keys()[0], plan.stories.keys()[2])
+  (budget, rovers) = (write(edit plan, "Budget"), write(edit plan, "Rovers"))
+  book(edit plan, budget, 0, "21:00", "23:00")
+  book(edit plan, rovers, 5)
+  book(edit plan, cruises, 5, "04:00")
+  plan.set_unsuitable_neighbors(budget, [crash])
+  expect shown(plan, "22:00") == "Budget Cruises - - Flights Rovers"
+  expect shown(plan, "23:00") == "Cruises - - - Flights Rovers"
+
+  // Of a story's two bookings, it's the one for the lead that gets it there.
+  expect lay_out(plan, at("04:00")).slots[0]?.booking?.position == 0
+  expect lay_out(without_turns_for_leads(plan), at("04:00")).slots[0]?.booking?.position == 5
+}
+
 // A plain model for plans with no marks. It goes down the page and chooses a story for each
 // position, where `lay_out` goes through the stories and chooses a position for each.
 fn modeled(plan: Plan, minute: Int) -> List<StoryId?> {
@@ -311,14 +327,14 @@ test "the order of the page matches a plain model" (recipe: Recipe) {
 }
 
 // A plain model for any plan. If no story leads by its own booking, it gives each of the others a
-// try, from the highest.
+// try, from the highest. In some closed nights, those that are booked for the lead get none.
 fn modeled_with_marks(plan: Plan, minute: Int) -> List<StoryId?> {
   (as_booked, due) = (modeled_rounds(plan, minute, none), modeled_turns(plan, minute))
   if not plan.has_moving_up or due.any(it => it.position == 0 and as_booked[0] == it.story) {
     return as_booked
   }
 
-  for booking in due.filter(it => it.position > 0) {
+  for booking in due.filter(it => plan.has_turns_for_leads or it.position > 0) {
     page = modeled_rounds(plan, minute, booking.story)
     if page[0] == booking.story { return page }
   }
@@ -346,10 +362,32 @@ test "with unsuitable neighbors too, the page matches a plain model" (
   marks: [(Choice, Choice); 8],
 ) {
   made = Recipe { ..recipe, marks: recipe.marks + marks[..each(0, 8)] }.plan()
-  plan = if each("current", "closed before") == "current" { made } else { without_moving_up(made) }
+  plan = each(made, without_turns_for_leads(made), without_moving_up(made))
   for minute in 0..720 by 30 {
     expect lay_out(plan, minute).lineup() == modeled_with_marks(plan, minute)
   }
+}
+
+// Those plans seldom have rivals for the lead that are marked against each other and a pin.
+test "with rivals for the lead, the page matches a plain model" (
+  rivals: [(Choice, Bool); 4],
+  pinned_at: Position,
+  marks: [(Choice, Choice); 5],
+) {
+  var made = Plan()
+  ids = List.filled_by(5, number => write(edit made, "Story {number}"))
+  pin(edit made, ids[4], pinned_at)
+  for number, (position, is_late) in rivals {
+    book(edit made, ids[number], max(position - 3, 0), if is_late { "22:00" } else { "20:00" })
+  }
+
+  for (one, other) in marks {
+    story = ids[one % 5]
+    made.set_unsuitable_neighbors(story, made.unsuitable_neighbors(story) + [ids[other % 5]])
+  }
+
+  plan = each(made, without_turns_for_leads(made))
+  expect lay_out(plan, at("22:00")).lineup() == modeled_with_marks(plan, at("22:00"))
 }
 
 test "once its gaps are closed up, a page has no unsuitable neighbors but pins" (recipe: Recipe) {

@@ -193,7 +193,14 @@ pub const saved_before_turns_for_leads: Str = embed "before_turns_for_leads.json
 
 // The same plan, as a night that was closed before stories moved up.
 pub fn without_moving_up(plan: Plan) -> Plan {
-  read_plan(json.encode(plan).replace(`"has_moving_up":true,`, "")) else panic("it should read")
+  without_field("has_moving_up", without_turns_for_leads(plan))
+}
+
+// The same, as one that was closed before a story that's booked for the lead got a turn.
+pub fn without_turns_for_leads(plan: Plan) -> Plan { without_field("has_turns_for_leads", plan) }
+
+fn without_field(name: Str, plan: Plan) -> Plan {
+  read_plan(json.encode(plan).replace("\"{name}\":true,", "")) else panic("it should read")
 }
 
 // A plain model of the bookings that are due, in the order that they get their turns.

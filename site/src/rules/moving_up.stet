@@ -78,9 +78,27 @@ pub proof fn the_highest_booked_story_leads(plan: Plan, minute: Minute, highest:
 // take it, whether that's booked for the lead or below it.
 pub proof fn no_filler_leads_over_the_news(plan: Plan, minute: Minute, news: Booking) {
   require is_free_to_lead(news, plan, minute)
+  require plan.has_turns_for_leads or news.position > 0
   claim lay_out(plan, minute).slots[0]?.booking is some(lead) and lead.position <= news.position
 
   prove wants_the_lead(news, plan, minute)
+}
+
+// That's so even if it has a pinned unsuitable neighbor, as long as the steps can make some page
+// that it leads.
+pub proof fn a_story_that_could_lead_is_not_passed_over(
+  plan: Plan,
+  minute: Minute,
+  news: Booking,
+  led: FrontPage,
+) {
+  require plan.has_todays_rules() and plan.bookings.values().has(news)
+  require is_settled(led, plan, minute) and led.slots[0]?.booking == news and not news.is_pinned
+  claim lay_out(plan, minute).slots[0]?.booking is some(lead) and lead.position <= news.position
+
+  prove wants_the_lead(news, plan, minute)
+
+  a_booked_lead_is_not_lacking(led, plan, minute)
 }
 
 // A story is above its booked position only in the lead, and never in a night that was closed

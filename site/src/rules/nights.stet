@@ -78,19 +78,19 @@ fn dated(plan: Plan, date: Date) -> Night? {
   if is_on_the_calendar(plan, date) { Night { date, plan: plan.with_moving_up() } } else { none }
 }
 
-// Stories move up in the current night, whenever it was saved.
+// The current night has today's rules for moving up, whenever it was saved.
 fn as_current(take night: Night) -> Night { Night { ..night, plan: night.plan.with_moving_up() } }
 
 // Reads a file. One from before nights had dates holds just a plan, which becomes tonight's.
 pub fn read_night(text: Str, tonight: Date) -> Night? {
-  claim if result is some(night) { night.plan.has_moving_up }
+  claim if result is some(night) { night.plan.has_todays_rules() }
 
   as_current(json.decode_strict<Night>(text) catch _ { return dated(try read_plan(text), tonight) })
 }
 
 // The same, for what the browser has kept.
 pub fn read_saved(text: Str, tonight: Date) -> Nights? {
-  claim if result is some(nights) { nights.current.plan.has_moving_up }
+  claim if result is some(nights) { nights.current.plan.has_todays_rules() }
 
   // Each closed night keeps the rules that it was closed under.
   claim if json.try_decode<Nights>(text) is some(saved) {
@@ -108,5 +108,5 @@ pub fn read_undated(text: Str, tonight: Date) -> Nights? {
 
 pub proof fn a_saved_night_reads_back(night: Night, tonight: Date) {
   claim read_night(json.encode(night), tonight)
-    == if night.plan.has_moving_up { night } else { as_current(night) }
+    == if night.plan.has_todays_rules() { night } else { as_current(night) }
 }

@@ -1,4 +1,7 @@
-import ./helpers { day, friday, saved_before_moving_up, storm_night }
+import ./helpers {
+  cruise_night, day, friday, saved_before_moving_up, saved_before_turns_for_leads, storm_night,
+  without_turns_for_leads,
+}
 import ./sample { sample_plan }
 
 fn undated(embargo: Int, expiry: Int) -> Text {
@@ -56,4 +59,19 @@ test "a file from before moving up gets it, as it becomes the current night" {
   opened =
     read_night(file.replace(`"has_moving_up":false,`, each("", `"has_moving_up":false,`)), friday)
   expect opened == Night { date: day("2027-01-07"), plan: storm_night() }
+}
+
+test "of the nights that were saved before leads got a turn, only the current one gets that" {
+  var nights = read_saved(saved_before_turns_for_leads, friday) else panic("it should open")
+  closed = without_turns_for_leads(cruise_night())
+  expect nights.current.plan.has_turns_for_leads and nights.earlier[0].plan == closed
+
+  nights.start_next(friday, day("2027-01-09"))
+  expect nights.earlier.map(night => night.plan.has_turns_for_leads) == [true, false]
+  expect read_saved(json.encode(nights), friday) == nights
+
+  file = json.encode(nights.earlier[1].value)
+  field = `"has_turns_for_leads":false,`
+  expect file.contains(field)
+  expect read_night(file.replace(field, each("", field)), friday)?.plan == cruise_night()
 }

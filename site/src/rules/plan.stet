@@ -14,6 +14,8 @@ pub type Plan {
   // Whether a story moves up into an empty lead. It's false only in a night that was closed before
   // that was the rule, whose page mustn't change.
   pub readonly has_moving_up: Bool = false,
+  // The same, for whether a story that's booked for the lead gets a turn at moving up.
+  pub readonly has_turns_for_leads: Bool = false,
   next_id: Int,
 }
   // No pin stands in another's way, so every one of them can be honored.
@@ -47,6 +49,7 @@ pub type Plan {
     @unsuitable_pairs == old @unsuitable_pairs
   }
   claim every method { @has_moving_up == old @has_moving_up }
+  claim every method { @has_turns_for_leads == old @has_turns_for_leads }
 
 // No other field has a default, or any JSON object at all would read as an empty plan.
 pub Plan is Json { is_saved = true }
@@ -71,17 +74,22 @@ pub fn Plan.new() -> Plan {
     reserve: [],
     unsuitable_pairs: [],
     has_moving_up: true,
+    has_turns_for_leads: true,
     next_id: 1,
   }
 }
 
 // The same plan, to be worked on under today's rules, whichever it was saved under.
-pub fn Plan.with_moving_up(take self) -> Plan { Plan { ..self, has_moving_up: true } }
+pub fn Plan.with_moving_up(take self) -> Plan {
+  Plan { ..self, has_moving_up: true, has_turns_for_leads: true }
+}
+
+pub spec fn Plan.has_todays_rules(self) -> Bool { @has_moving_up and @has_turns_for_leads }
 
 // The plan for a later night, which begins at `start`. Stories keep their ids, and so their order
 // of writing.
 pub fn Plan.carried_over(self, start: Time) -> Plan {
-  claim result.bookings.size == 0 and result.has_moving_up
+  claim result.bookings.size == 0 and result.has_todays_rules()
   claim result.stories.keys() == @stories.keys().filter(id => @outlasts(id, start))
   claim every id: StoryId { result.stories.has(id) == @outlasts(id, start) }
   claim every id, story in result.stories {
@@ -110,6 +118,7 @@ pub fn Plan.carried_over(self, start: Time) -> Plan {
     reserve,
     unsuitable_pairs,
     has_moving_up: true,
+    has_turns_for_leads: true,
     next_id: @next_id,
   }
 }

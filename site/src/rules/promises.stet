@@ -159,20 +159,27 @@ pub spec fn shows_only_what_was_asked_for(page: FrontPage, plan: Plan, minute: M
   every position: Position {
     if page.slots[position] is some(slot) {
       match slot.booking {
-        none => plan.reserve.has(slot.story)
+        none => plan.reserve.has(slot.story) and not slot.has_moved_up
         some(booking) => {
           plan.bookings.values().has(booking)
             and booking.story == slot.story
             and is_due(booking, plan, minute)
-            and if booking.is_pinned {
+            and if slot.has_moved_up {
+              position == 0 and not booking.is_pinned and may_move_up(booking, plan)
+            } else if booking.is_pinned {
               booking.position == position
             } else {
-              booking.position <= position or (position == 0 and plan.has_moving_up)
+              booking.position <= position
             }
         }
       }
     }
   }
+}
+
+// Any booking may, except in a night that was closed under an earlier rule.
+pub spec fn may_move_up(booking: Booking, plan: Plan) -> Bool {
+  plan.has_moving_up and (booking.position > 0 or plan.has_turns_for_leads)
 }
 
 // An empty page would keep most of those rules, so the next two say what has to be shown, and
@@ -295,11 +302,11 @@ pub spec fn outranks_the_lead(booking: Booking, page: FrontPage, plan: Plan) -> 
 
 // Only an unsuitable neighbor keeps a booking from a lead that it outranks.
 pub spec fn is_passed_over(booking: Booking, plan: Plan, minute: Minute) -> Bool {
-  if booking.position == 0 {
-    is_kept_from_its_own_lead(booking, plan, minute)
-  } else {
+  if may_move_up(booking, plan) {
     has_a_pinned_neighbor(booking.story, plan, minute)
       and cannot_move_up(booking.story, plan, minute)
+  } else {
+    is_kept_from_its_own_lead(booking, plan, minute)
   }
 }
 
@@ -384,9 +391,7 @@ pub spec fn holds_a_pin(page: FrontPage, position: Position) -> Bool {
 }
 
 pub spec fn has_moved_up(page: FrontPage, position: Position) -> Bool {
-  page.slots[position] is some(slot)
-    and slot.booking is some(booking)
-    and position < booking.position
+  page.slots[position] is some(slot) and slot.has_moved_up
 }
 
 pub spec fn moved_up(page: FrontPage) -> StoryId? {

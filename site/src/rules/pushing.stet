@@ -103,6 +103,9 @@ pub proof fn the_ousted_lead_would_have_led(
         is_never_kept_out(other, free, unmarked, minute)
         is_never_passed_over(other, unmarked, minute)
         prove if is_due(other, unmarked, minute) { has_had_its_turn(other, free, unmarked) }
+        prove if wants_the_lead(other, unmarked, minute) and not has_moved_up(free, 0) {
+          not goes_before(other, holder, unmarked)
+        }
       }
 
       prove is_first_in_line(holder.story, unmarked, minute)

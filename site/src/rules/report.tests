@@ -219,9 +219,10 @@ fn modeled_neglect(story: StoryId, plan: Plan) -> Neglect {
     bars =
       edition.page.barred.filter(it => it.story != story).map(it => (it.story, Int(it.position)))
     lead = edition.page.slots[0]?.booking
+    is_led_as_booked = lead is not none and edition.page.slots[0]?.has_moved_up == false
     for minute in edition.span.from..edition.span.to {
-      // Unless a booking for the lead has it, it goes to whichever of the two is booked higher.
-      turns = if lead?.position == 0 { [] } else { modeled_turns(plan, minute) }
+      // Unless the page as it's booked has a lead, that goes to whichever of the two is higher.
+      turns = if is_led_as_booked { [] } else { modeled_turns(plan, minute) }
       moved_up = turns.first_where(it => it.story == story or it == lead)?.story
       if modeled_steps(unmarked, minute, bars, moved_up).0.has(story) { return :kept_apart }
     }
