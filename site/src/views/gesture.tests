@@ -1,5 +1,5 @@
 import test_tabs { BrowserTab, css, open_blank_tab, open_tab, wait }
-import ./helpers { bar, booked, headlines, notices, point_at, ribbons }
+import ./helpers { bar, booked, drag_level, headlines, notices, point_at, ribbons }
 
 with test_tabs
 
@@ -33,6 +33,29 @@ test "the night follows a bar while it's dragged, and the drop is one step to un
   expect booked(tab, "Council") == "Lead, 21:30–00:00"
   tab.click("Undo")
   expect booked(tab, "Council") == "6th, 22:30–01:00" and tab.is_disabled("Undo")
+}
+
+fn open_at_the_foot(width: Int, height: Int) -> BrowserTab {
+  tab = open_tab("/")
+  tab.resize(width, height)
+  tab.scroll_by(css(".top-bar"), 0.0, 5000.0)
+  tab
+}
+
+test "at the foot of the page, a bar that's dragged sideways keeps its position" {
+  set_time_limit(120s)
+  (width, height) = each((1920, 1080), (1440, 1000), (1366, 768))
+  (story, minutes, position, wanted) = each(
+    ("Rovers", 60, "4th", "4th, 22:45–08:00"),
+    ("Live", 120, "3rd", "3rd, 23:00–08:00, pinned"),
+  )
+  tab = open_at_the_foot(width, height)
+  expect tab.bounding_box(css(".top-bar")).y < 0.0
+  findings = tab.texts(css(".finding"))
+  expect drag_level(tab, bar(story), minutes) == [position]
+  expect tab.texts(css(".finding")) != findings
+  tab.pointer_up()
+  expect booked(tab, story) == wanted
 }
 
 test "each end of a bar stretches, without changing its row" {

@@ -90,6 +90,35 @@ pub fn point_at(tab: BrowserTab, position: Int, time: Str) {
   )
 }
 
+// Where the middle of an element is in the window.
+pub fn middle_of(tab: BrowserTab, target: Str) -> (F64, F64) {
+  box = tab.bounding_box(target)
+  (box.x + box.width / 2.0, box.y + box.height / 2.0)
+}
+
+// Moves the pointer as a hand would, with no regard to where the page has gone.
+pub fn point_in_window(tab: BrowserTab, x: F64, y: F64) {
+  whole = tab.bounding_box(css("html"))
+  tab.point_at(css("html"), x - whole.x, y - whole.y)
+}
+
+// Presses the middle of a bar, and drags it sideways in small steps without letting go. Returns the
+// positions that it said it had on the way.
+pub fn drag_level(tab: BrowserTab, target: Str, minutes: Int, steps: Int = 12) -> List<Text> {
+  (x, y) = middle_of(tab, target)
+  distance = tab.bounding_box(css(".schedule")).width * F64(minutes) / 720.0
+  point_in_window(tab, x, y)
+  tab.pointer_down()
+  var positions = Set<Text>()
+  for done in 1..=steps {
+    point_in_window(tab, x + distance * F64(done) / F64(steps), y)
+    (_, booking) = tab.name_of(target).cut_text(": booked ")
+    positions.add((booking else "").cut(',').0)
+  }
+
+  positions.keys()
+}
+
 // The hours that an element covers on the timeline, measured from where it's drawn.
 pub fn drawn_over(tab: BrowserTab, target: Str) -> Text {
   (night, box) = (tab.bounding_box(css(".schedule")), tab.bounding_box(target))
