@@ -1,5 +1,8 @@
-import test_tabs { BrowserTab, css, open_blank_tab, open_tab, wait }
-import ./helpers { bar, booked, drag_level, headlines, notices, point_at, ribbons }
+import test_tabs { BrowserTab, css, open_blank_tab, open_tab, role, wait }
+import ./helpers {
+  bar, booked, clock_at, drag_level, headlines, middle_of, notices, point_at, point_in_window,
+  ribbons,
+}
 
 with test_tabs
 
@@ -56,6 +59,56 @@ test "at the foot of the page, a bar that's dragged sideways keeps its position"
   expect tab.texts(css(".finding")) != findings
   tab.pointer_up()
   expect booked(tab, story) == wanted
+}
+
+test "no bar changes position on a level drag, whatever that does to the panel below" {
+  set_time_limit(120s)
+  (panel, minutes) = (each("Report", "Running order"), each(-180, 180))
+  tab = open_wide()
+  tab.click(role(:tab, panel))
+
+  // The window has room for all but the top of the page.
+  tab.resize(1440, tab.bounding_box(css(".app")).height.to_int_clamped(0, 5000) - 200)
+  for number in 14..=23 {
+    tab.scroll_by(css(".schedule"), 0.0, 5000.0)
+    (target, top) = (css("#booking-{number}"), tab.bounding_box(css(".schedule")).y)
+    before = tab.name_of(target)
+    positions = drag_level(tab, target, minutes, steps: 3)
+    expect positions.size == 1 and before.contains("booked {positions[0]},")
+    expect tab.bounding_box(css(".schedule")).y == top
+    tab.press("escape")
+    tab.pointer_up()
+  }
+}
+
+test "nor does it if the page changes for another reason in the middle of the drag"
+    with Clock = clock_at("2027-01-09 07:58") {
+  (tab, other) = (open_wide(), open_wide())
+  tab.scroll_by(css(".top-bar"), 0.0, each(0.0, 150.0))
+  (x, y) = middle_of(tab, bar("Rovers"))
+  _ = drag_level(tab, bar("Rovers"), -30, steps: 2)
+  if each("another tab takes lanes away", "the night ends") == "the night ends" {
+    wait(3m)
+    expect tab.is_visible("This night is over.")
+  } else {
+    for story in ["Storm", "Budget", "Telescope"] { other.press_in(bar(story), "delete") }
+    wait(1s)
+    expect tab.count(bar("Telescope")) == 0
+  }
+
+  point_in_window(tab, x + tab.bounding_box(css(".schedule")).width / 12.0, y)
+  tab.pointer_up()
+  expect booked(tab, "Rovers") == "4th, 22:45–08:00"
+}
+
+test "scrolling in the middle of a drag takes the bar to the row that comes under the pointer" {
+  tab = open_at_the_foot(1440, 1000)
+  (x, y) = middle_of(tab, bar("Rovers"))
+  _ = drag_level(tab, bar("Rovers"), 60, steps: 2)
+  tab.scroll_by(bar("Rovers"), 0.0, -36.0)
+  point_in_window(tab, x, y)
+  tab.pointer_up()
+  expect booked(tab, "Rovers") == "3rd, 21:45–07:00"
 }
 
 test "each end of a bar stretches, without changing its row" {
