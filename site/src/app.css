@@ -4,6 +4,9 @@
 
 .app { max-width: 1720px; margin: auto }
 
+/* In a drag, the browser mustn't scroll by itself to keep something in view. */
+.app.steady { overflow-anchor: none }
+
 main {
   display: grid;
   grid-template: "night aside" auto "panels aside" 1fr / minmax(0, 1fr) 372px;

@@ -6,6 +6,7 @@ import ./desk
 import ./forms
 import ./views/booking_form { BookingForm }
 import ./views/earlier_nights { EarlierNights }
+import ./views/gesture
 import ./views/help { Help }
 import ./views/next_night_form { NextNightForm }
 import ./views/night_notice { NightNotice }
@@ -17,7 +18,13 @@ import ./views/timeline { Timeline }
 import ./views/toolbar { Toolbar }
 
 view Page() {
-  <div class="app" on.keydown={commands.press(event)}>
+  <div
+    id="app"
+    class="app"
+    class.steady={gesture.least_page_height is not none}
+    style.min-height="{gesture.least_page_height else 0.0}px"
+    on.keydown={commands.press(event)}
+  >
     <header class="top-bar">
       <h1><Icon name={icons.moon_star}/>"Front Page Overnight"</h1>
       <p>"Schedule the front page until morning, and see what readers will get."</p>

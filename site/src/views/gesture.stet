@@ -1,8 +1,8 @@
 // Follows a drag on the schedule. The rest of the page shows what it would do, but the plan only
 // changes at the drop.
 import browser
-import page
-import extra/sortable/dragging
+import page { Rect }
+import extra/sortable/dragging { Point }
 import ../desk
 import ../forms
 import ../rules/adjustment { adjust }
@@ -11,13 +11,15 @@ import ../rules/clock { Minute, Span }
 import ../rules/stretching { Grip, drawn }
 import ../selection
 import ./axis { minute_at }
-import ./board { board_of }
+import ./board { Board, board_of }
 
 data Spot { minute: Minute, position: Position }
 pub type Hold = bar(BookingId, Grip) | blank
 pub data Sketch { position: Position, span: Span }
 
-pub live board = board_of(desk.saved_plan)
+// A drag is measured against the schedule as it was pressed, so that only the pointer and scrolling
+// can move a bar, whatever happens to the page meanwhile.
+data Press { board: Board, area: Rect, scrolled: Point, pointer: Point }
 
 live drag = dragging.drag<Hold>(
   on.lift: lift(value),
@@ -28,8 +30,19 @@ live drag = dragging.drag<Hold>(
 
 pub live is_dragging = @drag.is_lifted
 
-var pressed_at = Spot { minute: 0, position: 0 }
+var last_press: Press? = none
 var held: Hold? = none
+
+// The rows and lanes stay as they are until she lets go.
+pub live board = if @drag.is_pressed and @last_press is some(it) {
+  it.board
+} else {
+  board_of(desk.saved_plan)
+}
+
+// Nor may the page get shorter, since at its foot the browser would then scroll it.
+var tallest_page = 0.0
+pub live least_page_height = if @drag.is_pressed { some(@tallest_page) } else { none }
 
 // The outline of a new booking, while it's being drawn on an empty part of a row.
 pub var sketch: Sketch? = none
@@ -40,7 +53,24 @@ pub fn press(hold: Hold, pointer: PointerEvent) {
 
   // A field sends what was typed when it loses the focus, which a resting finger doesn't take.
   if document.active_element?.as<HTMLInputElement>() is some(field) { field.blur() }
-  if @drag.begin(hold, pointer.handle) { @pressed_at = spot_at(pointer.client_x, pointer.client_y) }
+  pressed = Press {
+    board: @board,
+    area: rect_of("#schedule"),
+    scrolled: scrolled(),
+    pointer: Point { x: pointer.client_x, y: pointer.client_y },
+  }
+
+  if @drag.begin(hold, pointer.handle) {
+    @last_press = pressed
+    @tallest_page = rect_of("#app").height
+  }
+}
+
+task follow_scrolling {
+  run while @is_dragging
+
+  window.on_scroll(_ => follow(), capture: true)
+  await sleep(forever)
 }
 
 fn lift(hold: Hold) {
@@ -50,15 +80,18 @@ fn lift(hold: Hold) {
 }
 
 fn follow() {
-  now = spot_at(@drag.pointer.x, @drag.pointer.y)
+  pressed = copy (@last_press else return)
+  @tallest_page = rect_of("#app").height
+  pressed_at = pressed.spot_at(pressed.pointer, pressed.scrolled)
+  now = pressed.spot_at(@drag.pointer, scrolled())
   match copy (@held else return) {
     :bar(id, grip) => {
-      minutes = now.minute - @pressed_at.minute
+      minutes = now.minute - pressed_at.minute
       desk.try_out(desk.Trial { id, adjustment: :drag(grip, minutes, now.position) })
     }
     :blank => @sketch = Sketch {
-      position: @pressed_at.position,
-      span: drawn(@pressed_at.minute, now.minute),
+      position: pressed_at.position,
+      span: drawn(pressed_at.minute, now.minute),
     }
   }
 }
@@ -82,10 +115,17 @@ fn let_go() {
   desk.try_out(none)
 }
 
-fn spot_at(client_x: F64, client_y: F64) -> Spot {
-  area = page.rect("#schedule") else panic("the schedule is always drawn")
+fn Press.spot_at(self, pointer: Point, scrolled_now: Point) -> Spot {
   Spot {
-    minute: minute_at(client_x - area.x, area.width),
-    position: @board.position_at(client_y - area.y),
+    minute: minute_at(pointer.x - @area.x + scrolled_now.x - @scrolled.x, @area.width),
+    position: @board.position_at(pointer.y - @area.y + scrolled_now.y - @scrolled.y),
   }
 }
+
+// The charts scroll sideways, and the page up and down.
+fn scrolled() -> Point {
+  charts = document.get_element_by_id("charts") else panic("the charts are always drawn")
+  Point { x: charts.scroll_left, y: window.scroll_y }
+}
+
+fn rect_of(selector: Str) -> Rect { page.rect(selector) else panic("it's always drawn") }

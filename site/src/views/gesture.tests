@@ -106,6 +106,7 @@ test "scrolling in the middle of a drag takes the bar to the row that comes unde
   (x, y) = middle_of(tab, bar("Rovers"))
   _ = drag_level(tab, bar("Rovers"), 60, steps: 2)
   tab.scroll_by(bar("Rovers"), 0.0, -36.0)
+  expect booked(tab, "Rovers") == "3rd, 22:45–08:00"
   point_in_window(tab, x, y)
   tab.pointer_up()
   expect booked(tab, "Rovers") == "3rd, 21:45–07:00"

@@ -3,7 +3,7 @@ import icons { Icon }
 import ../commands
 import ../desk
 import ../rules/adjustment { adjusted }
-import ../rules/booking { position_name }
+import ../rules/booking { Booking, position_name }
 import ../rules/clock { Span, time_text }
 import ../rules/story { Story }
 import ../rules/stretching { Grip, step }
@@ -33,7 +33,10 @@ pub view Schedule() {
         <span class="row-name">{position_name(row.position)}</span>
       </div>
     }
-    for bar in gesture.board.bars { <BookingBar bar={bar}/> }
+    for bar in gesture.board.bars {
+      saved = desk.saved_plan.bookings.get(bar.id) else continue
+      <BookingBar bar={bar} saved={saved}/>
+    }
     if gesture.board.bars.is_empty() and not desk.is_closed {
       <p class="invitation">"Drag across a row to book your first story."</p>
     }
@@ -50,12 +53,13 @@ pub view Schedule() {
   </div>
 }
 
-view BookingBar(bar: Bar) {
+// `bar` says which lane it's in. In a drag, the booking may have changed since that was worked out.
+view BookingBar(bar: Bar, saved: Booking) {
   live is_held = desk.trial?.id == bar.id
   live booking = if @is_held and desk.trial is some(trial) {
-    adjusted(bar.booking, trial.adjustment)
+    adjusted(saved, trial.adjustment)
   } else {
-    bar.booking
+    saved
   }
 
   story = desk.plan.stories.get(@booking.story) else return

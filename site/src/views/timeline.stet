@@ -14,7 +14,7 @@ import ./schedule { Schedule }
 pub view Timeline() {
   <section class="timeline" aria-label="The night">
     <header><Transport/><ReportSummary/></header>
-    <div class="scroller">
+    <div id="charts" class="scroller">
       <div class="charts">
         <Ruler/>
         <FlowChart/>
