@@ -39,6 +39,27 @@ test "a time that won't do is explained, and the field goes back" {
   expect tab.is_disabled("Undo")
 }
 
+fn fields(tab: BrowserTab) -> Text { "{tab.value("Booked from")}–{tab.value("Booked until")}" }
+
+fn enter_both(tab: BrowserTab, from: Str, until: Str) {
+  tab.type("Booked from", from)
+  tab.press("tab")
+  enter(tab, "Booked until", until)
+}
+
+test "a bar's two times are judged together, and are one step to undo" {
+  tab = open_tab("/")
+  tab.click(bar("Council"))
+  enter_both(tab, "02:00", "04:00")
+  expect booked(tab, "Council") == "6th, 02:00–04:00" and notices(tab) == ""
+  tab.click("Undo")
+  expect booked(tab, "Council") == "6th, 22:30–01:00" and tab.is_disabled("Undo")
+
+  enter_both(tab, "23:00", "22:00")
+  expect notices(tab).contains("A booking has to end after it starts.")
+  expect booked(tab, "Council") == "6th, 22:30–01:00" and fields(tab) == "22:30–01:00"
+}
+
 test "pinning a lead stops it from being pushed, and a second pin there is refused" {
   tab = open_tab("/")
   tab.click(bar("Storm"))
