@@ -1,4 +1,5 @@
 import test_tabs { BrowserTab, css, open_tab, wait }
+import ../rules/clock { read_time }
 import ./helpers { bar, booked, drawn_over, headlines, notices, ribbons }
 
 with test_tabs
@@ -58,6 +59,46 @@ test "a bar's two times are judged together, and are one step to undo" {
   enter_both(tab, "23:00", "22:00")
   expect notices(tab).contains("A booking has to end after it starts.")
   expect booked(tab, "Council") == "6th, 22:30–01:00" and fields(tab) == "22:30–01:00"
+}
+
+type Ending = enter | tab_away | click_away
+
+test "any pair of times is saved whole or not at all, however it's typed and left" {
+  set_time_limit(120s)
+  (ending, is_end_first) = (each(Ending.all), each(false, true))
+  tab = open_tab("/")
+
+  // Once Council is pinned 3rd, Live's pin is in its way from 21:00 to 06:00.
+  tab.click(bar("Council"))
+  enter(tab, "Booked until", "08:00")
+  enter(tab, "Booked from", "07:00")
+  tab.type("Booked position", "3rd")
+  tab.click("Pin")
+  times = ["20:00", "21:00", "06:00", "07:30", "noon"]
+  for from in times {
+    for until in times {
+      entries = [("Booked from", from), ("Booked until", until)]
+      for (field, time) in if is_end_first { entries.reversed() } else { entries.list() } {
+        tab.type(field, time)
+      }
+
+      match ending {
+        :enter => tab.press("enter")
+        :tab_away => tab.press(if is_end_first { "shift+tab" } else { "tab" })
+        :click_away => tab.click(css(".clock"))
+      }
+
+      will_do = read_time(from) is some(start)
+        and read_time(until) is some(end)
+        and start < end
+        and (end <= 60 or start >= 600)
+      hours = if will_do { "{from}–{until}" } else { "07:00–08:00" }
+      expect booked(tab, "Council") == "3rd, {hours}, pinned" and fields(tab) == hours
+      expect (notices(tab) == "") == will_do
+      if will_do { tab.click("Undo") } else { wait(1m) }
+      expect booked(tab, "Council") == "3rd, 07:00–08:00, pinned"
+    }
+  }
 }
 
 test "pinning a lead stops it from being pushed, and a second pin there is refused" {
