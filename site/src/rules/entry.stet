@@ -1,13 +1,14 @@
 // Reads what the editor types, and says what's wrong with it in her terms.
 import time { Date }
 import unicode
+import ./adjustment { adjust }
 import ./booking { Booking, BookingId, Position, position_name }
 import ./calendar {
   Time, date_text, date_to_show, dated_text, minute_of_day, on_the_clock, time_at,
 }
 import ./clock {
   Minute, Span, day_length, first_hour, night_length, read_time, read_time_of_day,
-  time_of_day_reads_back, time_of_day_text,
+  time_of_day_reads_back, time_of_day_text, time_reads_back, time_text,
 }
 import ./headline { is_taken, makes_no_twins, taken_by }
 import ./plan {
@@ -28,7 +29,7 @@ pub fn explain(refusal: Refusal, plan: Plan) -> Text {
   }
 }
 
-pub fn read_span(from: Str, until: Str) -> Span {
+fn read_span(from: Str, until: Str) -> Span {
   claim succeeds == are_hours(from, until)
   claim if succeeds {
     read_time(from) == result.from and read_time(until) == result.to
@@ -44,6 +45,32 @@ pub fn read_span(from: Str, until: Str) -> Span {
 
 spec fn are_hours(from: Str, until: Str) -> Bool {
   read_time(from) is some(start) and read_time(until) is some(end) and start < end
+}
+
+// What has been typed over a booking's two times. One that's none stays as the plan has it.
+pub data HoursDraft { from: Text? = none, until: Text? = none }
+
+pub fn HoursDraft.save(self, id: BookingId, edit plan: Plan) {
+  spec wanted = if (old plan).bookings.get(id) is some(was) { @asks_of(was) } else { none }
+  claim succeeds
+    == (wanted is some(booking) and every other_id, other in (old plan).bookings {
+      other_id == id or not other.collides_with(booking)
+    })
+
+  claim if fails { identical(plan, old plan) } else { plan.bookings.get(id) == wanted }
+  claim keeps_other_bookings(id, old plan, plan)
+
+  span = plan.bookings.get(id)?.span else fail Refusal.no_such_booking
+  proof time_reads_back(span.from)
+  proof time_reads_back(span.to)
+  typed = read_span(@from else time_text(span.from), @until else time_text(span.to))
+  adjust(edit plan, id, :retime(typed))
+}
+
+spec fn HoursDraft.asks_of(self, booking: Booking) -> Booking? {
+  from = if @from is some(typed) { try read_time(typed) } else { booking.span.from }
+  to = if @until is some(typed) { try read_time(typed) } else { booking.span.to }
+  if from < to { Booking { ..booking, span: Span { from, to } } } else { none }
 }
 
 // The two fields of an embargo or an expiry.

@@ -1,12 +1,13 @@
 // The selected booking's details, to change exactly.
+import browser
 import icons { Icon }
-import widgets/toasts
 import ../desk
 import ../forms
 import ../rules/booking { Booking, position_count, position_name }
-import ../rules/clock { time_text }
-import ../rules/entry { read_span }
+import ../rules/clock { Span, time_text }
+import ../rules/entry { HoursDraft }
 import ../selection
+import ../typing
 
 pub view Inspector() {
   <div class="inspector" tabindex="-1">
@@ -21,17 +22,7 @@ pub view Inspector() {
 }
 
 view BookingFields(booking: Booking) {
-  fn retime(from: Str, until: Str) {
-    span = read_span(from, until) catch mistake {
-      toasts.show(mistake.message, kind: :warning)
-      return
-    }
-
-    selection.adjust(:retime(span))
-  }
-
   story = desk.plan.stories.get(booking.story) else return
-  (from, until) = (time_text(booking.span.from), time_text(booking.span.to))
 
   <strong data-topic={story.topic}>{story.headline}</strong>
   <select
@@ -44,23 +35,7 @@ view BookingFields(booking: Booking) {
       <option value={position}>{position_name(position)}</option>
     }
   </select>
-  <span class="hours">
-    <input
-      class="time-field"
-      aria-label="Booked from"
-      disabled={desk.is_closed}
-      value={from}
-      on.change={retime(value, until)}
-    />
-    "to"
-    <input
-      class="time-field"
-      aria-label="Booked until"
-      disabled={desk.is_closed}
-      value={until}
-      on.change={retime(from, value)}
-    />
-  </span>
+  <Hours span={booking.span}/>
   <button
     aria-pressed={booking.is_pinned}
     disabled={desk.is_closed}
@@ -74,4 +49,34 @@ view BookingFields(booking: Booking) {
   <button class="ghost" disabled={desk.is_closed} on.click={selection.unbook()}>
     <Icon name={icons.x}/>"Unbook"
   </button>
+}
+
+view Hours(span: Span) {
+  <span
+    class="hours"
+    on.keydown={if event.key == "Enter" { typing.save() }}
+    on.focusout={if not keeps_the_focus(event.handle) { typing.save() }}
+  >
+    <input
+      class="time-field"
+      aria-label="Booked from"
+      disabled={desk.is_closed}
+      value={typing.hours.from else time_text(span.from)}
+      on.input={typing.enter(HoursDraft { ..typing.hours, from: value })}
+    />
+    "to"
+    <input
+      class="time-field"
+      aria-label="Booked until"
+      disabled={desk.is_closed}
+      value={typing.hours.until else time_text(span.to)}
+      on.input={typing.enter(HoursDraft { ..typing.hours, until: value })}
+    />
+  </span>
+}
+
+// The focus is going to the other field, or else to another window, from which it will come back.
+fn keeps_the_focus(focusout: EventHandle) -> Bool {
+  next = browser.event_of(focusout)?.as<FocusEvent>()?.related_target?.as<HTMLElement>()
+  (next else document.active_element)?.matches(".time-field") == true
 }

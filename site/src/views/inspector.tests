@@ -69,7 +69,7 @@ test "any pair of times is saved whole or not at all, however it's typed and lef
   tab = open_tab("/")
 
   // Once Council is pinned 3rd, Live's pin is in its way from 21:00 to 06:00.
-  tab.click(bar("Council"))
+  tab.press_in(bar("Council"), "enter")
   enter(tab, "Booked until", "08:00")
   enter(tab, "Booked from", "07:00")
   tab.type("Booked position", "3rd")
@@ -99,6 +99,29 @@ test "any pair of times is saved whole or not at all, however it's typed and lef
       expect booked(tab, "Council") == "3rd, 07:00–08:00, pinned"
     }
   }
+}
+
+test "a time that's typed but not yet saved is dropped by Escape, and guarded from a reload" {
+  tab = open_tab("/")
+  tab.click(bar("Council"))
+  tab.type("Booked from", "23:00")
+  tab.press("escape")
+  tab.click(bar("Council"))
+  expect fields(tab) == "22:30–01:00" and tab.is_disabled("Undo")
+  tab.type("Booked from", "23:00")
+  tab.reload()
+  expect tab.browser_messages() == ["Leave site?"]
+}
+
+test "a time that isn't typed over follows another tab's change to it" {
+  (tab, other) = (open_tab("/"), open_tab("/"))
+  for it in [tab, other] { it.click(bar("Council")) }
+  tab.type("Booked until", "03:00")
+  enter(other, "Booked from", "21:00")
+  wait(1s)
+  expect fields(tab) == "21:00–03:00"
+  tab.press("enter")
+  expect booked(tab, "Council") == "6th, 21:00–03:00"
 }
 
 test "pinning a lead stops it from being pushed, and a second pin there is refused" {
