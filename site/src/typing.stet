@@ -24,7 +24,9 @@ task guard_entries {
   await ask_before_leaving()
 }
 
-pub fn enter(entered: HoursDraft) { @typed = Typed { id: selection.id else return, hours: entered } }
+pub fn enter(entered: HoursDraft) {
+  @typed = Typed { id: selection.id else return, hours: entered }
+}
 
 pub fn save() {
   entered = @typed.take() else return
