@@ -3,14 +3,19 @@ import ./views/helpers { bar, booked, clock, drag_level, middle_of, notices, poi
 
 with test_tabs
 
-// Selects Storm and types over its end, without pressing Enter.
-fn open_with_storm_typed(width: Int, height: Int, until: Str = "22:00") -> BrowserTab {
+fn open_sized(width: Int, height: Int) -> BrowserTab {
   tab = open_blank_tab()
   tab.add_touch_screen()
   tab.resize(width, height)
   tab.visit("/")
+  tab
+}
+
+// Selects Storm and types over its end, without pressing Enter.
+fn open_with_storm_typed(width: Int, height: Int) -> BrowserTab {
+  tab = open_sized(width, height)
   tab.click(bar("Storm"))
-  tab.type("Booked until", until)
+  tab.type("Booked until", "22:00")
   tab
 }
 
@@ -51,4 +56,66 @@ test "a bar that's only clicked after that time is typed is selected, and unchan
   expect tab.attribute(css(talks), "aria-pressed") == "true"
   expect tab.name_of(css(talks)).ends_with("booked 5th, 20:00–01:00")
   expect booked(tab, "Storm") == "Lead, 20:00–22:00"
+}
+
+type Control = pin | unbook | edit_story | own_bar | mark | finding | stories_tab | undo
+
+table target_of(control: Control) -> Text {
+  :pin         => "Pin"
+  :unbook      => "Unbook"
+  :edit_story  => "Edit story"
+  :own_bar     => bar("Storm")
+  :mark        => css(".mark[aria-label^='01:00–04:00']")
+  :finding     => css(".report .stale .finding:last-of-type")
+  :stories_tab => role(:tab, "Stories")
+  :undo        => "Undo"
+}
+
+test "whatever is pressed after a time is typed, it's clicked as it was drawn, and the time is kept" {
+  set_time_limit(120s)
+
+  // One time takes a lane away and rewrites the report, and the other brings a warning.
+  (until, span) = each(("22:00", "20:00–22:00"), ("noon", "20:00–03:00"))
+  is_finger = each(false, true)
+  tab = open_sized(1440, 1400)
+  for control in Control.all {
+    tab.store(:local, "plan", none)
+    tab.reload()
+    tab.press_in(bar("Council"), "up")
+    tab.press_in(bar("Storm"), "enter")
+    tab.type("Booked until", until)
+    target = target_of(control)
+    (label, drawn) = (tab.name_of(target), tab.screen())
+    if is_finger {
+      tab.tap(target)
+    } else {
+      (x, y) = middle_of(tab, target)
+      point_in_window(tab, x, y)
+      tab.pointer_down()
+      expect tab.screen() == drawn and middle_of(tab, target) == (x, y)
+      tab.pointer_up()
+    }
+
+    expect notices(tab).contains("The end has to be a time") == (until == "noon")
+    match control {
+      :pin => {
+        expect booked(tab, "Storm") == "Lead, {span}, pinned"
+        tab.click("Undo")
+      }
+      :unbook => {
+        expect tab.count(bar("Storm")) == 0
+        tab.click("Undo")
+      }
+      :edit_story => tab.click("Cancel")
+      :own_bar => expect tab.attribute(target, "aria-pressed") == "true"
+      :mark | :finding => expect label.starts_with(clock(tab))
+      :stories_tab => expect tab.is_visible("New story")
+      :undo => {
+        expect booked(tab, "Storm") == "Lead, 20:00–03:00"
+        tab.click("Redo")
+      }
+    }
+
+    expect booked(tab, "Storm") == "Lead, {span}" and booked(tab, "Council") == "5th, 22:30–01:00"
+  }
 }
