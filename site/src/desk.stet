@@ -14,6 +14,7 @@ import ./rules/nights { Night, Nights, read_saved, read_undated }
 import ./rules/plan { Plan, Refusal }
 import ./rules/sample { sample_plan }
 import ./tonight
+import ./typing
 
 const storage_key = "plan"
 
@@ -96,7 +97,10 @@ pub fn start_next_night(closing: Date, chosen: Date) -> Text? {
   step(nights => nights.start_next(closing, chosen))
 }
 
+// Times that she has typed were asked for first, so they're saved first. That goes for Undo and
+// Redo too.
 fn step(make: fn(edit Nights) fails Refusal | Mistake) -> Text? {
+  typing.save()
   if @is_closed { return closed_warning }
   var changed = copy @saved.value
   @history.change(edit changed, it => make(edit it)) catch problem {
@@ -118,11 +122,13 @@ pub fn change_or_warn(make: fn(edit Plan) fails Refusal | Mistake) -> ignorable 
 }
 
 pub fn undo_change() {
+  typing.save()
   var changed = copy @saved.value
   if @can_undo and @history.undo(edit changed) { warn_of(save(changed)) }
 }
 
 pub fn redo_change() {
+  typing.save()
   var changed = copy @saved.value
   if @can_redo and @history.redo(edit changed) { warn_of(save(changed)) }
 }

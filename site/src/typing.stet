@@ -1,4 +1,5 @@
 // What's being typed over the selected bar's times. The two are saved together, or not at all.
+import browser
 import ./desk
 import ./leaving { ask_before_leaving }
 import ./rules/booking { BookingId }
@@ -9,13 +10,40 @@ data Typed { id: BookingId, hours: HoursDraft }
 
 var typed: Typed? = none
 
+// A save redraws the page. So if she leaves the fields by pressing something, it waits until that
+// has had its click, or else it could move or change under the pointer first.
+var is_pressing = false
+var has_left = false
+
 pub live hours = if @typed is some(it) and it.id == selection.id { it.hours } else { HoursDraft {} }
 
 // The fields go away with the selection, as they do on Escape, and are sent no event for it.
 task forget_with_the_fields {
   restart on selection.id
 
-  @typed = none
+  if not @has_left { @typed = none }
+}
+
+task follow_presses {
+  run while @typed is not none
+
+  // A finger moves the focus with a mousedown, after it has lifted. A disabled button sends none.
+  window.on_pointerdown(_ => @is_pressing = true, capture: true)
+  window.on_mousedown(_ => @is_pressing = true, capture: true)
+  window.on_click(_ => end_press())
+  window.on_keydown(_ => end_press(), capture: true)
+
+  // Some presses end with no click.
+  loop {
+    await Window.wait_for(["pointerup", "mouseup", "pointercancel", "contextmenu"])
+    _ = await Window.next_frame()
+    end_press()
+  }
+}
+
+fn end_press() {
+  @is_pressing = false
+  if @has_left { save() }
 }
 
 task guard_entries {
@@ -28,7 +56,12 @@ pub fn enter(entered: HoursDraft) {
   @typed = Typed { id: selection.id else return, hours: entered }
 }
 
+pub fn leave() {
+  if @is_pressing { @has_left = true } else { save() }
+}
+
 pub fn save() {
+  (@is_pressing, @has_left) = (false, false)
   entered = @typed.take() else return
   desk.change_or_warn(plan => entered.hours.save(entered.id, edit plan))
 }

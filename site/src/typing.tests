@@ -65,7 +65,7 @@ table target_of(control: Control) -> Text {
   :unbook      => "Unbook"
   :edit_story  => "Edit story"
   :own_bar     => bar("Storm")
-  :mark        => css(".mark[aria-label^='01:00–04:00']")
+  :mark        => css(".mark[aria-label^='02:00–04:00']")
   :finding     => css(".report .stale .finding:last-of-type")
   :stories_tab => role(:tab, "Stories")
   :undo        => "Undo"
@@ -85,14 +85,15 @@ test "whatever is pressed after a time is typed, it's clicked as it was drawn, a
     tab.press_in(bar("Storm"), "enter")
     tab.type("Booked until", until)
     target = target_of(control)
-    (label, drawn) = (tab.name_of(target), tab.screen())
+    (label, drawn, timeline) =
+      (tab.name_of(target), tab.screen(), tab.bounding_box(css(".timeline")))
     if is_finger {
       tab.tap(target)
     } else {
       (x, y) = middle_of(tab, target)
       point_in_window(tab, x, y)
       tab.pointer_down()
-      expect tab.screen() == drawn and middle_of(tab, target) == (x, y)
+      expect tab.screen() == drawn and tab.bounding_box(css(".timeline")) == timeline
       tab.pointer_up()
     }
 
@@ -118,4 +119,28 @@ test "whatever is pressed after a time is typed, it's clicked as it was drawn, a
 
     expect booked(tab, "Storm") == "Lead, {span}" and booked(tab, "Council") == "5th, 22:30–01:00"
   }
+}
+
+test "a time is saved when the press that leaves it ends with no click" {
+  tab = open_with_storm_typed(1440, 1000)
+
+  // Undo is disabled as it's pressed, so it doesn't take the time back.
+  if each("a disabled button", "a right click") == "a right click" {
+    tab.right_click(css(".clock"))
+  } else {
+    click_in_place(tab, "Undo")
+  }
+
+  wait(100ms)
+  expect booked(tab, "Storm") == "Lead, 20:00–22:00"
+}
+
+test "clicking from one time to the other saves neither" {
+  tab = open_with_storm_typed(1440, 1000)
+  tab.click("Booked from")
+  wait(1s)
+  expect tab.is_disabled("Undo") and tab.value("Booked until") == "22:00"
+  tab.type("Booked from", "21:00")
+  tab.type("Booked position", "2nd")
+  expect booked(tab, "Storm") == "2nd, 21:00–22:00"
 }

@@ -10,6 +10,7 @@ import ../rules/booking { BookingId, Position }
 import ../rules/clock { Minute, Span }
 import ../rules/stretching { Grip, drawn }
 import ../selection
+import ../typing
 import ./axis { minute_at }
 import ./board { Board, board_of }
 
@@ -50,9 +51,6 @@ pub var sketch: Sketch? = none
 pub fn press(hold: Hold, pointer: PointerEvent) {
   pointer.stop_propagation()
   if desk.is_closed { return }
-
-  // A field sends what was typed when it loses the focus, which a resting finger doesn't take.
-  if document.active_element?.as<HTMLInputElement>() is some(field) { field.blur() }
   pressed = Press {
     board: @board,
     area: rect_of("#schedule"),
@@ -74,6 +72,10 @@ task follow_scrolling {
 }
 
 fn lift(hold: Hold) {
+  typing.save()
+
+  // A resting finger doesn't take the focus.
+  if document.active_element?.as<HTMLInputElement>() is some(field) { field.blur() }
   @held = hold
   selection.select(if hold is :bar(id, _) { id } else { none })
   follow()

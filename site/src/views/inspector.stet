@@ -55,7 +55,7 @@ view Hours(span: Span) {
   <span
     class="hours"
     on.keydown={if event.key == "Enter" { typing.save() }}
-    on.focusout={if not keeps_the_focus(event.handle) { typing.save() }}
+    on.focusout={if not keeps_the_focus(event.handle) { typing.leave() }}
   >
     <input
       class="time-field"
