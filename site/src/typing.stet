@@ -6,30 +6,30 @@ import ./rules/booking { BookingId }
 import ./rules/entry { HoursDraft }
 import ./selection
 
-data Typed { id: BookingId, hours: HoursDraft }
+// A save redraws the page. So if she leaves the fields by pressing something, it waits until that
+// has had its click, or else it could move or change under the pointer first.
+type Stage = typing | pressing | left_by_a_press
+
+data Typed { id: BookingId, hours: HoursDraft, stage: Stage = :typing }
 
 var typed: Typed? = none
 
-// A save redraws the page. So if she leaves the fields by pressing something, it waits until that
-// has had its click, or else it could move or change under the pointer first.
-var is_pressing = false
-var has_left = false
-
 pub live hours = if @typed is some(it) and it.id == selection.id { it.hours } else { HoursDraft {} }
 
-// The fields go away with the selection, as they do on Escape, and are sent no event for it.
+// The fields go away with the selection, as they do on Escape, and are sent no event for it. And if
+// another tab replaces the night, the same id can be another story's booking.
 task forget_with_the_fields {
-  restart on selection.id
+  restart on selection.id, selection.booking?.story
 
-  if not @has_left { @typed = none }
+  if @typed?.stage != :left_by_a_press { @typed = none }
 }
 
 task follow_presses {
   run while @typed is not none
 
   // A finger moves the focus with a mousedown, after it has lifted. A disabled button sends none.
-  window.on_pointerdown(_ => @is_pressing = true, capture: true)
-  window.on_mousedown(_ => @is_pressing = true, capture: true)
+  window.on_pointerdown(_ => begin_press(), capture: true)
+  window.on_mousedown(_ => begin_press(), capture: true)
   window.on_click(_ => end_press())
   window.on_keydown(_ => end_press(), capture: true)
 
@@ -41,9 +41,16 @@ task follow_presses {
   }
 }
 
+fn begin_press() {
+  if @typed?.stage == :typing { move_on(:pressing) }
+}
+
 fn end_press() {
-  @is_pressing = false
-  if @has_left { save() }
+  if @typed?.stage == :left_by_a_press { save() } else { move_on(:typing) }
+}
+
+fn move_on(stage: Stage) {
+  if edit @typed is some(it) { it.stage = stage }
 }
 
 task guard_entries {
@@ -57,11 +64,10 @@ pub fn enter(entered: HoursDraft) {
 }
 
 pub fn leave() {
-  if @is_pressing { @has_left = true } else { save() }
+  if @typed?.stage == :pressing { move_on(:left_by_a_press) } else { save() }
 }
 
 pub fn save() {
-  (@is_pressing, @has_left) = (false, false)
   entered = @typed.take() else return
   desk.change_or_warn(plan => entered.hours.save(entered.id, edit plan))
 }

@@ -1,6 +1,9 @@
+import json
 import test_tabs { BrowserTab, css, open_tab, wait }
 import ../rules/clock { read_time }
-import ./helpers { bar, booked, drawn_over, headlines, notices, ribbons }
+import ../rules/helpers as rule_helpers { book, write }
+import ../rules/plan { Plan }
+import ./helpers { bar, booked, drawn_over, headlines, notices, open_with, ribbons, upload }
 
 with test_tabs
 
@@ -122,6 +125,23 @@ test "a time that isn't typed over follows another tab's change to it" {
   expect fields(tab) == "21:00–03:00"
   tab.press("enter")
   expect booked(tab, "Council") == "6th, 21:00–03:00"
+}
+
+// Whichever of the two stories is booked, its booking has the same id.
+fn booking_only(chosen: Int) -> Plan {
+  var plan = Plan()
+  stories = [write(edit plan, "Ferry"), write(edit plan, "Rovers")]
+  book(edit plan, stories[chosen], 0)
+  plan
+}
+
+test "a typed time isn't given to another story's booking, if another tab replaces the night" {
+  (tab, other) = (open_with(booking_only(0)), open_tab("/"))
+  tab.press_in(bar("Ferry"), "enter")
+  tab.type("Booked until", "03:00")
+  upload(other, "rovers.json", json.encode(booking_only(1)))
+  tab.press_in("Booked until", "enter")
+  expect booked(tab, "Rovers") == "Lead, 20:00–08:00" and fields(tab) == "20:00–08:00"
 }
 
 test "pinning a lead stops it from being pushed, and a second pin there is refused" {
