@@ -97,6 +97,7 @@ pub proof fn a_story_that_could_lead_is_not_passed_over(
   claim lay_out(plan, minute).slots[0]?.booking is some(lead) and lead.position <= news.position
 
   prove wants_the_lead(news, plan, minute)
+
   a_booked_lead_is_not_lacking(led, plan, minute)
 }
 

@@ -103,8 +103,11 @@ pub proof fn the_ousted_lead_would_have_led(
         is_never_kept_out(other, free, unmarked, minute)
         is_never_passed_over(other, unmarked, minute)
         prove if is_due(other, unmarked, minute) { has_had_its_turn(other, free, unmarked) }
-        prove if wants_the_lead(other, unmarked, minute) and not has_moved_up(free, 0) {
-          not goes_before(other, holder, unmarked)
+        if wants_the_lead(other, unmarked, minute) and other.position == 0 {
+          prove not other.is_pinned and not is_kept_out_of(0, other, free, unmarked)
+          prove every at: Position {
+            if shows(free, at, other.story) { not holds_a_pin(free, at) }
+          }
         }
       }
 
