@@ -1,10 +1,14 @@
 import test_tabs { BrowserTab, css, open_blank_tab, role, wait }
-import ./views/helpers { bar, booked, clock, drag_level, middle_of, notices, point_in_window }
+import ./rules/helpers as rule_helpers { book, write }
+import ./rules/plan { Plan }
+import ./views/helpers {
+  bar, booked, choose, clock, drag_level, middle_of, notices, open_with, point_in_window,
+}
 
 with test_tabs
 
-fn open_sized(width: Int, height: Int) -> BrowserTab {
-  tab = open_blank_tab()
+fn open_sized(width: Int, height: Int, browser: Str = "tab") -> BrowserTab {
+  tab = open_blank_tab(browser: browser)
   tab.add_touch_screen()
   tab.resize(width, height)
   tab.visit("/")
@@ -143,4 +147,98 @@ test "clicking from one time to the other saves neither" {
   tab.type("Booked from", "21:00")
   tab.type("Booked position", "2nd")
   expect booked(tab, "Storm") == "2nd, 21:00–22:00"
+}
+
+fn click_or_tap(tab: BrowserTab, target: Str, is_finger: Bool) {
+  if is_finger { tab.tap(target) } else { tab.click(target) }
+}
+
+fn files(tab: BrowserTab) -> List<Text> { tab.downloads().map(file => file.text()) }
+
+// What a running order says of a story, as in "02:00 takes 5th".
+fn mentions(file: Str, headline_start: Str) -> List<Text> {
+  var found = List<Text>(), time = ""
+  for line in file.lines() {
+    if not line.starts_with(" ") { time = line }
+    if line.starts_with("  “{headline_start}") and line.cut_text("” ").1 is some(words) {
+      found.push("{time} {words}")
+    }
+  }
+
+  found
+}
+
+fn open_running_order(browser: Str = "tab") -> BrowserTab {
+  tab = open_sized(1920, 1080, browser: browser)
+  tab.click(role(:tab, "Running order"))
+  tab
+}
+
+test "a downloaded running order has the two times that were just typed" {
+  is_finger = each(false, true)
+  (tab, entered) = (open_running_order(), open_running_order(browser: "other"))
+  for it in [tab, entered] {
+    it.click(bar("Rovers"))
+    it.type("Booked from", "02:00")
+    it.press("tab")
+    it.type("Booked until", "04:00")
+    if it == entered { it.press("enter") }
+    click_or_tap(it, "Download as text", is_finger)
+  }
+
+  [file] = files(tab) else panic("there isn't just one file")
+  expect file.lines()[1..].filter(line => not line.starts_with(" "))
+    == ["20:00", "21:00", "22:30", "00:30", "01:00", "02:00", "04:00", "06:00"]
+  expect mentions(file, "Rovers") == ["02:00 takes 5th.", "04:00 leaves as its booking ends."]
+  expect files(entered) == [file]
+}
+
+test "a time that's saved by a download is one step to undo" {
+  tab = open_running_order()
+  tab.click(bar("Storm"))
+  tab.type("Booked until", "22:00")
+  click_or_tap(tab, "Download as text", each(false, true))
+  expect files(tab).map(file => mentions(file, "Storm"))
+    == [["20:00 takes the lead.", "22:00 leaves as its booking ends."]]
+  tab.click("Undo")
+  expect booked(tab, "Storm") == "Lead, 20:00–03:00" and tab.is_disabled("Undo")
+}
+
+test "after a time that won't do, the download is of the plan as it was" {
+  tab = open_running_order()
+  tab.click("Download as text")
+  unchanged = files(tab)[0]
+  tab.click(bar("Storm"))
+  tab.type("Booked until", "noon")
+  click_or_tap(tab, "Download as text", each(false, true))
+  expect notices(tab).contains("The end has to be a time from 20:00 to 08:00, such as 23:30.")
+  expect booked(tab, "Storm") == "Lead, 20:00–03:00"
+  expect files(tab) == [unchanged, unchanged]
+}
+
+test "a night's file has the time that was just typed" {
+  tab = open_with_storm_typed(1920, 1080)
+  choose(tab, "Save to a file")
+  expect booked(tab, "Storm") == "Lead, 20:00–22:00"
+  choose(tab, "Save to a file")
+  expect files(tab)[0] == files(tab)[1]
+}
+
+test "there's a file just if the typed times leave a running order" {
+  var plan = Plan()
+  book(edit plan, write(edit plan, "Ferry", embargo: "02:00"), 0, "20:00", "01:00")
+  tab = open_with(plan)
+  tab.resize(1920, 1080)
+  tab.click(role(:tab, "Running order"))
+  tab.press_in(bar("Ferry"), "enter")
+  expect tab.is_disabled("Download as text")
+  tab.type("Booked until", "08:00")
+  click_in_place(tab, "Download as text")
+  expect files(tab).map(file => mentions(file, "Ferry"))
+    == [["02:00 takes the lead as its embargo lifts."]]
+
+  tab.type("Booked until", "01:00")
+  click_in_place(tab, "Download as text")
+  expect tab.is_visible("Nothing reaches the page yet.") and tab.is_disabled("Download as text")
+  expect files(tab).size == 1
 }
