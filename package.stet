@@ -10,5 +10,7 @@ limits site
   only site/src/rules/ may use site/src/rules/plan.Plan.remove_story
   // A story that's added without a form could have another's headline.
   only site/src/rules/ may use site/src/rules/plan.Plan.add_story
+  // A file that a control wrote by itself could miss the times that were just typed.
+  only site/src/desk may use Files.download
 
 ui site/
