@@ -1,5 +1,6 @@
 // The plan that's being worked on, which is saved in the browser, and the night that follows from
 // it. While an earlier night is being looked at, that stands in for it, and nothing can be changed.
+import browser
 import json
 import storage
 import time { Date }
@@ -145,6 +146,15 @@ fn save(changed: Nights) -> Text? {
 
   if is_saved { return none }
   "That wasn't done, since another tab had changed the plan. Look it over, and try again."
+}
+
+// The file is written once any typed times are saved, so it agrees with the plan that's then on
+// screen. If `write` gives none, there's no file. Returns what it gave.
+pub fn download(name: Str, write: fn() -> Text?) -> ignorable Text? {
+  typing.save()
+  text = try write()
+  Files.download(File([text], name))
+  text
 }
 
 pub fn warn_of(problem: Text?) {

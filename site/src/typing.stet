@@ -14,6 +14,7 @@ data Typed { id: BookingId, hours: HoursDraft, stage: Stage = :typing }
 
 var typed: Typed? = none
 
+pub live is_waiting = @typed is not none
 pub live hours = if @typed is some(it) and it.id == selection.id { it.hours } else { HoursDraft {} }
 
 // The fields go away with the selection, as they do on Escape, and are sent no event for it. And if
@@ -25,7 +26,7 @@ task forget_with_the_fields {
 }
 
 task follow_presses {
-  run while @typed is not none
+  run while @is_waiting
 
   // A finger moves the focus with a mousedown, after it has lifted. A disabled button sends none.
   window.on_pointerdown(_ => begin_press(), capture: true)
@@ -54,7 +55,7 @@ fn move_on(stage: Stage) {
 }
 
 task guard_entries {
-  run while @typed is not none
+  run while @is_waiting
 
   await ask_before_leaving()
 }

@@ -81,8 +81,7 @@ fn switch_to(next: Night, notice: Str) {
 
 fn save_file() {
   menus.close_popover()
-  text = json.encode(desk.night)
-  Files.download(File([text], "front-page-plan.json"))
+  text = desk.download("front-page-plan.json", () => json.encode(desk.night)) else return
   if text.size > max_file_size {
     toasts.show(
       "That file is too large for this page to open again. Delete some stories, and save another.",

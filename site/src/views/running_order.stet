@@ -1,5 +1,4 @@
 // The night's changes in words: the latest beside the preview, and all of them in a panel.
-import browser
 import icons { Icon }
 import ../desk
 import ../playhead
@@ -8,6 +7,7 @@ import ../rules/calendar { dated_text, night_name }
 import ../rules/changes { Update, running_order }
 import ../rules/clock { time_text }
 import ../rules/story { Story }
+import ../typing
 
 live updates = running_order(desk.plan, desk.editions)
 live latest = @updates.last_where(update => update.minute <= playhead.minute)
@@ -44,7 +44,11 @@ fn excuse(absence: Absence, story: Story) -> Text {
 pub view RunningOrder() {
   <div class="panel-top">
     <p>"Every change that readers will see, to hand to whoever is on overnight."</p>
-    <button disabled={@updates.is_empty()} on.click={download()}>
+    // Times that are waiting may be what puts a story on the page.
+    <button
+      disabled={@updates.is_empty() and not typing.is_waiting}
+      on.click={desk.download("running-order.txt", () => as_text())}
+    >
       <Icon name={icons.download}/>"Download as text"
     </button>
   </div>
@@ -72,7 +76,8 @@ view Changes(update: Update) {
   </ul>
 }
 
-fn download() {
+fn as_text() -> Text? {
+  if @updates.is_empty() { return none }
   var text = "{night_name(desk.date)}\n"
   for update in @updates {
     text.add("{time_text(update.minute)}\n")
@@ -81,5 +86,5 @@ fn download() {
     }
   }
 
-  Files.download(File([text], "running-order.txt"))
+  text
 }
