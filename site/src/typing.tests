@@ -2,7 +2,7 @@ import test_tabs { BrowserTab, css, open_blank_tab, role, wait }
 import ./rules/helpers as rule_helpers { book, write }
 import ./rules/plan { Plan }
 import ./views/helpers {
-  bar, booked, choose, clock, drag_level, middle_of, notices, open_with, point_in_window,
+  bar, booked, choose, clock, drag_level, middle_of, notices, open_with, point_in_window, scrub_to,
 }
 
 with test_tabs
@@ -241,4 +241,30 @@ test "there's a file just if the typed times leave a running order" {
   click_in_place(tab, "Download as text")
   expect tab.is_visible("Nothing reaches the page yet.") and tab.is_disabled("Download as text")
   expect files(tab).size == 1
+}
+
+test "a step between changes goes by the time that was just typed" {
+  (from, step, to) = each(("21:50", "Next change", "22:00"), ("03:00", "Previous change", "01:00"))
+  tab = open_sized(1920, 1080)
+  scrub_to(tab, from)
+  tab.click(bar("Storm"))
+  tab.type("Booked until", "22:00")
+  click_or_tap(tab, step, each(false, true))
+  expect clock(tab) == to and booked(tab, "Storm") == "Lead, 20:00–22:00"
+}
+
+test "a story that's never seen leads to the start that was just typed for it" {
+  tab = open_sized(1920, 1080)
+  tab.click(bar("Council"))
+  tab.type("Booked from", "23:15")
+  click_or_tap(tab, css(".unseen .finding"), each(false, true))
+  expect clock(tab) == "23:15" and booked(tab, "Council") == "6th, 23:15–01:00"
+}
+
+test "a finding leads to the time that it showed, though the typed time does away with it" {
+  finding = "02:00–04:00 Nothing on the page changes for 2 h."
+  tab = open_with_storm_typed(1920, 1080)
+  click_or_tap(tab, finding, each(false, true))
+  expect clock(tab) == "02:00" and booked(tab, "Storm") == "Lead, 20:00–22:00"
+  expect not tab.is_visible(finding)
 }
