@@ -1,4 +1,4 @@
-import test_tabs { BrowserTab, css, open_blank_tab, role, wait }
+import test_tabs { BrowserTab, css, open_blank_tab, open_tab, role, wait }
 import ./rules/helpers as rule_helpers { book, write }
 import ./rules/plan { Plan }
 import ./views/helpers {
@@ -267,4 +267,76 @@ test "a finding leads to the time that it showed, though the typed time does awa
   click_or_tap(tab, finding, each(false, true))
   expect clock(tab) == "02:00" and booked(tab, "Storm") == "Lead, 20:00–22:00"
   expect not tab.is_visible(finding)
+}
+
+// What's typed over a story's bar, with a panel showing and the clock at 01:30.
+data Scene { panel: Text, story: Text, field: Text, time: Text }
+
+fn Scene.set_up(self, tab: BrowserTab) {
+  tab.store(:local, "plan", none)
+  tab.reload()
+  tab.click(role(:tab, @panel))
+  scrub_to(tab, "01:30")
+  tab.press_in(bar(@story), "enter")
+  tab.type(@field, @time)
+}
+
+// The names of the buttons that can be clicked, apart from the bars and the tabs. Those outside the
+// panel are the same whichever is showing, so they're listed only with the report.
+fn buttons(tab: BrowserTab, panel: Str) -> List<Text> {
+  (above, rest) = tab.screen().cut_text("\n[Report")
+  inside = (rest else panic("there are no tabs")).cut('\n').1 else ""
+  shown = if panel == "Report" { "{above}{inside}" } else { "{inside}" }
+  shown.split('[')
+    .list()[1..]
+    .map(piece => "{piece.cut(']').0}")
+    .filter(name => not name.ends_with(", disabled") and not name.contains(": booked "))
+}
+
+fn expect_every_button_to_act_as_after_enter(scene: Scene) {
+  (tab, entered) = (open_tab("/"), open_tab("/", browser: "other"))
+  scene.set_up(tab)
+  names = buttons(tab, scene.panel)
+  expect not names.is_empty()
+  for name in names {
+    for it in [tab, entered] { scene.set_up(it) }
+    entered.press("enter")
+
+    // The report's summary is named by its counts, which the times may change.
+    target = if name.contains("stale stretches") { css(".summary") } else { name }
+    tab.click(target)
+
+    // If the times do away with a button, it still leads to the time or the story that it showed.
+    if entered.count(target) > 0 {
+      entered.click(target)
+    } else if name.starts_with("Council") {
+      entered.press_in(bar("Council"), "enter")
+      scrub_to(entered, entered.value("Booked from"))
+    } else {
+      scrub_to(entered, (name.strip_prefix("Preview ") else name).first_bytes(5))
+    }
+
+    expect (name, tab.screen(), files(tab)) == (name, entered.screen(), files(entered))
+  }
+}
+
+test "every button gives what it would have if Enter had been pressed first" {
+  set_time_limit(120s)
+
+  // The first moves the changes on both sides of the clock, and the second an unseen story.
+  (story, field, time) = each(
+    ("Storm", "Booked until", "22:00"),
+    ("Council", "Booked from", "23:15"),
+    ("Storm", "Booked until", "noon"),
+  )
+  panel = each("Report", "Running order")
+  expect_every_button_to_act_as_after_enter(Scene { panel, story, field, time })
+}
+
+// These panels need Chromium, which is slower.
+test "so does every button in Stories and the reserve list" {
+  set_time_limit(240s)
+  panel = each("Stories", "Reserve list")
+  scene = Scene { panel, story: "Storm", field: "Booked until", time: "22:00" }
+  expect_every_button_to_act_as_after_enter(scene)
 }
