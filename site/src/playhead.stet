@@ -3,6 +3,7 @@ import ./desk
 import ./rules/clock { Minute, night_length }
 import ./rules/front_page { lay_out }
 import ./rules/night { change_times }
+import ./typing
 
 pub const last_minute = night_length - 1
 
@@ -26,9 +27,15 @@ pub fn go_to(time: Int) {
   @minute = time.clamp(0, last_minute)
 }
 
-pub fn go_to_previous_change() { go_to(@previous_change else 0) }
+pub fn go_to_previous_change() {
+  typing.save()
+  go_to(@previous_change else 0)
+}
 
-pub fn go_to_next_change() { go_to(@next_change else last_minute) }
+pub fn go_to_next_change() {
+  typing.save()
+  go_to(@next_change else last_minute)
+}
 
 pub fn play_or_pause() {
   if @minute == last_minute { @minute = 0 }

@@ -8,6 +8,7 @@ import ../rules/clock { length_text }
 import ../rules/report { Finding, Limits }
 import ../rules/story { StoryId }
 import ../selection
+import ../typing
 import ./report_wording { describe, reason }
 
 const lead_choices = [60, 120, 180, 240, 300, 360, 480]
@@ -66,6 +67,7 @@ view UnseenStories() {
 
 // Goes to the story's first booking, or to its form if it has none.
 fn attend_to(story: StoryId) {
+  typing.save()
   for id, booking in desk.plan.bookings {
     if booking.story != story { continue }
     selection.go_to(id)
