@@ -2,7 +2,8 @@ import test_tabs { BrowserTab, css, open_blank_tab, open_tab, role, wait }
 import ./rules/helpers as rule_helpers { book, write }
 import ./rules/plan { Plan }
 import ./views/helpers {
-  bar, booked, choose, clock, drag_level, middle_of, notices, open_with, point_in_window, scrub_to,
+  bar, booked, choose, clock, drag_level, headlines, middle_of, notices, open_with, point_in_window,
+  scrub_to,
 }
 
 with test_tabs
@@ -339,4 +340,27 @@ test "so does every button in Stories and the reserve list" {
   panel = each("Stories", "Reserve list")
   scene = Scene { panel, story: "Storm", field: "Booked until", time: "22:00" }
   expect_every_button_to_act_as_after_enter(scene)
+}
+
+// Puts a finger or the mouse's button down on a point of an element.
+fn press_at(tab: BrowserTab, target: Str, x: F64, y: F64, is_finger: Bool) {
+  if is_finger { return tab.finger_down(target, x, y) }
+  tab.point_at(target, x, y)
+  tab.pointer_down()
+}
+
+fn move_to(tab: BrowserTab, target: Str, x: F64, y: F64, is_finger: Bool) {
+  if is_finger { tab.finger_move(target, x, y) } else { tab.point_at(target, x, y) }
+}
+
+test "the preview has the time that was just typed while the clock is still being dragged" {
+  (target, hour, is_finger) =
+    each((css(".flow-chart"), 1.0, false), (css(".ruler"), 4.5, false), (css(".ruler"), 4.5, true))
+  tab = open_with_storm_typed(1920, 1080)
+  hour_width = tab.bounding_box(target).width / 12.0
+  press_at(tab, target, hour * hour_width, 17.0, is_finger)
+  move_to(tab, target, 3.0 * hour_width, 17.0, is_finger)
+  expect clock(tab) == "23:00"
+  expect headlines(tab).map(headline => "{headline.cut(' ').0}")
+    == ["Budget", "Ferry", "Live:", "Rovers", "Border", "Council"]
 }
