@@ -364,3 +364,44 @@ test "the preview has the time that was just typed while the clock is still bein
   expect headlines(tab).map(headline => "{headline.cut(' ').0}")
     == ["Budget", "Ferry", "Live:", "Rovers", "Border", "Council"]
 }
+
+test "every way to scrub gives what it would have if Enter had been pressed first" {
+  set_time_limit(120s)
+
+  // These take a lane away, shorten the report, and bring a warning.
+  (story, field, time) = each(
+    ("Storm", "Booked until", "22:00"),
+    ("Rovers", "Booked from", "22:45"),
+    ("Storm", "Booked until", "noon"),
+  )
+
+  // At its foot, a page that gets shorter would slide Next change under the first of these presses.
+  // The second is on the chart's last ribbon, which a save can take away.
+  (width, scroll, target, share, y) = each(
+    (1440, 5000.0, css(".flow-chart"), 0.36, 4.0),
+    (1440, 0.0, css(".flow-chart"), 0.96, 198.0),
+    (1440, 5000.0, "Clock", 0.7, 17.0),
+    (900, 100.0, "Preview time", 0.7, 8.0),
+  )
+  tabs = [open_sized(width, 1300), open_sized(width, 1300, browser: "other")]
+  for (is_finger, is_dragged) in [(false, true), (true, true), (true, false)] {
+    var held = List<Text>()
+    for tab in tabs {
+      Scene { panel: "Report", story, field, time }.set_up(tab)
+      if tab == tabs[1] { tab.press("enter") }
+      tab.scroll_by(css(".schedule"), 0.0, scroll)
+      x = tab.bounding_box(target).width * share
+      press_at(tab, target, x, y, is_finger)
+      if is_dragged { move_to(tab, target, x / 2.0, y, is_finger) }
+
+      // A finger that's only resting on a slider hasn't moved it yet.
+      held.push(if clock(tab) == "01:30" { "" } else { tab.screen() })
+      if is_finger { tab.finger_up() } else { tab.pointer_up() }
+      wait(1s)
+    }
+
+    expect held[0] == held[1]
+    expect tabs[0].screen() == tabs[1].screen() and clock(tabs[0]) != "01:30"
+    expect tabs[0].bounding_box(css(".app")).height == tabs[1].bounding_box(css(".app")).height
+  }
+}
