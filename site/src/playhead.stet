@@ -22,7 +22,9 @@ live changes = change_times(desk.editions)
 pub live previous_change = @changes.last_where(time => time < @minute)
 pub live next_change = @changes.first_where(time => time > @minute)
 
+// A scrub comes in the middle of a press, and has to show the times that the press has left.
 pub fn go_to(time: Int) {
+  typing.save()
   @is_playing = false
   @minute = time.clamp(0, last_minute)
 }

@@ -43,7 +43,20 @@ pub live board = if @drag.is_pressed and @last_press is some(it) {
 
 // Nor may the page get shorter, since at its foot the browser would then scroll it.
 var tallest_page = 0.0
-pub live least_page_height = if @drag.is_pressed { some(@tallest_page) } else { none }
+live is_steady = @drag.is_pressed or steady_until_click.running
+pub live least_page_height = if @is_steady { some(@tallest_page) } else { none }
+
+// This is for any other press that changes the plan as it begins. A finger's click goes to whatever
+// is under it once it has lifted.
+pub action steady_until_click() {
+  restart if running
+
+  @tallest_page = rect_of("#app").height
+  await Window.wait_for(["pointerup", "pointercancel"])
+
+  // Some presses end with no click.
+  await race(() => await Window.wait_for(["click"]), () => await sleep(500ms))
+}
 
 // The outline of a new booking, while it's being drawn on an empty part of a row.
 pub var sketch: Sketch? = none
