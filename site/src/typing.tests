@@ -405,3 +405,17 @@ test "every way to scrub gives what it would have if Enter had been pressed firs
     expect tabs[0].bounding_box(css(".app")).height == tabs[1].bounding_box(css(".app")).height
   }
 }
+
+test "the report's summary scrolls to where the typed time has put the report" {
+  tabs = [open_sized(1920, 1080), open_sized(1920, 1080, browser: "other")]
+  for tab in tabs {
+    // This adds a lane.
+    tab.click(bar("Shipyard"))
+    tab.type("Booked from", "00:00")
+    if tab == tabs[1] { tab.press("enter") }
+    tab.click(css(".summary"))
+    wait(2s)
+  }
+
+  expect tabs[0].bounding_box(css("#panels")) == tabs[1].bounding_box(css("#panels"))
+}
