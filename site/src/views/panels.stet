@@ -1,6 +1,7 @@
 // The tabs under the timeline.
 import widgets/tabs
 import ../commands
+import ../typing
 import ./report_view { ReportView }
 import ./reserve_list { ReserveList }
 import ./running_order { RunningOrder }
@@ -16,6 +17,7 @@ pub table Panel | label: Str {
 var shown = Panel.report
 
 pub fn reveal_report() {
+  typing.save()
   @shown = :report
   Window.scroll_to("panels")
 }
