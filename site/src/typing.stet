@@ -7,7 +7,8 @@ import ./rules/entry { HoursDraft }
 import ./selection
 
 // A save redraws the page. So if she leaves the fields by pressing something, it waits until that
-// has had its click, or else it could move or change under the pointer first.
+// has had its click, or else it could move or change under the pointer first. A handler that reads
+// or changes the plan comes before that, so it has to call `save` itself.
 type Stage = typing | pressing | left_by_a_press
 
 data Typed { id: BookingId, hours: HoursDraft, stage: Stage = :typing }
