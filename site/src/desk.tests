@@ -149,3 +149,16 @@ test "the browser asks before leaving just while a form or the plan has somethin
   tab.reload()
   expect tab.browser_messages().has("Leave site?") == is_at_risk
 }
+
+test "only the last 200 changes can be undone" {
+  set_time_limit(240s)
+  tab = open_tab("/")
+  tab.press_in(bar("Rovers"), "enter")
+  for _ in 0..201 { tab.press("p") }
+  for _ in 0..200 {
+    expect not tab.is_disabled("Undo")
+    tab.click("Undo")
+  }
+
+  expect tab.is_disabled("Undo") and booked(tab, "Rovers") == "4th, 21:45–07:00, pinned"
+}

@@ -419,3 +419,11 @@ test "the report's summary scrolls to where the typed time has put the report" {
 
   expect tabs[0].bounding_box(css("#panels")) == tabs[1].bounding_box(css("#panels"))
 }
+
+test "a typed time is saved before Redo, which leaves nothing to redo" {
+  tab = open_sized(1920, 1080)
+  for control in [bar("Rovers"), "Pin", "Undo"] { tab.click(control) }
+  tab.type("Booked until", "05:00")
+  click_or_tap(tab, "Redo", each(false, true))
+  expect booked(tab, "Rovers") == "4th, 21:45–05:00" and tab.is_disabled("Redo")
+}

@@ -130,3 +130,16 @@ test "an embargoed story's headline can't be booked as a new story, but that sto
   tab.click("Undo")
   expect tab.is_disabled("Undo")
 }
+
+test "the hours that are offered stop at 08:00, and Escape drops the form without asking" {
+  tab = open_tab("/")
+  scrub_to(tab, "07:30")
+  tab.click("Book a story")
+  expect tab.texts(css("dialog .three-fields option:checked")) == ["Lead"]
+  expect (tab.value("From"), tab.value("Until")) == ("07:30", "08:00")
+  tab.type("Headline", "Early trains")
+  tab.press("escape")
+  expect tab.count(css("dialog")) == 0 and tab.browser_messages().is_empty()
+  expect tab.count(css(".bar")) == 10 and not tab.has_text(css("main"), "Early trains")
+  expect tab.is_disabled("Undo")
+}

@@ -158,3 +158,19 @@ test "with no room to save, closing a night is lost whole, and she's asked befor
   tab.reload()
   expect tab.browser_messages() == ["Leave site?"]
 }
+
+test "two nights that were closed with one date are both kept through a reload, the latest first"
+    with Clock = clock_at("2027-03-01 09:00") {
+  tab = open_tab("/")
+  start_next_night(tab)
+  choose(tab, "Load the sample night")
+  tab.press_in(bar("Rovers"), "p")
+  start_next_night(tab)
+  tab.reload()
+  expect listed(tab) == ["Night of Mon 1 Mar 2027", "Night of Mon 1 Mar 2027"]
+  for (place, rovers) in [(1, "4th, 21:45–07:00, pinned"), (2, "4th, 21:45–07:00")] {
+    choose(tab, "Earlier nights")
+    tab.click(css(".earlier-nights li:nth-child({place}) button"))
+    expect booked(tab, "Rovers") == rovers
+  }
+}

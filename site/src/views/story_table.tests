@@ -1,0 +1,27 @@
+import test_tabs { BrowserTab, css, open_tab, role }
+import ./helpers { clock_at }
+
+with test_tabs
+with Clock = clock_at("2027-03-01 09:00")
+
+// The first word of each row's headline.
+fn rows(tab: BrowserTab) -> List<Text> {
+  tab.texts(css("tbody .headline")).map(headline => "{headline.cut(' ').0}")
+}
+
+test "embargoes and expiries are sorted by their moments, and not by their text" {
+  tab = open_tab("/")
+  tab.click(role(:tab, "Stories"))
+  tab.click("Edit Border talks resume at dawn")
+  tab.type("Expiry", "23:00")
+  tab.click("Save")
+  tab.click(role(:button, "Expiry"))
+  expect rows(tab)[..7] == ["Border", "Council", "Storm", "Why", "Ferry", "Live:", "Rovers"]
+
+  // Three expire at 08:00, and three on Tue 9 Mar.
+  expect rows(tab)[7..10].sorted() == ["Budget", "Shipyard", "Telescope"]
+  expect rows(tab)[10..].sorted() == ["Can", "Ten", "The"]
+
+  tab.click(role(:button, "Embargo"))
+  expect rows(tab)[11..] == ["Telescope", "Shipyard"]
+}
