@@ -4,6 +4,7 @@ import widgets/tooltips
 import ./commands
 import ./desk
 import ./forms
+import ./steady
 import ./views/booking_form { BookingForm }
 import ./views/earlier_nights { EarlierNights }
 import ./views/gesture
@@ -18,11 +19,13 @@ import ./views/timeline { Timeline }
 import ./views/toolbar { Toolbar }
 
 view Page() {
+  live is_steady = gesture.is_pressed or steady.until_click.running
+
   <div
     id="app"
     class="app"
-    class.steady={gesture.least_page_height is not none}
-    style.min-height="{gesture.least_page_height else 0.0}px"
+    class.steady={@is_steady}
+    style.min-height="{if @is_steady { steady.height } else { 0.0 }}px"
     on.keydown={commands.press(event)}
   >
     <header class="top-bar">

@@ -6,9 +6,9 @@ import ../rules/booking { position_count, position_name }
 import ../rules/clock { night_length }
 import ../rules/night { Run, Standing, moves_between }
 import ../spotlight
+import ../steady
 import ../typing
 import ./axis { minute_at, percent }
-import ./gesture
 
 // These are in pixels.
 const row_height = 36
@@ -41,7 +41,7 @@ pub view FlowChart() {
     style.height="{chart_height}px"
     on.pointerdown={
       @is_scrubbing = event.button == 0
-      if @is_scrubbing and typing.is_waiting { gesture.steady_until_click() }
+      if @is_scrubbing and typing.is_waiting { steady.until_click() }
       scrub(event)
     }
     on.pointermove={scrub(event)}

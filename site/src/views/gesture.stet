@@ -10,6 +10,7 @@ import ../rules/booking { BookingId, Position }
 import ../rules/clock { Minute, Span }
 import ../rules/stretching { Grip, drawn }
 import ../selection
+import ../steady
 import ../typing
 import ./axis { minute_at }
 import ./board { Board, board_of }
@@ -29,33 +30,17 @@ live drag = dragging.drag<Hold>(
   on.cancel: let_go(),
 )
 
+pub live is_pressed = @drag.is_pressed
 pub live is_dragging = @drag.is_lifted
 
 var last_press: Press? = none
 var held: Hold? = none
 
 // The rows and lanes stay as they are until she lets go.
-pub live board = if @drag.is_pressed and @last_press is some(it) {
+pub live board = if @is_pressed and @last_press is some(it) {
   it.board
 } else {
   board_of(desk.saved_plan)
-}
-
-// Nor may the page get shorter, since at its foot the browser would then scroll it.
-var tallest_page = 0.0
-live is_steady = @drag.is_pressed or steady_until_click.running
-pub live least_page_height = if @is_steady { some(@tallest_page) } else { none }
-
-// This is for any other press that changes the plan as it begins. A finger's click goes to whatever
-// is under it once it has lifted.
-pub action steady_until_click() {
-  restart if running
-
-  @tallest_page = rect_of("#app").height
-  await Window.wait_for(["pointerup", "pointercancel"])
-
-  // Some presses end with no click.
-  await race(() => await Window.wait_for(["click"]), () => await sleep(500ms))
 }
 
 // The outline of a new booking, while it's being drawn on an empty part of a row.
@@ -66,14 +51,14 @@ pub fn press(hold: Hold, pointer: PointerEvent) {
   if desk.is_closed { return }
   pressed = Press {
     board: @board,
-    area: rect_of("#schedule"),
+    area: page.rect("#schedule") else panic("the schedule is always drawn"),
     scrolled: scrolled(),
     pointer: Point { x: pointer.client_x, y: pointer.client_y },
   }
 
   if @drag.begin(hold, pointer.handle) {
     @last_press = pressed
-    @tallest_page = rect_of("#app").height
+    steady.measure()
   }
 }
 
@@ -96,7 +81,7 @@ fn lift(hold: Hold) {
 
 fn follow() {
   pressed = copy (@last_press else return)
-  @tallest_page = rect_of("#app").height
+  steady.measure()
   pressed_at = pressed.spot_at(pressed.pointer, pressed.scrolled)
   now = pressed.spot_at(@drag.pointer, scrolled())
   match copy (@held else return) {
@@ -142,5 +127,3 @@ fn scrolled() -> Point {
   charts = document.get_element_by_id("charts") else panic("the charts are always drawn")
   Point { x: charts.scroll_left, y: window.scroll_y }
 }
-
-fn rect_of(selector: Str) -> Rect { page.rect(selector) else panic("it's always drawn") }
