@@ -10,7 +10,11 @@ limits site
   only site/src/rules/ may use site/src/rules/plan.Plan.remove_story
   // A story that's added without a form could have another's headline.
   only site/src/rules/ may use site/src/rules/plan.Plan.add_story
-  // A file that a control wrote by itself could miss the times that were just typed.
-  only site/src/desk may use Files.download
+  // A control that changed the plan or wrote a file by itself could miss the times just typed.
+  only site/src/controls, site/src/typing may use site/src/desk.step
+  only site/src/controls may use site/src/desk.step_back, site/src/desk.step_forward
+  only site/src/controls may use Files.download
+  // A save at any other moment could move a control between its press and its click.
+  only site/src/controls, site/src/views/inspector may use site/src/typing.save
 
 ui site/

@@ -1,6 +1,6 @@
 // The keyboard's shortcuts.
 import widgets/shortcuts { Command }
-import ./desk
+import ./controls
 import ./forms
 import ./playhead
 import ./selection
@@ -61,8 +61,8 @@ pub fn press(key: KeyEvent) {
     :pin => selection.toggle_pin()
     :edit_story => if selection.booking is some(booking) { forms.edit_story(booking.story) }
     :unbook => selection.unbook()
-    :undo => desk.undo_change()
-    :redo => desk.redo_change()
+    :undo => controls.undo()
+    :redo => controls.redo()
     :escape => selection.select(none)
     :help => forms.show_help()
   }

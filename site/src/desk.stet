@@ -1,9 +1,7 @@
 // The plan that's being worked on, which is saved in the browser, and the night that follows from
 // it. While an earlier night is being looked at, that stands in for it, and nothing can be changed.
-import browser
 import json
 import storage
-import time { Date }
 import extra/undo
 import widgets/toasts
 import ./leaving { ask_before_leaving }
@@ -15,7 +13,6 @@ import ./rules/nights { Night, Nights, read_saved, read_undated }
 import ./rules/plan { Plan, Refusal }
 import ./rules/sample { sample_plan }
 import ./tonight
-import ./typing
 
 const storage_key = "plan"
 
@@ -86,22 +83,9 @@ pub fn try_out(next: Trial?) {
   if next != @trial { @trial = next }
 }
 
-// Makes a change as one step of the history. If any of it is refused, none of it is made, and the
-// result says why.
-pub fn change(meant_for: Date, make: fn(edit Plan) fails Refusal | Mistake) -> Text? {
-  step(nights => nights.change_plan(meant_for, plan => make(edit plan)))
-}
-
-pub fn switch_to(next: Night) -> Text? { step(nights => nights.current = copy next) }
-
-pub fn start_next_night(closing: Date, chosen: Date) -> Text? {
-  step(nights => nights.start_next(closing, chosen))
-}
-
-// Times that she has typed were asked for first, so they're saved first. That goes for Undo and
-// Redo too.
-fn step(make: fn(edit Nights) fails Refusal | Mistake) -> Text? {
-  typing.save()
+// Makes a change as one step of the history, or says why it was refused. A control doesn't call
+// this or the next two itself, but goes through controls.stet.
+pub fn step(make: fn(edit Nights) fails Refusal | Mistake) -> Text? {
   if @is_closed { return closed_warning }
   var changed = copy @saved.value
   @history.change(edit changed, it => make(edit it)) catch problem {
@@ -114,22 +98,12 @@ fn step(make: fn(edit Nights) fails Refusal | Mistake) -> Text? {
   save(changed)
 }
 
-// The same, for a change that has no form in which to say why it was refused. Returns whether it
-// was made.
-pub fn change_or_warn(make: fn(edit Plan) fails Refusal | Mistake) -> ignorable Bool {
-  problem = change(copy @date, plan => make(edit plan))
-  warn_of(problem)
-  problem is none
-}
-
-pub fn undo_change() {
-  typing.save()
+pub fn step_back() {
   var changed = copy @saved.value
   if @can_undo and @history.undo(edit changed) { warn_of(save(changed)) }
 }
 
-pub fn redo_change() {
-  typing.save()
+pub fn step_forward() {
   var changed = copy @saved.value
   if @can_redo and @history.redo(edit changed) { warn_of(save(changed)) }
 }
@@ -146,15 +120,6 @@ fn save(changed: Nights) -> Text? {
 
   if is_saved { return none }
   "That wasn't done, since another tab had changed the plan. Look it over, and try again."
-}
-
-// The file is written once any typed times are saved, so it agrees with the plan that's then on
-// screen. If `write` gives none, there's no file. Returns what it gave.
-pub fn download(name: Str, write: fn() -> Text?) -> ignorable Text? {
-  typing.save()
-  text = try write()
-  Files.download(File([text], name))
-  text
 }
 
 pub fn warn_of(problem: Text?) {

@@ -1,9 +1,9 @@
 // The minute that the preview shows, and the ways to move it.
+import ./controls
 import ./desk
 import ./rules/clock { Minute, night_length }
 import ./rules/front_page { lay_out }
 import ./rules/night { change_times }
-import ./typing
 
 pub const last_minute = night_length - 1
 
@@ -22,21 +22,16 @@ live changes = change_times(desk.editions)
 pub live previous_change = @changes.last_where(time => time < @minute)
 pub live next_change = @changes.first_where(time => time > @minute)
 
-// A scrub comes in the middle of a press, and has to show the times that the press has left.
-pub fn go_to(time: Int) {
-  typing.save()
+pub fn go_to(time: Int) { move(() => time) }
+
+pub fn go_to_previous_change() { move(() => @previous_change else 0) }
+
+pub fn go_to_next_change() { move(() => @next_change else last_minute) }
+
+// The plan can decide both where the clock goes and what it then shows, even in mid-scrub.
+fn move(to: fn() -> Int) {
+  @minute = controls.act(to).clamp(0, last_minute)
   @is_playing = false
-  @minute = time.clamp(0, last_minute)
-}
-
-pub fn go_to_previous_change() {
-  typing.save()
-  go_to(@previous_change else 0)
-}
-
-pub fn go_to_next_change() {
-  typing.save()
-  go_to(@next_change else last_minute)
 }
 
 pub fn play_or_pause() {

@@ -1,4 +1,5 @@
 // The booking that the editor has picked on the schedule, and what she can do to it.
+import ./controls
 import ./desk
 import ./rules/adjustment { Adjustment }
 import ./rules/booking { Booking, BookingId, Position }
@@ -31,7 +32,7 @@ pub fn go_to_newest() {
 
 pub fn adjust(asked: Adjustment) {
   selected = @id else return
-  desk.change_or_warn(plan => adjustment.adjust(edit plan, selected, asked))
+  controls.change_or_warn(plan => adjustment.adjust(edit plan, selected, asked))
 }
 
 pub fn nudge(grip: Grip, minutes: Int) {
@@ -47,5 +48,5 @@ pub fn toggle_pin() { adjust(:pin(not (@booking?.is_pinned else return))) }
 
 pub fn unbook() {
   selected = @id else return
-  desk.change_or_warn(plan => plan.unbook(selected))
+  controls.change_or_warn(plan => plan.unbook(selected))
 }

@@ -1,14 +1,17 @@
-// What's being typed over the selected bar's times. The two are saved together, or not at all.
+// The times that are being typed over a bar's. The two are saved together, or not at all.
+//
+// They're saved on Enter, or when the focus leaves their fields. But a save redraws the page, so if
+// a press takes the focus, they wait until it ends, or what was pressed could move or change before
+// its click. A press ends once the click's own handlers have run. If it has no click, it ends at
+// the next key, or a frame after it's let go. controls.stet has them saved sooner for a handler
+// that depends on them.
 import browser
 import ./desk
 import ./leaving { ask_before_leaving }
 import ./rules/booking { BookingId }
 import ./rules/entry { HoursDraft }
-import ./selection
 
-// A save redraws the page. So if she leaves the fields by pressing something, it waits until that
-// has had its click, or else it could move or change under the pointer first. A handler that reads
-// or changes the plan comes before that, so it has to call `save` itself.
+// A press that leaves the focus in the fields goes from `pressing` back to `typing`.
 type Stage = typing | pressing | left_by_a_press
 
 data Typed { id: BookingId, hours: HoursDraft, stage: Stage = :typing }
@@ -16,14 +19,28 @@ data Typed { id: BookingId, hours: HoursDraft, stage: Stage = :typing }
 var typed: Typed? = none
 
 pub live is_waiting = @typed is not none
-pub live hours = if @typed is some(it) and it.id == selection.id { it.hours } else { HoursDraft {} }
 
-// The fields go away with the selection, as they do on Escape, and are sent no event for it. And if
-// another tab replaces the night, the same id can be another story's booking.
-task forget_with_the_fields {
-  restart on selection.id, selection.booking?.story
+pub fn hours_of(id: BookingId) -> HoursDraft {
+  if @typed is some(it) and it.id == id { it.hours } else { HoursDraft {} }
+}
 
+pub fn enter(id: BookingId, hours: HoursDraft) { @typed = Typed { id, hours } }
+
+pub fn leave() {
+  if @typed?.stage == :pressing { move_on(:left_by_a_press) } else { save() }
+}
+
+// The fields have gone. If that's because a press selected another bar, the times are still saved.
+pub fn abandon() {
   if @typed?.stage != :left_by_a_press { @typed = none }
+}
+
+pub fn save() {
+  entered = @typed.take() else return
+  date = copy desk.date
+  problem =
+    desk.step(nights => nights.change_plan(date, plan => entered.hours.save(entered.id, edit plan)))
+  desk.warn_of(problem)
 }
 
 task follow_presses {
@@ -34,8 +51,6 @@ task follow_presses {
   window.on_mousedown(_ => begin_press(), capture: true)
   window.on_click(_ => end_press())
   window.on_keydown(_ => end_press(), capture: true)
-
-  // Some presses end with no click.
   loop {
     await Window.wait_for(["pointerup", "mouseup", "pointercancel", "contextmenu"])
     _ = await Window.next_frame()
@@ -59,17 +74,4 @@ task guard_entries {
   run while @is_waiting
 
   await ask_before_leaving()
-}
-
-pub fn enter(entered: HoursDraft) {
-  @typed = Typed { id: selection.id else return, hours: entered }
-}
-
-pub fn leave() {
-  if @typed?.stage == :pressing { move_on(:left_by_a_press) } else { save() }
-}
-
-pub fn save() {
-  entered = @typed.take() else return
-  desk.change_or_warn(plan => entered.hours.save(entered.id, edit plan))
 }

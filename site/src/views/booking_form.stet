@@ -1,5 +1,6 @@
 // The form that books a story, which may be one that's written there and then.
 import widgets/dialog
+import ../controls
 import ../desk
 import ../forms
 import ../leaving { ask_before_leaving }
@@ -27,7 +28,7 @@ pub view BookingForm(initial: BookingDraft) {
 
   fn save() {
     entered = copy @draft
-    @problem = desk.change(initial.new_story.night, plan => entered.save(edit plan))
+    @problem = controls.change(initial.new_story.night, plan => entered.save(edit plan))
     if @problem is none {
       selection.go_to_newest()
       forms.close()

@@ -1,13 +1,12 @@
 // What readers get. Each story is a ribbon, which bends to another row when the story is moved.
 import icons { Icon }
+import ../controls
 import ../desk
 import ../playhead
 import ../rules/booking { position_count, position_name }
 import ../rules/clock { night_length }
 import ../rules/night { Run, Standing, moves_between }
 import ../spotlight
-import ../steady
-import ../typing
 import ./axis { minute_at, percent }
 
 // These are in pixels.
@@ -41,8 +40,7 @@ pub view FlowChart() {
     style.height="{chart_height}px"
     on.pointerdown={
       @is_scrubbing = event.button == 0
-      if @is_scrubbing and typing.is_waiting { steady.until_click() }
-      scrub(event)
+      if @is_scrubbing { controls.act_as_pressed(() => scrub(event)) }
     }
     on.pointermove={scrub(event)}
     on.pointerup={@is_scrubbing = false}

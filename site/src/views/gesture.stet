@@ -3,6 +3,7 @@
 import browser
 import page { Rect }
 import extra/sortable/dragging { Point }
+import ../controls
 import ../desk
 import ../forms
 import ../rules/adjustment { adjust }
@@ -11,7 +12,6 @@ import ../rules/clock { Minute, Span }
 import ../rules/stretching { Grip, drawn }
 import ../selection
 import ../steady
-import ../typing
 import ./axis { minute_at }
 import ./board { Board, board_of }
 
@@ -24,7 +24,7 @@ pub data Sketch { position: Position, span: Span }
 data Press { board: Board, area: Rect, scrolled: Point, pointer: Point }
 
 live drag = dragging.drag<Hold>(
-  on.lift: lift(value),
+  on.lift: controls.act(() => lift(value)),
   on.follow: follow(),
   on.drop: drop(),
   on.cancel: let_go(),
@@ -70,8 +70,6 @@ task follow_scrolling {
 }
 
 fn lift(hold: Hold) {
-  typing.save()
-
   // A resting finger doesn't take the focus.
   if document.active_element?.as<HTMLInputElement>() is some(field) { field.blur() }
   @held = hold
@@ -98,7 +96,7 @@ fn follow() {
 
 fn drop() {
   if copy desk.trial is some(trial) {
-    desk.change_or_warn(plan => adjust(edit plan, trial.id, trial.adjustment))
+    controls.change_or_warn(plan => adjust(edit plan, trial.id, trial.adjustment))
   }
 
   if @sketch is some(outline) { forms.book(outline.position, outline.span) }

@@ -3,16 +3,24 @@ import browser
 import icons { Icon }
 import ../desk
 import ../forms
-import ../rules/booking { Booking, position_count, position_name }
+import ../rules/booking { Booking, BookingId, position_count, position_name }
 import ../rules/clock { Span, time_text }
 import ../rules/entry { HoursDraft }
 import ../selection
 import ../typing
 
 pub view Inspector() {
+  // The fields go away with the selection, as they do on Escape, and are sent no event for it. And
+  // if another tab replaces the night, the same id can be another story's booking.
+  task abandon_typing_with_the_fields {
+    restart on selection.id, selection.booking?.story
+
+    typing.abandon()
+  }
+
   <div class="inspector" tabindex="-1">
     if selection.id is some(id) and selection.booking is some(booking) {
-      <BookingFields key={Int(id)} booking={booking}/>
+      <BookingFields key={Int(id)} id={id} booking={booking}/>
     } else if desk.is_closed {
       <p class="muted">"Select a bar to see its exact times."</p>
     } else {
@@ -21,7 +29,7 @@ pub view Inspector() {
   </div>
 }
 
-view BookingFields(booking: Booking) {
+view BookingFields(id: BookingId, booking: Booking) {
   story = desk.plan.stories.get(booking.story) else return
 
   <strong data-topic={story.topic}>{story.headline}</strong>
@@ -35,7 +43,7 @@ view BookingFields(booking: Booking) {
       <option value={position}>{position_name(position)}</option>
     }
   </select>
-  <Hours span={booking.span}/>
+  <Hours id={id} span={booking.span}/>
   <button
     aria-pressed={booking.is_pinned}
     disabled={desk.is_closed}
@@ -51,7 +59,9 @@ view BookingFields(booking: Booking) {
   </button>
 }
 
-view Hours(span: Span) {
+view Hours(id: BookingId, span: Span) {
+  live typed = typing.hours_of(id)
+
   <span
     class="hours"
     on.keydown={if event.key == "Enter" { typing.save() }}
@@ -61,16 +71,16 @@ view Hours(span: Span) {
       class="time-field"
       aria-label="Booked from"
       disabled={desk.is_closed}
-      value={typing.hours.from else time_text(span.from)}
-      on.input={typing.enter(HoursDraft { ..typing.hours, from: value })}
+      value={@typed.from else time_text(span.from)}
+      on.input={typing.enter(id, HoursDraft { ..@typed, from: value })}
     />
     "to"
     <input
       class="time-field"
       aria-label="Booked until"
       disabled={desk.is_closed}
-      value={typing.hours.until else time_text(span.to)}
-      on.input={typing.enter(HoursDraft { ..typing.hours, until: value })}
+      value={@typed.until else time_text(span.to)}
+      on.input={typing.enter(id, HoursDraft { ..@typed, until: value })}
     />
   </span>
 }

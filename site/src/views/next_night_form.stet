@@ -2,6 +2,7 @@
 import time { Date }
 import widgets/dialog
 import widgets/toasts
+import ../controls
 import ../desk
 import ../forms
 import ../rules/calendar { date_text }
@@ -20,7 +21,7 @@ pub view NextNightForm(closing: Date, offered: Date?) {
       return
     }
 
-    @problem = desk.start_next_night(closing, chosen)
+    @problem = controls.start_next_night(closing, chosen)
     if @problem is not none { return }
     toasts.show("Started the night of {date_text(chosen)}. Undo brings back the one you had.")
     forms.close()

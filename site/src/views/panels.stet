@@ -1,7 +1,7 @@
 // The tabs under the timeline.
 import widgets/tabs
 import ../commands
-import ../typing
+import ../controls
 import ./report_view { ReportView }
 import ./reserve_list { ReserveList }
 import ./running_order { RunningOrder }
@@ -16,10 +16,10 @@ pub table Panel | label: Str {
 
 var shown = Panel.report
 
+// Where it scrolls to depends on the plan, since the schedule above grows by a lane at a time.
 pub fn reveal_report() {
-  typing.save()
   @shown = :report
-  Window.scroll_to("panels")
+  controls.act(() => Window.scroll_to("panels"))
 }
 
 pub view Panels() {

@@ -5,6 +5,7 @@ import json
 import uploads
 import widgets/menus
 import widgets/toasts
+import ../controls
 import ../desk
 import ../forms
 import ../rules/nights { Night, read_night }
@@ -73,7 +74,7 @@ fn tonights(plan: Plan) -> Night { Night { date: tonight.by_the_clock(), plan } 
 fn switch_to(next: Night, notice: Str) {
   menus.close_popover()
   selection.select(none)
-  match desk.switch_to(next) {
+  match controls.switch_to(next) {
     some(problem) => toasts.show(problem, kind: :warning)
     none => toasts.show("{notice} Undo brings back the plan you had.")
   }
@@ -81,7 +82,7 @@ fn switch_to(next: Night, notice: Str) {
 
 fn save_file() {
   menus.close_popover()
-  text = desk.download("front-page-plan.json", () => json.encode(desk.night)) else return
+  text = controls.download("front-page-plan.json", () => json.encode(desk.night)) else return
   if text.size > max_file_size {
     toasts.show(
       "That file is too large for this page to open again. Delete some stories, and save another.",

@@ -1,5 +1,6 @@
 // The report. Each finding leads to its minute, or to its story.
 import icons { Icon }
+import ../controls
 import ../desk
 import ../forms
 import ../playhead
@@ -8,7 +9,6 @@ import ../rules/clock { length_text }
 import ../rules/report { Finding, Limits }
 import ../rules/story { StoryId }
 import ../selection
-import ../typing
 import ./report_wording { describe, reason }
 
 const lead_choices = [60, 120, 180, 240, 300, 360, 480]
@@ -58,7 +58,7 @@ view UnseenStories() {
   if review.report.unseen.is_empty() { <AllClear text="Every story reaches the page."/> }
   for unseen in review.report.unseen key Int(unseen.story) {
     story = desk.plan.stories.get(unseen.story) else continue
-    <button class="finding plain" on.click={attend_to(unseen.story)}>
+    <button class="finding plain" on.click={controls.act(() => attend_to(unseen.story))}>
       <b>{story.headline}</b>
       " {reason(unseen.why, story, desk.date)}"
     </button>
@@ -67,7 +67,6 @@ view UnseenStories() {
 
 // Goes to the story's first booking, or to its form if it has none.
 fn attend_to(story: StoryId) {
-  typing.save()
   for id, booking in desk.plan.bookings {
     if booking.story != story { continue }
     selection.go_to(id)

@@ -2,6 +2,7 @@
 import icons { Icon }
 import extra/sortable { Sortable }
 import widgets/menus
+import ../controls
 import ../desk
 import ../forms
 import ../rules/clock { length_text }
@@ -34,7 +35,7 @@ pub view ReserveList() {
       id={reserve => reserve.id}
       name={reserve => reserve.story.headline}
       label="Reserve list"
-      on.move={desk.change_or_warn(plan => plan.move_in_reserve(value.id, value.before))}
+      on.move={controls.change_or_warn(plan => plan.move_in_reserve(value.id, value.before))}
     >
       view row(reserve) { <ReserveRow id={reserve.id} story={reserve.story}/> }
     </Sortable>
@@ -78,5 +79,5 @@ view ReserveRow(id: StoryId, story: Story) {
 }
 
 fn set_reserved(id: StoryId, is_reserved: Bool) {
-  desk.change_or_warn(plan => plan.set_reserved(id, is_reserved))
+  controls.change_or_warn(plan => plan.set_reserved(id, is_reserved))
 }

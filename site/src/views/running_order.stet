@@ -1,5 +1,6 @@
 // The night's changes in words: the latest beside the preview, and all of them in a panel.
 import icons { Icon }
+import ../controls
 import ../desk
 import ../playhead
 import ../rules/absence { Absence, absentees }
@@ -47,7 +48,7 @@ pub view RunningOrder() {
     // Times that are waiting may be what puts a story on the page.
     <button
       disabled={@updates.is_empty() and not typing.is_waiting}
-      on.click={desk.download("running-order.txt", () => as_text())}
+      on.click={controls.download("running-order.txt", () => as_text())}
     >
       <Icon name={icons.download}/>"Download as text"
     </button>

@@ -3,6 +3,7 @@ import text_search
 import widgets/combobox
 import widgets/dialog
 import widgets/toasts
+import ../controls
 import ../desk
 import ../forms
 import ../leaving { ask_before_leaving }
@@ -25,15 +26,15 @@ pub view StoryForm(existing: StoryId?, initial: StoryDraft) {
   fn save() {
     entered = copy @draft
     @problem = match existing {
-      some(id) => desk.change(initial.night, plan => entered.save_over(id, initial, edit plan))
-      none => desk.change(initial.night, plan => entered.save(none, edit plan))
+      some(id) => controls.change(initial.night, plan => entered.save_over(id, initial, edit plan))
+      none => controls.change(initial.night, plan => entered.save(none, edit plan))
     }
 
     if @problem is none { forms.close() }
   }
 
   fn delete(id: StoryId) {
-    @problem = desk.change(initial.night, plan => delete_story(id, initial, edit plan))
+    @problem = controls.change(initial.night, plan => delete_story(id, initial, edit plan))
     if @problem is not none { return }
     toasts.show("Deleted “{initial.headline}”. Undo brings it back.")
     forms.close()

@@ -1,5 +1,6 @@
 // The buttons that act on the whole plan.
 import icons { Icon }
+import ../controls
 import ../desk
 import ../forms
 import ./plan_menu { PlanMenu }
@@ -11,7 +12,7 @@ pub view Toolbar() {
       aria-label="Undo"
       data-tip="Undo"
       disabled={not desk.can_undo}
-      on.click={desk.undo_change()}
+      on.click={controls.undo()}
     >
       <Icon name={icons.undo_2}/>
     </button>
@@ -20,7 +21,7 @@ pub view Toolbar() {
       aria-label="Redo"
       data-tip="Redo"
       disabled={not desk.can_redo}
-      on.click={desk.redo_change()}
+      on.click={controls.redo()}
     >
       <Icon name={icons.redo_2}/>
     </button>
