@@ -4,7 +4,7 @@ import ./clock { Minute }
 import ./front_page { FrontPage, Slot, precedence }
 import ./plan { Plan }
 import ./promises {
-  is_barred, is_due, is_embargoed, is_held_ahead_of, is_kept_out_of, is_passed_over,
+  has_moving_up, is_barred, is_due, is_embargoed, is_held_ahead_of, is_kept_out_of, is_passed_over,
   keeps_every_promise, outranks_the_lead,
 }
 import ./report_promises { is_offered }
@@ -26,13 +26,13 @@ pub spec fn explains(
     :expired => minute >= story.expiry
     :no_room => is_due(booking, plan, minute)
       and not has_a_barred_hole(booking.story, page, plan)
-      and not (plan.has_moving_up and outranks_the_lead(booking, page, plan))
+      and not (has_moving_up(plan) and outranks_the_lead(booking, page, plan))
       and every position in booking.position..position_count {
         is_held_ahead_of(booking, page, position, plan)
       }
     :kept_apart => is_due(booking, plan, minute)
       and (has_a_barred_hole(booking.story, page, plan)
-        or (plan.has_moving_up
+        or (has_moving_up(plan)
           and outranks_the_lead(booking, page, plan)
           and is_passed_over(booking, plan, minute))
         or any position in booking.position..position_count {
@@ -68,8 +68,11 @@ pub fn absence(booking: Booking, page: FrontPage, plan: Plan, minute: Minute) ->
   if is_barred_as_a_filler(booking.story, page, plan) { return :kept_apart }
 
   // If a position was still free at its turn, only a neighbor can have kept the story out of it.
-  // That goes for the lead too, since the story would have moved up.
-  if plan.has_moving_up and is_free_for(booking, page.slots[0], plan) { return :kept_apart }
+  // That goes for the lead too, if the story would have moved up.
+  if plan.rules().lets_move_up(booking.position) and is_free_for(booking, page.slots[0], plan) {
+    return :kept_apart
+  }
+
   for position in booking.position..position_count {
     if is_free_for(booking, page.slots[position], plan) { return :kept_apart }
   }

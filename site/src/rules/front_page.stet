@@ -88,7 +88,7 @@ fn settle(plan: Plan, minute: Minute) -> FrontPage {
 
   (pins, waiting) = (pinned_page(plan, minute), queue(plan, minute))
   var page = part_neighbors(pins, waiting, plan, minute)
-  if plan.has_moving_up and page.slots[0]?.booking is none {
+  if page.slots[0]?.booking is none {
     proof lead_bookings_are_passed_over(page, plan, minute)
     proof whatever_wants_the_lead_is_waiting(pins, waiting, plan, minute)
     page = move_up(pins, waiting, plan, minute) else page
@@ -104,7 +104,7 @@ fn settle(plan: Plan, minute: Minute) -> FrontPage {
 fn move_up(pins: FrontPage, waiting: [Booking], plan: Plan, minute: Minute) -> FrontPage? {
   proved require keeps_the_rules(pins, plan, minute) and has_only_pins(pins)
   proved require is_the_queue(waiting, plan, minute)
-  proved require plan.has_moving_up and pins.slots[0] is none
+  proved require pins.slots[0] is none
   claim if result is some(page) { is_settled(page, plan, minute) and has_moved_up(page, 0) }
   claim every booking in waiting {
     (result is some(page) and not outranks_the_lead(booking, page, plan))
@@ -116,10 +116,7 @@ fn move_up(pins: FrontPage, waiting: [Booking], plan: Plan, minute: Minute) -> F
       is_out_of_the_running(earlier, pins, plan, minute)
     }
 
-    if (booking.position == 0 and not plan.has_turns_for_leads) or pins.has(booking.story) {
-      continue
-    }
-
+    if not plan.rules().lets_move_up(booking.position) or pins.has(booking.story) { continue }
     if is_shut_out(booking.story, pins, waiting, plan, minute) { continue }
     var fixed = copy pins
     fixed.slots[0] = Slot { story: booking.story, booking, has_moved_up: true }
@@ -222,9 +219,10 @@ fn first_in_line(pins: FrontPage, waiting: [Booking], plan: Plan, minute: Minute
   claim every story: StoryId { (result == story) == is_first_in_line(story, plan, minute) }
 
   if pins.slots[0] is not none { return none }
-  waiting.first_where(
-    booking => (plan.has_moving_up or booking.position == 0) and not pins.has(booking.story)
-  )?.story
+  waiting.first_where(booking => {
+    (booking.position == 0 or plan.rules().lets_move_up(booking.position))
+      and not pins.has(booking.story)
+  })?.story
 }
 
 // Of the topmost unsuitable neighbors that have no story between them and aren't both pinned, the

@@ -301,7 +301,7 @@ fn modeled(plan: Plan, minute: Int) -> List<StoryId?> {
   )
   for position in 0..6 {
     if page[position] is not none { continue }
-    is_open_to_all = position == 0 and plan.has_moving_up
+    is_open_to_all = position == 0 and plan.rules() != :before_moving_up
     waiting =
       due.filter(it => (is_open_to_all or it.position <= position) and not page.has(it.story))
     best = waiting.max_by(
@@ -330,11 +330,12 @@ test "the order of the page matches a plain model" (recipe: Recipe) {
 // try, from the highest. In some closed nights, those that are booked for the lead get none.
 fn modeled_with_marks(plan: Plan, minute: Int) -> List<StoryId?> {
   (as_booked, due) = (modeled_rounds(plan, minute, none), modeled_turns(plan, minute))
-  if not plan.has_moving_up or due.any(it => it.position == 0 and as_booked[0] == it.story) {
+  if plan.rules() == :before_moving_up
+      or due.any(it => it.position == 0 and as_booked[0] == it.story) {
     return as_booked
   }
 
-  for booking in due.filter(it => plan.has_turns_for_leads or it.position > 0) {
+  for booking in due.filter(it => plan.rules() == :todays or it.position > 0) {
     page = modeled_rounds(plan, minute, booking.story)
     if page[0] == booking.story { return page }
   }

@@ -5,15 +5,15 @@ import ./front_page { FrontPage, Placing, lay_out }
 import ./one_page { a_booked_lead_is_not_lacking, settling_allows_one_page }
 import ./plan { Plan }
 import ./promises {
-  arrival, follows_the_steps, has_moved_up, has_to_give_way, holds_a_booking, is_called_for, is_due,
-  is_first_in_line, is_settled, moved_up, shows, wants_the_lead,
+  arrival, follows_the_steps, has_moved_up, has_moving_up, has_to_give_way, holds_a_booking,
+  is_called_for, is_due, is_first_in_line, is_settled, moved_up, shows, wants_the_lead,
 }
 import ./pushing { only_a_pinned_neighbor_ousts_a_lead }
 
 // If a story would have the lead by its own booking were there no moving up, then moving up changes
 // nothing on the page.
 pub proof fn a_booked_lead_keeps_its_page(plan: Plan, without: Plan, minute: Minute) {
-  require not without.has_moving_up and identical(plan, without.with_moving_up())
+  require not has_moving_up(without) and identical(plan, without.under_todays_rules())
 
   spec page = lay_out(plan, minute)
   spec as_booked = lay_out(without, minute)
@@ -31,7 +31,7 @@ pub proof fn a_booked_lead_keeps_its_page(plan: Plan, without: Plan, minute: Min
 }
 
 proof fn stays_settled_with_moving_up(page: FrontPage, plan: Plan, without: Plan, minute: Minute) {
-  require identical(plan, without.with_moving_up()) and is_settled(page, without, minute)
+  require identical(plan, without.under_todays_rules()) and is_settled(page, without, minute)
   claim is_settled(page, plan, minute)
 
   prove every any_page: FrontPage {
@@ -78,7 +78,7 @@ pub proof fn the_highest_booked_story_leads(plan: Plan, minute: Minute, highest:
 // take it, whether that's booked for the lead or below it.
 pub proof fn no_filler_leads_over_the_news(plan: Plan, minute: Minute, news: Booking) {
   require is_free_to_lead(news, plan, minute)
-  require plan.has_turns_for_leads or news.position > 0
+  require plan.has_todays_rules() or news.position > 0
   claim lay_out(plan, minute).slots[0]?.booking is some(lead) and lead.position <= news.position
 
   prove wants_the_lead(news, plan, minute)
@@ -107,7 +107,7 @@ pub proof fn only_the_lead_is_moved_into(plan: Plan, minute: Minute, position: P
   claim if lay_out(plan, minute).slots[position]?.booking is some(booking)
       and position < booking.position {
     position == 0
-      and plan.has_moving_up
+      and has_moving_up(plan)
       and plan.bookings.values().has(booking)
       and every _, pin in plan.bookings {
         not (pin.is_pinned and pin.story == booking.story and is_due(pin, plan, minute))
@@ -117,7 +117,7 @@ pub proof fn only_the_lead_is_moved_into(plan: Plan, minute: Minute, position: P
 
 // No pin has the lead, this story or one of its unsuitable neighbors.
 spec fn is_free_to_lead(booking: Booking, plan: Plan, minute: Minute) -> Bool {
-  plan.has_moving_up
+  has_moving_up(plan)
     and plan.bookings.values().has(booking)
     and is_due(booking, plan, minute)
     and every _, pin in plan.bookings {

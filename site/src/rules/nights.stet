@@ -75,17 +75,20 @@ fn can_be_shown(when: Time, night: Date) -> Bool {
 }
 
 fn dated(plan: Plan, date: Date) -> Night? {
-  if is_on_the_calendar(plan, date) { Night { date, plan: plan.with_moving_up() } } else { none }
+  if is_on_the_calendar(plan, date) { Night { date, plan } } else { none }
 }
 
-// The current night has today's rules for moving up, whenever it was saved.
-fn as_current(take night: Night) -> Night { Night { ..night, plan: night.plan.with_moving_up() } }
+// The current night has today's rules, whenever it was saved.
+fn as_current(take night: Night) -> Night {
+  Night { ..night, plan: night.plan.under_todays_rules() }
+}
 
 // Reads a file. One from before nights had dates holds just a plan, which becomes tonight's.
 pub fn read_night(text: Str, tonight: Date) -> Night? {
   claim if result is some(night) { night.plan.has_todays_rules() }
 
-  as_current(json.decode_strict<Night>(text) catch _ { return dated(try read_plan(text), tonight) })
+  night = json.decode_strict<Night>(text) catch _ { try dated(try read_plan(text), tonight) }
+  as_current(night)
 }
 
 // The same, for what the browser has kept.
@@ -103,7 +106,7 @@ pub fn read_saved(text: Str, tonight: Date) -> Nights? {
 }
 
 pub fn read_undated(text: Str, tonight: Date) -> Nights? {
-  Nights(try dated(try json.try_decode<Plan>(text), tonight))
+  Nights(as_current(try dated(try json.try_decode<Plan>(text), tonight)))
 }
 
 pub proof fn a_saved_night_reads_back(night: Night, tonight: Date) {

@@ -44,11 +44,12 @@ test "a file is refused if its date is no date, or a story's time has none or ha
 
 test "of the nights that were saved before moving up, only the current one gets it" {
   var nights = read_saved(saved_before_moving_up, friday) else panic("it should open")
-  expect nights.current.plan == storm_night() and not nights.earlier[0].plan.has_moving_up
+  expect nights.current.plan == storm_night()
+    and nights.earlier[0].plan.rules() == :before_moving_up
 
   nights.start_next(friday, day("2027-01-09"))
-  expect nights.current.plan.has_moving_up
-  expect nights.earlier.map(night => night.plan.has_moving_up) == [true, false]
+  expect nights.current.plan.rules() == :todays
+  expect nights.earlier.map(night => night.plan.rules()) == [:todays, :before_moving_up]
   expect read_saved(json.encode(nights), friday) == nights
 }
 
@@ -64,10 +65,10 @@ test "a file from before moving up gets it, as it becomes the current night" {
 test "of the nights that were saved before leads got a turn, only the current one gets that" {
   var nights = read_saved(saved_before_turns_for_leads, friday) else panic("it should open")
   closed = without_turns_for_leads(cruise_night())
-  expect nights.current.plan.has_turns_for_leads and nights.earlier[0].plan == closed
+  expect nights.current.plan.rules() == :todays and nights.earlier[0].plan == closed
 
   nights.start_next(friday, day("2027-01-09"))
-  expect nights.earlier.map(night => night.plan.has_turns_for_leads) == [true, false]
+  expect nights.earlier.map(night => night.plan.rules()) == [:todays, :before_turns_for_leads]
   expect read_saved(json.encode(nights), friday) == nights
 
   file = json.encode(nights.earlier[1].value)

@@ -3,6 +3,7 @@
 import json { Json }
 import ./booking { Booking, BookingId }
 import ./calendar { Time }
+import ./rule_set { RuleSet }
 import ./story { Story, StoryId }
 
 pub type Plan {
@@ -11,11 +12,10 @@ pub type Plan {
   // The stories that fill holes, with the first choice first.
   pub readonly reserve: List<StoryId>,
   pub readonly unsuitable_pairs: List<(StoryId, StoryId)>,
-  // Whether a story moves up into an empty lead. It's false only in a night that was closed before
-  // that was the rule, whose page mustn't change.
-  pub readonly has_moving_up: Bool = false,
-  // The same, for whether a story that's booked for the lead gets a turn at moving up.
-  pub readonly has_turns_for_leads: Bool = false,
+  // The plan's RuleSet, as it's saved. A save from before a rule has no flag for it. Other files
+  // ask `rules()`.
+  has_moving_up: Bool = false,
+  has_turns_for_leads: Bool = false,
   next_id: Int,
 }
   // No pin stands in another's way, so every one of them can be honored.
@@ -73,14 +73,23 @@ pub fn Plan.new() -> Plan {
     bookings: Map(),
     reserve: [],
     unsuitable_pairs: [],
-    has_moving_up: true,
-    has_turns_for_leads: true,
     next_id: 1,
+  }.under_todays_rules()
+}
+
+pub fn Plan.rules(self) -> RuleSet {
+  // The page's claims are worded with this function, so it has some that are worded without it.
+  claim (result == :before_moving_up) == not @has_moving_up
+  claim (result == :todays) == @has_todays_rules()
+
+  match (@has_moving_up, @has_turns_for_leads) {
+    (false, _) => :before_moving_up
+    (true, false) => :before_turns_for_leads
+    (true, true) => :todays
   }
 }
 
-// The same plan, to be worked on under today's rules, whichever it was saved under.
-pub fn Plan.with_moving_up(take self) -> Plan {
+pub fn Plan.under_todays_rules(take self) -> Plan {
   Plan { ..self, has_moving_up: true, has_turns_for_leads: true }
 }
 
@@ -117,10 +126,8 @@ pub fn Plan.carried_over(self, start: Time) -> Plan {
     bookings: Map(),
     reserve,
     unsuitable_pairs,
-    has_moving_up: true,
-    has_turns_for_leads: true,
     next_id: @next_id,
-  }
+  }.under_todays_rules()
 }
 
 spec fn Plan.outlasts(self, id: StoryId, start: Time) -> Bool {

@@ -77,3 +77,20 @@ test "a saved plan reads back, unless it breaks the plan's rules" {
   expect json.try_decode<Plan>(saved.replace(`"position":1`, `"position":0`)) is none
   expect json.try_decode<Plan>(saved.replace(`"story":1`, `"story":9`)) is none
 }
+
+test "the two saved flags give a plan's rules, and are written back just as they were read" {
+  (moving_up, turns, rules) = each(
+    (true, true, RuleSet.todays),
+    (true, false, RuleSet.before_turns_for_leads),
+    (false, false, RuleSet.before_moving_up),
+    (false, true, RuleSet.before_moving_up),
+  )
+  saved = json.fill(
+    `{"stories":[],"bookings":[],"reserve":[],"unsuitable_pairs":[],"has_moving_up":?,"has_turns_for_leads":?,"next_id":1}`,
+    moving_up,
+    turns,
+  )
+  plan = read_plan(saved) else panic("it should read")
+  expect plan.rules() == rules and json.encode(plan) == saved
+  expect plan.under_todays_rules() == Plan()
+}

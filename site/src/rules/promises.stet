@@ -179,8 +179,10 @@ pub spec fn shows_only_what_was_asked_for(page: FrontPage, plan: Plan, minute: M
 
 // Any booking may, except in a night that was closed under an earlier rule.
 pub spec fn may_move_up(booking: Booking, plan: Plan) -> Bool {
-  plan.has_moving_up and (booking.position > 0 or plan.has_turns_for_leads)
+  has_moving_up(plan) and (booking.position > 0 or plan.has_todays_rules())
 }
+
+pub spec fn has_moving_up(plan: Plan) -> Bool { plan.rules() != :before_moving_up }
 
 // An empty page would keep most of those rules, so the next two say what has to be shown, and
 // where.
@@ -281,7 +283,10 @@ pub spec fn may_fill(
 // A story moves up only if the page as it's booked has no booked lead. Then a booking is left below
 // a weaker one, a filler or a hole in the lead only if it has to be passed over.
 pub spec fn moves_up_the_highest(page: FrontPage, plan: Plan, minute: Minute) -> Bool {
-  if not plan.has_moving_up or (holds_a_booking(page, 0) and moved_up(page) is none) { return true }
+  if not has_moving_up(plan) or (holds_a_booking(page, 0) and moved_up(page) is none) {
+    return true
+  }
+
   lacks_a_booked_lead(plan, minute) and every _, booking in plan.bookings {
     if wants_the_lead(booking, plan, minute) and outranks_the_lead(booking, page, plan) {
       is_passed_over(booking, plan, minute)
@@ -353,7 +358,7 @@ pub spec fn is_first_in_line(story: StoryId, plan: Plan, minute: Minute) -> Bool
 }
 
 pub spec fn wants_the_lead(booking: Booking, plan: Plan, minute: Minute) -> Bool {
-  (booking.position == 0 or plan.has_moving_up)
+  (booking.position == 0 or has_moving_up(plan))
     and is_due(booking, plan, minute)
     and every _, pin in plan.bookings {
       if pin.is_pinned and is_due(pin, plan, minute) {

@@ -6,9 +6,9 @@ import ./front_page { FrontPage, Placing, lay_out }
 import ./plan { Plan }
 import ./promises {
   arrival, follows_the_steps, goes_before, has_a_pinned_neighbor, has_had_its_turn, has_moved_up,
-  has_to_give_way, holds_a_booking, holds_a_pin, is_a_clash, is_barred, is_called_for, is_due,
-  is_first_in_line, is_kept_out_of, is_passed_over, is_placed_before, is_settled,
-  lacks_a_booked_lead, moved_up, shows, wants_the_lead,
+  has_moving_up, has_to_give_way, holds_a_booking, holds_a_pin, is_a_clash, is_barred,
+  is_called_for, is_due, is_first_in_line, is_kept_out_of, is_passed_over, is_placed_before,
+  is_settled, lacks_a_booked_lead, moved_up, shows, wants_the_lead,
 }
 import ./story { StoryId }
 
@@ -82,7 +82,7 @@ pub proof fn the_ousted_lead_would_have_led(
   story: StoryId,
 ) {
   require identical(unmarked.stories, plan.stories) and identical(unmarked.bookings, plan.bookings)
-  require unmarked.has_moving_up == plan.has_moving_up and unmarked.unsuitable_pairs.is_empty()
+  require has_moving_up(unmarked) == has_moving_up(plan) and unmarked.unsuitable_pairs.is_empty()
 
   spec page = lay_out(plan, minute)
   spec free = lay_out(unmarked, minute)
