@@ -9,7 +9,7 @@
 import browser
 import time { Date }
 import ./desk
-import ./rules/entry { Mistake }
+import ./rules/mistake { Mistake }
 import ./rules/nights { Night }
 import ./rules/plan { Plan, Refusal }
 import ./steady

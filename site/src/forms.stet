@@ -3,10 +3,11 @@ import time { Date }
 import ./desk
 import ./playhead
 import ./rules/booking { Position }
+import ./rules/booking_draft { BookingDraft }
 import ./rules/clock { Span, night_length, time_text }
-import ./rules/entry { BookingDraft, StoryDraft, draft_of }
 import ./rules/next_night { date_to_offer }
 import ./rules/story { StoryId }
+import ./rules/story_draft { StoryDraft, draft_of }
 import ./tonight
 
 pub type Form =

@@ -9,7 +9,7 @@ import browser
 import ./desk
 import ./leaving { ask_before_leaving }
 import ./rules/booking { BookingId }
-import ./rules/entry { HoursDraft }
+import ./rules/hours_draft { HoursDraft }
 
 // A press that leaves the focus in the fields goes from `pressing` back to `typing`.
 type Stage = typing | pressing | left_by_a_press

@@ -6,6 +6,7 @@ import ./calendar { Time }
 import ./clock { Minute, Span, read_time }
 import ./plan { Plan, read_plan }
 import ./story { Story, StoryId, Topic }
+import ./time_draft { TimeDraft }
 
 pub fn day(date: Str) -> Date { Date.parse(date) else panic("not a date") }
 
@@ -14,6 +15,10 @@ pub const friday = Date { year: 2027, month: 1, day: 8 }
 pub fn at(time: Str) -> Minute { read_time(time) else panic("not a time of the night") }
 
 pub fn span(from: Str, to: Str) -> Span { Span { from: at(from), to: at(to) } }
+
+pub fn typed(time: Str, date: Str? = none) -> TimeDraft {
+  TimeDraft { time, date: date.map(it => day(it)) }
+}
 
 pub fn write(
   edit plan: Plan,

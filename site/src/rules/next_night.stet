@@ -3,8 +3,8 @@ import time { Date }
 import ./booking { Position }
 import ./calendar { date_text, on_the_clock, time_at }
 import ./clock { Minute, first_hour }
-import ./entry { Mistake }
 import ./front_page { lay_out }
+import ./mistake { Mistake }
 import ./nights { Night }
 import ./story { Story, StoryId }
 

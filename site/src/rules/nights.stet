@@ -4,7 +4,7 @@ import json { Json }
 import time { Date }
 import ./calendar { Time, date_of, date_text }
 import ./clock { Minute }
-import ./entry { Mistake }
+import ./mistake { Mistake }
 import ./next_night { follows_on, next_night }
 import ./plan { Plan, Refusal, read_plan }
 

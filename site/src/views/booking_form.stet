@@ -5,7 +5,7 @@ import ../desk
 import ../forms
 import ../leaving { ask_before_leaving }
 import ../rules/booking { position_count, position_name }
-import ../rules/entry { BookingDraft }
+import ../rules/booking_draft { BookingDraft }
 import ../rules/story { StoryId }
 import ../selection
 import ./story_form { StoryFields }

@@ -5,7 +5,7 @@ import ../desk
 import ../forms
 import ../rules/booking { Booking, BookingId, position_count, position_name }
 import ../rules/clock { Span, time_text }
-import ../rules/entry { HoursDraft }
+import ../rules/hours_draft { HoursDraft }
 import ../selection
 import ../typing
 

@@ -8,8 +8,8 @@ import ../desk
 import ../forms
 import ../leaving { ask_before_leaving }
 import ../rules/calendar { date_text }
-import ../rules/entry { StoryDraft, delete_story }
 import ../rules/story { StoryId, Topic }
+import ../rules/story_draft { StoryDraft, delete_story }
 
 // A click outside doesn't close an AlertDialog, so it can't throw away a half-filled form.
 pub view StoryForm(existing: StoryId?, initial: StoryDraft) {

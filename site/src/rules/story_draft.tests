@@ -1,27 +1,6 @@
-import ./clock { MinuteOfDay }
+import ./booking_draft { BookingDraft }
 import ./front_page { lay_out }
-import ./helpers { Recipe, at, book, day, friday, pin, write }
-
-fn typed(time: Str, date: Str? = none) -> TimeDraft {
-  TimeDraft { time, date: date.map(it => day(it)) }
-}
-
-test "a time that's typed with any date is shown with that date, unless it's in the night" (
-  night: Date,
-  date: Date,
-  of_day: MinuteOfDay,
-) {
-  draft = TimeDraft { time: time_of_day_text(of_day), date }
-  is_in_the_night =
-    (date == night and of_day >= 1200) or (night.plus_days(1) == date and of_day <= 480)
-  expect time_draft(draft.read_as("It", night), night)
-    == if is_in_the_night { TimeDraft { time: draft.time } } else { draft }
-}
-
-test "a date is the calendar's, so the small hours of a night have the next day's" {
-  expect typed("00:30", date: "2027-01-09").meaning(friday) == at("00:30")
-  expect typed("00:30", date: "2027-01-08").meaning(friday) == at("00:30") - 1440
-}
+import ./helpers { Recipe, at, book, day, friday, typed, write }
 
 test "an embargo that could be a day early is refused even on the calendar's last night" {
   var plan = Plan()
@@ -75,18 +54,6 @@ test "a form with no headline, or no minute in which its story could show, is re
   }
 
   expect plan == Plan()
-}
-
-test "a booking that's refused leaves no new story in the plan" {
-  var plan = Plan()
-  storm = write(edit plan, "Storm")
-  pin(edit plan, storm, 0)
-  before = copy plan
-  new_story = StoryDraft { night: friday, headline: "Minister resigns", is_reserved: true }
-  draft = BookingDraft { new_story, position: 0, from: "22:00", until: "23:00", is_pinned: true }
-  expect draft.save(edit plan) fails Refusal.pin_in_the_way(_)
-  expect BookingDraft { ..draft, until: "noon" }.save(edit plan) fails Mistake { .. }
-  expect plan == before
 }
 
 // Each row has one headline, as it might be typed. No two rows have the same one.

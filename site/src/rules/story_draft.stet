@@ -1,108 +1,15 @@
-// Reads what the editor types, and says what's wrong with it in her terms.
+// A story's form, as it's being filled in, and what sending it does to the plan.
 import time { Date }
 import unicode
-import ./adjustment { adjust }
-import ./booking { Booking, BookingId, Position, position_name }
-import ./calendar {
-  Time, date_text, date_to_show, dated_text, minute_of_day, on_the_clock, time_at,
-}
-import ./clock {
-  Minute, Span, day_length, first_hour, night_length, read_time, read_time_of_day,
-  time_of_day_reads_back, time_of_day_text, time_reads_back, time_text,
-}
+import ./calendar { Time, date_text, dated_text, minute_of_day, on_the_clock }
+import ./clock { day_length, first_hour, night_length, read_time_of_day, time_of_day_text }
 import ./headline { is_taken, makes_no_twins, taken_by }
-import ./plan {
-  Plan, Refusal, keeps_other_bookings, keeps_other_marks, keeps_other_stories, reserve_after,
-}
+import ./mistake { Mistake }
+import ./plan { Plan, Refusal, keeps_other_marks, keeps_other_stories, reserve_after }
 import ./story { Story, StoryId, Topic }
+import ./time_draft { TimeDraft, time_draft }
 
-pub data Mistake { message: Text }
-
-pub fn explain(refusal: Refusal, plan: Plan) -> Text {
-  match refusal {
-    :pin_in_the_way(pin) => {
-      headline = plan.story(pin.story).headline
-      "“{headline}” is already pinned at {position_name(pin.position)}, {pin.span.text()}."
-    }
-    :no_such_story => "That story has been deleted."
-    :no_such_booking => "That booking has been removed."
-  }
-}
-
-fn read_span(from: Str, until: Str) -> Span {
-  claim succeeds == are_hours(from, until)
-  claim if succeeds {
-    read_time(from) == result.from and read_time(until) == result.to
-  }
-
-  (start, end) = (read_field("The start", from), read_field("The end", until))
-  if end <= start {
-    fail Mistake { message: "A booking has to end after it starts." }
-  }
-
-  Span { from: start, to: end }
-}
-
-spec fn are_hours(from: Str, until: Str) -> Bool {
-  read_time(from) is some(start) and read_time(until) is some(end) and start < end
-}
-
-// What has been typed over a booking's two times. One that's none stays as the plan has it.
-pub data HoursDraft { from: Text? = none, until: Text? = none }
-
-pub fn HoursDraft.save(self, id: BookingId, edit plan: Plan) {
-  spec wanted = if (old plan).bookings.get(id) is some(was) { @asks_of(was) } else { none }
-  claim succeeds
-    == (wanted is some(booking) and every other_id, other in (old plan).bookings {
-      other_id == id or not other.collides_with(booking)
-    })
-
-  claim if fails { identical(plan, old plan) } else { plan.bookings.get(id) == wanted }
-  claim keeps_other_bookings(id, old plan, plan)
-
-  span = plan.bookings.get(id)?.span else fail Refusal.no_such_booking
-  proof time_reads_back(span.from)
-  proof time_reads_back(span.to)
-  typed = read_span(@from else time_text(span.from), @until else time_text(span.to))
-  adjust(edit plan, id, :retime(typed))
-}
-
-spec fn HoursDraft.asks_of(self, booking: Booking) -> Booking? {
-  from = if @from is some(typed) { try read_time(typed) } else { booking.span.from }
-  to = if @until is some(typed) { try read_time(typed) } else { booking.span.to }
-  if from < to { Booking { ..booking, span: Span { from, to } } } else { none }
-}
-
-// The two fields of an embargo or an expiry.
-pub data TimeDraft { time: Text = "", date: Date? = none }
-
-fn TimeDraft.is_blank(self) -> Bool { @time.is_blank() and @date is none }
-
-// A time alone is in the night, and one with a date can be any time of day.
-fn TimeDraft.meaning(self, night: Date) -> Time? {
-  date = @date else return try read_time(@time)
-  time_at(date, try read_time_of_day(@time), night)
-}
-
-fn TimeDraft.read_as(self, name: Str, night: Date) -> Time {
-  if @meaning(night) is some(when) { return when }
-  if @date is not none {
-    fail Mistake { message: "{name} needs a time to go with its date, such as 09:30." }
-  }
-
-  fail Mistake {
-    message: "{name} has to be a time from 20:00 to 08:00, such as 23:30. Any other time needs a date.",
-  }
-}
-
-fn time_draft(when: Time, night: Date) -> TimeDraft {
-  claim result.meaning(night) == when and not result.is_blank()
-
-  proof time_of_day_reads_back(minute_of_day(when))
-  TimeDraft { time: time_of_day_text(minute_of_day(when)), date: date_to_show(when, night) }
-}
-
-// A story's form, as it's being filled in. It has all that's typed, so that the claims cover it.
+// It has all that's typed, so that the claims cover it.
 pub data StoryDraft {
   // The night that the form was opened in.
   night: Date,
@@ -125,7 +32,7 @@ spec fn StoryDraft.is_complete(self) -> Bool {
 }
 
 // It's filled in properly, as the story `existing` or else as a new one.
-spec fn StoryDraft.may_be_saved(self, existing: StoryId?, plan: Plan) -> Bool {
+pub spec fn StoryDraft.may_be_saved(self, existing: StoryId?, plan: Plan) -> Bool {
   @is_complete()
     and not is_taken(unicode.trim(@headline), existing, plan)
     and not @gives_a_day_early_embargo(existing, plan)
@@ -152,7 +59,7 @@ spec fn StoryDraft.describes(self, story: Story) -> Bool {
 }
 
 // The story `id` now has all that the form says, and nothing about another story has changed.
-spec fn StoryDraft.is_saved_as(self, id: StoryId, before: Plan, after: Plan) -> Bool {
+pub spec fn StoryDraft.is_saved_as(self, id: StoryId, before: Plan, after: Plan) -> Bool {
   after.stories.get(id) is some(story)
     and @describes(story)
     and (every other: StoryId {
@@ -165,7 +72,7 @@ spec fn StoryDraft.is_saved_as(self, id: StoryId, before: Plan, after: Plan) -> 
 
 // An embargo from 00:00 to 08:00 on the night's own date has lifted, though it looks like one of
 // the night's small hours. A story has one only if it had it already.
-spec fn lifts_nothing_a_day_early(night: Date, before: Plan, after: Plan) -> Bool {
+pub spec fn lifts_nothing_a_day_early(night: Date, before: Plan, after: Plan) -> Bool {
   midnight = night.day_number() * 24 * 60
   every id, story in after.stories {
     if story.embargo is some(embargo)
@@ -246,7 +153,7 @@ pub fn StoryDraft.save(self, existing: StoryId?, edit plan: Plan) -> ignorable S
   id
 }
 
-fn StoryDraft.headline_problem(self, existing: StoryId?, plan: Plan) -> Text? {
+pub fn StoryDraft.headline_problem(self, existing: StoryId?, plan: Plan) -> Text? {
   holder = try taken_by(unicode.trim(@headline), existing, plan)
   "There's already a story headed “{plan.story(holder).headline}”."
 }
@@ -303,79 +210,4 @@ fn check_unchanged(id: StoryId, opened: StoryDraft, plan: Plan) {
       message: "This story has been changed in another tab. Cancel, and open it again to see how.",
     }
   }
-}
-
-// A booking's form. `new_story` counts only if no existing story is chosen.
-pub data BookingDraft {
-  existing: StoryId? = none,
-  new_story: StoryDraft,
-  position: Position,
-  from: Text,
-  until: Text,
-  is_pinned: Bool = false,
-}
-
-pub fn BookingDraft.save(self, edit plan: Plan) -> ignorable BookingId {
-  claim if fails { identical(plan, old plan) }
-  claim makes_no_twins(old plan, plan)
-  claim lifts_nothing_a_day_early(@new_story.night, old plan, plan)
-  claim if succeeds {
-    plan.bookings.get(result) is some(booking)
-      and @describes(booking)
-      and not (old plan).bookings.has(result)
-      and keeps_other_bookings(result, old plan, plan)
-      and if @existing is some(id) {
-        booking.story == id
-          and identical(plan.stories, (old plan).stories)
-          and plan.reserve == (old plan).reserve
-          and plan.unsuitable_pairs == (old plan).unsuitable_pairs
-      } else {
-        not (old plan).stories.has(booking.story)
-          and @new_story.is_saved_as(booking.story, old plan, plan)
-      }
-  }
-
-  // A form that's filled in properly is refused only for a headline that's taken, an embargo that
-  // could be a day early, or a pin that's in its way.
-  spec has_story = if @existing is some(id) {
-    (old plan).stories.has(id)
-  } else {
-    @new_story.may_be_saved(none, old plan)
-  }
-
-  spec is_blocked = any _, pin in (old plan).bookings { @collides_with(pin) }
-  claim succeeds == (has_story and are_hours(@from, @until) and not is_blocked)
-
-  if @existing is none and @new_story.headline_problem(none, plan) is some(problem) {
-    fail Mistake { message: "{problem} To book it, choose that one under Story." }
-  }
-
-  var changed = copy plan
-  story = @existing else @new_story.save(none, edit changed)
-  span = read_span(@from, @until)
-  id = changed.book(Booking { story, position: @position, span, is_pinned: @is_pinned })
-  plan = changed
-  id
-}
-
-spec fn BookingDraft.describes(self, booking: Booking) -> Bool {
-  booking.position == @position
-    and booking.is_pinned == @is_pinned
-    and read_time(@from) == booking.span.from
-    and read_time(@until) == booking.span.to
-}
-
-spec fn BookingDraft.collides_with(self, pin: Booking) -> Bool {
-  @is_pinned
-    and pin.is_pinned
-    and (pin.position == @position or @existing == pin.story)
-    and read_time(@from) is some(from)
-    and read_time(@until) is some(until)
-    and from < pin.span.to
-    and pin.span.from < until
-}
-
-fn read_field(name: Str, typed: Str) -> Minute {
-  read_time(typed)
-    else fail Mistake { message: "{name} has to be a time from 20:00 to 08:00, such as 23:30." }
 }
