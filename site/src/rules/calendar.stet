@@ -2,7 +2,7 @@
 import time { Date, TimeOfDay }
 import ./clock { Minute, MinuteOfDay, day_length, first_hour, time_of_day_text, time_text }
 
-const closing_hour = 8
+pub const closing_hour = 8
 
 const weekday_names: List<Text> = ["Mon", "Tue", "Wed", "Thu", "Fri", "Sat", "Sun"]
 

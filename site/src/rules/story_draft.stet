@@ -1,15 +1,17 @@
 // A story's form, as it's being filled in, and what sending it does to the plan.
 import time { Date }
 import unicode
-import ./calendar { Time, date_text, dated_text, minute_of_day, on_the_clock }
-import ./clock { day_length, first_hour, night_length, read_time_of_day, time_of_day_text }
+import ./calendar {
+  Time, closing_hour, date_text, dated_text, minute_of_day, on_the_clock, time_at,
+}
+import ./clock { read_time_of_day, time_of_day_text }
 import ./headline { is_taken, makes_no_twins, taken_by }
 import ./mistake { Mistake }
 import ./plan { Plan, Refusal, keeps_other_marks, keeps_other_stories, reserve_after }
 import ./story { Story, StoryId, Topic }
 import ./time_draft { TimeDraft, time_draft }
 
-// It has all that's typed, so that the claims cover it.
+// The draft has all that's typed, so that the claims cover it.
 pub data StoryDraft {
   // The night that the form was opened in.
   night: Date,
@@ -161,10 +163,15 @@ pub fn StoryDraft.headline_problem(self, existing: StoryId?, plan: Plan) -> Text
 // She could mean either this morning or the coming one, unless the story has that embargo already.
 fn StoryDraft.embargo_problem(self, existing: StoryId?, plan: Plan) -> Text? {
   embargo = try @embargo.meaning(@night)
-  if not (-first_hour * 60 <= embargo <= night_length - day_length) { return none }
+  if not is_in_the_morning_before(embargo, @night) { return none }
   if existing is some(id) and plan.stories.get(id)?.embargo == embargo { return none }
   morning = if @night.plus_days(1) is some(date) { date_text(date) } else { "the next day" }
   "In this night, {time_of_day_text(minute_of_day(embargo))} is on {morning}. Give that date, or clear the embargo if it has already lifted."
+}
+
+// That's from 00:00 to 08:00 on the night's own date, long before it begins.
+fn is_in_the_morning_before(when: Time, night: Date) -> Bool {
+  time_at(night, 0, night) <= when <= time_at(night, closing_hour * 60, night)
 }
 
 // Saves a form that was `opened` on the story `id`. If another tab has changed that story since,
