@@ -7,8 +7,8 @@ import widgets/toasts
 import ./leaving { ask_before_leaving }
 import ./rules/adjustment { Adjustment, adjust }
 import ./rules/booking { BookingId }
+import ./rules/editions { editions_of, runs_of }
 import ./rules/mistake { Mistake }
-import ./rules/night { editions_of, runs_of }
 import ./rules/nights { Night, Nights, read_saved, read_undated }
 import ./rules/plan { Plan, Refusal }
 import ./rules/refusal_wording { explain }

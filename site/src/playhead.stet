@@ -2,8 +2,8 @@
 import ./controls
 import ./desk
 import ./rules/clock { Minute, night_length }
+import ./rules/editions { change_times }
 import ./rules/front_page { lay_out }
-import ./rules/night { change_times }
 
 pub const last_minute = night_length - 1
 

@@ -5,8 +5,8 @@ import ./changes_promises {
   is_the_running_order, is_told, is_true, page_before, tells_each_once, tells_the_change,
 }
 import ./clock { Minute, night_length }
+import ./editions { Edition, standing, tells_the_night }
 import ./front_page { FrontPage, Slot, lay_out }
-import ./night { Edition, standing, tells_the_night }
 import ./plan { Plan }
 import ./promises { keeps_every_promise, shows }
 import ./story { StoryId }

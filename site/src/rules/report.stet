@@ -2,9 +2,9 @@
 import json { Json }
 import ./booking { Position, position_count }
 import ./clock { Span, night_length, whole_night }
+import ./editions { Edition, Stretch, are_stretches, stretches, tells_the_night }
 import ./front_page { FrontPage, lay_out }
 import ./headline { Twins, twins_in }
-import ./night { Edition, Stretch, are_stretches, stretches, tells_the_night }
 import ./plan { Plan }
 import ./report_promises {
   is_a_stale_lead, is_a_stale_page, is_an_ousted_lead, lasts_for, lists_the_unseen, looks_like,

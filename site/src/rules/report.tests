@@ -1,7 +1,7 @@
+import ./editions { change_times, editions_of }
 import ./helpers {
   Recipe, book, crash_night, modeled_steps, modeled_turns, pin, span, without_moving_up, write,
 }
-import ./night { change_times, editions_of }
 import ./unseen { Neglect }
 
 fn report(plan: Plan, limits: Limits = Limits {}) -> Report {

@@ -2,8 +2,8 @@
 import ./absence { absence, explains, is_left_by }
 import ./booking { Booking, position_count }
 import ./clock { night_length }
+import ./editions { Edition, editions_of, tells_the_night }
 import ./front_page { lay_out }
-import ./night { Edition, editions_of, tells_the_night }
 import ./plan { Plan }
 import ./promises { is_due, is_in_date, keeps_every_promise }
 import ./report_promises {

@@ -5,7 +5,7 @@ import ../desk
 import ../playhead
 import ../rules/booking { position_count, position_name }
 import ../rules/clock { night_length }
-import ../rules/night { Run, Standing, moves_between }
+import ../rules/editions { Run, Standing, moves_between }
 import ../spotlight
 import ./axis { minute_at, percent }
 

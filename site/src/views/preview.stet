@@ -4,8 +4,8 @@ import ../desk
 import ../playhead
 import ../rules/booking { Position, position_count, position_name }
 import ../rules/clock { time_text }
+import ../rules/editions { standing }
 import ../rules/front_page { FrontPage, Slot }
-import ../rules/night { standing }
 import ./clock_slider { ClockSlider }
 import ./topics { Picture }
 

@@ -2,7 +2,7 @@
 import icons { Icon }
 import ../desk
 import ../playhead
-import ../review
+import ../reporting
 import ../rules/clock { length_text }
 import ../rules/report { Finding }
 import ./axis { percent }
@@ -10,7 +10,7 @@ import ./panels
 import ./report_wording { describe }
 
 pub view ReportSummary() {
-  live found = review.report
+  live found = reporting.report
 
   <button class="summary ghost" data-tip="Read the report" on.click={panels.reveal_report()}>
     if @found.count() == 0 {
@@ -39,14 +39,14 @@ pub view ReportMarks() {
   <Marks
     kind="stale"
     name="Same lead"
-    findings={review.report.stale.filter(it => it.value != :stale_page)}
+    findings={reporting.report.stale.filter(it => it.value != :stale_page)}
   />
   <Marks
     kind="stale"
     name="No change"
-    findings={review.report.stale.filter(it => it.value == :stale_page)}
+    findings={reporting.report.stale.filter(it => it.value == :stale_page)}
   />
-  <Marks kind="crowded" name="Crowded" findings={review.report.crowded}/>
+  <Marks kind="crowded" name="Crowded" findings={reporting.report.crowded}/>
 }
 
 view Marks(kind: Literal, name: Str, findings: [Finding]) {

@@ -4,7 +4,7 @@ import ../controls
 import ../desk
 import ../forms
 import ../playhead
-import ../review
+import ../reporting
 import ../rules/clock { length_text }
 import ../rules/report { Finding, Limits }
 import ../rules/story { StoryId }
@@ -18,13 +18,13 @@ pub view ReportView() {
   <div class="report">
     <section class="stale">
       <h3>"Stale stretches"</h3>
-      <Findings findings={review.report.stale} if_none="Nothing stands still for too long."/>
-      <StaleLimits limits={review.limits}/>
+      <Findings findings={reporting.report.stale} if_none="Nothing stands still for too long."/>
+      <StaleLimits limits={reporting.limits}/>
     </section>
     <section class="crowded">
       <h3>"Crowded topics"</h3>
-      <Findings findings={review.report.crowded} if_none="No topic takes over the page."/>
-      <CrowdLimit limits={review.limits}/>
+      <Findings findings={reporting.report.crowded} if_none="No topic takes over the page."/>
+      <CrowdLimit limits={reporting.limits}/>
     </section>
     <section class="unseen">
       <h3>"Never seen"</h3>
@@ -33,7 +33,7 @@ pub view ReportView() {
     <section class="flaws">
       <h3>"Holes and clashes"</h3>
       <Findings
-        findings={review.report.flaws}
+        findings={reporting.report.flaws}
         if_none="The page is always full, and no unsuitable neighbors meet."
       />
     </section>
@@ -55,8 +55,8 @@ view Findings(findings: [Finding], if_none: Str) {
 }
 
 view UnseenStories() {
-  if review.report.unseen.is_empty() { <AllClear text="Every story reaches the page."/> }
-  for unseen in review.report.unseen key Int(unseen.story) {
+  if reporting.report.unseen.is_empty() { <AllClear text="Every story reaches the page."/> }
+  for unseen in reporting.report.unseen key Int(unseen.story) {
     story = desk.plan.stories.get(unseen.story) else continue
     <button class="finding plain" on.click={controls.act(() => attend_to(unseen.story))}>
       <b>{story.headline}</b>
@@ -87,7 +87,7 @@ view StaleLimits(limits: Limits) {
       "Stale after one lead for"
       <select
         value={limits.lead_minutes}
-        on.change={review.change_limits(it => it.lead_minutes = value)}
+        on.change={reporting.change_limits(it => it.lead_minutes = value)}
       >
         for minutes in lead_choices { <option value={minutes}>{length_text(minutes)}</option> }
       </select>
@@ -96,7 +96,7 @@ view StaleLimits(limits: Limits) {
       "or no change for"
       <select
         value={limits.page_minutes}
-        on.change={review.change_limits(it => it.page_minutes = value)}
+        on.change={reporting.change_limits(it => it.page_minutes = value)}
       >
         for minutes in page_choices { <option value={minutes}>{length_text(minutes)}</option> }
       </select>
@@ -110,7 +110,7 @@ view CrowdLimit(limits: Limits) {
       "Crowded at"
       <select
         value={limits.topic_stories}
-        on.change={review.change_limits(it => it.topic_stories = value)}
+        on.change={reporting.change_limits(it => it.topic_stories = value)}
       >
         for count in 2..=5 { <option value={count}>"{count} stories"</option> }
       </select>

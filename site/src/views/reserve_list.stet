@@ -6,7 +6,7 @@ import ../controls
 import ../desk
 import ../forms
 import ../rules/clock { length_text }
-import ../rules/night { minutes_seen }
+import ../rules/editions { minutes_seen }
 import ../rules/story { Story, StoryId }
 
 data Reserve { id: StoryId, story: Story }

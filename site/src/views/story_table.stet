@@ -6,7 +6,7 @@ import ../desk
 import ../forms
 import ../rules/calendar { Time, calendar_length, dated_text }
 import ../rules/clock { length_text }
-import ../rules/night { minutes_seen }
+import ../rules/editions { minutes_seen }
 import ../rules/story { StoryId, Topic }
 
 data Row { id: Int, headline: Text, topic: Topic, embargo: Int, expiry: Time, seen: Int, led: Int }
