@@ -7,13 +7,13 @@ import ./clock { Minute }
 import ./one_page { giving_way_is_final }
 import ./plan { Plan }
 import ./promises {
-  bars_only_what_it_must, cannot_move_up, follows_the_steps, goes_before, has_a_pinned_neighbor,
-  has_had_its_turn, has_moved_up, has_no_clash_above, has_to_give_way, holds_a_booking, holds_a_pin,
-  is_a_clash, is_barred, is_due, is_filled_in_order, is_first_in_line, is_in_date,
+  bars_only_what_it_must, cannot_move_up, follows_the_steps, given_the_lead, goes_before,
+  has_a_pinned_neighbor, has_had_its_turn, has_no_clash_above, has_to_give_way, holds_a_booking,
+  holds_a_pin, is_a_clash, is_barred, is_due, is_filled_in_order, is_first_in_line, is_in_date,
   is_kept_from_its_own_lead, is_marked_against, is_passed_over, is_settled, keeps_every_promise,
-  keeps_the_rules, lacks_a_booked_lead, may_move_up, moved_up, moves_up_the_highest,
-  names_the_ousted_lead, only_adds, outranks_the_lead, parts_neighbors_with_a_story, shows,
-  shows_only_what_was_asked_for, wants_the_lead,
+  keeps_the_rules, lacks_a_booked_lead, may_move_up, moves_up_the_highest, names_the_ousted_lead,
+  only_adds, outranks_the_lead, parts_neighbors_with_a_story, shows, shows_only_what_was_asked_for,
+  wants_the_lead, was_given_the_lead,
 }
 import ./story { StoryId }
 
@@ -23,8 +23,9 @@ pub data Slot {
   story: StoryId,
   // What brought the story to the page, which is none for a filler.
   booking: Booking?,
-  // Whether it was given the lead because no booked story took it. It may have been booked there.
-  has_moved_up: Bool = false,
+  // No booked story took the lead, and this one had its turn. Its Standing is `moved_up` only if it
+  // was booked lower.
+  was_given_the_lead: Bool = false,
 }
 
 pub data Placing { story: StoryId, position: Position }
@@ -105,7 +106,10 @@ fn move_up(pins: FrontPage, waiting: [Booking], plan: Plan, minute: Minute) -> F
   proved require keeps_the_rules(pins, plan, minute) and has_only_pins(pins)
   proved require is_the_queue(waiting, plan, minute)
   proved require pins.slots[0] is none
-  claim if result is some(page) { is_settled(page, plan, minute) and has_moved_up(page, 0) }
+  claim if result is some(page) {
+    is_settled(page, plan, minute) and was_given_the_lead(page, 0)
+  }
+
   claim every booking in waiting {
     (result is some(page) and not outranks_the_lead(booking, page, plan))
       or is_out_of_the_running(booking, pins, plan, minute)
@@ -119,7 +123,7 @@ fn move_up(pins: FrontPage, waiting: [Booking], plan: Plan, minute: Minute) -> F
     if not plan.rules().lets_move_up(booking.position) or pins.has(booking.story) { continue }
     if is_shut_out(booking.story, pins, waiting, plan, minute) { continue }
     var fixed = copy pins
-    fixed.slots[0] = Slot { story: booking.story, booking, has_moved_up: true }
+    fixed.slots[0] = Slot { story: booking.story, booking, was_given_the_lead: true }
     page = part_neighbors(fixed, waiting, plan, minute)
     if page.placing_to_bar(plan) is none { return page }
     proof giving_way_is_final(booking.story, page, plan, minute)
@@ -166,21 +170,21 @@ fn is_shut_out(
 }
 
 // Makes the page around `fixed` again with one more bar, until no unsuitable neighbors are left to
-// part, or the story that has moved up would be the next to give way.
+// part, or the story that was given the lead would be the next to give way.
 fn part_neighbors(fixed: FrontPage, waiting: [Booking], plan: Plan, minute: Minute) -> FrontPage {
   proved require keeps_the_rules(fixed, plan, minute) and has_only_what_is_fixed(fixed)
   proved require is_the_queue(waiting, plan, minute)
   claim follows_the_steps(result, plan, minute) and is_built_on(fixed, result)
-  claim bars_only_what_it_must(result.barred, moved_up(result), plan, minute)
+  claim bars_only_what_it_must(result.barred, given_the_lead(result), plan, minute)
   claim parts_neighbors_with_a_story(result, plan)
-    or (moved_up(result) is some(story)
+    or (given_the_lead(result) is some(story)
       and has_to_give_way(Placing { story, position: 0 }, result, plan))
 
   var page = arrange(fixed, waiting, [], plan, minute)
   while page.placing_to_bar(plan) is some(placing) and fixed.slots[placing.position] is none {
     invariant follows_the_steps(page, plan, minute) and is_built_on(fixed, page)
-    invariant bars_only_what_it_must(page.barred, moved_up(fixed), plan, minute)
-    invariant moved_up(fixed) is none or not page.barred.any(it => it.position == 0)
+    invariant bars_only_what_it_must(page.barred, given_the_lead(fixed), plan, minute)
+    invariant given_the_lead(fixed) is none or not page.barred.any(it => it.position == 0)
     invariant page.barred.size + count_unbarred(position_count, page, plan)
       <= position_count * plan.stories.size
     decreases count_unbarred(position_count, page, plan)
@@ -202,7 +206,7 @@ fn arrange(
 ) -> FrontPage {
   proved require keeps_the_rules(fixed, plan, minute) and has_only_what_is_fixed(fixed)
   proved require is_the_queue(waiting, plan, minute)
-  proved require moved_up(fixed) is none or not barred.any(it => it.position == 0)
+  proved require given_the_lead(fixed) is none or not barred.any(it => it.position == 0)
   claim follows_the_steps(result, plan, minute) and result.barred == old barred
   claim is_built_on(fixed, result)
 
@@ -252,12 +256,12 @@ fn FrontPage.placing_to_bar(self, plan: Plan) -> Placing? {
   none
 }
 
-// A story that has moved up is placed straight after the pins.
+// A story that's given the lead is placed straight after the pins.
 fn is_upper_later(upper: Slot, lower: Slot, plan: Plan) -> Bool {
   below = lower.booking else return false
   above = upper.booking else return true
   if above.is_pinned or below.is_pinned { return not above.is_pinned }
-  not upper.has_moved_up and precedence(above, plan) > precedence(below, plan)
+  not upper.was_given_the_lead and precedence(above, plan) > precedence(below, plan)
 }
 
 fn Slot.is_pinned(self) -> Bool { @booking?.is_pinned == true }
@@ -290,13 +294,15 @@ spec fn has_only_pins(page: FrontPage) -> Bool {
 
 spec fn has_only_what_is_fixed(page: FrontPage) -> Bool {
   every position: Position {
-    page.slots[position] is none or holds_a_pin(page, position) or has_moved_up(page, position)
+    page.slots[position] is none
+      or holds_a_pin(page, position)
+      or was_given_the_lead(page, position)
   }
 }
 
-// What was fixed is where it was, and nothing else has moved up.
+// What was fixed is where it was, and nothing else was given the lead.
 spec fn is_built_on(fixed: FrontPage, page: FrontPage) -> Bool {
-  moved_up(page) == moved_up(fixed) and every position: Position {
+  given_the_lead(page) == given_the_lead(fixed) and every position: Position {
     fixed.slots[position] is none or page.slots[position] == fixed.slots[position]
   }
 }
@@ -313,7 +319,7 @@ spec fn is_ready_for(next: Booking, page: FrontPage, plan: Plan) -> Bool {
   every position: Position {
     if page.slots[position] is some(slot) {
       slot.booking is some(holder)
-        and (has_moved_up(page, position) or not goes_before(next, holder, plan))
+        and (was_given_the_lead(page, position) or not goes_before(next, holder, plan))
         and (holder.is_pinned or has_had_its_turn(holder, page, plan))
     }
   }
@@ -383,7 +389,7 @@ fn FrontPage.place(edit self, booking: Booking, plan: Plan, minute: Minute) {
   proved require is_waiting(booking, plan, minute)
   claim keeps_the_rules(self, plan, minute) and only_adds(old self, self)
   claim has_had_its_turn(booking, self, plan) and is_ready_for(booking, self, plan)
-  claim moved_up(self) == moved_up(old self)
+  claim given_the_lead(self) == given_the_lead(old self)
 
   for position in booking.position..position_count {
     if @accepts(booking.story, position, plan, minute) {
@@ -397,11 +403,11 @@ fn FrontPage.fill_holes(edit self, plan: Plan, minute: Minute) {
   proved require keeps_the_rules(self, plan, minute) and has_no_fillers(self, 0)
   claim keeps_the_rules(self, plan, minute) and only_adds(old self, self)
   claim every position: Position { is_filled_in_order(self, position, plan, minute) }
-  claim moved_up(self) == moved_up(old self)
+  claim given_the_lead(self) == given_the_lead(old self)
 
   for position in 0..position_count {
     invariant keeps_the_rules(self, plan, minute) and only_adds(old self, self)
-    invariant has_no_fillers(self, position) and moved_up(self) == moved_up(old self)
+    invariant has_no_fillers(self, position) and given_the_lead(self) == given_the_lead(old self)
     invariant every above in 0..position { is_filled_in_order(self, above, plan, minute) }
 
     story = plan.reserve.first_where(id => @accepts(id, position, plan, minute)) else continue

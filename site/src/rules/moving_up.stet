@@ -5,8 +5,8 @@ import ./front_page { FrontPage, Placing, lay_out }
 import ./one_page { a_booked_lead_is_not_lacking, settling_allows_one_page }
 import ./plan { Plan }
 import ./promises {
-  arrival, follows_the_steps, has_moved_up, has_moving_up, has_to_give_way, holds_a_booking,
-  is_called_for, is_due, is_first_in_line, is_settled, moved_up, shows, wants_the_lead,
+  arrival, follows_the_steps, given_the_lead, has_moving_up, has_to_give_way, holds_a_booking,
+  is_called_for, is_due, is_first_in_line, is_settled, shows, wants_the_lead, was_given_the_lead,
 }
 import ./pushing { only_a_pinned_neighbor_ousts_a_lead }
 
@@ -20,7 +20,7 @@ pub proof fn a_booked_lead_keeps_its_page(plan: Plan, without: Plan, minute: Min
   claim if holds_a_booking(as_booked, 0) {
     every position: Position {
       page.slots[position]?.story == as_booked.slots[position]?.story
-        and not has_moved_up(page, position)
+        and not was_given_the_lead(page, position)
     }
   }
 
@@ -45,9 +45,9 @@ proof fn stays_settled_with_moving_up(page: FrontPage, plan: Plan, without: Plan
   }
 
   prove every round, placing in page.barred {
-    is_called_for(placing, page.barred[..round], moved_up(page), plan, minute)
+    is_called_for(placing, page.barred[..round], given_the_lead(page), plan, minute)
   } by {
-    prove is_called_for(placing, page.barred[..round], moved_up(page), without, minute)
+    prove is_called_for(placing, page.barred[..round], given_the_lead(page), without, minute)
   }
 }
 

@@ -5,11 +5,11 @@ import ./clock { Minute }
 import ./front_page { FrontPage, Placing, lay_out }
 import ./plan { Plan }
 import ./promises {
-  arrival, bars_only_what_it_must, cannot_move_up, follows_the_steps, goes_before,
-  has_a_pinned_neighbor, has_had_its_turn, has_moved_up, has_no_clash_above, has_to_give_way,
-  holds_a_booking, holds_a_pin, is_a_clash, is_called_for, is_due, is_filled_in_order,
-  is_held_ahead_of, is_kept_out_of, is_placed_before, is_settled, keeps_every_promise,
-  lacks_a_booked_lead, may_fill, moved_up, outranks_the_lead, shows, wants_the_lead,
+  arrival, bars_only_what_it_must, cannot_move_up, follows_the_steps, given_the_lead, goes_before,
+  has_a_pinned_neighbor, has_had_its_turn, has_no_clash_above, has_to_give_way, holds_a_booking,
+  holds_a_pin, is_a_clash, is_called_for, is_due, is_filled_in_order, is_held_ahead_of,
+  is_kept_out_of, is_placed_before, is_settled, keeps_every_promise, lacks_a_booked_lead, may_fill,
+  outranks_the_lead, shows, wants_the_lead, was_given_the_lead,
 }
 import ./story { StoryId }
 
@@ -25,14 +25,14 @@ pub proof fn the_promises_allow_one_page(page: FrontPage, plan: Plan, minute: Mi
   settling_allows_one_page(page, made, plan, minute)
 }
 
-// If a story has moved up on one page, then on the other so has one that's booked as high.
+// If a story was given the lead on one page, then on the other so was one that's booked as high.
 proof fn moves_up_as_much(one: FrontPage, other: FrontPage, plan: Plan, minute: Minute) {
   require keeps_every_promise(one, plan, minute) and keeps_every_promise(other, plan, minute)
-  claim if has_moved_up(one, 0) and one.slots[0]?.booking is some(booking) {
-    has_moved_up(other, 0) and not outranks_the_lead(booking, other, plan)
+  claim if was_given_the_lead(one, 0) and one.slots[0]?.booking is some(booking) {
+    was_given_the_lead(other, 0) and not outranks_the_lead(booking, other, plan)
   }
 
-  if not has_moved_up(one, 0) { return }
+  if not was_given_the_lead(one, 0) { return }
   booking = one.slots[0]?.booking else return
   prove plan.bookings.values().has(booking) and wants_the_lead(booking, plan, minute)
   a_booked_lead_is_not_lacking(other, plan, minute)
@@ -40,11 +40,11 @@ proof fn moves_up_as_much(one: FrontPage, other: FrontPage, plan: Plan, minute: 
 
 pub proof fn a_booked_lead_is_not_lacking(page: FrontPage, plan: Plan, minute: Minute) {
   require is_settled(page, plan, minute)
-  claim if holds_a_booking(page, 0) and moved_up(page) is none {
+  claim if holds_a_booking(page, 0) and given_the_lead(page) is none {
     not lacks_a_booked_lead(plan, minute)
   }
 
-  if moved_up(page) is not none { return }
+  if given_the_lead(page) is not none { return }
   prove every other: FrontPage {
     if is_settled(other, plan, minute) and not holds_a_booking(other, 0) {
       not holds_a_booking(page, 0)
@@ -62,24 +62,24 @@ pub proof fn settling_allows_one_page(
   minute: Minute,
 ) {
   require is_settled(one, plan, minute) and is_settled(other, plan, minute)
-  require moved_up(one) == moved_up(other)
+  require given_the_lead(one) == given_the_lead(other)
   claim every position: Position {
     agree_at(position, one, other)
       and holds_a_booking(one, position) == holds_a_booking(other, position)
   }
 
   spec rounds = min(one.barred.size, other.barred.size)
-  bars_agree(rounds, one.barred, other.barred, moved_up(one), plan, minute)
+  bars_agree(rounds, one.barred, other.barred, given_the_lead(one), plan, minute)
   bars_end_together(one, other.barred, plan, minute)
   bars_end_together(other, one.barred, plan, minute)
   the_steps_allow_one_page(one, other, plan, minute)
 }
 
-// Once a story that has moved up has to give way, no page can end with it in the lead.
+// Once a story that was given the lead has to give way, no page can end with it in the lead.
 pub proof fn giving_way_is_final(story: StoryId, page: FrontPage, plan: Plan, minute: Minute) {
   spec placing = Placing { story, position: 0 }
 
-  require follows_the_steps(page, plan, minute) and moved_up(page) == story
+  require follows_the_steps(page, plan, minute) and given_the_lead(page) == story
   require bars_only_what_it_must(page.barred, story, plan, minute)
   require has_to_give_way(placing, page, plan)
 
@@ -88,9 +88,9 @@ pub proof fn giving_way_is_final(story: StoryId, page: FrontPage, plan: Plan, mi
   spec bars = page.barred + [placing]
   prove bars_only_what_it_must(bars, story, plan, minute)
   prove every other: FrontPage {
-    not (is_settled(other, plan, minute) and moved_up(other) == story)
+    not (is_settled(other, plan, minute) and given_the_lead(other) == story)
   } by {
-    if is_settled(other, plan, minute) and moved_up(other) == story {
+    if is_settled(other, plan, minute) and given_the_lead(other) == story {
       bars_agree(min(bars.size, other.barred.size), bars, other.barred, story, plan, minute)
       bars_end_together(other, bars, plan, minute)
       prove other.barred[page.barred.size] == placing
@@ -103,22 +103,22 @@ proof fn bars_agree(
   rounds: Int,
   one: [Placing],
   other: [Placing],
-  moved: StoryId?,
+  given: StoryId?,
   plan: Plan,
   minute: Minute,
 ) {
-  require bars_only_what_it_must(one, moved, plan, minute)
-    and bars_only_what_it_must(other, moved, plan, minute)
+  require bars_only_what_it_must(one, given, plan, minute)
+    and bars_only_what_it_must(other, given, plan, minute)
   require 0 <= rounds <= min(one.size, other.size)
   decreases rounds
   claim one[..rounds] == other[..rounds]
 
   if rounds == 0 { return }
   spec last = rounds - 1
-  bars_agree(last, one, other, moved, plan, minute)
+  bars_agree(last, one, other, given, plan, minute)
   prove every page: FrontPage {
     if page.barred == one[..last]
-        and moved_up(page) == moved
+        and given_the_lead(page) == given
         and follows_the_steps(page, plan, minute)
         and has_to_give_way(one[last], page, plan) {
       one[last] == other[last]
@@ -131,7 +131,7 @@ proof fn bars_agree(
 // Once a page has no clash, no further bar is called for.
 proof fn bars_end_together(page: FrontPage, barred: [Placing], plan: Plan, minute: Minute) {
   require is_settled(page, plan, minute)
-    and bars_only_what_it_must(barred, moved_up(page), plan, minute)
+    and bars_only_what_it_must(barred, given_the_lead(page), plan, minute)
 
   spec rounds = page.barred.size
   claim not (barred.size > rounds and barred[..rounds] == page.barred)
@@ -144,12 +144,12 @@ proof fn bars_end_together(page: FrontPage, barred: [Placing], plan: Plan, minut
 // If one page with these bars calls for another, they all do.
 proof fn is_called_for_by_any(placing: Placing, page: FrontPage, plan: Plan, minute: Minute) {
   require follows_the_steps(page, plan, minute)
-    and is_called_for(placing, page.barred, moved_up(page), plan, minute)
+    and is_called_for(placing, page.barred, given_the_lead(page), plan, minute)
   claim has_to_give_way(placing, page, plan)
 
   prove every other: FrontPage {
     if other.barred == page.barred
-        and moved_up(other) == moved_up(page)
+        and given_the_lead(other) == given_the_lead(page)
         and follows_the_steps(other, plan, minute)
         and has_to_give_way(placing, other, plan) {
       has_to_give_way(placing, page, plan)
@@ -181,7 +181,7 @@ spec fn have_the_same_bars(one: FrontPage, other: FrontPage, plan: Plan, minute:
   follows_the_steps(one, plan, minute)
     and follows_the_steps(other, plan, minute)
     and one.barred == other.barred
-    and moved_up(one) == moved_up(other)
+    and given_the_lead(one) == given_the_lead(other)
 }
 
 proof fn the_steps_allow_one_page(one: FrontPage, other: FrontPage, plan: Plan, minute: Minute) {
@@ -210,13 +210,13 @@ spec fn agree_at(position: Position, one: FrontPage, other: FrontPage) -> Bool {
 }
 
 // If a booking holds the position on one page, then on the other its story holds it as strongly,
-// or has moved up on both.
+// or was given the lead on both.
 spec fn has_same_booking(position: Position, one: FrontPage, other: FrontPage, plan: Plan) -> Bool {
   if one.slots[position]?.booking is some(booking) {
     other.slots[position]?.booking is some(twin)
       and twin.story == booking.story
-      and has_moved_up(one, position) == has_moved_up(other, position)
-      and (has_moved_up(one, position)
+      and was_given_the_lead(one, position) == was_given_the_lead(other, position)
+      and (was_given_the_lead(one, position)
         or not (goes_before(twin, booking, plan) or goes_before(booking, twin, plan)))
   } else {
     true
@@ -232,7 +232,7 @@ proof fn bookings_agree(
   minute: Minute,
 ) {
   require have_the_same_bars(one, other, plan, minute)
-  decreases if has_moved_up(one, position) {
+  decreases if was_given_the_lead(one, position) {
     0
   } else {
     weakness(one.slots[position]?.booking, plan)
@@ -242,7 +242,7 @@ proof fn bookings_agree(
 
   booking = one.slots[position]?.booking else return
   prove plan.bookings.values().has(booking) and is_due(booking, plan, minute)
-  if booking.is_pinned or has_moved_up(one, position) { return }
+  if booking.is_pinned or was_given_the_lead(one, position) { return }
   prove every at: Position {
     if is_held_ahead_of(booking, one, at, plan) { has_same_booking(at, one, other, plan) }
   } by {
@@ -263,7 +263,7 @@ proof fn bookings_agree(
   } by {
     if other.slots[at]?.booking is some(twin) {
       prove plan.bookings.values().has(twin) and is_due(twin, plan, minute)
-      prove not twin.is_pinned and not has_moved_up(other, at)
+      prove not twin.is_pinned and not was_given_the_lead(other, at)
       prove at <= position and not goes_before(booking, twin, plan)
       prove has_had_its_turn(twin, one, plan)
       prove not is_held_ahead_of(twin, one, at, plan)

@@ -11,11 +11,12 @@ pub spec fn keeps_every_promise(page: FrontPage, plan: Plan, minute: Minute) -> 
   is_settled(page, plan, minute) and moves_up_the_highest(page, plan, minute)
 }
 
-// It's the page that the steps and the bars end with, given which story has moved up, if any.
+// It's the page that the steps and the bars end with, for the story that was given the lead, if
+// any.
 pub spec fn is_settled(page: FrontPage, plan: Plan, minute: Minute) -> Bool {
   follows_the_steps(page, plan, minute)
     and parts_neighbors_with_a_story(page, plan)
-    and bars_only_what_it_must(page.barred, moved_up(page), plan, minute)
+    and bars_only_what_it_must(page.barred, given_the_lead(page), plan, minute)
 }
 
 // It's the page that pins, bookings and the reserve list make, given its bars too.
@@ -92,27 +93,28 @@ spec fn keeps_to_its_bars(page: FrontPage) -> Bool {
   }
 }
 
-// Each bar was called for by the page that the bars before it gave, with the same story moved up.
+// Each bar was called for by the page that the bars before it gave, with the same story given the
+// lead.
 pub spec fn bars_only_what_it_must(
   barred: [Placing],
-  moved: StoryId?,
+  given: StoryId?,
   plan: Plan,
   minute: Minute,
 ) -> Bool {
   opaque
-  every round, placing in barred { is_called_for(placing, barred[..round], moved, plan, minute) }
+  every round, placing in barred { is_called_for(placing, barred[..round], given, plan, minute) }
 }
 
 pub spec fn is_called_for(
   placing: Placing,
   before: [Placing],
-  moved: StoryId?,
+  given: StoryId?,
   plan: Plan,
   minute: Minute,
 ) -> Bool {
   any page: FrontPage {
     page.barred == before
-      and moved_up(page) == moved
+      and given_the_lead(page) == given
       and follows_the_steps(page, plan, minute)
       and has_to_give_way(placing, page, plan)
   }
@@ -138,11 +140,11 @@ pub spec fn has_no_clash_above(position: Int, page: FrontPage, plan: Plan) -> Bo
   }
 }
 
-// Pins are placed first, then a story that moves up, the other bookings in their order, and fillers
-// from the top. `one` is the upper position.
+// Pins are placed first, then a story that's given the lead, the other bookings in their order, and
+// fillers from the top. `one` is the upper position.
 pub spec fn is_placed_before(one: Position, other: Position, page: FrontPage, plan: Plan) -> Bool {
   match (page.slots[one]?.booking, page.slots[other]?.booking) {
-    (some(first), some(second)) => if has_moved_up(page, one) {
+    (some(first), some(second)) => if was_given_the_lead(page, one) {
       not second.is_pinned
     } else {
       not goes_before(second, first, plan)
@@ -154,17 +156,17 @@ pub spec fn is_placed_before(one: Position, other: Position, page: FrontPage, pl
 }
 
 // A filler is from the reserve list. Any other story is within the hours of one of its bookings,
-// and is at that booking's position or, unless it's pinned, below it or moved up into the lead.
+// and is at that booking's position or, unless it's pinned, below it or was given the lead.
 pub spec fn shows_only_what_was_asked_for(page: FrontPage, plan: Plan, minute: Minute) -> Bool {
   every position: Position {
     if page.slots[position] is some(slot) {
       match slot.booking {
-        none => plan.reserve.has(slot.story) and not slot.has_moved_up
+        none => plan.reserve.has(slot.story) and not slot.was_given_the_lead
         some(booking) => {
           plan.bookings.values().has(booking)
             and booking.story == slot.story
             and is_due(booking, plan, minute)
-            and if slot.has_moved_up {
+            and if slot.was_given_the_lead {
               position == 0 and not booking.is_pinned and may_move_up(booking, plan)
             } else if booking.is_pinned {
               booking.position == position
@@ -189,8 +191,8 @@ pub spec fn has_moving_up(plan: Plan) -> Bool { plan.rules() != :before_moving_u
 
 // A booked story is pushed past a position, or off the page, only by a bar, or by a booking that
 // goes before its own and that holds the position or is an unsuitable neighbor of it. So unless
-// it's barred, it never gives way to a weaker booking, a filler or a hole. A story that has moved
-// up goes before all but the pins.
+// it's barred, it never gives way to a weaker booking, a filler or a hole. A story that was given
+// the lead goes before all but the pins.
 pub spec fn has_had_its_turn(booking: Booking, page: FrontPage, plan: Plan) -> Bool {
   every position in booking.position..position_count {
     is_placed_by(position, booking, page, plan)
@@ -200,15 +202,15 @@ pub spec fn has_had_its_turn(booking: Booking, page: FrontPage, plan: Plan) -> B
   }
 }
 
-// The booking's story is pinned or has moved up, or else it's no lower than `lowest`, under this
-// booking or one of its others that's as strong.
+// The booking's story is pinned or was given the lead, or else it's no lower than `lowest`, under
+// this booking or one of its others that's as strong.
 spec fn is_placed_by(lowest: Int, booking: Booking, page: FrontPage, plan: Plan) -> Bool {
   any position: Position {
     page.slots[position] is some(slot)
       and slot.story == booking.story
       and slot.booking is some(own)
       and (own.is_pinned
-        or has_moved_up(page, position)
+        or was_given_the_lead(page, position)
         or (position <= lowest and not goes_before(booking, own, plan)))
   }
 }
@@ -218,7 +220,7 @@ pub spec fn is_held_ahead_of(booking: Booking, page: FrontPage, position: Int, p
     and page.slots[position] is some(slot)
     and slot.booking is some(holder)
     and (goes_before(holder, booking, plan)
-      or (has_moved_up(page, position) and not booking.is_pinned))
+      or (was_given_the_lead(page, position) and not booking.is_pinned))
 }
 
 pub spec fn is_kept_out_of(position: Int, booking: Booking, page: FrontPage, plan: Plan) -> Bool {
@@ -283,7 +285,7 @@ pub spec fn may_fill(
 // A story moves up only if the page as it's booked has no booked lead. Then a booking is left below
 // a weaker one, a filler or a hole in the lead only if it has to be passed over.
 pub spec fn moves_up_the_highest(page: FrontPage, plan: Plan, minute: Minute) -> Bool {
-  if not has_moving_up(plan) or (holds_a_booking(page, 0) and moved_up(page) is none) {
+  if not has_moving_up(plan) or (holds_a_booking(page, 0) and given_the_lead(page) is none) {
     return true
   }
 
@@ -328,7 +330,7 @@ pub spec fn is_kept_from_its_own_lead(booking: Booking, plan: Plan, minute: Minu
 pub spec fn cannot_move_up(story: StoryId, plan: Plan, minute: Minute) -> Bool {
   opaque
   every page: FrontPage {
-    not (is_settled(page, plan, minute) and moved_up(page) == story)
+    not (is_settled(page, plan, minute) and given_the_lead(page) == story)
   }
 }
 
@@ -395,12 +397,12 @@ pub spec fn holds_a_pin(page: FrontPage, position: Position) -> Bool {
   page.slots[position] is some(slot) and slot.booking is some(booking) and booking.is_pinned
 }
 
-pub spec fn has_moved_up(page: FrontPage, position: Position) -> Bool {
-  page.slots[position] is some(slot) and slot.has_moved_up
+pub spec fn was_given_the_lead(page: FrontPage, position: Position) -> Bool {
+  page.slots[position] is some(slot) and slot.was_given_the_lead
 }
 
-pub spec fn moved_up(page: FrontPage) -> StoryId? {
-  if has_moved_up(page, 0) { page.slots[0]?.story } else { none }
+pub spec fn given_the_lead(page: FrontPage) -> StoryId? {
+  if was_given_the_lead(page, 0) { page.slots[0]?.story } else { none }
 }
 
 pub spec fn is_marked_against(page: FrontPage, position: Int, story: StoryId, plan: Plan) -> Bool {

@@ -5,10 +5,10 @@ import ./clock { Minute }
 import ./front_page { FrontPage, Placing, lay_out }
 import ./plan { Plan }
 import ./promises {
-  arrival, follows_the_steps, goes_before, has_a_pinned_neighbor, has_had_its_turn, has_moved_up,
+  arrival, follows_the_steps, given_the_lead, goes_before, has_a_pinned_neighbor, has_had_its_turn,
   has_moving_up, has_to_give_way, holds_a_booking, holds_a_pin, is_a_clash, is_barred,
   is_called_for, is_due, is_first_in_line, is_kept_out_of, is_passed_over, is_placed_before,
-  is_settled, lacks_a_booked_lead, moved_up, shows, wants_the_lead,
+  is_settled, lacks_a_booked_lead, shows, wants_the_lead, was_given_the_lead,
 }
 import ./story { StoryId }
 
@@ -33,7 +33,7 @@ pub proof fn a_new_lead_leads(plan: Plan, minute: Minute, lead: Booking) {
   claim shows(page, 0, lead.story)
     or (has_a_pinned_neighbor(lead.story, plan, minute) and any as_booked: FrontPage {
       is_settled(as_booked, plan, minute)
-        and moved_up(as_booked) is none
+        and given_the_lead(as_booked) is none
         and is_barred(0, lead.story, as_booked)
     })
 
@@ -41,11 +41,11 @@ pub proof fn a_new_lead_leads(plan: Plan, minute: Minute, lead: Booking) {
   prove wants_the_lead(lead, plan, minute) and is_first_in_line(lead.story, plan, minute)
   only_a_pinned_neighbor_ousts_a_lead(plan, minute, lead.story)
   prove every as_booked: FrontPage {
-    if follows_the_steps(as_booked, plan, minute) and moved_up(as_booked) is none {
+    if follows_the_steps(as_booked, plan, minute) and given_the_lead(as_booked) is none {
       leads(lead.story, as_booked) or is_barred(0, lead.story, as_booked)
     }
   } by {
-    if follows_the_steps(as_booked, plan, minute) and moved_up(as_booked) is none {
+    if follows_the_steps(as_booked, plan, minute) and given_the_lead(as_booked) is none {
       prove has_had_its_turn(lead, as_booked, plan)
       prove not is_kept_out_of(0, lead, as_booked, plan)
     }
@@ -123,7 +123,8 @@ pub proof fn only_a_pinned_neighbor_ousts_a_lead(plan: Plan, minute: Minute, sto
   claim if page.ousted_lead == story { has_a_pinned_neighbor(story, plan, minute) }
   claim if is_first_in_line(story, plan, minute)
       and not has_a_pinned_neighbor(story, plan, minute) {
-    leads(story, page) and not (is_booked_to_lead(story, plan, minute) and has_moved_up(page, 0))
+    leads(story, page)
+      and not (is_booked_to_lead(story, plan, minute) and was_given_the_lead(page, 0))
   }
 
   if not is_first_in_line(story, plan, minute) or has_a_pinned_neighbor(story, plan, minute) {
@@ -136,7 +137,7 @@ pub proof fn only_a_pinned_neighbor_ousts_a_lead(plan: Plan, minute: Minute, sto
 
   if not is_booked_to_lead(story, plan, minute) { return }
   prove every as_booked: FrontPage {
-    if is_settled(as_booked, plan, minute) and moved_up(as_booked) is none {
+    if is_settled(as_booked, plan, minute) and given_the_lead(as_booked) is none {
       leads(story, as_booked)
     }
   } by {
@@ -163,16 +164,16 @@ proof fn only_a_pin_bars_the_first_in_line(
   minute: Minute,
 ) {
   require is_booked_to_lead(story, plan, minute) and not has_a_pinned_neighbor(story, plan, minute)
-  claim if is_settled(page, plan, minute) and moved_up(page) is none { leads(story, page) }
+  claim if is_settled(page, plan, minute) and given_the_lead(page) is none { leads(story, page) }
 
-  if not is_settled(page, plan, minute) or moved_up(page) is not none { return }
+  if not is_settled(page, plan, minute) or given_the_lead(page) is not none { return }
 
   // It could only have been barred from the lead by a clash on an earlier page, and only a pin is
   // placed before the story that's first in line.
   the_first_in_line_leads(story, page, plan, minute)
   prove every earlier: FrontPage {
     if follows_the_steps(earlier, plan, minute)
-        and moved_up(earlier) is none
+        and given_the_lead(earlier) is none
         and has_to_give_way(Placing { story, position: 0 }, earlier, plan) {
       has_a_pinned_neighbor(story, plan, minute)
     }
@@ -191,7 +192,7 @@ proof fn only_a_pin_bars_the_first_in_line(
 }
 
 proof fn the_first_in_line_leads(story: StoryId, page: FrontPage, plan: Plan, minute: Minute) {
-  require follows_the_steps(page, plan, minute) and moved_up(page) is none
+  require follows_the_steps(page, plan, minute) and given_the_lead(page) is none
   claim if is_booked_to_lead(story, plan, minute)
       and not is_barred(0, story, page)
       and not has_a_pinned_neighbor(story, plan, minute) {
@@ -224,7 +225,7 @@ proof fn is_never_kept_out(booking: Booking, page: FrontPage, plan: Plan, minute
   }
 
   prove every round, placing in page.barred {
-    is_called_for(placing, page.barred[..round], moved_up(page), plan, minute)
+    is_called_for(placing, page.barred[..round], given_the_lead(page), plan, minute)
       and placing.story != booking.story
   }
 }

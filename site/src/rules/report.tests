@@ -219,12 +219,12 @@ fn modeled_neglect(story: StoryId, plan: Plan) -> Neglect {
     bars =
       edition.page.barred.filter(it => it.story != story).map(it => (it.story, Int(it.position)))
     lead = edition.page.slots[0]?.booking
-    is_led_as_booked = lead is not none and edition.page.slots[0]?.has_moved_up == false
+    is_led_as_booked = lead is not none and edition.page.slots[0]?.was_given_the_lead == false
     for minute in edition.span.from..edition.span.to {
       // Unless the page as it's booked has a lead, that goes to whichever of the two is higher.
       turns = if is_led_as_booked { [] } else { modeled_turns(plan, minute) }
-      moved_up = turns.first_where(it => it.story == story or it == lead)?.story
-      if modeled_steps(unmarked, minute, bars, moved_up).0.has(story) { return :kept_apart }
+      given = turns.first_where(it => it.story == story or it == lead)?.story
+      if modeled_steps(unmarked, minute, bars, given).0.has(story) { return :kept_apart }
     }
   }
 

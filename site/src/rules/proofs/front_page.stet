@@ -81,9 +81,9 @@ proof fn nothing_parts_them(
   claim cannot_move_up(story, plan, minute)
 
   prove every page: FrontPage {
-    not (is_settled(page, plan, minute) and moved_up(page) == story)
+    not (is_settled(page, plan, minute) and given_the_lead(page) == story)
   } by {
-    if is_settled(page, plan, minute) and moved_up(page) == story {
+    if is_settled(page, plan, minute) and given_the_lead(page) == story {
       prove page.slots[above + 1]?.story == pins.slots[above + 1]?.story
       if page.position_above(above + 1) is some(nearest) {
         if page.slots[nearest]?.booking is some(booking) {
