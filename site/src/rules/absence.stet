@@ -4,7 +4,7 @@ import ./clock { Minute }
 import ./front_page { FrontPage, Slot, precedence }
 import ./plan { Plan }
 import ./promises {
-  has_moving_up, is_barred, is_due, is_embargoed, is_held_ahead_of, is_kept_out_of, is_passed_over,
+  has_moving_up, is_banned, is_due, is_embargoed, is_held_ahead_of, is_kept_out_of, is_passed_over,
   keeps_every_promise, outranks_the_lead,
 }
 import ./report_promises { is_offered }
@@ -25,28 +25,28 @@ pub spec fn explains(
     :embargoed => is_embargoed(story, minute)
     :expired => minute >= story.expiry
     :no_room => is_due(booking, plan, minute)
-      and not has_a_barred_hole(booking.story, page, plan)
+      and not has_a_banned_hole(booking.story, page, plan)
       and not (has_moving_up(plan) and outranks_the_lead(booking, page, plan))
       and every position in booking.position..position_count {
         is_held_ahead_of(booking, page, position, plan)
       }
     :kept_apart => is_due(booking, plan, minute)
-      and (has_a_barred_hole(booking.story, page, plan)
+      and (has_a_banned_hole(booking.story, page, plan)
         or (has_moving_up(plan)
           and outranks_the_lead(booking, page, plan)
           and is_passed_over(booking, plan, minute))
         or any position in booking.position..position_count {
           not is_held_ahead_of(booking, page, position, plan)
             and (is_kept_out_of(position, booking, page, plan)
-              or is_barred(position, booking.story, page))
+              or is_banned(position, booking.story, page))
         })
   }
 }
 
-// The story is in reserve, and is barred from a position that would otherwise have come to it.
-pub spec fn has_a_barred_hole(story: StoryId, page: FrontPage, plan: Plan) -> Bool {
+// The story is in reserve, and is banned from a position that would otherwise have come to it.
+pub spec fn has_a_banned_hole(story: StoryId, page: FrontPage, plan: Plan) -> Bool {
   any position: Position {
-    is_barred(position, story, page) and is_offered(position, story, page, plan)
+    is_banned(position, story, page) and is_offered(position, story, page, plan)
   }
 }
 
@@ -65,7 +65,7 @@ pub fn absence(booking: Booking, page: FrontPage, plan: Plan, minute: Minute) ->
   story = plan.story(booking.story)
   if minute < story.start() { return :embargoed }
   if minute >= story.expiry { return :expired }
-  if is_barred_as_a_filler(booking.story, page, plan) { return :kept_apart }
+  if is_banned_as_a_filler(booking.story, page, plan) { return :kept_apart }
 
   // If a position was still free at its turn, only a neighbor can have kept the story out of it.
   // That goes for the lead too, if the story would have moved up.
@@ -86,10 +86,10 @@ fn is_free_for(booking: Booking, held: Slot?, plan: Plan) -> Bool {
   not holder.is_pinned and precedence(holder, plan) > precedence(booking, plan)
 }
 
-pub fn is_barred_as_a_filler(story: StoryId, page: FrontPage, plan: Plan) -> Bool {
-  claim result == has_a_barred_hole(story, page, plan)
+pub fn is_banned_as_a_filler(story: StoryId, page: FrontPage, plan: Plan) -> Bool {
+  claim result == has_a_banned_hole(story, page, plan)
 
-  page.barred.any(placing => {
+  page.banned.any(placing => {
     placing.story == story
       and plan.reserve.find(story) is some(rank)
       and is_left_by(plan.reserve[..rank], page.slots[placing.position])

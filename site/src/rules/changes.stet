@@ -1,5 +1,5 @@
 // What happens to each story when the page changes, and why.
-import ./absence { absentees, is_barred_as_a_filler }
+import ./absence { absentees, is_banned_as_a_filler }
 import ./booking { Position, position_name }
 import ./changes_promises {
   is_the_running_order, is_told, is_true, page_before, tells_each_once, tells_the_change,
@@ -145,7 +145,7 @@ fn arrival(slot: Slot, position: Position, plan: Plan, minute: Minute) -> Event 
 
 fn departure(slot: Slot, after: FrontPage, plan: Plan, minute: Minute) -> Event {
   if minute >= plan.story(slot.story).expiry { return :expires }
-  if is_barred_as_a_filler(slot.story, after, plan) { return :is_kept_apart }
+  if is_banned_as_a_filler(slot.story, after, plan) { return :is_kept_apart }
   match absentees(after, plan, minute).get(slot.story) {
     some(:kept_apart) => :is_kept_apart
     some(_) => :is_pushed_off

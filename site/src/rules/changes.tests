@@ -42,7 +42,7 @@ test "being pushed off is told apart from being kept from a neighbor" {
   ]
 }
 
-test "a story that's barred as the one above it expires is said to avoid a neighbor" {
+test "a story that's banned as the one above it expires is said to avoid a neighbor" {
   var night = crash_night(keeper_expiry: "02:00")
   book(edit night.plan, night.crash, 0)
   book(edit night.plan, night.keeper, 1)
@@ -56,7 +56,7 @@ test "a story that's barred as the one above it expires is said to avoid a neigh
     == ["02:00 Keeper expires", "02:00 Flights leaves, to avoid an unsuitable neighbor"]
 }
 
-test "a story whose booking has no room is kept apart if it's also barred as a filler" {
+test "a story whose booking has no room is kept apart if it's also banned as a filler" {
   var night = crash_night()
   book(edit night.plan, night.flights, 5)
   night.plan.set_reserved(night.flights, true)

@@ -1,6 +1,6 @@
 // What the running order has to say, in terms of the page at each minute. None of this runs, and
 // it's worded without the running order's helpers.
-import ./absence { Absence, explains, has_a_barred_hole }
+import ./absence { Absence, explains, has_a_banned_hole }
 import ./booking { Position }
 import ./changes { Change, Event, Update }
 import ./clock { Minute, night_length }
@@ -89,7 +89,7 @@ pub spec fn is_true(
     :is_pushed_off => has_left and is_absent_for(:no_room, id, after, plan, minute)
     :is_kept_apart => has_left
       and (is_absent_for(:kept_apart, id, after, plan, minute)
-        or (is_in_date(id, plan, minute) and has_a_barred_hole(id, after, plan)))
+        or (is_in_date(id, plan, minute) and has_a_banned_hole(id, after, plan)))
     :booking_ends => has_left and is_unbooked(id, plan, minute) and any was: Position {
       shows(before, was, id)
         and before.slots[was]?.booking is some(booking)
@@ -98,7 +98,7 @@ pub spec fn is_true(
     :returns_to_reserve => has_left
       and is_unbooked(id, plan, minute)
       and plan.reserve.has(id)
-      and not has_a_barred_hole(id, after, plan)
+      and not has_a_banned_hole(id, after, plan)
       and any was: Position { shows(before, was, id) and not holds_a_booking(before, was) }
   }
 }

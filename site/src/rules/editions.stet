@@ -18,7 +18,7 @@ pub fn editions_of(plan: Plan) -> List<Edition> {
 
     last = editions.size - 1
 
-    // A page with many bars takes many rounds, which is too slow to repeat for every minute.
+    // A page with many bans takes many rounds, which is too slow to repeat for every minute.
     earlier_cue = replace(edit cue, last_cue(plan, minute))
     page = if cue == earlier_cue { copy editions[last].page } else { lay_out(plan, minute) }
     prove editions[last].page == lay_out(plan, minute - 1)

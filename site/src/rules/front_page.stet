@@ -1,15 +1,15 @@
 // Works out the front page at one minute. Pins are placed first, then the other bookings, and then
 // the reserve list fills what's left. If that leaves only holes between unsuitable neighbors, one
-// of them is barred from its position, and the page is made again. If no booked story then has the
+// of them is banned from its position, and the page is made again. If no booked story then has the
 // lead, the highest one that can moves up into it.
 import ./booking { Booking, Position, position_count }
 import ./clock { Minute }
 import ./one_page { giving_way_is_final }
 import ./plan { Plan }
 import ./promises {
-  bars_only_what_it_must, cannot_move_up, follows_the_steps, given_the_lead, goes_before,
+  bans_only_what_it_must, cannot_move_up, follows_the_steps, given_the_lead, goes_before,
   has_a_pinned_neighbor, has_had_its_turn, has_no_clash_above, has_to_give_way, holds_a_booking,
-  holds_a_pin, is_a_clash, is_barred, is_due, is_filled_in_order, is_first_in_line, is_in_date,
+  holds_a_pin, is_a_clash, is_banned, is_due, is_filled_in_order, is_first_in_line, is_in_date,
   is_kept_from_its_own_lead, is_marked_against, is_passed_over, is_settled, keeps_every_promise,
   keeps_the_rules, lacks_a_booked_lead, may_move_up, moves_up_the_highest, names_the_ousted_lead,
   only_adds, outranks_the_lead, parts_neighbors_with_a_story, shows, shows_only_what_was_asked_for,
@@ -32,8 +32,8 @@ pub data Placing { story: StoryId, position: Position }
 
 pub data FrontPage {
   slots: [Slot?; position_count],
-  // The placings that were ruled out at this minute, in the order that they were.
-  barred: List<Placing> = [],
+  // A ban keeps one story out of one position, for just this minute. The earliest is first.
+  banned: List<Placing> = [],
   // The booked story that would lead if nothing were marked unsuitable, unless it does lead.
   ousted_lead: StoryId? = none,
 }
@@ -101,7 +101,7 @@ fn settle(plan: Plan, minute: Minute) -> FrontPage {
   page
 }
 
-// The page that's led by the highest story that can move up. Each try starts with no bars.
+// The page that's led by the highest story that can move up. Each try starts with no bans.
 fn move_up(pins: FrontPage, waiting: [Booking], plan: Plan, minute: Minute) -> FrontPage? {
   proved require keeps_the_rules(pins, plan, minute) and has_only_pins(pins)
   proved require is_the_queue(waiting, plan, minute)
@@ -125,7 +125,7 @@ fn move_up(pins: FrontPage, waiting: [Booking], plan: Plan, minute: Minute) -> F
     var fixed = copy pins
     fixed.slots[0] = Slot { story: booking.story, booking, was_given_the_lead: true }
     page = part_neighbors(fixed, waiting, plan, minute)
-    if page.placing_to_bar(plan) is none { return page }
+    if page.placing_to_ban(plan) is none { return page }
     proof giving_way_is_final(booking.story, page, plan, minute)
   }
 
@@ -142,7 +142,7 @@ spec fn is_out_of_the_running(
 }
 
 // The top pin is the story's unsuitable neighbor, and no story at all could part them. A try would
-// find that out too, but only after barring each of the others.
+// find that out too, but only after banning each of the others.
 fn is_shut_out(
   story: StoryId,
   pins: FrontPage,
@@ -169,29 +169,29 @@ fn is_shut_out(
   true
 }
 
-// Makes the page around `fixed` again with one more bar, until no unsuitable neighbors are left to
+// Makes the page around `fixed` again with one more ban, until no unsuitable neighbors are left to
 // part, or the story that was given the lead would be the next to give way.
 fn part_neighbors(fixed: FrontPage, waiting: [Booking], plan: Plan, minute: Minute) -> FrontPage {
   proved require keeps_the_rules(fixed, plan, minute) and has_only_what_is_fixed(fixed)
   proved require is_the_queue(waiting, plan, minute)
   claim follows_the_steps(result, plan, minute) and is_built_on(fixed, result)
-  claim bars_only_what_it_must(result.barred, given_the_lead(result), plan, minute)
+  claim bans_only_what_it_must(result.banned, given_the_lead(result), plan, minute)
   claim parts_neighbors_with_a_story(result, plan)
     or (given_the_lead(result) is some(story)
       and has_to_give_way(Placing { story, position: 0 }, result, plan))
 
   var page = arrange(fixed, waiting, [], plan, minute)
-  while page.placing_to_bar(plan) is some(placing) and fixed.slots[placing.position] is none {
+  while page.placing_to_ban(plan) is some(placing) and fixed.slots[placing.position] is none {
     invariant follows_the_steps(page, plan, minute) and is_built_on(fixed, page)
-    invariant bars_only_what_it_must(page.barred, given_the_lead(fixed), plan, minute)
-    invariant given_the_lead(fixed) is none or not page.barred.any(it => it.position == 0)
-    invariant page.barred.size + count_unbarred(position_count, page, plan)
+    invariant bans_only_what_it_must(page.banned, given_the_lead(fixed), plan, minute)
+    invariant given_the_lead(fixed) is none or not page.banned.any(it => it.position == 0)
+    invariant page.banned.size + count_unbanned(position_count, page, plan)
       <= position_count * plan.stories.size
-    decreases count_unbarred(position_count, page, plan)
+    decreases count_unbanned(position_count, page, plan)
 
     spec before = page
-    page = arrange(fixed, waiting, page.barred + [placing], plan, minute)
-    proof a_bar_leaves_fewer(position_count, placing, before, page, plan)
+    page = arrange(fixed, waiting, page.banned + [placing], plan, minute)
+    proof a_ban_leaves_fewer(position_count, placing, before, page, plan)
   }
 
   page
@@ -200,17 +200,17 @@ fn part_neighbors(fixed: FrontPage, waiting: [Booking], plan: Plan, minute: Minu
 fn arrange(
   fixed: FrontPage,
   waiting: [Booking],
-  take barred: List<Placing>,
+  take banned: List<Placing>,
   plan: Plan,
   minute: Minute,
 ) -> FrontPage {
   proved require keeps_the_rules(fixed, plan, minute) and has_only_what_is_fixed(fixed)
   proved require is_the_queue(waiting, plan, minute)
-  proved require given_the_lead(fixed) is none or not barred.any(it => it.position == 0)
-  claim follows_the_steps(result, plan, minute) and result.barred == old barred
+  proved require given_the_lead(fixed) is none or not banned.any(it => it.position == 0)
+  claim follows_the_steps(result, plan, minute) and result.banned == old banned
   claim is_built_on(fixed, result)
 
-  var page = FrontPage { slots: fixed.slots, barred }
+  var page = FrontPage { slots: fixed.slots, banned }
   page.place_all(waiting, plan, minute)
   page.fill_holes(plan, minute)
   page
@@ -231,7 +231,7 @@ fn first_in_line(pins: FrontPage, waiting: [Booking], plan: Plan, minute: Minute
 
 // Of the topmost unsuitable neighbors that have no story between them and aren't both pinned, the
 // one that was placed later.
-fn FrontPage.placing_to_bar(self, plan: Plan) -> Placing? {
+fn FrontPage.placing_to_ban(self, plan: Plan) -> Placing? {
   claim if result is some(placing) {
     has_to_give_way(placing, self, plan)
   } else {
@@ -288,7 +288,7 @@ fn pinned_page(plan: Plan, minute: Minute) -> FrontPage {
 }
 
 spec fn has_only_pins(page: FrontPage) -> Bool {
-  page.barred.is_empty()
+  page.banned.is_empty()
     and every position: Position { page.slots[position] is none or holds_a_pin(page, position) }
 }
 
@@ -372,7 +372,7 @@ fn FrontPage.place_all(edit self, bookings: [Booking], plan: Plan, minute: Minut
   proved require is_in_order(bookings, plan)
   proved require every booking in bookings { is_waiting(booking, plan, minute) }
   claim keeps_the_rules(self, plan, minute) and has_no_fillers(self, 0)
-  claim @barred == old @barred and is_built_on(old self, self)
+  claim @banned == old @banned and is_built_on(old self, self)
   claim every booking in bookings { has_had_its_turn(booking, self, plan) }
 
   for done, booking in bookings {
@@ -420,7 +420,7 @@ fn FrontPage.accepts(self, story: StoryId, position: Position, plan: Plan, minut
   @slots[position] is none
     and may_show(story, plan, minute)
     and not @has(story)
-    and not @barred.has(Placing { story, position })
+    and not @banned.has(Placing { story, position })
     and not @has_unsuitable_neighbor(story, position, plan)
 }
 

@@ -135,7 +135,7 @@ test "a weaker booking takes the position that a stronger one was kept out of, i
   expect shown(plan, "21:00") == "Crash Weak Deals - - -"
   plan.set_unsuitable_neighbors(deals, [crash, weak])
 
-  // Weak is barred from three positions on the way, and stays so once Deals has gone.
+  // Weak is banned from three positions on the way, and stays so once Deals has gone.
   expect shown(plan, "21:00") == "Crash - - - Weak -"
 }
 
@@ -262,7 +262,7 @@ test "stories that are all unsuitable beside one pin aren't each given a long tr
   expect shown(plan, "20:00") == "- - - - - Pin"
 }
 
-test "a lead that gets its place only after another is barred isn't beaten by moving up" {
+test "a lead that gets its place only after another is banned isn't beaten by moving up" {
   var night = crash_night()
   night.plan.set_unsuitable_neighbors(night.budget, [night.crash])
   pin(edit night.plan, night.flights, 3)
@@ -345,16 +345,16 @@ fn modeled_with_marks(plan: Plan, minute: Int) -> List<StoryId?> {
 
 // This closes up the page's gaps to find the neighbors.
 fn modeled_rounds(plan: Plan, minute: Int, moving_up: StoryId?) -> List<StoryId?> {
-  var bars = List<(StoryId, Int)>()
+  var bans = List<(StoryId, Int)>()
   loop {
-    (page, placed) = modeled_steps(plan, minute, bars, moving_up)
+    (page, placed) = modeled_steps(plan, minute, bans, moving_up)
     closed_up = page.filter_map(story => story)
     pairs = List.filled_by(max(closed_up.size - 1, 0), at => closed_up[at..at + 2].list())
     pair = pairs.first_where(it => {
       plan.unsuitable_neighbors(it[0]).has(it[1]) and placed.any(made => it.has(made.0))
     }) else return page
 
-    bars.push(placed.last_where(made => pair.has(made.0)) else panic("both are pinned"))
+    bans.push(placed.last_where(made => pair.has(made.0)) else panic("both are pinned"))
   }
 }
 

@@ -228,7 +228,7 @@ pub fn modeled_turns(plan: Plan, minute: Int) -> List<Booking> {
 pub fn modeled_steps(
   plan: Plan,
   minute: Int,
-  bars: [(StoryId, Int)],
+  bans: [(StoryId, Int)],
   moving_up: StoryId?,
 ) -> (List<StoryId?>, List<(StoryId, Int)>) {
   in_date = plan.stories.keys()
@@ -253,7 +253,7 @@ pub fn modeled_steps(
 
   var page = copy pins, placed = List<(StoryId, Int)>()
   for (story, position) in tries {
-    if page[position] is not none or page.has(story) or bars.has((story, position)) { continue }
+    if page[position] is not none or page.has(story) or bans.has((story, position)) { continue }
     page[position] = story
     if clashes(page, plan) > clashes(pins, plan) {
       page[position] = none

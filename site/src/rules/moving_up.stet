@@ -44,10 +44,10 @@ proof fn stays_settled_with_moving_up(page: FrontPage, plan: Plan, without: Plan
     }
   }
 
-  prove every round, placing in page.barred {
-    is_called_for(placing, page.barred[..round], given_the_lead(page), plan, minute)
+  prove every round, placing in page.banned {
+    is_called_for(placing, page.banned[..round], given_the_lead(page), plan, minute)
   } by {
-    prove is_called_for(placing, page.barred[..round], given_the_lead(page), without, minute)
+    prove is_called_for(placing, page.banned[..round], given_the_lead(page), without, minute)
   }
 }
 

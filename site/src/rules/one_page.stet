@@ -5,7 +5,7 @@ import ./clock { Minute }
 import ./front_page { FrontPage, Placing, lay_out }
 import ./plan { Plan }
 import ./promises {
-  arrival, bars_only_what_it_must, cannot_move_up, follows_the_steps, given_the_lead, goes_before,
+  arrival, bans_only_what_it_must, cannot_move_up, follows_the_steps, given_the_lead, goes_before,
   has_a_pinned_neighbor, has_had_its_turn, has_no_clash_above, has_to_give_way, holds_a_booking,
   holds_a_pin, is_a_clash, is_called_for, is_due, is_filled_in_order, is_held_ahead_of,
   is_kept_out_of, is_placed_before, is_settled, keeps_every_promise, lacks_a_booked_lead, may_fill,
@@ -54,7 +54,7 @@ pub proof fn a_booked_lead_is_not_lacking(page: FrontPage, plan: Plan, minute: M
   }
 }
 
-// The two pages have the same bars, and those settle the rest.
+// The two pages have the same bans, and those settle the rest.
 pub proof fn settling_allows_one_page(
   one: FrontPage,
   other: FrontPage,
@@ -68,10 +68,10 @@ pub proof fn settling_allows_one_page(
       and holds_a_booking(one, position) == holds_a_booking(other, position)
   }
 
-  spec rounds = min(one.barred.size, other.barred.size)
-  bars_agree(rounds, one.barred, other.barred, given_the_lead(one), plan, minute)
-  bars_end_together(one, other.barred, plan, minute)
-  bars_end_together(other, one.barred, plan, minute)
+  spec rounds = min(one.banned.size, other.banned.size)
+  bans_agree(rounds, one.banned, other.banned, given_the_lead(one), plan, minute)
+  bans_end_together(one, other.banned, plan, minute)
+  bans_end_together(other, one.banned, plan, minute)
   the_steps_allow_one_page(one, other, plan, minute)
 }
 
@@ -80,26 +80,26 @@ pub proof fn giving_way_is_final(story: StoryId, page: FrontPage, plan: Plan, mi
   spec placing = Placing { story, position: 0 }
 
   require follows_the_steps(page, plan, minute) and given_the_lead(page) == story
-  require bars_only_what_it_must(page.barred, story, plan, minute)
+  require bans_only_what_it_must(page.banned, story, plan, minute)
   require has_to_give_way(placing, page, plan)
 
   claim has_a_pinned_neighbor(story, plan, minute) and cannot_move_up(story, plan, minute)
 
-  spec bars = page.barred + [placing]
-  prove bars_only_what_it_must(bars, story, plan, minute)
+  spec bans = page.banned + [placing]
+  prove bans_only_what_it_must(bans, story, plan, minute)
   prove every other: FrontPage {
     not (is_settled(other, plan, minute) and given_the_lead(other) == story)
   } by {
     if is_settled(other, plan, minute) and given_the_lead(other) == story {
-      bars_agree(min(bars.size, other.barred.size), bars, other.barred, story, plan, minute)
-      bars_end_together(other, bars, plan, minute)
-      prove other.barred[page.barred.size] == placing
+      bans_agree(min(bans.size, other.banned.size), bans, other.banned, story, plan, minute)
+      bans_end_together(other, bans, plan, minute)
+      prove other.banned[page.banned.size] == placing
     }
   }
 }
 
 // By induction, from the first round to the last.
-proof fn bars_agree(
+proof fn bans_agree(
   rounds: Int,
   one: [Placing],
   other: [Placing],
@@ -107,17 +107,17 @@ proof fn bars_agree(
   plan: Plan,
   minute: Minute,
 ) {
-  require bars_only_what_it_must(one, given, plan, minute)
-    and bars_only_what_it_must(other, given, plan, minute)
+  require bans_only_what_it_must(one, given, plan, minute)
+    and bans_only_what_it_must(other, given, plan, minute)
   require 0 <= rounds <= min(one.size, other.size)
   decreases rounds
   claim one[..rounds] == other[..rounds]
 
   if rounds == 0 { return }
   spec last = rounds - 1
-  bars_agree(last, one, other, given, plan, minute)
+  bans_agree(last, one, other, given, plan, minute)
   prove every page: FrontPage {
-    if page.barred == one[..last]
+    if page.banned == one[..last]
         and given_the_lead(page) == given
         and follows_the_steps(page, plan, minute)
         and has_to_give_way(one[last], page, plan) {
@@ -128,27 +128,27 @@ proof fn bars_agree(
   }
 }
 
-// Once a page has no clash, no further bar is called for.
-proof fn bars_end_together(page: FrontPage, barred: [Placing], plan: Plan, minute: Minute) {
+// Once a page has no clash, no further ban is called for.
+proof fn bans_end_together(page: FrontPage, banned: [Placing], plan: Plan, minute: Minute) {
   require is_settled(page, plan, minute)
-    and bars_only_what_it_must(barred, given_the_lead(page), plan, minute)
+    and bans_only_what_it_must(banned, given_the_lead(page), plan, minute)
 
-  spec rounds = page.barred.size
-  claim not (barred.size > rounds and barred[..rounds] == page.barred)
+  spec rounds = page.banned.size
+  claim not (banned.size > rounds and banned[..rounds] == page.banned)
 
-  if barred.size > rounds and barred[..rounds] == page.barred {
-    is_called_for_by_any(barred[rounds], page, plan, minute)
+  if banned.size > rounds and banned[..rounds] == page.banned {
+    is_called_for_by_any(banned[rounds], page, plan, minute)
   }
 }
 
-// If one page with these bars calls for another, they all do.
+// If one page with these bans calls for another, they all do.
 proof fn is_called_for_by_any(placing: Placing, page: FrontPage, plan: Plan, minute: Minute) {
   require follows_the_steps(page, plan, minute)
-    and is_called_for(placing, page.barred, given_the_lead(page), plan, minute)
+    and is_called_for(placing, page.banned, given_the_lead(page), plan, minute)
   claim has_to_give_way(placing, page, plan)
 
   prove every other: FrontPage {
-    if other.barred == page.barred
+    if other.banned == page.banned
         and given_the_lead(other) == given_the_lead(page)
         and follows_the_steps(other, plan, minute)
         and has_to_give_way(placing, other, plan) {
@@ -177,15 +177,15 @@ proof fn is_called_for_by_any(placing: Placing, page: FrontPage, plan: Plan, min
   }
 }
 
-spec fn have_the_same_bars(one: FrontPage, other: FrontPage, plan: Plan, minute: Minute) -> Bool {
+spec fn have_the_same_bans(one: FrontPage, other: FrontPage, plan: Plan, minute: Minute) -> Bool {
   follows_the_steps(one, plan, minute)
     and follows_the_steps(other, plan, minute)
-    and one.barred == other.barred
+    and one.banned == other.banned
     and given_the_lead(one) == given_the_lead(other)
 }
 
 proof fn the_steps_allow_one_page(one: FrontPage, other: FrontPage, plan: Plan, minute: Minute) {
-  require have_the_same_bars(one, other, plan, minute)
+  require have_the_same_bans(one, other, plan, minute)
   claim every position: Position {
     agree_at(position, one, other)
       and has_same_booking(position, one, other, plan)
@@ -231,7 +231,7 @@ proof fn bookings_agree(
   plan: Plan,
   minute: Minute,
 ) {
-  require have_the_same_bars(one, other, plan, minute)
+  require have_the_same_bans(one, other, plan, minute)
   decreases if was_given_the_lead(one, position) {
     0
   } else {
@@ -287,7 +287,7 @@ proof fn fillers_agree(
   plan: Plan,
   minute: Minute,
 ) {
-  require have_the_same_bars(one, other, plan, minute)
+  require have_the_same_bans(one, other, plan, minute)
   require every at: Position {
     has_same_booking(at, one, other, plan) and has_same_booking(at, other, one, plan)
   }

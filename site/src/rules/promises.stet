@@ -11,15 +11,14 @@ pub spec fn keeps_every_promise(page: FrontPage, plan: Plan, minute: Minute) -> 
   is_settled(page, plan, minute) and moves_up_the_highest(page, plan, minute)
 }
 
-// It's the page that the steps and the bars end with, for the story that was given the lead, if
-// any.
+// It's the page that the steps and the bans end with, once it's known who was given the lead.
 pub spec fn is_settled(page: FrontPage, plan: Plan, minute: Minute) -> Bool {
   follows_the_steps(page, plan, minute)
     and parts_neighbors_with_a_story(page, plan)
-    and bars_only_what_it_must(page.barred, given_the_lead(page), plan, minute)
+    and bans_only_what_it_must(page.banned, given_the_lead(page), plan, minute)
 }
 
-// It's the page that pins, bookings and the reserve list make, given its bars too.
+// It's the page that pins, bookings and the reserve list make, given its bans too.
 pub spec fn follows_the_steps(page: FrontPage, plan: Plan, minute: Minute) -> Bool {
   keeps_the_rules(page, plan, minute)
     and (every _, booking in plan.bookings {
@@ -33,7 +32,7 @@ pub spec fn keeps_the_rules(page: FrontPage, plan: Plan, minute: Minute) -> Bool
     and shows_nothing_twice(page)
     and keeps_pins_in_place(page, plan, minute)
     and keeps_neighbors_apart(page, plan)
-    and keeps_to_its_bars(page)
+    and keeps_to_its_bans(page)
     and shows_only_what_was_asked_for(page, plan, minute)
 }
 
@@ -85,24 +84,23 @@ pub spec fn is_a_clash(upper: Position, lower: Position, page: FrontPage, plan: 
     and every between in upper + 1..lower { page.slots[between] is none }
 }
 
-spec fn keeps_to_its_bars(page: FrontPage) -> Bool {
+spec fn keeps_to_its_bans(page: FrontPage) -> Bool {
   every position: Position {
-    if page.slots[position] is some(slot) and is_barred(position, slot.story, page) {
+    if page.slots[position] is some(slot) and is_banned(position, slot.story, page) {
       holds_a_pin(page, position)
     }
   }
 }
 
-// Each bar was called for by the page that the bars before it gave, with the same story given the
-// lead.
-pub spec fn bars_only_what_it_must(
-  barred: [Placing],
+// Each ban was called for by the page that the bans before it made, with the same lead `given`.
+pub spec fn bans_only_what_it_must(
+  banned: [Placing],
   given: StoryId?,
   plan: Plan,
   minute: Minute,
 ) -> Bool {
   opaque
-  every round, placing in barred { is_called_for(placing, barred[..round], given, plan, minute) }
+  every round, placing in banned { is_called_for(placing, banned[..round], given, plan, minute) }
 }
 
 pub spec fn is_called_for(
@@ -113,7 +111,7 @@ pub spec fn is_called_for(
   minute: Minute,
 ) -> Bool {
   any page: FrontPage {
-    page.barred == before
+    page.banned == before
       and given_the_lead(page) == given
       and follows_the_steps(page, plan, minute)
       and has_to_give_way(placing, page, plan)
@@ -189,16 +187,16 @@ pub spec fn has_moving_up(plan: Plan) -> Bool { plan.rules() != :before_moving_u
 // An empty page would keep most of those rules, so the next two say what has to be shown, and
 // where.
 
-// A booked story is pushed past a position, or off the page, only by a bar, or by a booking that
+// A booked story is pushed past a position, or off the page, only by a ban, or by a booking that
 // goes before its own and that holds the position or is an unsuitable neighbor of it. So unless
-// it's barred, it never gives way to a weaker booking, a filler or a hole. A story that was given
+// it's banned, it never gives way to a weaker booking, a filler or a hole. A story that was given
 // the lead goes before all but the pins.
 pub spec fn has_had_its_turn(booking: Booking, page: FrontPage, plan: Plan) -> Bool {
   every position in booking.position..position_count {
     is_placed_by(position, booking, page, plan)
       or is_held_ahead_of(booking, page, position, plan)
       or is_kept_out_of(position, booking, page, plan)
-      or is_barred(position, booking.story, page)
+      or is_banned(position, booking.story, page)
   }
 }
 
@@ -273,7 +271,7 @@ pub spec fn may_fill(
   minute: Minute,
 ) -> Bool {
   is_in_date(story, plan, minute)
-    and not is_barred(hole, story, page)
+    and not is_banned(hole, story, page)
     and every position: Position {
       if position < hole or holds_a_booking(page, position) {
         not shows(page, position, story)
@@ -323,7 +321,7 @@ pub spec fn is_kept_from_its_own_lead(booking: Booking, plan: Plan, minute: Minu
   any page: FrontPage {
     is_settled(page, plan, minute)
       and not holds_a_booking(page, 0)
-      and (is_kept_out_of(0, booking, page, plan) or is_barred(0, booking.story, page))
+      and (is_kept_out_of(0, booking, page, plan) or is_banned(0, booking.story, page))
   }
 }
 
@@ -385,8 +383,8 @@ pub spec fn shows(page: FrontPage, position: Position, story: StoryId) -> Bool {
   page.slots[position] is some(slot) and slot.story == story
 }
 
-pub spec fn is_barred(position: Position, story: StoryId, page: FrontPage) -> Bool {
-  page.barred.has(Placing { story, position })
+pub spec fn is_banned(position: Position, story: StoryId, page: FrontPage) -> Bool {
+  page.banned.has(Placing { story, position })
 }
 
 pub spec fn holds_a_booking(page: FrontPage, position: Position) -> Bool {
@@ -412,9 +410,9 @@ pub spec fn is_marked_against(page: FrontPage, position: Int, story: StoryId, pl
       or plan.unsuitable_pairs.has((story, slot.story)))
 }
 
-// Nothing that was on the page has been moved or taken off, and the bars are the same.
+// Nothing that was on the page has been moved or taken off, and the bans are the same.
 pub spec fn only_adds(before: FrontPage, after: FrontPage) -> Bool {
-  after.barred == before.barred and every position: Position {
+  after.banned == before.banned and every position: Position {
     before.slots[position] is none or after.slots[position] == before.slots[position]
   }
 }

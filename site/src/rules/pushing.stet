@@ -6,14 +6,14 @@ import ./front_page { FrontPage, Placing, lay_out }
 import ./plan { Plan }
 import ./promises {
   arrival, follows_the_steps, given_the_lead, goes_before, has_a_pinned_neighbor, has_had_its_turn,
-  has_moving_up, has_to_give_way, holds_a_booking, holds_a_pin, is_a_clash, is_barred,
+  has_moving_up, has_to_give_way, holds_a_booking, holds_a_pin, is_a_clash, is_banned,
   is_called_for, is_due, is_first_in_line, is_kept_out_of, is_passed_over, is_placed_before,
   is_settled, lacks_a_booked_lead, shows, wants_the_lead, was_given_the_lead,
 }
 import ./story { StoryId }
 
 // The latest story to arrive for the lead gets it, unless a pin is in its way. A pin that's lower
-// than 2nd is in its way only if it's an unsuitable neighbor, and had the lead barred from the page
+// than 2nd is in its way only if it's an unsuitable neighbor, and had the lead banned from the page
 // as it's booked.
 pub proof fn a_new_lead_leads(plan: Plan, minute: Minute, lead: Booking) {
   require plan.bookings.values().has(lead) and lead.position == 0 and is_due(lead, plan, minute)
@@ -34,7 +34,7 @@ pub proof fn a_new_lead_leads(plan: Plan, minute: Minute, lead: Booking) {
     or (has_a_pinned_neighbor(lead.story, plan, minute) and any as_booked: FrontPage {
       is_settled(as_booked, plan, minute)
         and given_the_lead(as_booked) is none
-        and is_barred(0, lead.story, as_booked)
+        and is_banned(0, lead.story, as_booked)
     })
 
   if lead.is_pinned { return }
@@ -42,7 +42,7 @@ pub proof fn a_new_lead_leads(plan: Plan, minute: Minute, lead: Booking) {
   only_a_pinned_neighbor_ousts_a_lead(plan, minute, lead.story)
   prove every as_booked: FrontPage {
     if follows_the_steps(as_booked, plan, minute) and given_the_lead(as_booked) is none {
-      leads(lead.story, as_booked) or is_barred(0, lead.story, as_booked)
+      leads(lead.story, as_booked) or is_banned(0, lead.story, as_booked)
     }
   } by {
     if follows_the_steps(as_booked, plan, minute) and given_the_lead(as_booked) is none {
@@ -141,7 +141,7 @@ pub proof fn only_a_pinned_neighbor_ousts_a_lead(plan: Plan, minute: Minute, sto
       leads(story, as_booked)
     }
   } by {
-    only_a_pin_bars_the_first_in_line(story, as_booked, plan, minute)
+    only_a_pin_bans_the_first_in_line(story, as_booked, plan, minute)
   }
 
   prove not lacks_a_booked_lead(plan, minute)
@@ -157,7 +157,7 @@ spec fn is_booked_to_lead(story: StoryId, plan: Plan, minute: Minute) -> Bool {
   }
 }
 
-proof fn only_a_pin_bars_the_first_in_line(
+proof fn only_a_pin_bans_the_first_in_line(
   story: StoryId,
   page: FrontPage,
   plan: Plan,
@@ -168,7 +168,7 @@ proof fn only_a_pin_bars_the_first_in_line(
 
   if not is_settled(page, plan, minute) or given_the_lead(page) is not none { return }
 
-  // It could only have been barred from the lead by a clash on an earlier page, and only a pin is
+  // It could only have been banned from the lead by a clash on an earlier page, and only a pin is
   // placed before the story that's first in line.
   the_first_in_line_leads(story, page, plan, minute)
   prove every earlier: FrontPage {
@@ -194,7 +194,7 @@ proof fn only_a_pin_bars_the_first_in_line(
 proof fn the_first_in_line_leads(story: StoryId, page: FrontPage, plan: Plan, minute: Minute) {
   require follows_the_steps(page, plan, minute) and given_the_lead(page) is none
   claim if is_booked_to_lead(story, plan, minute)
-      and not is_barred(0, story, page)
+      and not is_banned(0, story, page)
       and not has_a_pinned_neighbor(story, plan, minute) {
     shows(page, 0, story) and page.slots[0]?.booking is some(own) and every position: Position {
       if page.slots[position]?.booking is some(other) {
@@ -221,11 +221,11 @@ proof fn is_never_kept_out(booking: Booking, page: FrontPage, plan: Plan, minute
   require has_no_neighbor(booking.story, plan) and is_settled(page, plan, minute)
   claim every position: Position {
     not is_kept_out_of(position, booking, page, plan)
-      and not is_barred(position, booking.story, page)
+      and not is_banned(position, booking.story, page)
   }
 
-  prove every round, placing in page.barred {
-    is_called_for(placing, page.barred[..round], given_the_lead(page), plan, minute)
+  prove every round, placing in page.banned {
+    is_called_for(placing, page.banned[..round], given_the_lead(page), plan, minute)
       and placing.story != booking.story
   }
 }
@@ -236,7 +236,7 @@ pub proof fn is_never_passed_over(booking: Booking, plan: Plan, minute: Minute) 
 
   prove every page: FrontPage {
     if is_settled(page, plan, minute) {
-      not is_kept_out_of(0, booking, page, plan) and not is_barred(0, booking.story, page)
+      not is_kept_out_of(0, booking, page, plan) and not is_banned(0, booking.story, page)
     }
   } by {
     is_never_kept_out(booking, page, plan, minute)

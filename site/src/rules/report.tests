@@ -169,7 +169,7 @@ test "a reserve whose only hole is under an unsuitable neighbor is said to be ke
   expect report(plan).unseen == [Unseen { story: deals, why: :no_hole }]
 }
 
-test "a booking or a reserve that's barred from every hole is said to be kept apart" {
+test "a booking or a reserve that's banned from every hole is said to be kept apart" {
   var night = crash_night()
   book(edit night.plan, night.crash, 0)
   if each("booked", "in reserve") == "booked" {
@@ -181,7 +181,7 @@ test "a booking or a reserve that's barred from every hole is said to be kept ap
   expect report(night.plan).unseen[0] == Unseen { story: night.flights, why: :kept_apart }
 }
 
-test "a story stays off for a neighbor that's then barred off the page itself" {
+test "a story stays off for a neighbor that's then banned from the page itself" {
   var night = crash_night()
   night.plan.set_unsuitable_neighbors(night.budget, [night.crash])
   book(edit night.plan, night.crash, 0)
@@ -191,7 +191,7 @@ test "a story stays off for a neighbor that's then barred off the page itself" {
     == [night.crash, night.budget].map(story => Unseen { story, why: :kept_apart })
 }
 
-test "a story that's pushed off by another's bar isn't said to have a neighbor" {
+test "a story that's pushed off by another's ban isn't said to have a neighbor" {
   var night = crash_night()
   for (story, position) in [
     (night.crash, 0),
@@ -207,7 +207,7 @@ test "a story that's pushed off by another's bar isn't said to have a neighbor" 
 }
 
 // Finds the reason by experiment: would the story be seen if it had no unsuitable neighbors, and
-// only the other stories' bars stood?
+// only the other stories' bans stood?
 fn modeled_neglect(story: StoryId, plan: Plan) -> Neglect {
   var unmarked = copy plan
   unmarked.set_unsuitable_neighbors(story, [])
@@ -216,15 +216,15 @@ fn modeled_neglect(story: StoryId, plan: Plan) -> Neglect {
   bookings = plan.bookings.values().filter(booking => booking.story == story)
   is_ever_due = bookings.any(it => it.span.from < expiry and embargo < it.span.to)
   for edition in editions_of(plan) {
-    bars =
-      edition.page.barred.filter(it => it.story != story).map(it => (it.story, Int(it.position)))
+    bans =
+      edition.page.banned.filter(it => it.story != story).map(it => (it.story, Int(it.position)))
     lead = edition.page.slots[0]?.booking
     is_led_as_booked = lead is not none and edition.page.slots[0]?.was_given_the_lead == false
     for minute in edition.span.from..edition.span.to {
       // Unless the page as it's booked has a lead, that goes to whichever of the two is higher.
       turns = if is_led_as_booked { [] } else { modeled_turns(plan, minute) }
       given = turns.first_where(it => it.story == story or it == lead)?.story
-      if modeled_steps(unmarked, minute, bars, given).0.has(story) { return :kept_apart }
+      if modeled_steps(unmarked, minute, bans, given).0.has(story) { return :kept_apart }
     }
   }
 

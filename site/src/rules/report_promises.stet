@@ -5,7 +5,7 @@ import ./booking { Position }
 import ./clock { Minute, Span, night_length }
 import ./front_page { FrontPage, lay_out }
 import ./plan { Plan }
-import ./promises { holds_a_booking, is_barred, is_due, is_in_date, is_marked_against, shows }
+import ./promises { holds_a_booking, is_banned, is_due, is_in_date, is_marked_against, shows }
 import ./report { Finding, Limits }
 import ./story { StoryId }
 import ./unseen { Neglect, Unseen }
@@ -112,7 +112,7 @@ pub spec fn gives_way_to_a_neighbor(
   })
     or (is_in_date(story, plan, minute) and any position: Position {
       is_offered(position, story, page, plan)
-        and (is_beside_a_mark(position, story, page, plan) or is_barred(position, story, page))
+        and (is_beside_a_mark(position, story, page, plan) or is_banned(position, story, page))
     })
 }
 

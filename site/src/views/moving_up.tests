@@ -104,7 +104,7 @@ test "a booked lead goes on leading, as booked, when a newer one can never show"
   expect tab.texts(css(".update .link")) == ["20:00"]
 }
 
-test "that lead isn't passed over for a lower booking, or barred off the page" {
+test "that lead isn't passed over for a lower booking, or banned from the page" {
   var with_rovers = cruise_night()
   rovers = write(edit with_rovers, "Rovers")
   book(edit with_rovers, rovers, 5)

@@ -1,32 +1,32 @@
 // The lemmas behind `lay_out`.
 part of front_page
 
-// Counts the placings in the top `positions` that aren't barred. Each round bars one more, so the
+// Counts the placings in the top `positions` that aren't banned. Each round bans one more, so the
 // rounds come to an end.
-spec fn count_unbarred(positions: Int, page: FrontPage, plan: Plan) -> Int {
+spec fn count_unbanned(positions: Int, page: FrontPage, plan: Plan) -> Int {
   claim 0 <= result <= max(positions, 0) * plan.stories.size
 
   if not (0 < positions <= position_count) { return 0 }
-  count_unbarred(positions - 1, page, plan)
-    + plan.stories.keys().count(story => not is_barred(positions - 1, story, page))
+  count_unbanned(positions - 1, page, plan)
+    + plan.stories.keys().count(story => not is_banned(positions - 1, story, page))
 }
 
-proof fn a_bar_leaves_fewer(
+proof fn a_ban_leaves_fewer(
   positions: Int,
   placing: Placing,
   before: FrontPage,
   after: FrontPage,
   plan: Plan,
 ) {
-  require 0 <= positions <= position_count and after.barred == before.barred + [placing]
-  require plan.stories.has(placing.story) and not before.barred.has(placing)
+  require 0 <= positions <= position_count and after.banned == before.banned + [placing]
+  require plan.stories.has(placing.story) and not before.banned.has(placing)
 
-  spec newly_barred = if placing.position < positions { 1 } else { 0 }
-  claim count_unbarred(positions, after, plan) + newly_barred
-    <= count_unbarred(positions, before, plan)
+  spec newly_banned = if placing.position < positions { 1 } else { 0 }
+  claim count_unbanned(positions, after, plan) + newly_banned
+    <= count_unbanned(positions, before, plan)
 
   if positions > 0 {
-    a_bar_leaves_fewer(positions - 1, placing, before, after, plan)
+    a_ban_leaves_fewer(positions - 1, placing, before, after, plan)
   }
 }
 
