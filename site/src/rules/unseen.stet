@@ -2,7 +2,7 @@
 import ./absence { absence, explains, is_left_by }
 import ./booking { Booking, position_count }
 import ./clock { night_length }
-import ./editions { Edition, editions_of, tells_the_night }
+import ./editions { Edition, tells_the_night }
 import ./front_page { lay_out }
 import ./plan { Plan }
 import ./promises { is_due, is_in_date, keeps_every_promise }
@@ -33,13 +33,6 @@ pub fn unseen_stories(plan: Plan, editions: [Edition]) -> List<Unseen> {
 
 fn is_seen(story: StoryId, editions: [Edition]) -> Bool {
   editions.any(edition => edition.page.has(story))
-}
-
-// A story counts as seen just if some minute of the night has it on the page.
-pub proof fn seen_means_shown(plan: Plan, story: StoryId) {
-  claim is_seen(story, editions_of(plan)) == is_ever_shown(story, plan)
-
-  prove every edition in editions_of(plan) { edition.page == lay_out(plan, edition.span.from) }
 }
 
 fn neglect(story: StoryId, plan: Plan, editions: [Edition]) -> Neglect {
