@@ -19,7 +19,8 @@ pub type Action =
   | escape
   | help
 
-pub const all: List<Command<Action>> = [
+// These are the ones that the help lists.
+pub const listed: List<Command<Action>> = [
   Command { id: :play, label: "Play or pause", keys: "k" },
   Command { id: :previous, label: "Previous change", keys: "j" },
   Command { id: :next, label: "Next change", keys: "l" },
@@ -33,19 +34,21 @@ pub const all: List<Command<Action>> = [
   Command { id: :help, label: "How it works", keys: "?" },
 ]
 
-// The key that a Mac calls Delete is Backspace. The help leaves it out.
+// The key that a Mac calls Delete is Backspace.
 const mac_delete = Command<Action> { id: :unbook, label: "Unbook it", keys: "backspace" }
+
+const heard = listed + [mac_delete]
 
 var listener = shortcuts.Listener()
 
 // Whether this is one of the keys that act on the selected bar.
 pub fn is_for_a_bar(key: KeyEvent) -> Bool {
   pressed = shortcuts.keys_of(key)
-  (all + [mac_delete]).any(it => it.keys == pressed and it.id is :pin | :edit_story | :unbook)
+  heard.any(it => it.keys == pressed and it.id is :pin | :edit_story | :unbook)
 }
 
 pub fn press(key: KeyEvent) {
-  chosen = @listener.press(key, all + [mac_delete]) else return
+  chosen = @listener.press(key, heard) else return
 
   // The plan mustn't change under a bar that's being held.
   if gesture.is_dragging {

@@ -4,10 +4,10 @@ import ../controls
 import ../desk
 import ../forms
 import ../leaving { ask_before_leaving }
-import ../rules/booking { position_count, position_name }
 import ../rules/booking_draft { BookingDraft }
 import ../rules/story { StoryId }
 import ../selection
+import ./position_options { PositionOptions }
 import ./story_form { StoryFields }
 
 pub view BookingForm(initial: BookingDraft) {
@@ -73,9 +73,7 @@ view PlaceFields(edit draft: BookingDraft) {
     <label>
       "Position"
       <select value={edit @draft.position}>
-        for position in 0..position_count {
-          <option value={position}>{position_name(position)}</option>
-        }
+        <PositionOptions/>
       </select>
     </label>
     <label>"From" <input autocomplete="off" value={edit @draft.from}/></label>

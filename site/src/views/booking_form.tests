@@ -29,6 +29,7 @@ test "drawing on an empty stretch books a story for those hours" {
   point_at(tab, 5, "04:30")
   expect tab.texts(css(".sketch")) == ["04:30–06:00"]
   tab.pointer_up()
+  expect tab.texts(css("dialog .three-fields option:checked")) == ["5th"]
   tab.type("Story", "Can you learn in your sleep?")
   tab.click("Book it")
   expect booked(tab, "Can you learn") == "5th, 04:30–06:00" and tab.count(css(".sketch")) == 0

@@ -1,20 +1,15 @@
 // The nights that have been closed, to choose one and look at it.
-import icons { Icon }
 import widgets/dialog
 import ../desk
 import ../forms
 import ../rules/calendar { night_name }
 import ../rules/nights { Night, nights_kept }
+import ./dialog_header { DialogHeader }
 
 pub view EarlierNights() {
   <dialog.Dialog aria-label="Earlier nights" on.close={forms.close()}>
     <div class="stack">
-      <header class="row">
-        <h2>"Earlier nights"</h2>
-        <button class="ghost icon end" aria-label="Close" on.click={forms.close()}>
-          <Icon name={icons.x}/>
-        </button>
-      </header>
+      <DialogHeader title="Earlier nights"/>
       <p class="muted">
         "A night is closed when you start the next. The last {nights_kept} are kept."
       </p>

@@ -1,19 +1,14 @@
 // The rules in the editor's words, and the keys.
-import icons { Icon }
 import widgets/dialog
 import widgets/shortcuts
 import ../commands
 import ../forms
+import ./dialog_header { DialogHeader }
 
 pub view Help() {
   <dialog.Dialog aria-label="How it works" on.close={forms.close()}>
     <div class="stack">
-      <header class="row">
-        <h2>"How the page is put together"</h2>
-        <button class="ghost icon end" aria-label="Close" on.click={forms.close()}>
-          <Icon name={icons.x}/>
-        </button>
-      </header>
+      <DialogHeader title="How the page is put together"/>
       <ol>
         <li>
           <b>"Pins go first."</b>" A pinned story holds its position, and the others go round it."
@@ -36,7 +31,7 @@ pub view Help() {
       </p>
       <h3>"Keys"</h3>
       <p>"On a bar, the arrow keys move it, and Shift with Left or Right stretches it."</p>
-      <shortcuts.Sheet commands={commands.all}/>
+      <shortcuts.Sheet commands={commands.listed}/>
     </div>
   </dialog.Dialog>
 }

@@ -3,11 +3,12 @@ import browser
 import icons { Icon }
 import ../desk
 import ../forms
-import ../rules/booking { Booking, BookingId, position_count, position_name }
+import ../rules/booking { Booking, BookingId }
 import ../rules/clock { Span, time_text }
 import ../rules/hours_draft { HoursDraft }
 import ../selection
 import ../typing
+import ./position_options { PositionOptions }
 
 pub view Inspector() {
   // The fields go away with the selection, as they do on Escape, and are sent no event for it. And
@@ -39,9 +40,7 @@ view BookingFields(id: BookingId, booking: Booking) {
     value={booking.position}
     on.change={selection.adjust(:move(value))}
   >
-    for position in 0..position_count {
-      <option value={position}>{position_name(position)}</option>
-    }
+    <PositionOptions/>
   </select>
   <Hours id={id} span={booking.span}/>
   <button

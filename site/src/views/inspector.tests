@@ -23,6 +23,7 @@ test "a bar shows the hours that an embargo or an expiry takes from it" {
 test "a booking can be moved and retimed, and it's still so after a reload" {
   tab = open_tab("/")
   tab.click(bar("Council"))
+  expect tab.texts(css(".inspector option:checked")) == ["6th"]
   tab.type("Booked position", "Lead")
   enter(tab, "Booked from", "11pm")
   enter(tab, "Booked until", "0010")
