@@ -1,6 +1,8 @@
 import ./clock { time_text }
 import ./editions { change_times, editions_of }
-import ./helpers { Recipe, book, crash_night, follow, pin, write }
+import ./helpers { book, crash_night, pin, write }
+import ./models { follow }
+import ./recipes { Recipe }
 
 fn told(plan: Plan) -> List<Text> {
   running_order(plan, editions_of(plan)).flat_map(update => update.changes.map(change => {

@@ -1,4 +1,5 @@
-import ./helpers { Recipe, at, book, pin, span, write }
+import ./helpers { at, book, pin, span, write }
+import ./recipes { Recipe }
 
 test "an empty plan has one edition, and nothing happens in it" {
   editions = editions_of(Plan())

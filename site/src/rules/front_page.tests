@@ -1,8 +1,8 @@
+import ./helpers { at, book, crash_night, cruise_night, pin, storm_night, write }
+import ./models { modeled_steps, modeled_turns }
+import ./old_saves { without_moving_up, without_turns_for_leads }
+import ./recipes { Choice, Recipe }
 import ./sample { sample_plan }
-import ./helpers {
-  Choice, Recipe, at, book, crash_night, cruise_night, modeled_steps, modeled_turns, pin,
-  storm_night, without_moving_up, without_turns_for_leads, write,
-}
 
 // The headlines from the top of the page down, with a dash for each hole.
 fn shown(plan: Plan, time: Str) -> Text {

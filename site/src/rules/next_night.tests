@@ -1,6 +1,7 @@
 import ./calendar { Time, date_of, minute_of_day }
-import ./helpers { Recipe, day, friday }
+import ./helpers { day, friday }
 import ./plan { Plan }
+import ./recipes { Recipe }
 
 test "the date offered is the following day, or tonight if that's later" {
   expect ["2027-01-02", "2027-01-08", "2027-01-09", "2027-01-11"].map(

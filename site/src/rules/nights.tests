@@ -1,7 +1,5 @@
-import ./helpers {
-  cruise_night, day, friday, saved_before_moving_up, saved_before_turns_for_leads, storm_night,
-  without_turns_for_leads,
-}
+import ./helpers { cruise_night, day, friday, storm_night }
+import ./old_saves { saved_before_moving_up, saved_before_turns_for_leads, without_turns_for_leads }
 import ./sample { sample_plan }
 
 fn undated(embargo: Int, expiry: Int) -> Text {

@@ -1,7 +1,8 @@
 import ./editions { change_times, editions_of }
-import ./helpers {
-  Recipe, book, crash_night, modeled_steps, modeled_turns, pin, span, without_moving_up, write,
-}
+import ./helpers { book, crash_night, pin, span, write }
+import ./models { modeled_steps, modeled_turns }
+import ./old_saves { without_moving_up }
+import ./recipes { Recipe }
 import ./unseen { Neglect }
 
 fn report(plan: Plan, limits: Limits = Limits {}) -> Report {

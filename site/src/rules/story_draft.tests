@@ -1,6 +1,7 @@
 import ./booking_draft { BookingDraft }
 import ./front_page { lay_out }
-import ./helpers { Recipe, at, book, day, friday, typed, write }
+import ./helpers { at, book, day, friday, typed, write }
+import ./recipes { Recipe }
 
 test "an embargo that could be a day early is refused even on the calendar's last night" {
   var plan = Plan()

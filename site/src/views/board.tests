@@ -1,4 +1,5 @@
-import ../rules/helpers { Recipe, book, write }
+import ../rules/helpers { book, write }
+import ../rules/recipes { Recipe }
 
 test "bookings that overlap get a lane each, and one that follows another shares its lane" {
   var plan = Plan()

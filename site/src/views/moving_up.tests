@@ -1,9 +1,8 @@
 // The page, when no booked story takes the lead.
 import json
 import test_tabs { BrowserTab, css, open_tab, role }
-import ../rules/helpers as rule_helpers {
-  book, cruise_night, saved_before_moving_up, saved_before_turns_for_leads, storm_night, write,
-}
+import ../rules/helpers as rule_helpers { book, cruise_night, storm_night, write }
+import ../rules/old_saves { saved_before_moving_up, saved_before_turns_for_leads }
 import ../rules/plan { Plan }
 import ./helpers {
   booked, choose, clock_at, headlines, open_with, ribbons, scrub_to, start_next_night, story_rows,

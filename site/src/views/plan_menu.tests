@@ -2,6 +2,7 @@ import json
 import test_tabs { css, open_blank_tab, open_tab, role, wait }
 import ../rules/helpers as rule_helpers { friday, write }
 import ../rules/nights { Nights }
+import ../rules/old_saves { undated_sample }
 import ./helpers { choose, clock_at, headlines, night_shown, notices, ribbons, upload }
 
 with test_tabs
@@ -147,9 +148,6 @@ test "a plan with twins still opens, and is reported until one is renamed" {
   tab.click(role(:tab, "Report"))
   expect tab.texts(css(".flaws .finding")) == [holes]
 }
-
-// The sample, as the page saved it before nights had dates.
-const undated_sample: Str = embed "undated_sample.json"
 
 test "a first visit is tonight's, which is yesterday's until 08:00" {
   (now, night) = each(

@@ -1,5 +1,6 @@
 import test_tabs { css, open_tab, role }
-import ../rules/helpers as rule_helpers { book, crash_night, follow }
+import ../rules/helpers as rule_helpers { book, crash_night }
+import ../rules/models { follow }
 import ./helpers { bar, clock, headlines, open_with, scrub_to }
 
 with test_tabs
