@@ -1,11 +1,10 @@
 import test_tabs { css, open_tab, role }
-import ./views/helpers { bar, clock }
+import ./views/helpers { bar, clock, open_sized }
 
 with test_tabs
 
 test "every panel and form fits a phone, where the preview has a clock of its own" {
-  tab = open_tab("/")
-  tab.resize(360, 740)
+  tab = open_sized(360, 740)
   tab.click(bar("Live"))
   for panel in ["Stories", "Reserve list", "Running order", "Report"] {
     tab.click(role(:tab, panel))
@@ -19,8 +18,7 @@ test "every panel and form fits a phone, where the preview has a clock of its ow
 }
 
 test "a very long headline doesn't widen the page" {
-  tab = open_tab("/")
-  tab.resize(360, 740)
+  tab = open_sized(360, 740)
   tab.click("Book a story")
   tab.type("Headline", "Llanfairpwllgwyngyll".repeat(12))
   tab.click("Book it")

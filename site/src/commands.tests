@@ -1,5 +1,5 @@
 import test_tabs { css, open_tab, role, wait }
-import ./views/helpers { bar, booked, clock, point_at }
+import ./views/helpers { bar, booked, clock, open_sized, point_at }
 
 with test_tabs
 
@@ -36,8 +36,7 @@ test "with nothing selected, or in a field, the keys leave the plan alone" {
 }
 
 test "Delete does nothing in the middle of a drag" {
-  tab = open_tab("/")
-  tab.resize(1440, 1000)
+  tab = open_sized(1440, 1000)
   point_at(tab, 5, "23:00")
   tab.pointer_down()
   point_at(tab, 5, "22:00")

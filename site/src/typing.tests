@@ -1,24 +1,16 @@
-import test_tabs { BrowserTab, css, open_blank_tab, open_tab, role, wait }
+import test_tabs { BrowserTab, css, open_tab, role, wait }
 import ./rules/helpers as rule_helpers { book, write }
 import ./rules/plan { Plan }
 import ./views/helpers {
-  bar, booked, choose, clock, drag_level, headlines, middle_of, notices, open_with, point_in_window,
-  scrub_to,
+  bar, booked, choose, clock, drag_level, headlines, middle_of, notices, open_sized, open_with,
+  point_in_window, scrub_to,
 }
 
 with test_tabs
 
-fn open_sized(width: Int, height: Int, browser: Str = "tab") -> BrowserTab {
-  tab = open_blank_tab(browser: browser)
-  tab.add_touch_screen()
-  tab.resize(width, height)
-  tab.visit("/")
-  tab
-}
-
 // Selects Storm and types over its end, without pressing Enter.
 fn open_with_storm_typed(width: Int, height: Int) -> BrowserTab {
-  tab = open_sized(width, height)
+  tab = open_sized(width, height, has_touch: true)
   tab.click(bar("Storm"))
   tab.type("Booked until", "22:00")
   tab
@@ -34,7 +26,7 @@ fn click_in_place(tab: BrowserTab, target: Str) {
 }
 
 // Border talks has two bars, and this is the one in the 5th row.
-const talks = "#booking-21"
+const talks = "Border talks resume at dawn: booked 5th"
 
 test "Pin is clicked, though the time that was just typed takes a lane away" {
   tab = open_with_storm_typed(1920, 1080)
@@ -44,22 +36,22 @@ test "Pin is clicked, though the time that was just typed takes a lane away" {
 
 test "a bar is dragged along its own row after that time is typed" {
   tab = open_with_storm_typed(1440, 1000)
-  expect drag_level(tab, css(talks), 60) == ["5th"]
+  expect drag_level(tab, bar(talks), 60) == ["5th"]
   expect booked(tab, "Storm") == "Lead, 20:00–22:00"
   tab.pointer_up()
-  expect tab.name_of(css(talks)).ends_with("booked 5th, 21:00–02:00")
+  expect booked(tab, talks) == "5th, 21:00–02:00"
 
   // They're two steps, in the order that she took them.
   tab.click("Undo")
   expect booked(tab, "Storm") == "Lead, 20:00–22:00"
-  expect tab.name_of(css(talks)).ends_with("booked 5th, 20:00–01:00")
+  expect booked(tab, talks) == "5th, 20:00–01:00"
 }
 
 test "a bar that's only clicked after that time is typed is selected, and unchanged" {
   tab = open_with_storm_typed(1440, 1000)
-  click_in_place(tab, css(talks))
-  expect tab.attribute(css(talks), "aria-pressed") == "true"
-  expect tab.name_of(css(talks)).ends_with("booked 5th, 20:00–01:00")
+  click_in_place(tab, bar(talks))
+  expect tab.attribute(bar(talks), "aria-pressed") == "true"
+  expect booked(tab, talks) == "5th, 20:00–01:00"
   expect booked(tab, "Storm") == "Lead, 20:00–22:00"
 }
 
@@ -82,7 +74,7 @@ test "whatever is pressed after a time is typed, it's clicked as it was drawn, a
   // One time takes a lane away and rewrites the report, and the other brings a warning.
   (until, span) = each(("22:00", "20:00–22:00"), ("noon", "20:00–03:00"))
   is_finger = each(false, true)
-  tab = open_sized(1440, 1400)
+  tab = open_sized(1440, 1400, has_touch: true)
   for control in Control.all {
     tab.store(:local, "plan", none)
     tab.reload()
@@ -170,7 +162,7 @@ fn mentions(file: Str, headline_start: Str) -> List<Text> {
 }
 
 fn open_running_order(browser: Str = "tab") -> BrowserTab {
-  tab = open_sized(1920, 1080, browser: browser)
+  tab = open_sized(1920, 1080, has_touch: true, browser: browser)
   tab.click(role(:tab, "Running order"))
   tab
 }
@@ -246,7 +238,7 @@ test "there's a file just if the typed times leave a running order" {
 
 test "a step between changes goes by the time that was just typed" {
   (from, step, to) = each(("21:50", "Next change", "22:00"), ("03:00", "Previous change", "01:00"))
-  tab = open_sized(1920, 1080)
+  tab = open_sized(1920, 1080, has_touch: true)
   scrub_to(tab, from)
   tab.click(bar("Storm"))
   tab.type("Booked until", "22:00")
@@ -255,7 +247,7 @@ test "a step between changes goes by the time that was just typed" {
 }
 
 test "a story that's never seen leads to the start that was just typed for it" {
-  tab = open_sized(1920, 1080)
+  tab = open_sized(1920, 1080, has_touch: true)
   tab.click(bar("Council"))
   tab.type("Booked from", "23:15")
   click_or_tap(tab, css(".unseen .finding"), each(false, true))
@@ -383,7 +375,10 @@ test "every way to scrub gives what it would have if Enter had been pressed firs
     (1440, 5000.0, "Clock", 0.7, 17.0),
     (900, 100.0, "Preview time", 0.7, 8.0),
   )
-  tabs = [open_sized(width, 1300), open_sized(width, 1300, browser: "other")]
+  tabs = [
+    open_sized(width, 1300, has_touch: true),
+    open_sized(width, 1300, has_touch: true, browser: "other"),
+  ]
   for (is_finger, is_dragged) in [(false, true), (true, true), (true, false)] {
     var held = List<Text>()
     for tab in tabs {
@@ -407,7 +402,10 @@ test "every way to scrub gives what it would have if Enter had been pressed firs
 }
 
 test "the report's summary scrolls to where the typed time has put the report" {
-  tabs = [open_sized(1920, 1080), open_sized(1920, 1080, browser: "other")]
+  tabs = [
+    open_sized(1920, 1080, has_touch: true),
+    open_sized(1920, 1080, has_touch: true, browser: "other"),
+  ]
   for tab in tabs {
     // This adds a lane.
     tab.click(bar("Shipyard"))
@@ -421,7 +419,7 @@ test "the report's summary scrolls to where the typed time has put the report" {
 }
 
 test "a typed time is saved before Redo, which leaves nothing to redo" {
-  tab = open_sized(1920, 1080)
+  tab = open_sized(1920, 1080, has_touch: true)
   for control in [bar("Rovers"), "Pin", "Undo"] { tab.click(control) }
   tab.type("Booked until", "05:00")
   click_or_tap(tab, "Redo", each(false, true))

@@ -1,5 +1,5 @@
 import test_tabs { css, open_tab, role }
-import ./helpers { booked, headlines, point_at, ribbons, scrub_to }
+import ./helpers { booked, headlines, open_sized, point_at, ribbons, scrub_to }
 
 with test_tabs
 
@@ -22,8 +22,7 @@ test "breaking news is booked as the lead at the playhead, and pushes the rest r
 }
 
 test "drawing on an empty stretch books a story for those hours" {
-  tab = open_tab("/")
-  tab.resize(1440, 1000)
+  tab = open_sized(1440, 1000)
   point_at(tab, 4, "06:00")
   tab.pointer_down()
   point_at(tab, 5, "04:30")

@@ -1,7 +1,7 @@
 import test_tabs { BrowserTab, css, open_tab, role, wait }
 import ./helpers {
-  bar, booked, choose, clock, clock_at, headlines, night_shown, notices, point_at, scrub_to,
-  start_next_night, upload,
+  bar, booked, choose, clock, clock_at, headlines, look_up, look_up_by_place, night_shown, notices,
+  open_sized, point_at, scrub_to, start_next_night, upload,
 }
 
 with test_tabs
@@ -13,11 +13,6 @@ fn listed(tab: BrowserTab) -> List<Text> {
   expect tab.is_visible("There are no earlier nights yet.") == names.is_empty()
   tab.click("Close")
   names
-}
-
-fn look_up_friday(tab: BrowserTab) {
-  choose(tab, "Earlier nights")
-  tab.click(role(:button, "Night of Fri 8 Jan 2027"))
 }
 
 fn all_that_is_said(tab: BrowserTab) -> List<Text> {
@@ -41,7 +36,7 @@ test "a closed night stays as it was, and its file opens as the current night" {
 
   tab.reload()
 
-  look_up_friday(tab)
+  look_up(tab, "Fri 8 Jan 2027")
   expect night_shown(tab) == "Night of Fri 8 Jan 2027 Closed"
     and tab.is_visible("This night is closed.")
   expect all_that_is_said(tab) == friday
@@ -60,8 +55,7 @@ test "a closed night stays as it was, and its file opens as the current night" {
   // Closing Friday again lists it twice, with the edited one first.
   start_next_night(tab)
   for (place, position) in [(1, "5th"), (2, "6th")] {
-    choose(tab, "Earlier nights")
-    tab.click(css(".earlier-nights li:nth-child({place}) button"))
+    look_up_by_place(tab, place)
     expect booked(tab, "Council") == "{position}, 22:30–01:00"
   }
 }
@@ -69,7 +63,7 @@ test "a closed night stays as it was, and its file opens as the current night" {
 test "a closed night can be played and downloaded" {
   tab = open_tab("/")
   start_next_night(tab)
-  look_up_friday(tab)
+  look_up(tab, "Fri 8 Jan 2027")
   tab.click("Play the night")
   wait(220ms)
   tab.click("Pause")
@@ -81,14 +75,13 @@ test "a closed night can be played and downloaded" {
 
 test "no control, key or drag in a closed night changes any night" {
   set_time_limit(120s)
-  tab = open_tab("/")
-  tab.resize(1440, 1000)
+  tab = open_sized(1440, 1000)
   start_next_night(tab)
 
   // The current night has the same date and ids, and there are steps to undo and to redo.
   for choice in ["Load the sample night", "Start an empty night"] { choose(tab, choice) }
   tab.click("Undo")
-  look_up_friday(tab)
+  look_up(tab, "Fri 8 Jan 2027")
   (saved, said) = (tab.stored(:local, "plan"), all_that_is_said(tab))
 
   for time in ["23:00", "00:57", "05:00"] {
@@ -139,7 +132,7 @@ test "the last 14 nights are kept, and Undo restores the list" {
 test "the night that's being looked at stays put when another tab closes one more" {
   (tab, other) = (open_tab("/"), open_tab("/"))
   start_next_night(tab)
-  look_up_friday(tab)
+  look_up(tab, "Fri 8 Jan 2027")
   wait(1s)
   start_next_night(other)
   wait(1s)
@@ -169,8 +162,7 @@ test "two nights that were closed with one date are both kept through a reload, 
   tab.reload()
   expect listed(tab) == ["Night of Mon 1 Mar 2027", "Night of Mon 1 Mar 2027"]
   for (place, rovers) in [(1, "4th, 21:45–07:00, pinned"), (2, "4th, 21:45–07:00")] {
-    choose(tab, "Earlier nights")
-    tab.click(css(".earlier-nights li:nth-child({place}) button"))
+    look_up_by_place(tab, place)
     expect booked(tab, "Rovers") == rovers
   }
 }

@@ -1,24 +1,10 @@
-import test_tabs { BrowserTab, css, open_blank_tab, open_tab, role, wait }
+import test_tabs { BrowserTab, css, open_tab, role, wait }
 import ./helpers {
-  bar, booked, clock_at, drag_level, headlines, middle_of, notices, point_at, point_in_window,
-  ribbons,
+  bar, booked, clock_at, drag_level, headlines, middle_of, notices, open_sized, point_at,
+  point_in_window, ribbons,
 }
 
 with test_tabs
-
-fn open_wide() -> BrowserTab {
-  tab = open_tab("/")
-  tab.resize(1440, 1000)
-  tab
-}
-
-fn open_touch_screen() -> BrowserTab {
-  tab = open_blank_tab()
-  tab.add_touch_screen()
-  tab.resize(1440, 1000)
-  tab.visit("/")
-  tab
-}
 
 fn hold(tab: BrowserTab, position: Int, time: Str) {
   point_at(tab, position, time)
@@ -26,7 +12,7 @@ fn hold(tab: BrowserTab, position: Int, time: Str) {
 }
 
 test "the night follows a bar while it's dragged, and the drop is one step to undo" {
-  tab = open_wide()
+  tab = open_sized(1440, 1000)
   hold(tab, 5, "23:00")
   point_at(tab, 3, "23:10")
   point_at(tab, 0, "22:00")
@@ -38,12 +24,7 @@ test "the night follows a bar while it's dragged, and the drop is one step to un
   expect booked(tab, "Council") == "6th, 22:30–01:00" and tab.is_disabled("Undo")
 }
 
-fn open_at_the_foot(width: Int, height: Int) -> BrowserTab {
-  tab = open_tab("/")
-  tab.resize(width, height)
-  tab.scroll_by(css(".top-bar"), 0.0, 5000.0)
-  tab
-}
+fn scroll_to_the_foot(tab: BrowserTab) { tab.scroll_by(css(".top-bar"), 0.0, 5000.0) }
 
 test "at the foot of the page, a bar that's dragged sideways keeps its position" {
   set_time_limit(120s)
@@ -52,7 +33,8 @@ test "at the foot of the page, a bar that's dragged sideways keeps its position"
     ("Rovers", 60, "4th", "4th, 22:45–08:00"),
     ("Live", 120, "3rd", "3rd, 23:00–08:00, pinned"),
   )
-  tab = open_at_the_foot(width, height)
+  tab = open_sized(width, height)
+  scroll_to_the_foot(tab)
   expect tab.bounding_box(css(".top-bar")).y < 0.0
   findings = tab.texts(css(".finding"))
   expect drag_level(tab, bar(story), minutes) == [position]
@@ -64,14 +46,14 @@ test "at the foot of the page, a bar that's dragged sideways keeps its position"
 test "no bar changes position on a level drag, whatever that does to the panel below" {
   set_time_limit(120s)
   (panel, minutes) = (each("Report", "Running order"), each(-180, 180))
-  tab = open_wide()
+  tab = open_sized(1440, 1000)
   tab.click(role(:tab, panel))
 
   // The window has room for all but the top of the page.
   tab.resize(1440, tab.bounding_box(css(".app")).height.to_int_clamped(0, 5000) - 200)
-  for number in 14..=23 {
+  for number in 1..=10 {
     tab.scroll_by(css(".schedule"), 0.0, 5000.0)
-    (target, top) = (css("#booking-{number}"), tab.bounding_box(css(".schedule")).y)
+    (target, top) = (css(".bar:nth-of-type({number})"), tab.bounding_box(css(".schedule")).y)
     before = tab.name_of(target)
     positions = drag_level(tab, target, minutes, steps: 3)
     expect positions.size == 1 and before.contains("booked {positions[0]},")
@@ -83,7 +65,7 @@ test "no bar changes position on a level drag, whatever that does to the panel b
 
 test "nor does it if the page changes for another reason in the middle of the drag"
     with Clock = clock_at("2027-01-09 07:58") {
-  (tab, other) = (open_wide(), open_wide())
+  (tab, other) = (open_sized(1440, 1000), open_sized(1440, 1000))
   tab.scroll_by(css(".top-bar"), 0.0, each(0.0, 150.0))
   (x, y) = middle_of(tab, bar("Rovers"))
   _ = drag_level(tab, bar("Rovers"), -30, steps: 2)
@@ -102,7 +84,8 @@ test "nor does it if the page changes for another reason in the middle of the dr
 }
 
 test "scrolling in the middle of a drag takes the bar to the row that comes under the pointer" {
-  tab = open_at_the_foot(1440, 1000)
+  tab = open_sized(1440, 1000)
+  scroll_to_the_foot(tab)
   (x, y) = middle_of(tab, bar("Rovers"))
   _ = drag_level(tab, bar("Rovers"), 60, steps: 2)
   tab.scroll_by(bar("Rovers"), 0.0, -36.0)
@@ -113,7 +96,7 @@ test "scrolling in the middle of a drag takes the bar to the row that comes unde
 }
 
 test "each end of a bar stretches, without changing its row" {
-  tab = open_wide()
+  tab = open_sized(1440, 1000)
   hold(tab, 5, "00:57")
   point_at(tab, 4, "02:57")
   tab.pointer_up()
@@ -124,7 +107,7 @@ test "each end of a bar stretches, without changing its row" {
 }
 
 test "Escape puts a dragged bar back" {
-  tab = open_wide()
+  tab = open_sized(1440, 1000)
   hold(tab, 5, "23:00")
   point_at(tab, 0, "01:00")
   expect booked(tab, "Council") == "Lead, 00:30–03:00"
@@ -135,7 +118,7 @@ test "Escape puts a dragged bar back" {
 }
 
 test "a pin can't be dropped on another pin" {
-  tab = open_wide()
+  tab = open_sized(1440, 1000)
   tab.click(bar("Council"))
   tab.click("Pin")
   hold(tab, 5, "23:00")
@@ -147,7 +130,7 @@ test "a pin can't be dropped on another pin" {
 }
 
 test "a finger rests on a bar to lift it, and a canceled touch changes nothing" {
-  tab = open_touch_screen()
+  tab = open_sized(1440, 1000, has_touch: true)
   tab.finger_down(bar("Council"), 60.0, 10.0)
   wait(1s)
   tab.finger_move(bar("Council"), 260.0, 10.0)
@@ -165,7 +148,7 @@ test "the arrow keys move a bar, which keeps the focus, and stretch it with Shif
 }
 
 test "a bar that another tab unbooks in the middle of a drag stays unbooked" {
-  (tab, other) = (open_wide(), open_wide())
+  (tab, other) = (open_sized(1440, 1000), open_sized(1440, 1000))
   hold(tab, 5, "23:00")
   point_at(tab, 0, "22:00")
   other.press_in(bar("Council"), "enter")
@@ -180,7 +163,7 @@ test "a bar that another tab unbooks in the middle of a drag stays unbooked" {
 }
 
 test "dragging a bar keeps the time that was just typed for it" {
-  tab = open_wide()
+  tab = open_sized(1440, 1000)
   tab.click(bar("Council"))
   tab.type("Booked until", "03:00")
   hold(tab, 5, "23:00")
@@ -190,7 +173,7 @@ test "dragging a bar keeps the time that was just typed for it" {
 }
 
 test "a bar that another tab pins in the middle of a drag stays pinned" {
-  (tab, other) = (open_wide(), open_wide())
+  (tab, other) = (open_sized(1440, 1000), open_sized(1440, 1000))
   hold(tab, 5, "23:00")
   point_at(tab, 5, "22:00")
   other.press_in(bar("Council"), "enter")
@@ -201,7 +184,7 @@ test "a bar that another tab pins in the middle of a drag stays pinned" {
 }
 
 test "a time that's typed for one bar is kept when a finger lifts another" {
-  tab = open_touch_screen()
+  tab = open_sized(1440, 1000, has_touch: true)
   tab.tap(bar("Council"))
   tab.type("Booked until", "03:00")
   tab.finger_down(bar("Rovers"), 60.0, 10.0)
@@ -214,7 +197,7 @@ test "a typed time is kept, whatever is pressed on the schedule next, and with w
   (target, x) =
     each((bar("Council"), 60.0), (bar("Rovers"), 60.0), (css(".track:nth-child(5)"), 800.0))
   (is_finger, is_dragged) = (each(false, true), each(false, true))
-  tab = open_touch_screen()
+  tab = open_sized(1440, 1000, has_touch: true)
   tab.tap(bar("Council"))
   tab.type("Booked until", "03:00")
   if is_finger {

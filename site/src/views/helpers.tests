@@ -1,7 +1,7 @@
 // Steps and questions that the page tests share.
 import clock as system_clock { FakeClock }
 import json
-import test_tabs { BrowserTab, css, open_tab, role, wait }
+import test_tabs { BrowserTab, css, open_blank_tab, open_tab, role, wait }
 import time
 import ../rules/clock { time_text }
 import ../rules/helpers { at }
@@ -11,6 +11,26 @@ pub fn open_with(plan: Plan) -> BrowserTab {
   tab = open_tab("/")
   tab.store(:local, "plan", json.encode(plan))
   tab.reload()
+  tab
+}
+
+// Tabs in different browsers don't share their storage.
+pub fn open_sized(
+  width: Int,
+  height: Int,
+  has_touch: Bool = false,
+  browser: Str = "tab",
+) -> BrowserTab {
+  tab = open_blank_tab(browser: browser)
+  if has_touch { tab.add_touch_screen() }
+  tab.resize(width, height)
+  tab.visit("/")
+  tab
+}
+
+pub fn open_panel(panel: Str) -> BrowserTab {
+  tab = open_tab("/")
+  tab.click(role(:tab, panel))
   tab
 }
 
@@ -37,6 +57,18 @@ pub fn start_next_night(tab: BrowserTab) {
   tab.click("Start the night")
 }
 
+// Opens an earlier night, such as "Fri 8 Jan 2027".
+pub fn look_up(tab: BrowserTab, night: Str) {
+  choose(tab, "Earlier nights")
+  tab.click(role(:button, "Night of {night}"))
+}
+
+// The same, for a date that's listed twice. The first place is 1.
+pub fn look_up_by_place(tab: BrowserTab, place: Int) {
+  choose(tab, "Earlier nights")
+  tab.click(css(".earlier-nights li:nth-child({place}) button"))
+}
+
 pub fn night_shown(tab: BrowserTab) -> Text { tab.texts(css(".night-name")).join("") }
 
 pub fn scrub_to(tab: BrowserTab, time: Str) { tab.type("Clock", "{at(time)}") }
@@ -45,6 +77,12 @@ pub fn clock(tab: BrowserTab) -> Text { tab.texts(css(".clock")).join("") }
 
 // What the preview shows, from the top down.
 pub fn headlines(tab: BrowserTab) -> List<Text> { tab.texts(css(".paper h3, .paper .hole")) }
+
+// The preview's headlines from the lead down, with a dash for each hole.
+pub fn page_at(tab: BrowserTab, time: Str) -> Text {
+  scrub_to(tab, time)
+  headlines(tab).map(text => if text.ends_with(" is empty") { "-" } else { text }).join(" ")
+}
 
 // What the readers' chart says of each of a story's ribbons, such as "Lead, 20:00–22:30".
 pub fn ribbons(tab: BrowserTab, headline: Str) -> List<Text> {

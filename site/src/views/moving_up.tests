@@ -5,18 +5,12 @@ import ../rules/helpers as rule_helpers { book, cruise_night, storm_night, write
 import ../rules/old_saves { saved_before_moving_up, saved_before_turns_for_leads }
 import ../rules/plan { Plan }
 import ./helpers {
-  booked, choose, clock_at, headlines, open_with, ribbons, scrub_to, start_next_night, story_rows,
-  upload,
+  booked, choose, clock_at, look_up, look_up_by_place, open_with, page_at, ribbons, scrub_to,
+  start_next_night, story_rows, upload,
 }
 
 with test_tabs
 with Clock = clock_at("2027-01-08 18:00")
-
-// The preview's headlines from the lead down, with a dash for each hole.
-fn page_at(tab: BrowserTab, time: Str) -> Text {
-  scrub_to(tab, time)
-  headlines(tab).map(text => if text.ends_with(" is empty") { "-" } else { text }).join(" ")
-}
 
 fn standings(tab: BrowserTab) -> List<Text> { tab.texts(css(".paper .standing")) }
 
@@ -121,11 +115,6 @@ test "nothing moves up in the sample" {
   expect tab.count(css(".ribbon")) > 0 and tab.count(css(".ribbon.moved_up")) == 0
 }
 
-fn look_up(tab: BrowserTab, night: Str) {
-  choose(tab, "Earlier nights")
-  tab.click(role(:button, "Night of {night} Jan 2027"))
-}
-
 test "the plan that she was working on gets moving up, and a night that was closed doesn't" {
   set_time_limit(120s)
   (moved_up, as_it_was) = ("Ferry Quiz Recipe Rovers - -", "Quiz Ferry Recipe Rovers - -")
@@ -136,16 +125,16 @@ test "the plan that she was working on gets moving up, and a night that was clos
 
   start_next_night(tab)
   tab.reload()
-  look_up(tab, "Fri 8")
+  look_up(tab, "Fri 8 Jan 2027")
   expect page_at(tab, "02:00") == moved_up
-  look_up(tab, "Thu 7")
+  look_up(tab, "Thu 7 Jan 2027")
   expect page_at(tab, "02:00") == as_it_was
 
   choose(tab, "Save to a file")
   tab.click("Back to the current night")
   upload(tab, "thursday.json", tab.downloads()[0].text())
   expect page_at(tab, "02:00") == moved_up
-  look_up(tab, "Thu 7")
+  look_up(tab, "Thu 7 Jan 2027")
   expect page_at(tab, "02:00") == as_it_was
 }
 
@@ -155,7 +144,7 @@ test "a night that was closed with its booked lead pushed down keeps that page" 
   tab = open_tab("/")
   tab.store(:local, "plan", saved_before_turns_for_leads)
   tab.reload()
-  look_up(tab, "Thu 7")
+  look_up(tab, "Thu 7 Jan 2027")
   expect page_at(tab, "22:00") == as_it_was
 
   choose(tab, "Save to a file")
@@ -167,8 +156,7 @@ test "a night that was closed with its booked lead pushed down keeps that page" 
   start_next_night(tab)
   tab.reload()
   for (place, page) in [(1, leading), (2, as_it_was)] {
-    choose(tab, "Earlier nights")
-    tab.click(css("dialog li:nth-child({place}) button"))
+    look_up_by_place(tab, place)
     expect page_at(tab, "22:00") == page
   }
 }

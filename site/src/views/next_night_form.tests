@@ -1,18 +1,13 @@
 import test_tabs { BrowserTab, css, open_tab, role, wait }
 import ./helpers {
-  choose, clock_at, headlines, night_shown, problem, ribbons, scrub_to, start_next_night,
-  story_rows, type_times, upload,
+  choose, clock_at, headlines, night_shown, page_at, problem, ribbons, start_next_night, story_rows,
+  type_times, upload,
 }
 
 with test_tabs
 with Clock = clock_at("2027-01-08 18:00")
 
 fn forecast(tab: BrowserTab) -> Text { tab.texts(css(".outcome")).join("") }
-
-fn page_at(tab: BrowserTab, time: Str) -> Text {
-  scrub_to(tab, time)
-  tab.texts(css(".paper h3")).join(" ")
-}
 
 // The reserve list is C, A, B, D, and C and D are unsuitable neighbors.
 fn open_with_four_reserves() -> BrowserTab {
@@ -74,11 +69,12 @@ test "the sample's three long reserves carry over, and Undo brings back the rest
 
 test "carried stories keep their times, their order in reserve and their marks" {
   tab = open_with_four_reserves()
-  expect (page_at(tab, "05:59"), page_at(tab, "06:00")) == ("A B", "A B D")
+  expect (page_at(tab, "05:59"), page_at(tab, "06:00")) == ("A B - - - -", "A B D - - -")
   choose(tab, "Start the next night")
   expect forecast(tab) == "3 stories carry over, and 1 has expired."
   tab.click("Start the night")
-  expect ["20:00", "20:01", "00:01"].map(it => page_at(tab, it)) == ["B D", "D", "C"]
+  expect ["20:00", "20:01", "00:01"].map(it => page_at(tab, it))
+    == ["B D - - - -", "D - - - - -", "C - - - - -"]
   rows: List<Text> = [
     "B In reserve World – 20:01 1 min 1 min",
     "C In reserve Kept apart from “D” World 00:01 Sun 10 Jan 2027 12:00 7 h 59 min 7 h 59 min",

@@ -1,16 +1,10 @@
-import test_tabs { BrowserTab, css, open_tab, role, wait }
-import ./helpers { headlines, scrub_to }
+import test_tabs { css, role, wait }
+import ./helpers { headlines, open_panel, scrub_to }
 
 with test_tabs
 
-fn open_reserve() -> BrowserTab {
-  tab = open_tab("/")
-  tab.click(role(:tab, "Reserve list"))
-  tab
-}
-
 test "each reserve says how long it spends filling holes" {
-  tab = open_reserve()
+  tab = open_panel("Reserve list")
   expect tab.texts(css(".reserve small")) == [
     "Culture · may show 20:00–Tue 9 Mar 2027 08:00 · fills holes for 8 h 30 min",
     "Weather · may show 20:00–03:00 · fills holes for 1 h 45 min",
@@ -20,7 +14,7 @@ test "each reserve says how long it spends filling holes" {
 }
 
 test "moving a reserve up gives it the first hole" {
-  tab = open_reserve()
+  tab = open_panel("Reserve list")
   scrub_to(tab, "03:00")
   tab.focus(css("li:has(.reserve[data-topic=science]) > button"))
   for key in ["space", "up", "up", "up", "space"] { tab.press(key) }
@@ -30,7 +24,7 @@ test "moving a reserve up gives it the first hole" {
 }
 
 test "with nothing in reserve a hole stays empty, until a story is added" {
-  tab = open_reserve()
+  tab = open_panel("Reserve list")
   scrub_to(tab, "03:00")
   for headline in tab.texts(css(".reserve strong")) { tab.click("Take {headline} out of reserve") }
   expect tab.is_visible("There's nothing in reserve, so holes stay empty.")

@@ -1,18 +1,12 @@
-import test_tabs { BrowserTab, css, open_tab, role, wait }
+import test_tabs { css, open_tab, role, wait }
 import ./helpers {
-  bar, choose, clock_at, headlines, problem, ribbons, scrub_to, story_rows, type_times,
+  bar, choose, clock_at, headlines, open_panel, problem, ribbons, scrub_to, story_rows, type_times,
 }
 
 with test_tabs
 
-fn open_stories() -> BrowserTab {
-  tab = open_tab("/")
-  tab.click(role(:tab, "Stories"))
-  tab
-}
-
 test "the table gives each story's hours, and its time on the page and in the lead" {
-  tab = open_stories()
+  tab = open_panel("Stories")
   expect tab.texts(css("tbody tr", showing: "Telescope"))
     == ["Telescope finds water on a nearby world Science 00:30 08:00 7 h 30 min 5 h 30 min"]
   expect tab.texts(css("tbody tr", showing: "Council"))
@@ -23,7 +17,7 @@ test "the table gives each story's hours, and its time on the page and in the le
 }
 
 test "a later embargo and an earlier expiry take hold at once" {
-  tab = open_stories()
+  tab = open_panel("Stories")
   tab.click("Edit Telescope finds water on a nearby world")
   expect (tab.value("Embargo"), tab.value("Expiry")) == ("00:30", "08:00")
   tab.type("Embargo", "1.15")
@@ -34,7 +28,7 @@ test "a later embargo and an earlier expiry take hold at once" {
 }
 
 test "a story's mistakes are explained one at a time, and nothing is saved meanwhile" {
-  tab = open_stories()
+  tab = open_panel("Stories")
   tab.click("New story")
   tab.click("Save")
   expect problem(tab) == "Give the story a headline."
@@ -70,7 +64,7 @@ test "marking two stories as unsuitable neighbors parts them" {
 }
 
 test "saving a story unchanged isn't a step to undo" {
-  tab = open_stories()
+  tab = open_panel("Stories")
   tab.click("Edit Ten dream cruises for spring")
   expect tab.has_text(css("form .chip"), "Ferry runs aground")
     and tab.is_checked("Keep in reserve, to fill holes")
@@ -79,7 +73,7 @@ test "saving a story unchanged isn't a step to undo" {
 }
 
 test "a deleted story goes from everywhere, and Undo brings it all back" {
-  tab = open_stories()
+  tab = open_panel("Stories")
   scrub_to(tab, "20:00")
   before = headlines(tab)
   tab.click("Edit Ferry runs aground with 200 on board")
@@ -91,7 +85,7 @@ test "a deleted story goes from everywhere, and Undo brings it all back" {
 }
 
 test "a story that another tab has deleted can't be saved" {
-  (first, second) = (open_stories(), open_stories())
+  (first, second) = (open_panel("Stories"), open_panel("Stories"))
   for tab in [first, second] { tab.click("Edit Council backs night buses") }
   second.click("Delete story")
   wait(1s)
@@ -100,7 +94,7 @@ test "a story that another tab has deleted can't be saved" {
 }
 
 test "a form that was left open can't erase an embargo that another tab has set" {
-  (first, second) = (open_stories(), open_stories())
+  (first, second) = (open_panel("Stories"), open_panel("Stories"))
   for tab in [first, second] { tab.click("Edit Budget passes by a single vote") }
   second.type("Embargo", "01:00")
   second.click("Save")
@@ -119,7 +113,7 @@ test "a form that was left open can't erase an embargo that another tab has set"
 }
 
 test "another tab's change to a different story doesn't stop a save, and survives it" {
-  (first, second) = (open_stories(), open_stories())
+  (first, second) = (open_panel("Stories"), open_panel("Stories"))
   first.click("Edit Budget passes by a single vote")
   second.click("Edit Telescope finds water on a nearby world")
   second.type("Embargo", "01:00")
@@ -132,7 +126,7 @@ test "another tab's change to a different story doesn't stop a save, and survive
 }
 
 test "a neighbor that's typed but not picked isn't dropped without a word" {
-  tab = open_stories()
+  tab = open_panel("Stories")
   tab.click("Edit Budget passes by a single vote")
   tab.type("Unsuitable neighbors", "Telescope finds water on a nearby world")
   tab.press("tab")
@@ -147,7 +141,7 @@ test "a neighbor that's typed but not picked isn't dropped without a word" {
 }
 
 test "a form that was left open can't delete a story of another night" {
-  (first, second) = (open_stories(), open_stories())
+  (first, second) = (open_panel("Stories"), open_panel("Stories"))
   first.click("Edit Storm Ingrid closes in on the coast")
   second.click(role(:button, "Plan"))
   second.click("Start an empty night")
@@ -162,7 +156,7 @@ test "a form that was left open can't delete a story of another night" {
 }
 
 test "a new story can't have another's headline, until that one has been deleted" {
-  tab = open_stories()
+  tab = open_panel("Stories")
   tab.click("New story")
   tab.type("Headline", " shipyard to  hire 2,000 WORKERS")
   tab.click("Save")
@@ -181,7 +175,7 @@ test "a new story can't have another's headline, until that one has been deleted
 }
 
 test "a story can't be given another's headline, but its own can be given capitals" {
-  tab = open_stories()
+  tab = open_panel("Stories")
   tab.click("Edit Budget passes by a single vote")
   tab.type("Headline", "Border talks resume at dawn")
   tab.click("Save")
@@ -193,7 +187,7 @@ test "a story can't be given another's headline, but its own can be given capita
 }
 
 test "two tabs that write one headline at the same time make only one story" {
-  (first, second) = (open_stories(), open_stories())
+  (first, second) = (open_panel("Stories"), open_panel("Stories"))
   for tab in [first, second] {
     tab.click("New story")
     tab.type("Headline", "Minister resigns")
@@ -237,7 +231,7 @@ test "a story that's embargoed until the morning never shows, even pinned and in
 
 test "a date needs a time, daytime needs a date, and an expiry has to leave time to show"
     with Clock = clock_at("2027-01-08 18:00") {
-  tab = open_stories()
+  tab = open_panel("Stories")
   tab.click("New story")
   tab.type("Headline", "Honours")
   for (embargo, expiry, reason) in [
@@ -258,7 +252,7 @@ test "a date needs a time, daytime needs a date, and an expiry has to leave time
 }
 
 test "a half-typed date isn't taken for none" {
-  tab = open_stories()
+  tab = open_panel("Stories")
   tab.click("New story")
   tab.type("Headline", "Honours")
   tab.type("Embargo", "06:00")

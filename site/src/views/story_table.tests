@@ -1,5 +1,5 @@
-import test_tabs { BrowserTab, css, open_tab, role }
-import ./helpers { clock_at }
+import test_tabs { BrowserTab, css, role }
+import ./helpers { clock_at, open_panel }
 
 with test_tabs
 with Clock = clock_at("2027-03-01 09:00")
@@ -10,8 +10,7 @@ fn rows(tab: BrowserTab) -> List<Text> {
 }
 
 test "embargoes and expiries are sorted by their moments, and not by their text" {
-  tab = open_tab("/")
-  tab.click(role(:tab, "Stories"))
+  tab = open_panel("Stories")
   tab.click("Edit Border talks resume at dawn")
   tab.type("Expiry", "23:00")
   tab.click("Save")
