@@ -1,12 +1,149 @@
+// All the page tests of a bar's typed times, and so of typing.stet and controls.stet.
+import json
 import test_tabs { BrowserTab, css, open_tab, role, wait }
+import ./rules/clock as rule_clock { read_time }
 import ./rules/helpers as rule_helpers { book, write }
 import ./rules/plan { Plan }
 import ./views/helpers {
-  bar, booked, choose, clock, drag_level, headlines, middle_of, notices, open_sized, open_with,
-  point_in_window, scrub_to,
+  bar, booked, choose, clock, drag_level, headlines, hold, middle_of, notices, open_sized,
+  open_with, point_at, point_in_window, ribbons, scrub_to, upload,
 }
 
 with test_tabs
+
+// ---- Typing in the two fields ----
+
+fn type_and_enter(tab: BrowserTab, field: Str, text: Str) {
+  tab.type(field, text)
+  tab.press("enter")
+}
+
+test "a booking can be moved and retimed, and it's still so after a reload" {
+  tab = open_tab("/")
+  tab.click(bar("Council"))
+  expect tab.texts(css(".inspector option:checked")) == ["6th"]
+  tab.type("Booked position", "Lead")
+  type_and_enter(tab, "Booked from", "11pm")
+  type_and_enter(tab, "Booked until", "0010")
+  expect tab.value("Booked from") == "23:00"
+  tab.reload()
+  expect booked(tab, "Council") == "Lead, 23:00–00:10"
+  expect ribbons(tab, "Council backs night buses") == ["Lead, 23:00–00:10"]
+}
+
+test "a time that won't do is explained, and the field goes back" {
+  tab = open_tab("/")
+  tab.click(bar("Council"))
+  type_and_enter(tab, "Booked from", "noon")
+  expect notices(tab).contains("The start has to be a time from 20:00 to 08:00")
+  type_and_enter(tab, "Booked until", "22:30")
+  expect notices(tab).contains("A booking has to end after it starts.")
+  expect (tab.value("Booked from"), tab.value("Booked until")) == ("22:30", "01:00")
+  expect tab.is_disabled("Undo")
+}
+
+fn fields(tab: BrowserTab) -> Text { "{tab.value("Booked from")}–{tab.value("Booked until")}" }
+
+fn enter_both(tab: BrowserTab, from: Str, until: Str) {
+  tab.type("Booked from", from)
+  tab.press("tab")
+  type_and_enter(tab, "Booked until", until)
+}
+
+test "a bar's two times are judged together, and are one step to undo" {
+  tab = open_tab("/")
+  tab.click(bar("Council"))
+  enter_both(tab, "02:00", "04:00")
+  expect booked(tab, "Council") == "6th, 02:00–04:00" and notices(tab) == ""
+  tab.click("Undo")
+  expect booked(tab, "Council") == "6th, 22:30–01:00" and tab.is_disabled("Undo")
+
+  enter_both(tab, "23:00", "22:00")
+  expect notices(tab).contains("A booking has to end after it starts.")
+  expect booked(tab, "Council") == "6th, 22:30–01:00" and fields(tab) == "22:30–01:00"
+}
+
+type Ending = enter | tab_away | click_away
+
+test "any pair of times is saved whole or not at all, however it's typed and left" {
+  set_time_limit(120s)
+  (ending, is_end_first) = (each(Ending.all), each(false, true))
+  tab = open_tab("/")
+
+  // Once Council is pinned 3rd, Live's pin is in its way from 21:00 to 06:00.
+  tab.press_in(bar("Council"), "enter")
+  type_and_enter(tab, "Booked until", "08:00")
+  type_and_enter(tab, "Booked from", "07:00")
+  tab.type("Booked position", "3rd")
+  tab.click("Pin")
+  times = ["20:00", "21:00", "06:00", "07:30", "noon"]
+  for from in times {
+    for until in times {
+      entries = [("Booked from", from), ("Booked until", until)]
+      for (field, time) in if is_end_first { entries.reversed() } else { entries.list() } {
+        tab.type(field, time)
+      }
+
+      match ending {
+        :enter => tab.press("enter")
+        :tab_away => tab.press(if is_end_first { "shift+tab" } else { "tab" })
+        :click_away => tab.click(css(".clock"))
+      }
+
+      will_do = read_time(from) is some(start)
+        and read_time(until) is some(end)
+        and start < end
+        and (end <= 60 or start >= 600)
+      hours = if will_do { "{from}–{until}" } else { "07:00–08:00" }
+      expect booked(tab, "Council") == "3rd, {hours}, pinned" and fields(tab) == hours
+      expect (notices(tab) == "") == will_do
+      if will_do { tab.click("Undo") } else { wait(1m) }
+      expect booked(tab, "Council") == "3rd, 07:00–08:00, pinned"
+    }
+  }
+}
+
+test "a time that's typed but not yet saved is dropped by Escape, and guarded from a reload" {
+  tab = open_tab("/")
+  tab.click(bar("Council"))
+  tab.type("Booked from", "23:00")
+  tab.press("escape")
+  tab.click(bar("Council"))
+  expect fields(tab) == "22:30–01:00" and tab.is_disabled("Undo")
+  tab.type("Booked from", "23:00")
+  tab.reload()
+  expect tab.browser_messages() == ["Leave site?"]
+}
+
+test "a time that isn't typed over follows another tab's change to it" {
+  (tab, other) = (open_tab("/"), open_tab("/"))
+  for it in [tab, other] { it.click(bar("Council")) }
+  tab.type("Booked until", "03:00")
+  type_and_enter(other, "Booked from", "21:00")
+  wait(1s)
+  expect fields(tab) == "21:00–03:00"
+  tab.press("enter")
+  expect booked(tab, "Council") == "6th, 21:00–03:00"
+}
+
+// Whichever of the two stories is booked, its booking has the same id.
+fn booking_only(chosen: Int) -> Plan {
+  var plan = Plan()
+  stories = [write(edit plan, "Ferry"), write(edit plan, "Rovers")]
+  book(edit plan, stories[chosen], 0)
+  plan
+}
+
+test "a typed time isn't given to another story's booking, if another tab replaces the night" {
+  (tab, other) = (open_with(booking_only(0)), open_tab("/"))
+  tab.press_in(bar("Ferry"), "enter")
+  tab.type("Booked until", "03:00")
+  upload(other, "rovers.json", json.encode(booking_only(1)))
+  tab.press_in("Booked until", "enter")
+  expect booked(tab, "Rovers") == "Lead, 20:00–08:00" and fields(tab) == "20:00–08:00"
+}
+
+// ---- Leaving them by a press, which mustn't lose the times or the click ----
 
 // Selects Storm and types over its end, without pressing Enter.
 fn open_with_storm_typed(width: Int, height: Int) -> BrowserTab {
@@ -141,6 +278,50 @@ test "clicking from one time to the other saves neither" {
   tab.type("Booked position", "2nd")
   expect booked(tab, "Storm") == "2nd, 21:00–22:00"
 }
+
+test "dragging a bar keeps the time that was just typed for it" {
+  tab = open_sized(1440, 1000)
+  tab.click(bar("Council"))
+  tab.type("Booked until", "03:00")
+  hold(tab, 5, "23:00")
+  point_at(tab, 4, "23:00")
+  tab.pointer_up()
+  expect booked(tab, "Council") == "5th, 22:30–03:00"
+}
+
+test "a time that's typed for one bar is kept when a finger lifts another" {
+  tab = open_sized(1440, 1000, has_touch: true)
+  tab.tap(bar("Council"))
+  tab.type("Booked until", "03:00")
+  tab.finger_down(bar("Rovers"), 60.0, 10.0)
+  wait(1s)
+  tab.finger_up()
+  expect booked(tab, "Council") == "6th, 22:30–03:00"
+}
+
+test "a typed time is kept, whatever is pressed on the schedule next, and with what" {
+  (target, x) =
+    each((bar("Council"), 60.0), (bar("Rovers"), 60.0), (css(".track:nth-child(5)"), 800.0))
+  (is_finger, is_dragged) = (each(false, true), each(false, true))
+  tab = open_sized(1440, 1000, has_touch: true)
+  tab.tap(bar("Council"))
+  tab.type("Booked until", "03:00")
+  if is_finger {
+    tab.finger_down(target, x, 10.0)
+    if is_dragged { wait(1s) }
+    tab.finger_up()
+  } else {
+    tab.point_at(target, x, 10.0)
+    tab.pointer_down()
+    if is_dragged { tab.point_at(target, x, 20.0) }
+    tab.pointer_up()
+  }
+
+  tab.reload()
+  expect booked(tab, "Council") == "6th, 22:30–03:00"
+}
+
+// ---- Controls that go by the plan, and give what they would have after Enter ----
 
 fn click_or_tap(tab: BrowserTab, target: Str, is_finger: Bool) {
   if is_finger { tab.tap(target) } else { tab.click(target) }

@@ -1,15 +1,10 @@
 import test_tabs { BrowserTab, css, open_tab, role, wait }
 import ./helpers {
-  bar, booked, clock_at, drag_level, headlines, middle_of, notices, open_sized, point_at,
+  bar, booked, clock_at, drag_level, headlines, hold, middle_of, notices, open_sized, point_at,
   point_in_window, ribbons,
 }
 
 with test_tabs
-
-fn hold(tab: BrowserTab, position: Int, time: Str) {
-  point_at(tab, position, time)
-  tab.pointer_down()
-}
 
 test "the night follows a bar while it's dragged, and the drop is one step to undo" {
   tab = open_sized(1440, 1000)
@@ -162,16 +157,6 @@ test "a bar that another tab unbooks in the middle of a drag stays unbooked" {
   expect booked(tab, "Rovers") == "5th, 21:45–07:00"
 }
 
-test "dragging a bar keeps the time that was just typed for it" {
-  tab = open_sized(1440, 1000)
-  tab.click(bar("Council"))
-  tab.type("Booked until", "03:00")
-  hold(tab, 5, "23:00")
-  point_at(tab, 4, "23:00")
-  tab.pointer_up()
-  expect booked(tab, "Council") == "5th, 22:30–03:00"
-}
-
 test "a bar that another tab pins in the middle of a drag stays pinned" {
   (tab, other) = (open_sized(1440, 1000), open_sized(1440, 1000))
   hold(tab, 5, "23:00")
@@ -181,36 +166,4 @@ test "a bar that another tab pins in the middle of a drag stays pinned" {
   wait(1s)
   tab.pointer_up()
   expect booked(tab, "Council") == "6th, 21:30–00:00, pinned"
-}
-
-test "a time that's typed for one bar is kept when a finger lifts another" {
-  tab = open_sized(1440, 1000, has_touch: true)
-  tab.tap(bar("Council"))
-  tab.type("Booked until", "03:00")
-  tab.finger_down(bar("Rovers"), 60.0, 10.0)
-  wait(1s)
-  tab.finger_up()
-  expect booked(tab, "Council") == "6th, 22:30–03:00"
-}
-
-test "a typed time is kept, whatever is pressed on the schedule next, and with what" {
-  (target, x) =
-    each((bar("Council"), 60.0), (bar("Rovers"), 60.0), (css(".track:nth-child(5)"), 800.0))
-  (is_finger, is_dragged) = (each(false, true), each(false, true))
-  tab = open_sized(1440, 1000, has_touch: true)
-  tab.tap(bar("Council"))
-  tab.type("Booked until", "03:00")
-  if is_finger {
-    tab.finger_down(target, x, 10.0)
-    if is_dragged { wait(1s) }
-    tab.finger_up()
-  } else {
-    tab.point_at(target, x, 10.0)
-    tab.pointer_down()
-    if is_dragged { tab.point_at(target, x, 20.0) }
-    tab.pointer_up()
-  }
-
-  tab.reload()
-  expect booked(tab, "Council") == "6th, 22:30–03:00"
 }

@@ -128,6 +128,11 @@ pub fn point_at(tab: BrowserTab, position: Int, time: Str) {
   )
 }
 
+pub fn hold(tab: BrowserTab, position: Int, time: Str) {
+  point_at(tab, position, time)
+  tab.pointer_down()
+}
+
 // Where the middle of an element is in the window.
 pub fn middle_of(tab: BrowserTab, target: Str) -> (F64, F64) {
   box = tab.bounding_box(target)

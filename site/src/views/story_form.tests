@@ -5,17 +5,6 @@ import ./helpers {
 
 with test_tabs
 
-test "the table gives each story's hours, and its time on the page and in the lead" {
-  tab = open_panel("Stories")
-  expect tab.texts(css("tbody tr", showing: "Telescope"))
-    == ["Telescope finds water on a nearby world Science 00:30 08:00 7 h 30 min 5 h 30 min"]
-  expect tab.texts(css("tbody tr", showing: "Council"))
-    == ["Council backs night buses Local – 01:00 Never –"]
-  tab.type("Search the stories", "weather")
-  wait(1s)
-  expect tab.count(css("tbody .headline")) == 3
-}
-
 test "a later embargo and an earlier expiry take hold at once" {
   tab = open_panel("Stories")
   tab.click("Edit Telescope finds water on a nearby world")

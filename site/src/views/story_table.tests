@@ -1,8 +1,19 @@
-import test_tabs { BrowserTab, css, role }
+import test_tabs { BrowserTab, css, role, wait }
 import ./helpers { clock_at, open_panel }
 
 with test_tabs
 with Clock = clock_at("2027-03-01 09:00")
+
+test "the table gives each story's hours, and its time on the page and in the lead" {
+  tab = open_panel("Stories")
+  expect tab.texts(css("tbody tr", showing: "Telescope"))
+    == ["Telescope finds water on a nearby world Science 00:30 08:00 7 h 30 min 5 h 30 min"]
+  expect tab.texts(css("tbody tr", showing: "Council"))
+    == ["Council backs night buses Local – 01:00 Never –"]
+  tab.type("Search the stories", "weather")
+  wait(1s)
+  expect tab.count(css("tbody .headline")) == 3
+}
 
 // The first word of each row's headline.
 fn rows(tab: BrowserTab) -> List<Text> {
